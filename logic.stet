@@ -6,6 +6,7 @@
 pub module
 
 import big
+import ./src/notation
 
 // An array has an integer at every integer index, and no length.
 pub type Sort = integer | boolean | array
@@ -58,14 +59,18 @@ pub type Term { pub readonly shape: Frozen<Shape>, pub readonly sort: Sort }
 
 pub Term is Equal
 
-pub type TermError = wrong_operands(Operator, List<Sort>) | not_a_condition(Sort) | not_a_variable
+Term is Shown {
+  fn text(self) -> Text { notation.text_of(self) }
+}
+
+pub type TermError = wrong_operands(Operator, List<Sort>) | wrong_sort(Sort, Sort) | not_a_variable
 
 TermError is Shown {
   fn text(self) -> Text {
     match self {
       :wrong_operands(:call(function), sorts) => "{function.name} can't be applied to {sorts}"
       :wrong_operands(operator, sorts) => "{operator} can't be applied to {sorts}"
-      :not_a_condition(sort) => "expected a boolean, but found an {sort}"
+      :wrong_sort(expected, found) => "expected {expected}, but found {found}"
       :not_a_variable => "expected a variable"
     }
   }
@@ -143,6 +148,10 @@ internal fn Term.as_variable(self) -> Variable fails TermError {
   found
 }
 
+internal fn Term.expect_sort(self, expected: Sort) fails TermError {
+  if @sort != expected { fail :wrong_sort(expected, @sort) }
+}
+
 // Operators
 
 // Applies any operator. Each one also has a function of its own, below.
@@ -217,7 +226,7 @@ pub fn for_all(bound: Term, body: Term) -> Term fails TermError { quantify(:for_
 pub fn exists(bound: Term, body: Term) -> Term fails TermError { quantify(:exists, bound, body) }
 
 fn quantify(quantifier: Quantifier, bound: Term, body: Term) -> Term fails TermError {
-  if body.sort is not :boolean { fail :not_a_condition(body.sort) }
+  body.expect_sort(:boolean)
   Term.of_shape(:quantify(quantifier, bound.as_variable(), body))
 }
 

@@ -17,7 +17,7 @@ test "parts that don't fit together are refused" {
   expect if_else(done, x, done) fails :wrong_operands(:if_else, _)
   expect x.item(x) fails :wrong_operands(:item, _)
   expect apply(:negate, [x, x]) fails :wrong_operands(:negate, _)
-  expect for_all(x, x) fails :not_a_condition(:integer)
+  expect for_all(x, x) fails :wrong_sort(:boolean, :integer)
   expect for_all(number(1), done) fails :not_a_variable
   expect x.at_start().at_start() fails :not_a_variable
 }
@@ -27,7 +27,7 @@ test "a refusal says what was wrong" {
   expect "{TermError.wrong_operands(:add, [:integer, :boolean])}"
     == "add can't be applied to [integer, boolean]"
   expect "{TermError.wrong_operands(:call(function), [])}" == "f can't be applied to []"
-  expect "{TermError.not_a_condition(:array)}" == "expected a boolean, but found an array"
+  expect "{TermError.wrong_sort(:boolean, :array)}" == "expected boolean, but found array"
   expect "{TermError.not_a_variable}" == "expected a variable"
 }
 

@@ -1,0 +1,86 @@
+// The statement tree that a goal is pushed through.
+//
+// Each statement and condition has a source, which is any text that tells your user where it came
+// from, such as "deploy.sh:12". Claims and problems repeat it.
+
+pub module
+
+import ./logic { Term, TermError, Variable }
+
+// What's to be shown: that any run of `body` that starts under the assumptions and finishes has
+// met the goals.
+pub data Task { assumptions: List<Condition> = [], body: List<Statement>, goals: List<Condition> }
+
+// An assumption, a goal or an invariant.
+pub type Condition { pub readonly source: Text, pub readonly term: Term }
+  where term.sort is :boolean
+
+pub type Statement { pub readonly source: Text, pub readonly action: Action } where fits(action)
+
+pub type Action =
+  | assign(Variable, Term)
+  | choose(Variable)
+  | assume(Term)
+  | assert(Term)
+  | branch(Term, List<Statement>, List<Statement>)
+  | while_loop(Term, List<Condition>, List<Statement>)
+
+fn fits(action: Action) -> Bool {
+  match action {
+    :assign(variable, term) => term.sort == variable.sort
+    :choose(_) => true
+    :assume(test) | :assert(test) | :branch(test, _, _) | :while_loop(test, _, _) =>
+      test.sort is :boolean
+  }
+}
+
+pub fn condition(source: Str, term: Term) -> Condition fails TermError {
+  term.expect_sort(:boolean)
+  Condition { source, term }
+}
+
+// To assign to one item of an array, assign `a.with_item(index, item)` to `a`.
+pub fn assign(source: Str, target: Term, term: Term) -> Statement fails TermError {
+  variable = target.as_variable()
+  term.expect_sort(variable.sort)
+  Statement { source, action: :assign(variable, term) }
+}
+
+// Gives a variable any value at all, as reading input does.
+pub fn choose(source: Str, target: Term) -> Statement fails TermError {
+  Statement { source, action: :choose(target.as_variable()) }
+}
+
+// Leaves out the runs in which `test` is false here. Nothing checks that there are none.
+pub fn assume(source: Str, test: Term) -> Statement fails TermError {
+  test.expect_sort(:boolean)
+  Statement { source, action: :assume(test) }
+}
+
+// Asks for a claim that `test` is true here. Later claims can then rely on it.
+pub fn assert(source: Str, test: Term) -> Statement fails TermError {
+  test.expect_sort(:boolean)
+  Statement { source, action: :assert(test) }
+}
+
+pub fn branch(
+  source: Str,
+  test: Term,
+  take then: List<Statement>,
+  take otherwise: List<Statement> = [],
+) -> Statement fails TermError {
+  test.expect_sort(:boolean)
+  Statement { source, action: :branch(test, then, otherwise) }
+}
+
+// Repeats `body` while `test` is true. The invariants have to hold each time that `test` is
+// reached, and they're all that later claims know about the variables that the body changes.
+pub fn while_loop(
+  source: Str,
+  test: Term,
+  take invariants: List<Condition>,
+  take body: List<Statement>,
+) -> Statement fails TermError {
+  test.expect_sort(:boolean)
+  Statement { source, action: :while_loop(test, invariants, body) }
+}
