@@ -2,7 +2,40 @@
 
 pub module
 
+import ./logic { Term }
+import ./program { Task }
+import ./src/collect { collect }
 import ./src/inspect
+import ./src/pull_back { pull_back }
+
+// Returns one claim for each assertion and goal, and two for each invariant, in the order that a
+// run would meet them. If they're all true, then no run that starts under the assumptions breaks
+// an assertion, and each one that finishes meets the goals.
+pub fn claims_for(task: Task) -> List<Claim> fails Problem {
+  inspect.inspect(task)
+  collect(pull_back(task))
+}
+
+// Says that `goal` is true wherever all of `givens` are, whatever the values that they name. In
+// these terms, x@0 is the value that x starts with, and x@1, x@2 and so on are later ones.
+pub data Claim { kind: Kind, source: Text, givens: List<Term>, goal: Term }
+
+pub table Kind        | description: Str {
+  goal                | "the goal holds at the end"
+  assertion           | "the assertion holds"
+  invariant_on_entry  | "the invariant holds when the loop starts"
+  invariant_preserved | "the invariant holds after each turn"
+}
+
+pub fn Claim.label(self) -> Text { "{@source}: {@kind.description}" }
+
+Claim is Shown {
+  fn text(self) -> Text {
+    var out = @label()
+    for given in @givens { out.add("\n  given {given}") }
+    out + "\n  show {@goal}"
+  }
+}
 
 // Why a task has no claims. Each case holds the source that it's about.
 pub type Problem =

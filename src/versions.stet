@@ -17,6 +17,18 @@ pub fn Versions.value(self, variable: Variable) -> Value {
   Value { variable, version: @get(variable) }
 }
 
+// Goes back past some writes of a variable, and returns the value that it had after them.
+pub fn Versions.step_back(edit self, variable: Variable, count: Int) -> Value {
+  later = @value(variable)
+  @set(variable, later.version - count)
+  later
+}
+
+// Goes forward past a block that has these writes.
+pub fn Versions.add(edit self, writes: Versions) {
+  for variable, count in writes.numbers { @set(variable, @get(variable) + count) }
+}
+
 // Counts the versions that a block uses up. Only one arm of a branch runs, so the arms share
 // theirs. A loop needs one more than its body, for the value at the start of a turn.
 pub fn writes_in(block: [Statement]) -> Versions {

@@ -1,0 +1,88 @@
+import ./logic { for_all, integer, number, truth }
+import ./program { Condition, Statement, assert, assign, branch, choose, condition, while_loop }
+
+// The claims as a person would see them.
+fn report(take body: List<Statement>, goal: Term, take assumptions: List<Condition> = []) -> Text {
+  task = Task { assumptions, body, goals: [condition("goal", goal)] }
+  claims_for(task).map(each_claim => "{each_claim}").join("\n")
+}
+
+test "a goal is pushed back through assignments" {
+  (x, y) = (integer("x"), integer("y"))
+  body = [assign("1", y, x.times(x)), assign("2", x, x.plus(y))]
+  expect report(body, x.greater_than(x.at_start()), [condition("0", x.unequal_to(number(0)))])
+    == """
+      goal: the goal holds at the end
+        given x@0 != 0
+        given y@1 == x@0 * x@0
+        given x@1 == x@0 + y@1
+        show x@1 > x@0
+      """
+}
+
+test "both arms of a branch speak of one named value" {
+  x = integer("x")
+  body = [branch("1", x.less_than(number(0)), [assign("2", x, x.negated())])]
+  expect report(body, x.at_least(number(0))) == """
+    goal: the goal holds at the end
+      given if x@0 < 0 then x@1 == -x@0 else x@1 == x@0
+      show x@1 >= 0
+    """
+}
+
+test "an assertion is shown under its branch's test, and is known afterward" {
+  (x, y) = (integer("x"), integer("y"))
+  body = [branch("1", x.less_than(y), [choose("2", x)], [assert("3", x.equal_to(y))])]
+  expect report(body, x.at_most(y)) == """
+    3: the assertion holds
+      given not (x@0 < y@0)
+      given x@1 == x@0
+      show x@1 == y@0
+    goal: the goal holds at the end
+      given if x@0 < y@0 then true else x@1 == x@0 and x@1 == y@0
+      show x@1 <= y@0
+    """
+}
+
+test "a loop forgets what it changes, apart from its invariant, and keeps the rest" {
+  (i, n) = (integer("i"), integer("n"))
+  body = [
+    while_loop(
+      "1",
+      i.less_than(n),
+      [condition("2", i.at_most(n))],
+      [assign("3", i, i.plus(number(1)))],
+    ),
+  ]
+
+  expect report(body, i.equal_to(n)) == """
+    2: the invariant holds when the loop starts
+      show i@0 <= n@0
+    2: the invariant holds after each turn
+      given i@1 <= n@0
+      given i@1 < n@0
+      given i@2 == i@1 + 1
+      show i@2 <= n@0
+    goal: the goal holds at the end
+      given i@2 <= n@0
+      given not (i@2 < n@0)
+      show i@2 == n@0
+    """
+}
+
+// With capture, this false goal would become the true claim "for all y: y == y".
+test "a quantifier doesn't capture what's substituted into it" {
+  (x, y) = (integer("x"), integer("y"))
+  expect report([assign("1", x, y)], for_all(y, x.equal_to(y))) == """
+    goal: the goal holds at the end
+      given x@1 == y@0
+      show for all integer y: x@1 == y
+    """
+}
+
+test "a loop without an invariant leaves the caller with no claims" {
+  expect report(
+    [while_loop("1", truth(false), [], [])],
+    truth(true),
+  ) fails Problem.missing_invariants(["1"])
+}
