@@ -7,13 +7,14 @@ import ./program { Task }
 import ./src/collect { collect }
 import ./src/inspect
 import ./src/pull_back { pull_back }
+import ./src/simplify { simplify }
 
 // Returns one claim for each assertion and goal, and two for each invariant, in the order that a
 // run would meet them. If they're all true, then no run that starts under the assumptions breaks
 // an assertion, and each one that finishes meets the goals.
 pub fn claims_for(task: Task) -> List<Claim> fails Problem {
   inspect.inspect(task)
-  collect(pull_back(task))
+  collect(simplify(pull_back(task)))
 }
 
 // Says that `goal` is true wherever all of `givens` are, whatever the values that they name. In

@@ -35,11 +35,11 @@ test "an assertion is shown under its branch's test, and is known afterward" {
   body = [branch("1", x.less_than(y), [choose("2", x)], [assert("3", x.equal_to(y))])]
   expect report(body, x.at_most(y)) == """
     3: the assertion holds
-      given not (x@0 < y@0)
+      given x@0 >= y@0
       given x@1 == x@0
       show x@1 == y@0
     goal: the goal holds at the end
-      given if x@0 < y@0 then true else x@1 == x@0 and x@1 == y@0
+      given x@0 >= y@0 implies x@1 == x@0 and x@1 == y@0
       show x@1 <= y@0
     """
 }
@@ -65,7 +65,7 @@ test "a loop forgets what it changes, apart from its invariant, and keeps the re
       show i@2 <= n@0
     goal: the goal holds at the end
       given i@2 <= n@0
-      given not (i@2 < n@0)
+      given i@2 >= n@0
       show i@2 == n@0
     """
 }

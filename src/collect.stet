@@ -2,7 +2,8 @@
 
 import ../backward { Claim }
 import ../logic { Term }
-import ./pull_back { Step, opposite_of }
+import ./fold { all_of, fold, opposite }
+import ./pull_back { Step }
 
 pub fn collect(steps: [Step]) -> List<Claim> {
   var path = List<Step>()
@@ -19,7 +20,7 @@ fn claims_in(steps: [Step], edit path: List<Step>) -> List<Claim> {
       :show(kind, source, goal) => claims.push(Claim { kind, source, givens: facts(path), goal })
       :branch(test, then, otherwise) => {
         claims.append(claims_under(test, then, edit path))
-        claims.append(claims_under(opposite_of(test), otherwise, edit path))
+        claims.append(claims_under(opposite(test), otherwise, edit path))
       }
       :aside(inner) => claims.append(claims_in(inner, edit path))
     }
@@ -46,11 +47,7 @@ fn fact_of(step: Step) -> Term? {
     :define(value, term) => Term.of_shape(:apply(:equal, [Term.of_shape(:value(value)), term]))
     :given(term) => term
     :show(_, _, _) | :aside(_) => none
-    :branch(test, then, otherwise) => {
-      (a, b) = (all_of(facts(then)), all_of(facts(otherwise)))
-      Term.of_shape(:apply(:if_else, [test, a, b]))
-    }
+    :branch(test, then, otherwise) =>
+      fold(:if_else, [test, all_of(facts(then)), all_of(facts(otherwise))])
   }
 }
-
-fn all_of(take terms: List<Term>) -> Term { Term.of_shape(:apply(:all_of, terms)) }

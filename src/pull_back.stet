@@ -109,4 +109,4 @@ fn shows(kind: Kind, conditions: [Condition], versions: Versions) -> List<Step> 
   )
 }
 
-pub fn opposite_of(test: Term) -> Term { Term.of_shape(:apply(:opposite, [test])) }
+fn opposite_of(test: Term) -> Term { Term.of_shape(:apply(:opposite, [test])) }
