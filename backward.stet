@@ -30,6 +30,9 @@ pub table Kind        | description: Str {
 
 pub fn Claim.label(self) -> Text { "{@source}: {@kind.description}" }
 
+// True if simplifying was enough to show this claim. It then has no givens, and its goal is `true`.
+pub fn Claim.is_settled(self) -> Bool { @goal.shape is :truth(true) }
+
 Claim is Shown {
   fn text(self) -> Text {
     var out = @label()

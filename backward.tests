@@ -1,5 +1,7 @@
-import ./logic { for_all, integer, number, truth }
-import ./program { Condition, Statement, assert, assign, branch, choose, condition, while_loop }
+import ./logic { all_of, for_all, integer, number, truth }
+import ./program {
+  Condition, Statement, assert, assign, assume, branch, choose, condition, while_loop,
+}
 
 // The claims as a person would see them.
 fn report(take body: List<Statement>, goal: Term, take assumptions: List<Condition> = []) -> Text {
@@ -14,9 +16,7 @@ test "a goal is pushed back through assignments" {
     == """
       goal: the goal holds at the end
         given x@0 != 0
-        given y@1 == x@0 * x@0
-        given x@1 == x@0 + y@1
-        show x@1 > x@0
+        show x@0 + x@0 * x@0 > x@0
       """
 }
 
@@ -36,10 +36,9 @@ test "an assertion is shown under its branch's test, and is known afterward" {
   expect report(body, x.at_most(y)) == """
     3: the assertion holds
       given x@0 >= y@0
-      given x@1 == x@0
-      show x@1 == y@0
+      show x@0 == y@0
     goal: the goal holds at the end
-      given x@0 >= y@0 implies x@1 == x@0 and x@1 == y@0
+      given x@0 >= y@0 implies x@1 == x@0 and x@0 == y@0
       show x@1 <= y@0
     """
 }
@@ -61,8 +60,7 @@ test "a loop forgets what it changes, apart from its invariant, and keeps the re
     2: the invariant holds after each turn
       given i@1 <= n@0
       given i@1 < n@0
-      given i@2 == i@1 + 1
-      show i@2 <= n@0
+      show i@1 + 1 <= n@0
     goal: the goal holds at the end
       given i@2 <= n@0
       given i@2 >= n@0
@@ -75,8 +73,7 @@ test "a quantifier doesn't capture what's substituted into it" {
   (x, y) = (integer("x"), integer("y"))
   expect report([assign("1", x, y)], for_all(y, x.equal_to(y))) == """
     goal: the goal holds at the end
-      given x@1 == y@0
-      show for all integer y: x@1 == y
+      show for all integer y: y@0 == y
     """
 }
 
@@ -85,4 +82,33 @@ test "a loop without an invariant leaves the caller with no claims" {
     [while_loop("1", truth(false), [], [])],
     truth(true),
   ) fails Problem.missing_invariants(["1"])
+}
+
+test "a long value keeps its name, and one that isn't needed is left out" {
+  (x, y, z) = (integer("x"), integer("y"), integer("z"))
+  long = x.times(x).plus(x.times(y)).plus(z)
+  body = [assign("1", y, long), branch("2", x.less_than(y), [assign("3", z, long)])]
+  expect report(body, y.at_least(x)) == """
+    goal: the goal holds at the end
+      given y@1 == x@0 * x@0 + x@0 * y@0 + z@0
+      show y@1 >= x@0
+    """
+}
+
+test "a claim that's plainly true is still listed, as settled" {
+  (x, y, t) = (integer("x"), integer("y"), integer("t"))
+  swapped = all_of([x.equal_to(y.at_start()), y.equal_to(x.at_start())])
+  body = [
+    assign("1", t, x),
+    assign("2", x, y),
+    assign("3", y, t),
+    assume("4", t.less_than(x)),
+    assert("already given", y.less_than(x)),
+    branch("6", y.unequal_to(t), [assert("never reached", truth(false))]),
+    assert("open", x.less_than(y)),
+  ]
+
+  claims = claims_for(Task { body, goals: [condition("swapped", swapped)] })
+  expect claims.map(made => (made.source[..], made.is_settled()))
+    == [("already given", true), ("never reached", true), ("open", false), ("swapped", true)]
 }

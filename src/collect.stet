@@ -1,8 +1,8 @@
 // Makes a claim of each step that has something to show, from the steps that lead up to it.
 
-import ../backward { Claim }
-import ../logic { Term }
-import ./fold { all_of, fold, opposite }
+import ../backward { Claim, Kind }
+import ../logic { Term, Value, truth }
+import ./fold { all_of, conjuncts, fold, opposite }
 import ./pull_back { Step }
 
 pub fn collect(steps: [Step]) -> List<Claim> {
@@ -17,7 +17,7 @@ fn claims_in(steps: [Step], edit path: List<Step>) -> List<Claim> {
   for step in steps {
     match step {
       :define(_, _) | :given(_) => {}
-      :show(kind, source, goal) => claims.push(Claim { kind, source, givens: facts(path), goal })
+      :show(kind, source, goal) => claims.push(claim_at(path, kind, source, goal))
       :branch(test, then, otherwise) => {
         claims.append(claims_under(test, then, edit path))
         claims.append(claims_under(opposite(test), otherwise, edit path))
@@ -39,15 +39,55 @@ fn claims_under(test: Term, arm: [Step], edit path: List<Step>) -> List<Claim> {
   claims
 }
 
-// What's known once these steps are done. A whole branch is one fact, which has each arm once.
-fn facts(steps: [Step]) -> List<Term> { steps.filter_map(step => fact_of(step)) }
+fn claim_at(path: [Step], kind: Kind, source: Str, goal: Term) -> Claim {
+  settled = Claim { kind, source, givens: [], goal: truth(true) }
+  if goal.shape is :truth(true) { return settled }
 
-fn fact_of(step: Step) -> Term? {
+  var needed = Set<Value>()
+  add_values(goal, edit needed)
+  givens = conjuncts(outcome(path, edit needed))
+  if givens.has(goal) or givens.has(truth(false)) { return settled }
+  Claim { kind, source, givens, goal }
+}
+
+// What's known once these steps are done. It works backward, so that a definition can be left out
+// if nothing after it has needed that value.
+fn outcome(steps: [Step], edit needed: Set<Value>) -> Term {
+  var latest_first = List<Term>()
+  for step in reverse steps {
+    if fact_of(step, edit needed) is some(fact) { latest_first.push(fact) }
+  }
+
+  all_of(latest_first.reversed())
+}
+
+fn fact_of(step: Step, edit needed: Set<Value>) -> Term? {
   match step {
-    :define(value, term) => Term.of_shape(:apply(:equal, [Term.of_shape(:value(value)), term]))
-    :given(term) => term
+    :define(value, term) => {
+      if not needed.has(value) { return none }
+      add_values(term, edit needed)
+      Term.of_shape(:apply(:equal, [Term.of_shape(:value(value)), term]))
+    }
+    // Even a fact about other values is kept, since it may show that no run gets this far.
+    :given(term) => {
+      add_values(term, edit needed)
+      term
+    }
     :show(_, _, _) | :aside(_) => none
-    :branch(test, then, otherwise) =>
-      fold(:if_else, [test, all_of(facts(then)), all_of(facts(otherwise))])
+    // A whole branch is one fact, which has each arm once.
+    :branch(test, then, otherwise) => {
+      fact = fold(:if_else, [test, outcome(then, edit needed), outcome(otherwise, edit needed)])
+      if fact.shape is not :truth(_) { add_values(test, edit needed) }
+      fact
+    }
+  }
+}
+
+fn add_values(term: Term, edit values: Set<Value>) {
+  match term.shape {
+    :number(_) | :truth(_) | :variable(_) => {}
+    :value(value) => values.add(value)
+    :apply(_, operands) => for operand in operands { add_values(operand, edit values) }
+    :quantify(_, _, body) => add_values(body, edit values)
   }
 }

@@ -1,7 +1,7 @@
 import ../logic { all_of, any_of, array, boolean, for_all, if_else, integer, number, truth }
 import ../tests/small_world { Generator, evaluate, start_values }
 
-fn simplified(term: Term) -> Text { "{simplify_term(term)}" }
+fn simplified(term: Term) -> Text { "{simplify_term(term, Map())}" }
 
 test "constants are gathered" {
   (x, one, two) = (integer("x"), number(1), number(2))
@@ -60,7 +60,7 @@ test "a simplified term has the same value, and is no larger" (seed: u64) {
   for round in 0..60 {
     term = generator.term(logic.Sort.all[round % 3], 4)
     (state, values) = (generator.state(), start_values(generator.state()))
-    expect evaluate(simplify_term(term), state, values) == evaluate(term, state, values)
-    expect simplify_term(term).size() <= term.size()
+    expect evaluate(simplify_term(term, Map()), state, values) == evaluate(term, state, values)
+    expect simplify_term(term, Map()).size() <= term.size()
   }
 }
