@@ -6,23 +6,23 @@ import ./fold { all_of, conjuncts, fold, opposite }
 import ./pull_back { Step }
 
 pub fn collect(steps: [Step]) -> List<Claim> {
-  var path = List<Step>()
-  claims_in(steps, edit path)
+  var path = List<Step>(), pool = Pool {}
+  claims_in(steps, edit path, edit pool)
 }
 
 // `path` has the steps that lead to these, and is left as it was.
-fn claims_in(steps: [Step], edit path: List<Step>) -> List<Claim> {
+fn claims_in(steps: [Step], edit path: List<Step>, edit pool: Pool) -> List<Claim> {
   start = path.size
   var claims = List<Claim>()
   for step in steps {
     match step {
       :define(_, _) | :given(_) => {}
-      :show(kind, source, goal) => claims.push(claim_at(path, kind, source, goal))
+      :show(kind, source, goal) => claims.push(claim_at(path, kind, source, goal, edit pool))
       :branch(test, then, otherwise) => {
-        claims.append(claims_under(test, then, edit path))
-        claims.append(claims_under(opposite(test), otherwise, edit path))
+        claims.append(claims_under(test, then, edit path, edit pool))
+        claims.append(claims_under(opposite(test), otherwise, edit path, edit pool))
       }
-      :aside(inner) => claims.append(claims_in(inner, edit path))
+      :aside(inner) => claims.append(claims_in(inner, edit path, edit pool))
     }
 
     path.push(step)
@@ -32,14 +32,14 @@ fn claims_in(steps: [Step], edit path: List<Step>) -> List<Claim> {
   claims
 }
 
-fn claims_under(test: Term, arm: [Step], edit path: List<Step>) -> List<Claim> {
+fn claims_under(test: Term, arm: [Step], edit path: List<Step>, edit pool: Pool) -> List<Claim> {
   path.push(:given(test))
-  claims = claims_in(arm, edit path)
+  claims = claims_in(arm, edit path, edit pool)
   _ = path.pop()
   claims
 }
 
-fn claim_at(path: [Step], kind: Kind, source: Str, goal: Term) -> Claim {
+fn claim_at(path: [Step], kind: Kind, source: Str, goal: Term, edit pool: Pool) -> Claim {
   settled = Claim { kind, source, givens: [], goal: truth(true) }
   if goal.shape is :truth(true) { return settled }
 
@@ -47,8 +47,13 @@ fn claim_at(path: [Step], kind: Kind, source: Str, goal: Term) -> Claim {
   add_values(goal, edit needed)
   givens = conjuncts(outcome(path, edit needed))
   if givens.has(goal) or givens.has(truth(false)) { return settled }
-  Claim { kind, source, givens, goal }
+  Claim { kind, source, givens: givens.map(given => pool.shared(given)), goal }
 }
+
+// Later claims repeat most of the givens of earlier ones, so this keeps one copy of each.
+type Pool { terms: Map<Term, Term> = Map() }
+
+fn Pool.shared(edit self, term: Term) -> Term { @terms.get_or_insert(term, term) }
 
 // What's known once these steps are done. It works backward, so that a definition can be left out
 // if nothing after it has needed that value.
