@@ -88,7 +88,7 @@ fn sort_of(shape: Shape) -> Sort? {
   }
 }
 
-fn result_sort(operator: Operator, operands: [Term]) -> Sort? {
+internal fn result_sort(operator: Operator, operands: [Term]) -> Sort? {
   (fits, sort): (Bool, Sort) = match operator {
     :add | :subtract | :multiply | :divide | :modulo =>
       (have_sorts(operands, [:integer, :integer]), :integer)

@@ -1,18 +1,42 @@
 // Builds terms in their simplest obvious form. No rule makes a term larger or changes its value.
 
 import big { Integer }
-import ../logic { Operator, Quantifier, Term, Variable, big_number, number, truth }
+import ../logic { Operator, Quantifier, Term, Variable, big_number, number, result_sort, truth }
+import ./meaning { Scene, applied, are_equal, holds, meaning, number_of, quotient_of }
 
 // Applies an operator to operands that are already folded.
 pub fn fold(operator: Operator, operands: [Term]) -> Term {
+  require result_sort(operator, operands) is not none
+  claim is_application(result, operator, operands)
+
   simpler(operator, operands) else Term.of_shape(:apply(operator, operands))
 }
 
+pub spec fn is_application(term: Term, operator: Operator, operands: [Term]) -> Bool {
+  result_sort(operator, operands) == term.sort and every scene: Scene {
+    meaning(term, scene)
+      == applied(operator, operands.map(operand => meaning(operand, scene)), scene.world)
+        .as_sort(term.sort)
+  }
+}
+
 pub fn fold_quantifier(quantifier: Quantifier, bound: Variable, body: Term) -> Term {
+  require body.sort is :boolean
+  claim result.sort is :boolean
+  claim every scene: Scene {
+    holds(result, scene) == match quantifier {
+      :for_all => every one in scene.world.domain { holds(body, scene.set(bound, one)) }
+      :exists => any one in scene.world.domain { holds(body, scene.set(bound, one)) }
+    }
+  }
+
   if body.shape is :truth(_) { body } else { Term.of_shape(:quantify(quantifier, bound, body)) }
 }
 
 fn simpler(operator: Operator, operands: [Term]) -> Term? {
+  proved require result_sort(operator, operands) is not none
+  claim if result is some(term) { is_application(term, operator, operands) }
+
   match (operator, operands) {
     (:add, [a, b]) => sum(a, b)
     (:subtract, [a, b]) => difference(a, b)
@@ -21,7 +45,7 @@ fn simpler(operator: Operator, operands: [Term]) -> Term? {
     (:modulo, [a, b]) => big_number((try division(a, b)).remainder)
     (:negate, [a]) => negative(a)
     (:equal | :unequal | :less | :at_most | :greater | :at_least, [a, b]) =>
-      truth(try decide(operator, try ordering(a, b)))
+      comparison(operator, a, b)
     (:opposite, [a]) => opposite(a)
     (:all_of, _) => all_of(operands)
     (:any_of, _) => any_of(operands)
@@ -38,6 +62,13 @@ fn simpler(operator: Operator, operands: [Term]) -> Term? {
 data Offset { base: Term?, amount: Integer }
 
 fn offset_of(term: Term) -> Offset {
+  proved require term.sort is :integer
+  claim if result.base is some(base) { base.sort is :integer }
+  claim every scene: Scene {
+    number_of(term, scene)
+      == result.amount.value() + if result.base is some(base) { number_of(base, scene) } else { 0 }
+  }
+
   match term.shape {
     :number(n) => Offset { base: none, amount: n }
     :apply(:add, [base, last]) if last.shape is :number(n) => Offset { base, amount: n }
@@ -47,6 +78,12 @@ fn offset_of(term: Term) -> Offset {
 }
 
 fn shifted(term: Term, shift: Integer) -> Term {
+  proved require term.sort is :integer
+  claim result.sort is :integer
+  claim every scene: Scene {
+    number_of(result, scene) == number_of(term, scene) + shift.value()
+  }
+
   offset = offset_of(term)
   amount = offset.amount.add(shift)
   base = offset.base else return big_number(amount)
@@ -57,22 +94,36 @@ fn shifted(term: Term, shift: Integer) -> Term {
 
 // Returns a - b, if that's plainly a constant.
 fn distance(a: Term, b: Term) -> Integer? {
+  proved require a.sort is :integer and b.sort is :integer
+  claim if result is some(n) {
+    every scene: Scene { n.value() == number_of(a, scene) - number_of(b, scene) }
+  }
+
   (first, second) = (offset_of(a), offset_of(b))
   if first.base == second.base { first.amount.sub(second.amount) } else { none }
 }
 
 fn sum(a: Term, b: Term) -> Term? {
+  proved require a.sort is :integer and b.sort is :integer
+  claim if result is some(term) { is_application(term, :add, [a, b]) }
+
   if b.shape is :number(n) { return shifted(a, n) }
   if a.shape is :number(n) { return shifted(b, n) }
   none
 }
 
 fn difference(a: Term, b: Term) -> Term? {
+  proved require a.sort is :integer and b.sort is :integer
+  claim if result is some(term) { is_application(term, :subtract, [a, b]) }
+
   if b.shape is :number(n) { return shifted(a, n.neg()) }
   big_number(try distance(a, b))
 }
 
 fn product(a: Term, b: Term) -> Term? {
+  proved require a.sort is :integer and b.sort is :integer
+  claim if result is some(term) { is_application(term, :multiply, [a, b]) }
+
   if a.shape is :number(m) and b.shape is :number(n) { return big_number(m.mul(n)) }
   if is_number(a, 0) or is_number(b, 0) { return number(0) }
   if is_number(a, 1) { return b }
@@ -84,6 +135,14 @@ fn is_number(term: Term, wanted: Int) -> Bool { term.shape is :number(n) and n.t
 
 // Euclidean division of two constants. Division by zero is left as it's written.
 fn division(a: Term, b: Term) -> big.Division? {
+  claim if result is some(found) {
+    a.shape is :number(m)
+      and b.shape is :number(n)
+      and n.value() != 0
+      and found.quotient.value() == quotient_of(m.value(), n.value())
+      and found.remainder.value() == m.value().floor_mod(n.value().abs())
+  }
+
   :number(dividend) = a.shape else return none
   :number(divisor) = b.shape else return none
   floored = try dividend.div_rem_floor(divisor.abs())
@@ -92,6 +151,9 @@ fn division(a: Term, b: Term) -> big.Division? {
 }
 
 fn negative(term: Term) -> Term? {
+  proved require term.sort is :integer
+  claim if result is some(found) { is_application(found, :negate, [term]) }
+
   match term.shape {
     :number(n) => big_number(n.neg())
     :apply(:negate, [inner]) => inner
@@ -101,14 +163,32 @@ fn negative(term: Term) -> Term? {
 
 // Comparisons
 
+fn comparison(operator: Operator, a: Term, b: Term) -> Term? {
+  proved require result_sort(operator, [a, b]) is not none and a.sort == b.sort
+  claim if result is some(term) { is_application(term, operator, [a, b]) }
+
+  truth(try decide(operator, try ordering(a, b)))
+}
+
 // Returns -1, 0 or 1 if `a` is plainly less than, equal to or greater than `b`.
 fn ordering(a: Term, b: Term) -> Int? {
+  proved require a.sort == b.sort
+  claim if result is some(sign) {
+    every scene: Scene {
+      are_equal(meaning(a, scene), meaning(b, scene)) == (sign == 0)
+    }
+  }
+
+  claim if result is some(sign) and a.sort is :integer {
+    every scene: Scene { sign == (number_of(a, scene) - number_of(b, scene)).sign() }
+  }
+
   if a.sort is :integer { return (try distance(a, b)).sign() }
   if a == b { 0 } else { none }
 }
 
-fn decide(comparison: Operator, sign: Int) -> Bool? {
-  match comparison {
+fn decide(operator: Operator, sign: Int) -> Bool? {
+  match operator {
     :equal => sign == 0
     :unequal => sign != 0
     :less => sign < 0
@@ -119,8 +199,8 @@ fn decide(comparison: Operator, sign: Int) -> Bool? {
   }
 }
 
-fn opposite_comparison(comparison: Operator) -> Operator? {
-  match comparison {
+fn opposite_comparison(operator: Operator) -> Operator? {
+  match operator {
     :equal => :unequal
     :unequal => :equal
     :less => :at_least
@@ -134,6 +214,10 @@ fn opposite_comparison(comparison: Operator) -> Operator? {
 // Logic
 
 pub fn opposite(test: Term) -> Term {
+  require test.sort is :boolean
+  claim result.sort is :boolean
+  claim every scene: Scene { holds(result, scene) == not holds(test, scene) }
+
   match test.shape {
     :truth(is_true) => truth(not is_true)
     :apply(:opposite, [inner]) => inner
@@ -144,6 +228,12 @@ pub fn opposite(test: Term) -> Term {
 }
 
 pub fn all_of(tests: [Term]) -> Term {
+  require every test in tests { test.sort is :boolean }
+  claim result.sort is :boolean
+  claim every scene: Scene {
+    holds(result, scene) == tests.all(test => holds(test, scene))
+  }
+
   parts = tests.flat_map(test => conjuncts(test))
   if parts.any(part => part.shape is :truth(false)) { return truth(false) }
   match parts {
@@ -154,6 +244,12 @@ pub fn all_of(tests: [Term]) -> Term {
 }
 
 pub fn conjuncts(test: Term) -> List<Term> {
+  claim if test.sort is :boolean {
+    every part in result { part.sort is :boolean }
+  }
+
+  claim every scene: Scene { holds(test, scene) == result.all(part => holds(part, scene)) }
+
   match test.shape {
     :truth(true) => []
     :apply(:all_of, parts) => parts
@@ -162,6 +258,12 @@ pub fn conjuncts(test: Term) -> List<Term> {
 }
 
 fn any_of(tests: [Term]) -> Term {
+  proved require every test in tests { test.sort is :boolean }
+  claim result.sort is :boolean
+  claim every scene: Scene {
+    holds(result, scene) == tests.any(test => holds(test, scene))
+  }
+
   parts = tests.flat_map(test => disjuncts(test))
   if parts.any(part => part.shape is :truth(true)) { return truth(true) }
   match parts {
@@ -172,6 +274,12 @@ fn any_of(tests: [Term]) -> Term {
 }
 
 fn disjuncts(test: Term) -> List<Term> {
+  claim if test.sort is :boolean {
+    every part in result { part.sort is :boolean }
+  }
+
+  claim every scene: Scene { holds(test, scene) == result.any(part => holds(part, scene)) }
+
   match test.shape {
     :truth(false) => []
     :apply(:any_of, parts) => parts
@@ -180,6 +288,9 @@ fn disjuncts(test: Term) -> List<Term> {
 }
 
 fn implication(premise: Term, conclusion: Term) -> Term {
+  proved require premise.sort is :boolean and conclusion.sort is :boolean
+  claim is_application(result, :implies, [premise, conclusion])
+
   if premise.shape is :truth(is_true) {
     return if is_true { conclusion } else { truth(true) }
   }
@@ -190,6 +301,9 @@ fn implication(premise: Term, conclusion: Term) -> Term {
 }
 
 fn choice(test: Term, then: Term, otherwise: Term) -> Term? {
+  proved require test.sort is :boolean and then.sort == otherwise.sort
+  claim if result is some(term) { is_application(term, :if_else, [test, then, otherwise]) }
+
   if test.shape is :truth(is_true) {
     return if is_true { then } else { otherwise }
   }
@@ -207,6 +321,9 @@ fn choice(test: Term, then: Term, otherwise: Term) -> Term? {
 // Arrays
 
 fn item(items: Term, index: Term) -> Term? {
+  proved require items.sort is :array and index.sort is :integer
+  claim if result is some(term) { is_application(term, :item, [items, index]) }
+
   :apply(:with_item, [earlier, written_index, written]) = items.shape else return none
   if (try distance(index, written_index)).is_zero() { return written }
   item(earlier, index) else Term.of_shape(:apply(:item, [earlier, index]))
