@@ -6,6 +6,7 @@ import ./logic { Term }
 import ./program { Task }
 import ./src/collect { collect }
 import ./src/inspect
+import ./src/meaning { Scene, holds }
 import ./src/pull_back { pull_back }
 import ./src/simplify { simplify }
 
@@ -20,6 +21,10 @@ pub fn claims_for(task: Task) -> List<Claim> fails Problem {
 // Says that `goal` is true wherever all of `givens` are, whatever the values that they name. In
 // these terms, x@0 is the value that x starts with, and x@1, x@2 and so on are later ones.
 pub data Claim { kind: Kind, source: Text, givens: List<Term>, goal: Term }
+
+internal spec fn Claim.is_true(self, scene: Scene) -> Bool {
+  if @givens.all(given => holds(given, scene)) { holds(@goal, scene) } else { true }
+}
 
 pub table Kind        | description: Str {
   goal                | "the goal holds at the end"

@@ -3,18 +3,37 @@
 import ../backward { Claim, Kind }
 import ../logic { Term, Value, truth }
 import ./fold { all_of, conjuncts, fold, opposite }
-import ./pull_back { Step }
+import ./meaning { Scene, holds }
+import ./steps { Step, all_pass, all_shown, passes }
 
 pub fn collect(steps: [Step]) -> List<Claim> {
+  claim every scene: Scene {
+    if all_true(result, scene) { all_shown(steps, scene) }
+  }
+
   var path = List<Step>(), pool = Pool {}
   claims_in(steps, edit path, edit pool)
 }
 
+pub spec fn all_true(claims: [Claim], scene: Scene) -> Bool {
+  claims.all(one => one.is_true(scene))
+}
+
 // `path` has the steps that lead to these, and is left as it was.
 fn claims_in(steps: [Step], edit path: List<Step>, edit pool: Pool) -> List<Claim> {
+  claim path == old path
+  claim every scene: Scene {
+    if all_true(result, scene) and all_pass(path, scene) { all_shown(steps, scene) }
+  }
+
   start = path.size
   var claims = List<Claim>()
-  for step in steps {
+  for at, step in steps {
+    invariant path == old path + steps[..at]
+    invariant every scene: Scene {
+      if all_true(claims, scene) and all_pass(old path, scene) { all_shown(steps[..at], scene) }
+    }
+
     match step {
       :define(_, _) | :given(_) => {}
       :show(kind, source, goal) => claims.push(claim_at(path, kind, source, goal, edit pool))
@@ -33,6 +52,13 @@ fn claims_in(steps: [Step], edit path: List<Step>, edit pool: Pool) -> List<Clai
 }
 
 fn claims_under(test: Term, arm: [Step], edit path: List<Step>, edit pool: Pool) -> List<Claim> {
+  claim path == old path
+  claim every scene: Scene {
+    if all_true(result, scene) and all_pass(path, scene) and holds(test, scene) {
+      all_shown(arm, scene)
+    }
+  }
+
   path.push(:given(test))
   claims = claims_in(arm, edit path, edit pool)
   _ = path.pop()
@@ -40,6 +66,11 @@ fn claims_under(test: Term, arm: [Step], edit path: List<Step>, edit pool: Pool)
 }
 
 fn claim_at(path: [Step], kind: Kind, source: Str, goal: Term, edit pool: Pool) -> Claim {
+  claim result.kind == kind and result.source == source
+  claim every scene: Scene {
+    if result.is_true(scene) and all_pass(path, scene) { holds(goal, scene) }
+  }
+
   settled = Claim { kind, source, givens: [], goal: truth(true) }
   if goal.shape is :truth(true) { return settled }
 
@@ -52,14 +83,29 @@ fn claim_at(path: [Step], kind: Kind, source: Str, goal: Term, edit pool: Pool) 
 
 // Later claims repeat most of the givens of earlier ones, so this keeps one copy of each.
 type Pool { terms: Map<Term, Term> = Map() }
+  claim every key, term in @terms { key == term }
 
-fn Pool.shared(edit self, term: Term) -> Term { @terms.get_or_insert(term, term) }
+fn Pool.shared(edit self, term: Term) -> Term {
+  claim result == term
+
+  @terms.get_or_insert(term, term)
+}
 
 // What's known once these steps are done. It works backward, so that a definition can be left out
 // if nothing after it has needed that value.
 fn outcome(steps: [Step], edit needed: Set<Value>) -> Term {
+  claim every scene: Scene {
+    if all_pass(steps, scene) { holds(result, scene) }
+  }
+
   var latest_first = List<Term>()
   for step in reverse steps {
+    invariant every scene: Scene {
+      if all_pass(steps, scene) {
+        every fact in latest_first { holds(fact, scene) }
+      }
+    }
+
     if fact_of(step, edit needed) is some(fact) { latest_first.push(fact) }
   }
 
@@ -67,6 +113,12 @@ fn outcome(steps: [Step], edit needed: Set<Value>) -> Term {
 }
 
 fn fact_of(step: Step, edit needed: Set<Value>) -> Term? {
+  claim if result is some(fact) {
+    every scene: Scene {
+      if passes(step, scene) { holds(fact, scene) }
+    }
+  }
+
   match step {
     :define(value, term) => {
       if not needed.has(value) { return none }

@@ -5,17 +5,10 @@
 // an assignment only has to say what x@2 is, and both arms of a branch can speak of the same x@2.
 
 import ../backward { Kind }
-import ../logic { Term, Value, Variable }
+import ../logic { Term }
 import ../program { Condition, Statement, Task }
+import ./steps { Step }
 import ./versions { Versions, writes_in, writes_of }
-
-// Steps are listed in the order of the program. Each is known to those that come after it.
-pub type Step =
-  | define(Value, Term)
-  | given(Term)
-  | show(Kind, Text, Term)  // This becomes a claim, and the text is its source.
-  | branch(Term, Frozen<List<Step>>, Frozen<List<Step>>)
-  | aside(Frozen<List<Step>>)  // What's given in here isn't known afterward.
 
 pub fn pull_back(task: Task) -> List<Step> {
   // Counting down from here leaves each variable at version 0 when the start is reached.

@@ -1,8 +1,9 @@
 // Writes short values in place of their names, and folds what that leaves.
 
-import ../logic { Term, Value }
+import ../logic { Term, Value, Variable, result_sort }
 import ./fold { fold, fold_quantifier }
-import ./pull_back { Step }
+import ./meaning { Datum, Scene, meaning }
+import ./steps { Step, all_pass, all_shown, is_shown, passes }
 
 // A larger term keeps its name. So each name grows by at most this factor, where writing out
 // `x := x + x` every time would double the claim at each statement.
@@ -14,17 +15,56 @@ const max_inlined_bits = 128
 // The short values that have been defined on the way to a step.
 type Known = Map<Value, Term>
 
+spec fn is_right(known: Known, scene: Scene) -> Bool {
+  has_right_sorts(known) and every value, term in known {
+    has_no_variables(term) and meaning(term, scene) == scene.value(value)
+  }
+}
+
+spec fn has_right_sorts(known: Known) -> Bool {
+  every value, term in known { term.sort == value.variable.sort }
+}
+
 pub fn simplify(steps: [Step]) -> List<Step> {
+  claim every scene: Scene { all_shown(result, scene) == all_shown(steps, scene) }
+
   var known = Known()
   simplify_block(steps, edit known)
 }
 
 fn simplify_block(steps: [Step], edit known: Known) -> List<Step> {
+  claim every value, term in known { (old known).get(value) == term }
+  claim every scene: Scene {
+    if is_right(old known, scene) {
+      all_pass(result, scene) == all_pass(steps, scene)
+        and all_shown(result, scene) == all_shown(steps, scene)
+    }
+  }
+
   var simplified = List<Step>()
-  for step in steps { simplified.push(simplify_step(step, edit known)) }
+  for at, step in steps {
+    invariant simplified.size == at
+    invariant every value, term in known {
+      (old known).get(value) == term or any earlier in steps[..at] { defines(earlier, value) }
+    }
+
+    invariant every scene: Scene {
+      if is_right(old known, scene) {
+        all_pass(simplified, scene) == all_pass(steps[..at], scene)
+          and all_shown(simplified, scene) == all_shown(steps[..at], scene)
+          and (not all_pass(simplified, scene) or is_right(known, scene))
+      }
+    }
+
+    simplified.push(simplify_step(step, edit known))
+  }
 
   // Another arm, or a loop's exit, may use the same names for other values.
-  for step in steps {
+  for at, step in steps {
+    invariant every value, term in known {
+      (old known).get(value) == term or any later in steps[at..] { defines(later, value) }
+    }
+
     if step is :define(value, _) { _ = known.swap_remove(value) }
   }
 
@@ -32,6 +72,15 @@ fn simplify_block(steps: [Step], edit known: Known) -> List<Step> {
 }
 
 fn simplify_step(step: Step, edit known: Known) -> Step {
+  claim every value, term in known { (old known).get(value) == term or defines(step, value) }
+  claim every scene: Scene {
+    if is_right(old known, scene) {
+      passes(result, scene) == passes(step, scene)
+        and is_shown(result, scene) == is_shown(step, scene)
+        and (not passes(step, scene) or is_right(known, scene))
+    }
+  }
+
   match step {
     :define(value, term) => {
       simplified = simplify_term(term, known)
@@ -54,22 +103,88 @@ fn simplify_step(step: Step, edit known: Known) -> Step {
 }
 
 fn simplify_term(term: Term, known: Known) -> Term {
+  claim if has_right_sorts(known) { result.sort == term.sort }
+  claim every scene: Scene {
+    if is_right(known, scene) { meaning(result, scene) == meaning(term, scene) }
+  }
+
   match term.shape {
     :number(_) | :truth(_) | :variable(_) => term
     :value(value) => known.get(value) else term
-    :apply(operator, operands) =>
-      fold(operator, operands.map(operand => simplify_term(operand, known)))
-    :quantify(quantifier, bound, body) =>
-      fold_quantifier(quantifier, bound, simplify_term(body, known))
+    :apply(operator, operands) => {
+      simplified = operands.map(operand => simplify_term(operand, known))
+      prove if has_right_sorts(known) { result_sort(operator, simplified) == term.sort }
+      prove every scene: Scene {
+        if is_right(known, scene) {
+          simplified.map(operand => meaning(operand, scene))
+            == operands.map(operand => meaning(operand, scene))
+        }
+      }
+
+      fold(operator, simplified)
+    }
+    :quantify(quantifier, bound, body) => {
+      simplified = simplify_term(body, known)
+      prove every scene: Scene {
+        every one in scene.world.domain {
+          if is_right(known, scene) {
+            meaning(simplified, scene.set(bound, one)) == meaning(body, scene.set(bound, one))
+          }
+        }
+      } by {
+        if is_right(known, scene) { stays_right(known, scene, bound, one) }
+      }
+
+      fold_quantifier(quantifier, bound, simplified)
+    }
   }
 }
 
 // A plain term has no variables, so it means the same under any quantifier.
 fn is_plain(term: Term) -> Bool {
+  claim if result { has_no_variables(term) }
+
   match term.shape {
     :number(n) => n.magnitude.bit_length() <= max_inlined_bits
     :truth(_) | :value(_) => true
     :apply(_, operands) => operands.all(operand => is_plain(operand))
     :variable(_) | :quantify(_, _, _) => false
+  }
+}
+
+spec fn defines(step: Step, value: Value) -> Bool {
+  step is :define(defined, _) and defined == value
+}
+
+spec fn has_no_variables(term: Term) -> Bool {
+  match term.shape {
+    :number(_) | :truth(_) | :value(_) => true
+    :apply(_, operands) => operands.all(operand => has_no_variables(operand))
+    :variable(_) | :quantify(_, _, _) => false
+  }
+}
+
+proof fn ignores_state(term: Term, scene: Scene, bound: Variable, datum: Datum) {
+  require has_no_variables(term)
+  claim meaning(term, scene.set(bound, datum)) == meaning(term, scene)
+
+  if term.shape is :apply(_, operands) {
+    prove every operand in operands {
+      meaning(operand, scene.set(bound, datum)) == meaning(operand, scene)
+    } by {
+      ignores_state(operand, scene, bound, datum)
+    }
+  }
+}
+
+// What's known outside a quantifier is still right inside it, so nothing is captured.
+proof fn stays_right(known: Known, scene: Scene, bound: Variable, datum: Datum) {
+  require is_right(known, scene)
+  claim is_right(known, scene.set(bound, datum))
+
+  prove every _, term in known {
+    meaning(term, scene.set(bound, datum)) == meaning(term, scene)
+  } by {
+    ignores_state(term, scene, bound, datum)
   }
 }

@@ -1,0 +1,51 @@
+// What a task becomes once its variables are replaced with named values.
+
+import ../backward { Kind }
+import ../logic { Term, Value }
+import ./meaning { Scene, holds, meaning }
+
+// Steps are listed in the order of the program. Each is known to those that come after it.
+pub type Step =
+  | define(Value, Term)
+  | given(Term)
+  | show(Kind, Text, Term)  // This becomes a claim, and the text is its source.
+  | branch(Term, Frozen<List<Step>>, Frozen<List<Step>>)
+  | aside(Frozen<List<Step>>)  // What's given in here isn't known afterward.
+
+// True if what these steps define and give is so.
+pub spec fn all_pass(steps: [Step], scene: Scene) -> Bool {
+  every step in steps { passes(step, scene) }
+}
+
+pub spec fn passes(step: Step, scene: Scene) -> Bool {
+  match step {
+    :define(value, term) => scene.value(value) == meaning(term, scene)
+    :given(term) => holds(term, scene)
+    :show(_, _, _) | :aside(_) => true
+    :branch(test, then, otherwise) => if holds(test, scene) {
+      all_pass(then, scene)
+    } else {
+      all_pass(otherwise, scene)
+    }
+  }
+}
+
+// True if what these steps have to show is so, wherever the steps before it pass.
+pub spec fn all_shown(steps: [Step], scene: Scene) -> Bool {
+  every at in 0..steps.size {
+    if all_pass(steps[..at], scene) { is_shown(steps[at], scene) }
+  }
+}
+
+pub spec fn is_shown(step: Step, scene: Scene) -> Bool {
+  match step {
+    :define(_, _) | :given(_) => true
+    :show(_, _, goal) => holds(goal, scene)
+    :branch(test, then, otherwise) => if holds(test, scene) {
+      all_shown(then, scene)
+    } else {
+      all_shown(otherwise, scene)
+    }
+    :aside(inner) => all_shown(inner, scene)
+  }
+}
