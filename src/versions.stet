@@ -2,6 +2,7 @@
 
 import ../logic { Term, Value, Variable }
 import ../program { Statement }
+import ./meaning { Scene, State, meaning }
 
 // A number for each variable, which is 0 unless it's listed. At a point in a program, it's the
 // version that the variable has there. For a block, it's how many versions the block uses up.
@@ -26,18 +27,28 @@ pub fn Versions.step_back(edit self, variable: Variable, count: Int) -> Value {
 
 // Goes forward past a block that has these writes.
 pub fn Versions.add(edit self, writes: Versions) {
+  claim every variable: Variable {
+    @get(variable) == (old self).get(variable) + writes.get(variable)
+  }
+
   for variable, count in writes.numbers { @set(variable, @get(variable) + count) }
 }
 
 // Counts the versions that a block uses up. Only one arm of a branch runs, so the arms share
 // theirs. A loop needs one more than its body, for the value at the start of a turn.
 pub fn writes_in(block: [Statement]) -> Versions {
+  claim result.is_positive()
+  claim every variable: Variable { result.get(variable) == count_in(block, variable) }
+
   var writes = Versions()
   for statement in block { writes = merged(writes, writes_of(statement), :total) }
   writes
 }
 
 pub fn writes_of(statement: Statement) -> Versions {
+  claim result.is_positive()
+  claim every variable: Variable { result.get(variable) == count_of(statement, variable) }
+
   match statement.action {
     :assign(variable, _) | :choose(variable) => Versions { numbers: Map.of_pairs([(variable, 1)]) }
     :assume(_) | :assert(_) => Versions()
@@ -50,9 +61,41 @@ pub fn writes_of(statement: Statement) -> Versions {
   }
 }
 
+pub spec fn count_in(block: [Statement], variable: Variable) -> Int {
+  claim result >= 0
+
+  block.sum(statement => count_of(statement, variable))
+}
+
+pub spec fn count_of(statement: Statement, variable: Variable) -> Int {
+  claim result >= 0
+
+  match statement.action {
+    :assign(written, _) | :choose(written) => if written == variable { 1 } else { 0 }
+    :assume(_) | :assert(_) => 0
+    :branch(_, then, otherwise) => max(count_in(then, variable), count_in(otherwise, variable))
+    :while_loop(_, _, body) => if count_in(body, variable) > 0 {
+      count_in(body, variable) + 1
+    } else {
+      0
+    }
+  }
+}
+
+pub spec fn Versions.is_positive(self) -> Bool {
+  every _, number in @numbers { number > 0 }
+}
+
 type Merge = total | larger
 
 fn merged(take large: Versions, take small: Versions, merge: Merge) -> Versions {
+  proved require large.is_positive() and small.is_positive()
+  claim result.is_positive()
+  claim every variable: Variable {
+    (a, b) = (large.get(variable), small.get(variable))
+    result.get(variable) == if merge is :total { a + b } else { max(a, b) }
+  }
+
   // Visiting only the smaller one keeps deeply nested blocks cheap.
   if large.numbers.size < small.numbers.size { swap(edit large, edit small) }
   for variable, count in small.numbers {
@@ -64,9 +107,22 @@ fn merged(take large: Versions, take small: Versions, merge: Merge) -> Versions 
 }
 
 // Replaces each of the program's variables with the value that it has at this point.
-pub fn Versions.substitute(self, term: Term) -> Term { @substitute_except(term, []) }
+pub fn Versions.substitute(self, term: Term) -> Term {
+  claim @translates(term, result)
+
+  @substitute_except(term, [])
+}
 
 fn Versions.substitute_except(self, term: Term, bound: [Variable]) -> Term {
+  claim result.sort == term.sort
+  claim every scene: Scene {
+    every state: State {
+      if @stand_for(state, scene, bound) {
+        meaning(result, scene) == meaning(term, Scene { world: scene.world, state })
+      }
+    }
+  }
+
   match term.shape {
     :number(_) | :truth(_) => term
     :variable(variable) => if bound.has(variable) {
@@ -80,7 +136,51 @@ fn Versions.substitute_except(self, term: Term, bound: [Variable]) -> Term {
     }
     :apply(operator, operands) =>
       Term.of_shape(:apply(operator, operands.map(operand => @substitute_except(operand, bound))))
-    :quantify(quantifier, variable, body) =>
-      Term.of_shape(:quantify(quantifier, variable, @substitute_except(body, bound + [variable])))
+    :quantify(quantifier, variable, body) => {
+      inner = bound + [variable]
+      named = @substitute_except(body, inner)
+      prove every scene: Scene {
+        every state: State {
+          every one in scene.world.domain {
+            if @stand_for(state, scene, bound) {
+              meaning(named, scene.set(variable, one))
+                == meaning(body, Scene { world: scene.world, state }.set(variable, one))
+            }
+          }
+        }
+      } by {
+        prove if @stand_for(state, scene, bound) {
+          @stand_for(:set(state, variable, one), scene.set(variable, one), inner)
+        }
+      }
+
+      Term.of_shape(:quantify(quantifier, variable, named))
+    }
+  }
+}
+
+// True if `named` means what `term` does, in whatever state these versions stand for. A captured
+// variable would make that false.
+pub spec fn Versions.translates(self, term: Term, named: Term) -> Bool {
+  named.sort == term.sort and every scene: Scene {
+    every state: State {
+      if @stand_for(state, scene, []) {
+        meaning(named, scene) == meaning(term, Scene { world: scene.world, state })
+      }
+    }
+  }
+}
+
+// True if each variable of `state` is equal to its value in the scene at these versions, or if it's
+// bound, to the scene's variable.
+pub spec fn Versions.stand_for(self, state: State, scene: Scene, bound: [Variable]) -> Bool {
+  every variable: Variable {
+    datum = if bound.has(variable) {
+      scene.state.get(variable)
+    } else {
+      scene.version(variable, @get(variable))
+    }
+
+    state.get(variable).as_sort(variable.sort) == datum.as_sort(variable.sort)
   }
 }
