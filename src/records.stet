@@ -1,0 +1,182 @@
+// The idea behind the proof that `pull_back` is sound.
+//
+// As a run goes on, write down each value under its version. Later entries never disturb earlier
+// ones, since versions only grow. So the steps that the run has been through pass however the
+// record is completed, and what they have to show is then true of the run itself.
+
+import ../logic { Variable }
+import ./meaning { Naming, Scene, State, World }
+import ./runs { Ending }
+import ./steps { Step, all_pass, all_shown }
+import ./versions { Versions }
+
+// The values of a run, which are filled in up to these versions.
+pub spec data Record { world: World, naming: Naming, versions: Versions }
+
+pub spec fn Record.scene(self) -> Scene { Scene { world: @world, naming: @naming } }
+
+pub spec fn Record.ends_in(self, state: State) -> Bool { @versions.stand_for(state, @scene(), []) }
+
+// True if `naming` is one way to complete this record.
+pub spec fn Record.allows(self, naming: Naming) -> Bool {
+  every variable: Variable {
+    every version in 0..@versions.get(variable) + 1 {
+      naming.get(variable, version) == @naming.get(variable, version)
+    }
+  }
+}
+
+pub spec fn Record.passes(self, steps: [Step]) -> Bool {
+  every naming: Naming {
+    if @allows(naming) { all_pass(steps, Scene { world: @world, naming }) }
+  }
+}
+
+pub spec fn Record.shows(self, steps: [Step]) -> Bool {
+  every naming: Naming {
+    if @allows(naming) { all_shown(steps, Scene { world: @world, naming }) }
+  }
+}
+
+pub spec fn Record.moved(self, naming: Naming, versions: Versions) -> Record {
+  Record { world: @world, naming, versions }
+}
+
+// True if the ending broke no assertion, and the record can be carried on to it through the steps.
+pub spec fn Record.explains(self, ending: Ending, steps: [Step], after: Versions) -> Bool {
+  match ending {
+    :abandoned => true
+    :broke_assertion => false
+    :finished(machine) => any naming: Naming { @reaches(naming, after, steps, machine.state) }
+  }
+}
+
+pub spec fn Record.reaches(
+  self,
+  naming: Naming,
+  after: Versions,
+  steps: [Step],
+  state: State,
+) -> Bool {
+  @allows(naming) and @moved(naming, after).ends_in(state) and @moved(naming, after).passes(steps)
+}
+
+pub spec fn in_order(before: Versions, after: Versions) -> Bool {
+  every variable: Variable { 0 <= before.get(variable) <= after.get(variable) }
+}
+
+// Every way to complete a record has the state that it ends in.
+pub proof fn completion_ends_in(record: Record, naming: Naming, state: State) {
+  require in_order(record.versions, record.versions), record.allows(naming), record.ends_in(state)
+  claim record.versions.stand_for(state, Scene { world: record.world, naming }, [])
+}
+
+pub proof fn steps_join(first: [Step], second: [Step], scene: Scene) {
+  claim all_pass(first + second, scene) == (all_pass(first, scene) and all_pass(second, scene))
+  claim if all_shown(first + second, scene) { all_shown(first, scene) }
+  claim if all_shown(first + second, scene) and all_pass(first, scene) { all_shown(second, scene) }
+}
+
+pub proof fn shows_first(record: Record, first: [Step], second: [Step]) {
+  require record.shows(first + second)
+  claim record.shows(first)
+
+  prove every naming: Naming {
+    if record.allows(naming) { all_shown(first, Scene { world: record.world, naming }) }
+  } by {
+    steps_join(first, second, Scene { world: record.world, naming })
+  }
+}
+
+// Once a record has been carried through the first steps, the second ones are shown from there.
+pub proof fn shows_second(
+  record: Record,
+  naming: Naming,
+  middle: Versions,
+  first: [Step],
+  second: [Step],
+) {
+  require in_order(record.versions, middle), record.allows(naming)
+  require record.moved(naming, middle).passes(first), record.shows(first + second)
+  claim record.moved(naming, middle).shows(second)
+
+  prove every whole: Naming {
+    if record.moved(naming, middle).allows(whole) {
+      all_shown(second, Scene { world: record.world, naming: whole })
+    }
+  } by {
+    prove record.allows(whole)
+    steps_join(first, second, Scene { world: record.world, naming: whole })
+  }
+}
+
+// What the second steps explain from there, both explain from the start.
+pub proof fn explains_both(
+  record: Record,
+  naming: Naming,
+  middle: Versions,
+  first: [Step],
+  second: [Step],
+  after: Versions,
+  ending: Ending,
+) {
+  spec next = record.moved(naming, middle)
+
+  require in_order(record.versions, middle), in_order(middle, after), record.allows(naming)
+  require next.passes(first), next.explains(ending, second, after)
+
+  claim record.explains(ending, first + second, after)
+
+  if ending is :finished(machine) {
+    prove every last: Naming {
+      if next.reaches(last, after, second, machine.state) {
+        record.reaches(last, after, first + second, machine.state)
+      }
+    } by {
+      prove every whole: Naming {
+        if record.moved(last, after).allows(whole) {
+          all_pass(first + second, Scene { world: record.world, naming: whole })
+        }
+      } by {
+        prove next.allows(whole)
+        steps_join(first, second, Scene { world: record.world, naming: whole })
+      }
+    }
+  }
+}
+
+// True if only the variables whose versions go up by `after` differ in this state.
+pub spec fn Record.can_jump(self, after: Versions, state: State) -> Bool {
+  every variable: Variable {
+    if @versions.get(variable) == after.get(variable) {
+      state.get(variable).as_sort(variable.sort)
+        == @scene().version(variable, after.get(variable)).as_sort(variable.sort)
+    }
+  }
+}
+
+// Writes down a new state, under later versions.
+pub spec fn Record.jump(self, after: Versions, state: State) -> Naming {
+  opaque
+
+  require in_order(@versions, after), @can_jump(after, state)
+  claim @allows(result) and @moved(result, after).ends_in(state)
+
+  var naming = @naming
+  entries = after.numbers.entry_list()
+  for at, entry in entries {
+    invariant @allows(naming)
+    invariant every variable: Variable {
+      if @versions.get(variable) < after.get(variable)
+          and any done in entries[..at] { done.key == variable } {
+        naming.get(variable, after.get(variable)) == state.get(variable)
+      }
+    }
+
+    if @versions.get(entry.key) < entry.value {
+      naming = :set(naming, entry.key, entry.value, state.get(entry.key))
+    }
+  }
+
+  naming
+}
