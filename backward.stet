@@ -6,14 +6,25 @@ import ./logic { Term }
 import ./program { Task }
 import ./src/collect { collect }
 import ./src/inspect
-import ./src/meaning { Scene, holds }
+import ./src/meaning { Naming, Scene, World, holds }
 import ./src/pull_back { pull_back }
+import ./src/runs { Supplies, goes_wrong }
 import ./src/simplify { simplify }
 
 // Returns one claim for each assertion and goal, and two for each invariant, in the order that a
 // run would meet them. If they're all true, then no run that starts under the assumptions breaks
 // an assertion, and each one that finishes meets the goals.
 pub fn claims_for(task: Task) -> List<Claim> fails Problem {
+  // If the claims are true at some start, whatever their intermediate values are, then no run from
+  // that start goes wrong.
+  claim if succeeds {
+    every world: World {
+      if every naming: Naming { result.all(one => one.is_true(Scene { world, naming })) } {
+        every supplies: Supplies { not goes_wrong(task, world, supplies) }
+      }
+    }
+  }
+
   inspect.inspect(task)
   collect(simplify(pull_back(task)))
 }

@@ -2,7 +2,7 @@
 
 import ../logic { Term, Variable }
 import ../program { Condition, Statement }
-import ./meaning { Naming, Scene }
+import ./meaning { Naming, Scene, holds }
 import ./records { explains_both, in_order, shows_first, shows_second }
 import ./rules { Trial, is_sound, is_sound_one, reads }
 import ./runs { all_hold, is_true, run, run_one }
@@ -62,6 +62,31 @@ pub proof fn givens_suppose(steps: [Step], conditions: [Condition], versions: Ve
     if steps[at] is :given(named) and trial.is_at(versions) {
       reads(trial, versions, conditions[at].term, named)
     }
+  }
+}
+
+pub proof fn test_supposed(
+  steps: [Step],
+  conditions: [Condition],
+  test: Term,
+  outcome: Bool,
+  versions: Versions,
+  named: Term,
+  last: Step,
+) {
+  require in_order(versions, versions),
+    supposes(steps, conditions, versions),
+    versions.translates(test, named)
+  require last is :given(fact)
+    and every scene: Scene { holds(fact, scene) == (holds(named, scene) == outcome) }
+  claim supposes_test(steps + [last], conditions, test, outcome, versions)
+
+  prove every trial: Trial {
+    if trial.is_at(versions) and is_true(test, trial.world, trial.machine) == outcome {
+      trial.record(versions).passes([last])
+    }
+  } by {
+    reads(trial, versions, test, named)
   }
 }
 

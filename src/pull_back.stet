@@ -5,66 +5,152 @@
 // an assignment only has to say what x@2 is, and both arms of a branch can speak of the same x@2.
 
 import ../backward { Kind }
-import ../logic { Term }
+import ../logic { Term, Variable }
 import ../program { Condition, Statement, Task }
+import ./fold
+import ./loop_rule {
+  Loop, checks, givens_suppose, loop_rule, shows_check, supposes, supposes_test, test_supposed,
+}
+import ./records { in_order }
+import ./rules { is_sound, is_sound_one }
 import ./steps { Step }
-import ./versions { Versions, writes_in, writes_of }
+import ./task_rule { guarantees, task_rule }
+import ./versions { Versions, count_in, count_of, writes_in, writes_of }
 
 pub fn pull_back(task: Task) -> List<Step> {
+  claim guarantees(result, task)
+
   // Counting down from here leaves each variable at version 0 when the start is reached.
   var versions = writes_in(task.body)
+  spec after = versions
   goals = shows(:goal, task.goals, versions)
   body = pull_back_block(task.body, edit versions)
-  givens(task.assumptions, versions) + body + goals
+  assumptions = givens(task.assumptions, versions)
+
+  proof task_rule(task, assumptions, versions, body, after, goals)
+  assumptions + (body + goals)
 }
 
 // Moves `versions` from the end of the block to its start, as the next few functions do too.
 fn pull_back_block(block: [Statement], edit versions: Versions) -> List<Step> {
+  proved require every v: Variable { versions.get(v) >= count_in(block, v) }
+  claim every v: Variable {
+    versions.get(v) == (old versions).get(v) - count_in(block, v)
+  }
+
+  claim is_sound(block, versions, result, old versions)
+
   var latest_first = List<Step>()
-  for statement in reverse block {
-    latest_first.append(pull_back_statement(statement, edit versions).reversed())
+  proof rules.empty_rule(block[block.size..], versions)
+  for at, statement in reverse block {
+    invariant every v: Variable {
+      versions.get(v) == (old versions).get(v) - count_in(block[at..], v)
+    }
+
+    invariant is_sound(block[at..], versions, latest_first.reversed(), old versions)
+
+    prove every v: Variable {
+      count_in(block[at..], v) == count_of(statement, v) + count_in(block[at + 1..], v)
+    }
+
+    prove every v: Variable {
+      count_in(block, v) == count_in(block[..at], v) + count_in(block[at..], v)
+    }
+
+    spec middle = versions
+    spec rest = latest_first.reversed()
+    steps = pull_back_statement(statement, edit versions)
+    proof rules.sequence_rule(block[at..], versions, steps, middle, rest, old versions)
+    latest_first.append(steps.reversed())
+    prove latest_first.reversed() == steps + rest
   }
 
   latest_first.reversed()
 }
 
 fn pull_back_statement(statement: Statement, edit versions: Versions) -> List<Step> {
+  proved require every v: Variable { versions.get(v) >= count_of(statement, v) }
+  claim every v: Variable {
+    versions.get(v) == (old versions).get(v) - count_of(statement, v)
+  }
+
+  claim is_sound_one(statement, versions, result, old versions)
+
   match statement.action {
     :assign(variable, term) => {
       assigned = versions.step_back(variable, 1)
-      [:define(assigned, versions.substitute(term))]
+      step = Step.define(assigned, versions.substitute(term))
+      proof rules.assign_rule(statement, versions, step, old versions)
+      [step]
     }
     :choose(variable) => {
       _ = versions.step_back(variable, 1)
+      proof rules.choose_rule(statement, versions, old versions)
       []
     }
-    :assume(test) => [:given(versions.substitute(test))]
-    :assert(test) => {
+    :assume(test) | :assert(test) => {
       fact = versions.substitute(test)
-      [:show(:assertion, statement.source, fact), :given(fact)]
+      spec named = fact
+      steps: List<Step> = if statement.action is :assert(_) {
+        [:show(:assertion, statement.source, fact), :given(fact)]
+      } else {
+        [:given(fact)]
+      }
+
+      proof rules.test_rule(statement, versions, named, steps)
+      steps
     }
     :branch(test, then, otherwise) => {
       writes = writes_of(statement)
       otherwise_steps = pull_back_arm(otherwise, writes, edit versions)
+      spec start = versions
+
       versions.add(writes)
+      spec end = versions
       then_steps = pull_back_arm(then, writes, edit versions)
-      [:branch(versions.substitute(test), Frozen.of(then_steps), Frozen.of(otherwise_steps))]
+      proof rules.same_rule(then, versions, then_steps, end, versions, old versions)
+      proof rules.same_rule(otherwise, start, otherwise_steps, old versions, versions, old versions)
+
+      step =
+        Step.branch(versions.substitute(test), Frozen.of(then_steps), Frozen.of(otherwise_steps))
+      proof rules.branch_rule(statement, versions, step, old versions)
+      [step]
     }
-    :while_loop(test, invariants, body) => pull_back_loop(test, invariants, body, edit versions)
+    :while_loop(_, _, _) => pull_back_loop(statement, edit versions)
   }
 }
 
 // Both arms have to start from the same versions. So if this one writes a variable less often than
 // the whole branch does, it starts by copying the variable's value to a later version.
 fn pull_back_arm(arm: [Statement], branch_writes: Versions, edit versions: Versions) -> List<Step> {
+  proved require every v: Variable { versions.get(v) >= branch_writes.get(v) >= count_in(arm, v) }
+  claim every v: Variable {
+    versions.get(v) == (old versions).get(v) - branch_writes.get(v)
+  }
+
+  claim is_sound(arm, versions, result, old versions)
+
   arm_writes = writes_in(arm)
   steps = pull_back_block(arm, edit versions)
   var copies = List<Step>()
   for variable, count in branch_writes.numbers {
+    invariant every v: Variable {
+      versions.get(v)
+        == (old versions).get(v)
+          - if _rest.has(v) { count_in(arm, v) } else { branch_writes.get(v) }
+    }
+
+    invariant is_sound(arm, versions, copies.reversed() + steps, old versions)
+
     unused = count - arm_writes.get(variable)
     if unused > 0 {
+      spec middle = versions
+      spec rest = copies.reversed() + steps
       later = versions.step_back(variable, unused)
-      copies.push(:define(later, Term.of_shape(:value(versions.value(variable)))))
+      step = Step.define(later, Term.of_shape(:value(versions.value(variable))))
+      proof rules.copy_rule(arm, versions, step, middle, rest, old versions)
+      prove (copies + [step]).reversed() + steps == [step] + rest
+      copies.push(step)
     }
   }
 
@@ -73,33 +159,74 @@ fn pull_back_arm(arm: [Statement], branch_writes: Versions, edit versions: Versi
 
 // The end of a turn shares its versions with the loop's exit. That's safe because the turn is an
 // aside, so no claim speaks of both.
-fn pull_back_loop(
-  test: Term,
-  invariants: [Condition],
-  body: [Statement],
-  edit versions: Versions,
-) -> List<Step> {
-  exit = givens(invariants, versions) + [Step.given(opposite_of(versions.substitute(test)))]
+fn pull_back_loop(statement: Statement, edit versions: Versions) -> List<Step> {
+  proved require every v: Variable { versions.get(v) >= count_of(statement, v) }
+  claim every v: Variable {
+    versions.get(v) == (old versions).get(v) - count_of(statement, v)
+  }
+
+  claim is_sound_one(statement, versions, result, old versions)
+
+  :while_loop(test, invariants, body) = statement.action else never
+  exit = givens_at_test(invariants, test, false, versions)
 
   turn_end = shows(:invariant_preserved, invariants, versions)
   body_steps = pull_back_block(body, edit versions)
-  turn_start = givens(invariants, versions) + [Step.given(versions.substitute(test))]
+  turn_start = givens_at_test(invariants, test, true, versions)
 
   // A turn may start with any values of the variables that the body changes.
-  for variable, _ in writes_in(body).numbers { _ = versions.step_back(variable, 1) }
-
+  spec head = versions
+  versions.step_back_each(writes_in(body))
   entry = shows(:invariant_on_entry, invariants, versions)
-  entry + [Step.aside(Frozen.of(turn_start + body_steps + turn_end))] + exit
+
+  spec parts = Loop {
+    before: versions,
+    head,
+    after: old versions,
+    turn_start,
+    body: body_steps,
+    turn_end,
+    exit,
+  }
+
+  turn = Step.aside(Frozen.of(turn_start + (body_steps + turn_end)))
+  proof loop_rule(statement, parts, entry, turn)
+  entry + [turn] + exit
+}
+
+// What's known once a loop's test has had this outcome.
+fn givens_at_test(
+  invariants: [Condition],
+  test: Term,
+  outcome: Bool,
+  versions: Versions,
+) -> List<Step> {
+  proved require in_order(versions, versions)
+  claim supposes_test(result, invariants, test, outcome, versions)
+
+  steps = givens(invariants, versions)
+  named = versions.substitute(test)
+  spec tested = named
+  last = Step.given(if outcome { named } else { fold.opposite(named) })
+  proof test_supposed(steps, invariants, test, outcome, versions, tested, last)
+  steps + [last]
 }
 
 fn givens(conditions: [Condition], versions: Versions) -> List<Step> {
-  conditions.map(condition => Step.given(versions.substitute(condition.term)))
+  proved require in_order(versions, versions)
+  claim supposes(result, conditions, versions)
+
+  steps = conditions.map(condition => Step.given(versions.substitute(condition.term)))
+  proof givens_suppose(steps, conditions, versions)
+  steps
 }
 
 fn shows(kind: Kind, conditions: [Condition], versions: Versions) -> List<Step> {
-  conditions.map(
+  claim checks(result, conditions, versions)
+
+  steps = conditions.map(
     condition => Step.show(kind, condition.source, versions.substitute(condition.term))
   )
+  proof shows_check(steps, conditions, versions)
+  steps
 }
-
-fn opposite_of(test: Term) -> Term { Term.of_shape(:apply(:opposite, [test])) }

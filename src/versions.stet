@@ -25,6 +25,16 @@ pub fn Versions.step_back(edit self, variable: Variable, count: Int) -> Value {
   later
 }
 
+// Goes back past one write of each variable that's among these writes.
+pub fn Versions.step_back_each(edit self, writes: Versions) {
+  proved require writes.is_positive()
+  claim every variable: Variable {
+    @get(variable) == (old self).get(variable) - min(writes.get(variable), 1)
+  }
+
+  for variable, _ in writes.numbers { _ = @step_back(variable, 1) }
+}
+
 // Goes forward past a block that has these writes.
 pub fn Versions.add(edit self, writes: Versions) {
   claim every variable: Variable {
