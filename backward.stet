@@ -25,6 +25,12 @@ pub fn claims_for(task: Task) -> List<Claim> fails Problem {
     }
   }
 
+  // A loop without an invariant is never skipped, and the report names every one.
+  claim if inspect.has_bare_loop(task.body) { fails }
+  claim if fails :missing_invariants(sources) {
+    not sources.is_empty() and sources == inspect.bare_loops(task.body)
+  }
+
   inspect.inspect(task)
   collect(simplify(pull_back(task)))
 }

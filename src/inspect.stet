@@ -9,6 +9,11 @@ import ../program { Condition, Statement, Task }
 pub const max_nesting = 1000
 
 pub fn inspect(task: Task) fails Problem {
+  claim if has_bare_loop(task.body) { fails }
+  claim if fails :missing_invariants(sources) {
+    not sources.is_empty() and sources == bare_loops(task.body)
+  }
+
   var names = Names {}
   names.check_conditions(task.assumptions)
   names.check_block(task.body, 1)
@@ -18,8 +23,30 @@ pub fn inspect(task: Task) fails Problem {
   if not sources.is_empty() { fail :missing_invariants(sources) }
 }
 
+// True if there's a loop without an invariant, at any depth.
+pub spec fn has_bare_loop(block: [Statement]) -> Bool {
+  block.any(statement => match statement.action {
+    :branch(_, then, otherwise) => has_bare_loop(then) or has_bare_loop(otherwise)
+    :while_loop(_, invariants, body) => invariants.is_empty() or has_bare_loop(body)
+    else => false
+  })
+}
+
+// The sources of those loops, in order.
+pub spec fn bare_loops(block: [Statement]) -> [Text] {
+  block.flat_map(statement => match statement.action {
+    :branch(_, then, otherwise) => bare_loops(then) + bare_loops(otherwise)
+    :while_loop(_, [], body) => [statement.source] + bare_loops(body)
+    :while_loop(_, _, body) => bare_loops(body)
+    else => []
+  })
+}
+
 // Returns the sources of all such loops in order, even of those that no run can reach.
 fn loops_without_invariants(block: [Statement]) -> List<Text> {
+  claim result == bare_loops(block)
+  claim result.is_empty() == not has_bare_loop(block)
+
   var sources = List<Text>()
   for statement in block {
     match statement.action {
@@ -43,6 +70,8 @@ fn loops_without_invariants(block: [Statement]) -> List<Text> {
 type Names { variables: Map<Text, Sort> = Map(), functions: Map<Text, Function> = Map() }
 
 fn Names.check_block(edit self, block: [Statement], depth: Int) fails Problem {
+  claim never fails :missing_invariants(_)
+
   for statement in block {
     source = statement.source
     if depth > max_nesting { fail :too_deep(source) }
@@ -73,6 +102,8 @@ fn Names.check_conditions(edit self, conditions: [Condition]) fails Problem {
 }
 
 fn Names.check_term(edit self, term: Term, source: Str, depth: Int) fails Problem {
+  claim never fails :missing_invariants(_)
+
   if depth > max_nesting { fail :too_deep(source) }
 
   match term.shape {
