@@ -10,6 +10,7 @@ import ./src/meaning { Naming, Scene, World, holds }
 import ./src/pull_back { pull_back }
 import ./src/runs { Supplies, goes_wrong }
 import ./src/simplify { simplify }
+import ./src/sizes { claim_size, task_size }
 
 // Returns one claim for each assertion and goal, and two for each invariant, in the order that a
 // run would meet them. If they're all true, then no run that starts under the assumptions breaks
@@ -29,6 +30,11 @@ pub fn claims_for(task: Task) -> List<Claim> fails Problem {
   claim if inspect.has_bare_loop(task.body) { fails }
   claim if fails :missing_invariants(sources) {
     not sources.is_empty() and sources == inspect.bare_loops(task.body)
+  }
+
+  // A claim's size is linear in the task's, however many branches follow one another.
+  claim if succeeds {
+    every one in result { claim_size(one) <= 1 + 42 * task_size(task) }
   }
 
   inspect.inspect(task)

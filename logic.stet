@@ -7,6 +7,7 @@ pub module
 
 import big
 import ./src/notation
+import ./src/sizes { size_of }
 
 // An array has an integer at every integer index, and no length.
 pub type Sort = integer | boolean | array
@@ -232,6 +233,8 @@ fn quantify(quantifier: Quantifier, bound: Term, body: Term) -> Term fails TermE
 
 // Counts the constants, names, operators and quantifiers in this term, as it would be written out.
 pub fn Term.size(self) -> Int {
+  claim result == size_of(self)
+
   match @shape {
     :number(_) | :truth(_) | :variable(_) | :value(_) => 1
     :apply(_, operands) => 1 + operands.sum(operand => operand.size())

@@ -4,12 +4,15 @@ import ../backward { Claim, Kind }
 import ../logic { Term, Value, truth }
 import ./fold { all_of, conjuncts, fold, opposite }
 import ./meaning { Scene, holds }
+import ./sizes { claim_size, size_of, step_size, steps_size, total_size }
 import ./steps { Step, all_pass, all_shown, passes }
 
 pub fn collect(steps: [Step]) -> List<Claim> {
   claim every scene: Scene {
     if all_true(result, scene) { all_shown(steps, scene) }
   }
+
+  claim every one in result { claim_size(one) <= 1 + steps_size(steps) }
 
   var path = List<Step>(), pool = Pool {}
   claims_in(steps, edit path, edit pool)
@@ -26,10 +29,13 @@ fn claims_in(steps: [Step], edit path: List<Step>, edit pool: Pool) -> List<Clai
     if all_true(result, scene) and all_pass(path, scene) { all_shown(steps, scene) }
   }
 
+  claim every one in result { claim_size(one) <= 1 + steps_size(path) + steps_size(steps) }
+
   start = path.size
   var claims = List<Claim>()
   for at, step in steps {
     invariant path == old path + steps[..at]
+    invariant every one in claims { claim_size(one) <= 1 + steps_size(path) }
     invariant every scene: Scene {
       if all_true(claims, scene) and all_pass(old path, scene) { all_shown(steps[..at], scene) }
     }
@@ -59,6 +65,10 @@ fn claims_under(test: Term, arm: [Step], edit path: List<Step>, edit pool: Pool)
     }
   }
 
+  claim every one in result {
+    claim_size(one) <= 1 + steps_size(path) + size_of(test) + steps_size(arm)
+  }
+
   path.push(:given(test))
   claims = claims_in(arm, edit path, edit pool)
   _ = path.pop()
@@ -70,6 +80,8 @@ fn claim_at(path: [Step], kind: Kind, source: Str, goal: Term, edit pool: Pool) 
   claim every scene: Scene {
     if result.is_true(scene) and all_pass(path, scene) { holds(goal, scene) }
   }
+
+  claim claim_size(result) <= 1 + steps_size(path) + size_of(goal)
 
   settled = Claim { kind, source, givens: [], goal: truth(true) }
   if goal.shape is :truth(true) { return settled }
@@ -98,8 +110,11 @@ fn outcome(steps: [Step], edit needed: Set<Value>) -> Term {
     if all_pass(steps, scene) { holds(result, scene) }
   }
 
+  claim size_of(result) <= 1 + steps_size(steps)
+
   var latest_first = List<Term>()
-  for step in reverse steps {
+  for at, step in reverse steps {
+    invariant total_size(latest_first) <= steps_size(steps[at..])
     invariant every scene: Scene {
       if all_pass(steps, scene) {
         every fact in latest_first { holds(fact, scene) }
@@ -118,6 +133,8 @@ fn fact_of(step: Step, edit needed: Set<Value>) -> Term? {
       if passes(step, scene) { holds(fact, scene) }
     }
   }
+
+  claim if result is some(fact) { size_of(fact) <= step_size(step) }
 
   match step {
     :define(value, term) => {

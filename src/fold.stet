@@ -3,11 +3,13 @@
 import big { Integer }
 import ../logic { Operator, Quantifier, Term, Variable, big_number, number, result_sort, truth }
 import ./meaning { Scene, applied, are_equal, holds, meaning, number_of, quotient_of }
+import ./sizes { size_of, total_size }
 
 // Applies an operator to operands that are already folded.
 pub fn fold(operator: Operator, operands: [Term]) -> Term {
   require result_sort(operator, operands) is not none
   claim is_application(result, operator, operands)
+  claim size_of(result) <= 1 + total_size(operands)
 
   simpler(operator, operands) else Term.of_shape(:apply(operator, operands))
 }
@@ -30,12 +32,15 @@ pub fn fold_quantifier(quantifier: Quantifier, bound: Variable, body: Term) -> T
     }
   }
 
+  claim size_of(result) <= 1 + size_of(body)
+
   if body.shape is :truth(_) { body } else { Term.of_shape(:quantify(quantifier, bound, body)) }
 }
 
 fn simpler(operator: Operator, operands: [Term]) -> Term? {
   proved require result_sort(operator, operands) is not none
   claim if result is some(term) { is_application(term, operator, operands) }
+  claim if result is some(term) { size_of(term) <= 1 + total_size(operands) }
 
   match (operator, operands) {
     (:add, [a, b]) => sum(a, b)
@@ -83,6 +88,8 @@ fn shifted(term: Term, shift: Integer) -> Term {
   claim every scene: Scene {
     number_of(result, scene) == number_of(term, scene) + shift.value()
   }
+
+  claim size_of(result) <= size_of(term) + 2
 
   offset = offset_of(term)
   amount = offset.amount.add(shift)
@@ -217,6 +224,7 @@ pub fn opposite(test: Term) -> Term {
   require test.sort is :boolean
   claim result.sort is :boolean
   claim every scene: Scene { holds(result, scene) == not holds(test, scene) }
+  claim size_of(result) <= 1 + size_of(test)
 
   match test.shape {
     :truth(is_true) => truth(not is_true)
@@ -234,7 +242,19 @@ pub fn all_of(tests: [Term]) -> Term {
     holds(result, scene) == tests.all(test => holds(test, scene))
   }
 
-  parts = tests.flat_map(test => conjuncts(test))
+  claim size_of(result) <= 1 + total_size(tests)
+
+  var parts = List<Term>()
+  for at, test in tests {
+    invariant total_size(parts) <= total_size(tests[..at])
+    invariant every part in parts { part.sort is :boolean }
+    invariant every scene: Scene {
+      parts.all(part => holds(part, scene)) == tests[..at].all(done => holds(done, scene))
+    }
+
+    parts.append(conjuncts(test))
+  }
+
   if parts.any(part => part.shape is :truth(false)) { return truth(false) }
   match parts {
     [] => truth(true)
@@ -249,6 +269,7 @@ pub fn conjuncts(test: Term) -> List<Term> {
   }
 
   claim every scene: Scene { holds(test, scene) == result.all(part => holds(part, scene)) }
+  claim total_size(result) <= size_of(test)
 
   match test.shape {
     :truth(true) => []
@@ -264,7 +285,19 @@ fn any_of(tests: [Term]) -> Term {
     holds(result, scene) == tests.any(test => holds(test, scene))
   }
 
-  parts = tests.flat_map(test => disjuncts(test))
+  claim size_of(result) <= 1 + total_size(tests)
+
+  var parts = List<Term>()
+  for at, test in tests {
+    invariant total_size(parts) <= total_size(tests[..at])
+    invariant every part in parts { part.sort is :boolean }
+    invariant every scene: Scene {
+      parts.any(part => holds(part, scene)) == tests[..at].any(done => holds(done, scene))
+    }
+
+    parts.append(disjuncts(test))
+  }
+
   if parts.any(part => part.shape is :truth(true)) { return truth(true) }
   match parts {
     [] => truth(false)
@@ -279,6 +312,7 @@ fn disjuncts(test: Term) -> List<Term> {
   }
 
   claim every scene: Scene { holds(test, scene) == result.any(part => holds(part, scene)) }
+  claim total_size(result) <= size_of(test)
 
   match test.shape {
     :truth(false) => []
@@ -290,6 +324,7 @@ fn disjuncts(test: Term) -> List<Term> {
 fn implication(premise: Term, conclusion: Term) -> Term {
   proved require premise.sort is :boolean and conclusion.sort is :boolean
   claim is_application(result, :implies, [premise, conclusion])
+  claim size_of(result) <= 1 + size_of(premise) + size_of(conclusion)
 
   if premise.shape is :truth(is_true) {
     return if is_true { conclusion } else { truth(true) }
@@ -303,6 +338,7 @@ fn implication(premise: Term, conclusion: Term) -> Term {
 fn choice(test: Term, then: Term, otherwise: Term) -> Term? {
   proved require test.sort is :boolean and then.sort == otherwise.sort
   claim if result is some(term) { is_application(term, :if_else, [test, then, otherwise]) }
+  claim if result is some(term) { size_of(term) <= 1 + total_size([test, then, otherwise]) }
 
   if test.shape is :truth(is_true) {
     return if is_true { then } else { otherwise }
@@ -323,6 +359,7 @@ fn choice(test: Term, then: Term, otherwise: Term) -> Term? {
 fn item(items: Term, index: Term) -> Term? {
   proved require items.sort is :array and index.sort is :integer
   claim if result is some(term) { is_application(term, :item, [items, index]) }
+  claim if result is some(term) { size_of(term) <= size_of(items) + size_of(index) }
 
   :apply(:with_item, [earlier, written_index, written]) = items.shape else return none
   if (try distance(index, written_index)).is_zero() { return written }

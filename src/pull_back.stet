@@ -13,12 +13,14 @@ import ./loop_rule {
 }
 import ./records { in_order }
 import ./rules { is_sound, is_sound_one }
+import ./sizes { block_size, conditions_size, size_of, statement_size, steps_size, task_size }
 import ./steps { Step }
 import ./task_rule { guarantees, task_rule }
 import ./versions { Versions, count_in, count_of, writes_in, writes_of }
 
 pub fn pull_back(task: Task) -> List<Step> {
   claim guarantees(result, task)
+  claim steps_size(result) <= 6 * task_size(task)
 
   // Counting down from here leaves each variable at version 0 when the start is reached.
   var versions = writes_in(task.body)
@@ -39,6 +41,7 @@ fn pull_back_block(block: [Statement], edit versions: Versions) -> List<Step> {
   }
 
   claim is_sound(block, versions, result, old versions)
+  claim steps_size(result) <= 6 * block_size(block)
 
   var latest_first = List<Step>()
   proof rules.empty_rule(block[block.size..], versions)
@@ -47,6 +50,7 @@ fn pull_back_block(block: [Statement], edit versions: Versions) -> List<Step> {
       versions.get(v) == (old versions).get(v) - count_in(block[at..], v)
     }
 
+    invariant steps_size(latest_first) <= 6 * block_size(block[at..])
     invariant is_sound(block[at..], versions, latest_first.reversed(), old versions)
 
     prove every v: Variable {
@@ -75,6 +79,7 @@ fn pull_back_statement(statement: Statement, edit versions: Versions) -> List<St
   }
 
   claim is_sound_one(statement, versions, result, old versions)
+  claim steps_size(result) <= 6 * statement_size(statement)
 
   match statement.action {
     :assign(variable, term) => {
@@ -129,6 +134,7 @@ fn pull_back_arm(arm: [Statement], branch_writes: Versions, edit versions: Versi
   }
 
   claim is_sound(arm, versions, result, old versions)
+  claim steps_size(result) <= 6 * block_size(arm) + 3 * branch_writes.numbers.size
 
   arm_writes = writes_in(arm)
   steps = pull_back_block(arm, edit versions)
@@ -140,6 +146,7 @@ fn pull_back_arm(arm: [Statement], branch_writes: Versions, edit versions: Versi
           - if _rest.has(v) { count_in(arm, v) } else { branch_writes.get(v) }
     }
 
+    invariant steps_size(copies) <= 3 * (branch_writes.numbers.size - _rest.size())
     invariant is_sound(arm, versions, copies.reversed() + steps, old versions)
 
     unused = count - arm_writes.get(variable)
@@ -166,6 +173,7 @@ fn pull_back_loop(statement: Statement, edit versions: Versions) -> List<Step> {
   }
 
   claim is_sound_one(statement, versions, result, old versions)
+  claim steps_size(result) <= 6 * statement_size(statement)
 
   :while_loop(test, invariants, body) = statement.action else never
   exit = givens_at_test(invariants, test, false, versions)
@@ -203,6 +211,7 @@ fn givens_at_test(
 ) -> List<Step> {
   proved require in_order(versions, versions)
   claim supposes_test(result, invariants, test, outcome, versions)
+  claim steps_size(result) <= conditions_size(invariants) + size_of(test) + 1
 
   steps = givens(invariants, versions)
   named = versions.substitute(test)
@@ -215,6 +224,7 @@ fn givens_at_test(
 fn givens(conditions: [Condition], versions: Versions) -> List<Step> {
   proved require in_order(versions, versions)
   claim supposes(result, conditions, versions)
+  claim steps_size(result) == conditions_size(conditions)
 
   steps = conditions.map(condition => Step.given(versions.substitute(condition.term)))
   proof givens_suppose(steps, conditions, versions)
@@ -223,6 +233,7 @@ fn givens(conditions: [Condition], versions: Versions) -> List<Step> {
 
 fn shows(kind: Kind, conditions: [Condition], versions: Versions) -> List<Step> {
   claim checks(result, conditions, versions)
+  claim steps_size(result) == conditions_size(conditions)
 
   steps = conditions.map(
     condition => Step.show(kind, condition.source, versions.substitute(condition.term))

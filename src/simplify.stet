@@ -3,6 +3,7 @@
 import ../logic { Term, Value, Variable, result_sort }
 import ./fold { fold, fold_quantifier }
 import ./meaning { Datum, Scene, meaning }
+import ./sizes { size_of, step_size, steps_size }
 import ./steps { Step, all_pass, all_shown, is_shown, passes }
 
 // A larger term keeps its name. So each name grows by at most this factor, where writing out
@@ -25,8 +26,13 @@ spec fn has_right_sorts(known: Known) -> Bool {
   every value, term in known { term.sort == value.variable.sort }
 }
 
+spec fn is_short(known: Known) -> Bool {
+  every _, term in known { size_of(term) <= max_inlined_size }
+}
+
 pub fn simplify(steps: [Step]) -> List<Step> {
   claim every scene: Scene { all_shown(result, scene) == all_shown(steps, scene) }
+  claim steps_size(result) <= max_inlined_size * steps_size(steps)
 
   var known = Known()
   simplify_block(steps, edit known)
@@ -41,9 +47,15 @@ fn simplify_block(steps: [Step], edit known: Known) -> List<Step> {
     }
   }
 
+  claim if is_short(old known) { steps_size(result) <= max_inlined_size * steps_size(steps) }
+
   var simplified = List<Step>()
   for at, step in steps {
     invariant simplified.size == at
+    invariant if is_short(old known) {
+      is_short(known) and steps_size(simplified) <= max_inlined_size * steps_size(steps[..at])
+    }
+
     invariant every value, term in known {
       (old known).get(value) == term or any earlier in steps[..at] { defines(earlier, value) }
     }
@@ -81,6 +93,10 @@ fn simplify_step(step: Step, edit known: Known) -> Step {
     }
   }
 
+  claim if is_short(old known) {
+    is_short(known) and step_size(result) <= max_inlined_size * step_size(step)
+  }
+
   match step {
     :define(value, term) => {
       simplified = simplify_term(term, known)
@@ -107,6 +123,8 @@ fn simplify_term(term: Term, known: Known) -> Term {
   claim every scene: Scene {
     if is_right(known, scene) { meaning(result, scene) == meaning(term, scene) }
   }
+
+  claim if is_short(known) { size_of(result) <= max_inlined_size * size_of(term) }
 
   match term.shape {
     :number(_) | :truth(_) | :variable(_) => term

@@ -3,6 +3,7 @@
 import ../logic { Term, Value, Variable }
 import ../program { Statement }
 import ./meaning { Scene, State, meaning }
+import ./sizes { size_of, writers_in, writers_of }
 
 // A number for each variable, which is 0 unless it's listed. At a point in a program, it's the
 // version that the variable has there. For a block, it's how many versions the block uses up.
@@ -49,6 +50,7 @@ pub fn Versions.add(edit self, writes: Versions) {
 pub fn writes_in(block: [Statement]) -> Versions {
   claim result.is_positive()
   claim every variable: Variable { result.get(variable) == count_in(block, variable) }
+  claim result.numbers.size <= writers_in(block)
 
   var writes = Versions()
   for statement in block { writes = merged(writes, writes_of(statement), :total) }
@@ -58,6 +60,7 @@ pub fn writes_in(block: [Statement]) -> Versions {
 pub fn writes_of(statement: Statement) -> Versions {
   claim result.is_positive()
   claim every variable: Variable { result.get(variable) == count_of(statement, variable) }
+  claim result.numbers.size <= writers_of(statement)
 
   match statement.action {
     :assign(variable, _) | :choose(variable) => Versions { numbers: Map.of_pairs([(variable, 1)]) }
@@ -106,6 +109,8 @@ fn merged(take large: Versions, take small: Versions, merge: Merge) -> Versions 
     result.get(variable) == if merge is :total { a + b } else { max(a, b) }
   }
 
+  claim result.numbers.size <= large.numbers.size + small.numbers.size
+
   // Visiting only the smaller one keeps deeply nested blocks cheap.
   if large.numbers.size < small.numbers.size { swap(edit large, edit small) }
   for variable, count in small.numbers {
@@ -119,6 +124,7 @@ fn merged(take large: Versions, take small: Versions, merge: Merge) -> Versions 
 // Replaces each of the program's variables with the value that it has at this point.
 pub fn Versions.substitute(self, term: Term) -> Term {
   claim @translates(term, result)
+  claim size_of(result) == size_of(term)
 
   @substitute_except(term, [])
 }
@@ -132,6 +138,8 @@ fn Versions.substitute_except(self, term: Term, bound: [Variable]) -> Term {
       }
     }
   }
+
+  claim size_of(result) == size_of(term)
 
   match term.shape {
     :number(_) | :truth(_) => term

@@ -1,0 +1,82 @@
+// The measures that the proof of a claim's size uses. Each is linear in the length of a block.
+
+import ../backward { Claim }
+import ../logic { Term }
+import ../program { Condition, Statement, Task }
+import ./steps { Step }
+
+pub spec fn size_of(term: Term) -> Int {
+  claim result >= 1
+
+  match term.shape {
+    :number(_) | :truth(_) | :variable(_) | :value(_) => 1
+    :apply(_, operands) => 1 + operands.sum(operand => size_of(operand))
+    :quantify(_, _, body) => 1 + size_of(body)
+  }
+}
+
+pub spec fn total_size(terms: [Term]) -> Int { terms.sum(term => size_of(term)) }
+
+pub spec fn claim_size(made: Claim) -> Int { total_size(made.givens) + size_of(made.goal) }
+
+pub spec fn task_size(task: Task) -> Int {
+  conditions_size(task.assumptions) + block_size(task.body) + conditions_size(task.goals)
+}
+
+pub spec fn conditions_size(conditions: [Condition]) -> Int {
+  claim result >= 0
+
+  conditions.sum(condition => size_of(condition.term))
+}
+
+pub spec fn block_size(block: [Statement]) -> Int {
+  claim result >= 0
+
+  block.sum(statement => statement_size(statement))
+}
+
+// A statement's size is that of its terms and blocks, except that a write counts once more for each
+// branch that it's inside.
+pub spec fn statement_size(statement: Statement) -> Int {
+  claim result >= 1
+
+  1 + match statement.action {
+    :choose(_) => 0
+    :assign(_, term) | :assume(term) | :assert(term) => size_of(term)
+    :branch(test, then, otherwise) =>
+      size_of(test) + block_size(then) + block_size(otherwise) + writers_of(statement)
+    :while_loop(test, invariants, body) =>
+      size_of(test) + conditions_size(invariants) + block_size(body)
+  }
+}
+
+// The number of statements that write a variable, at any depth.
+pub spec fn writers_in(block: [Statement]) -> Int { block.sum(statement => writers_of(statement)) }
+
+pub spec fn writers_of(statement: Statement) -> Int {
+  claim result >= 0
+
+  match statement.action {
+    :assign(_, _) | :choose(_) => 1
+    :assume(_) | :assert(_) => 0
+    :branch(_, then, otherwise) => writers_in(then) + writers_in(otherwise)
+    :while_loop(_, _, body) => writers_in(body)
+  }
+}
+
+pub spec fn steps_size(steps: [Step]) -> Int {
+  claim result >= 0
+
+  steps.sum(step => step_size(step))
+}
+
+pub spec fn step_size(step: Step) -> Int {
+  claim result >= 0
+
+  match step {
+    :define(_, term) => 2 + size_of(term)
+    :given(term) | :show(_, _, term) => size_of(term)
+    :branch(test, then, otherwise) => 3 + size_of(test) + steps_size(then) + steps_size(otherwise)
+    :aside(inner) => steps_size(inner)
+  }
+}
