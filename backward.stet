@@ -12,10 +12,17 @@ import ./src/runs { Supplies, goes_wrong }
 import ./src/simplify { simplify }
 import ./src/sizes { claim_size, task_size }
 
+// A native program's stack was measured to hold four times this depth.
+pub const default_max_nesting = 5000
+
 // Returns one claim for each assertion and goal, and two for each invariant, in the order that a
 // run would meet them. If they're all true, then no run that starts under the assumptions breaks
 // an assertion, and each one that finishes meets the goals.
-pub fn claims_for(task: Task) -> List<Claim> fails Problem {
+//
+// `max_nesting` limits how deep statements nest, and separately how deep a term does, so that a
+// deep task fails instead of overflowing the stack. It doesn't limit how long a block is.
+pub fn claims_for(task: Task, max_nesting: Size = default_max_nesting) -> List<Claim>
+    fails Problem {
   // If the claims are true at some start, whatever their intermediate values are, then no run from
   // that start goes wrong.
   claim if succeeds {
@@ -37,7 +44,7 @@ pub fn claims_for(task: Task) -> List<Claim> fails Problem {
     every one in result { claim_size(one) <= 1 + 42 * task_size(task) }
   }
 
-  inspect.inspect(task)
+  inspect.inspect(task, max_nesting)
   collect(simplify(pull_back(task)))
 }
 
@@ -84,7 +91,7 @@ Problem is Shown {
       :name_conflict(source, name) => "{source}: {name} is also used with other sorts"
       :intermediate_value(source) =>
         "{source}: an intermediate value only has a meaning in the claim that it came from"
-      :too_deep(source) => "{source}: this is nested more than {inspect.max_nesting} levels deep"
+      :too_deep(source) => "{source}: this is nested more deeply than max_nesting allows"
     }
   }
 }

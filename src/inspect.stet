@@ -4,20 +4,16 @@ import ../backward { Problem }
 import ../logic { Function, Sort, Term, Variable }
 import ../program { Condition, Statement, Task }
 
-// Every pass recurses, so this keeps them all within the stack. It limits how deep statements
-// nest, and separately how deep a term does. It doesn't limit how many follow one another.
-pub const max_nesting = 1000
-
-pub fn inspect(task: Task) fails Problem {
+pub fn inspect(task: Task, max_nesting: Size) fails Problem {
   claim if has_bare_loop(task.body) { fails }
   claim if fails :missing_invariants(sources) {
     not sources.is_empty() and sources == bare_loops(task.body)
   }
 
-  var names = Names {}
-  names.check_conditions(task.assumptions)
-  names.check_block(task.body, 1)
-  names.check_conditions(task.goals)
+  var inspector = Inspector { max_nesting }
+  inspector.check_conditions(task.assumptions)
+  inspector.check_block(task.body, 1)
+  inspector.check_conditions(task.goals)
 
   sources = loops_without_invariants(task.body)
   if not sources.is_empty() { fail :missing_invariants(sources) }
@@ -65,16 +61,20 @@ fn loops_without_invariants(block: [Statement]) -> List<Text> {
   sources
 }
 
-// What each name has meant so far. One name with two meanings would be two different things that
-// look alike in a claim.
-type Names { variables: Map<Text, Sort> = Map(), functions: Map<Text, Function> = Map() }
+// Remembers what each name has meant so far. One name with two meanings would be two different
+// things that look alike in a claim.
+type Inspector {
+  max_nesting: Size,
+  variables: Map<Text, Sort> = Map(),
+  functions: Map<Text, Function> = Map(),
+}
 
-fn Names.check_block(edit self, block: [Statement], depth: Int) fails Problem {
+fn Inspector.check_block(edit self, block: [Statement], depth: Int) fails Problem {
   claim never fails :missing_invariants(_)
 
   for statement in block {
     source = statement.source
-    if depth > max_nesting { fail :too_deep(source) }
+    if depth > @max_nesting { fail :too_deep(source) }
 
     match statement.action {
       :assign(variable, term) => {
@@ -97,14 +97,14 @@ fn Names.check_block(edit self, block: [Statement], depth: Int) fails Problem {
   }
 }
 
-fn Names.check_conditions(edit self, conditions: [Condition]) fails Problem {
+fn Inspector.check_conditions(edit self, conditions: [Condition]) fails Problem {
   for condition in conditions { @check_term(condition.term, condition.source, 1) }
 }
 
-fn Names.check_term(edit self, term: Term, source: Str, depth: Int) fails Problem {
+fn Inspector.check_term(edit self, term: Term, source: Str, depth: Int) fails Problem {
   claim never fails :missing_invariants(_)
 
-  if depth > max_nesting { fail :too_deep(source) }
+  if depth > @max_nesting { fail :too_deep(source) }
 
   match term.shape {
     :number(_) | :truth(_) => {}
@@ -124,13 +124,13 @@ fn Names.check_term(edit self, term: Term, source: Str, depth: Int) fails Proble
   }
 }
 
-fn Names.check_variable(edit self, variable: Variable, source: Str) fails Problem {
+fn Inspector.check_variable(edit self, variable: Variable, source: Str) fails Problem {
   if @variables.get_or_insert(variable.name, variable.sort) != variable.sort {
     fail :name_conflict(source, variable.name)
   }
 }
 
-fn Names.check_function(edit self, function: Function, source: Str) fails Problem {
+fn Inspector.check_function(edit self, function: Function, source: Str) fails Problem {
   if @functions.get_or_insert(function.name, function) != function {
     fail :name_conflict(source, function.name)
   }

@@ -1,10 +1,9 @@
 // The programs that make the textbook's rules blow up, and the deepest that's accepted.
 
-import ../backward { Claim, claims_for }
+import ../backward { Claim, claims_for, default_max_nesting }
 import ../logic { Term, boolean, integer, number }
 import ../program { Statement, Task, assign, branch, choose, condition, while_loop }
 import ../smt
-import ../src/inspect { max_nesting }
 
 fn claims_of(take body: List<Statement>) -> List<Claim> {
   claims_for(Task { body, goals: [condition("goal", integer("x").at_least(integer("y")))] })
@@ -47,14 +46,14 @@ test "the deepest statement can hold the deepest term" {
   set_time_limit(120s)
   x = integer("x")
   var term = x
-  for _ in 1..max_nesting { term = term.times(integer("y")) }
+  for _ in 1..default_max_nesting { term = term.times(integer("y")) }
 
   var statement = assign("innermost", x, term)
-  for level in 1..max_nesting {
+  for level in 1..default_max_nesting {
     statement = branch("if", boolean("p{level}"), [assign("then", x, number(level))], [statement])
   }
 
   claims = claims_of([statement])
-  expect "{claims[0]}".count("if ") == max_nesting - 1
-  expect smt.script(claims).count("(ite ") == max_nesting - 1
+  expect "{claims[0]}".count("if ") == default_max_nesting - 1
+  expect smt.script(claims).count("(ite ") == default_max_nesting - 1
 }
