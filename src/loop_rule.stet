@@ -105,8 +105,6 @@ pub proof fn shows_check(steps: [Step], conditions: [Condition], versions: Versi
   } by {
     scene = trial.record(versions).scene()
     prove all_shown(steps, scene)
-    prove every at in 0..steps.size { is_shown(steps[at], scene) }
-    prove every at in 0..steps.size { is_true(conditions[at].term, trial.world, trial.machine) }
   }
 }
 
@@ -153,10 +151,8 @@ pub proof fn loop_rule(statement: Statement, parts: Loop, entry: [Step], aside: 
   } by {
     record = trial.record(parts.before)
     ending = run_one(statement, trial.world, trial.machine, trial.fuel)
-    shows_first(record, entry + [aside], parts.exit)
     shows_first(record, entry, [aside])
     shows_second(record, trial.naming, parts.before, entry, [aside])
-    prove record.shows(parts.turn())
     remaining_turns(statement, parts, trial)
     explains_both(
       record,

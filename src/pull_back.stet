@@ -44,7 +44,6 @@ fn pull_back_block(block: [Statement], edit versions: Versions) -> List<Step> {
   claim steps_size(result) <= 6 * block_size(block)
 
   var latest_first = List<Step>()
-  proof rules.empty_rule(block[block.size..], versions)
   for at, statement in reverse block {
     invariant every v: Variable {
       versions.get(v) == (old versions).get(v) - count_in(block[at..], v)
@@ -53,20 +52,11 @@ fn pull_back_block(block: [Statement], edit versions: Versions) -> List<Step> {
     invariant steps_size(latest_first) <= 6 * block_size(block[at..])
     invariant is_sound(block[at..], versions, latest_first.reversed(), old versions)
 
-    prove every v: Variable {
-      count_in(block[at..], v) == count_of(statement, v) + count_in(block[at + 1..], v)
-    }
-
-    prove every v: Variable {
-      count_in(block, v) == count_in(block[..at], v) + count_in(block[at..], v)
-    }
-
     spec middle = versions
     spec rest = latest_first.reversed()
     steps = pull_back_statement(statement, edit versions)
     proof rules.sequence_rule(block[at..], versions, steps, middle, rest, old versions)
     latest_first.append(steps.reversed())
-    prove latest_first.reversed() == steps + rest
   }
 
   latest_first.reversed()
@@ -140,14 +130,9 @@ fn pull_back_arm(arm: [Statement], branch_writes: Versions, edit versions: Versi
   steps = pull_back_block(arm, edit versions)
   var copies = List<Step>()
   for variable, count in branch_writes.numbers {
-    invariant every v: Variable {
-      versions.get(v)
-        == (old versions).get(v)
-          - if _rest.has(v) { count_in(arm, v) } else { branch_writes.get(v) }
-    }
-
-    invariant steps_size(copies) <= 3 * (branch_writes.numbers.size - _rest.size())
+    // Each copy moves the arm's start back, and leaves it sound.
     invariant is_sound(arm, versions, copies.reversed() + steps, old versions)
+    invariant steps_size(copies) <= 3 * (branch_writes.numbers.size - _rest.size())
 
     unused = count - arm_writes.get(variable)
     if unused > 0 {
@@ -156,7 +141,6 @@ fn pull_back_arm(arm: [Statement], branch_writes: Versions, edit versions: Versi
       later = versions.step_back(variable, unused)
       step = Step.define(later, Term.of_shape(:value(versions.value(variable))))
       proof rules.copy_rule(arm, versions, step, middle, rest, old versions)
-      prove (copies + [step]).reversed() + steps == [step] + rest
       copies.push(step)
     }
   }

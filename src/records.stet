@@ -65,12 +65,6 @@ pub spec fn in_order(before: Versions, after: Versions) -> Bool {
   every variable: Variable { 0 <= before.get(variable) <= after.get(variable) }
 }
 
-// Every way to complete a record has the state that it ends in.
-pub proof fn completion_ends_in(record: Record, naming: Naming, state: State) {
-  require in_order(record.versions, record.versions), record.allows(naming), record.ends_in(state)
-  claim record.versions.stand_for(state, Scene { world: record.world, naming }, [])
-}
-
 pub proof fn steps_join(first: [Step], second: [Step], scene: Scene) {
   claim all_pass(first + second, scene) == (all_pass(first, scene) and all_pass(second, scene))
   claim if all_shown(first + second, scene) { all_shown(first, scene) }
@@ -80,12 +74,6 @@ pub proof fn steps_join(first: [Step], second: [Step], scene: Scene) {
 pub proof fn shows_first(record: Record, first: [Step], second: [Step]) {
   require record.shows(first + second)
   claim record.shows(first)
-
-  prove every naming: Naming {
-    if record.allows(naming) { all_shown(first, Scene { world: record.world, naming }) }
-  } by {
-    steps_join(first, second, Scene { world: record.world, naming })
-  }
 }
 
 // Once a record has been carried through the first steps, the second ones are shown from there.
@@ -99,15 +87,6 @@ pub proof fn shows_second(
   require in_order(record.versions, middle), record.allows(naming)
   require record.moved(naming, middle).passes(first), record.shows(first + second)
   claim record.moved(naming, middle).shows(second)
-
-  prove every whole: Naming {
-    if record.moved(naming, middle).allows(whole) {
-      all_shown(second, Scene { world: record.world, naming: whole })
-    }
-  } by {
-    prove record.allows(whole)
-    steps_join(first, second, Scene { world: record.world, naming: whole })
-  }
 }
 
 // What the second steps explain from there, both explain from the start.
@@ -137,9 +116,6 @@ pub proof fn explains_both(
         if record.moved(last, after).allows(whole) {
           all_pass(first + second, Scene { world: record.world, naming: whole })
         }
-      } by {
-        prove next.allows(whole)
-        steps_join(first, second, Scene { world: record.world, naming: whole })
       }
     }
   }

@@ -3,7 +3,7 @@
 import ../logic { Term, Variable }
 import ../program { Statement }
 import ./meaning { Naming, Scene, World, holds, meaning }
-import ./records { Record, completion_ends_in, explains_both, in_order, shows_first, shows_second }
+import ./records { Record, explains_both, in_order, shows_first, shows_second }
 import ./runs { Machine, is_true, run, run_one }
 import ./steps { Step, all_pass, all_shown, is_shown, passes }
 import ./versions { Versions }
@@ -57,19 +57,6 @@ pub proof fn reads(trial: Trial, versions: Versions, term: Term, named: Term) {
     if trial.record(versions).allows(naming) {
       meaning(named, Scene { world: trial.world, naming })
         == meaning(term, Scene { world: trial.world, state: trial.machine.state })
-    }
-  } by {
-    completion_ends_in(trial.record(versions), naming, trial.machine.state)
-  }
-}
-
-pub proof fn empty_rule(block: [Statement], versions: Versions) {
-  require block.size == 0, in_order(versions, versions)
-  claim is_sound(block, versions, [], versions)
-
-  prove every trial: Trial {
-    if trial.is_at(versions) {
-      trial.record(versions).reaches(trial.naming, versions, [], trial.machine.state)
     }
   }
 }
@@ -242,8 +229,6 @@ pub proof fn same_rule(
     }
   } by {
     ending = run(block, trial.world, trial.machine, trial.fuel)
-    prove trial.is_at(before) and trial.record(before).shows(steps)
-    prove trial.record(before).explains(ending, steps, after)
     if ending is :finished(machine) {
       prove every naming: Naming {
         if trial.record(before).reaches(naming, after, steps, machine.state) {
@@ -303,7 +288,6 @@ proof fn arm_is_taken(
 
   claim record.explains(ending, [step], after)
 
-  prove record.shows(steps)
   if ending is :finished(machine) {
     prove every naming: Naming {
       if record.reaches(naming, after, steps, machine.state) {

@@ -1,6 +1,6 @@
 // Writes short values in place of their names, and folds what that leaves.
 
-import ../logic { Term, Value, Variable, result_sort }
+import ../logic { Term, Value, Variable }
 import ./fold { fold, fold_quantifier }
 import ./meaning { Datum, Scene, meaning }
 import ./sizes { size_of, step_size, steps_size }
@@ -51,13 +51,8 @@ fn simplify_block(steps: [Step], edit known: Known) -> List<Step> {
 
   var simplified = List<Step>()
   for at, step in steps {
-    invariant simplified.size == at
     invariant if is_short(old known) {
       is_short(known) and steps_size(simplified) <= max_inlined_size * steps_size(steps[..at])
-    }
-
-    invariant every value, term in known {
-      (old known).get(value) == term or any earlier in steps[..at] { defines(earlier, value) }
     }
 
     invariant every scene: Scene {
@@ -129,18 +124,8 @@ fn simplify_term(term: Term, known: Known) -> Term {
   match term.shape {
     :number(_) | :truth(_) | :variable(_) => term
     :value(value) => known.get(value) else term
-    :apply(operator, operands) => {
-      simplified = operands.map(operand => simplify_term(operand, known))
-      prove if has_right_sorts(known) { result_sort(operator, simplified) == term.sort }
-      prove every scene: Scene {
-        if is_right(known, scene) {
-          simplified.map(operand => meaning(operand, scene))
-            == operands.map(operand => meaning(operand, scene))
-        }
-      }
-
-      fold(operator, simplified)
-    }
+    :apply(operator, operands) =>
+      fold(operator, operands.map(operand => simplify_term(operand, known)))
     :quantify(quantifier, bound, body) => {
       simplified = simplify_term(body, known)
       prove every scene: Scene {

@@ -53,12 +53,13 @@ pub proof fn task_rule(
       shows_second(record, trial.naming, start, assumptions, body + goals)
       shows_first(record, body, goals)
       ending = run(task.body, world, machine, supplies.fuel)
-      prove record.explains(ending, body, end)
       if ending is :finished(last) {
         prove every naming: Naming {
           if record.reaches(naming, end, body, last.state) { all_hold(task.goals, world, last) }
         } by {
           done = Trial { ..trial, naming, machine: last }
+
+          // The record has passed the body, so the goals' steps are shown at its end.
           shows_second(record, naming, end, body, goals)
           prove done.is_at(end) and done.record(end).shows(goals)
         }

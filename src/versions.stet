@@ -167,6 +167,7 @@ fn Versions.substitute_except(self, term: Term, bound: [Variable]) -> Term {
           }
         }
       } by {
+        // Inside, both sides read the bound variable from the quantifier.
         prove if @stand_for(state, scene, bound) {
           @stand_for(:set(state, variable, one), scene.set(variable, one), inner)
         }
