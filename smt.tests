@@ -80,3 +80,9 @@ test "a source can't add commands to the script" {
   expect query(hostile)
     == "; a (assert false) : the goal holds at the end\n(assert (not false))\n(check-sat)\n"
 }
+
+test "a settled claim still gets an answer, so that answers and claims line up" {
+  x = integer("x")
+  claims = claims_for(Task { body: [], goals: [condition("1", x.equal_to(x))] })
+  expect query(claims[0]) == "; 1: the goal holds at the end\n(assert (not true))\n(check-sat)\n"
+}
