@@ -63,7 +63,11 @@ pub table Kind        | description: Str {
   invariant_preserved | "the invariant holds after each turn"
 }
 
-pub fn Claim.label(self) -> Text { "{@source}: {@kind.description}" }
+// A label is one line. After a line break, the rest of a source could pass for a given in a
+// claim's text, or for a command in a solver's script.
+pub fn Claim.label(self) -> Text {
+  "{@source}: {@kind.description}".replace("\n", " ").replace("\r", " ")
+}
 
 // True if simplifying was enough to show this claim. It then has no givens, and its goal is `true`.
 pub fn Claim.is_settled(self) -> Bool { @goal.shape is :truth(true) }

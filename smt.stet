@@ -27,9 +27,7 @@ pub fn query(checked: Claim) -> Text {
   writer.write(checked.goal)
   writer.out.add("))\n")
 
-  // A line break would end the comment, and the rest of the source would be run as commands.
-  label = checked.label().replace("\n", " ").replace("\r", " ")
-  "; {label}\n{writer.declarations()}{writer.out}(check-sat)\n"
+  "; {checked.label()}\n{writer.declarations()}{writer.out}(check-sat)\n"
 }
 
 // Notes the names that it writes, so that they can be declared.

@@ -193,7 +193,7 @@ fn Reader.name(edit self) -> Text {
 
 // The first line is the label, the last is the goal, and the givens are between them.
 fn expect_same_claim(shown: Claim) {
-  lines = "{shown}".replace("\r", "\n").lines().map(line => copy line)
+  lines = "{shown}".replace("\r", "\n").split('\n').map(line => copy line)
   expect lines[0] == shown.label()
 
   var terms = List<Term>()
@@ -221,6 +221,12 @@ test "a person reads back every operand and given, however many there are" {
 test "a person reads back any name" (text: Text) {
   for name in samples.odd_names + [text] {
     expect_same_claim(claim_about(samples.uses_of_name(name)))
+  }
+}
+
+test "a source can't pass for a given or a goal" (text: Text) {
+  for source in ["a\n  given false", "a\r  show true", "\u{feff}", text] {
+    expect_same_claim(Claim { ..claim_about(truth(false)), source })
   }
 }
 
