@@ -1,5 +1,5 @@
-import ../logic { Value, boolean, call, for_all, integer, number, truth }
-import ../program { assert, assign, branch, choose, condition, while_loop }
+import ../logic { Value, all_of, boolean, call, for_all, integer, number, truth }
+import ../program { assert, assign, assume, branch, choose, condition, while_loop }
 
 const max_nesting = 20
 
@@ -48,6 +48,90 @@ test "nesting is refused just past the limit" {
   expect inspect_body([statement, assert("term", term)]) succeeds
   expect inspect_body([assert("term", term.opposite())]) fails :too_deep("term")
   expect inspect_body([branch("if", term, [statement])]) fails :too_deep("innermost")
+}
+
+// A block for each place that can hold these statements.
+fn blocks_around(inner: [Statement]) -> List<List<Statement>> {
+  (yes, other) = (truth(true), assert("other", truth(true)))
+  [
+    [other] + inner,
+    [branch("if", yes, [other] + inner, [other])],
+    [branch("if", yes, [other], [other] + inner)],
+    [while_loop("loop", yes, [condition("other", yes)], [other] + inner)],
+  ]
+}
+
+// A task for each place that can hold this statement, after one that uses x and f.
+fn tasks_around(statement: Statement) -> List<Task> {
+  blocks = blocks_around([statement]).flat_map(block => blocks_around(block))
+  blocks.map(body => Task { assumptions: [first_use()], body, goals: [] })
+}
+
+fn first_use() -> Condition { condition("first", call("f", [integer("x")], :boolean)) }
+
+// A task for each place that can hold this test, whose source is then "here".
+fn tasks_testing(test: Term) -> List<Task> {
+  (other, here) = (condition("other", truth(true)), condition("here", test))
+  statements = [
+    assign("here", boolean("p"), test),
+    assume("here", test),
+    assert("here", test),
+    branch("here", test, []),
+    while_loop("here", test, [other], []),
+    while_loop("loop", truth(true), [other, here], []),
+  ]
+
+  statements.flat_map(statement => tasks_around(statement)) + [
+    Task { assumptions: [first_use(), here], body: [], goals: [] },
+    Task { assumptions: [first_use()], body: [], goals: [other, here] },
+  ]
+}
+
+// The same, with the test two levels down in a larger one.
+fn tasks_containing(test: Term) -> List<Task> {
+  tasks_testing(for_all(integer("y"), all_of(List.filled(4, truth(true)) + [test])))
+}
+
+test "a name with two meanings is found wherever it is" {
+  (x, f) = (boolean("x"), call("f", [integer("x")], :integer))
+  for test in [x, x.at_start(), for_all(x, truth(true))] {
+    for task in tasks_containing(test) {
+      expect inspect(task, max_nesting) fails :name_conflict("here", "x")
+    }
+  }
+
+  for task in tasks_around(choose("here", x)) + tasks_around(assign("here", x, truth(true))) {
+    expect inspect(task, max_nesting) fails :name_conflict("here", "x")
+  }
+
+  for task in tasks_containing(f.equal_to(f)) {
+    expect inspect(task, max_nesting) fails :name_conflict("here", "f")
+  }
+}
+
+test "an intermediate value is found wherever it is" {
+  named = Term.of_shape(:value(Value { variable: boolean("p").as_variable(), version: 1 }))
+  for task in tasks_containing(named) {
+    expect inspect(task, max_nesting) fails :intermediate_value("here")
+  }
+}
+
+test "a term is measured wherever it is" {
+  var term = boolean("p")
+  for _ in 3..max_nesting { term = term.opposite() }
+  for task in tasks_containing(term) {
+    expect inspect(task, max_nesting) succeeds
+    expect inspect(task, max_nesting - 1) fails :too_deep("here")
+  }
+}
+
+test "each arm and each loop's body is one level deeper" {
+  for place in 1..4 {
+    var body: List<Statement> = [choose("innermost", boolean("p"))]
+    for _ in 1..max_nesting { body = blocks_around(body)[place] }
+    expect inspect_body(body) succeeds
+    expect inspect_body(blocks_around(body)[place]) fails :too_deep(_)
+  }
 }
 
 test "a problem starts with its source" {
