@@ -7,6 +7,7 @@ import ./program { Task }
 import ./src/collect { collect }
 import ./src/inspect
 import ./src/meaning { Naming, Scene, World, holds }
+import ./src/problems { has_conflict_over, is_well_formed, task_fits, task_uses }
 import ./src/pull_back { pull_back }
 import ./src/runs { Supplies, goes_wrong }
 import ./src/simplify { simplify }
@@ -38,6 +39,13 @@ pub fn claims_for(task: Task, max_nesting: Size = default_max_nesting) -> List<C
   claim if fails :missing_invariants(sources) {
     not sources.is_empty() and sources == inspect.bare_loops(task.body)
   }
+
+  // A task is refused just when it has a problem, and the problem that's reported is a real one.
+  claim succeeds == (is_well_formed(task, max_nesting) and not inspect.has_bare_loop(task.body))
+  claim if fails :missing_invariants(_) { is_well_formed(task, max_nesting) }
+  claim if fails :name_conflict(_, name) { has_conflict_over(task, name) }
+  claim if fails :intermediate_value(_) { task_uses(task, :intermediate_value) }
+  claim if fails :too_deep(_) { not task_fits(task, max_nesting) }
 
   // A claim's size is linear in the task's, however many branches follow one another.
   claim if succeeds {

@@ -3,12 +3,22 @@
 import ../backward { Problem }
 import ../logic { Function, Sort, Term, Variable }
 import ../program { Condition, Statement, Task }
+import ./problems {
+  Part, block_fits, block_uses, conditions_fit, conditions_use, conflict_over, has_conflict_over,
+  is_well_formed, task_fits, task_uses, term_fits, term_uses,
+}
 
 pub fn inspect(task: Task, max_nesting: Size) fails Problem {
   claim if has_bare_loop(task.body) { fails }
   claim if fails :missing_invariants(sources) {
     not sources.is_empty() and sources == bare_loops(task.body)
   }
+
+  claim succeeds == (is_well_formed(task, max_nesting) and not has_bare_loop(task.body))
+  claim if fails :missing_invariants(_) { is_well_formed(task, max_nesting) }
+  claim if fails :too_deep(_) { not task_fits(task, max_nesting) }
+  claim if fails :intermediate_value(_) { task_uses(task, :intermediate_value) }
+  claim if fails :name_conflict(_, name) { has_conflict_over(task, name) }
 
   var inspector = Inspector { max_nesting }
   inspector.check_conditions(task.assumptions)
@@ -68,9 +78,52 @@ type Inspector {
   variables: Map<Text, Sort> = Map(),
   functions: Map<Text, Function> = Map(),
 }
+  claim every name, function in @functions { function.name == name }
+
+spec fn Inspector.knows(self, part: Part) -> Bool {
+  match part {
+    :variable(variable) => @variables.get(variable.name) == variable.sort
+    :function(function) => @functions.get(function.name) == function
+    :intermediate_value => false
+  }
+}
+
+// True if this name already means something other than the part.
+spec fn Inspector.rejects(self, name: Text, part: Part) -> Bool {
+  @meaning_of(name, part) is some(known) and conflict_over(name, known, part)
+}
+
+spec fn Inspector.meaning_of(self, name: Text, part: Part) -> Part? {
+  claim if result is some(known) { @knows(known) }
+
+  match part {
+    :variable(_) => :variable(Variable { name, sort: try @variables.get(name) })
+    :function(_) => :function(try @functions.get(name))
+    :intermediate_value => none
+  }
+}
 
 fn Inspector.check_block(edit self, block: [Statement], depth: Int) fails Problem {
   claim never fails :missing_invariants(_)
+  claim @max_nesting == old @max_nesting
+  claim every part: Part {
+    if @knows(part) { (old self).knows(part) or block_uses(block, part) }
+  }
+
+  claim if succeeds {
+    block_fits(block, @max_nesting - depth + 1, @max_nesting) and every part: Part {
+      if (old self).knows(part) or block_uses(block, part) { @knows(part) }
+    }
+  }
+
+  claim if fails :too_deep(_) {
+    not block_fits(block, @max_nesting - depth + 1, @max_nesting)
+  }
+
+  claim if fails :intermediate_value(_) { block_uses(block, :intermediate_value) }
+  claim if fails :name_conflict(_, name) {
+    any part: Part { block_uses(block, part) and @rejects(name, part) }
+  }
 
   for statement in block {
     source = statement.source
@@ -98,11 +151,45 @@ fn Inspector.check_block(edit self, block: [Statement], depth: Int) fails Proble
 }
 
 fn Inspector.check_conditions(edit self, conditions: [Condition]) fails Problem {
+  claim never fails :missing_invariants(_)
+  claim @max_nesting == old @max_nesting
+  claim every part: Part {
+    if @knows(part) { (old self).knows(part) or conditions_use(conditions, part) }
+  }
+
+  claim if succeeds {
+    conditions_fit(conditions, @max_nesting) and every part: Part {
+      if (old self).knows(part) or conditions_use(conditions, part) { @knows(part) }
+    }
+  }
+
+  claim if fails :too_deep(_) { not conditions_fit(conditions, @max_nesting) }
+  claim if fails :intermediate_value(_) { conditions_use(conditions, :intermediate_value) }
+  claim if fails :name_conflict(_, name) {
+    any part: Part { conditions_use(conditions, part) and @rejects(name, part) }
+  }
+
   for condition in conditions { @check_term(condition.term, condition.source, 1) }
 }
 
 fn Inspector.check_term(edit self, term: Term, source: Str, depth: Int) fails Problem {
   claim never fails :missing_invariants(_)
+  claim @max_nesting == old @max_nesting
+  claim every part: Part {
+    if @knows(part) { (old self).knows(part) or term_uses(term, part) }
+  }
+
+  claim if succeeds {
+    term_fits(term, @max_nesting - depth + 1) and every part: Part {
+      if (old self).knows(part) or term_uses(term, part) { @knows(part) }
+    }
+  }
+
+  claim if fails :too_deep(_) { not term_fits(term, @max_nesting - depth + 1) }
+  claim if fails :intermediate_value(_) { term_uses(term, :intermediate_value) }
+  claim if fails :name_conflict(_, name) {
+    any part: Part { term_uses(term, part) and @rejects(name, part) }
+  }
 
   if depth > @max_nesting { fail :too_deep(source) }
 
@@ -125,12 +212,16 @@ fn Inspector.check_term(edit self, term: Term, source: Str, depth: Int) fails Pr
 }
 
 fn Inspector.check_variable(edit self, variable: Variable, source: Str) fails Problem {
+  claim if fails { @rejects(variable.name, :variable(variable)) }
+
   if @variables.get_or_insert(variable.name, variable.sort) != variable.sort {
     fail :name_conflict(source, variable.name)
   }
 }
 
 fn Inspector.check_function(edit self, function: Function, source: Str) fails Problem {
+  claim if fails { @rejects(function.name, :function(function)) }
+
   if @functions.get_or_insert(function.name, function) != function {
     fail :name_conflict(source, function.name)
   }
