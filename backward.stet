@@ -6,6 +6,7 @@ import ./logic { Term }
 import ./program { Task }
 import ./src/collect { collect }
 import ./src/inspect
+import ./src/labels { claim_labels, labels_are_few, task_labels }
 import ./src/meaning { Naming, Scene, World, holds }
 import ./src/problems { has_conflict_over, is_well_formed, task_fits, task_uses }
 import ./src/pull_back { pull_back }
@@ -34,6 +35,9 @@ pub fn claims_for(task: Task, max_nesting: Size = default_max_nesting) -> List<C
     }
   }
 
+  // Each assertion, invariant and goal gets its claims, in order, and there are no others.
+  claim if succeeds { claim_labels(result) == task_labels(task) }
+
   // A loop without an invariant is never skipped, and the report names every one.
   claim if inspect.has_bare_loop(task.body) { fails }
   claim if fails :missing_invariants(sources) {
@@ -47,7 +51,9 @@ pub fn claims_for(task: Task, max_nesting: Size = default_max_nesting) -> List<C
   claim if fails :intermediate_value(_) { task_uses(task, :intermediate_value) }
   claim if fails :too_deep(_) { not task_fits(task, max_nesting) }
 
-  // A claim's size is linear in the task's, however many branches follow one another.
+  // The number of claims is linear in the task's size, and so is the size of each, however many
+  // branches follow one another.
+  claim if succeeds { result.size <= 2 * task_size(task) } by { labels_are_few(task) }
   claim if succeeds {
     every one in result { claim_size(one) <= 1 + 42 * task_size(task) }
   }

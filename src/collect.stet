@@ -3,6 +3,7 @@
 import ../backward { Claim, Kind }
 import ../logic { Term, Value, truth }
 import ./fold { all_of, conjuncts, fold, opposite }
+import ./labels { claim_labels, steps_labels }
 import ./meaning { Scene, holds }
 import ./sizes { claim_size, size_of, step_size, steps_size, total_size }
 import ./steps { Step, all_pass, all_shown, passes }
@@ -12,6 +13,7 @@ pub fn collect(steps: [Step]) -> List<Claim> {
     if all_true(result, scene) { all_shown(steps, scene) }
   }
 
+  claim claim_labels(result) == steps_labels(steps)
   claim every one in result { claim_size(one) <= 1 + steps_size(steps) }
 
   var path = List<Step>(), pool = Pool {}
@@ -29,12 +31,14 @@ fn claims_in(steps: [Step], edit path: List<Step>, edit pool: Pool) -> List<Clai
     if all_true(result, scene) and all_pass(path, scene) { all_shown(steps, scene) }
   }
 
+  claim claim_labels(result) == steps_labels(steps)
   claim every one in result { claim_size(one) <= 1 + steps_size(path) + steps_size(steps) }
 
   start = path.size
   var claims = List<Claim>()
   for at, step in steps {
     invariant path == old path + steps[..at]
+    invariant claim_labels(claims) == steps_labels(steps[..at])
     invariant every one in claims { claim_size(one) <= 1 + steps_size(path) }
     invariant every scene: Scene {
       if all_true(claims, scene) and all_pass(old path, scene) { all_shown(steps[..at], scene) }
@@ -65,6 +69,7 @@ fn claims_under(test: Term, arm: [Step], edit path: List<Step>, edit pool: Pool)
     }
   }
 
+  claim claim_labels(result) == steps_labels(arm)
   claim every one in result {
     claim_size(one) <= 1 + steps_size(path) + size_of(test) + steps_size(arm)
   }

@@ -8,6 +8,9 @@ import ../backward { Kind }
 import ../logic { Term, Variable }
 import ../program { Condition, Statement, Task }
 import ./fold
+import ./labels {
+  block_labels, condition_labels, labels_join, statement_labels, steps_labels, task_labels,
+}
 import ./loop_rule {
   Loop, checks, givens_suppose, loop_rule, shows_check, supposes, supposes_test, test_supposed,
 }
@@ -20,6 +23,7 @@ import ./versions { Versions, count_in, count_of, writes_in, writes_of }
 
 pub fn pull_back(task: Task) -> List<Step> {
   claim guarantees(result, task)
+  claim steps_labels(result) == task_labels(task)
   claim steps_size(result) <= 6 * task_size(task)
 
   // Counting down from here leaves each variable at version 0 when the start is reached.
@@ -41,6 +45,7 @@ fn pull_back_block(block: [Statement], edit versions: Versions) -> List<Step> {
   }
 
   claim is_sound(block, versions, result, old versions)
+  claim steps_labels(result) == block_labels(block)
   claim steps_size(result) <= 6 * block_size(block)
 
   var latest_first = List<Step>()
@@ -49,6 +54,7 @@ fn pull_back_block(block: [Statement], edit versions: Versions) -> List<Step> {
       versions.get(v) == (old versions).get(v) - count_in(block[at..], v)
     }
 
+    invariant steps_labels(latest_first.reversed()) == block_labels(block[at..])
     invariant steps_size(latest_first) <= 6 * block_size(block[at..])
     invariant is_sound(block[at..], versions, latest_first.reversed(), old versions)
 
@@ -69,6 +75,7 @@ fn pull_back_statement(statement: Statement, edit versions: Versions) -> List<St
   }
 
   claim is_sound_one(statement, versions, result, old versions)
+  claim steps_labels(result) == statement_labels(statement)
   claim steps_size(result) <= 6 * statement_size(statement)
 
   match statement.action {
@@ -124,6 +131,7 @@ fn pull_back_arm(arm: [Statement], branch_writes: Versions, edit versions: Versi
   }
 
   claim is_sound(arm, versions, result, old versions)
+  claim steps_labels(result) == block_labels(arm)
   claim steps_size(result) <= 6 * block_size(arm) + 3 * branch_writes.numbers.size
 
   arm_writes = writes_in(arm)
@@ -132,6 +140,7 @@ fn pull_back_arm(arm: [Statement], branch_writes: Versions, edit versions: Versi
   for variable, count in branch_writes.numbers {
     // Each copy moves the arm's start back, and leaves it sound.
     invariant is_sound(arm, versions, copies.reversed() + steps, old versions)
+    invariant steps_labels(copies.reversed()) == []
     invariant steps_size(copies) <= 3 * (branch_writes.numbers.size - _rest.size())
 
     unused = count - arm_writes.get(variable)
@@ -157,6 +166,7 @@ fn pull_back_loop(statement: Statement, edit versions: Versions) -> List<Step> {
   }
 
   claim is_sound_one(statement, versions, result, old versions)
+  claim steps_labels(result) == statement_labels(statement)
   claim steps_size(result) <= 6 * statement_size(statement)
 
   :while_loop(test, invariants, body) = statement.action else never
@@ -183,6 +193,11 @@ fn pull_back_loop(statement: Statement, edit versions: Versions) -> List<Step> {
 
   turn = Step.aside(Frozen.of(turn_start + (body_steps + turn_end)))
   proof loop_rule(statement, parts, entry, turn)
+  proof labels_join(parts.body, parts.turn_end)
+  proof labels_join(parts.turn_start, parts.body + parts.turn_end)
+  proof labels_join(entry, [turn])
+  proof labels_join(entry + [turn], exit)
+  prove steps_labels([turn]) == block_labels(body) + steps_labels(parts.turn_end)
   entry + [turn] + exit
 }
 
@@ -195,6 +210,7 @@ fn givens_at_test(
 ) -> List<Step> {
   proved require in_order(versions, versions)
   claim supposes_test(result, invariants, test, outcome, versions)
+  claim steps_labels(result) == []
   claim steps_size(result) <= conditions_size(invariants) + size_of(test) + 1
 
   steps = givens(invariants, versions)
@@ -208,6 +224,7 @@ fn givens_at_test(
 fn givens(conditions: [Condition], versions: Versions) -> List<Step> {
   proved require in_order(versions, versions)
   claim supposes(result, conditions, versions)
+  claim steps_labels(result) == []
   claim steps_size(result) == conditions_size(conditions)
 
   steps = conditions.map(condition => Step.given(versions.substitute(condition.term)))
@@ -217,6 +234,7 @@ fn givens(conditions: [Condition], versions: Versions) -> List<Step> {
 
 fn shows(kind: Kind, conditions: [Condition], versions: Versions) -> List<Step> {
   claim checks(result, conditions, versions)
+  claim steps_labels(result) == condition_labels(kind, conditions)
   claim steps_size(result) == conditions_size(conditions)
 
   steps = conditions.map(

@@ -2,6 +2,7 @@
 
 import ../logic { Term, Value, Variable }
 import ./fold { fold, fold_quantifier }
+import ./labels { step_labels, steps_labels }
 import ./meaning { Datum, Scene, meaning }
 import ./sizes { size_of, step_size, steps_size }
 import ./steps { Step, all_pass, all_shown, is_shown, passes }
@@ -32,6 +33,7 @@ spec fn is_short(known: Known) -> Bool {
 
 pub fn simplify(steps: [Step]) -> List<Step> {
   claim every scene: Scene { all_shown(result, scene) == all_shown(steps, scene) }
+  claim steps_labels(result) == steps_labels(steps)
   claim steps_size(result) <= max_inlined_size * steps_size(steps)
 
   var known = Known()
@@ -47,10 +49,12 @@ fn simplify_block(steps: [Step], edit known: Known) -> List<Step> {
     }
   }
 
+  claim steps_labels(result) == steps_labels(steps)
   claim if is_short(old known) { steps_size(result) <= max_inlined_size * steps_size(steps) }
 
   var simplified = List<Step>()
   for at, step in steps {
+    invariant steps_labels(simplified) == steps_labels(steps[..at])
     invariant if is_short(old known) {
       is_short(known) and steps_size(simplified) <= max_inlined_size * steps_size(steps[..at])
     }
@@ -88,6 +92,7 @@ fn simplify_step(step: Step, edit known: Known) -> Step {
     }
   }
 
+  claim step_labels(result) == step_labels(step)
   claim if is_short(old known) {
     is_short(known) and step_size(result) <= max_inlined_size * step_size(step)
   }
