@@ -3,12 +3,14 @@
 import big { Integer }
 import ../logic { Operator, Quantifier, Term, Variable, big_number, number, result_sort, truth }
 import ./meaning { Scene, applied, are_equal, holds, meaning, number_of, quotient_of }
+import ./mentions { is_made_from }
 import ./sizes { size_of, total_size }
 
 // Applies an operator to operands that are already folded.
 pub fn fold(operator: Operator, operands: [Term]) -> Term {
   require result_sort(operator, operands) is not none
   claim is_application(result, operator, operands)
+  claim is_made_from(result, operands)
   claim size_of(result) <= 1 + total_size(operands)
 
   simpler(operator, operands) else Term.of_shape(:apply(operator, operands))
@@ -40,6 +42,7 @@ pub fn fold_quantifier(quantifier: Quantifier, bound: Variable, body: Term) -> T
 fn simpler(operator: Operator, operands: [Term]) -> Term? {
   proved require result_sort(operator, operands) is not none
   claim if result is some(term) { is_application(term, operator, operands) }
+  claim if result is some(term) { is_made_from(term, operands) }
   claim if result is some(term) { size_of(term) <= 1 + total_size(operands) }
 
   match (operator, operands) {
@@ -224,6 +227,7 @@ pub fn opposite(test: Term) -> Term {
   require test.sort is :boolean
   claim result.sort is :boolean
   claim every scene: Scene { holds(result, scene) == not holds(test, scene) }
+  claim is_made_from(result, [test])
   claim size_of(result) <= 1 + size_of(test)
 
   match test.shape {
@@ -242,12 +246,14 @@ pub fn all_of(tests: [Term]) -> Term {
     holds(result, scene) == tests.all(test => holds(test, scene))
   }
 
+  claim is_made_from(result, tests)
   claim size_of(result) <= 1 + total_size(tests)
 
   var parts = List<Term>()
   for at, test in tests {
     invariant total_size(parts) <= total_size(tests[..at])
     invariant every part in parts { part.sort is :boolean }
+    invariant every part in parts { is_made_from(part, tests) }
     invariant every scene: Scene {
       parts.all(part => holds(part, scene)) == tests[..at].all(done => holds(done, scene))
     }
@@ -285,12 +291,14 @@ fn any_of(tests: [Term]) -> Term {
     holds(result, scene) == tests.any(test => holds(test, scene))
   }
 
+  claim is_made_from(result, tests)
   claim size_of(result) <= 1 + total_size(tests)
 
   var parts = List<Term>()
   for at, test in tests {
     invariant total_size(parts) <= total_size(tests[..at])
     invariant every part in parts { part.sort is :boolean }
+    invariant every part in parts { is_made_from(part, tests) }
     invariant every scene: Scene {
       parts.any(part => holds(part, scene)) == tests[..at].any(done => holds(done, scene))
     }
@@ -359,6 +367,7 @@ fn choice(test: Term, then: Term, otherwise: Term) -> Term? {
 fn item(items: Term, index: Term) -> Term? {
   proved require items.sort is :array and index.sort is :integer
   claim if result is some(term) { is_application(term, :item, [items, index]) }
+  claim if result is some(term) { is_made_from(term, [items, index]) }
   claim if result is some(term) { size_of(term) <= size_of(items) + size_of(index) }
 
   :apply(:with_item, [earlier, written_index, written]) = items.shape else return none

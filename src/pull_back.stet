@@ -14,6 +14,8 @@ import ./labels {
 import ./loop_rule {
   Loop, checks, givens_suppose, loop_rule, shows_check, supposes, supposes_test, test_supposed,
 }
+import ./mentions { are_fresh }
+import ./numbering { is_numbered, numbered_join, numbered_loop }
 import ./records { in_order }
 import ./rules { is_sound, is_sound_one }
 import ./sizes { block_size, conditions_size, size_of, statement_size, steps_size, task_size }
@@ -23,6 +25,7 @@ import ./versions { Versions, count_in, count_of, writes_in, writes_of }
 
 pub fn pull_back(task: Task) -> List<Step> {
   claim guarantees(result, task)
+  claim are_fresh(result)
   claim steps_labels(result) == task_labels(task)
   claim steps_size(result) <= 6 * task_size(task)
 
@@ -34,6 +37,8 @@ pub fn pull_back(task: Task) -> List<Step> {
   assumptions = givens(task.assumptions, versions)
 
   proof task_rule(task, assumptions, versions, body, after, goals)
+  proof numbered_join(versions, body, after, goals, after)
+  proof numbered_join(versions, assumptions, versions, body + goals, after)
   assumptions + (body + goals)
 }
 
@@ -45,6 +50,7 @@ fn pull_back_block(block: [Statement], edit versions: Versions) -> List<Step> {
   }
 
   claim is_sound(block, versions, result, old versions)
+  claim is_numbered(result, versions, old versions)
   claim steps_labels(result) == block_labels(block)
   claim steps_size(result) <= 6 * block_size(block)
 
@@ -57,11 +63,13 @@ fn pull_back_block(block: [Statement], edit versions: Versions) -> List<Step> {
     invariant steps_labels(latest_first.reversed()) == block_labels(block[at..])
     invariant steps_size(latest_first) <= 6 * block_size(block[at..])
     invariant is_sound(block[at..], versions, latest_first.reversed(), old versions)
+    invariant is_numbered(latest_first.reversed(), versions, old versions)
 
     spec middle = versions
     spec rest = latest_first.reversed()
     steps = pull_back_statement(statement, edit versions)
     proof rules.sequence_rule(block[at..], versions, steps, middle, rest, old versions)
+    proof numbered_join(versions, steps, middle, rest, old versions)
     latest_first.append(steps.reversed())
   }
 
@@ -75,6 +83,7 @@ fn pull_back_statement(statement: Statement, edit versions: Versions) -> List<St
   }
 
   claim is_sound_one(statement, versions, result, old versions)
+  claim is_numbered(result, versions, old versions)
   claim steps_labels(result) == statement_labels(statement)
   claim steps_size(result) <= 6 * statement_size(statement)
 
@@ -131,6 +140,7 @@ fn pull_back_arm(arm: [Statement], branch_writes: Versions, edit versions: Versi
   }
 
   claim is_sound(arm, versions, result, old versions)
+  claim is_numbered(result, versions, old versions)
   claim steps_labels(result) == block_labels(arm)
   claim steps_size(result) <= 6 * block_size(arm) + 3 * branch_writes.numbers.size
 
@@ -140,6 +150,7 @@ fn pull_back_arm(arm: [Statement], branch_writes: Versions, edit versions: Versi
   for variable, count in branch_writes.numbers {
     // Each copy moves the arm's start back, and leaves it sound.
     invariant is_sound(arm, versions, copies.reversed() + steps, old versions)
+    invariant is_numbered(copies.reversed() + steps, versions, old versions)
     invariant steps_labels(copies.reversed()) == []
     invariant steps_size(copies) <= 3 * (branch_writes.numbers.size - _rest.size())
 
@@ -150,6 +161,7 @@ fn pull_back_arm(arm: [Statement], branch_writes: Versions, edit versions: Versi
       later = versions.step_back(variable, unused)
       step = Step.define(later, Term.of_shape(:value(versions.value(variable))))
       proof rules.copy_rule(arm, versions, step, middle, rest, old versions)
+      proof numbered_join(versions, [step], middle, rest, old versions)
       copies.push(step)
     }
   }
@@ -166,6 +178,7 @@ fn pull_back_loop(statement: Statement, edit versions: Versions) -> List<Step> {
   }
 
   claim is_sound_one(statement, versions, result, old versions)
+  claim is_numbered(result, versions, old versions)
   claim steps_labels(result) == statement_labels(statement)
   claim steps_size(result) <= 6 * statement_size(statement)
 
@@ -193,6 +206,7 @@ fn pull_back_loop(statement: Statement, edit versions: Versions) -> List<Step> {
 
   turn = Step.aside(Frozen.of(turn_start + (body_steps + turn_end)))
   proof loop_rule(statement, parts, entry, turn)
+  proof numbered_loop(parts, entry, turn)
   proof labels_join(parts.body, parts.turn_end)
   proof labels_join(parts.turn_start, parts.body + parts.turn_end)
   proof labels_join(entry, [turn])
@@ -210,6 +224,7 @@ fn givens_at_test(
 ) -> List<Step> {
   proved require in_order(versions, versions)
   claim supposes_test(result, invariants, test, outcome, versions)
+  claim is_numbered(result, versions, versions)
   claim steps_labels(result) == []
   claim steps_size(result) <= conditions_size(invariants) + size_of(test) + 1
 
@@ -224,6 +239,7 @@ fn givens_at_test(
 fn givens(conditions: [Condition], versions: Versions) -> List<Step> {
   proved require in_order(versions, versions)
   claim supposes(result, conditions, versions)
+  claim is_numbered(result, versions, versions)
   claim steps_labels(result) == []
   claim steps_size(result) == conditions_size(conditions)
 
@@ -233,7 +249,9 @@ fn givens(conditions: [Condition], versions: Versions) -> List<Step> {
 }
 
 fn shows(kind: Kind, conditions: [Condition], versions: Versions) -> List<Step> {
+  proved require in_order(versions, versions)
   claim checks(result, conditions, versions)
+  claim is_numbered(result, versions, versions)
   claim steps_labels(result) == condition_labels(kind, conditions)
   claim steps_size(result) == conditions_size(conditions)
 

@@ -4,6 +4,10 @@ import ../logic { Term, Value, Variable }
 import ./fold { fold, fold_quantifier }
 import ./labels { step_labels, steps_labels }
 import ./meaning { Datum, Scene, meaning }
+import ./mentions {
+  are_fresh, fresh_join, is_fresh_at, is_fresh_in, mentions, step_defines, step_mentions,
+  steps_define, steps_mention,
+}
 import ./sizes { size_of, step_size, steps_size }
 import ./steps { Step, all_pass, all_shown, is_shown, passes }
 
@@ -31,8 +35,26 @@ spec fn is_short(known: Known) -> Bool {
   every _, term in known { size_of(term) <= max_inlined_size }
 }
 
+spec fn brings_in(known: Known, value: Value) -> Bool {
+  any _, term in known { mentions(term, value) }
+}
+
+// True if each value that's fresh in `steps` is so in `simplified`, unless `known` brought it in.
+spec fn stay_fresh(simplified: [Step], steps: [Step], known: Known) -> Bool {
+  every value: Value {
+    steps_define(simplified, value) == steps_define(steps, value)
+      and (not steps_mention(simplified, value)
+        or steps_mention(steps, value)
+        or brings_in(known, value))
+      and (is_fresh_in(simplified, value)
+        or not is_fresh_in(steps, value)
+        or (brings_in(known, value) and steps_define(steps, value)))
+  }
+}
+
 pub fn simplify(steps: [Step]) -> List<Step> {
   claim every scene: Scene { all_shown(result, scene) == all_shown(steps, scene) }
+  claim if are_fresh(steps) { are_fresh(result) }
   claim steps_labels(result) == steps_labels(steps)
   claim steps_size(result) <= max_inlined_size * steps_size(steps)
 
@@ -49,11 +71,19 @@ fn simplify_block(steps: [Step], edit known: Known) -> List<Step> {
     }
   }
 
+  claim stay_fresh(result, steps, old known)
   claim steps_labels(result) == steps_labels(steps)
   claim if is_short(old known) { steps_size(result) <= max_inlined_size * steps_size(steps) }
 
   var simplified = List<Step>()
   for at, step in steps {
+    invariant stay_fresh(simplified, steps[..at], old known)
+    invariant every value: Value {
+      if brings_in(known, value) {
+        brings_in(old known, value) or steps_mention(steps[..at], value)
+      }
+    }
+
     invariant steps_labels(simplified) == steps_labels(steps[..at])
     invariant if is_short(old known) {
       is_short(known) and steps_size(simplified) <= max_inlined_size * steps_size(steps[..at])
@@ -92,6 +122,11 @@ fn simplify_step(step: Step, edit known: Known) -> Step {
     }
   }
 
+  claim stay_fresh([result], [step], old known)
+  claim every value: Value {
+    if brings_in(known, value) { brings_in(old known, value) or step_mentions(step, value) }
+  }
+
   claim step_labels(result) == step_labels(step)
   claim if is_short(old known) {
     is_short(known) and step_size(result) <= max_inlined_size * step_size(step)
@@ -122,6 +157,10 @@ fn simplify_term(term: Term, known: Known) -> Term {
   claim if has_right_sorts(known) { result.sort == term.sort }
   claim every scene: Scene {
     if is_right(known, scene) { meaning(result, scene) == meaning(term, scene) }
+  }
+
+  claim every value: Value {
+    if mentions(result, value) { mentions(term, value) or brings_in(known, value) }
   }
 
   claim if is_short(known) { size_of(result) <= max_inlined_size * size_of(term) }

@@ -3,6 +3,7 @@
 import ../logic { Term, Value, Variable }
 import ../program { Statement }
 import ./meaning { Scene, State, meaning }
+import ./mentions { mentions }
 import ./sizes { size_of, writers_in, writers_of }
 
 // A number for each variable, which is 0 unless it's listed. At a point in a program, it's the
@@ -124,6 +125,10 @@ fn merged(take large: Versions, take small: Versions, merge: Merge) -> Versions 
 // Replaces each of the program's variables with the value that it has at this point.
 pub fn Versions.substitute(self, term: Term) -> Term {
   claim @translates(term, result)
+  claim every value: Value {
+    if mentions(result, value) { value.version == 0 or value == @value(value.variable) }
+  }
+
   claim size_of(result) == size_of(term)
 
   @substitute_except(term, [])
@@ -137,6 +142,10 @@ fn Versions.substitute_except(self, term: Term, bound: [Variable]) -> Term {
         meaning(result, scene) == meaning(term, Scene { world: scene.world, state })
       }
     }
+  }
+
+  claim every value: Value {
+    if mentions(result, value) { value.version == 0 or value == @value(value.variable) }
   }
 
   claim size_of(result) == size_of(term)

@@ -1,0 +1,54 @@
+// The lemmas that show that `pull_back` only defines fresh values, since versions only grow.
+
+import ../logic { Value }
+import ./loop_rule { Loop }
+import ./mentions { fresh_join, is_fresh_in, steps_define, steps_mention }
+import ./records { in_order }
+import ./steps { Step }
+import ./versions { Versions }
+
+// True if the steps define only versions that come after `before`, and mention none past `after`.
+pub spec fn is_numbered(steps: [Step], before: Versions, after: Versions) -> Bool {
+  in_order(before, after) and every value: Value {
+    is_fresh_in(steps, value)
+      and (not steps_define(steps, value) or value.version > before.get(value.variable))
+      and (not steps_mention(steps, value) or value.version <= after.get(value.variable))
+  }
+}
+
+pub proof fn numbered_join(
+  before: Versions,
+  first: [Step],
+  middle: Versions,
+  second: [Step],
+  after: Versions,
+) {
+  spec both = first + second
+
+  require is_numbered(first, before, middle), is_numbered(second, middle, after)
+
+  claim is_numbered(both, before, after)
+
+  prove every value: Value {
+    is_fresh_in(both, value)
+      and (not steps_define(both, value) or value.version > before.get(value.variable))
+      and (not steps_mention(both, value) or value.version <= after.get(value.variable))
+  } by {
+    fresh_join(first, second, value)
+  }
+}
+
+pub proof fn numbered_loop(parts: Loop, entry: [Step], aside: Step) {
+  require aside is :aside(turn) and turn == parts.turn(), in_order(parts.before, parts.head)
+  require is_numbered(entry, parts.before, parts.before),
+    is_numbered(parts.turn_start, parts.head, parts.head),
+    is_numbered(parts.body, parts.head, parts.after),
+    is_numbered(parts.turn_end, parts.after, parts.after),
+    is_numbered(parts.exit, parts.after, parts.after)
+  claim is_numbered(entry + [aside] + parts.exit, parts.before, parts.after)
+
+  numbered_join(parts.head, parts.body, parts.after, parts.turn_end, parts.after)
+  numbered_join(parts.head, parts.turn_start, parts.head, parts.body + parts.turn_end, parts.after)
+  numbered_join(parts.before, entry, parts.before, [aside], parts.after)
+  numbered_join(parts.before, entry + [aside], parts.after, parts.exit, parts.after)
+}
