@@ -1,22 +1,9 @@
 // What terms mean. The package's proofs are about these definitions, and none of this is built.
 
 import ../logic { Operator, Sort, Term, Value, Variable }
+import ./arrays { Array, have_same_items }
 
 pub spec type Datum = integer(Int) | boolean(Bool) | array(Array)
-
-// An array is one item everywhere, apart from some writes.
-pub spec type Array = filled(Int) | written(Array, Int, Int)
-
-pub spec fn Array.at(self, index: Int) -> Int {
-  match self {
-    :filled(item) => item
-    :written(earlier, written_index, item) => if index == written_index {
-      item
-    } else {
-      earlier.at(index)
-    }
-  }
-}
 
 // Reading a datum as the wrong sort gives a default, so that every table below makes sense.
 pub spec fn Datum.number(self) -> Int {
@@ -26,7 +13,7 @@ pub spec fn Datum.number(self) -> Int {
 pub spec fn Datum.is_true(self) -> Bool { self is :boolean(true) }
 
 pub spec fn Datum.items(self) -> Array {
-  if self is :array(items) { items } else { :filled(0) }
+  if self is :array(items) { items } else { Array.filled(0) }
 }
 
 pub spec fn Datum.as_sort(self, sort: Sort) -> Datum {
@@ -37,15 +24,8 @@ pub spec fn Datum.as_sort(self, sort: Sort) -> Datum {
   }
 }
 
-// Unlike a bare Int, this has no limit in an `every`.
-spec data Index { number: Int }
-
 pub spec fn are_equal(a: Datum, b: Datum) -> Bool {
-  if a is :array(first) and b is :array(second) {
-    every index: Index { first.at(index.number) == second.at(index.number) }
-  } else {
-    a == b
-  }
+  if a is :array(first) and b is :array(second) { have_same_items(first, second) } else { a == b }
 }
 
 // What each variable holds.
@@ -145,7 +125,7 @@ pub spec fn applied(operator: Operator, operands: [Datum], world: World) -> Datu
     (:implies, [a, b]) => :boolean(not a.is_true() or b.is_true())
     (:if_else, [test, a, b]) => if test.is_true() { a } else { b }
     (:item, [a, index]) => :integer(a.items().at(index.number()))
-    (:with_item, [a, index, item]) => :array(:written(a.items(), index.number(), item.number()))
+    (:with_item, [a, index, item]) => :array(a.items().written(index.number(), item.number()))
     else => world.answer(operator, operands)
   }
 }
