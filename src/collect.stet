@@ -4,7 +4,10 @@ import ../backward { Claim, Kind }
 import ../logic { Term, Value, truth }
 import ./fold { all_of, conjuncts, fold, opposite }
 import ./labels { claim_labels, steps_labels }
-import ./meaning { Scene, holds }
+import ./matching { matches, matches_under }
+import ./meaning { Naming, Scene, holds }
+import ./mentions { are_fresh, mentions }
+import ./omission { all_sum_up, is_subset, is_within, sums_up }
 import ./sizes { claim_size, size_of, step_size, steps_size, total_size }
 import ./steps { Step, all_pass, all_shown, passes }
 
@@ -13,6 +16,7 @@ pub fn collect(steps: [Step]) -> List<Claim> {
     if all_true(result, scene) { all_shown(steps, scene) }
   }
 
+  claim if are_fresh(steps) { matches(result, [], steps) }
   claim claim_labels(result) == steps_labels(steps)
   claim every one in result { claim_size(one) <= 1 + steps_size(steps) }
 
@@ -31,6 +35,7 @@ fn claims_in(steps: [Step], edit path: List<Step>, edit pool: Pool) -> List<Clai
     if all_true(result, scene) and all_pass(path, scene) { all_shown(steps, scene) }
   }
 
+  claim if are_fresh(path + steps) { matches(result, path, steps) }
   claim claim_labels(result) == steps_labels(steps)
   claim every one in result { claim_size(one) <= 1 + steps_size(path) + steps_size(steps) }
 
@@ -38,20 +43,33 @@ fn claims_in(steps: [Step], edit path: List<Step>, edit pool: Pool) -> List<Clai
   var claims = List<Claim>()
   for at, step in steps {
     invariant path == old path + steps[..at]
+    invariant if are_fresh(old path + steps) { matches(claims, old path, steps[..at]) }
     invariant claim_labels(claims) == steps_labels(steps[..at])
     invariant every one in claims { claim_size(one) <= 1 + steps_size(path) }
     invariant every scene: Scene {
       if all_true(claims, scene) and all_pass(old path, scene) { all_shown(steps[..at], scene) }
     }
 
+    spec earlier = claims
+    proof if are_fresh(old path + steps) { matching.fresh_on_the_way(old path, steps, at) }
     match step {
       :define(_, _) | :given(_) => {}
       :show(kind, source, goal) => claims.push(claim_at(path, kind, source, goal, edit pool))
       :branch(test, then, otherwise) => {
-        claims.append(claims_under(test, then, edit path, edit pool))
-        claims.append(claims_under(opposite(test), otherwise, edit path, edit pool))
+        then_claims = claims_under(test, then, edit path, edit pool)
+        otherwise_claims = claims_under(opposite(test), otherwise, edit path, edit pool)
+        proof if are_fresh(path + [step]) {
+          matching.branch_matches(path, step, opposite(test), then_claims, otherwise_claims)
+        }
+
+        claims.append(then_claims)
+        claims.append(otherwise_claims)
       }
       :aside(inner) => claims.append(claims_in(inner, edit path, edit pool))
+    }
+
+    proof if are_fresh(old path + steps) {
+      matching.one_more_matches(old path, steps, at, earlier, claims[earlier.size..])
     }
 
     path.push(step)
@@ -69,6 +87,7 @@ fn claims_under(test: Term, arm: [Step], edit path: List<Step>, edit pool: Pool)
     }
   }
 
+  claim matches_under(result, path, test, arm)
   claim claim_labels(result) == steps_labels(arm)
   claim every one in result {
     claim_size(one) <= 1 + steps_size(path) + size_of(test) + steps_size(arm)
@@ -86,6 +105,14 @@ fn claim_at(path: [Step], kind: Kind, source: Str, goal: Term, edit pool: Pool) 
     if result.is_true(scene) and all_pass(path, scene) { holds(goal, scene) }
   }
 
+  claim if are_fresh(path) {
+    every scene: Scene {
+      result.is_true(scene) or any naming: Naming {
+        all_pass(path, scene.renamed(naming)) and not holds(goal, scene.renamed(naming))
+      }
+    }
+  }
+
   claim claim_size(result) <= 1 + steps_size(path) + size_of(goal)
 
   settled = Claim { kind, source, givens: [], goal: truth(true) }
@@ -93,7 +120,10 @@ fn claim_at(path: [Step], kind: Kind, source: Str, goal: Term, edit pool: Pool) 
 
   var needed = Set<Value>()
   add_values(goal, edit needed)
-  givens = conjuncts(outcome(path, edit needed))
+  spec kept = needed
+  known = outcome(path, edit needed)
+  proof if are_fresh(path) { omission.counterexample_restored(known, path, goal, kept) }
+  givens = conjuncts(known)
   if givens.has(goal) or givens.has(truth(false)) { return settled }
   Claim { kind, source, givens: givens.map(given => pool.shared(given)), goal }
 }
@@ -115,10 +145,16 @@ fn outcome(steps: [Step], edit needed: Set<Value>) -> Term {
     if all_pass(steps, scene) { holds(result, scene) }
   }
 
+  claim is_subset(old needed, needed) and is_within(result, needed)
+  claim if are_fresh(steps) { sums_up(result, steps, old needed) }
   claim size_of(result) <= 1 + steps_size(steps)
 
+  proof omission.nothing_to_sum_up(needed)
   var latest_first = List<Term>()
   for at, step in reverse steps {
+    invariant is_subset(old needed, needed)
+    invariant every fact in latest_first { is_within(fact, needed) }
+    invariant if are_fresh(steps) { all_sum_up(latest_first, steps[at..], old needed) }
     invariant total_size(latest_first) <= steps_size(steps[at..])
     invariant every scene: Scene {
       if all_pass(steps, scene) {
@@ -126,7 +162,13 @@ fn outcome(steps: [Step], edit needed: Set<Value>) -> Term {
       }
     }
 
-    if fact_of(step, edit needed) is some(fact) { latest_first.push(fact) }
+    spec needed_later = needed
+    found = fact_of(step, edit needed)
+    proof if are_fresh(steps) {
+      omission.one_more_summed_up(steps[at..], found, latest_first, needed_later, old needed)
+    }
+
+    if found is some(fact) { latest_first.push(fact) }
   }
 
   all_of(latest_first.reversed())
@@ -139,30 +181,55 @@ fn fact_of(step: Step, edit needed: Set<Value>) -> Term? {
     }
   }
 
+  claim is_subset(old needed, needed)
+  claim if result is some(fact) { is_within(fact, needed) }
+  claim if are_fresh([step]) { sums_up(result, [step], old needed) }
   claim if result is some(fact) { size_of(fact) <= step_size(step) }
 
   match step {
     :define(value, term) => {
-      if not needed.has(value) { return none }
+      if not needed.has(value) {
+        proof if are_fresh([step]) { omission.definition_left_out(step, needed) }
+        return none
+      }
+
       add_values(term, edit needed)
-      Term.of_shape(:apply(:equal, [Term.of_shape(:value(value)), term]))
+      fact = Term.of_shape(:apply(:equal, [Term.of_shape(:value(value)), term]))
+      proof omission.definition_kept(fact, step, old needed)
+      fact
     }
     // Even a fact about other values is kept, since it may show that no run gets this far.
     :given(term) => {
       add_values(term, edit needed)
+      proof omission.step_kept(term, step, old needed)
       term
     }
-    :show(_, _, _) | :aside(_) => none
+    :show(_, _, _) | :aside(_) => {
+      proof omission.step_kept(none, step, needed)
+      none
+    }
     // A whole branch is one fact, which has each arm once.
     :branch(test, then, otherwise) => {
-      fact = fold(:if_else, [test, outcome(then, edit needed), outcome(otherwise, edit needed)])
+      then_fact = outcome(then, edit needed)
+      spec middle = needed
+      otherwise_fact = outcome(otherwise, edit needed)
+      spec arms = (then_fact, otherwise_fact)
+      fact = fold(:if_else, [test, then_fact, otherwise_fact])
       if fact.shape is not :truth(_) { add_values(test, edit needed) }
+      proof if are_fresh([step]) {
+        omission.branch_summed_up(fact, step, arms.0, arms.1, old needed, middle)
+      }
+
       fact
     }
   }
 }
 
 fn add_values(term: Term, edit values: Set<Value>) {
+  claim every value: Value {
+    values.has(value) == ((old values).has(value) or mentions(term, value))
+  }
+
   match term.shape {
     :number(_) | :truth(_) | :variable(_) => {}
     :value(value) => values.add(value)

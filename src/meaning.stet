@@ -84,6 +84,8 @@ pub spec fn Scene.set(self, variable: Variable, datum: Datum) -> Scene {
   Scene { ..self, state: :set(@state, variable, datum) }
 }
 
+pub spec fn Scene.renamed(self, naming: Naming) -> Scene { Scene { ..self, naming } }
+
 pub spec fn holds(term: Term, scene: Scene) -> Bool { meaning(term, scene).is_true() }
 
 pub spec fn meaning(term: Term, scene: Scene) -> Datum {

@@ -47,8 +47,8 @@ pub spec fn step_defines(step: Step, value: Value) -> Bool {
   }
 }
 
-// True if each definition is of a value that nothing has mentioned on the way there. Such a
-// definition can always be met, which is why a claim that doesn't need it may leave it out.
+// True if each definition is of a value that nothing has mentioned on the way there, and has
+// that value's sort. It can then always be met, so a claim that doesn't need it may leave it out.
 pub spec fn are_fresh(steps: [Step]) -> Bool {
   every value: Value { is_fresh_in(steps, value) }
 }
@@ -62,7 +62,8 @@ pub spec fn is_fresh_in(steps: [Step], value: Value) -> Bool {
 
 pub spec fn is_fresh_at(step: Step, value: Value) -> Bool {
   match step {
-    :define(defined, term) => defined != value or (value.version != 0 and not mentions(term, value))
+    :define(defined, term) => defined != value
+      or (value.version != 0 and term.sort == value.variable.sort and not mentions(term, value))
     :given(_) | :show(_, _, _) => true
     :branch(test, then, otherwise) => is_fresh_in(then, value)
       and is_fresh_in(otherwise, value)

@@ -71,13 +71,16 @@ fn simplify_block(steps: [Step], edit known: Known) -> List<Step> {
     }
   }
 
-  claim stay_fresh(result, steps, old known)
+  claim if has_right_sorts(old known) and are_fresh(steps) { stay_fresh(result, steps, old known) }
   claim steps_labels(result) == steps_labels(steps)
   claim if is_short(old known) { steps_size(result) <= max_inlined_size * steps_size(steps) }
 
   var simplified = List<Step>()
   for at, step in steps {
-    invariant stay_fresh(simplified, steps[..at], old known)
+    invariant if has_right_sorts(old known) and are_fresh(steps) {
+      has_right_sorts(known) and stay_fresh(simplified, steps[..at], old known)
+    }
+
     invariant every value: Value {
       if brings_in(known, value) {
         brings_in(old known, value) or steps_mention(steps[..at], value)
@@ -122,7 +125,10 @@ fn simplify_step(step: Step, edit known: Known) -> Step {
     }
   }
 
-  claim stay_fresh([result], [step], old known)
+  claim if has_right_sorts(old known) and are_fresh([step]) {
+    has_right_sorts(known) and stay_fresh([result], [step], old known)
+  }
+
   claim every value: Value {
     if brings_in(known, value) { brings_in(old known, value) or step_mentions(step, value) }
   }

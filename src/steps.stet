@@ -2,6 +2,7 @@
 
 import ../backward { Kind }
 import ../logic { Term, Value }
+import ./labels { Label }
 import ./meaning { Scene, holds, meaning }
 
 // Steps are listed in the order of the program. Each is known to those that come after it.
@@ -48,4 +49,31 @@ pub spec fn is_shown(step: Step, scene: Scene) -> Bool {
     }
     :aside(inner) => all_shown(inner, scene)
   }
+}
+
+// True if a step with this label has something to show that isn't so, where those before it pass.
+pub spec fn any_missed(steps: [Step], label: Label, scene: Scene) -> Bool {
+  any at in 0..steps.size {
+    all_pass(steps[..at], scene) and is_missed(steps[at], label, scene)
+  }
+}
+
+pub spec fn is_missed(step: Step, label: Label, scene: Scene) -> Bool {
+  match step {
+    :define(_, _) | :given(_) => false
+    :show(kind, source, goal) => label == Label { kind, source } and not holds(goal, scene)
+    :branch(test, then, otherwise) => if holds(test, scene) {
+      any_missed(then, label, scene)
+    } else {
+      any_missed(otherwise, label, scene)
+    }
+    :aside(inner) => any_missed(inner, label, scene)
+  }
+}
+
+pub proof fn missed_join(first: [Step], second: [Step], label: Label, scene: Scene) {
+  claim all_pass(first + second, scene) == (all_pass(first, scene) and all_pass(second, scene))
+  claim any_missed(first + second, label, scene)
+    == (any_missed(first, label, scene)
+      or (all_pass(first, scene) and any_missed(second, label, scene)))
 }
