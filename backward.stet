@@ -6,13 +6,15 @@ import ./logic { Term }
 import ./program { Task }
 import ./src/collect { collect }
 import ./src/inspect
-import ./src/labels { claim_labels, labels_are_few, task_labels }
+import ./src/labels { Label, claim_labels, labels_are_few, task_labels }
+import ./src/matching { any_false }
 import ./src/meaning { Naming, Scene, World, holds }
 import ./src/problems { has_conflict_over, is_well_formed, task_fits, task_uses }
 import ./src/pull_back { pull_back }
 import ./src/runs { Supplies, goes_wrong }
 import ./src/simplify { simplify }
 import ./src/sizes { claim_size, task_size }
+import ./src/steps { any_missed }
 
 // A native program's stack was measured to hold four times this depth.
 pub const default_max_nesting = 5000
@@ -31,6 +33,16 @@ pub fn claims_for(task: Task, max_nesting: Size = default_max_nesting) -> List<C
     every world: World {
       if every naming: Naming { result.all(one => one.is_true(Scene { world, naming })) } {
         every supplies: Supplies { not goes_wrong(task, world, supplies) }
+      }
+    }
+  }
+
+  // Simplifying never makes a false claim true, or a true one false.
+  claim if succeeds {
+    every world: World {
+      every label: Label {
+        (any naming: Naming { any_false(result, label, Scene { world, naming }) })
+          == (any naming: Naming { any_missed(pull_back(task), label, Scene { world, naming }) })
       }
     }
   }

@@ -2,14 +2,14 @@
 
 import ../logic { Term, Value, Variable }
 import ./fold { fold, fold_quantifier }
-import ./labels { step_labels, steps_labels }
+import ./labels { Label, step_labels, steps_labels }
 import ./meaning { Datum, Scene, meaning }
 import ./mentions {
   are_fresh, fresh_join, is_fresh_at, is_fresh_in, mentions, step_defines, step_mentions,
   steps_define, steps_mention,
 }
 import ./sizes { size_of, step_size, steps_size }
-import ./steps { Step, all_pass, all_shown, is_shown, passes }
+import ./steps { Step, all_pass, all_shown, any_missed, is_shown, passes }
 
 // A larger term keeps its name. So each name grows by at most this factor, where writing out
 // `x := x + x` every time would double the claim at each statement.
@@ -52,8 +52,15 @@ spec fn stay_fresh(simplified: [Step], steps: [Step], known: Known) -> Bool {
   }
 }
 
+pub spec fn miss_alike(simplified: [Step], steps: [Step], scene: Scene) -> Bool {
+  every label: Label {
+    any_missed(simplified, label, scene) == any_missed(steps, label, scene)
+  }
+}
+
 pub fn simplify(steps: [Step]) -> List<Step> {
   claim every scene: Scene { all_shown(result, scene) == all_shown(steps, scene) }
+  claim every scene: Scene { miss_alike(result, steps, scene) }
   claim if are_fresh(steps) { are_fresh(result) }
   claim steps_labels(result) == steps_labels(steps)
   claim steps_size(result) <= max_inlined_size * steps_size(steps)
@@ -68,6 +75,7 @@ fn simplify_block(steps: [Step], edit known: Known) -> List<Step> {
     if is_right(old known, scene) {
       all_pass(result, scene) == all_pass(steps, scene)
         and all_shown(result, scene) == all_shown(steps, scene)
+        and miss_alike(result, steps, scene)
     }
   }
 
@@ -96,6 +104,7 @@ fn simplify_block(steps: [Step], edit known: Known) -> List<Step> {
       if is_right(old known, scene) {
         all_pass(simplified, scene) == all_pass(steps[..at], scene)
           and all_shown(simplified, scene) == all_shown(steps[..at], scene)
+          and miss_alike(simplified, steps[..at], scene)
           and (not all_pass(simplified, scene) or is_right(known, scene))
       }
     }
@@ -121,6 +130,7 @@ fn simplify_step(step: Step, edit known: Known) -> Step {
     if is_right(old known, scene) {
       passes(result, scene) == passes(step, scene)
         and is_shown(result, scene) == is_shown(step, scene)
+        and miss_alike([result], [step], scene)
         and (not passes(step, scene) or is_right(known, scene))
     }
   }
