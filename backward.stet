@@ -6,15 +6,15 @@ import ./logic { Term }
 import ./program { Task }
 import ./src/collect { collect }
 import ./src/inspect
-import ./src/labels { Label, claim_labels, labels_are_few, task_labels }
-import ./src/matching { any_false }
+import ./src/labels { Label, claim_labels, label_of, labels_are_few, task_labels }
+import ./src/matching { can_miss, has_false_claim, verdicts_are_kept }
 import ./src/meaning { Naming, Scene, World, holds }
 import ./src/problems { has_conflict_over, is_well_formed, task_fits, task_uses }
 import ./src/pull_back { pull_back }
 import ./src/runs { Supplies, goes_wrong }
 import ./src/simplify { simplify }
 import ./src/sizes { claim_size, task_size }
-import ./src/steps { any_missed }
+import ./src/textbook { can_break }
 
 // A native program's stack was measured to hold four times this depth.
 pub const default_max_nesting = 5000
@@ -37,12 +37,22 @@ pub fn claims_for(task: Task, max_nesting: Size = default_max_nesting) -> List<C
     }
   }
 
+  // A claim is only false if the textbook's rules can break the condition that its label names.
+  claim if succeeds {
+    every world: World {
+      every naming: Naming {
+        every one in result {
+          one.is_true(Scene { world, naming }) or can_break(task, label_of(one), world)
+        }
+      }
+    }
+  }
+
   // Simplifying never makes a false claim true, or a true one false.
   claim if succeeds {
     every world: World {
       every label: Label {
-        (any naming: Naming { any_false(result, label, Scene { world, naming }) })
-          == (any naming: Naming { any_missed(pull_back(task), label, Scene { world, naming }) })
+        has_false_claim(result, label, world) == can_miss(pull_back(task), label, world)
       }
     }
   }
@@ -71,7 +81,11 @@ pub fn claims_for(task: Task, max_nesting: Size = default_max_nesting) -> List<C
   }
 
   inspect.inspect(task, max_nesting)
-  collect(simplify(pull_back(task)))
+  steps = pull_back(task)
+  simplified = simplify(steps)
+  claims = collect(simplified)
+  proof verdicts_are_kept(claims, simplified, steps)
+  claims
 }
 
 // Says that `goal` is true wherever all of `givens` are, whatever the values that they name. In

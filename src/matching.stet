@@ -4,9 +4,9 @@
 import ../backward { Claim }
 import ../logic { Term, Value }
 import ./labels { Label, label_of }
-import ./meaning { Naming, Scene, holds }
+import ./meaning { Naming, Scene, World, holds }
 import ./mentions { are_fresh, fresh_join, is_fresh_in, is_made_from }
-import ./steps { Step, all_pass, any_missed, missed_join }
+import ./steps { Step, all_pass, any_missed, miss_alike, missed_join }
 
 pub spec fn any_false(claims: [Claim], label: Label, scene: Scene) -> Bool {
   claims.any(one => label_of(one) == label and not one.is_true(scene))
@@ -28,6 +28,25 @@ pub spec fn matches(claims: [Claim], path: [Step], steps: [Step]) -> Bool {
 
 spec fn is_missed_after(path: [Step], steps: [Step], label: Label, scene: Scene) -> Bool {
   all_pass(path, scene) and any_missed(steps, label, scene)
+}
+
+pub spec fn has_false_claim(claims: [Claim], label: Label, world: World) -> Bool {
+  any naming: Naming { any_false(claims, label, Scene { world, naming }) }
+}
+
+pub spec fn can_miss(steps: [Step], label: Label, world: World) -> Bool {
+  any naming: Naming { any_missed(steps, label, Scene { world, naming }) }
+}
+
+// Claims that match the simplified steps are false just where the original steps can miss.
+pub proof fn verdicts_are_kept(claims: [Claim], simplified: [Step], steps: [Step]) {
+  require matches(claims, [], simplified),
+    every scene: Scene { miss_alike(simplified, steps, scene) }
+  claim every world: World {
+    every label: Label {
+      has_false_claim(claims, label, world) == can_miss(steps, label, world)
+    }
+  }
 }
 
 pub proof fn fresh_on_the_way(path: [Step], steps: [Step], at: Int) {

@@ -7,6 +7,7 @@
 import ../backward { Kind }
 import ../logic { Term, Variable }
 import ../program { Condition, Statement, Task }
+import ./converse { asks_only, gives_all, gives_outcome, is_fair, is_fair_one, is_fair_to }
 import ./fold
 import ./labels {
   block_labels, condition_labels, labels_join, statement_labels, steps_labels, task_labels,
@@ -25,6 +26,7 @@ import ./versions { Versions, count_in, count_of, writes_in, writes_of }
 
 pub fn pull_back(task: Task) -> List<Step> {
   claim guarantees(result, task)
+  claim is_fair_to(result, task)
   claim are_fresh(result)
   claim steps_labels(result) == task_labels(task)
   claim steps_size(result) <= 6 * task_size(task)
@@ -37,6 +39,7 @@ pub fn pull_back(task: Task) -> List<Step> {
   assumptions = givens(task.assumptions, versions)
 
   proof task_rule(task, assumptions, versions, body, after, goals)
+  proof converse.task_is_fair(task, assumptions, versions, body, after, goals)
   proof numbered_join(versions, body, after, goals, after)
   proof numbered_join(versions, assumptions, versions, body + goals, after)
   assumptions + (body + goals)
@@ -50,10 +53,12 @@ fn pull_back_block(block: [Statement], edit versions: Versions) -> List<Step> {
   }
 
   claim is_sound(block, versions, result, old versions)
+  claim is_fair(block, versions, result, old versions)
   claim is_numbered(result, versions, old versions)
   claim steps_labels(result) == block_labels(block)
   claim steps_size(result) <= 6 * block_size(block)
 
+  proof converse.empty_is_fair(versions)
   var latest_first = List<Step>()
   for at, statement in reverse block {
     invariant every v: Variable {
@@ -63,12 +68,14 @@ fn pull_back_block(block: [Statement], edit versions: Versions) -> List<Step> {
     invariant steps_labels(latest_first.reversed()) == block_labels(block[at..])
     invariant steps_size(latest_first) <= 6 * block_size(block[at..])
     invariant is_sound(block[at..], versions, latest_first.reversed(), old versions)
+    invariant is_fair(block[at..], versions, latest_first.reversed(), old versions)
     invariant is_numbered(latest_first.reversed(), versions, old versions)
 
     spec middle = versions
     spec rest = latest_first.reversed()
     steps = pull_back_statement(statement, edit versions)
     proof rules.sequence_rule(block[at..], versions, steps, middle, rest, old versions)
+    proof converse.sequence_is_fair(block[at..], versions, steps, middle, rest, old versions)
     proof numbered_join(versions, steps, middle, rest, old versions)
     latest_first.append(steps.reversed())
   }
@@ -83,6 +90,7 @@ fn pull_back_statement(statement: Statement, edit versions: Versions) -> List<St
   }
 
   claim is_sound_one(statement, versions, result, old versions)
+  claim is_fair_one(statement, versions, result, old versions)
   claim is_numbered(result, versions, old versions)
   claim steps_labels(result) == statement_labels(statement)
   claim steps_size(result) <= 6 * statement_size(statement)
@@ -92,11 +100,13 @@ fn pull_back_statement(statement: Statement, edit versions: Versions) -> List<St
       assigned = versions.step_back(variable, 1)
       step = Step.define(assigned, versions.substitute(term))
       proof rules.assign_rule(statement, versions, step, old versions)
+      proof converse.simple_is_fair(statement, versions, [step], old versions)
       [step]
     }
     :choose(variable) => {
       _ = versions.step_back(variable, 1)
       proof rules.choose_rule(statement, versions, old versions)
+      proof converse.simple_is_fair(statement, versions, [], old versions)
       []
     }
     :assume(test) | :assert(test) => {
@@ -109,6 +119,7 @@ fn pull_back_statement(statement: Statement, edit versions: Versions) -> List<St
       }
 
       proof rules.test_rule(statement, versions, named, steps)
+      proof converse.simple_is_fair(statement, versions, steps, versions)
       steps
     }
     :branch(test, then, otherwise) => {
@@ -121,10 +132,20 @@ fn pull_back_statement(statement: Statement, edit versions: Versions) -> List<St
       then_steps = pull_back_arm(then, writes, edit versions)
       proof rules.same_rule(then, versions, then_steps, end, versions, old versions)
       proof rules.same_rule(otherwise, start, otherwise_steps, old versions, versions, old versions)
+      proof converse.same_is_fair(then, versions, then_steps, end, versions, old versions)
+      proof converse.same_is_fair(
+        otherwise,
+        start,
+        otherwise_steps,
+        old versions,
+        versions,
+        old versions,
+      )
 
       step =
         Step.branch(versions.substitute(test), Frozen.of(then_steps), Frozen.of(otherwise_steps))
       proof rules.branch_rule(statement, versions, step, old versions)
+      proof converse.branch_is_fair(statement, versions, step, old versions)
       [step]
     }
     :while_loop(_, _, _) => pull_back_loop(statement, edit versions)
@@ -140,6 +161,7 @@ fn pull_back_arm(arm: [Statement], branch_writes: Versions, edit versions: Versi
   }
 
   claim is_sound(arm, versions, result, old versions)
+  claim is_fair(arm, versions, result, old versions)
   claim is_numbered(result, versions, old versions)
   claim steps_labels(result) == block_labels(arm)
   claim steps_size(result) <= 6 * block_size(arm) + 3 * branch_writes.numbers.size
@@ -150,6 +172,7 @@ fn pull_back_arm(arm: [Statement], branch_writes: Versions, edit versions: Versi
   for variable, count in branch_writes.numbers {
     // Each copy moves the arm's start back, and leaves it sound.
     invariant is_sound(arm, versions, copies.reversed() + steps, old versions)
+    invariant is_fair(arm, versions, copies.reversed() + steps, old versions)
     invariant is_numbered(copies.reversed() + steps, versions, old versions)
     invariant steps_labels(copies.reversed()) == []
     invariant steps_size(copies) <= 3 * (branch_writes.numbers.size - _rest.size())
@@ -161,6 +184,7 @@ fn pull_back_arm(arm: [Statement], branch_writes: Versions, edit versions: Versi
       later = versions.step_back(variable, unused)
       step = Step.define(later, Term.of_shape(:value(versions.value(variable))))
       proof rules.copy_rule(arm, versions, step, middle, rest, old versions)
+      proof converse.copy_is_fair(arm, versions, step, middle, rest, old versions)
       proof numbered_join(versions, [step], middle, rest, old versions)
       copies.push(step)
     }
@@ -178,6 +202,7 @@ fn pull_back_loop(statement: Statement, edit versions: Versions) -> List<Step> {
   }
 
   claim is_sound_one(statement, versions, result, old versions)
+  claim is_fair_one(statement, versions, result, old versions)
   claim is_numbered(result, versions, old versions)
   claim steps_labels(result) == statement_labels(statement)
   claim steps_size(result) <= 6 * statement_size(statement)
@@ -206,6 +231,7 @@ fn pull_back_loop(statement: Statement, edit versions: Versions) -> List<Step> {
 
   turn = Step.aside(Frozen.of(turn_start + (body_steps + turn_end)))
   proof loop_rule(statement, parts, entry, turn)
+  proof converse.loop_is_fair(statement, parts, entry, turn)
   proof numbered_loop(parts, entry, turn)
   proof labels_join(parts.body, parts.turn_end)
   proof labels_join(parts.turn_start, parts.body + parts.turn_end)
@@ -224,6 +250,7 @@ fn givens_at_test(
 ) -> List<Step> {
   proved require in_order(versions, versions)
   claim supposes_test(result, invariants, test, outcome, versions)
+  claim gives_all(result, invariants, versions) and gives_outcome(result, test, outcome, versions)
   claim is_numbered(result, versions, versions)
   claim steps_labels(result) == []
   claim steps_size(result) <= conditions_size(invariants) + size_of(test) + 1
@@ -239,6 +266,7 @@ fn givens_at_test(
 fn givens(conditions: [Condition], versions: Versions) -> List<Step> {
   proved require in_order(versions, versions)
   claim supposes(result, conditions, versions)
+  claim gives_all(result, conditions, versions)
   claim is_numbered(result, versions, versions)
   claim steps_labels(result) == []
   claim steps_size(result) == conditions_size(conditions)
@@ -251,6 +279,7 @@ fn givens(conditions: [Condition], versions: Versions) -> List<Step> {
 fn shows(kind: Kind, conditions: [Condition], versions: Versions) -> List<Step> {
   proved require in_order(versions, versions)
   claim checks(result, conditions, versions)
+  claim asks_only(result, kind, conditions, versions)
   claim is_numbered(result, versions, versions)
   claim steps_labels(result) == condition_labels(kind, conditions)
   claim steps_size(result) == conditions_size(conditions)

@@ -2,14 +2,14 @@
 
 import ../logic { Term, Value, Variable }
 import ./fold { fold, fold_quantifier }
-import ./labels { Label, step_labels, steps_labels }
+import ./labels { step_labels, steps_labels }
 import ./meaning { Datum, Scene, meaning }
 import ./mentions {
   are_fresh, fresh_join, is_fresh_at, is_fresh_in, mentions, step_defines, step_mentions,
   steps_define, steps_mention,
 }
 import ./sizes { size_of, step_size, steps_size }
-import ./steps { Step, all_pass, all_shown, any_missed, is_shown, passes }
+import ./steps { Step, all_pass, all_shown, is_shown, miss_alike, passes }
 
 // A larger term keeps its name. So each name grows by at most this factor, where writing out
 // `x := x + x` every time would double the claim at each statement.
@@ -49,12 +49,6 @@ spec fn stay_fresh(simplified: [Step], steps: [Step], known: Known) -> Bool {
       and (is_fresh_in(simplified, value)
         or not is_fresh_in(steps, value)
         or (brings_in(known, value) and steps_define(steps, value)))
-  }
-}
-
-pub spec fn miss_alike(simplified: [Step], steps: [Step], scene: Scene) -> Bool {
-  every label: Label {
-    any_missed(simplified, label, scene) == any_missed(steps, label, scene)
   }
 }
 

@@ -71,6 +71,12 @@ pub spec fn is_missed(step: Step, label: Label, scene: Scene) -> Bool {
   }
 }
 
+pub spec fn miss_alike(simplified: [Step], steps: [Step], scene: Scene) -> Bool {
+  every label: Label {
+    any_missed(simplified, label, scene) == any_missed(steps, label, scene)
+  }
+}
+
 pub proof fn missed_join(first: [Step], second: [Step], label: Label, scene: Scene) {
   claim all_pass(first + second, scene) == (all_pass(first, scene) and all_pass(second, scene))
   claim any_missed(first + second, label, scene)

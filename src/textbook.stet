@@ -1,0 +1,122 @@
+// What it means for a task to break a condition by the textbook's rules. That's a run in which each
+// loop is replaced by its invariants. Like meaning.stet, this is only for proofs.
+
+import ../backward { Kind }
+import ../logic { Variable }
+import ../program { Condition, Statement, Task }
+import ./labels { Label }
+import ./meaning { Scene, State, World, holds, meaning }
+
+// A walk has one choice for each statement. A `choose` takes its value from `picked`, and a loop
+// jumps to that state. `inner` is for the statement's own block.
+pub spec data Choice { picked: State, inner: Choices }
+
+pub spec type Choices = none_left | next(Choice, Choices)
+
+// A walk looks for a false condition with one label. It's abandoned if it can't go on.
+pub spec type Verdict = passed(State) | broken | abandoned
+
+pub spec fn can_break(task: Task, label: Label, world: World) -> Bool {
+  any choices: Choices { breaks(task, label, world, choices) }
+}
+
+pub spec fn breaks(task: Task, label: Label, world: World, choices: Choices) -> Bool {
+  are_met(task.assumptions, world, world.start)
+    and match walk(task.body, label, world, world.start, choices) {
+      :passed(end) => is_broken(:goal, task.goals, label, world, end)
+      :broken => true
+      :abandoned => false
+    }
+}
+
+pub spec fn walk(
+  block: [Statement],
+  label: Label,
+  world: World,
+  state: State,
+  choices: Choices,
+) -> Verdict {
+  if block.size == 0 { return :passed(state) }
+  :next(choice, rest) = choices else return :abandoned
+  verdict = walk_one(block[0], label, world, state, choice)
+  if verdict is :passed(next) { walk(block[1..], label, world, next, rest) } else { verdict }
+}
+
+pub spec fn walk_one(
+  statement: Statement,
+  label: Label,
+  world: World,
+  state: State,
+  choice: Choice,
+) -> Verdict {
+  scene = Scene { world, state }
+  picked = choice.picked
+  match statement.action {
+    :assign(variable, term) => :passed(:set(state, variable, meaning(term, scene)))
+    :choose(variable) => :passed(:set(state, variable, picked.get(variable)))
+    :assume(test) => if holds(test, scene) { :passed(state) } else { :abandoned }
+    :assert(test) => {
+      if holds(test, scene) { return :passed(state) }
+      if label == Label { kind: :assertion, source: statement.source } {
+        :broken
+      } else {
+        :abandoned
+      }
+    }
+    :branch(test, then, otherwise) => if holds(test, scene) {
+      walk(then, label, world, state, choice.inner)
+    } else {
+      walk(otherwise, label, world, state, choice.inner)
+    }
+    // From any state that the invariants allow, the loop either exits or takes one last turn.
+    :while_loop(test, invariants, body) => {
+      if is_broken(:invariant_on_entry, invariants, label, world, state) { return :broken }
+      if not may_change(body, state, picked) or not are_met(invariants, world, picked) {
+        return :abandoned
+      }
+
+      if not holds(test, Scene { world, state: picked }) { return :passed(picked) }
+      verdict = walk(body, label, world, picked, choice.inner)
+      :passed(end) = verdict else return verdict
+      if is_broken(:invariant_preserved, invariants, label, world, end) {
+        :broken
+      } else {
+        :abandoned
+      }
+    }
+  }
+}
+
+pub spec fn are_met(conditions: [Condition], world: World, state: State) -> Bool {
+  every condition in conditions { holds(condition.term, Scene { world, state }) }
+}
+
+pub spec fn is_broken(
+  kind: Kind,
+  conditions: [Condition],
+  label: Label,
+  world: World,
+  state: State,
+) -> Bool {
+  any condition in conditions {
+    label == Label { kind, source: condition.source }
+      and not holds(condition.term, Scene { world, state })
+  }
+}
+
+// True if the states differ only in variables that the block writes.
+pub spec fn may_change(block: [Statement], before: State, after: State) -> Bool {
+  every variable: Variable {
+    is_written(block, variable)
+      or before.get(variable).as_sort(variable.sort) == after.get(variable).as_sort(variable.sort)
+  }
+}
+
+pub spec fn is_written(block: [Statement], variable: Variable) -> Bool {
+  block.any(statement => match statement.action {
+    :assign(written, _) | :choose(written) => written == variable
+    :assume(_) | :assert(_) => false
+    :branch(_, then, otherwise) => is_written(then, variable) or is_written(otherwise, variable)
+    :while_loop(_, _, body) => is_written(body, variable)
+  })
+}
