@@ -11,6 +11,7 @@ import ./src/matching { can_miss, has_false_claim, verdicts_are_kept }
 import ./src/meaning { Naming, Scene, World, holds }
 import ./src/problems { has_conflict_over, is_well_formed, task_fits, task_uses }
 import ./src/pull_back { pull_back }
+import ./src/replay { breaks_are_real, can_go_wrong, has_loop }
 import ./src/runs { Supplies, goes_wrong }
 import ./src/simplify { simplify }
 import ./src/sizes { claim_size, task_size }
@@ -46,6 +47,17 @@ pub fn claims_for(task: Task, max_nesting: Size = default_max_nesting) -> List<C
         }
       }
     }
+  }
+
+  // Without loops, a false claim is never a false alarm.
+  claim if succeeds and not has_loop(task.body) {
+    every world: World {
+      every naming: Naming {
+        result.all(one => one.is_true(Scene { world, naming })) or can_go_wrong(task, world)
+      }
+    }
+  } by {
+    breaks_are_real(task)
   }
 
   // Simplifying never makes a false claim true, or a true one false.
