@@ -122,7 +122,14 @@ pub fn Claim.label(self) -> Text {
 }
 
 // True if simplifying was enough to show this claim. It then has no givens, and its goal is `true`.
-pub fn Claim.is_settled(self) -> Bool { @goal.shape is :truth(true) }
+pub fn Claim.is_settled(self) -> Bool {
+  // A caller who skips the settled claims never skips a false one.
+  claim if result {
+    every scene: Scene { @is_true(scene) }
+  }
+
+  @goal.shape is :truth(true)
+}
 
 Claim is Shown {
   fn text(self) -> Text {

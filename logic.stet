@@ -155,8 +155,14 @@ internal fn Term.expect_sort(self, expected: Sort) fails TermError {
 
 // Operators
 
+spec fn Term.applies(self, operator: Operator, operands: [Term]) -> Bool {
+  @shape is :apply(applied, parts) and applied == operator and parts == operands
+}
+
 // Applies any operator. Each one also has a function of its own, below.
 pub fn apply(take operator: Operator, take operands: List<Term>) -> Term fails TermError {
+  claim if succeeds { result.applies(old operator, old operands) }
+
   if result_sort(operator, operands) is none {
     fail :wrong_operands(operator, operands.map(operand => operand.sort))
   }
@@ -196,9 +202,17 @@ pub fn Term.at_least(self, other: Term) -> Term fails TermError { apply(:at_leas
 // True where this condition is false.
 pub fn Term.opposite(self) -> Term fails TermError { apply(:opposite, [self]) }
 
-pub fn all_of(take conditions: List<Term>) -> Term fails TermError { apply(:all_of, conditions) }
+pub fn all_of(take conditions: List<Term>) -> Term fails TermError {
+  claim if succeeds { result.applies(:all_of, old conditions) }
 
-pub fn any_of(take conditions: List<Term>) -> Term fails TermError { apply(:any_of, conditions) }
+  apply(:all_of, conditions)
+}
+
+pub fn any_of(take conditions: List<Term>) -> Term fails TermError {
+  claim if succeeds { result.applies(:any_of, old conditions) }
+
+  apply(:any_of, conditions)
+}
 
 pub fn Term.implies(self, other: Term) -> Term fails TermError { apply(:implies, [self, other]) }
 
@@ -215,6 +229,10 @@ pub fn Term.with_item(self, index: Term, item: Term) -> Term fails TermError {
 
 // Calls a function about which only the assumptions say anything, such as `is_paid(order)`.
 pub fn call(name: Str, take arguments: List<Term>, returns: Sort) -> Term {
+  claim result.shape is :apply(:call(called), operands)
+    and called.name == name
+    and operands == old arguments
+
   function = Function { name, parameters: arguments.map(argument => argument.sort), returns }
   Term.of_shape(:apply(:call(function), arguments))
 }

@@ -34,13 +34,26 @@ fn fits(action: Action) -> Bool {
   }
 }
 
+// What's proved of a task is only of use if it's the task that the caller wrote.
+spec fn Statement.is_made_of(self, source: Str, action: Action) -> Bool {
+  @source == source and identical(@action, action)
+}
+
 pub fn condition(source: Str, term: Term) -> Condition fails TermError {
+  claim fails == (term.sort is not :boolean)
+  claim if succeeds { result.source == source and result.term == term }
+
   term.expect_sort(:boolean)
   Condition { source, term }
 }
 
 // To assign to one item of an array, assign `a.with_item(index, item)` to `a`.
 pub fn assign(source: Str, target: Term, term: Term) -> Statement fails TermError {
+  claim fails == (target.shape is not :variable(_) or term.sort != target.sort)
+  claim if succeeds {
+    target.shape is :variable(written) and result.is_made_of(source, :assign(written, term))
+  }
+
   variable = target.as_variable()
   term.expect_sort(variable.sort)
   Statement { source, action: :assign(variable, term) }
@@ -48,17 +61,28 @@ pub fn assign(source: Str, target: Term, term: Term) -> Statement fails TermErro
 
 // Gives a variable any value at all, as reading input does.
 pub fn choose(source: Str, target: Term) -> Statement fails TermError {
+  claim fails == (target.shape is not :variable(_))
+  claim if succeeds {
+    target.shape is :variable(written) and result.is_made_of(source, :choose(written))
+  }
+
   Statement { source, action: :choose(target.as_variable()) }
 }
 
 // Leaves out the runs in which `test` is false here. Nothing checks that there are none.
 pub fn assume(source: Str, test: Term) -> Statement fails TermError {
+  claim fails == (test.sort is not :boolean)
+  claim if succeeds { result.is_made_of(source, :assume(test)) }
+
   test.expect_sort(:boolean)
   Statement { source, action: :assume(test) }
 }
 
 // Asks for a claim that `test` is true here. Later claims can then rely on it.
 pub fn assert(source: Str, test: Term) -> Statement fails TermError {
+  claim fails == (test.sort is not :boolean)
+  claim if succeeds { result.is_made_of(source, :assert(test)) }
+
   test.expect_sort(:boolean)
   Statement { source, action: :assert(test) }
 }
@@ -69,6 +93,11 @@ pub fn branch(
   take then: List<Statement>,
   take otherwise: List<Statement> = [],
 ) -> Statement fails TermError {
+  claim fails == (test.sort is not :boolean)
+  claim if succeeds {
+    result.is_made_of(source, :branch(test, old then, old otherwise))
+  }
+
   test.expect_sort(:boolean)
   Statement { source, action: :branch(test, then, otherwise) }
 }
@@ -81,6 +110,11 @@ pub fn while_loop(
   take invariants: List<Condition>,
   take body: List<Statement>,
 ) -> Statement fails TermError {
+  claim fails == (test.sort is not :boolean)
+  claim if succeeds {
+    result.is_made_of(source, :while_loop(test, old invariants, old body))
+  }
+
   test.expect_sort(:boolean)
   Statement { source, action: :while_loop(test, invariants, body) }
 }
