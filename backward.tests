@@ -1,4 +1,5 @@
-import ./logic { all_of, for_all, integer, number, truth }
+import big { Integer }
+import ./logic { all_of, big_number, boolean, for_all, if_else, integer, number, truth }
 import ./program {
   Condition, Statement, assert, assign, assume, branch, choose, condition, while_loop,
 }
@@ -111,4 +112,41 @@ test "a claim that's plainly true is still listed, as settled" {
   claims = claims_for(Task { body, goals: [condition("swapped", swapped)] })
   expect claims.map(made => (made.source[..], made.is_settled()))
     == [("already given", true), ("never reached", true), ("open", false), ("swapped", true)]
+}
+
+test "a claim that's plainly false isn't settled" {
+  claims = claims_for(Task { body: [], goals: [condition("goal", truth(false))] })
+  expect claims.map(made => made.is_settled()) == [false]
+}
+
+// True if `x := value` is written in place, and so needs no given.
+fn is_written_in_place(value: Term) -> Bool {
+  x = integer("x")
+  goal = condition("goal", x.at_least(integer("z")))
+  claims_for(Task { body: [assign("1", x, value)], goals: [goal] })[0].givens.is_empty()
+}
+
+test "a value is written in place if it has at most 7 parts, 128 bits and no quantifier" {
+  y = integer("y")
+  seven_parts = y.times(y).times(y).times(y)
+  expect is_written_in_place(seven_parts)
+  expect not is_written_in_place(seven_parts.negated())
+
+  too_long = Integer.from_int(1).shl(128)
+  expect is_written_in_place(big_number(too_long.sub_int(1)))
+  expect not is_written_in_place(big_number(too_long))
+
+  p = boolean("p")
+  expect not is_written_in_place(if_else(for_all(p, p), y, number(0)))
+}
+
+test "nesting is limited to 5,000 levels, unless the caller says otherwise" {
+  var term = boolean("p")
+  for _ in 1..5000 { term = term.opposite() }
+  deepest = Task { body: [], goals: [condition("goal", term)] }
+  deeper = Task { body: [], goals: [condition("goal", term.opposite())] }
+  expect claims_for(deepest) succeeds
+  expect claims_for(deeper) fails :too_deep("goal")
+  expect claims_for(deepest, max_nesting: 4999) fails :too_deep("goal")
+  expect claims_for(deeper, max_nesting: 5001) succeeds
 }
