@@ -105,13 +105,7 @@ proof fn tidy_is_unique(a: Writes, b: Writes) {
   filled_past_end(b, beyond.number)
   if a.ends_before(last_of_b.number) { filled_past_end(a, last_of_b.number) }
   if b.ends_before(last_of_a.number) { filled_past_end(b, last_of_a.number) }
-  prove a.filler() == b.filler()
-  prove a.at(last_of_a.number) == b.at(last_of_a.number)
-  prove a.at(last_of_b.number) == b.at(last_of_b.number)
   if a is :written(rest_of_a, last, _) and b is :written(rest_of_b, _, _) {
-    prove last_of_a == last_of_b
-    filled_past_end(rest_of_a, last)
-    filled_past_end(rest_of_b, last)
     tidy_is_unique(rest_of_a, rest_of_b)
   }
 }

@@ -152,6 +152,7 @@ fn outcome(steps: [Step], edit needed: Set<Value>) -> Term {
   proof omission.nothing_to_sum_up(needed)
   var latest_first = List<Term>()
   for at, step in reverse steps {
+    // The facts so far mention only needed values, and say all that their steps do.
     invariant is_subset(old needed, needed)
     invariant every fact in latest_first { is_within(fact, needed) }
     invariant if are_fresh(steps) { all_sum_up(latest_first, steps[at..], old needed) }
@@ -205,6 +206,7 @@ fn fact_of(step: Step, edit needed: Set<Value>) -> Term? {
       term
     }
     :show(_, _, _) | :aside(_) => {
+      // These always pass, so there's nothing to say about them.
       proof omission.step_kept(none, step, needed)
       none
     }

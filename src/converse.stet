@@ -137,7 +137,6 @@ pub proof fn sequence_is_fair(
     if probe.is_at(before) { probe.follows(block, first + rest, after) }
   } by {
     missed_join(first, rest, probe.label, probe.scene())
-    prove probe.follows_one(block[0], first, middle)
     prove every choice: Choice {
       if probe.agrees(probe.walk_one(block[0], choice), first, middle) {
         probe.follows(block, first + rest, after)
@@ -145,7 +144,6 @@ pub proof fn sequence_is_fair(
     } by {
       if probe.walk_one(block[0], choice) is :passed(state) and all_pass(first, probe.scene()) {
         next = Probe { ..probe, state }
-        prove next.follows(block[1..], rest, after)
         prove every choices: Choices {
           if next.agrees(next.walk(block[1..], choices), rest, after) {
             probe.agrees(probe.walk(block, :next(choice, choices)), first + rest, after)
@@ -187,9 +185,7 @@ pub proof fn simple_is_fair(
     if probe.is_at(before) { probe.follows_one(statement, steps, after) }
   } by {
     choice = Choice { picked: state_at(after, probe.scene()), inner: :none_left }
-    prove probe.agrees(probe.walk_one(statement, choice), steps, after) by {
-      cases statement.action
-    }
+    prove probe.agrees(probe.walk_one(statement, choice), steps, after)
   }
 }
 
@@ -212,11 +208,7 @@ pub proof fn copy_is_fair(
   prove every probe: Probe {
     if probe.is_at(before) { probe.follows(arm, [step] + steps, after) }
   } by {
-    missed_join([step], steps, probe.label, probe.scene())
-    if all_pass([step], probe.scene()) {
-      prove probe.is_at(middle)
-      prove probe.follows(arm, steps, after)
-    } else {
+    if not all_pass([step], probe.scene()) {
       prove probe.agrees(probe.walk(arm, :none_left), [step] + steps, after)
     }
   }
@@ -233,17 +225,6 @@ pub proof fn same_is_fair(
 ) {
   require is_fair(block, before, steps, after), are_same(before, start), are_same(after, end)
   claim is_fair(block, start, steps, end)
-
-  prove every probe: Probe {
-    if probe.is_at(start) { probe.follows(block, steps, end) }
-  } by {
-    prove probe.is_at(before) and probe.follows(block, steps, after)
-    prove every choices: Choices {
-      if probe.agrees(probe.walk(block, choices), steps, after) {
-        probe.agrees(probe.walk(block, choices), steps, end)
-      }
-    }
-  }
 }
 
 pub proof fn branch_is_fair(statement: Statement, before: Versions, step: Step, after: Versions) {
@@ -262,8 +243,6 @@ pub proof fn branch_is_fair(statement: Statement, before: Versions, step: Step, 
       is_then = holds(named, probe.scene())
       arm = if is_then { then } else { otherwise }
       steps = if is_then { then_steps } else { otherwise_steps }
-      prove is_then == holds(test, Scene { world: probe.world, state: probe.state })
-      prove probe.follows(arm, steps, after)
       prove every inner: Choices {
         if probe.agrees(probe.walk(arm, inner), steps, after) {
           probe.agrees(probe.walk_one(statement, Choice { picked: :blank, inner }), [step], after)
@@ -297,7 +276,6 @@ pub proof fn loop_is_fair(statement: Statement, parts: Loop, entry: [Step], asid
   } by {
     scene = probe.scene()
     missed_join(entry, [aside], probe.label, scene)
-    missed_join(entry + [aside], parts.exit, probe.label, scene)
     if statement.action is :while_loop(_, _, body) {
       prove every variable: Variable {
         count_in(body, variable) == 0 or is_written(body, variable)
@@ -362,7 +340,6 @@ pub proof fn task_is_fair(
     probe = Probe { world, naming, label, state: world.start }
     missed_join(assumptions, body + goals, label, probe.scene())
     missed_join(body, goals, label, probe.scene())
-    prove probe.is_at(start) and probe.follows(task.body, body, end)
     prove every choices: Choices {
       if probe.misses(steps) and probe.agrees(probe.walk(task.body, choices), body, end) {
         breaks(task, label, world, choices)

@@ -60,8 +60,6 @@ proof fn few_in_block(block: [Statement]) {
   claim block_labels(block).size <= 2 * block_size(block)
 
   if block.size > 0 {
-    prove block_labels(block) == statement_labels(block[0]) + block_labels(block[1..])
-    prove block_size(block) == statement_size(block[0]) + block_size(block[1..])
     few_in_statement(block[0])
     few_in_block(block[1..])
   }
@@ -73,6 +71,7 @@ proof fn few_in_statement(statement: Statement) {
 
   match statement.action {
     :assign(_, _) | :choose(_) | :assume(_) | :assert(_) => {}
+    // Each arm is counted once, however many paths lead to it.
     :branch(_, then, otherwise) => {
       few_in_block(then)
       few_in_block(otherwise)

@@ -56,21 +56,6 @@ pub proof fn fresh_on_the_way(path: [Step], steps: [Step], at: Int) {
 
   claim are_fresh(longer) and are_fresh(longer + [steps[at]])
   claim if steps[at] is :aside(inner) { are_fresh(longer + inner) }
-
-  prove path + steps == longer + [steps[at]] + steps[at + 1..]
-  prove every value: Value {
-    is_fresh_in(longer, value) and is_fresh_in(longer + [steps[at]], value)
-  } by {
-    fresh_join(longer + [steps[at]], steps[at + 1..], value)
-    fresh_join(longer, [steps[at]], value)
-  }
-
-  if steps[at] is :aside(inner) {
-    prove every value: Value { is_fresh_in(longer + inner, value) } by {
-      fresh_join(longer, [steps[at]], value)
-      fresh_join(longer, inner, value)
-    }
-  }
 }
 
 // The claims of `arm` match it under `test`, provided that its definitions are fresh there.
@@ -133,8 +118,5 @@ pub proof fn one_more_matches(
         == (is_missed_after(path, steps[..at], label, scene)
           or is_missed_after(path + steps[..at], [steps[at]], label, scene))
     }
-  } by {
-    prove steps[..at + 1] == steps[..at] + [steps[at]]
-    missed_join(steps[..at], [steps[at]], label, scene)
   }
 }

@@ -2,7 +2,7 @@
 
 import ../logic { Value }
 import ./loop_rule { Loop }
-import ./mentions { fresh_join, is_fresh_in, steps_define, steps_mention }
+import ./mentions { is_fresh_in, steps_define, steps_mention }
 import ./records { in_order }
 import ./steps { Step }
 import ./versions { Versions }
@@ -28,14 +28,6 @@ pub proof fn numbered_join(
   require is_numbered(first, before, middle), is_numbered(second, middle, after)
 
   claim is_numbered(both, before, after)
-
-  prove every value: Value {
-    is_fresh_in(both, value)
-      and (not steps_define(both, value) or value.version > before.get(value.variable))
-      and (not steps_mention(both, value) or value.version <= after.get(value.variable))
-  } by {
-    fresh_join(first, second, value)
-  }
 }
 
 pub proof fn numbered_loop(parts: Loop, entry: [Step], aside: Step) {
@@ -47,6 +39,7 @@ pub proof fn numbered_loop(parts: Loop, entry: [Step], aside: Step) {
     is_numbered(parts.exit, parts.after, parts.after)
   claim is_numbered(entry + [aside] + parts.exit, parts.before, parts.after)
 
+  // The parts are joined from the inside out.
   numbered_join(parts.head, parts.body, parts.after, parts.turn_end, parts.after)
   numbered_join(parts.head, parts.turn_start, parts.head, parts.body + parts.turn_end, parts.after)
   numbered_join(parts.before, entry, parts.before, [aside], parts.after)

@@ -7,7 +7,7 @@
 import ../logic { Term, Value }
 import ./arrays { same_items_same_array }
 import ./meaning { Naming, Scene, holds, meaning }
-import ./mentions { are_fresh, fresh_join, mentions, step_defines, step_mentions, steps_define }
+import ./mentions { are_fresh, mentions, step_defines, step_mentions, steps_define }
 import ./steps { Step, all_pass, passes }
 
 // True if the steps pass under this naming, which only changes values that they define and that
@@ -145,7 +145,6 @@ pub proof fn definition_left_out(step: Step, kept: Set<Value>) {
     if step is :define(value, term) {
       naming = Naming.set(scene.naming, value.variable, value.version, meaning(term, scene))
       same_meaning(term, scene, naming)
-      prove completes(naming, scene, [step], kept)
     }
   }
 }
@@ -203,13 +202,11 @@ pub proof fn one_more_summed_up(
   prove every scene: Scene {
     if facts.all(term => holds(term, scene)) { can_pass(scene, steps, kept) }
   } by {
-    prove can_pass(scene, [steps[0]], needed)
     prove every naming: Naming {
       if completes(naming, scene, [steps[0]], needed) { can_pass(scene, steps, kept) }
     } by {
       middle = scene.renamed(naming)
       prove every term in later { holds(term, middle) } by { same_meaning(term, scene, naming) }
-      prove can_pass(middle, steps[1..], kept)
       prove every last: Naming {
         if completes(last, middle, steps[1..], kept) { completes(last, scene, steps, kept) }
       } by {
@@ -217,9 +214,6 @@ pub proof fn one_more_summed_up(
           steps_define(steps, value)
               == (step_defines(steps[0], value) or steps_define(steps[1..], value))
             and not (step_mentions(steps[0], value) and steps_define(steps[1..], value))
-        } by {
-          prove steps == [steps[0]] + steps[1..]
-          fresh_join([steps[0]], steps[1..], value)
         }
 
         same_passing(steps[0], middle, last)

@@ -40,6 +40,8 @@ pub fn pull_back(task: Task) -> List<Step> {
 
   proof task_rule(task, assumptions, versions, body, after, goals)
   proof converse.task_is_fair(task, assumptions, versions, body, after, goals)
+
+  // The three parts use their versions one after another.
   proof numbered_join(versions, body, after, goals, after)
   proof numbered_join(versions, assumptions, versions, body + goals, after)
   assumptions + (body + goals)
@@ -67,6 +69,8 @@ fn pull_back_block(block: [Statement], edit versions: Versions) -> List<Step> {
 
     invariant steps_labels(latest_first.reversed()) == block_labels(block[at..])
     invariant steps_size(latest_first) <= 6 * block_size(block[at..])
+
+    // The steps so far ask enough, ask no more than they should, and define only fresh values.
     invariant is_sound(block[at..], versions, latest_first.reversed(), old versions)
     invariant is_fair(block[at..], versions, latest_first.reversed(), old versions)
     invariant is_numbered(latest_first.reversed(), versions, old versions)
@@ -95,6 +99,7 @@ fn pull_back_statement(statement: Statement, edit versions: Versions) -> List<St
   claim steps_labels(result) == statement_labels(statement)
   claim steps_size(result) <= 6 * statement_size(statement)
 
+  // Each case cites two lemmas, one that its steps ask enough and one that they ask no more.
   match statement.action {
     :assign(variable, term) => {
       assigned = versions.step_back(variable, 1)

@@ -92,7 +92,6 @@ proof fn block_replays(replay: Replay, block: [Statement], choices: Choices, fue
   )
 
   if block.size > 0 and choices is :next(choice, rest) {
-    prove block_size(block) == statement_size(block[0]) + block_size(block[1..])
     if walk_one(block[0], replay.label, replay.world, replay.state, choice) is :passed(state) {
       next = Replay { ..replay, state }
       first = Replay { ..replay, later: next.inputs(block[1..], rest) }

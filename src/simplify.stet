@@ -178,8 +178,19 @@ fn simplify_term(term: Term, known: Known) -> Term {
   match term.shape {
     :number(_) | :truth(_) | :variable(_) => term
     :value(value) => known.get(value) else term
-    :apply(operator, operands) =>
-      fold(operator, operands.map(operand => simplify_term(operand, known)))
+    :apply(operator, operands) => {
+      simplified = operands.map(operand => simplify_term(operand, known))
+
+      // The same operator is then applied to the same data.
+      prove every scene: Scene {
+        if is_right(known, scene) {
+          simplified.map(operand => meaning(operand, scene))
+            == operands.map(operand => meaning(operand, scene))
+        }
+      }
+
+      fold(operator, simplified)
+    }
     :quantify(quantifier, bound, body) => {
       simplified = simplify_term(body, known)
       prove every scene: Scene {
