@@ -90,7 +90,11 @@ pub fn Generator.state(edit self) -> State {
 }
 
 pub fn Generator.task(edit self) -> Task {
-  Task { assumptions: @conditions(@rng.below(2)), body: @block(3), goals: @conditions(1) }
+  Task {
+    assumptions: @conditions(@rng.below(2)),
+    body: @block(3),
+    goals: @conditions(1 + @rng.below(2)),
+  }
 }
 
 fn Generator.block(edit self, depth: Int) -> List<Statement> {
