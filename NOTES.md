@@ -8,11 +8,13 @@
 ## Rules that must always hold
 1. If every claim is true, any finishing run that starts under the assumptions meets the goal.
 2. A loop without an invariant is reported, and never skipped.
-3. Successive branches never make the claims grow exponentially.
+3. Successive branches never make the claims grow exponentially, in size or in number.
 4. Substitution never captures a variable.
 5. Simplifying never makes a false claim true, or a true one false.
 6. Every goal, assertion and invariant gets its claims, and each claim names its source.
 7. What a person or a solver is shown means what the claim means.
+8. A claim is only false if the condition that it names can be broken, once each loop is replaced by its invariants.
+9. A task is refused just when it has one of the problems that README.md lists.
 
 ## Other rules
 - Claims come in the order of the program. A loop's are its invariants on entry, its body's, and then its invariants after a turn.

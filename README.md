@@ -73,18 +73,30 @@ Check that these match the language that you translate from:
 - Division is Euclidean, as in SMT-LIB, so -7 / 2 is -4 and a remainder is never negative. Dividing by zero gives an unknown number.
 
 ## What's proved
-- **True claims guarantee the goal.** If every claim is true, then no run that starts under the assumptions breaks an assertion, and each one that finishes meets the goals. This covers all of `claims_for`, including its simplifying.
+These are about all of `claims_for`, including its simplifying.
+- **True claims guarantee the goal.** If every claim is true, then no run that starts under the assumptions breaks an assertion, and each one that finishes meets the goals.
+- **Claims ask no more than they should.** A claim is only false if a condition with its label can be broken by the textbook's rules, which replace each loop by its invariants. So if a task has no loops, a false claim means that a real run goes wrong.
+- **Simplifying never makes a false claim true, or a true one false.** That includes leaving out definitions. Claims that have the same kind and source are judged together here, so give each condition its own source.
+- **Each assertion and goal gets one claim, and each invariant two,** with its kind and source, in the order of the program. There are no others.
 - **A loop without an invariant is never skipped.** The call fails, and a `missing_invariants` lists exactly those loops. If the task has another problem too, that's reported first.
-- **Successive branches never cause exponential growth.** Each claim has at most 1 + 42n constants, names and operators. Here n counts those in the task, and its statements, and counts a write once more for each branch that it's inside.
+- **A task is refused just when it has one of the four problems,** wherever that is in it. It really has the problem that's reported, and a `name_conflict` gives a name that really conflicts.
+- **Successive branches never cause exponential growth.** There are at most 2n claims, and each has at most 1 + 42n constants, names and operators. Here n counts those in the task, and its statements, and counts a write once more for each branch that it's inside.
 - **Substitution never captures a variable,** and neither it nor folding changes what a term means.
 
-src/meaning.stet and src/runs.stet define what terms and runs mean for those proofs. There, quantifiers range over a finite set of values, and arrays and functions are finite tables with a default. The proofs hold for every such set and table, of any size, but don't cover infinite ones. They're about calls that return, so they don't rule out a panic.
+It's also proved that a claim is true if `is_settled()` says so, that a statement or a condition holds just what it was built from, and that `apply`, `all_of`, `any_of` and `call` keep their operands.
+
+### Where the proofs stop
+- They end at the `Claim` values, so they don't cover the text or the SMT-LIB.
+- They're about calls that return or fail, so they don't rule out a panic, and they say nothing about time or memory.
+- They rest on definitions in src/, chiefly meaning.stet and arrays.stet for terms, runs.stet for runs, textbook.stet for the textbook's rules, labels.stet for the claims that are due, problems.stet for refusals and sizes.stet for sizes.
+- There, quantifiers range over a finite set of values, and arrays and functions are finite tables with a default. The proofs hold for every such set and table, of any size, but don't cover infinite ones.
 
 ## What's only tested
-- That a task with none of those problems is accepted, and that its claims ask no more than they should. On random tasks in a small world, a claim is false exactly when the textbook's rules say so.
-- That each assertion, invariant and goal gets its claims, with the right labels.
-- That constants don't grow exponentially long.
-- The text and the SMT-LIB, which are compared with examples. No solver was at hand to read the SMT-LIB.
+- That the text and the SMT-LIB mean what the claim does. The tests have a strict reader for each, which has to get the same claim back. They try every operator inside every other, long constants, hundreds of operands, odd names and sources, and the claims of random tasks. No solver was at hand to read the SMT-LIB.
+- That each condition that can be broken makes its own claim false. The proofs only say that some claim is false if a real run goes wrong. On random tasks in a small world, a claim is false exactly when the textbook's rules say so.
+- That a `name_conflict`, an `intermediate_value` or a `too_deep` gives the right source.
+- That the other functions that build terms, such as `plus` and `for_all`, build the right ones.
+- How short the claims get, and that constants don't grow exponentially long.
 
 That a term's sorts fit is checked each time that one is built.
 
