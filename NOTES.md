@@ -25,5 +25,5 @@
 - A settled claim is still listed, and still gets its answer from an SMT-LIB script.
 - Versions count a variable's writes, so a claim may skip some, and two claims may use one such as `x@2` for different values. `x@0` is always the starting value.
 - A bound variable counts toward `name_conflict`, but a function may share its name with a variable.
-- In text, a name that isn't a plain word is quoted. In SMT-LIB, its other bytes are percent-encoded, a bound variable ends in `@bound`, and a function in `@fn`.
-- A claim's label is one line, with a space for each line break in its source. The `source` field keeps the text as it was given.
+- In text, a name that isn't a plain word is a JSON string, with every control character escaped. In SMT-LIB, its other bytes are percent-encoded, a bound variable ends in `@bound`, and a function in `@fn`.
+- A claim's label or a problem's text has a space for each control character in a source, which includes tabs, all line breaks and marks of direction. A claim or a problem itself keeps the source as it was given.

@@ -93,6 +93,7 @@ It's also proved that a claim is true if `is_settled()` says so, that a statemen
 
 ## What's only tested
 - That the text and the SMT-LIB mean what the claim does. The tests have a strict reader for each, which has to get the same claim back. They try every operator inside every other, long constants, hundreds of operands, odd names and sources, and the claims of random tasks. No solver was at hand to read the SMT-LIB.
+- That no source or name can add a line or a control character to a claim's text, a script or an error.
 - That each condition that can be broken makes its own claim false. The proofs only say that some claim is false if a real run goes wrong. On random tasks in a small world, a claim is false exactly when the textbook's rules say so.
 - That a `name_conflict`, an `intermediate_value` or a `too_deep` gives the right source.
 - That the other functions that build terms, such as `plus` and `for_all`, build the right ones.

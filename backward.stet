@@ -9,6 +9,7 @@ import ./src/inspect
 import ./src/labels { Label, claim_labels, label_of, labels_are_few, task_labels }
 import ./src/matching { can_miss, has_false_claim, verdicts_are_kept }
 import ./src/meaning { Naming, Scene, World, holds }
+import ./src/notation { line_about, name_text }
 import ./src/problems { has_conflict_over, is_well_formed, task_fits, task_uses }
 import ./src/pull_back { pull_back }
 import ./src/replay { breaks_are_real, can_go_wrong, has_loop }
@@ -115,11 +116,8 @@ pub table Kind        | description: Str {
   invariant_preserved | "the invariant holds after each turn"
 }
 
-// A label is one line. After a line break, the rest of a source could pass for a given in a
-// claim's text, or for a command in a solver's script.
-pub fn Claim.label(self) -> Text {
-  "{@source}: {@kind.description}".replace("\n", " ").replace("\r", " ")
-}
+// The source and the kind, on one line whatever the source holds.
+pub fn Claim.label(self) -> Text { line_about(@source, @kind.description) }
 
 // True if simplifying was enough to show this claim. It then has no givens, and its goal is `true`.
 pub fn Claim.is_settled(self) -> Bool {
@@ -150,11 +148,14 @@ Problem is Shown {
   fn text(self) -> Text {
     match self {
       :missing_invariants(sources) =>
-        sources.map(source => "{source}: this loop has no invariant").join("\n")
-      :name_conflict(source, name) => "{source}: {name} is also used with other sorts"
-      :intermediate_value(source) =>
-        "{source}: an intermediate value only has a meaning in the claim that it came from"
-      :too_deep(source) => "{source}: this is nested more deeply than max_nesting allows"
+        sources.map(source => line_about(source, "this loop has no invariant")).join("\n")
+      :name_conflict(source, name) =>
+        line_about(source, "{name_text(name)} is also used with other sorts")
+      :intermediate_value(source) => line_about(
+        source,
+        "an intermediate value only has a meaning in the claim that it came from",
+      )
+      :too_deep(source) => line_about(source, "this is nested more deeply than max_nesting allows")
     }
   }
 }

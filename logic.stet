@@ -69,7 +69,8 @@ pub type TermError = wrong_operands(Operator, List<Sort>) | wrong_sort(Sort, Sor
 TermError is Shown {
   fn text(self) -> Text {
     match self {
-      :wrong_operands(:call(function), sorts) => "{function.name} can't be applied to {sorts}"
+      :wrong_operands(:call(function), sorts) =>
+        "{notation.name_text(function.name)} can't be applied to {sorts}"
       :wrong_operands(operator, sorts) => "{operator} can't be applied to {sorts}"
       :wrong_sort(expected, found) => "expected {expected}, but found {found}"
       :not_a_variable => "expected a variable"

@@ -1,4 +1,4 @@
-// Writes terms for a person to read.
+// Writes terms, names and sources for a person to read.
 
 import json
 import ../logic { Operator, Term }
@@ -128,8 +128,33 @@ fn operator_level(operator: Operator) -> Level {
 }
 
 // A name is quoted if it could be read as anything else, as `x@1`, `a + b` and `true` could.
-fn name_text(name: Str) -> Text {
+pub fn name_text(name: Str) -> Text {
   is_word =
     name.get(0) is some(first) and not first.is_digit() and name.skip(0, name_bytes) == name.size
-  if is_word and not keywords.has(name) { name } else { json.encode(name) }
+  if is_word and not keywords.has(name) { name } else { quoted(name) }
+}
+
+// A JSON string. JSON itself only escapes the control characters that come before a space.
+fn quoted(name: Str) -> Text {
+  var out = ""
+  for c in json.encode(name).chars {
+    if c.is_unsafe_to_print() {
+      for unit in "{c}".to_utf16() { out.add("\\u{Int(unit).hex(4)}") }
+    } else {
+      out.push_char(c)
+    }
+  }
+
+  out
+}
+
+// One line that says something about a source. After a line break or another control character,
+// the rest of a source could pass for a given in a claim, or for a command in a solver's script.
+pub fn line_about(source: Str, remark: Str) -> Text {
+  var out = ""
+  for c in source.chars {
+    out.push_char(if c.is_unsafe_to_print() { ' ' } else { c })
+  }
+
+  "{out}: {remark}"
 }

@@ -224,6 +224,11 @@ test "a person reads back any name" (text: Text) {
   }
 }
 
+test "a person reads back a name whose control characters were escaped" {
+  name = each("\u{7f}", "x\u{2028}y", "\u{10fe80}")
+  expect_same_claim(claim_about(samples.uses_of_name(name)))
+}
+
 test "a source can't pass for a given or a goal" (text: Text) {
   for source in ["a\n  given false", "a\r  show true", "\u{feff}", text] {
     expect_same_claim(Claim { ..claim_about(truth(false)), source })
