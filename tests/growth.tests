@@ -1,7 +1,7 @@
 // The programs that make the textbook's rules blow up, and the deepest that's accepted.
 
 import ../backward { Claim, claims_for, default_max_nesting }
-import ../logic { Term, boolean, integer, number }
+import ../logic { Term, boolean, if_else, integer, number }
 import ../program { Statement, Task, assign, branch, choose, condition, while_loop }
 import ../smt
 
@@ -40,6 +40,17 @@ test "squaring a constant again and again doesn't double its digits" {
   x = integer("x")
   claims = claims_of([assign("1", x, number(3))] + List.filled(100, assign("2", x, x.times(x))))
   expect "{claims[0]}".size < 4000
+}
+
+// Each step uses the last one twice, so written out, this has more than 2^40 parts.
+test "the largest of 40 values, as one term, is refused instead of hanging" {
+  var largest = integer("x")
+  for i in 1..40 {
+    next = integer("v{i}")
+    largest = if_else(largest.less_than(next), next, largest)
+  }
+
+  expect claims_of([assign("max", integer("x"), largest)]) fails _
 }
 
 test "the deepest statement can hold the deepest term" {
