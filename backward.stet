@@ -15,11 +15,14 @@ import ./src/pull_back { pull_back }
 import ./src/replay { breaks_are_real, can_go_wrong, has_loop }
 import ./src/runs { Supplies, goes_wrong }
 import ./src/simplify { simplify }
-import ./src/sizes { claim_size, task_size }
+import ./src/sizes { claim_size, task_parts, task_size }
 import ./src/textbook { can_break }
 
 // A native program's stack was measured to hold four times this depth.
 pub const default_max_nesting = 5000
+
+// A task with this many parts was measured to need about 1.5 GB.
+pub const default_max_parts = 10_000_000
 
 // Returns one claim for each assertion and goal, and two for each invariant, in the order that a
 // run would meet them. If they're all true, then no run that starts under the assumptions breaks
@@ -92,6 +95,9 @@ pub fn claims_for(task: Task, max_nesting: Size = default_max_nesting) -> List<C
   claim if succeeds {
     every one in result { claim_size(one) <= 1 + 42 * task_size(task) }
   }
+
+  // Sharing can't pass off a huge task as a small one.
+  claim if succeeds { task_parts(task) <= default_max_parts }
 
   inspect.inspect(task, max_nesting)
   steps = pull_back(task)

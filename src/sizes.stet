@@ -64,6 +64,29 @@ pub spec fn writers_of(statement: Statement) -> Int {
   }
 }
 
+// The size of all of a task's terms, and nothing else.
+pub spec fn task_parts(task: Task) -> Int {
+  conditions_size(task.assumptions) + block_parts(task.body) + conditions_size(task.goals)
+}
+
+pub spec fn block_parts(block: [Statement]) -> Int {
+  claim result >= 0
+
+  block.sum(statement => statement_parts(statement))
+}
+
+pub spec fn statement_parts(statement: Statement) -> Int {
+  claim result >= 0
+
+  match statement.action {
+    :choose(_) => 0
+    :assign(_, term) | :assume(term) | :assert(term) => size_of(term)
+    :branch(test, then, otherwise) => size_of(test) + block_parts(then) + block_parts(otherwise)
+    :while_loop(test, invariants, body) =>
+      size_of(test) + conditions_size(invariants) + block_parts(body)
+  }
+}
+
 pub spec fn steps_size(steps: [Step]) -> Int {
   claim result >= 0
 
