@@ -66,6 +66,9 @@ Building a term or a statement fails if its sorts don't fit. `claims_for` fails,
 | `name_conflict` | One name is used with two sorts, or one function with two signatures. |
 | `intermediate_value` | The task has a value such as `x@1`, taken from a claim. |
 | `too_deep` | Statements or a term nest more than 5,000 deep. To change that, pass `max_nesting`. |
+| `too_large` | The task's terms have more than 10 million parts in all, as `size()` counts them. To change that, pass `max_parts`. |
+
+A part counts each time that it's used, so a term doubles if you build it from two uses of the last one, as `if_else(m.less_than(v), v, m)` does for a maximum. Assign each step to a variable instead, and the claims grow only by that step.
 
 Check that these match the language that you translate from:
 - Nothing is claimed about whether a loop ends. There's no `break` or `return`, so use a boolean variable for those.
@@ -79,7 +82,7 @@ These are about all of `claims_for`, including its simplifying.
 - **Simplifying never makes a false claim true, or a true one false.** That includes leaving out definitions. Claims that have the same kind and source are judged together here, so give each condition its own source.
 - **Each assertion and goal gets one claim, and each invariant two,** with its kind and source, in the order of the program. There are no others.
 - **A loop without an invariant is never skipped.** The call fails, and a `missing_invariants` lists exactly those loops. If the task has another problem too, that's reported first.
-- **A task is refused just when it has one of the four problems,** wherever that is in it. It really has the problem that's reported, and a `name_conflict` gives a name that really conflicts.
+- **A task is refused just when it has one of the five problems,** wherever that is in it. It really has the problem that's reported, and a `name_conflict` gives a name that really conflicts.
 - **Successive branches never cause exponential growth.** There are at most 2n claims, and each has at most 1 + 42n constants, names and operators. Here n counts those in the task, and its statements, and counts a write once more for each branch that it's inside.
 - **Substitution never captures a variable,** and neither it nor folding changes what a term means.
 
@@ -95,7 +98,7 @@ It's also proved that a claim is true if `is_settled()` says so, that a statemen
 - That the text and the SMT-LIB mean what the claim does. The tests have a strict reader for each, which has to get the same claim back. They try every operator inside every other, long constants, hundreds of operands, odd names and sources, and the claims of random tasks. No solver was at hand to read the SMT-LIB.
 - That no source or name can add a line or a control character to a claim's text, a script or an error.
 - That each condition that can be broken makes its own claim false. The proofs only say that some claim is false if a real run goes wrong. On random tasks in a small world, a claim is false exactly when the textbook's rules say so.
-- That a `name_conflict`, an `intermediate_value` or a `too_deep` gives the right source.
+- That a `name_conflict`, an `intermediate_value`, a `too_deep` or a `too_large` gives the right source, and that a `too_large` comes without reading the rest of the term.
 - That the other functions that build terms, such as `plus` and `for_all`, build the right ones.
 - How short the claims get, and that constants don't grow exponentially long.
 

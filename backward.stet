@@ -21,7 +21,7 @@ import ./src/textbook { can_break }
 // A native program's stack was measured to hold four times this depth.
 pub const default_max_nesting = 5000
 
-// A task with this many parts was measured to need about 1.5 GB.
+// Tasks with this many parts were measured to need 1.5 to 4 GB.
 pub const default_max_parts = 10_000_000
 
 // Returns one claim for each assertion and goal, and two for each invariant, in the order that a
@@ -30,8 +30,14 @@ pub const default_max_parts = 10_000_000
 //
 // `max_nesting` limits how deep statements nest, and separately how deep a term does, so that a
 // deep task fails instead of overflowing the stack. It doesn't limit how long a block is.
-pub fn claims_for(task: Task, max_nesting: Size = default_max_nesting) -> List<Claim>
-    fails Problem {
+//
+// `max_parts` limits the total `size()` of the task's terms. A term that's built by using the last
+// one twice doubles at each step, so without it a few dozen steps would fill any memory.
+pub fn claims_for(
+  task: Task,
+  max_nesting: Size = default_max_nesting,
+  max_parts: Size = default_max_parts,
+) -> List<Claim> fails Problem {
   // If the claims are true at some start, whatever their intermediate values are, then no run from
   // that start goes wrong.
   claim if succeeds {
@@ -83,11 +89,13 @@ pub fn claims_for(task: Task, max_nesting: Size = default_max_nesting) -> List<C
   }
 
   // A task is refused just when it has a problem, and the problem that's reported is a real one.
-  claim succeeds == (is_well_formed(task, max_nesting) and not inspect.has_bare_loop(task.body))
-  claim if fails :missing_invariants(_) { is_well_formed(task, max_nesting) }
+  claim succeeds
+    == (is_well_formed(task, max_nesting, max_parts) and not inspect.has_bare_loop(task.body))
+  claim if fails :missing_invariants(_) { is_well_formed(task, max_nesting, max_parts) }
   claim if fails :name_conflict(_, name) { has_conflict_over(task, name) }
   claim if fails :intermediate_value(_) { task_uses(task, :intermediate_value) }
   claim if fails :too_deep(_) { not task_fits(task, max_nesting) }
+  claim if fails :too_large(_) { task_parts(task) > max_parts }
 
   // The number of claims is linear in the task's size, and so is the size of each, however many
   // branches follow one another.
@@ -97,9 +105,9 @@ pub fn claims_for(task: Task, max_nesting: Size = default_max_nesting) -> List<C
   }
 
   // Sharing can't pass off a huge task as a small one.
-  claim if succeeds { task_parts(task) <= default_max_parts }
+  claim if succeeds { task_parts(task) <= max_parts }
 
-  inspect.inspect(task, max_nesting)
+  inspect.inspect(task, max_nesting, max_parts)
   steps = pull_back(task)
   simplified = simplify(steps)
   claims = collect(simplified)
@@ -149,6 +157,7 @@ pub type Problem =
   | name_conflict(Text, Text)  // The second is the name.
   | intermediate_value(Text)
   | too_deep(Text)
+  | too_large(Text)  // This is where the count passed the limit.
 
 Problem is Shown {
   fn text(self) -> Text {
@@ -162,6 +171,10 @@ Problem is Shown {
         "an intermediate value only has a meaning in the claim that it came from",
       )
       :too_deep(source) => line_about(source, "this is nested more deeply than max_nesting allows")
+      :too_large(source) => line_about(
+        source,
+        "written out, the terms up to here have more parts than max_parts allows",
+      )
     }
   }
 }

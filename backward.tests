@@ -150,3 +150,10 @@ test "nesting is limited to 5,000 levels, unless the caller says otherwise" {
   expect claims_for(deepest, max_nesting: 4999) fails :too_deep("goal")
   expect claims_for(deeper, max_nesting: 5001) succeeds
 }
+
+test "a task is limited to ten million parts, unless the caller says otherwise" {
+  task = Task { body: [], goals: [condition("goal", boolean("p").opposite())] }
+  expect default_max_parts == 10_000_000
+  expect claims_for(task, max_parts: 2) succeeds
+  expect claims_for(task, max_parts: 1) fails :too_large("goal")
+}

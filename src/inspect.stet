@@ -1,26 +1,28 @@
 // Finds what would make a task's claims misleading, before any are made.
 
-import ../backward { Problem }
+import ../backward { Problem, default_max_parts }
 import ../logic { Function, Sort, Term, Variable }
 import ../program { Condition, Statement, Task }
 import ./problems {
   Part, block_fits, block_uses, conditions_fit, conditions_use, conflict_over, has_conflict_over,
   is_well_formed, task_fits, task_uses, term_fits, term_uses,
 }
+import ./sizes { block_parts, conditions_size, size_of, task_parts }
 
-pub fn inspect(task: Task, max_nesting: Size) fails Problem {
+pub fn inspect(task: Task, max_nesting: Size, max_parts: Size = default_max_parts) fails Problem {
   claim if has_bare_loop(task.body) { fails }
   claim if fails :missing_invariants(sources) {
     not sources.is_empty() and sources == bare_loops(task.body)
   }
 
-  claim succeeds == (is_well_formed(task, max_nesting) and not has_bare_loop(task.body))
-  claim if fails :missing_invariants(_) { is_well_formed(task, max_nesting) }
+  claim succeeds == (is_well_formed(task, max_nesting, max_parts) and not has_bare_loop(task.body))
+  claim if fails :missing_invariants(_) { is_well_formed(task, max_nesting, max_parts) }
   claim if fails :too_deep(_) { not task_fits(task, max_nesting) }
+  claim if fails :too_large(_) { task_parts(task) > max_parts }
   claim if fails :intermediate_value(_) { task_uses(task, :intermediate_value) }
   claim if fails :name_conflict(_, name) { has_conflict_over(task, name) }
 
-  var inspector = Inspector { max_nesting }
+  var inspector = Inspector { max_nesting, parts_left: max_parts }
   inspector.check_conditions(task.assumptions)
   inspector.check_block(task.body, 1)
   inspector.check_conditions(task.goals)
@@ -75,6 +77,7 @@ fn loops_without_invariants(block: [Statement]) -> List<Text> {
 // things that look alike in a claim.
 type Inspector {
   max_nesting: Size,
+  parts_left: Size,
   variables: Map<Text, Sort> = Map(),
   functions: Map<Text, Function> = Map(),
 }
@@ -106,6 +109,7 @@ spec fn Inspector.meaning_of(self, name: Text, part: Part) -> Part? {
 fn Inspector.check_block(edit self, block: [Statement], depth: Int) fails Problem {
   claim never fails :missing_invariants(_)
   claim @max_nesting == old @max_nesting
+  claim if succeeds { @parts_left == old @parts_left - block_parts(block) }
   claim every part: Part {
     if @knows(part) { (old self).knows(part) or block_uses(block, part) }
   }
@@ -120,6 +124,7 @@ fn Inspector.check_block(edit self, block: [Statement], depth: Int) fails Proble
     not block_fits(block, @max_nesting - depth + 1, @max_nesting)
   }
 
+  claim if fails :too_large(_) { block_parts(block) > old @parts_left }
   claim if fails :intermediate_value(_) { block_uses(block, :intermediate_value) }
   claim if fails :name_conflict(_, name) {
     any part: Part { block_uses(block, part) and @rejects(name, part) }
@@ -153,6 +158,7 @@ fn Inspector.check_block(edit self, block: [Statement], depth: Int) fails Proble
 fn Inspector.check_conditions(edit self, conditions: [Condition]) fails Problem {
   claim never fails :missing_invariants(_)
   claim @max_nesting == old @max_nesting
+  claim if succeeds { @parts_left == old @parts_left - conditions_size(conditions) }
   claim every part: Part {
     if @knows(part) { (old self).knows(part) or conditions_use(conditions, part) }
   }
@@ -164,6 +170,7 @@ fn Inspector.check_conditions(edit self, conditions: [Condition]) fails Problem 
   }
 
   claim if fails :too_deep(_) { not conditions_fit(conditions, @max_nesting) }
+  claim if fails :too_large(_) { conditions_size(conditions) > old @parts_left }
   claim if fails :intermediate_value(_) { conditions_use(conditions, :intermediate_value) }
   claim if fails :name_conflict(_, name) {
     any part: Part { conditions_use(conditions, part) and @rejects(name, part) }
@@ -175,6 +182,7 @@ fn Inspector.check_conditions(edit self, conditions: [Condition]) fails Problem 
 fn Inspector.check_term(edit self, term: Term, source: Str, depth: Int) fails Problem {
   claim never fails :missing_invariants(_)
   claim @max_nesting == old @max_nesting
+  claim if succeeds { @parts_left == old @parts_left - size_of(term) }
   claim every part: Part {
     if @knows(part) { (old self).knows(part) or term_uses(term, part) }
   }
@@ -186,12 +194,17 @@ fn Inspector.check_term(edit self, term: Term, source: Str, depth: Int) fails Pr
   }
 
   claim if fails :too_deep(_) { not term_fits(term, @max_nesting - depth + 1) }
+  claim if fails :too_large(_) { size_of(term) > old @parts_left }
   claim if fails :intermediate_value(_) { term_uses(term, :intermediate_value) }
   claim if fails :name_conflict(_, name) {
     any part: Part { term_uses(term, part) and @rejects(name, part) }
   }
 
   if depth > @max_nesting { fail :too_deep(source) }
+
+  // Counting as it goes stops this walk too, which meets a shared part once for each use.
+  if @parts_left == 0 { fail :too_large(source) }
+  @parts_left -= 1
 
   match term.shape {
     :number(_) | :truth(_) => {}

@@ -125,6 +125,27 @@ test "a term is measured wherever it is" {
   }
 }
 
+test "counting stops at the limit, wherever a term that doubles at each level is" {
+  var term = boolean("p")
+  for _ in 0..100 { term = term.equal_to(term) }
+  for task in tasks_containing(term) {
+    expect inspect(task, max_nesting: 200, max_parts: 1000) fails :too_large("here")
+  }
+}
+
+test "the parts of all the terms are counted together, and refused just past the limit" {
+  test = boolean("p").opposite()
+  task = Task {
+    assumptions: [condition("first", test)],
+    body: [assume("second", test), assert("third", test)],
+    goals: [condition("last", test)],
+  }
+
+  expect inspect(task, max_nesting, max_parts: 8) succeeds
+  expect inspect(task, max_nesting, max_parts: 7) fails :too_large("last")
+  expect inspect(task, max_nesting, max_parts: 5) fails :too_large("third")
+}
+
 test "each arm and each loop's body is one level deeper" {
   for place in 1..4 {
     var body: List<Statement> = [choose("innermost", boolean("p"))]
@@ -139,5 +160,7 @@ test "a problem starts with its source" {
     == "a:1: this loop has no invariant\na:5: this loop has no invariant"
   expect "{Problem.name_conflict("a:1", "x")}" == "a:1: x is also used with other sorts"
   expect "{Problem.too_deep("a:1")}" == "a:1: this is nested more deeply than max_nesting allows"
+  expect "{Problem.too_large("a:1")}"
+    == "a:1: written out, the terms up to here have more parts than max_parts allows"
   expect "{Problem.intermediate_value("a:1")}".starts_with("a:1: an intermediate value")
 }

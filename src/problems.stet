@@ -3,9 +3,11 @@
 
 import ../logic { Function, Term, Variable }
 import ../program { Condition, Statement, Task }
+import ./sizes { task_parts }
 
-pub spec fn is_well_formed(task: Task, max_nesting: Int) -> Bool {
+pub spec fn is_well_formed(task: Task, max_nesting: Int, max_parts: Int) -> Bool {
   task_fits(task, max_nesting)
+    and task_parts(task) <= max_parts
     and not task_uses(task, :intermediate_value)
     and every name: Text { not has_conflict_over(task, name) }
 }

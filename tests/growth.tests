@@ -50,7 +50,7 @@ test "the largest of 40 values, as one term, is refused instead of hanging" {
     largest = if_else(largest.less_than(next), next, largest)
   }
 
-  expect claims_of([assign("max", integer("x"), largest)]) fails _
+  expect claims_of([assign("max", integer("x"), largest)]) fails :too_large("max")
 }
 
 test "the deepest statement can hold the deepest term" {

@@ -32,6 +32,7 @@ fn printouts(text: Str) -> List<Text> {
     "{Problem.name_conflict(text, text)}",
     "{Problem.intermediate_value(text)}",
     "{Problem.too_deep(text)}",
+    "{Problem.too_large(text)}",
     "{TermError.wrong_operands(:call(function), [])}",
   ]
 }
