@@ -86,7 +86,7 @@ These are about all of `claims_for`, including its simplifying.
 - **Successive branches never cause exponential growth.** There are at most 2n claims, and each has at most 1 + 42n constants, names and operators. Here n counts those in the task, and its statements, and counts a write once more for each branch that it's inside.
 - **Substitution never captures a variable,** and neither it nor folding changes what a term means.
 
-It's also proved that a claim is true if `is_settled()` says so, that a statement or a condition holds just what it was built from, and that `apply`, `all_of`, `any_of` and `call` keep their operands.
+It's also proved that a claim is true if `is_settled()` says so, that a statement or a condition holds just what it was built from, and that `apply`, `all_of`, `any_of` and `call` keep their operands, and `call` the sort of its result.
 
 ### Where the proofs stop
 - They end at the `Claim` values, so they don't cover the text or the SMT-LIB.

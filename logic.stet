@@ -229,12 +229,14 @@ pub fn Term.with_item(self, index: Term, item: Term) -> Term fails TermError {
 }
 
 // Calls a function about which only the assumptions say anything, such as `is_paid(order)`.
-pub fn call(name: Str, take arguments: List<Term>, returns: Sort) -> Term {
+// `sort` is that of its result.
+pub fn call(name: Str, take arguments: List<Term>, sort: Sort) -> Term {
+  claim result.sort == sort
   claim result.shape is :apply(:call(called), operands)
     and called.name == name
     and operands == old arguments
 
-  function = Function { name, parameters: arguments.map(argument => argument.sort), returns }
+  function = Function { name, parameters: arguments.map(argument => argument.sort), returns: sort }
   Term.of_shape(:apply(:call(function), arguments))
 }
 
