@@ -3,8 +3,9 @@
 ## Open questions about the spec
 - **What can a condition say?** The spec doesn't give a logic. Terms have unbounded integers, booleans, arrays of integers, quantifiers and functions that the package knows nothing about, since every common solver takes those.
 - **What does it mean to report a loop that has no invariant?** Here the call fails, names every such loop and returns no claims, so a caller can't overlook the report and trust the rest.
-- **Does "any finishing run" excuse a division by zero?** Here no claim is made for one. It gives an unknown number, and the caller can add an assertion.
+- **Does "any finishing run" excuse a division by zero?** Here no claim is made for one. It gives an unknown number that depends only on the dividend, and the caller can add an assertion.
 - **Should a term that reuses its parts be as cheap as statements are?** Here it's treated as the tree that it stands for, and a task of more than 10 million parts is refused unless the caller raises the limit. The alternative is to name the shared parts in the claims, which needs a new form of term.
+- **Is a chain of else-ifs "successive branches"?** Here it's nested ones. It never grows exponentially, but each arm restates every variable that the arms below it write, so a few hundred cases that write different variables can need gigabytes (README.md, Speed). The alternative is a statement with many arms, or a name for each path's condition, and either changes the proof of `pull_back`.
 
 ## Rules that must always hold
 1. If every claim is true, any finishing run that starts under the assumptions meets the goal.

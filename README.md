@@ -56,7 +56,7 @@ demo/main.stet is a longer example, with arrays and SMT-LIB output. Build it wit
 | `backward` | `claims_for(task)`. A `Claim` has a `kind`, a `source`, `givens` and a `goal`, and `is_settled()` says that simplifying already showed it. |
 | `backward/program` | `Task`, `condition`, and the statements `assign`, `choose` (any value), `assume`, `assert`, `branch` and `while_loop`. A source is any text that you like. |
 | `backward/logic` | Terms: integers of any size, booleans, arrays of integers, `for_all`, `exists`, `call` for a function that only your assumptions describe, and `x.at_start()`. Match on `term.shape` to translate one yourself. |
-| `backward/smt` | `script(claims)` and `query(claim)`, in SMT-LIB 2. The answer `unsat` means that a claim is true. |
+| `backward/smt` | `script(claims)` and `query(claim)`, in SMT-LIB 2. The answer `unsat` means that a claim is true. A script uses `push` and `pop`, so run the solver in its incremental mode. |
 
 Building a term or a statement fails if its sorts don't fit. `claims_for` fails, and returns no claims, with one of these:
 
@@ -73,7 +73,8 @@ A part counts each time that it's used, so a term doubles if you build it from t
 Check that these match the language that you translate from:
 - Nothing is claimed about whether a loop ends. There's no `break` or `return`, so use a boolean variable for those.
 - Integers don't overflow, and arrays have no bounds. Add an `assert` wherever your language would go wrong.
-- Division is Euclidean, as in SMT-LIB, so -7 / 2 is -4 and a remainder is never negative. Dividing by zero gives an unknown number.
+- Division is Euclidean, as in SMT-LIB, so -7 / 2 is -4 and a remainder is never negative. Dividing by zero gives an unknown number, but the same one each time for the same dividend.
+- A `call` gives the same result for the same arguments, so `random() == random()` is settled as true. Use `choose` for input, a clock or anything else that can change.
 
 ## What's proved
 These are about all of `claims_for`, including its simplifying.
@@ -83,7 +84,7 @@ These are about all of `claims_for`, including its simplifying.
 - **Each assertion and goal gets one claim, and each invariant two,** with its kind and source, in the order of the program. There are no others.
 - **A loop without an invariant is never skipped.** The call fails, and a `missing_invariants` lists exactly those loops. If the task has another problem too, that's reported first.
 - **A task is refused just when it has one of the five problems,** wherever that is in it. It really has the problem that's reported, and a `name_conflict` gives a name that really conflicts.
-- **Successive branches never cause exponential growth.** There are at most 2n claims, and each has at most 1 + 42n constants, names and operators. Here n counts those in the task, and its statements, and counts a write once more for each branch that it's inside.
+- **Successive branches never cause exponential growth.** There are at most 2n claims, and each has at most 1 + 42n constants, names and operators. Here n counts those in the task, written out in full, and its statements. It counts a write once more for each branch that it's inside, so nested branches, such as a chain of else-ifs, can make a claim grow with the square of their number.
 - **Substitution never captures a variable,** and neither it nor folding changes what a term means.
 
 It's also proved that a claim is true if `is_settled()` says so, that a statement or a condition holds just what it was built from, and that `apply`, `all_of`, `any_of` and `call` keep their operands, and `call` the sort of its result.
@@ -92,7 +93,7 @@ It's also proved that a claim is true if `is_settled()` says so, that a statemen
 - They end at the `Claim` values, so they don't cover the text or the SMT-LIB.
 - They're about calls that return or fail, so they don't rule out a panic, and they say nothing about time or memory.
 - They rest on definitions in src/, chiefly meaning.stet and arrays.stet for terms, runs.stet for runs, textbook.stet for the textbook's rules, labels.stet for the claims that are due, problems.stet for refusals and sizes.stet for sizes.
-- There, quantifiers range over a finite set of values, and arrays and functions are finite tables with a default. The proofs hold for every such set and table, of any size, but don't cover infinite ones.
+- There, `for_all` and `exists` range over a finite set of values, and arrays and functions are finite tables with a default. The proofs hold for every such set and table, of any size. But a solver's quantifiers range over all the integers, and for those, neither the proofs nor the tests cover a task that has one.
 
 ## What's only tested
 - That the text and the SMT-LIB mean what the claim does. The tests have a strict reader for each, which has to get the same claim back. They try every operator inside every other, long constants, hundreds of operands, odd names and sources, and the claims of random tasks. No solver was at hand to read the SMT-LIB.
@@ -105,4 +106,6 @@ It's also proved that a claim is true if `is_settled()` says so, that a statemen
 That a term's sorts fit is checked each time that one is built.
 
 ## Speed
-In bench/main.stet, 100,000 branches in a row take about a second. Each claim stands alone and repeats what leads up to it, so the work grows with the task's length times its number of claims: 2,000 branches with an assertion after each took 3 to 16 seconds on a shared machine, and 400 MB. It also grows with the square of the nesting depth, and 5,000 levels take about 3 seconds.
+In bench/main.stet, 100,000 branches in a row take about a second. Each claim stands alone and repeats what leads up to it, so the work grows with the task's length times its number of claims: 2,000 branches with an assertion after each took 3 to 16 seconds on a shared machine, and 400 MB.
+
+The work for each claim also grows with the square of the nesting depth, and each else-if is one level deeper. If they all write the same variable, 5,000 levels take about 3 seconds. If each writes its own, memory grows with the square too: 1,000 levels take 170 MB, and 5,000 take 10 seconds and 4 GB. The two costs multiply, so 200 such else-ifs followed by an assertion about each variable take 800 MB, and 400 take over 6 GB. `max_parts` doesn't limit this. Where the tests exclude one another and no arm changes them, branches in a row are much cheaper than a chain.

@@ -178,7 +178,7 @@ pub fn Term.minus(self, other: Term) -> Term fails TermError { apply(:subtract, 
 pub fn Term.times(self, other: Term) -> Term fails TermError { apply(:multiply, [self, other]) }
 
 // Division is Euclidean, as in SMT-LIB, so a remainder is never negative. Dividing by zero gives
-// some number that a claim can't rely on.
+// an unknown number, which depends only on the dividend.
 pub fn Term.divided_by(self, other: Term) -> Term fails TermError { apply(:divide, [self, other]) }
 
 pub fn Term.modulo(self, other: Term) -> Term fails TermError { apply(:modulo, [self, other]) }

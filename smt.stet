@@ -15,6 +15,9 @@ pub fn script(claims: [Claim]) -> Text {
 
 // Returns just the commands for one claim, from its declarations to its `(check-sat)`. If the
 // answer is `sat`, the solver's model has the starting value of x as x@0.
+//
+// If you add to a claim yourself, write `x.at_start()`. A bare variable isn't declared, so a solver
+// reports an error for it.
 pub fn query(checked: Claim) -> Text {
   var writer = Writer {}
   for given in checked.givens {
