@@ -6,16 +6,17 @@ import ./logic { Term }
 import ./program { Task }
 import ./src/collect { collect }
 import ./src/inspect
-import ./src/labels { Label, claim_labels, label_of, labels_are_few, task_labels }
+import ./src/labels { claim_labels, label_of, labels_are_few, task_labels }
 import ./src/matching { can_miss, has_false_claim, verdicts_are_kept }
 import ./src/meaning { Naming, Scene, World, holds }
-import ./src/notation { line_about, name_text }
+import ./src/notation { line_about, name_text, on_one_line }
 import ./src/problems { has_conflict_over, is_well_formed, task_fits, task_uses }
 import ./src/pull_back { pull_back }
 import ./src/replay { breaks_are_real, can_go_wrong, has_loop }
 import ./src/runs { Supplies, goes_wrong }
 import ./src/simplify { simplify }
 import ./src/sizes { claim_size, task_parts, task_size }
+import ./src/steps { Label }
 import ./src/textbook { can_break }
 
 // A native program's stack was measured to hold four times this depth.
@@ -24,9 +25,10 @@ pub const default_max_nesting = 5000
 // Tasks with this many parts were measured to need 1.5 to 4 GB.
 pub const default_max_parts = 10_000_000
 
-// Returns one claim for each assertion and goal, and two for each invariant, in the order that a
-// run would meet them. If they're all true, then no run that starts under the assumptions breaks
-// an assertion, and each one that finishes meets the goals.
+// Returns one claim for each assertion and goal, two for each invariant, and one for each condition
+// that's due at each jump, in the order of the program. If they're all true, then no run that
+// starts under the assumptions breaks an assertion, each one that reaches the end or a finish meets
+// the goals, and each one that reaches a fail meets the failure goals.
 //
 // `max_nesting` limits how deep statements nest, and separately how deep a term does, so that a
 // deep task fails instead of overflowing the stack. It doesn't limit how long a block is.
@@ -79,7 +81,7 @@ pub fn claims_for(
     }
   }
 
-  // Each assertion, invariant and goal gets its claims, in order, and there are no others.
+  // Each assertion, invariant, goal and jump gets its claims, in order, and there are no others.
   claim if succeeds { claim_labels(result) == task_labels(task) }
 
   // A loop without an invariant is never skipped, and the report names every one.
@@ -117,7 +119,9 @@ pub fn claims_for(
 
 // Says that `goal` is true wherever all of `givens` are, whatever the values that they name. In
 // these terms, x@0 is the value that x starts with, and x@1, x@2 and so on are later ones.
-pub data Claim { kind: Kind, source: Text, givens: List<Term>, goal: Term }
+//
+// `source` is that of the condition. If the claim is at a jump, `jump` is the jump's source.
+pub data Claim { kind: Kind, source: Text, givens: List<Term>, goal: Term, jump: Text? = none }
 
 internal spec fn Claim.is_true(self, scene: Scene) -> Bool {
   if @givens.all(given => holds(given, scene)) { holds(@goal, scene) } else { true }
@@ -128,10 +132,15 @@ pub table Kind        | description: Str {
   assertion           | "the assertion holds"
   invariant_on_entry  | "the invariant holds when the loop starts"
   invariant_preserved | "the invariant holds after each turn"
+  goal_on_finishing   | "the goal holds on finishing"
+  failure_goal        | "the failure goal holds on failing"
 }
 
-// The source and the kind, on one line whatever the source holds.
-pub fn Claim.label(self) -> Text { line_about(@source, @kind.description) }
+// The source, the kind and any jump, on one line whatever the sources hold.
+pub fn Claim.label(self) -> Text {
+  line = line_about(@source, @kind.description)
+  if @jump is some(jump) { "{line} at {on_one_line(jump)}" } else { line }
+}
 
 // True if simplifying was enough to show this claim. It then has no givens, and its goal is `true`.
 pub fn Claim.is_settled(self) -> Bool {

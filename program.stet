@@ -7,11 +7,16 @@ pub module
 
 import ./logic { Term, TermError, Variable }
 
-// What's to be shown: that any run of `body` that starts under the assumptions and finishes has
-// met the goals.
-pub data Task { assumptions: List<Condition> = [], body: List<Statement>, goals: List<Condition> }
+// What's to be shown of any run of `body` that starts under the assumptions: that it has met the
+// goals if it reaches the end or a finish, and the failure goals if it reaches a fail.
+pub data Task {
+  assumptions: List<Condition> = [],
+  body: List<Statement>,
+  goals: List<Condition>,
+  failure_goals: List<Condition> = [],
+}
 
-// An assumption, a goal or an invariant.
+// An assumption, a goal, a failure goal or an invariant.
 pub type Condition { pub readonly source: Text, pub readonly term: Term }
   where term.sort is :boolean
 
@@ -24,11 +29,14 @@ pub type Action =
   | assert(Term)
   | branch(Term, List<Statement>, List<Statement>)
   | while_loop(Term, List<Condition>, List<Statement>)
+  | jump(Jump)
+
+pub type Jump = finish_run | fail_run
 
 fn fits(action: Action) -> Bool {
   match action {
     :assign(variable, term) => term.sort == variable.sort
-    :choose(_) => true
+    :choose(_) | :jump(_) => true
     :assume(test) | :assert(test) | :branch(test, _, _) | :while_loop(test, _, _) =>
       test.sort is :boolean
   }
@@ -117,4 +125,19 @@ pub fn while_loop(
 
   test.expect_sort(:boolean)
   Statement { source, action: :while_loop(test, invariants, body) }
+}
+
+// Ends the run successfully, from any depth. Each goal gets a claim here.
+pub fn finish_run(source: Str) -> Statement {
+  claim result.is_made_of(source, :jump(:finish_run))
+
+  Statement { source, action: :jump(:finish_run) }
+}
+
+// Ends the run unsuccessfully, from any depth. Each failure goal gets a claim here, and the goals
+// don't apply.
+pub fn fail_run(source: Str) -> Statement {
+  claim result.is_made_of(source, :jump(:fail_run))
+
+  Statement { source, action: :jump(:fail_run) }
 }

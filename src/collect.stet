@@ -1,15 +1,15 @@
 // Makes a claim of each step that has something to show, from the steps that lead up to it.
 
-import ../backward { Claim, Kind }
+import ../backward { Claim }
 import ../logic { Term, Value, truth }
 import ./fold { all_of, conjuncts, fold, opposite }
-import ./labels { claim_labels, steps_labels }
+import ./labels { claim_labels, label_of, steps_labels }
 import ./matching { matches, matches_under }
 import ./meaning { Naming, Scene, holds }
 import ./mentions { are_fresh, mentions }
 import ./omission { all_sum_up, is_subset, is_within, sums_up }
 import ./sizes { claim_size, size_of, step_size, steps_size, total_size }
-import ./steps { Step, all_pass, all_shown, passes }
+import ./steps { Label, Step, all_pass, all_shown, passes }
 
 pub fn collect(steps: [Step]) -> List<Claim> {
   claim every scene: Scene {
@@ -54,7 +54,7 @@ fn claims_in(steps: [Step], edit path: List<Step>, edit pool: Pool) -> List<Clai
     proof if are_fresh(old path + steps) { matching.fresh_on_the_way(old path, steps, at) }
     match step {
       :define(_, _) | :given(_) => {}
-      :show(kind, source, goal) => claims.push(claim_at(path, kind, source, goal, edit pool))
+      :show(label, goal) => claims.push(claim_at(path, label, goal, edit pool))
       :branch(test, then, otherwise) => {
         then_claims = claims_under(test, then, edit path, edit pool)
         otherwise_claims = claims_under(opposite(test), otherwise, edit path, edit pool)
@@ -99,8 +99,8 @@ fn claims_under(test: Term, arm: [Step], edit path: List<Step>, edit pool: Pool)
   claims
 }
 
-fn claim_at(path: [Step], kind: Kind, source: Str, goal: Term, edit pool: Pool) -> Claim {
-  claim result.kind == kind and result.source == source
+fn claim_at(path: [Step], label: Label, goal: Term, edit pool: Pool) -> Claim {
+  claim label_of(result) == label
   claim every scene: Scene {
     if result.is_true(scene) and all_pass(path, scene) { holds(goal, scene) }
   }
@@ -115,7 +115,14 @@ fn claim_at(path: [Step], kind: Kind, source: Str, goal: Term, edit pool: Pool) 
 
   claim claim_size(result) <= 1 + steps_size(path) + size_of(goal)
 
-  settled = Claim { kind, source, givens: [], goal: truth(true) }
+  settled = Claim {
+    kind: label.kind,
+    source: label.source,
+    jump: label.jump,
+    givens: [],
+    goal: truth(true),
+  }
+
   if goal.shape is :truth(true) { return settled }
 
   var needed = Set<Value>()
@@ -125,7 +132,7 @@ fn claim_at(path: [Step], kind: Kind, source: Str, goal: Term, edit pool: Pool) 
   proof if are_fresh(path) { omission.counterexample_restored(known, path, goal, kept) }
   givens = conjuncts(known)
   if givens.has(goal) or givens.has(truth(false)) { return settled }
-  Claim { kind, source, givens: givens.map(given => pool.shared(given)), goal }
+  Claim { ..settled, givens: givens.map(given => pool.shared(given)), goal }
 }
 
 // Later claims repeat most of the givens of earlier ones, so this keeps one copy of each.
@@ -205,7 +212,7 @@ fn fact_of(step: Step, edit needed: Set<Value>) -> Term? {
       proof omission.step_kept(term, step, old needed)
       term
     }
-    :show(_, _, _) | :aside(_) => {
+    :show(_, _) | :aside(_) => {
       // These always pass, so there's nothing to say about them.
       proof omission.step_kept(none, step, needed)
       none

@@ -6,11 +6,10 @@
 import ../backward { Kind }
 import ../logic { Term, Variable }
 import ../program { Condition, Statement, Task }
-import ./labels { Label }
 import ./loop_rule { Loop }
 import ./meaning { Naming, Scene, State, World, holds }
 import ./rules { are_same, is_write }
-import ./steps { Step, all_pass, any_missed, missed_join }
+import ./steps { Label, Step, all_pass, any_missed, missed_join }
 import ./textbook {
   Choice, Choices, Verdict, are_met, breaks, can_break, is_broken, is_written, may_change, walk,
   walk_one,
@@ -93,12 +92,13 @@ pub spec fn gives_outcome(steps: [Step], test: Term, outcome: Bool, versions: Ve
 pub spec fn asks_only(
   steps: [Step],
   kind: Kind,
+  jump: Text?,
   conditions: [Condition],
   versions: Versions,
 ) -> Bool {
   every probe: Probe {
     if probe.is_at(versions) and probe.misses(steps) {
-      is_broken(kind, conditions, probe.label, probe.world, probe.state)
+      is_broken(kind, jump, conditions, probe.label, probe.world, probe.state)
     }
   }
 }
@@ -172,11 +172,11 @@ pub proof fn simple_is_fair(
     :assume(test) =>
       are_same(before, after) and steps is [:given(named)] and before.translates(test, named)
     :assert(test) => are_same(before, after)
-      and steps is [:show(:assertion, source, goal), :given(named)]
-      and source == statement.source
+      and steps is [:show(label, goal), :given(named)]
+      and label == Label { kind: :assertion, source: statement.source }
       and goal == named
       and before.translates(test, named)
-    :branch(_, _, _) | :while_loop(_, _, _) => false
+    :branch(_, _, _) | :while_loop(_, _, _) | :jump(_) => false
   }
 
   claim is_fair_one(statement, before, steps, after)
@@ -261,11 +261,11 @@ pub proof fn loop_is_fair(statement: Statement, parts: Loop, entry: [Step], asid
       count_in(body, variable) > 0
         or parts.before.get(variable) == parts.head.get(variable) == parts.after.get(variable)
     })
-    and asks_only(entry, :invariant_on_entry, invariants, parts.before)
+    and asks_only(entry, :invariant_on_entry, none, invariants, parts.before)
     and gives_all(parts.turn_start, invariants, parts.head)
     and gives_outcome(parts.turn_start, test, true, parts.head)
     and is_fair(body, parts.head, parts.body, parts.after)
-    and asks_only(parts.turn_end, :invariant_preserved, invariants, parts.after)
+    and asks_only(parts.turn_end, :invariant_preserved, none, invariants, parts.after)
     and gives_all(parts.exit, invariants, parts.after)
     and gives_outcome(parts.exit, test, false, parts.after)
 
@@ -326,7 +326,7 @@ pub proof fn task_is_fair(
   require every variable: Variable { start.get(variable) == 0 }
   require gives_all(assumptions, task.assumptions, start),
     is_fair(task.body, start, body, end),
-    asks_only(goals, :goal, task.goals, end)
+    asks_only(goals, :goal, none, task.goals, end)
 
   claim is_fair_to(steps, task)
 
@@ -359,7 +359,7 @@ proof fn counted_is_written(block: [Statement], variable: Variable) {
     count_of(statement, variable) == 0 or is_written([statement], variable)
   } by {
     match statement.action {
-      :assign(_, _) | :choose(_) | :assume(_) | :assert(_) => {}
+      :assign(_, _) | :choose(_) | :assume(_) | :assert(_) | :jump(_) => {}
       :branch(_, then, otherwise) => {
         counted_is_written(then, variable)
         counted_is_written(otherwise, variable)

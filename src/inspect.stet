@@ -26,6 +26,7 @@ pub fn inspect(task: Task, max_nesting: Size, max_parts: Size = default_max_part
   inspector.check_conditions(task.assumptions)
   inspector.check_block(task.body, 1)
   inspector.check_conditions(task.goals)
+  inspector.check_conditions(task.failure_goals)
 
   sources = loops_without_invariants(task.body)
   if not sources.is_empty() { fail :missing_invariants(sources) }
@@ -58,7 +59,7 @@ fn loops_without_invariants(block: [Statement]) -> List<Text> {
   var sources = List<Text>()
   for statement in block {
     match statement.action {
-      :assign(_, _) | :choose(_) | :assume(_) | :assert(_) => {}
+      :assign(_, _) | :choose(_) | :assume(_) | :assert(_) | :jump(_) => {}
       :branch(_, then, otherwise) => {
         sources.append(loops_without_invariants(then))
         sources.append(loops_without_invariants(otherwise))
@@ -151,6 +152,7 @@ fn Inspector.check_block(edit self, block: [Statement], depth: Int) fails Proble
         @check_conditions(invariants)
         @check_block(body, depth + 1)
       }
+      :jump(_) => {}
     }
   }
 }

@@ -84,6 +84,7 @@ fn tasks_testing(test: Term) -> List<Task> {
   statements.flat_map(statement => tasks_around(statement)) + [
     Task { assumptions: [first_use(), here], body: [], goals: [] },
     Task { assumptions: [first_use()], body: [], goals: [other, here] },
+    Task { assumptions: [first_use()], body: [], goals: [], failure_goals: [other, here] },
   ]
 }
 

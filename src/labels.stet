@@ -3,34 +3,43 @@
 import ../backward { Claim, Kind }
 import ../program { Condition, Statement, Task }
 import ./sizes { block_size, conditions_size, statement_size, task_size }
-import ./steps { Step }
+import ./steps { Label, Step }
 
-pub spec data Label { kind: Kind, source: Text }
+// The conditions that the jumps in a block can be checked against.
+pub spec data Duties { goals: List<Condition>, failure_goals: List<Condition> }
 
-pub spec fn label_of(made: Claim) -> Label { Label { kind: made.kind, source: made.source } }
+pub spec fn duties_of(task: Task) -> Duties {
+  Duties { goals: task.goals, failure_goals: task.failure_goals }
+}
+
+pub spec fn label_of(made: Claim) -> Label {
+  Label { kind: made.kind, source: made.source, jump: made.jump }
+}
 
 pub spec fn claim_labels(claims: [Claim]) -> [Label] { claims.map(made => label_of(made)) }
 
 pub spec fn task_labels(task: Task) -> [Label] {
-  block_labels(task.body) + condition_labels(:goal, task.goals)
+  block_labels(task.body, duties_of(task)) + condition_labels(:goal, none, task.goals)
 }
 
-pub spec fn condition_labels(kind: Kind, conditions: [Condition]) -> [Label] {
-  conditions.map(condition => Label { kind, source: condition.source })
+pub spec fn condition_labels(kind: Kind, jump: Text?, conditions: [Condition]) -> [Label] {
+  conditions.map(condition => Label { kind, source: condition.source, jump })
 }
 
-pub spec fn block_labels(block: [Statement]) -> [Label] {
-  block.flat_map(statement => statement_labels(statement))
+pub spec fn block_labels(block: [Statement], duties: Duties) -> [Label] {
+  block.flat_map(statement => statement_labels(statement, duties))
 }
 
-pub spec fn statement_labels(statement: Statement) -> [Label] {
+pub spec fn statement_labels(statement: Statement, duties: Duties) -> [Label] {
   match statement.action {
     :assign(_, _) | :choose(_) | :assume(_) => []
     :assert(_) => [Label { kind: :assertion, source: statement.source }]
-    :branch(_, then, otherwise) => block_labels(then) + block_labels(otherwise)
-    :while_loop(_, invariants, body) => condition_labels(:invariant_on_entry, invariants)
-      + block_labels(body)
-      + condition_labels(:invariant_preserved, invariants)
+    :branch(_, then, otherwise) => block_labels(then, duties) + block_labels(otherwise, duties)
+    :while_loop(_, invariants, body) => condition_labels(:invariant_on_entry, none, invariants)
+      + block_labels(body, duties)
+      + condition_labels(:invariant_preserved, none, invariants)
+    :jump(:finish_run) => condition_labels(:goal_on_finishing, statement.source, duties.goals)
+    :jump(:fail_run) => condition_labels(:failure_goal, statement.source, duties.failure_goals)
   }
 }
 
@@ -39,7 +48,7 @@ pub spec fn steps_labels(steps: [Step]) -> [Label] { steps.flat_map(step => step
 pub spec fn step_labels(step: Step) -> [Label] {
   match step {
     :define(_, _) | :given(_) => []
-    :show(kind, source, _) => [Label { kind, source }]
+    :show(label, _) => [label]
     :branch(_, then, otherwise) => steps_labels(then) + steps_labels(otherwise)
     :aside(inner) => steps_labels(inner)
   }
@@ -52,30 +61,30 @@ pub proof fn labels_join(first: [Step], second: [Step]) {
 pub proof fn labels_are_few(task: Task) {
   claim task_labels(task).size <= 2 * task_size(task)
 
-  few_in_block(task.body)
+  few_in_block(task.body, duties_of(task))
 }
 
-proof fn few_in_block(block: [Statement]) {
+proof fn few_in_block(block: [Statement], duties: Duties) {
   decreases (block_size(block), 1)
-  claim block_labels(block).size <= 2 * block_size(block)
+  claim block_labels(block, duties).size <= 2 * block_size(block)
 
   if block.size > 0 {
-    few_in_statement(block[0])
-    few_in_block(block[1..])
+    few_in_statement(block[0], duties)
+    few_in_block(block[1..], duties)
   }
 }
 
-proof fn few_in_statement(statement: Statement) {
+proof fn few_in_statement(statement: Statement, duties: Duties) {
   decreases (statement_size(statement), 0)
-  claim statement_labels(statement).size <= 2 * statement_size(statement)
+  claim statement_labels(statement, duties).size <= 2 * statement_size(statement)
 
   match statement.action {
-    :assign(_, _) | :choose(_) | :assume(_) | :assert(_) => {}
+    :assign(_, _) | :choose(_) | :assume(_) | :assert(_) | :jump(_) => {}
     // Each arm is counted once, however many paths lead to it.
     :branch(_, then, otherwise) => {
-      few_in_block(then)
-      few_in_block(otherwise)
+      few_in_block(then, duties)
+      few_in_block(otherwise, duties)
     }
-    :while_loop(_, _, body) => few_in_block(body)
+    :while_loop(_, _, body) => few_in_block(body, duties)
   }
 }

@@ -37,7 +37,7 @@ pub spec fn supposes_test(
 
 // True if the steps suppose nothing, and the conditions hold wherever they're shown.
 pub spec fn checks(steps: [Step], conditions: [Condition], versions: Versions) -> Bool {
-  (every step in steps { step is :show(_, _, _) }) and every trial: Trial {
+  (every step in steps { step is :show(_, _) }) and every trial: Trial {
     if trial.is_at(versions) and trial.record(versions).shows(steps) {
       all_hold(conditions, trial.world, trial.machine)
     }
@@ -93,7 +93,7 @@ pub proof fn test_supposed(
 pub proof fn shows_check(steps: [Step], conditions: [Condition], versions: Versions) {
   require steps.size == conditions.size
   require every at, step in steps {
-    step is :show(_, _, named) and versions.translates(conditions[at].term, named)
+    step is :show(_, named) and versions.translates(conditions[at].term, named)
   }
 
   claim checks(steps, conditions, versions)

@@ -27,7 +27,7 @@ pub spec fn steps_mention(steps: [Step], value: Value) -> Bool {
 pub spec fn step_mentions(step: Step, value: Value) -> Bool {
   match step {
     :define(defined, term) => defined == value or mentions(term, value)
-    :given(term) | :show(_, _, term) => mentions(term, value)
+    :given(term) | :show(_, term) => mentions(term, value)
     :branch(test, then, otherwise) =>
       mentions(test, value) or steps_mention(then, value) or steps_mention(otherwise, value)
     :aside(inner) => steps_mention(inner, value)
@@ -41,7 +41,7 @@ pub spec fn steps_define(steps: [Step], value: Value) -> Bool {
 pub spec fn step_defines(step: Step, value: Value) -> Bool {
   match step {
     :define(defined, _) => defined == value
-    :given(_) | :show(_, _, _) => false
+    :given(_) | :show(_, _) => false
     :branch(_, then, otherwise) => steps_define(then, value) or steps_define(otherwise, value)
     :aside(inner) => steps_define(inner, value)
   }
@@ -64,7 +64,7 @@ pub spec fn is_fresh_at(step: Step, value: Value) -> Bool {
   match step {
     :define(defined, term) => defined != value
       or (value.version != 0 and term.sort == value.variable.sort and not mentions(term, value))
-    :given(_) | :show(_, _, _) => true
+    :given(_) | :show(_, _) => true
     :branch(test, then, otherwise) => is_fresh_in(then, value)
       and is_fresh_in(otherwise, value)
       and not (mentions(test, value) and step_defines(step, value))

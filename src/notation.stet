@@ -148,13 +148,16 @@ fn quoted(name: Str) -> Text {
   out
 }
 
-// One line that says something about a source. After a line break or another control character,
-// the rest of a source could pass for a given in a claim, or for a command in a solver's script.
-pub fn line_about(source: Str, remark: Str) -> Text {
+// One line that says something about a source.
+pub fn line_about(source: Str, remark: Str) -> Text { "{on_one_line(source)}: {remark}" }
+
+// After a line break or another control character, the rest of a source could pass for a given in a
+// claim, or for a command in a solver's script.
+pub fn on_one_line(source: Str) -> Text {
   var out = ""
   for c in source.chars {
     out.push_char(if c.is_unsafe_to_print() { ' ' } else { c })
   }
 
-  "{out}: {remark}"
+  out
 }

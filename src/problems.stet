@@ -36,6 +36,7 @@ pub spec fn task_uses(task: Task, part: Part) -> Bool {
   conditions_use(task.assumptions, part)
     or block_uses(task.body, part)
     or conditions_use(task.goals, part)
+    or conditions_use(task.failure_goals, part)
 }
 
 pub spec fn conditions_use(conditions: [Condition], part: Part) -> Bool {
@@ -55,6 +56,7 @@ pub spec fn statement_uses(statement: Statement, part: Part) -> Bool {
       term_uses(test, part) or block_uses(then, part) or block_uses(otherwise, part)
     :while_loop(test, invariants, body) =>
       term_uses(test, part) or conditions_use(invariants, part) or block_uses(body, part)
+    :jump(_) => false
   }
 }
 
@@ -75,6 +77,7 @@ pub spec fn task_fits(task: Task, limit: Int) -> Bool {
   conditions_fit(task.assumptions, limit)
     and block_fits(task.body, limit, limit)
     and conditions_fit(task.goals, limit)
+    and conditions_fit(task.failure_goals, limit)
 }
 
 pub spec fn conditions_fit(conditions: [Condition], limit: Int) -> Bool {
@@ -88,7 +91,7 @@ pub spec fn block_fits(block: [Statement], levels: Int, limit: Int) -> Bool {
 
 pub spec fn statement_fits(statement: Statement, levels: Int, limit: Int) -> Bool {
   levels > 0 and match statement.action {
-    :choose(_) => true
+    :choose(_) | :jump(_) => true
     :assign(_, term) | :assume(term) | :assert(term) => term_fits(term, limit)
     :branch(test, then, otherwise) => term_fits(test, limit)
       and block_fits(then, levels - 1, limit)

@@ -5,8 +5,9 @@
 // an assignment only has to say what x@2 is, and both arms of a branch can speak of the same x@2.
 
 import ../backward { Kind }
-import ../logic { Term, Variable }
-import ../program { Condition, Statement, Task }
+import ../logic { Term, Variable, truth }
+import ../program { Condition, Jump, Statement, Task }
+import ./context { Context }
 import ./converse { asks_only, gives_all, gives_outcome, is_fair, is_fair_one, is_fair_to }
 import ./fold
 import ./labels {
@@ -20,7 +21,7 @@ import ./numbering { is_numbered, numbered_join, numbered_loop }
 import ./records { in_order }
 import ./rules { is_sound, is_sound_one }
 import ./sizes { block_size, conditions_size, size_of, statement_size, steps_size, task_size }
-import ./steps { Step }
+import ./steps { Label, Step }
 import ./task_rule { guarantees, task_rule }
 import ./versions { Versions, count_in, count_of, writes_in, writes_of }
 
@@ -34,8 +35,8 @@ pub fn pull_back(task: Task) -> List<Step> {
   // Counting down from here leaves each variable at version 0 when the start is reached.
   var versions = writes_in(task.body)
   spec after = versions
-  goals = shows(:goal, task.goals, versions)
-  body = pull_back_block(task.body, edit versions)
+  goals = shows(:goal, none, task.goals, versions)
+  body = pull_back_block(task.body, Context { task }, edit versions)
   assumptions = givens(task.assumptions, versions)
 
   proof task_rule(task, assumptions, versions, body, after, goals)
@@ -48,7 +49,7 @@ pub fn pull_back(task: Task) -> List<Step> {
 }
 
 // Moves `versions` from the end of the block to its start, as the next few functions do too.
-fn pull_back_block(block: [Statement], edit versions: Versions) -> List<Step> {
+fn pull_back_block(block: [Statement], context: Context, edit versions: Versions) -> List<Step> {
   proved require every v: Variable { versions.get(v) >= count_in(block, v) }
   claim every v: Variable {
     versions.get(v) == (old versions).get(v) - count_in(block, v)
@@ -57,7 +58,7 @@ fn pull_back_block(block: [Statement], edit versions: Versions) -> List<Step> {
   claim is_sound(block, versions, result, old versions)
   claim is_fair(block, versions, result, old versions)
   claim is_numbered(result, versions, old versions)
-  claim steps_labels(result) == block_labels(block)
+  claim steps_labels(result) == block_labels(block, context.duties())
   claim steps_size(result) <= 6 * block_size(block)
 
   proof converse.empty_is_fair(versions)
@@ -67,7 +68,7 @@ fn pull_back_block(block: [Statement], edit versions: Versions) -> List<Step> {
       versions.get(v) == (old versions).get(v) - count_in(block[at..], v)
     }
 
-    invariant steps_labels(latest_first.reversed()) == block_labels(block[at..])
+    invariant steps_labels(latest_first.reversed()) == block_labels(block[at..], context.duties())
     invariant steps_size(latest_first) <= 6 * block_size(block[at..])
 
     // The steps so far ask enough, ask no more than they should, and define only fresh values.
@@ -77,7 +78,7 @@ fn pull_back_block(block: [Statement], edit versions: Versions) -> List<Step> {
 
     spec middle = versions
     spec rest = latest_first.reversed()
-    steps = pull_back_statement(statement, edit versions)
+    steps = pull_back_statement(statement, context, edit versions)
     proof rules.sequence_rule(block[at..], versions, steps, middle, rest, old versions)
     proof converse.sequence_is_fair(block[at..], versions, steps, middle, rest, old versions)
     proof numbered_join(versions, steps, middle, rest, old versions)
@@ -87,7 +88,11 @@ fn pull_back_block(block: [Statement], edit versions: Versions) -> List<Step> {
   latest_first.reversed()
 }
 
-fn pull_back_statement(statement: Statement, edit versions: Versions) -> List<Step> {
+fn pull_back_statement(
+  statement: Statement,
+  context: Context,
+  edit versions: Versions,
+) -> List<Step> {
   proved require every v: Variable { versions.get(v) >= count_of(statement, v) }
   claim every v: Variable {
     versions.get(v) == (old versions).get(v) - count_of(statement, v)
@@ -96,7 +101,7 @@ fn pull_back_statement(statement: Statement, edit versions: Versions) -> List<St
   claim is_sound_one(statement, versions, result, old versions)
   claim is_fair_one(statement, versions, result, old versions)
   claim is_numbered(result, versions, old versions)
-  claim steps_labels(result) == statement_labels(statement)
+  claim steps_labels(result) == statement_labels(statement, context.duties())
   claim steps_size(result) <= 6 * statement_size(statement)
 
   // Each case cites two lemmas, one that its steps ask enough and one that they ask no more.
@@ -118,7 +123,7 @@ fn pull_back_statement(statement: Statement, edit versions: Versions) -> List<St
       fact = versions.substitute(test)
       spec named = fact
       steps: List<Step> = if statement.action is :assert(_) {
-        [:show(:assertion, statement.source, fact), :given(fact)]
+        [:show(Frozen.of(Label { kind: :assertion, source: statement.source }), fact), :given(fact)]
       } else {
         [:given(fact)]
       }
@@ -129,12 +134,12 @@ fn pull_back_statement(statement: Statement, edit versions: Versions) -> List<St
     }
     :branch(test, then, otherwise) => {
       writes = writes_of(statement)
-      otherwise_steps = pull_back_arm(otherwise, writes, edit versions)
+      otherwise_steps = pull_back_arm(otherwise, writes, context, edit versions)
       spec start = versions
 
       versions.add(writes)
       spec end = versions
-      then_steps = pull_back_arm(then, writes, edit versions)
+      then_steps = pull_back_arm(then, writes, context, edit versions)
       proof rules.same_rule(then, versions, then_steps, end, versions, old versions)
       proof rules.same_rule(otherwise, start, otherwise_steps, old versions, versions, old versions)
       proof converse.same_is_fair(then, versions, then_steps, end, versions, old versions)
@@ -153,13 +158,30 @@ fn pull_back_statement(statement: Statement, edit versions: Versions) -> List<St
       proof converse.branch_is_fair(statement, versions, step, old versions)
       [step]
     }
-    :while_loop(_, _, _) => pull_back_loop(statement, edit versions)
+    :while_loop(_, _, _) => pull_back_loop(statement, context, edit versions)
+    :jump(jump) => pull_back_jump(jump, statement.source, context, versions)
   }
+}
+
+// A jump shows what's due where it lands. No run goes on to the next statement, so that's given
+// `false`.
+fn pull_back_jump(jump: Jump, source: Text, context: Context, versions: Versions) -> List<Step> {
+  due = match jump {
+    :finish_run => shows(:goal_on_finishing, source, context.task.goals, versions)
+    :fail_run => shows(:failure_goal, source, context.task.failure_goals, versions)
+  }
+
+  due + [Step.given(truth(false))]
 }
 
 // Both arms have to start from the same versions. So if this one writes a variable less often than
 // the whole branch does, it starts by copying the variable's value to a later version.
-fn pull_back_arm(arm: [Statement], branch_writes: Versions, edit versions: Versions) -> List<Step> {
+fn pull_back_arm(
+  arm: [Statement],
+  branch_writes: Versions,
+  context: Context,
+  edit versions: Versions,
+) -> List<Step> {
   proved require every v: Variable { versions.get(v) >= branch_writes.get(v) >= count_in(arm, v) }
   claim every v: Variable {
     versions.get(v) == (old versions).get(v) - branch_writes.get(v)
@@ -168,11 +190,11 @@ fn pull_back_arm(arm: [Statement], branch_writes: Versions, edit versions: Versi
   claim is_sound(arm, versions, result, old versions)
   claim is_fair(arm, versions, result, old versions)
   claim is_numbered(result, versions, old versions)
-  claim steps_labels(result) == block_labels(arm)
+  claim steps_labels(result) == block_labels(arm, context.duties())
   claim steps_size(result) <= 6 * block_size(arm) + 3 * branch_writes.numbers.size
 
   arm_writes = writes_in(arm)
-  steps = pull_back_block(arm, edit versions)
+  steps = pull_back_block(arm, context, edit versions)
   var copies = List<Step>()
   for variable, count in branch_writes.numbers {
     // Each copy moves the arm's start back, and leaves it sound.
@@ -200,7 +222,7 @@ fn pull_back_arm(arm: [Statement], branch_writes: Versions, edit versions: Versi
 
 // The end of a turn shares its versions with the loop's exit. That's safe because the turn is an
 // aside, so no claim speaks of both.
-fn pull_back_loop(statement: Statement, edit versions: Versions) -> List<Step> {
+fn pull_back_loop(statement: Statement, context: Context, edit versions: Versions) -> List<Step> {
   proved require every v: Variable { versions.get(v) >= count_of(statement, v) }
   claim every v: Variable {
     versions.get(v) == (old versions).get(v) - count_of(statement, v)
@@ -209,20 +231,20 @@ fn pull_back_loop(statement: Statement, edit versions: Versions) -> List<Step> {
   claim is_sound_one(statement, versions, result, old versions)
   claim is_fair_one(statement, versions, result, old versions)
   claim is_numbered(result, versions, old versions)
-  claim steps_labels(result) == statement_labels(statement)
+  claim steps_labels(result) == statement_labels(statement, context.duties())
   claim steps_size(result) <= 6 * statement_size(statement)
 
   :while_loop(test, invariants, body) = statement.action else never
   exit = givens_at_test(invariants, test, false, versions)
 
-  turn_end = shows(:invariant_preserved, invariants, versions)
-  body_steps = pull_back_block(body, edit versions)
+  turn_end = shows(:invariant_preserved, none, invariants, versions)
+  body_steps = pull_back_block(body, context, edit versions)
   turn_start = givens_at_test(invariants, test, true, versions)
 
   // A turn may start with any values of the variables that the body changes.
   spec head = versions
   versions.step_back_each(writes_in(body))
-  entry = shows(:invariant_on_entry, invariants, versions)
+  entry = shows(:invariant_on_entry, none, invariants, versions)
 
   spec parts = Loop {
     before: versions,
@@ -242,7 +264,7 @@ fn pull_back_loop(statement: Statement, edit versions: Versions) -> List<Step> {
   proof labels_join(parts.turn_start, parts.body + parts.turn_end)
   proof labels_join(entry, [turn])
   proof labels_join(entry + [turn], exit)
-  prove steps_labels([turn]) == block_labels(body) + steps_labels(parts.turn_end)
+  prove steps_labels([turn]) == block_labels(body, context.duties()) + steps_labels(parts.turn_end)
   entry + [turn] + exit
 }
 
@@ -281,17 +303,19 @@ fn givens(conditions: [Condition], versions: Versions) -> List<Step> {
   steps
 }
 
-fn shows(kind: Kind, conditions: [Condition], versions: Versions) -> List<Step> {
+fn shows(kind: Kind, jump: Text?, conditions: [Condition], versions: Versions) -> List<Step> {
   proved require in_order(versions, versions)
   claim checks(result, conditions, versions)
-  claim asks_only(result, kind, conditions, versions)
+  claim asks_only(result, kind, jump, conditions, versions)
   claim is_numbered(result, versions, versions)
-  claim steps_labels(result) == condition_labels(kind, conditions)
+  claim steps_labels(result) == condition_labels(kind, jump, conditions)
   claim steps_size(result) == conditions_size(conditions)
 
-  steps = conditions.map(
-    condition => Step.show(kind, condition.source, versions.substitute(condition.term))
-  )
+  steps = conditions.map(condition => {
+    label = Label { kind, source: condition.source, jump }
+    Step.show(Frozen.of(label), versions.substitute(condition.term))
+  })
+
   proof shows_check(steps, conditions, versions)
   steps
 }

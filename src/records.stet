@@ -46,7 +46,7 @@ pub spec fn Record.moved(self, naming: Naming, versions: Versions) -> Record {
 pub spec fn Record.explains(self, ending: Ending, steps: [Step], after: Versions) -> Bool {
   match ending {
     :abandoned => true
-    :broke_assertion => false
+    :broke_assertion | :jumped(_, _) => false
     :finished(machine) => any naming: Naming { @reaches(naming, after, steps, machine.state) }
   }
 }

@@ -2,15 +2,15 @@
 // textbook.stet against runs.stet, since a walk that broke conditions too easily would fail it.
 
 import ../program { Statement, Task }
-import ./labels { Label }
 import ./meaning { Datum, Scene, State, World, holds }
 import ./runs { Ending, Machine, Supplies, goes_wrong, run, run_one }
 import ./sizes { block_size, statement_size }
+import ./steps { Label }
 import ./textbook { Choice, Choices, Verdict, breaks, can_break, walk, walk_one }
 
 pub spec fn has_loop(block: [Statement]) -> Bool {
   block.any(statement => match statement.action {
-    :assign(_, _) | :choose(_) | :assume(_) | :assert(_) => false
+    :assign(_, _) | :choose(_) | :assume(_) | :assert(_) | :jump(_) => false
     :branch(_, then, otherwise) => has_loop(then) or has_loop(otherwise)
     :while_loop(_, _, _) => true
   })
@@ -68,13 +68,15 @@ spec fn Replay.inputs_of(self, statement: Statement, choice: Choice) -> [Datum] 
     } else {
       @inputs(otherwise, choice.inner)
     }
-    :assign(_, _) | :assume(_) | :assert(_) | :while_loop(_, _, _) => @later
+    :assign(_, _) | :assume(_) | :assert(_) | :while_loop(_, _, _) | :jump(_) => @later
   }
 }
 
 spec fn Replay.ends_alike(self, verdict: Verdict, ending: Ending) -> Bool {
   match verdict {
     :passed(state) => ending == :finished(Machine { state, inputs: @later })
+    :jumped(jump, _, state) =>
+      ending is :jumped(taken, machine) and taken == jump and machine.state == state
     :broken => ending is :broke_assertion
     :abandoned => true
   }

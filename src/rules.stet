@@ -148,7 +148,7 @@ pub proof fn test_rule(statement: Statement, versions: Versions, named: Term, st
     :assume(test) =>
       versions.translates(test, named) and steps is [:given(given)] and given == named
     :assert(test) => versions.translates(test, named)
-      and steps is [:show(_, _, goal), :given(given)]
+      and steps is [:show(_, goal), :given(given)]
       and goal == named
       and given == named
     else => false

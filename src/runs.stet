@@ -1,23 +1,26 @@
 // What it means to run a task. Like meaning.stet, this is only for proofs.
 
 import ../logic { Term, Variable }
-import ../program { Condition, Statement, Task }
+import ../program { Condition, Jump, Statement, Task }
 import ./meaning { Datum, Scene, State, World, holds, meaning }
 
 // Each `choose` takes the next of the inputs.
 pub spec data Machine { state: State, inputs: List<Datum> }
 
-// A run is abandoned at a false assumption, or if its inputs or its fuel run out.
-pub spec type Ending = finished(Machine) | broke_assertion | abandoned
+// A block has finished if the run passed its end. A run is abandoned at a false assumption, or if
+// its inputs or its fuel run out.
+pub spec type Ending = finished(Machine) | jumped(Jump, Machine) | broke_assertion | abandoned
 
 // Any run that ends is the run for some inputs and some amount of fuel.
 pub spec data Supplies { inputs: List<Datum>, fuel: Int }
 
-// True if the run starts under the assumptions, and then breaks an assertion or misses a goal.
+// True if the run starts under the assumptions, and then breaks an assertion or misses a goal or a
+// failure goal.
 pub spec fn goes_wrong(task: Task, world: World, supplies: Supplies) -> Bool {
   start = Machine { state: world.start, inputs: supplies.inputs }
   all_hold(task.assumptions, world, start) and match run(task.body, world, start, supplies.fuel) {
-    :finished(end) => not all_hold(task.goals, world, end)
+    :finished(end) | :jumped(:finish_run, end) => not all_hold(task.goals, world, end)
+    :jumped(:fail_run, end) => not all_hold(task.failure_goals, world, end)
     :broke_assertion => true
     :abandoned => false
   }
@@ -62,6 +65,7 @@ pub spec fn run_one(statement: Statement, world: World, machine: Machine, fuel: 
       ending = run(body, world, machine, fuel - 1)
       if ending is :finished(next) { run_one(statement, world, next, fuel - 1) } else { ending }
     }
+    :jump(jump) => :jumped(jump, machine)
   }
 }
 

@@ -152,7 +152,7 @@ fn simplify_step(step: Step, edit known: Known) -> Step {
       :define(value, simplified)
     }
     :given(term) => :given(simplify_term(term, known))
-    :show(kind, source, goal) => :show(kind, source, simplify_term(goal, known))
+    :show(label, goal) => :show(label, simplify_term(goal, known))
     :branch(test, then, otherwise) => {
       simplified_test = simplify_term(test, known)
       simplified_then = simplify_block(then, edit known)

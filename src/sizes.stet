@@ -20,7 +20,10 @@ pub spec fn total_size(terms: [Term]) -> Int { terms.sum(term => size_of(term)) 
 pub spec fn claim_size(made: Claim) -> Int { total_size(made.givens) + size_of(made.goal) }
 
 pub spec fn task_size(task: Task) -> Int {
-  conditions_size(task.assumptions) + block_size(task.body) + conditions_size(task.goals)
+  conditions_size(task.assumptions)
+    + block_size(task.body)
+    + conditions_size(task.goals)
+    + conditions_size(task.failure_goals)
 }
 
 pub spec fn conditions_size(conditions: [Condition]) -> Int {
@@ -41,7 +44,7 @@ pub spec fn statement_size(statement: Statement) -> Int {
   claim result >= 1
 
   1 + match statement.action {
-    :choose(_) => 0
+    :choose(_) | :jump(_) => 0
     :assign(_, term) | :assume(term) | :assert(term) => size_of(term)
     :branch(test, then, otherwise) =>
       size_of(test) + block_size(then) + block_size(otherwise) + writers_of(statement)
@@ -58,7 +61,7 @@ pub spec fn writers_of(statement: Statement) -> Int {
 
   match statement.action {
     :assign(_, _) | :choose(_) => 1
-    :assume(_) | :assert(_) => 0
+    :assume(_) | :assert(_) | :jump(_) => 0
     :branch(_, then, otherwise) => writers_in(then) + writers_in(otherwise)
     :while_loop(_, _, body) => writers_in(body)
   }
@@ -66,7 +69,10 @@ pub spec fn writers_of(statement: Statement) -> Int {
 
 // The size of all of a task's terms, and nothing else.
 pub spec fn task_parts(task: Task) -> Int {
-  conditions_size(task.assumptions) + block_parts(task.body) + conditions_size(task.goals)
+  conditions_size(task.assumptions)
+    + block_parts(task.body)
+    + conditions_size(task.goals)
+    + conditions_size(task.failure_goals)
 }
 
 pub spec fn block_parts(block: [Statement]) -> Int {
@@ -79,7 +85,7 @@ pub spec fn statement_parts(statement: Statement) -> Int {
   claim result >= 0
 
   match statement.action {
-    :choose(_) => 0
+    :choose(_) | :jump(_) => 0
     :assign(_, term) | :assume(term) | :assert(term) => size_of(term)
     :branch(test, then, otherwise) => size_of(test) + block_parts(then) + block_parts(otherwise)
     :while_loop(test, invariants, body) =>
@@ -98,7 +104,7 @@ pub spec fn step_size(step: Step) -> Int {
 
   match step {
     :define(_, term) => 2 + size_of(term)
-    :given(term) | :show(_, _, term) => size_of(term)
+    :given(term) | :show(_, term) => size_of(term)
     :branch(test, then, otherwise) => 3 + size_of(test) + steps_size(then) + steps_size(otherwise)
     :aside(inner) => steps_size(inner)
   }

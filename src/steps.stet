@@ -2,14 +2,16 @@
 
 import ../backward { Kind }
 import ../logic { Term, Value }
-import ./labels { Label }
 import ./meaning { Scene, holds, meaning }
+
+// Which claim a step is to become. The fields are those of a Claim.
+pub data Label { kind: Kind, source: Text, jump: Text? = none }
 
 // Steps are listed in the order of the program. Each is known to those that come after it.
 pub type Step =
   | define(Value, Term)
   | given(Term)
-  | show(Kind, Text, Term)  // This becomes a claim, and the text is its source.
+  | show(Frozen<Label>, Term)  // This becomes a claim.
   | branch(Term, Frozen<List<Step>>, Frozen<List<Step>>)
   | aside(Frozen<List<Step>>)  // What's given in here isn't known afterward.
 
@@ -22,7 +24,7 @@ pub spec fn passes(step: Step, scene: Scene) -> Bool {
   match step {
     :define(value, term) => scene.value(value) == meaning(term, scene)
     :given(term) => holds(term, scene)
-    :show(_, _, _) | :aside(_) => true
+    :show(_, _) | :aside(_) => true
     :branch(test, then, otherwise) => if holds(test, scene) {
       all_pass(then, scene)
     } else {
@@ -41,7 +43,7 @@ pub spec fn all_shown(steps: [Step], scene: Scene) -> Bool {
 pub spec fn is_shown(step: Step, scene: Scene) -> Bool {
   match step {
     :define(_, _) | :given(_) => true
-    :show(_, _, goal) => holds(goal, scene)
+    :show(_, goal) => holds(goal, scene)
     :branch(test, then, otherwise) => if holds(test, scene) {
       all_shown(then, scene)
     } else {
@@ -61,7 +63,7 @@ pub spec fn any_missed(steps: [Step], label: Label, scene: Scene) -> Bool {
 pub spec fn is_missed(step: Step, label: Label, scene: Scene) -> Bool {
   match step {
     :define(_, _) | :given(_) => false
-    :show(kind, source, goal) => label == Label { kind, source } and not holds(goal, scene)
+    :show(own, goal) => label == own and not holds(goal, scene)
     :branch(test, then, otherwise) => if holds(test, scene) {
       any_missed(then, label, scene)
     } else {

@@ -3,8 +3,8 @@
 
 import ../backward { Kind }
 import ../logic { Variable }
-import ../program { Condition, Statement, Task }
-import ./labels { Label }
+import ../program { Condition, Jump, Statement, Task }
+import ./steps { Label }
 import ./meaning { Scene, State, World, holds, meaning }
 
 // A walk has one choice for each statement. A `choose` takes its value from `picked`, and a loop
@@ -13,8 +13,9 @@ pub spec data Choice { picked: State, inner: Choices }
 
 pub spec type Choices = none_left | next(Choice, Choices)
 
-// A walk looks for a false condition with one label. It's abandoned if it can't go on.
-pub spec type Verdict = passed(State) | broken | abandoned
+// A walk looks for a false condition with one label. It's abandoned if it can't go on. A jump
+// carries its source to the place where it lands, whose conditions are checked there.
+pub spec type Verdict = passed(State) | jumped(Jump, Text, State) | broken | abandoned
 
 pub spec fn can_break(task: Task, label: Label, world: World) -> Bool {
   any choices: Choices { breaks(task, label, world, choices) }
@@ -23,7 +24,11 @@ pub spec fn can_break(task: Task, label: Label, world: World) -> Bool {
 pub spec fn breaks(task: Task, label: Label, world: World, choices: Choices) -> Bool {
   are_met(task.assumptions, world, world.start)
     and match walk(task.body, label, world, world.start, choices) {
-      :passed(end) => is_broken(:goal, task.goals, label, world, end)
+      :passed(end) => is_broken(:goal, none, task.goals, label, world, end)
+      :jumped(:finish_run, source, end) =>
+        is_broken(:goal_on_finishing, source, task.goals, label, world, end)
+      :jumped(:fail_run, source, end) =>
+        is_broken(:failure_goal, source, task.failure_goals, label, world, end)
       :broken => true
       :abandoned => false
     }
@@ -70,7 +75,7 @@ pub spec fn walk_one(
     }
     // From any state that the invariants allow, the loop either exits or takes one last turn.
     :while_loop(test, invariants, body) => {
-      if is_broken(:invariant_on_entry, invariants, label, world, state) { return :broken }
+      if is_broken(:invariant_on_entry, none, invariants, label, world, state) { return :broken }
       if not may_change(body, state, picked) or not are_met(invariants, world, picked) {
         return :abandoned
       }
@@ -78,12 +83,13 @@ pub spec fn walk_one(
       if not holds(test, Scene { world, state: picked }) { return :passed(picked) }
       verdict = walk(body, label, world, picked, choice.inner)
       :passed(end) = verdict else return verdict
-      if is_broken(:invariant_preserved, invariants, label, world, end) {
+      if is_broken(:invariant_preserved, none, invariants, label, world, end) {
         :broken
       } else {
         :abandoned
       }
     }
+    :jump(jump) => :jumped(jump, statement.source, state)
   }
 }
 
@@ -93,13 +99,14 @@ pub spec fn are_met(conditions: [Condition], world: World, state: State) -> Bool
 
 pub spec fn is_broken(
   kind: Kind,
+  jump: Text?,
   conditions: [Condition],
   label: Label,
   world: World,
   state: State,
 ) -> Bool {
   any condition in conditions {
-    label == Label { kind, source: condition.source }
+    label == Label { kind, source: condition.source, jump }
       and not holds(condition.term, Scene { world, state })
   }
 }
@@ -115,7 +122,7 @@ pub spec fn may_change(block: [Statement], before: State, after: State) -> Bool 
 pub spec fn is_written(block: [Statement], variable: Variable) -> Bool {
   block.any(statement => match statement.action {
     :assign(written, _) | :choose(written) => written == variable
-    :assume(_) | :assert(_) => false
+    :assume(_) | :assert(_) | :jump(_) => false
     :branch(_, then, otherwise) => is_written(then, variable) or is_written(otherwise, variable)
     :while_loop(_, _, body) => is_written(body, variable)
   })

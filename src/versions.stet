@@ -65,7 +65,7 @@ pub fn writes_of(statement: Statement) -> Versions {
 
   match statement.action {
     :assign(variable, _) | :choose(variable) => Versions { numbers: Map.of_pairs([(variable, 1)]) }
-    :assume(_) | :assert(_) => Versions()
+    :assume(_) | :assert(_) | :jump(_) => Versions()
     :branch(_, then, otherwise) => merged(writes_in(then), writes_in(otherwise), :larger)
     :while_loop(_, _, body) => {
       var writes = writes_in(body)
@@ -86,7 +86,7 @@ pub spec fn count_of(statement: Statement, variable: Variable) -> Int {
 
   match statement.action {
     :assign(written, _) | :choose(written) => if written == variable { 1 } else { 0 }
-    :assume(_) | :assert(_) => 0
+    :assume(_) | :assert(_) | :jump(_) => 0
     :branch(_, then, otherwise) => max(count_in(then, variable), count_in(otherwise, variable))
     :while_loop(_, _, body) => if count_in(body, variable) > 0 {
       count_in(body, variable) + 1

@@ -4,32 +4,20 @@ import ../backward { Claim, Kind, claims_for }
 import ../logic { Term, Value, Variable }
 import ../program { Condition, Statement, Task }
 import ./small_world { Generator, State, count_of, evaluate, start_values }
-
-// Searches for intermediate values that make the givens true and the goal false.
-fn is_false(candidate: Claim, values: Map<Value, Int>) -> Bool {
-  {
-    candidate.givens.all(given => evaluate(given, Map(), values) == 1)
-      and evaluate(candidate.goal, Map(), values) == 0
-  } catch unknown {
-    var more = copy values
-    for n in 0..count_of(unknown.value.variable.sort) {
-      more[unknown.value] = n
-      if is_false(candidate, more) { return true }
-    }
-
-    false
-  }
-}
+import ./verdicts { is_false }
 
 // A loop either really runs, or is replaced by its invariants as in the textbook's rule.
 type Loops = really_run | by_invariant
 
-type Model { loops: Loops, start: Map<Value, Int>, broken: Set<(Kind, Text)> = Set() }
+// A kind, the condition's source, and the jump's if there is one.
+type Place = (Kind, Text, Text?)
 
-fn broken_in(task: Task, start: State, loops: Loops) -> Set<(Kind, Text)> {
-  var model = Model { loops, start: start_values(start) }
+type Model { task: Task, loops: Loops, start: Map<Value, Int>, broken: Set<Place> = Set() }
+
+fn broken_in(task: Task, start: State, loops: Loops) -> Set<Place> {
+  var model = Model { task, loops, start: start_values(start) }
   ends = model.run(task.body, model.keep_all(task.assumptions, [start]))
-  model.check_all(:goal, task.goals, ends)
+  model.check_all(:goal, none, task.goals, ends)
   model.broken
 }
 
@@ -45,7 +33,7 @@ fn Model.step(edit self, statement: Statement, states: [State]) -> List<State> {
     :choose(variable) => with_any_value(states, variable)
     :assume(test) => @keep(test, true, states)
     :assert(test) => {
-      @check(:assertion, statement.source, test, states)
+      @check((:assertion, statement.source, none), test, states)
       @keep(test, true, states)
     }
     :branch(test, then, otherwise) =>
@@ -59,14 +47,22 @@ fn Model.step(edit self, statement: Statement, states: [State]) -> List<State> {
           heads = more
         }
         :by_invariant => {
-          @check_all(:invariant_on_entry, invariants, states)
+          @check_all(:invariant_on_entry, none, invariants, states)
           for variable in written(body) { heads = with_any_value(heads, variable) }
           heads = @keep_all(invariants, heads)
-          @check_all(:invariant_preserved, invariants, @run(body, @keep(test, true, heads)))
+          @check_all(:invariant_preserved, none, invariants, @run(body, @keep(test, true, heads)))
         }
       }
 
       @keep(test, false, heads)
+    }
+    :jump(jump) => {
+      match jump {
+        :finish_run => @check_all(:goal_on_finishing, statement.source, @task.goals, states)
+        :fail_run => @check_all(:failure_goal, statement.source, @task.failure_goals, states)
+      }
+
+      []
     }
   }
 }
@@ -79,12 +75,14 @@ fn Model.keep_all(self, conditions: [Condition], states: [State]) -> List<State>
   states.filter(state => conditions.all(each_one => evaluate(each_one.term, state, @start) == 1))
 }
 
-fn Model.check(edit self, kind: Kind, source: Text, test: Term, states: [State]) {
-  if not @keep(test, false, states).is_empty() { @broken.add((kind, source)) }
+fn Model.check(edit self, place: Place, test: Term, states: [State]) {
+  if not @keep(test, false, states).is_empty() { @broken.add(place) }
 }
 
-fn Model.check_all(edit self, kind: Kind, conditions: [Condition], states: [State]) {
-  for condition in conditions { @check(kind, condition.source, condition.term, states) }
+fn Model.check_all(edit self, kind: Kind, jump: Text?, conditions: [Condition], states: [State]) {
+  for condition in conditions {
+    @check((kind, condition.source, jump), condition.term, states)
+  }
 }
 
 fn changed(state: State, variable: Variable, n: Int) -> State {
@@ -105,38 +103,43 @@ fn distinct(states: [State]) -> List<State> {
 fn written(block: [Statement]) -> List<Variable> {
   block.flat_map(statement => match statement.action {
     :assign(variable, _) | :choose(variable) => [variable]
-    :assume(_) | :assert(_) => []
+    :assume(_) | :assert(_) | :jump(_) => []
     :branch(_, then, otherwise) => written(then) + written(otherwise)
     :while_loop(_, _, body) => written(body)
   })
 }
 
-fn labels(kind: Kind, conditions: [Condition]) -> List<(Kind, Text)> {
-  conditions.map(condition => (kind, condition.source))
+fn labels(kind: Kind, jump: Text?, conditions: [Condition]) -> List<Place> {
+  conditions.map(condition => (kind, condition.source, jump))
 }
 
-fn labels_in(block: [Statement]) -> List<(Kind, Text)> {
+fn labels_in(block: [Statement], task: Task) -> List<Place> {
   block.flat_map(statement => match statement.action {
     :assign(_, _) | :choose(_) | :assume(_) => []
-    :assert(_) => [(Kind.assertion, statement.source)]
-    :branch(_, then, otherwise) => labels_in(then) + labels_in(otherwise)
-    :while_loop(_, invariants, body) => labels(:invariant_on_entry, invariants)
-      + labels_in(body)
-      + labels(:invariant_preserved, invariants)
+    :assert(_) => [(Kind.assertion, statement.source, none)]
+    :branch(_, then, otherwise) => labels_in(then, task) + labels_in(otherwise, task)
+    :while_loop(_, invariants, body) => labels(:invariant_on_entry, none, invariants)
+      + labels_in(body, task)
+      + labels(:invariant_preserved, none, invariants)
+    :jump(:finish_run) => labels(:goal_on_finishing, statement.source, task.goals)
+    :jump(:fail_run) => labels(:failure_goal, statement.source, task.failure_goals)
   })
 }
 
-fn false_claims(task: Task, start: State) -> Set<(Kind, Text)> {
+fn place_of(made: Claim) -> Place { (made.kind, made.source, made.jump) }
+
+fn false_claims(task: Task, start: State) -> Set<Place> {
   found = claims_for(task).filter(candidate => is_false(candidate, start_values(start)))
-  Set.of(found.map(candidate => (candidate.kind, candidate.source)))
+  Set.of(found.map(candidate => place_of(candidate)))
 }
 
 const tasks_per_seed = 10
 
 test "if every claim is true, no real run breaks an assertion or misses a goal" (seed: u64) {
   var generator = Generator(seed)
+  has_jumps = each(false, true)
   for _ in 0..tasks_per_seed {
-    (task, start) = (generator.task(), generator.state())
+    (task, start) = (generator.task(has_jumps), generator.state())
     if false_claims(task, start).is_empty() {
       expect broken_in(task, start, :really_run).is_empty()
     }
@@ -145,15 +148,17 @@ test "if every claim is true, no real run breaks an assertion or misses a goal" 
 
 test "a claim is false exactly when the textbook's rules say so" (seed: u64) {
   var generator = Generator(seed)
+  has_jumps = each(false, true)
   for _ in 0..tasks_per_seed {
-    (task, start) = (generator.task(), generator.state())
+    (task, start) = (generator.task(has_jumps), generator.state())
     expect false_claims(task, start) == broken_in(task, start, :by_invariant)
   }
 }
 
-test "every assertion, invariant and goal gets its claims, in order" (seed: u64) {
+test "every assertion, invariant, goal and jump gets its claims, in order" (seed: u64) {
   var generator = Generator(seed)
-  task = generator.task()
-  expect claims_for(task).map(made => (made.kind, made.source))
-    == labels_in(task.body) + labels(:goal, task.goals)
+  has_jumps = each(false, true)
+  task = generator.task(has_jumps)
+  expect claims_for(task).map(made => place_of(made))
+    == labels_in(task.body, task) + labels(:goal, none, task.goals)
 }

@@ -23,11 +23,13 @@ test "one loop without an invariant is reported on one line" {
 // Everything that the package writes, with this text as each source and each name.
 fn printouts(text: Str) -> List<Text> {
   made = Claim { ..claim_about(uses_of_name(text)), source: text }
+  at_jump = Claim { ..made, kind: :failure_goal, jump: text }
   function = Function { name: text, parameters: [:integer], returns: :integer }
   [
     made.label(),
     "{made}",
-    smt.script([made]),
+    "{at_jump}",
+    smt.script([made, at_jump]),
     "{Problem.missing_invariants([text, text])}",
     "{Problem.name_conflict(text, text)}",
     "{Problem.intermediate_value(text)}",

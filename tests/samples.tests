@@ -140,7 +140,9 @@ pub fn many_givens() -> Claim {
 
 pub fn random_claims(seed: u64) -> List<Claim> {
   var generator = Generator(seed)
-  claims_for(generator.task()) + claims_for(generator.task())
+  claims_for(generator.task())
+    + claims_for(generator.task())
+    + claims_for(generator.task(has_jumps: true))
 }
 
 // Removes the differences that neither notation keeps, none of which changes a term's value.

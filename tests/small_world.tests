@@ -81,7 +81,7 @@ pub fn start_values(start: State) -> Map<Value, Int> {
   Map.of(variables, variable => (Value { variable, version: 0 }, start[variable.name]))
 }
 
-pub type Generator { rng: random.Rng, sources: Int = 0 }
+pub type Generator { rng: random.Rng, sources: Int = 0, has_jumps: Bool = false }
 
 pub fn Generator.new(seed: u64) -> Generator { Generator { rng: random.new(seed) } }
 
@@ -89,11 +89,13 @@ pub fn Generator.state(edit self) -> State {
   Map.of(variables, variable => (variable.name, @rng.below(count_of(variable.sort))))
 }
 
-pub fn Generator.task(edit self) -> Task {
+pub fn Generator.task(edit self, has_jumps: Bool = false) -> Task {
+  @has_jumps = has_jumps
   Task {
     assumptions: @conditions(@rng.below(2)),
     body: @block(3),
     goals: @conditions(1 + @rng.below(2)),
+    failure_goals: @conditions(@rng.below(3)),
   }
 }
 
@@ -103,6 +105,8 @@ fn Generator.block(edit self, depth: Int) -> List<Statement> {
 
 fn Generator.statement(edit self, depth: Int) -> Statement {
   source = @source()
+  if @has_jumps and @rng.below(5) == 0 { return @jump(source) }
+
   target = @variable(@sort())
   match @rng.below(if depth > 0 { 11 } else { 7 }) {
     0..=3 => program.assign(source, target, @storable(target.sort, 2))
@@ -115,6 +119,12 @@ fn Generator.statement(edit self, depth: Int) -> Statement {
       program.while_loop(source, @term(:boolean, 1), invariants, @block(depth - 1))
     }
   }
+}
+
+// Most jumps are under a test, so that some runs get past them.
+fn Generator.jump(edit self, source: Str) -> Statement {
+  jump = if @rng.below(2) == 0 { program.finish_run(source) } else { program.fail_run(source) }
+  if @rng.below(4) == 0 { jump } else { program.branch(@source(), @term(:boolean, 1), [jump]) }
 }
 
 fn Generator.conditions(edit self, count: Int) -> List<Condition> {

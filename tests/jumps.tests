@@ -1,0 +1,91 @@
+// Tasks that leave early, with the verdict that each of their claims should get.
+
+import ../backward { Claim, claims_for }
+import ../logic { integer, number, truth }
+import ../program {
+  Statement, Task, assert, assign, branch, choose, condition, fail_run, finish_run, while_loop,
+}
+import ../smt
+import ./verdicts { follows }
+
+fn verdicts(task: Task) -> List<(Text, Bool)> {
+  claims_for(task).map(made => (made.label(), follows(made)))
+}
+
+// Takes a lock, and may fail or finish before it releases it.
+fn locking_task(before_each_jump: [Statement]) -> Task {
+  (lock, r, n, zero) = (integer("lock"), integer("r"), integer("n"), number(0))
+  Task {
+    body: [
+      assign("line 1", lock, number(1)),
+      choose("line 2", r),
+      branch("line 3", r.unequal_to(zero), before_each_jump + [fail_run("line 3")]),
+      branch("line 4", n.equal_to(zero), before_each_jump + [finish_run("line 4")]),
+      assign("line 5", lock, zero),
+    ],
+    goals: [condition("done", lock.equal_to(zero))],
+    failure_goals: [condition("clean", lock.equal_to(zero))],
+  }
+}
+
+test "each way out of a task gets its own claim" {
+  expect verdicts(locking_task([])) == [
+    ("clean: the failure goal holds on failing at line 3", false),
+    ("done: the goal holds on finishing at line 4", false),
+    ("done: the goal holds at the end", true),
+  ]
+
+  released = locking_task([assign("release", integer("lock"), number(0))])
+  expect verdicts(released).map(verdict => verdict.1) == [true, true, true]
+}
+
+test "without failure goals, a fail asks nothing" {
+  expect verdicts(Task { ..locking_task([]), failure_goals: [] }) == [
+    ("done: the goal holds on finishing at line 4", false),
+    ("done: the goal holds at the end", true),
+  ]
+}
+
+test "a claim at a jump has both sources, for a caller and for a solver" {
+  claims = claims_for(locking_task([]))
+  expect claims[0] is Claim { kind: :failure_goal, source: "clean", jump: some("line 3"), .. }
+  expect claims[1] is Claim { kind: :goal_on_finishing, source: "done", jump: some("line 4"), .. }
+  expect claims[2] is Claim { kind: :goal, source: "done", jump: none, .. }
+  expect smt.query(claims[1]).lines()[0] == "; done: the goal holds on finishing at line 4"
+}
+
+test "after a fail, it's just known that its test was false" {
+  (x, y) = (integer("x"), integer("y"))
+  body = [
+    branch("1", x.less_than(number(0)), [fail_run("1")]),
+    branch("2", x.greater_than(number(9)), [fail_run("2")]),
+  ]
+
+  [only] = claims_for(Task { body, goals: [condition("goal", x.at_most(y))] }) else never
+  expect "{only}" == """
+    goal: the goal holds at the end
+      given x@0 >= 0
+      given x@0 <= 9
+      show x@0 <= y@0
+    """
+}
+
+test "what no run reaches still gets its claims, which are true" {
+  body = [finish_run("1"), assert("2", truth(false))]
+  expect verdicts(Task { body, goals: [condition("goal", truth(true))] }) == [
+    ("goal: the goal holds on finishing at 1", true),
+    ("2: the assertion holds", true),
+    ("goal: the goal holds at the end", true),
+  ]
+}
+
+test "a loop that no run reaches still needs an invariant" {
+  body = [finish_run("1"), while_loop("2", truth(true), [], [])]
+  expect claims_for(Task { body, goals: [] }) fails :missing_invariants(["2"])
+}
+
+test "one claim at a jump isn't a given for the next" {
+  twice = [condition("first", truth(false)), condition("second", truth(false))]
+  task = Task { body: [each(finish_run("1"), fail_run("1"))], goals: twice, failure_goals: twice }
+  expect verdicts(task).map(verdict => verdict.1) == [false, false, true, true]
+}
