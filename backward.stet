@@ -10,7 +10,7 @@ import ./src/labels { claim_labels, label_of, labels_are_few, task_labels }
 import ./src/matching { can_miss, has_false_claim, verdicts_are_kept }
 import ./src/meaning { Naming, Scene, World, holds }
 import ./src/notation { line_about, name_text, on_one_line }
-import ./src/problems { has_conflict_over, is_well_formed, task_fits, task_uses }
+import ./src/problems { has_conflict_over, has_stray_jump, is_well_formed, task_fits, task_uses }
 import ./src/pull_back { pull_back }
 import ./src/replay { breaks_are_real, can_go_wrong, has_loop }
 import ./src/runs { Supplies, goes_wrong }
@@ -98,6 +98,7 @@ pub fn claims_for(
   claim if fails :intermediate_value(_) { task_uses(task, :intermediate_value) }
   claim if fails :too_deep(_) { not task_fits(task, max_nesting) }
   claim if fails :too_large(_) { task_parts(task) > max_parts }
+  claim if fails :no_such_loop(source) { has_stray_jump(task.body, 0, source) }
 
   // The number of claims is linear in the task's size, and so is the size of each, however many
   // branches follow one another.
@@ -127,13 +128,14 @@ internal spec fn Claim.is_true(self, scene: Scene) -> Bool {
   if @givens.all(given => holds(given, scene)) { holds(@goal, scene) } else { true }
 }
 
-pub table Kind        | description: Str {
-  goal                | "the goal holds at the end"
-  assertion           | "the assertion holds"
-  invariant_on_entry  | "the invariant holds when the loop starts"
-  invariant_preserved | "the invariant holds after each turn"
-  goal_on_finishing   | "the goal holds on finishing"
-  failure_goal        | "the failure goal holds on failing"
+pub table Kind            | description: Str {
+  goal                    | "the goal holds at the end"
+  assertion               | "the assertion holds"
+  invariant_on_entry      | "the invariant holds when the loop starts"
+  invariant_preserved     | "the invariant holds after each turn"
+  invariant_on_continuing | "the invariant holds on continuing"
+  goal_on_finishing       | "the goal holds on finishing"
+  failure_goal            | "the failure goal holds on failing"
 }
 
 // The source, the kind and any jump, on one line whatever the sources hold.
@@ -166,7 +168,8 @@ pub type Problem =
   | name_conflict(Text, Text)  // The second is the name.
   | intermediate_value(Text)
   | too_deep(Text)
-  | too_large(Text)  // This is where the count passed the limit.
+  | too_large(Text)     // This is where the count passed the limit.
+  | no_such_loop(Text)  // A jump's levels are below 1, or more than the loops around it.
 
 Problem is Shown {
   fn text(self) -> Text {
@@ -184,6 +187,8 @@ Problem is Shown {
         source,
         "written out, the terms up to here have more parts than max_parts allows",
       )
+      :no_such_loop(source) =>
+        line_about(source, "there is no loop that many levels around this jump")
     }
   }
 }

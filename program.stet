@@ -31,7 +31,8 @@ pub type Action =
   | while_loop(Term, List<Condition>, List<Statement>)
   | jump(Jump)
 
-pub type Jump = finish_run | fail_run
+// The number is of levels: 1 for the nearest loop, 2 for the one around that, and so on.
+pub type Jump = continue_loop(Int) | finish_run | fail_run
 
 fn fits(action: Action) -> Bool {
   match action {
@@ -125,6 +126,14 @@ pub fn while_loop(
 
   test.expect_sort(:boolean)
   Statement { source, action: :while_loop(test, invariants, body) }
+}
+
+// Goes back to the test of the nearest loop, or with `levels` of 2, of the loop around that. Each
+// of that loop's invariants gets a claim here.
+pub fn continue_loop(source: Str, levels: Int = 1) -> Statement {
+  claim result.is_made_of(source, :jump(:continue_loop(levels)))
+
+  Statement { source, action: :jump(:continue_loop(levels)) }
 }
 
 // Ends the run successfully, from any depth. Each goal gets a claim here.

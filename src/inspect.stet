@@ -5,7 +5,7 @@ import ../logic { Function, Sort, Term, Variable }
 import ../program { Condition, Statement, Task }
 import ./problems {
   Part, block_fits, block_uses, conditions_fit, conditions_use, conflict_over, has_conflict_over,
-  is_well_formed, task_fits, task_uses, term_fits, term_uses,
+  has_stray_jump, is_well_formed, task_fits, task_uses, term_fits, term_uses,
 }
 import ./sizes { block_parts, conditions_size, size_of, task_parts }
 
@@ -21,10 +21,11 @@ pub fn inspect(task: Task, max_nesting: Size, max_parts: Size = default_max_part
   claim if fails :too_large(_) { task_parts(task) > max_parts }
   claim if fails :intermediate_value(_) { task_uses(task, :intermediate_value) }
   claim if fails :name_conflict(_, name) { has_conflict_over(task, name) }
+  claim if fails :no_such_loop(source) { has_stray_jump(task.body, 0, source) }
 
   var inspector = Inspector { max_nesting, parts_left: max_parts }
   inspector.check_conditions(task.assumptions)
-  inspector.check_block(task.body, 1)
+  inspector.check_block(task.body, depth: 1, loops: 0)
   inspector.check_conditions(task.goals)
   inspector.check_conditions(task.failure_goals)
 
@@ -107,7 +108,8 @@ spec fn Inspector.meaning_of(self, name: Text, part: Part) -> Part? {
   }
 }
 
-fn Inspector.check_block(edit self, block: [Statement], depth: Int) fails Problem {
+// `loops` counts the loops around the block.
+fn Inspector.check_block(edit self, block: [Statement], depth: Int, loops: Int) fails Problem {
   claim never fails :missing_invariants(_)
   claim @max_nesting == old @max_nesting
   claim if succeeds { @parts_left == old @parts_left - block_parts(block) }
@@ -131,6 +133,11 @@ fn Inspector.check_block(edit self, block: [Statement], depth: Int) fails Proble
     any part: Part { block_uses(block, part) and @rejects(name, part) }
   }
 
+  claim if fails :no_such_loop(stray) { has_stray_jump(block, loops, stray) }
+  claim if succeeds {
+    every stray: Text { not has_stray_jump(block, loops, stray) }
+  }
+
   for statement in block {
     source = statement.source
     if depth > @max_nesting { fail :too_deep(source) }
@@ -144,21 +151,23 @@ fn Inspector.check_block(edit self, block: [Statement], depth: Int) fails Proble
       :assume(test) | :assert(test) => @check_term(test, source, 1)
       :branch(test, then, otherwise) => {
         @check_term(test, source, 1)
-        @check_block(then, depth + 1)
-        @check_block(otherwise, depth + 1)
+        @check_block(then, depth + 1, loops)
+        @check_block(otherwise, depth + 1, loops)
       }
       :while_loop(test, invariants, body) => {
         @check_term(test, source, 1)
         @check_conditions(invariants)
-        @check_block(body, depth + 1)
+        @check_block(body, depth + 1, loops + 1)
       }
-      :jump(_) => {}
+      :jump(:continue_loop(levels)) => if not (1 <= levels <= loops) { fail :no_such_loop(source) }
+      :jump(:finish_run | :fail_run) => {}
     }
   }
 }
 
 fn Inspector.check_conditions(edit self, conditions: [Condition]) fails Problem {
   claim never fails :missing_invariants(_)
+  claim never fails :no_such_loop(_)
   claim @max_nesting == old @max_nesting
   claim if succeeds { @parts_left == old @parts_left - conditions_size(conditions) }
   claim every part: Part {
@@ -183,6 +192,7 @@ fn Inspector.check_conditions(edit self, conditions: [Condition]) fails Problem 
 
 fn Inspector.check_term(edit self, term: Term, source: Str, depth: Int) fails Problem {
   claim never fails :missing_invariants(_)
+  claim never fails :no_such_loop(_)
   claim @max_nesting == old @max_nesting
   claim if succeeds { @parts_left == old @parts_left - size_of(term) }
   claim every part: Part {

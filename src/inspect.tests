@@ -1,5 +1,5 @@
 import ../logic { Value, all_of, boolean, call, for_all, integer, number, truth }
-import ../program { assert, assign, assume, branch, choose, condition, while_loop }
+import ../program { assert, assign, assume, branch, choose, condition, continue_loop, while_loop }
 
 const max_nesting = 20
 
@@ -156,6 +156,29 @@ test "each arm and each loop's body is one level deeper" {
   }
 }
 
+test "a jump needs as many loops around it as its levels, and at least one" {
+  yes = truth(true)
+  (loops, levels) = (each(0..3), each(Int.min_value(), -1, 0, 1, 2, 3, Int.max_value()))
+  var body: List<Statement> = [continue_loop("jump", levels)]
+  for _ in 0..loops { body = blocks_around(body)[3] }
+
+  // A branch isn't a level, and nor is a loop that has ended.
+  for place in 0..3 {
+    placed =
+      [while_loop("earlier", yes, [condition("other", yes)], [])] + blocks_around(body)[place]
+    if 1 <= levels <= loops {
+      expect inspect_body(placed) succeeds
+    } else {
+      expect inspect_body(placed) fails :no_such_loop("jump")
+    }
+  }
+}
+
+test "a jump to no loop is reported before a missing invariant" {
+  body = [while_loop("bare", truth(true), [], []), continue_loop("jump")]
+  expect inspect_body(body) fails :no_such_loop("jump")
+}
+
 test "a problem starts with its source" {
   expect "{Problem.missing_invariants(["a:1", "a:5"])}"
     == "a:1: this loop has no invariant\na:5: this loop has no invariant"
@@ -163,5 +186,7 @@ test "a problem starts with its source" {
   expect "{Problem.too_deep("a:1")}" == "a:1: this is nested more deeply than max_nesting allows"
   expect "{Problem.too_large("a:1")}"
     == "a:1: written out, the terms up to here have more parts than max_parts allows"
+  expect "{Problem.no_such_loop("a:1")}"
+    == "a:1: there is no loop that many levels around this jump"
   expect "{Problem.intermediate_value("a:1")}".starts_with("a:1: an intermediate value")
 }

@@ -5,11 +5,20 @@ import ../program { Condition, Statement, Task }
 import ./sizes { block_size, conditions_size, statement_size, task_size }
 import ./steps { Label, Step }
 
-// The conditions that the jumps in a block can be checked against.
-pub spec data Duties { goals: List<Condition>, failure_goals: List<Condition> }
+// The conditions that the jumps in a block can be checked against. `invariants` has those of each
+// loop around the block, from the nearest outward.
+pub spec data Duties {
+  goals: List<Condition>,
+  failure_goals: List<Condition>,
+  invariants: List<List<Condition>>,
+}
+
+pub spec fn Duties.inside(self, invariants: [Condition]) -> Duties {
+  Duties { ..self, invariants: [invariants] + @invariants }
+}
 
 pub spec fn duties_of(task: Task) -> Duties {
-  Duties { goals: task.goals, failure_goals: task.failure_goals }
+  Duties { goals: task.goals, failure_goals: task.failure_goals, invariants: [] }
 }
 
 pub spec fn label_of(made: Claim) -> Label {
@@ -36,8 +45,13 @@ pub spec fn statement_labels(statement: Statement, duties: Duties) -> [Label] {
     :assert(_) => [Label { kind: :assertion, source: statement.source }]
     :branch(_, then, otherwise) => block_labels(then, duties) + block_labels(otherwise, duties)
     :while_loop(_, invariants, body) => condition_labels(:invariant_on_entry, none, invariants)
-      + block_labels(body, duties)
+      + block_labels(body, duties.inside(invariants))
       + condition_labels(:invariant_preserved, none, invariants)
+    :jump(:continue_loop(levels)) => condition_labels(
+      :invariant_on_continuing,
+      statement.source,
+      duties.invariants.get(levels - 1) else [],
+    )
     :jump(:finish_run) => condition_labels(:goal_on_finishing, statement.source, duties.goals)
     :jump(:fail_run) => condition_labels(:failure_goal, statement.source, duties.failure_goals)
   }

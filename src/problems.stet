@@ -10,6 +10,22 @@ pub spec fn is_well_formed(task: Task, max_nesting: Int, max_parts: Int) -> Bool
     and task_parts(task) <= max_parts
     and not task_uses(task, :intermediate_value)
     and every name: Text { not has_conflict_over(task, name) }
+    and every source: Text { not has_stray_jump(task.body, 0, source) }
+}
+
+// True if a jump with this source names a loop that isn't there. The block is inside `loops` loops.
+pub spec fn has_stray_jump(block: [Statement], loops: Int, source: Text) -> Bool {
+  block.any(statement => is_stray(statement, loops, source))
+}
+
+spec fn is_stray(statement: Statement, loops: Int, source: Text) -> Bool {
+  match statement.action {
+    :branch(_, then, otherwise) =>
+      has_stray_jump(then, loops, source) or has_stray_jump(otherwise, loops, source)
+    :while_loop(_, _, body) => has_stray_jump(body, loops + 1, source)
+    :jump(:continue_loop(levels)) => statement.source == source and not (1 <= levels <= loops)
+    else => false
+  }
 }
 
 // Something that a task can use.

@@ -7,7 +7,7 @@
 import ../backward { Kind }
 import ../logic { Term, Variable, truth }
 import ../program { Condition, Jump, Statement, Task }
-import ./context { Context }
+import ./context { Context, Enclosing }
 import ./converse { asks_only, gives_all, gives_outcome, is_fair, is_fair_one, is_fair_to }
 import ./fold
 import ./labels {
@@ -167,6 +167,8 @@ fn pull_back_statement(
 // `false`.
 fn pull_back_jump(jump: Jump, source: Text, context: Context, versions: Versions) -> List<Step> {
   due = match jump {
+    :continue_loop(levels) =>
+      shows(:invariant_on_continuing, source, context.loops[levels - 1].invariants, versions)
     :finish_run => shows(:goal_on_finishing, source, context.task.goals, versions)
     :fail_run => shows(:failure_goal, source, context.task.failure_goals, versions)
   }
@@ -238,7 +240,8 @@ fn pull_back_loop(statement: Statement, context: Context, edit versions: Version
   exit = givens_at_test(invariants, test, false, versions)
 
   turn_end = shows(:invariant_preserved, none, invariants, versions)
-  body_steps = pull_back_block(body, context, edit versions)
+  inner = context.inside(Enclosing { invariants })
+  body_steps = pull_back_block(body, inner, edit versions)
   turn_start = givens_at_test(invariants, test, true, versions)
 
   // A turn may start with any values of the variables that the body changes.
@@ -264,7 +267,7 @@ fn pull_back_loop(statement: Statement, context: Context, edit versions: Version
   proof labels_join(parts.turn_start, parts.body + parts.turn_end)
   proof labels_join(entry, [turn])
   proof labels_join(entry + [turn], exit)
-  prove steps_labels([turn]) == block_labels(body, context.duties()) + steps_labels(parts.turn_end)
+  prove steps_labels([turn]) == block_labels(body, inner.duties()) + steps_labels(parts.turn_end)
   entry + [turn] + exit
 }
 

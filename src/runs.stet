@@ -21,6 +21,7 @@ pub spec fn goes_wrong(task: Task, world: World, supplies: Supplies) -> Bool {
   all_hold(task.assumptions, world, start) and match run(task.body, world, start, supplies.fuel) {
     :finished(end) | :jumped(:finish_run, end) => not all_hold(task.goals, world, end)
     :jumped(:fail_run, end) => not all_hold(task.failure_goals, world, end)
+    :jumped(:continue_loop(_), _) => true  // It names a loop that isn't there.
     :broke_assertion => true
     :abandoned => false
   }
@@ -63,9 +64,22 @@ pub spec fn run_one(statement: Statement, world: World, machine: Machine, fuel: 
     :while_loop(test, _, body) => {
       if not is_true(test, world, machine) { return :finished(machine) }
       ending = run(body, world, machine, fuel - 1)
-      if ending is :finished(next) { run_one(statement, world, next, fuel - 1) } else { ending }
+      match ending {
+        :finished(next) | :jumped(:continue_loop(1), next) =>
+          run_one(statement, world, next, fuel - 1)
+        :jumped(jump, next) => :jumped(outside_loop(jump), next)
+        :broke_assertion | :abandoned => ending
+      }
     }
     :jump(jump) => :jumped(jump, machine)
+  }
+}
+
+// What's left of a jump once it has passed out of a loop.
+pub spec fn outside_loop(jump: Jump) -> Jump {
+  match jump {
+    :continue_loop(levels) if levels > 1 => :continue_loop(levels - 1)
+    else => jump
   }
 }
 

@@ -4,6 +4,7 @@
 import ../backward { Kind }
 import ../logic { Variable }
 import ../program { Condition, Jump, Statement, Task }
+import ./runs { outside_loop }
 import ./steps { Label }
 import ./meaning { Scene, State, World, holds, meaning }
 
@@ -30,7 +31,7 @@ pub spec fn breaks(task: Task, label: Label, world: World, choices: Choices) -> 
       :jumped(:fail_run, source, end) =>
         is_broken(:failure_goal, source, task.failure_goals, label, world, end)
       :broken => true
-      :abandoned => false
+      :jumped(:continue_loop(_), _, _) | :abandoned => false
     }
 }
 
@@ -81,15 +82,26 @@ pub spec fn walk_one(
       }
 
       if not holds(test, Scene { world, state: picked }) { return :passed(picked) }
-      verdict = walk(body, label, world, picked, choice.inner)
-      :passed(end) = verdict else return verdict
-      if is_broken(:invariant_preserved, none, invariants, label, world, end) {
-        :broken
-      } else {
-        :abandoned
-      }
+      after_turn(walk(body, label, world, picked, choice.inner), invariants, label, world)
     }
     :jump(jump) => :jumped(jump, statement.source, state)
+  }
+}
+
+// What a loop makes of its body's verdict. A walk that comes back to the test goes no further.
+pub spec fn after_turn(
+  verdict: Verdict,
+  invariants: [Condition],
+  label: Label,
+  world: World,
+) -> Verdict {
+  match verdict {
+    :passed(end) if is_broken(:invariant_preserved, none, invariants, label, world, end) => :broken
+    :jumped(:continue_loop(1), source, end)
+      if is_broken(:invariant_on_continuing, source, invariants, label, world, end) => :broken
+    :passed(_) | :jumped(:continue_loop(1), _, _) => :abandoned
+    :jumped(jump, source, state) => :jumped(outside_loop(jump), source, state)
+    :broken | :abandoned => verdict
   }
 }
 

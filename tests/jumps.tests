@@ -3,7 +3,8 @@
 import ../backward { Claim, claims_for }
 import ../logic { integer, number, truth }
 import ../program {
-  Statement, Task, assert, assign, branch, choose, condition, fail_run, finish_run, while_loop,
+  Statement, Task, assert, assign, branch, choose, condition, continue_loop, fail_run, finish_run,
+  while_loop,
 }
 import ../smt
 import ./verdicts { follows }
@@ -88,4 +89,47 @@ test "one claim at a jump isn't a given for the next" {
   twice = [condition("first", truth(false)), condition("second", truth(false))]
   task = Task { body: [each(finish_run("1"), fail_run("1"))], goals: twice, failure_goals: twice }
   expect verdicts(task).map(verdict => verdict.1) == [false, false, true, true]
+}
+
+// Runs while true, with the invariant `x == 0`.
+fn endless_loop(source: Str, take body: List<Statement>) -> Statement {
+  while_loop(source, truth(true), [condition(source, integer("x").equal_to(number(0)))], body)
+}
+
+fn set_x(n: Int) -> Statement { assign("set", integer("x"), number(n)) }
+
+fn one_loop_task(jump: Statement) -> Task {
+  x = integer("x")
+  Task {
+    body: [set_x(0), endless_loop("loop", [set_x(5), jump])],
+    goals: [condition("five", x.equal_to(number(5))), condition("zero", x.equal_to(number(0)))],
+  }
+}
+
+fn two_loop_task(jump: Statement) -> Task {
+  Task {
+    body: [set_x(0), endless_loop("outer", [endless_loop("inner", [set_x(1), jump]), set_x(2)])],
+    goals: [condition("one", integer("x").equal_to(number(1)))],
+  }
+}
+
+test "the invariant has to hold at a continue" {
+  expect verdicts(one_loop_task(continue_loop("jump"))) == [
+    ("loop: the invariant holds when the loop starts", true),
+    ("loop: the invariant holds on continuing at jump", false),
+    ("loop: the invariant holds after each turn", true),
+    ("five: the goal holds at the end", true),
+    ("zero: the goal holds at the end", true),
+  ]
+}
+
+test "a continue of two levels claims only the outer loop's invariant" {
+  expect verdicts(two_loop_task(continue_loop("jump", levels: 2))) == [
+    ("outer: the invariant holds when the loop starts", true),
+    ("inner: the invariant holds when the loop starts", true),
+    ("outer: the invariant holds on continuing at jump", false),
+    ("inner: the invariant holds after each turn", true),
+    ("outer: the invariant holds after each turn", true),
+    ("one: the goal holds at the end", true),
+  ]
 }

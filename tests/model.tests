@@ -12,7 +12,16 @@ type Loops = really_run | by_invariant
 // A kind, the condition's source, and the jump's if there is one.
 type Place = (Kind, Text, Text?)
 
-type Model { task: Task, loops: Loops, start: Map<Value, Int>, broken: Set<Place> = Set() }
+type Model {
+  task: Task,
+  loops: Loops,
+  start: Map<Value, Int>,
+  broken: Set<Place> = Set(),
+  around: List<Turn> = [],
+}
+
+// A turn of a loop that's under way, and the states that have jumped to that loop so far.
+type Turn { invariants: List<Condition>, continued: List<State> = [] }
 
 fn broken_in(task: Task, start: State, loops: Loops) -> Set<Place> {
   var model = Model { task, loops, start: start_values(start) }
@@ -42,7 +51,8 @@ fn Model.step(edit self, statement: Statement, states: [State]) -> List<State> {
       var heads = copy states
       match @loops {
         :really_run => loop {
-          more = distinct(heads + @run(body, @keep(test, true, heads)))
+          (ends, turn) = @take_turn(invariants, body, @keep(test, true, heads))
+          more = distinct(heads + ends + turn.continued)
           if more.size == heads.size { break }
           heads = more
         }
@@ -50,7 +60,8 @@ fn Model.step(edit self, statement: Statement, states: [State]) -> List<State> {
           @check_all(:invariant_on_entry, none, invariants, states)
           for variable in written(body) { heads = with_any_value(heads, variable) }
           heads = @keep_all(invariants, heads)
-          @check_all(:invariant_preserved, none, invariants, @run(body, @keep(test, true, heads)))
+          (ends, _) = @take_turn(invariants, body, @keep(test, true, heads))
+          @check_all(:invariant_preserved, none, invariants, ends)
         }
       }
 
@@ -58,6 +69,13 @@ fn Model.step(edit self, statement: Statement, states: [State]) -> List<State> {
     }
     :jump(jump) => {
       match jump {
+        :continue_loop(levels) => {
+          at = @around.size - levels
+          @around[at].continued.extend(states)
+          if @loops is :by_invariant {
+            @check_all(:invariant_on_continuing, statement.source, @around[at].invariants, states)
+          }
+        }
         :finish_run => @check_all(:goal_on_finishing, statement.source, @task.goals, states)
         :fail_run => @check_all(:failure_goal, statement.source, @task.failure_goals, states)
       }
@@ -65,6 +83,18 @@ fn Model.step(edit self, statement: Statement, states: [State]) -> List<State> {
       []
     }
   }
+}
+
+// Also returns the states that pass the end of the body.
+fn Model.take_turn(
+  edit self,
+  invariants: [Condition],
+  body: [Statement],
+  states: [State],
+) -> (List<State>, Turn) {
+  @around.push(Turn { invariants })
+  ends = @run(body, states)
+  (ends, @around.pop() else never)
 }
 
 fn Model.keep(self, test: Term, wanted: Bool, states: [State]) -> List<State> {
@@ -113,14 +143,17 @@ fn labels(kind: Kind, jump: Text?, conditions: [Condition]) -> List<Place> {
   conditions.map(condition => (kind, condition.source, jump))
 }
 
-fn labels_in(block: [Statement], task: Task) -> List<Place> {
+fn labels_in(block: [Statement], task: Task, around: [List<Condition>]) -> List<Place> {
   block.flat_map(statement => match statement.action {
     :assign(_, _) | :choose(_) | :assume(_) => []
     :assert(_) => [(Kind.assertion, statement.source, none)]
-    :branch(_, then, otherwise) => labels_in(then, task) + labels_in(otherwise, task)
+    :branch(_, then, otherwise) =>
+      labels_in(then, task, around) + labels_in(otherwise, task, around)
     :while_loop(_, invariants, body) => labels(:invariant_on_entry, none, invariants)
-      + labels_in(body, task)
+      + labels_in(body, task, around + [invariants])
       + labels(:invariant_preserved, none, invariants)
+    :jump(:continue_loop(levels)) =>
+      labels(:invariant_on_continuing, statement.source, around[around.size - levels])
     :jump(:finish_run) => labels(:goal_on_finishing, statement.source, task.goals)
     :jump(:fail_run) => labels(:failure_goal, statement.source, task.failure_goals)
   })
@@ -160,5 +193,5 @@ test "every assertion, invariant, goal and jump gets its claims, in order" (seed
   has_jumps = each(false, true)
   task = generator.task(has_jumps)
   expect claims_for(task).map(made => place_of(made))
-    == labels_in(task.body, task) + labels(:goal, none, task.goals)
+    == labels_in(task.body, task, []) + labels(:goal, none, task.goals)
 }

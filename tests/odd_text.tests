@@ -35,6 +35,7 @@ fn printouts(text: Str) -> List<Text> {
     "{Problem.intermediate_value(text)}",
     "{Problem.too_deep(text)}",
     "{Problem.too_large(text)}",
+    "{Problem.no_such_loop(text)}",
     "{TermError.wrong_operands(:call(function), [])}",
   ]
 }

@@ -81,7 +81,7 @@ pub fn start_values(start: State) -> Map<Value, Int> {
   Map.of(variables, variable => (Value { variable, version: 0 }, start[variable.name]))
 }
 
-pub type Generator { rng: random.Rng, sources: Int = 0, has_jumps: Bool = false }
+pub type Generator { rng: random.Rng, sources: Int = 0, has_jumps: Bool = false, loops: Int = 0 }
 
 pub fn Generator.new(seed: u64) -> Generator { Generator { rng: random.new(seed) } }
 
@@ -105,10 +105,10 @@ fn Generator.block(edit self, depth: Int) -> List<Statement> {
 
 fn Generator.statement(edit self, depth: Int) -> Statement {
   source = @source()
-  if @has_jumps and @rng.below(5) == 0 { return @jump(source) }
+  if @has_jumps and @rng.below(if @loops > 0 { 3 } else { 8 }) == 0 { return @jump(source) }
 
   target = @variable(@sort())
-  match @rng.below(if depth > 0 { 11 } else { 7 }) {
+  match @rng.below(if depth == 0 { 7 } else if @has_jumps { 14 } else { 11 }) {
     0..=3 => program.assign(source, target, @storable(target.sort, 2))
     4 => program.choose(source, target)
     5 => program.assume(source, @likely())
@@ -116,14 +116,23 @@ fn Generator.statement(edit self, depth: Int) -> Statement {
     7..=9 => program.branch(source, @term(:boolean, 1), @block(depth - 1), @block(depth - 1))
     else => {
       invariants = @conditions(1 + @rng.below(2))
-      program.while_loop(source, @term(:boolean, 1), invariants, @block(depth - 1))
+      test = @term(:boolean, 1)
+      @loops += 1
+      body = @block(depth - 1)
+      @loops -= 1
+      program.while_loop(source, test, invariants, body)
     }
   }
 }
 
 // Most jumps are under a test, so that some runs get past them.
 fn Generator.jump(edit self, source: Str) -> Statement {
-  jump = if @rng.below(2) == 0 { program.finish_run(source) } else { program.fail_run(source) }
+  jump = match @rng.below(if @loops > 0 { 4 } else { 2 }) {
+    0 => program.finish_run(source)
+    1 => program.fail_run(source)
+    else => program.continue_loop(source, 1 + @rng.below(@loops))
+  }
+
   if @rng.below(4) == 0 { jump } else { program.branch(@source(), @term(:boolean, 1), [jump]) }
 }
 
