@@ -5,6 +5,8 @@ pub module
 import ./logic { Term }
 import ./program { Task }
 import ./src/collect { collect }
+import ./src/context { contains_break }
+import ./src/flatten { flatten }
 import ./src/inspect
 import ./src/labels { claim_labels, label_of, labels_are_few, task_labels }
 import ./src/matching { can_miss, has_false_claim, verdicts_are_kept }
@@ -110,8 +112,9 @@ pub fn claims_for(
   // Sharing can't pass off a huge task as a small one.
   claim if succeeds { task_parts(task) <= max_parts }
 
-  inspect.inspect(task, max_nesting, max_parts)
-  steps = pull_back(task)
+  unused = inspect.inspect(task, max_nesting, max_parts)
+  pulled = pull_back(task)
+  steps = if contains_break(task.body) { flatten(pulled, unused) } else { pulled }
   simplified = simplify(steps)
   claims = collect(simplified)
   proof verdicts_are_kept(claims, simplified, steps)
@@ -119,7 +122,8 @@ pub fn claims_for(
 }
 
 // Says that `goal` is true wherever all of `givens` are, whatever the values that they name. In
-// these terms, x@0 is the value that x starts with, and x@1, x@2 and so on are later ones.
+// these terms, x@0 is the value that x starts with, and x@1, x@2 and so on are later ones. After a
+// loop with a break, booleans such as reached@1 may name the conditions for getting to its parts.
 //
 // `source` is that of the condition. If the claim is at a jump, `jump` is the jump's source.
 pub data Claim { kind: Kind, source: Text, givens: List<Term>, goal: Term, jump: Text? = none }

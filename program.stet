@@ -32,7 +32,7 @@ pub type Action =
   | jump(Jump)
 
 // The number is of levels: 1 for the nearest loop, 2 for the one around that, and so on.
-pub type Jump = continue_loop(Int) | finish_run | fail_run
+pub type Jump = break_loop(Int) | continue_loop(Int) | finish_run | fail_run
 
 fn fits(action: Action) -> Bool {
   match action {
@@ -112,7 +112,8 @@ pub fn branch(
 }
 
 // Repeats `body` while `test` is true. The invariants have to hold each time that `test` is
-// reached, and they're all that later claims know about the variables that the body changes.
+// reached. Where it's false, they're all that later claims know about the variables that the body
+// changes.
 pub fn while_loop(
   source: Str,
   test: Term,
@@ -126,6 +127,14 @@ pub fn while_loop(
 
   test.expect_sort(:boolean)
   Statement { source, action: :while_loop(test, invariants, body) }
+}
+
+// Leaves the nearest loop, or with `levels` of 2, the loop around that. The invariants needn't hold
+// here, and the claims after the loop know what was known here.
+pub fn break_loop(source: Str, levels: Int = 1) -> Statement {
+  claim result.is_made_of(source, :jump(:break_loop(levels)))
+
+  Statement { source, action: :jump(:break_loop(levels)) }
 }
 
 // Goes back to the test of the nearest loop, or with `levels` of 2, of the loop around that. Each

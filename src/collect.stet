@@ -66,6 +66,7 @@ fn claims_in(steps: [Step], edit path: List<Step>, edit pool: Pool) -> List<Clai
         claims.append(otherwise_claims)
       }
       :aside(inner) => claims.append(claims_in(inner, edit path, edit pool))
+      :leave(_, _) | :breakable(_, _, _) => panic("breaks are flattened first")
     }
 
     proof if are_fresh(old path + steps) {
@@ -231,6 +232,7 @@ fn fact_of(step: Step, edit needed: Set<Value>) -> Term? {
 
       fact
     }
+    :leave(_, _) | :breakable(_, _, _) => panic("breaks are flattened first")
   }
 }
 

@@ -1,12 +1,15 @@
 // What a jump needs to know about the task around it.
 
-import ../program { Condition, Task }
+import ../program { Condition, Statement, Task }
 import ./labels { Duties }
+import ./versions { Versions }
 
 // `loops` has those around a statement, from the nearest outward.
 pub data Context { task: read Task, loops: List<Frozen<Enclosing>> = [] }
 
-pub data Enclosing { invariants: List<Condition> }
+// If the loop has a break in it, `exit` lists the variables that it writes, each with the version
+// that it has after the loop.
+pub data Enclosing { invariants: List<Condition>, exit: Versions }
 
 pub fn Context.inside(self, take nearest: Enclosing) -> Context {
   Context { task: @task, loops: [Frozen.of(nearest)] + @loops }
@@ -15,4 +18,23 @@ pub fn Context.inside(self, take nearest: Enclosing) -> Context {
 pub spec fn Context.duties(self) -> Duties {
   invariants = @loops.map(enclosing => enclosing.invariants)
   Duties { goals: @task.goals, failure_goals: @task.failure_goals, invariants }
+}
+
+// True if there's a break at any depth, whichever loop it leaves.
+pub fn contains_break(block: [Statement]) -> Bool {
+  claim result == has_break(block)
+
+  block.any(statement => match statement.action {
+    :branch(_, then, otherwise) => contains_break(then) or contains_break(otherwise)
+    :while_loop(_, _, body) => contains_break(body)
+    else => statement.action is :jump(:break_loop(_))
+  })
+}
+
+pub spec fn has_break(block: [Statement]) -> Bool {
+  block.any(statement => match statement.action {
+    :branch(_, then, otherwise) => has_break(then) or has_break(otherwise)
+    :while_loop(_, _, body) => has_break(body)
+    else => statement.action is :jump(:break_loop(_))
+  })
 }

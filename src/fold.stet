@@ -284,8 +284,8 @@ pub fn conjuncts(test: Term) -> List<Term> {
   }
 }
 
-fn any_of(tests: [Term]) -> Term {
-  proved require every test in tests { test.sort is :boolean }
+pub fn any_of(tests: [Term]) -> Term {
+  require every test in tests { test.sort is :boolean }
   claim result.sort is :boolean
   claim every scene: Scene {
     holds(result, scene) == tests.any(test => holds(test, scene))

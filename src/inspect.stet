@@ -9,7 +9,10 @@ import ./problems {
 }
 import ./sizes { block_parts, conditions_size, size_of, task_parts }
 
-pub fn inspect(task: Task, max_nesting: Size, max_parts: Size = default_max_parts) fails Problem {
+// Returns a boolean variable whose name the task doesn't use, which claims can use for their own
+// ends.
+pub fn inspect(task: Task, max_nesting: Size, max_parts: Size = default_max_parts) -> Variable
+    fails Problem {
   claim if has_bare_loop(task.body) { fails }
   claim if fails :missing_invariants(sources) {
     not sources.is_empty() and sources == bare_loops(task.body)
@@ -22,6 +25,9 @@ pub fn inspect(task: Task, max_nesting: Size, max_parts: Size = default_max_part
   claim if fails :intermediate_value(_) { task_uses(task, :intermediate_value) }
   claim if fails :name_conflict(_, name) { has_conflict_over(task, name) }
   claim if fails :no_such_loop(source) { has_stray_jump(task.body, 0, source) }
+  claim if succeeds {
+    result.sort is :boolean and not task_uses(task, :variable(result))
+  }
 
   var inspector = Inspector { max_nesting, parts_left: max_parts }
   inspector.check_conditions(task.assumptions)
@@ -31,6 +37,7 @@ pub fn inspect(task: Task, max_nesting: Size, max_parts: Size = default_max_part
 
   sources = loops_without_invariants(task.body)
   if not sources.is_empty() { fail :missing_invariants(sources) }
+  Variable { name: inspector.unused_name("reached"), sort: :boolean }
 }
 
 // True if there's a loop without an invariant, at any depth.
@@ -108,6 +115,14 @@ spec fn Inspector.meaning_of(self, name: Text, part: Part) -> Part? {
   }
 }
 
+fn Inspector.unused_name(self, wanted: Str) -> Text {
+  claim not @variables.has(result)
+
+  var name: Text = wanted
+  while @variables.has(name) { name.add("_") }
+  name
+}
+
 // `loops` counts the loops around the block.
 fn Inspector.check_block(edit self, block: [Statement], depth: Int, loops: Int) fails Problem {
   claim never fails :missing_invariants(_)
@@ -159,7 +174,9 @@ fn Inspector.check_block(edit self, block: [Statement], depth: Int, loops: Int) 
         @check_conditions(invariants)
         @check_block(body, depth + 1, loops + 1)
       }
-      :jump(:continue_loop(levels)) => if not (1 <= levels <= loops) { fail :no_such_loop(source) }
+      :jump(:break_loop(levels) | :continue_loop(levels)) => if not (1 <= levels <= loops) {
+        fail :no_such_loop(source)
+      }
       :jump(:finish_run | :fail_run) => {}
     }
   }

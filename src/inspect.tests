@@ -1,9 +1,11 @@
 import ../logic { Value, all_of, boolean, call, for_all, integer, number, truth }
-import ../program { assert, assign, assume, branch, choose, condition, continue_loop, while_loop }
+import ../program {
+  assert, assign, assume, branch, break_loop, choose, condition, continue_loop, while_loop,
+}
 
 const max_nesting = 20
 
-fn inspect_body(take body: List<Statement>) { inspect(Task { body, goals: [] }, max_nesting) }
+fn inspect_body(take body: List<Statement>) { _ = inspect(Task { body, goals: [] }, max_nesting) }
 
 test "every loop without an invariant is reported, wherever it is" {
   (yes, no) = (truth(true), truth(false))
@@ -159,7 +161,7 @@ test "each arm and each loop's body is one level deeper" {
 test "a jump needs as many loops around it as its levels, and at least one" {
   yes = truth(true)
   (loops, levels) = (each(0..3), each(Int.min_value(), -1, 0, 1, 2, 3, Int.max_value()))
-  var body: List<Statement> = [continue_loop("jump", levels)]
+  var body: List<Statement> = [each(break_loop("jump", levels), continue_loop("jump", levels))]
   for _ in 0..loops { body = blocks_around(body)[3] }
 
   // A branch isn't a level, and nor is a loop that has ended.
@@ -175,7 +177,7 @@ test "a jump needs as many loops around it as its levels, and at least one" {
 }
 
 test "a jump to no loop is reported before a missing invariant" {
-  body = [while_loop("bare", truth(true), [], []), continue_loop("jump")]
+  body = [while_loop("bare", truth(true), [], []), each(break_loop("jump"), continue_loop("jump"))]
   expect inspect_body(body) fails :no_such_loop("jump")
 }
 

@@ -41,7 +41,7 @@ pub spec fn block_labels(block: [Statement], duties: Duties) -> [Label] {
 
 pub spec fn statement_labels(statement: Statement, duties: Duties) -> [Label] {
   match statement.action {
-    :assign(_, _) | :choose(_) | :assume(_) => []
+    :assign(_, _) | :choose(_) | :assume(_) | :jump(:break_loop(_)) => []
     :assert(_) => [Label { kind: :assertion, source: statement.source }]
     :branch(_, then, otherwise) => block_labels(then, duties) + block_labels(otherwise, duties)
     :while_loop(_, invariants, body) => condition_labels(:invariant_on_entry, none, invariants)
@@ -61,10 +61,10 @@ pub spec fn steps_labels(steps: [Step]) -> [Label] { steps.flat_map(step => step
 
 pub spec fn step_labels(step: Step) -> [Label] {
   match step {
-    :define(_, _) | :given(_) => []
+    :define(_, _) | :given(_) | :leave(_, _) => []
     :show(label, _) => [label]
     :branch(_, then, otherwise) => steps_labels(then) + steps_labels(otherwise)
-    :aside(inner) => steps_labels(inner)
+    :aside(inner) | :breakable(inner, _, _) => steps_labels(inner)
   }
 }
 

@@ -31,6 +31,10 @@ pub spec fn step_mentions(step: Step, value: Value) -> Bool {
     :branch(test, then, otherwise) =>
       mentions(test, value) or steps_mention(then, value) or steps_mention(otherwise, value)
     :aside(inner) => steps_mention(inner, value)
+    :leave(_, values) => values.has(value)
+    :breakable(turn, by_test, exit) => steps_mention(turn, value)
+      or steps_mention(by_test, value)
+      or value == exit.value(value.variable)
   }
 }
 
@@ -41,9 +45,9 @@ pub spec fn steps_define(steps: [Step], value: Value) -> Bool {
 pub spec fn step_defines(step: Step, value: Value) -> Bool {
   match step {
     :define(defined, _) => defined == value
-    :given(_) | :show(_, _) => false
+    :given(_) | :show(_, _) | :leave(_, _) => false
     :branch(_, then, otherwise) => steps_define(then, value) or steps_define(otherwise, value)
-    :aside(inner) => steps_define(inner, value)
+    :aside(inner) | :breakable(inner, _, _) => steps_define(inner, value)
   }
 }
 
@@ -64,11 +68,11 @@ pub spec fn is_fresh_at(step: Step, value: Value) -> Bool {
   match step {
     :define(defined, term) => defined != value
       or (value.version != 0 and term.sort == value.variable.sort and not mentions(term, value))
-    :given(_) | :show(_, _) => true
+    :given(_) | :show(_, _) | :leave(_, _) => true
     :branch(test, then, otherwise) => is_fresh_in(then, value)
       and is_fresh_in(otherwise, value)
       and not (mentions(test, value) and step_defines(step, value))
-    :aside(inner) => is_fresh_in(inner, value)
+    :aside(inner) | :breakable(inner, _, _) => is_fresh_in(inner, value)
   }
 }
 

@@ -81,7 +81,7 @@ proof fn same_passing(step: Step, scene: Scene, naming: Naming) {
 
   match step {
     :define(_, term) | :given(term) => same_meaning(term, scene, naming)
-    :show(_, _) | :aside(_) => {}
+    :show(_, _) | :aside(_) | :leave(_, _) | :breakable(_, _, _) => {}
     :branch(test, then, otherwise) => {
       same_meaning(test, scene, naming)
       prove every inner in then {

@@ -23,7 +23,8 @@ spec fn is_stray(statement: Statement, loops: Int, source: Text) -> Bool {
     :branch(_, then, otherwise) =>
       has_stray_jump(then, loops, source) or has_stray_jump(otherwise, loops, source)
     :while_loop(_, _, body) => has_stray_jump(body, loops + 1, source)
-    :jump(:continue_loop(levels)) => statement.source == source and not (1 <= levels <= loops)
+    :jump(:break_loop(levels) | :continue_loop(levels)) =>
+      statement.source == source and not (1 <= levels <= loops)
     else => false
   }
 }

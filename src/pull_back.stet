@@ -7,7 +7,7 @@
 import ../backward { Kind }
 import ../logic { Term, Variable, truth }
 import ../program { Condition, Jump, Statement, Task }
-import ./context { Context, Enclosing }
+import ./context { Context, Enclosing, contains_break }
 import ./converse { asks_only, gives_all, gives_outcome, is_fair, is_fair_one, is_fair_to }
 import ./fold
 import ./labels {
@@ -164,9 +164,13 @@ fn pull_back_statement(
 }
 
 // A jump shows what's due where it lands. No run goes on to the next statement, so that's given
-// `false`.
+// `false`. A break instead hands what's known here to the end of its loop.
 fn pull_back_jump(jump: Jump, source: Text, context: Context, versions: Versions) -> List<Step> {
   due = match jump {
+    :break_loop(levels) => {
+      written = context.loops[levels - 1].exit.numbers
+      return [:leave(levels, written.map((variable, _) => versions.value(variable)))]
+    }
     :continue_loop(levels) =>
       shows(:invariant_on_continuing, source, context.loops[levels - 1].invariants, versions)
     :finish_run => shows(:goal_on_finishing, source, context.task.goals, versions)
@@ -223,7 +227,8 @@ fn pull_back_arm(
 }
 
 // The end of a turn shares its versions with the loop's exit. That's safe because the turn is an
-// aside, so no claim speaks of both.
+// aside, so no claim speaks of both. A turn that ends in a break is the last, so the versions that
+// it got to are the exit's too.
 fn pull_back_loop(statement: Statement, context: Context, edit versions: Versions) -> List<Step> {
   proved require every v: Variable { versions.get(v) >= count_of(statement, v) }
   claim every v: Variable {
@@ -237,10 +242,12 @@ fn pull_back_loop(statement: Statement, context: Context, edit versions: Version
   claim steps_size(result) <= 6 * statement_size(statement)
 
   :while_loop(test, invariants, body) = statement.action else never
-  exit = givens_at_test(invariants, test, false, versions)
+  by_test = givens_at_test(invariants, test, false, versions)
+  is_breakable = contains_break(body)
+  exit = if is_breakable { versions.only(writes_in(body)) } else { Versions() }
 
   turn_end = shows(:invariant_preserved, none, invariants, versions)
-  inner = context.inside(Enclosing { invariants })
+  inner = context.inside(Enclosing { invariants, exit })
   body_steps = pull_back_block(body, inner, edit versions)
   turn_start = givens_at_test(invariants, test, true, versions)
 
@@ -256,19 +263,20 @@ fn pull_back_loop(statement: Statement, context: Context, edit versions: Version
     turn_start,
     body: body_steps,
     turn_end,
-    exit,
+    exit: by_test,
   }
 
-  turn = Step.aside(Frozen.of(turn_start + (body_steps + turn_end)))
-  proof loop_rule(statement, parts, entry, turn)
-  proof converse.loop_is_fair(statement, parts, entry, turn)
-  proof numbered_loop(parts, entry, turn)
-  proof labels_join(parts.body, parts.turn_end)
-  proof labels_join(parts.turn_start, parts.body + parts.turn_end)
-  proof labels_join(entry, [turn])
-  proof labels_join(entry + [turn], exit)
-  prove steps_labels([turn]) == block_labels(body, inner.duties()) + steps_labels(parts.turn_end)
-  entry + [turn] + exit
+  turn = Frozen.of(turn_start + (body_steps + turn_end))
+  rest: List<Step> = if is_breakable {
+    [:breakable(turn, Frozen.of(by_test), Frozen.of(exit))]
+  } else {
+    [Step.aside(turn)] + by_test
+  }
+
+  proof loop_rule(statement, parts, entry, rest[0])
+  proof converse.loop_is_fair(statement, parts, entry, rest[0])
+  proof numbered_loop(parts, entry, rest[0])
+  entry + rest
 }
 
 // What's known once a loop's test has had this outcome.

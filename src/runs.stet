@@ -21,7 +21,7 @@ pub spec fn goes_wrong(task: Task, world: World, supplies: Supplies) -> Bool {
   all_hold(task.assumptions, world, start) and match run(task.body, world, start, supplies.fuel) {
     :finished(end) | :jumped(:finish_run, end) => not all_hold(task.goals, world, end)
     :jumped(:fail_run, end) => not all_hold(task.failure_goals, world, end)
-    :jumped(:continue_loop(_), _) => true  // It names a loop that isn't there.
+    :jumped(:break_loop(_) | :continue_loop(_), _) => true  // It names a loop that isn't there.
     :broke_assertion => true
     :abandoned => false
   }
@@ -67,6 +67,7 @@ pub spec fn run_one(statement: Statement, world: World, machine: Machine, fuel: 
       match ending {
         :finished(next) | :jumped(:continue_loop(1), next) =>
           run_one(statement, world, next, fuel - 1)
+        :jumped(:break_loop(1), next) => :finished(next)
         :jumped(jump, next) => :jumped(outside_loop(jump), next)
         :broke_assertion | :abandoned => ending
       }
@@ -78,6 +79,7 @@ pub spec fn run_one(statement: Statement, world: World, machine: Machine, fuel: 
 // What's left of a jump once it has passed out of a loop.
 pub spec fn outside_loop(jump: Jump) -> Jump {
   match jump {
+    :break_loop(levels) if levels > 1 => :break_loop(levels - 1)
     :continue_loop(levels) if levels > 1 => :continue_loop(levels - 1)
     else => jump
   }

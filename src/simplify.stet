@@ -160,6 +160,7 @@ fn simplify_step(step: Step, edit known: Known) -> Step {
       :branch(simplified_test, Frozen.of(simplified_then), Frozen.of(simplified_otherwise))
     }
     :aside(inner) => :aside(Frozen.of(simplify_block(inner, edit known)))
+    :leave(_, _) | :breakable(_, _, _) => panic("breaks are flattened first")
   }
 }
 

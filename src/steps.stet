@@ -3,6 +3,7 @@
 import ../backward { Kind }
 import ../logic { Term, Value }
 import ./meaning { Scene, holds, meaning }
+import ./versions { Versions }
 
 // Which claim a step is to become. The fields are those of a Claim.
 pub data Label { kind: Kind, source: Text, jump: Text? = none }
@@ -14,6 +15,12 @@ pub type Step =
   | show(Frozen<Label>, Term)  // This becomes a claim.
   | branch(Term, Frozen<List<Step>>, Frozen<List<Step>>)
   | aside(Frozen<List<Step>>)  // What's given in here isn't known afterward.
+  // A break, with its levels and the values that the variables of its loop have here. Only
+  // `flatten` is given this case and the next, and it replaces them.
+  | leave(Int, List<Value>)
+  // A loop that has a break in it. This has its turn, which is like an aside, what's given if it
+  // ends by its test, and the versions that its variables have afterward.
+  | breakable(Frozen<List<Step>>, Frozen<List<Step>>, Frozen<Versions>)
 
 // True if what these steps define and give is so.
 pub spec fn all_pass(steps: [Step], scene: Scene) -> Bool {
@@ -30,6 +37,35 @@ pub spec fn passes(step: Step, scene: Scene) -> Bool {
     } else {
       all_pass(otherwise, scene)
     }
+    :leave(_, _) => false
+    :breakable(turn, by_test, exit) => all_pass(by_test, scene) or any_leaves(turn, 1, exit, scene)
+  }
+}
+
+// True if the steps pass as far as a break that goes this many loops out from them, and the values
+// there are those of `exit`.
+pub spec fn any_leaves(steps: [Step], levels: Int, exit: Versions, scene: Scene) -> Bool {
+  any at in 0..steps.size {
+    all_pass(steps[..at], scene) and leaves(steps[at], levels, exit, scene)
+  }
+}
+
+pub spec fn leaves(step: Step, levels: Int, exit: Versions, scene: Scene) -> Bool {
+  match step {
+    :define(_, _) | :given(_) | :show(_, _) | :aside(_) => false
+    :branch(test, then, otherwise) => if holds(test, scene) {
+      any_leaves(then, levels, exit, scene)
+    } else {
+      any_leaves(otherwise, levels, exit, scene)
+    }
+    :leave(own, values) => own == levels and arrive(values, exit, scene)
+    :breakable(turn, _, _) => levels > 0 and any_leaves(turn, levels + 1, exit, scene)
+  }
+}
+
+pub spec fn arrive(values: [Value], exit: Versions, scene: Scene) -> Bool {
+  every value in values {
+    scene.value(exit.value(value.variable)) == scene.value(value)
   }
 }
 
@@ -42,14 +78,14 @@ pub spec fn all_shown(steps: [Step], scene: Scene) -> Bool {
 
 pub spec fn is_shown(step: Step, scene: Scene) -> Bool {
   match step {
-    :define(_, _) | :given(_) => true
+    :define(_, _) | :given(_) | :leave(_, _) => true
     :show(_, goal) => holds(goal, scene)
     :branch(test, then, otherwise) => if holds(test, scene) {
       all_shown(then, scene)
     } else {
       all_shown(otherwise, scene)
     }
-    :aside(inner) => all_shown(inner, scene)
+    :aside(inner) | :breakable(inner, _, _) => all_shown(inner, scene)
   }
 }
 
@@ -62,14 +98,14 @@ pub spec fn any_missed(steps: [Step], label: Label, scene: Scene) -> Bool {
 
 pub spec fn is_missed(step: Step, label: Label, scene: Scene) -> Bool {
   match step {
-    :define(_, _) | :given(_) => false
+    :define(_, _) | :given(_) | :leave(_, _) => false
     :show(own, goal) => label == own and not holds(goal, scene)
     :branch(test, then, otherwise) => if holds(test, scene) {
       any_missed(then, label, scene)
     } else {
       any_missed(otherwise, label, scene)
     }
-    :aside(inner) => any_missed(inner, label, scene)
+    :aside(inner) | :breakable(inner, _, _) => any_missed(inner, label, scene)
   }
 }
 

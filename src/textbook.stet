@@ -31,7 +31,7 @@ pub spec fn breaks(task: Task, label: Label, world: World, choices: Choices) -> 
       :jumped(:fail_run, source, end) =>
         is_broken(:failure_goal, source, task.failure_goals, label, world, end)
       :broken => true
-      :jumped(:continue_loop(_), _, _) | :abandoned => false
+      :jumped(:break_loop(_) | :continue_loop(_), _, _) | :abandoned => false
     }
 }
 
@@ -100,6 +100,7 @@ pub spec fn after_turn(
     :jumped(:continue_loop(1), source, end)
       if is_broken(:invariant_on_continuing, source, invariants, label, world, end) => :broken
     :passed(_) | :jumped(:continue_loop(1), _, _) => :abandoned
+    :jumped(:break_loop(1), _, state) => :passed(state)
     :jumped(jump, source, state) => :jumped(outside_loop(jump), source, state)
     :broken | :abandoned => verdict
   }

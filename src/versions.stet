@@ -46,6 +46,13 @@ pub fn Versions.add(edit self, writes: Versions) {
   for variable, count in writes.numbers { @set(variable, @get(variable) + count) }
 }
 
+// The versions of just the variables that are among these writes.
+pub fn Versions.only(self, writes: Versions) -> Versions {
+  var kept = Versions()
+  for variable, _ in writes.numbers { kept.set(variable, @get(variable)) }
+  kept
+}
+
 // Counts the versions that a block uses up. Only one arm of a branch runs, so the arms share
 // theirs. A loop needs one more than its body, for the value at the start of a turn.
 pub fn writes_in(block: [Statement]) -> Versions {

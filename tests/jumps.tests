@@ -1,10 +1,10 @@
 // Tasks that leave early, with the verdict that each of their claims should get.
 
 import ../backward { Claim, claims_for }
-import ../logic { integer, number, truth }
+import ../logic { Term, all_of, any_of, array, for_all, integer, number, truth }
 import ../program {
-  Statement, Task, assert, assign, branch, choose, condition, continue_loop, fail_run, finish_run,
-  while_loop,
+  Statement, Task, assert, assign, branch, break_loop, choose, condition, continue_loop, fail_run,
+  finish_run, while_loop,
 }
 import ../smt
 import ./verdicts { follows }
@@ -132,4 +132,115 @@ test "a continue of two levels claims only the outer loop's invariant" {
     ("outer: the invariant holds after each turn", true),
     ("one: the goal holds at the end", true),
   ]
+}
+
+test "the invariant needn't hold at a break, and what was known there is known after the loop" {
+  expect verdicts(one_loop_task(break_loop("jump"))) == [
+    ("loop: the invariant holds when the loop starts", true),
+    ("loop: the invariant holds after each turn", true),
+    ("five: the goal holds at the end", true),
+    ("zero: the goal holds at the end", false),
+  ]
+}
+
+test "a break leaves as many loops as its levels" {
+  levels = each(1, 2)
+  expect verdicts(two_loop_task(break_loop("jump", levels))) == [
+    ("outer: the invariant holds when the loop starts", true),
+    ("inner: the invariant holds when the loop starts", true),
+    ("inner: the invariant holds after each turn", true),
+    ("outer: the invariant holds after each turn", levels == 2),
+    ("one: the goal holds at the end", true),
+  ]
+}
+
+test "a break or a continue is refused if its loop isn't there" {
+  for statement in [
+    break_loop("jump"),
+    endless_loop("loop", [continue_loop("jump", levels: 2)]),
+    endless_loop("loop", [break_loop("jump", levels: 0)]),
+  ] {
+    expect claims_for(Task { body: [statement], goals: [] }) fails :no_such_loop("jump")
+  }
+}
+
+// Looks for x among the first n items of a.
+fn search_task(goal: Term) -> Task {
+  (a, i, k, n, x, zero) =
+    (array("a"), integer("i"), integer("k"), integer("n"), integer("x"), number(0))
+  is_earlier = all_of([zero.at_most(k), k.less_than(i)])
+  invariants = [
+    condition("in range", all_of([zero.at_most(i), i.at_most(n)])),
+    condition("not yet", for_all(k, is_earlier.implies(a.item(k).unequal_to(x)))),
+  ]
+
+  turn = [branch("3", a.item(i).equal_to(x), [break_loop("3")]), assign("4", i, i.plus(number(1)))]
+  Task {
+    assumptions: [condition("start", n.at_least(zero))],
+    body: [assign("1", i, zero), while_loop("2", i.less_than(n), invariants, turn)],
+    goals: [condition("goal", goal)],
+  }
+}
+
+test "a search ends either by its test or at its break" {
+  (i, n) = (integer("i"), integer("n"))
+  is_found = array("a").item(i).equal_to(integer("x"))
+  either = claims_for(search_task(any_of([i.equal_to(n), is_found])))
+  expect either.map(made => follows(made, integers: 3)) == [true, true, true, true, true]
+
+  for goal in [i.equal_to(n), is_found] {
+    claims = claims_for(search_task(goal))
+    expect claims.map(made => follows(made, integers: 3)) == [true, true, true, true, false]
+  }
+}
+
+test "a variable that's only written before a break still counts as changed by the loop" {
+  y = integer("y")
+  turn = [assert("same", y.equal_to(y.at_start())), assign("1", y, number(1)), break_loop("2")]
+  expect verdicts(Task { body: [set_x(0), endless_loop("loop", turn)], goals: [] })[1]
+    == ("same: the assertion holds", false)
+}
+
+// Adds 1 to x until it's `limit`, with two breaks on the way.
+fn counting_task(limit: Term) -> Task {
+  (x, y) = (integer("x"), integer("y"))
+  step = [branch("if", x.equal_to(y), [break_loop("break")]), assign("add", x, x.plus(number(1)))]
+  Task {
+    body: [
+      while_loop(
+        "loop",
+        x.less_than(limit),
+        [condition("kept", x.at_most(limit))],
+        step[..] + step,
+      ),
+    ],
+    goals: [condition("goal", x.at_most(limit))],
+  }
+}
+
+test "the ways out of a loop share a name for the path that they have in common" {
+  expect "{claims_for(counting_task(integer("n").plus(number(1))))[2]}" == """
+    goal: the goal holds at the end
+      given reached@2 == (x@1 <= n@0 + 1 and x@1 < n@0 + 1)
+      given reached@3 == (reached@2 and x@1 != y@0 and x@2 == x@1 + 1)
+      given (x@3 <= n@0 + 1 and x@3 >= n@0 + 1) or (reached@2 and x@1 == y@0 and x@3 == x@1) or (reached@3 and x@2 == y@0 and x@3 == x@2)
+      show x@3 <= n@0 + 1
+    """
+}
+
+test "the name for a path is never one that the task uses" {
+  limit = integer("reached").plus(integer("reached_"))
+  text = "{claims_for(counting_task(limit))[2]}"
+  expect text.contains("given reached__@") and text.contains("reached@0 + reached_@0")
+}
+
+test "a claim inside a loop just knows that the breaks before it weren't taken" {
+  expect "{claims_for(counting_task(integer("n")))[1]}" == """
+    kept: the invariant holds after each turn
+      given x@1 <= n@0
+      given x@1 < n@0
+      given x@1 != y@0
+      given x@1 + 1 != y@0
+      show x@1 + 2 <= n@0
+    """
 }

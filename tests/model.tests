@@ -21,7 +21,7 @@ type Model {
 }
 
 // A turn of a loop that's under way, and the states that have jumped to that loop so far.
-type Turn { invariants: List<Condition>, continued: List<State> = [] }
+type Turn { invariants: List<Condition>, continued: List<State> = [], left: List<State> = [] }
 
 fn broken_in(task: Task, start: State, loops: Loops) -> Set<Place> {
   var model = Model { task, loops, start: start_values(start) }
@@ -48,10 +48,11 @@ fn Model.step(edit self, statement: Statement, states: [State]) -> List<State> {
     :branch(test, then, otherwise) =>
       @run(then, @keep(test, true, states)) + @run(otherwise, @keep(test, false, states))
     :while_loop(test, invariants, body) => {
-      var heads = copy states
+      var heads = copy states, left = List<State>()
       match @loops {
         :really_run => loop {
           (ends, turn) = @take_turn(invariants, body, @keep(test, true, heads))
+          left = turn.left
           more = distinct(heads + ends + turn.continued)
           if more.size == heads.size { break }
           heads = more
@@ -60,15 +61,17 @@ fn Model.step(edit self, statement: Statement, states: [State]) -> List<State> {
           @check_all(:invariant_on_entry, none, invariants, states)
           for variable in written(body) { heads = with_any_value(heads, variable) }
           heads = @keep_all(invariants, heads)
-          (ends, _) = @take_turn(invariants, body, @keep(test, true, heads))
+          (ends, turn) = @take_turn(invariants, body, @keep(test, true, heads))
+          left = turn.left
           @check_all(:invariant_preserved, none, invariants, ends)
         }
       }
 
-      @keep(test, false, heads)
+      @keep(test, false, heads) + left
     }
     :jump(jump) => {
       match jump {
+        :break_loop(levels) => @around[@around.size - levels].left.extend(states)
         :continue_loop(levels) => {
           at = @around.size - levels
           @around[at].continued.extend(states)
@@ -145,7 +148,7 @@ fn labels(kind: Kind, jump: Text?, conditions: [Condition]) -> List<Place> {
 
 fn labels_in(block: [Statement], task: Task, around: [List<Condition>]) -> List<Place> {
   block.flat_map(statement => match statement.action {
-    :assign(_, _) | :choose(_) | :assume(_) => []
+    :assign(_, _) | :choose(_) | :assume(_) | :jump(:break_loop(_)) => []
     :assert(_) => [(Kind.assertion, statement.source, none)]
     :branch(_, then, otherwise) =>
       labels_in(then, task, around) + labels_in(otherwise, task, around)

@@ -7,7 +7,13 @@ import ./small_world { Generator }
 
 // The text of a claim doesn't give the sorts of its names, so here a name implies its sort.
 pub fn sort_named(name: Str) -> Sort {
-  if name.starts_with("p") { :boolean } else if name.starts_with("a") { :array } else { :integer }
+  if name.starts_with("p") or name == "reached" {
+    :boolean
+  } else if name.starts_with("a") {
+    :array
+  } else {
+    :integer
+  }
 }
 
 table initial(sort: Sort) -> Str {

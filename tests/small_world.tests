@@ -63,6 +63,7 @@ fn operate(operator: Operator, operands: [Int]) -> Int {
     (:implies, [a, b]) => Int(a == 0 or b == 1)
     (:item, [items, 0]) => items % 3
     (:item, [items, 1]) => items / 3
+    (:item, [_, _]) => 0  // No generated term reads this far, but a test's own may.
     (:with_item, [items, 0, item]) => items - items % 3 + item
     (:with_item, [items, 1, item]) => items % 3 + item * 3
     (:call(_), [a]) => (a * a + 1) % 3
@@ -127,10 +128,11 @@ fn Generator.statement(edit self, depth: Int) -> Statement {
 
 // Most jumps are under a test, so that some runs get past them.
 fn Generator.jump(edit self, source: Str) -> Statement {
-  jump = match @rng.below(if @loops > 0 { 4 } else { 2 }) {
+  jump = match @rng.below(if @loops > 0 { 8 } else { 2 }) {
     0 => program.finish_run(source)
     1 => program.fail_run(source)
-    else => program.continue_loop(source, 1 + @rng.below(@loops))
+    2 | 3 => program.continue_loop(source, 1 + @rng.below(@loops))
+    else => program.break_loop(source, 1 + @rng.below(@loops))
   }
 
   if @rng.below(4) == 0 { jump } else { program.branch(@source(), @term(:boolean, 1), [jump]) }
