@@ -1,8 +1,10 @@
 // Times the package on large tasks of several shapes, and prints how large their claims are.
 
 import backward
-import backward/logic { boolean, integer, number }
-import backward/program { Statement, Task, assert, assign, branch, condition, while_loop }
+import backward/logic { Term, boolean, integer, number }
+import backward/program {
+  Statement, Task, assert, assign, branch, break_loop, condition, finish_run, while_loop,
+}
 import backward/smt
 
 fn main() {
@@ -31,6 +33,41 @@ fn main() {
   }
 
   measure("998 nested loops", [nest])
+  measure_jumps()
+}
+
+fn measure_jumps() {
+  x = integer("x")
+  breaking = jump_step(x, break_loop("break"))
+  measure("300 loops in a row, each with a break", List.filled(300, loop_of(breaking)))
+  measure("1,000 breaks in one loop", [loop_of(repeated(breaking, 1000))])
+  measure("100,000 breaks in one loop", [loop_of(repeated(breaking, 100_000))])
+  measure("1,000 finishes", repeated(jump_step(x, finish_run("finish")), 1000))
+
+  own = List.filled_by(1000, i => jump_step(integer("v{i}"), break_loop("break")))
+  measure("1,000 breaks, each with its own variable", [loop_of(own.flat_map(step => step))])
+
+  for depth in [30, 500] {
+    var body = List<Statement>()
+    for _ in 0..depth { body = [loop_of(body + breaking)] }
+    measure("{depth} nested loops, each with a break", body)
+  }
+}
+
+fn jump_step(counter: Term, jump: Statement) -> List<Statement> {
+  [
+    branch("if", counter.equal_to(integer("y")), [jump]),
+    assign("add", counter, counter.plus(number(1))),
+  ]
+}
+
+fn loop_of(take body: List<Statement>) -> Statement {
+  (x, n) = (integer("x"), integer("n"))
+  while_loop("loop", x.less_than(n), [condition("kept", x.at_most(n))], body)
+}
+
+fn repeated(block: [Statement], count: Size) -> List<Statement> {
+  List.filled(count, copy block).flat_map(each_one => each_one)
 }
 
 fn measure(title: Str, take body: List<Statement>) {

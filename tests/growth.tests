@@ -2,7 +2,10 @@
 
 import ../backward { Claim, claims_for, default_max_nesting }
 import ../logic { Term, boolean, if_else, integer, number }
-import ../program { Statement, Task, assign, branch, choose, condition, while_loop }
+import ../program {
+  Statement, Task, assign, branch, break_loop, choose, condition, continue_loop, fail_run,
+  finish_run, while_loop,
+}
 import ../smt
 
 fn claims_of(take body: List<Statement>) -> List<Claim> {
@@ -67,4 +70,107 @@ test "the deepest statement can hold the deepest term" {
   claims = claims_of([statement])
   expect "{claims[0]}".count("if ") == default_max_nesting - 1
   expect smt.script(claims).count("(ite ") == default_max_nesting - 1
+}
+
+// If x is y, jumps, and otherwise adds 1 to x.
+fn jump_step(jump: Statement) -> List<Statement> {
+  x = integer("x")
+  [branch("if", x.equal_to(integer("y")), [jump]), assign("add", x, x.plus(number(1)))]
+}
+
+fn repeated(block: [Statement], count: Size) -> List<Statement> {
+  List.filled(count, copy block).flat_map(each_one => each_one)
+}
+
+fn in_loop(take body: List<Statement>) -> List<Statement> {
+  (x, n) = (integer("x"), integer("n"))
+  [while_loop("loop", x.less_than(n), [condition("kept", x.at_most(n))], body)]
+}
+
+// Loops inside one another, each of which begins with a step that breaks.
+fn nested_breaks(count: Size) -> List<Statement> {
+  var body = List<Statement>()
+  for _ in 0..count { body = in_loop(jump_step(break_loop("break")) + body) }
+  body
+}
+
+// Each loop has a break after its inner loop, and the innermost has one to each loop around it. So
+// every way out of every loop goes through all the loops inside it.
+fn crossing_breaks(count: Size) -> List<Statement> {
+  var body = List<Statement>()
+  for levels in 1..=count { body.append(jump_step(break_loop("far", levels))) }
+  for _ in 0..count { body = in_loop(body + jump_step(break_loop("near"))) }
+  body
+}
+
+fn largest_claim(take body: List<Statement>) -> Int {
+  sizes = claims_of(body).map(made => made.goal.size() + made.givens.sum(given => given.size()))
+  sizes.max() else never
+}
+
+fn is_linear(body_of: fn(Size) -> List<Statement>) -> Bool {
+  [first, second, third] = [24, 48, 72].map(count => largest_claim(body_of(count))) else never
+  first < second and third - second == second - first
+}
+
+test "hundreds of jumps get their claims" {
+  step = jump_step(break_loop("break"))
+  expect claims_of(repeated(in_loop(step), 300)).size == 601
+  expect claims_of(in_loop(repeated(step, 1000))).size == 3
+  expect claims_of(nested_breaks(30)).size == 61
+  expect claims_of(repeated(jump_step(finish_run("finish")), 1000)).size == 1001
+}
+
+test "each further jump in a row adds the same amount to the largest claim" {
+  step = jump_step(each(break_loop("1"), continue_loop("2"), finish_run("3"), fail_run("4")))
+  expect is_linear(count => in_loop(repeated(step, count)))
+  expect is_linear(count => repeated(in_loop(step), count))
+}
+
+test "each further level of breaks adds the same amount to the largest claim" {
+  expect is_linear(count => nested_breaks(count))
+  expect is_linear(count => crossing_breaks(count))
+
+  // Here each break is one branch deeper than the last.
+  expect is_linear(count => {
+    var body = List<Statement>()
+    for _ in 0..count {
+      body = [branch("if", boolean("p"), body), branch("if", boolean("q"), [break_loop("break")])]
+    }
+
+    in_loop(body)
+  })
+}
+
+fn depth_of(term: Term) -> Int {
+  match term.shape {
+    :apply(_, operands) => 1 + (operands.map(operand => depth_of(operand)).max() else 0)
+    else => 1
+  }
+}
+
+test "jumps in a row aren't nesting, in the task or in its claims" {
+  set_time_limit(120s)
+  body = in_loop(repeated(jump_step(each(break_loop("1"), fail_run("2"))), 2 * default_max_nesting))
+  goals = [condition("goal", integer("x").at_least(integer("y")))]
+  for made in claims_for(Task { body, goals }, max_nesting: 3) {
+    expect made.givens.all(given => depth_of(given) < 10)
+  }
+}
+
+test "the deepest statement can hold the deepest term, on the way to a break" {
+  set_time_limit(120s)
+  x = integer("x")
+  var term = x
+  for _ in 1..default_max_nesting { term = term.times(integer("y")) }
+
+  var statement = assign("innermost", x, term)
+  for level in 2..default_max_nesting {
+    then = if level % 100 == 0 { break_loop("then") } else { assign("then", x, number(level)) }
+    statement = branch("if", boolean("p{level}"), [then], [statement])
+  }
+
+  after_loop = claims_of(in_loop([statement, break_loop("last")]))[2]
+  expect "{after_loop}".count(" * ") == default_max_nesting - 1
+  expect smt.query(after_loop).count("(* ") == default_max_nesting - 1
 }
