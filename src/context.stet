@@ -1,15 +1,15 @@
 // What a jump needs to know about the task around it.
 
+import ../logic { Value }
 import ../program { Condition, Statement, Task }
 import ./labels { Duties }
-import ./versions { Versions }
 
 // `loops` has those around a statement, from the nearest outward.
 pub data Context { task: read Task, loops: List<Frozen<Enclosing>> = [] }
 
-// If the loop has a break in it, `exit` lists the variables that it writes, each with the version
-// that it has after the loop.
-pub data Enclosing { invariants: List<Condition>, exit: Versions }
+// If the loop has a break in it, `exit` has the value after the loop of each variable that it
+// writes.
+pub data Enclosing { invariants: List<Condition>, exit: List<Value> }
 
 pub fn Context.inside(self, take nearest: Enclosing) -> Context {
   Context { task: @task, loops: [Frozen.of(nearest)] + @loops }

@@ -8,7 +8,6 @@
 import ../logic { Term, Value, Variable, truth }
 import ./fold { all_of, any_of, opposite }
 import ./steps { Step }
-import ./versions { Versions }
 
 // The names are versions of `unused`, which is a boolean variable that the steps don't write.
 pub fn flatten(steps: [Step], unused: Variable) -> List<Step> {
@@ -104,7 +103,7 @@ fn trace_step(step: Step, edit path: List<Term>, edit names: Names) -> List<Brea
 }
 
 // Adds an ending for each break that goes just to the end of this loop, and returns the others.
-fn land(take breaks: List<Break>, exit: Versions, edit endings: List<Term>) -> List<Break> {
+fn land(take breaks: List<Break>, exit: [Value], edit endings: List<Term>) -> List<Break> {
   var outward = List<Break>()
   for taken in take breaks {
     if taken.levels == 1 {
@@ -118,11 +117,10 @@ fn land(take breaks: List<Break>, exit: Versions, edit endings: List<Term>) -> L
 }
 
 // Says that the break is taken, and that the values after its loop are those that it left with.
-fn arrival(taken: Break, exit: Versions) -> Term {
+fn arrival(taken: Break, exit: [Value]) -> Term {
   var facts: List<Term> = [taken.condition]
-  for value in taken.values {
-    later = exit.value(value.variable)
-    if later != value { facts.push(equation(later, Term.of_shape(:value(value)))) }
+  for at, value in taken.values {
+    if exit[at] != value { facts.push(equation(exit[at], Term.of_shape(:value(value)))) }
   }
 
   all_of(facts)

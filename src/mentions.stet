@@ -32,9 +32,8 @@ pub spec fn step_mentions(step: Step, value: Value) -> Bool {
       mentions(test, value) or steps_mention(then, value) or steps_mention(otherwise, value)
     :aside(inner) => steps_mention(inner, value)
     :leave(_, values) => values.has(value)
-    :breakable(turn, by_test, exit) => steps_mention(turn, value)
-      or steps_mention(by_test, value)
-      or value == exit.value(value.variable)
+    :breakable(turn, by_test, exit) =>
+      steps_mention(turn, value) or steps_mention(by_test, value) or exit.has(value)
   }
 }
 

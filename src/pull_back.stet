@@ -5,7 +5,7 @@
 // an assignment only has to say what x@2 is, and both arms of a branch can speak of the same x@2.
 
 import ../backward { Kind }
-import ../logic { Term, Variable, truth }
+import ../logic { Term, Value, Variable, truth }
 import ../program { Condition, Jump, Statement, Task }
 import ./context { Context, Enclosing, contains_break }
 import ./converse { asks_only, gives_all, gives_outcome, is_fair, is_fair_one, is_fair_to }
@@ -168,8 +168,8 @@ fn pull_back_statement(
 fn pull_back_jump(jump: Jump, source: Text, context: Context, versions: Versions) -> List<Step> {
   due = match jump {
     :break_loop(levels) => {
-      written = context.loops[levels - 1].exit.numbers
-      return [:leave(levels, written.map((variable, _) => versions.value(variable)))]
+      exit = context.loops[levels - 1].exit
+      return [:leave(levels, exit.map(later => versions.value(later.variable)))]
     }
     :continue_loop(levels) =>
       shows(:invariant_on_continuing, source, context.loops[levels - 1].invariants, versions)
@@ -244,7 +244,7 @@ fn pull_back_loop(statement: Statement, context: Context, edit versions: Version
   :while_loop(test, invariants, body) = statement.action else never
   by_test = givens_at_test(invariants, test, false, versions)
   is_breakable = contains_break(body)
-  exit = if is_breakable { versions.only(writes_in(body)) } else { Versions() }
+  exit: List<Value> = if is_breakable { versions.values_of(writes_in(body)) } else { [] }
 
   turn_end = shows(:invariant_preserved, none, invariants, versions)
   inner = context.inside(Enclosing { invariants, exit })
@@ -268,7 +268,7 @@ fn pull_back_loop(statement: Statement, context: Context, edit versions: Version
 
   turn = Frozen.of(turn_start + (body_steps + turn_end))
   rest: List<Step> = if is_breakable {
-    [:breakable(turn, Frozen.of(by_test), Frozen.of(exit))]
+    [:breakable(turn, Frozen.of(by_test), exit)]
   } else {
     [Step.aside(turn)] + by_test
   }

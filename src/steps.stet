@@ -3,7 +3,6 @@
 import ../backward { Kind }
 import ../logic { Term, Value }
 import ./meaning { Scene, holds, meaning }
-import ./versions { Versions }
 
 // Which claim a step is to become. The fields are those of a Claim.
 pub data Label { kind: Kind, source: Text, jump: Text? = none }
@@ -19,8 +18,8 @@ pub type Step =
   // `flatten` is given this case and the next, and it replaces them.
   | leave(Int, List<Value>)
   // A loop that has a break in it. This has its turn, which is like an aside, what's given if it
-  // ends by its test, and the versions that its variables have afterward.
-  | breakable(Frozen<List<Step>>, Frozen<List<Step>>, Frozen<Versions>)
+  // ends by its test, and the values that those variables have afterward, in the same order.
+  | breakable(Frozen<List<Step>>, Frozen<List<Step>>, List<Value>)
 
 // True if what these steps define and give is so.
 pub spec fn all_pass(steps: [Step], scene: Scene) -> Bool {
@@ -44,13 +43,13 @@ pub spec fn passes(step: Step, scene: Scene) -> Bool {
 
 // True if the steps pass as far as a break that goes this many loops out from them, and the values
 // there are those of `exit`.
-pub spec fn any_leaves(steps: [Step], levels: Int, exit: Versions, scene: Scene) -> Bool {
+pub spec fn any_leaves(steps: [Step], levels: Int, exit: [Value], scene: Scene) -> Bool {
   any at in 0..steps.size {
     all_pass(steps[..at], scene) and leaves(steps[at], levels, exit, scene)
   }
 }
 
-pub spec fn leaves(step: Step, levels: Int, exit: Versions, scene: Scene) -> Bool {
+pub spec fn leaves(step: Step, levels: Int, exit: [Value], scene: Scene) -> Bool {
   match step {
     :define(_, _) | :given(_) | :show(_, _) | :aside(_) => false
     :branch(test, then, otherwise) => if holds(test, scene) {
@@ -63,9 +62,9 @@ pub spec fn leaves(step: Step, levels: Int, exit: Versions, scene: Scene) -> Boo
   }
 }
 
-pub spec fn arrive(values: [Value], exit: Versions, scene: Scene) -> Bool {
-  every value in values {
-    scene.value(exit.value(value.variable)) == scene.value(value)
+pub spec fn arrive(values: [Value], exit: [Value], scene: Scene) -> Bool {
+  every at, value in values {
+    at < exit.size and scene.value(exit[at]) == scene.value(value)
   }
 }
 

@@ -46,11 +46,9 @@ pub fn Versions.add(edit self, writes: Versions) {
   for variable, count in writes.numbers { @set(variable, @get(variable) + count) }
 }
 
-// The versions of just the variables that are among these writes.
-pub fn Versions.only(self, writes: Versions) -> Versions {
-  var kept = Versions()
-  for variable, _ in writes.numbers { kept.set(variable, @get(variable)) }
-  kept
+// The values here of the variables that are among these writes.
+pub fn Versions.values_of(self, writes: Versions) -> List<Value> {
+  writes.numbers.keys().map(variable => @value(variable))
 }
 
 // Counts the versions that a block uses up. Only one arm of a branch runs, so the arms share
