@@ -3,6 +3,7 @@
 import ../logic { Value }
 import ../program { Condition, Statement, Task }
 import ./labels { Duties }
+import ./meaning { Scene, State }
 
 // `loops` has those around a statement, from the nearest outward.
 pub data Context { task: read Task, loops: List<Frozen<Enclosing>> = [] }
@@ -13,6 +14,29 @@ pub data Enclosing { invariants: List<Condition>, exit: List<Value> }
 
 pub fn Context.inside(self, take nearest: Enclosing) -> Context {
   Context { task: @task, loops: [Frozen.of(nearest)] + @loops }
+}
+
+pub spec fn Context.has_loop(self, levels: Int) -> Bool { 1 <= levels <= @loops.size }
+
+// True if this is `outer` with one more loop, which has these invariants and this exit.
+pub spec fn Context.is_inside(
+  self,
+  outer: Context,
+  invariants: [Condition],
+  exit: [Value],
+) -> Bool {
+  identical(@task, outer.task)
+    and @loops.size == outer.loops.size + 1
+    and @loops[0].invariants == invariants
+    and @loops[0].exit == exit
+    and every at in 1..@loops.size { identical(@loops[at], outer.loops[at - 1]) }
+}
+
+// True if the state has these values.
+pub spec fn has_values(state: State, values: [Value], scene: Scene) -> Bool {
+  every value in values {
+    state.get(value.variable).as_sort(value.variable.sort) == scene.value(value)
+  }
 }
 
 pub spec fn Context.duties(self) -> Duties {

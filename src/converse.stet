@@ -253,7 +253,7 @@ pub proof fn branch_is_fair(statement: Statement, before: Versions, step: Step, 
 }
 
 pub proof fn loop_is_fair(statement: Statement, parts: Loop, entry: [Step], aside: Step) {
-  spec steps = entry + [aside] + parts.exit
+  spec steps = entry + [aside] + parts.by_test
 
   require aside is :aside(turn) and turn == parts.turn()
   require statement.action is :while_loop(test, invariants, body)
@@ -266,8 +266,8 @@ pub proof fn loop_is_fair(statement: Statement, parts: Loop, entry: [Step], asid
     and gives_outcome(parts.turn_start, test, true, parts.head)
     and is_fair(body, parts.head, parts.body, parts.after)
     and asks_only(parts.turn_end, :invariant_preserved, none, invariants, parts.after)
-    and gives_all(parts.exit, invariants, parts.after)
-    and gives_outcome(parts.exit, test, false, parts.after)
+    and gives_all(parts.by_test, invariants, parts.after)
+    and gives_outcome(parts.by_test, test, false, parts.after)
 
   claim is_fair_one(statement, parts.before, steps, parts.after)
 

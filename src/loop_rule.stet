@@ -1,13 +1,15 @@
 // The lemma that says the steps made for a loop are sound, however many turns it takes.
 
-import ../logic { Term, Variable }
+import ../logic { Term, Value, Variable }
 import ../program { Condition, Statement }
+import ./context { Context, has_break, has_values }
 import ./meaning { Naming, Scene, holds }
-import ./records { explains_both, in_order, shows_first, shows_second }
+import ./records { Record, explains_both, explains_early, in_order, shows_first, shows_second }
 import ./rules { Trial, is_sound, is_sound_one, reads }
-import ./runs { all_hold, is_true, run, run_one }
+import ./runs { Machine, all_hold, is_true, run, run_one }
 import ./steps { Step, all_shown, is_shown }
-import ./versions { Versions }
+import ./untouched { run_leaves_alone }
+import ./versions { Versions, count_in }
 
 // True if the steps pass wherever the conditions hold.
 pub spec fn supposes(steps: [Step], conditions: [Condition], versions: Versions) -> Bool {
@@ -116,62 +118,100 @@ pub spec data Loop {
   turn_start: List<Step>,
   body: List<Step>,
   turn_end: List<Step>,
-  exit: List<Step>,
+  by_test: List<Step>,
+  exit: List<Value>,
 }
 
 pub spec fn Loop.turn(self) -> [Step] { @turn_start + (@body + @turn_end) }
 
-pub spec fn Loop.stands_for(self, statement: Statement) -> Bool {
-  statement.action is :while_loop(test, invariants, body)
-    and in_order(@before, @head)
-    and (every variable: Variable {
-      (@before.get(variable) == @head.get(variable))
-        == (@head.get(variable) == @after.get(variable))
-    })
-    and supposes_test(@turn_start, invariants, test, true, @head)
-    and is_sound(body, @head, @body, @after)
-    and checks(@turn_end, invariants, @after)
-    and supposes_test(@exit, invariants, test, false, @after)
+// True if these are the loop's steps that follow its checks on entry.
+pub spec fn Loop.ends_with(self, rest: [Step], is_breakable: Bool) -> Bool {
+  if is_breakable {
+    rest is [:breakable(turn, by_test, exit)]
+      and turn == @turn()
+      and by_test == @by_test
+      and exit == @exit
+  } else {
+    rest.size > 0 and rest[0] is :aside(turn) and turn == @turn() and rest[1..] == @by_test
+  }
 }
 
-pub proof fn loop_rule(statement: Statement, parts: Loop, entry: [Step], aside: Step) {
-  spec steps = entry + [aside] + parts.exit
+// True if the versions go up for just the variables that the body writes.
+pub spec fn Loop.is_numbered_for(self, body: [Statement]) -> Bool {
+  in_order(@before, @head)
+    and (every value in @exit { value == @after.value(value.variable) })
+    and every variable: Variable {
+      (@before.get(variable) == @head.get(variable)) == (count_in(body, variable) == 0)
+        and @after.get(variable) == @head.get(variable) + count_in(body, variable)
+    }
+}
 
-  require parts.stands_for(statement), aside is :aside(turn) and turn == parts.turn()
+pub spec fn Loop.stands_for(
+  self,
+  statement: Statement,
+  context: Context,
+  inner: Context,
+  rest: [Step],
+) -> Bool {
+  statement.action is :while_loop(test, invariants, body)
+    and inner.is_inside(context, invariants, @exit)
+    and @ends_with(rest, has_break(body))
+    and @is_numbered_for(body)
+    and supposes_test(@turn_start, invariants, test, true, @head)
+    and is_sound(body, inner, @head, @body, @after)
+    and checks(@turn_end, invariants, @after)
+    and supposes_test(@by_test, invariants, test, false, @after)
+}
+
+pub proof fn loop_rule(
+  statement: Statement,
+  context: Context,
+  inner: Context,
+  parts: Loop,
+  entry: [Step],
+  rest: [Step],
+) {
+  spec steps = entry + rest
+
+  require parts.stands_for(statement, context, inner, rest)
   require statement.action is :while_loop(_, invariants, _)
     and checks(entry, invariants, parts.before)
 
-  claim is_sound_one(statement, parts.before, steps, parts.after)
+  claim is_sound_one(statement, context, parts.before, steps, parts.after)
 
   prove every trial: Trial {
     if trial.is_at(parts.before) and trial.record(parts.before).shows(steps) {
-      trial.record(parts.before)
-        .explains(run_one(statement, trial.world, trial.machine, trial.fuel), steps, parts.after)
+      trial.record(parts.before).explains(
+        run_one(statement, trial.world, trial.machine, trial.fuel),
+        context,
+        steps,
+        parts.after,
+      )
     }
   } by {
     record = trial.record(parts.before)
     ending = run_one(statement, trial.world, trial.machine, trial.fuel)
-    shows_first(record, entry, [aside])
-    shows_second(record, trial.naming, parts.before, entry, [aside])
-    remaining_turns(statement, parts, trial)
-    explains_both(
-      record,
-      trial.naming,
-      parts.before,
-      entry + [aside],
-      parts.exit,
-      parts.after,
-      ending,
-    )
+    shows_first(record, entry, rest)
+    shows_second(record, trial.naming, parts.before, entry, rest)
+    prove record.shows(parts.turn())
+    remaining_turns(statement, context, inner, parts, rest, trial)
+    explains_both(record, trial.naming, parts.before, entry, rest, parts.after, context, ending)
   }
 }
 
 // The induction over turns. Each turn is recorded afresh from the record before the loop, so the
 // trial's naming stays the same while its machine goes on.
-proof fn remaining_turns(statement: Statement, parts: Loop, trial: Trial) {
+proof fn remaining_turns(
+  statement: Statement,
+  context: Context,
+  inner: Context,
+  parts: Loop,
+  rest: [Step],
+  trial: Trial,
+) {
   spec record = trial.record(parts.before)
 
-  require parts.stands_for(statement), record.shows(parts.turn())
+  require parts.stands_for(statement, context, inner, rest), record.shows(parts.turn())
   require record.can_jump(parts.head, trial.machine.state)
   require statement.action is :while_loop(_, invariants, _)
     and all_hold(invariants, trial.world, trial.machine)
@@ -179,7 +219,8 @@ proof fn remaining_turns(statement: Statement, parts: Loop, trial: Trial) {
 
   claim record.explains(
     run_one(statement, trial.world, trial.machine, trial.fuel),
-    parts.exit,
+    context,
+    rest,
     parts.after,
   )
 
@@ -196,25 +237,94 @@ proof fn remaining_turns(statement: Statement, parts: Loop, trial: Trial) {
       prove start.is_at(parts.head) and at_head.passes(parts.turn_start)
       shows_second(record, start.naming, parts.head, parts.turn_start, parts.body + parts.turn_end)
       shows_first(at_head, parts.body, parts.turn_end)
-      prove at_head.explains(ending, parts.body, parts.after)
-      if ending is :finished(machine) {
-        prove every naming: Naming {
-          if at_head.reaches(naming, parts.after, parts.body, machine.state) {
-            all_hold(invariants, trial.world, machine)
-              and record.can_jump(parts.head, machine.state)
+      prove at_head.explains(ending, inner, parts.body, parts.after)
+      run_leaves_alone(body, start.world, start.machine, start.fuel)
+      match ending {
+        :finished(machine) => {
+          prove every naming: Naming {
+            if at_head.reaches(naming, parts.after, parts.body, machine.state) {
+              all_hold(invariants, trial.world, machine)
+            }
+          } by {
+            end = Trial { ..start, naming, machine }
+            shows_second(at_head, naming, parts.after, parts.body, parts.turn_end)
+            prove end.is_at(parts.after) and end.record(parts.after).shows(parts.turn_end)
           }
-        } by {
-          end = Trial { ..start, naming, machine }
-          shows_second(at_head, naming, parts.after, parts.body, parts.turn_end)
-          prove end.is_at(parts.after) and end.record(parts.after).shows(parts.turn_end)
-        }
 
-        remaining_turns(statement, parts, Trial { ..trial, machine, fuel: start.fuel })
+          remaining_turns(statement, context, inner, parts, rest, Trial {
+            ..trial,
+            machine,
+            fuel: start.fuel,
+          })
+        }
+        :jumped(:continue_loop(1), machine) => remaining_turns(
+          statement,
+          context,
+          inner,
+          parts,
+          rest,
+          Trial { ..trial, machine, fuel: start.fuel },
+        )
+        :jumped(:break_loop(levels), machine) => {
+          explains_early(
+            at_head, parts.after, parts.body, parts.turn_end, parts.after, inner, ending,
+          )
+          explains_both(
+            record,
+            start.naming,
+            parts.head,
+            parts.turn_start,
+            parts.body + parts.turn_end,
+            parts.after,
+            inner,
+            ending,
+          )
+          last_turn(record, context, inner, parts, rest, levels, machine)
+        }
+        else => {}
       }
     } else {
       end = Trial { ..trial, naming: record.jump(parts.after, trial.machine.state) }
-      prove end.is_at(parts.after) and end.record(parts.after).passes(parts.exit)
-      prove record.reaches(end.naming, parts.after, parts.exit, trial.machine.state)
+      prove end.is_at(parts.after) and end.record(parts.after).passes(parts.by_test)
+      prove record.reaches(end.naming, parts.after, rest, trial.machine.state)
+    }
+  }
+}
+
+// A turn that breaks is the last, so its record is kept for what follows the loop.
+proof fn last_turn(
+  record: Record,
+  context: Context,
+  inner: Context,
+  parts: Loop,
+  rest: [Step],
+  levels: Int,
+  machine: Machine,
+) {
+  require inner.loops.size > 0 and inner.is_inside(context, inner.loops[0].invariants, parts.exit)
+  require parts.ends_with(rest, true), in_order(parts.after, parts.after)
+  require every value in parts.exit { value == parts.after.value(value.variable) }
+  require record.explains(:jumped(:break_loop(levels), machine), inner, parts.turn(), parts.after)
+  claim if levels == 1 {
+    record.explains(:finished(machine), context, rest, parts.after)
+  } else {
+    record.explains(:jumped(:break_loop(levels - 1), machine), context, rest, parts.after)
+  }
+
+  exit = inner.loops[levels - 1].exit
+  prove every naming: Naming {
+    if record.escapes(naming, parts.after, parts.turn(), levels, exit, machine.state) {
+      if levels == 1 {
+        record.reaches(naming, parts.after, rest, machine.state)
+      } else {
+        record.escapes(naming, parts.after, rest, levels - 1, exit, machine.state)
+      }
+    }
+  } by {
+    prove every whole: Naming {
+      if record.moved(naming, parts.after).allows(whole) {
+        has_values(machine.state, parts.exit, Scene { world: record.world, naming: whole })
+      }
     }
   }
 }

@@ -36,12 +36,12 @@ pub proof fn numbered_loop(parts: Loop, entry: [Step], aside: Step) {
     is_numbered(parts.turn_start, parts.head, parts.head),
     is_numbered(parts.body, parts.head, parts.after),
     is_numbered(parts.turn_end, parts.after, parts.after),
-    is_numbered(parts.exit, parts.after, parts.after)
-  claim is_numbered(entry + [aside] + parts.exit, parts.before, parts.after)
+    is_numbered(parts.by_test, parts.after, parts.after)
+  claim is_numbered(entry + [aside] + parts.by_test, parts.before, parts.after)
 
   // The parts are joined from the inside out.
   numbered_join(parts.head, parts.body, parts.after, parts.turn_end, parts.after)
   numbered_join(parts.head, parts.turn_start, parts.head, parts.body + parts.turn_end, parts.after)
   numbered_join(parts.before, entry, parts.before, [aside], parts.after)
-  numbered_join(parts.before, entry + [aside], parts.after, parts.exit, parts.after)
+  numbered_join(parts.before, entry + [aside], parts.after, parts.by_test, parts.after)
 }

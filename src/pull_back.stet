@@ -6,7 +6,7 @@
 
 import ../backward { Kind }
 import ../logic { Term, Value, Variable, truth }
-import ../program { Condition, Jump, Statement, Task }
+import ../program { Condition, Statement, Task }
 import ./context { Context, Enclosing, contains_break }
 import ./converse { asks_only, gives_all, gives_outcome, is_fair, is_fair_one, is_fair_to }
 import ./fold
@@ -36,10 +36,11 @@ pub fn pull_back(task: Task) -> List<Step> {
   var versions = writes_in(task.body)
   spec after = versions
   goals = shows(:goal, none, task.goals, versions)
-  body = pull_back_block(task.body, Context { task }, edit versions)
+  context = Context { task }
+  body = pull_back_block(task.body, context, edit versions)
   assumptions = givens(task.assumptions, versions)
 
-  proof task_rule(task, assumptions, versions, body, after, goals)
+  proof task_rule(task, context, assumptions, versions, body, after, goals)
   proof converse.task_is_fair(task, assumptions, versions, body, after, goals)
 
   // The three parts use their versions one after another.
@@ -55,7 +56,7 @@ fn pull_back_block(block: [Statement], context: Context, edit versions: Versions
     versions.get(v) == (old versions).get(v) - count_in(block, v)
   }
 
-  claim is_sound(block, versions, result, old versions)
+  claim is_sound(block, context, versions, result, old versions)
   claim is_fair(block, versions, result, old versions)
   claim is_numbered(result, versions, old versions)
   claim steps_labels(result) == block_labels(block, context.duties())
@@ -72,14 +73,14 @@ fn pull_back_block(block: [Statement], context: Context, edit versions: Versions
     invariant steps_size(latest_first) <= 6 * block_size(block[at..])
 
     // The steps so far ask enough, ask no more than they should, and define only fresh values.
-    invariant is_sound(block[at..], versions, latest_first.reversed(), old versions)
+    invariant is_sound(block[at..], context, versions, latest_first.reversed(), old versions)
     invariant is_fair(block[at..], versions, latest_first.reversed(), old versions)
     invariant is_numbered(latest_first.reversed(), versions, old versions)
 
     spec middle = versions
     spec rest = latest_first.reversed()
     steps = pull_back_statement(statement, context, edit versions)
-    proof rules.sequence_rule(block[at..], versions, steps, middle, rest, old versions)
+    proof rules.sequence_rule(block[at..], context, versions, steps, middle, rest, old versions)
     proof converse.sequence_is_fair(block[at..], versions, steps, middle, rest, old versions)
     proof numbered_join(versions, steps, middle, rest, old versions)
     latest_first.append(steps.reversed())
@@ -98,7 +99,7 @@ fn pull_back_statement(
     versions.get(v) == (old versions).get(v) - count_of(statement, v)
   }
 
-  claim is_sound_one(statement, versions, result, old versions)
+  claim is_sound_one(statement, context, versions, result, old versions)
   claim is_fair_one(statement, versions, result, old versions)
   claim is_numbered(result, versions, old versions)
   claim steps_labels(result) == statement_labels(statement, context.duties())
@@ -109,13 +110,13 @@ fn pull_back_statement(
     :assign(variable, term) => {
       assigned = versions.step_back(variable, 1)
       step = Step.define(assigned, versions.substitute(term))
-      proof rules.assign_rule(statement, versions, step, old versions)
+      proof rules.assign_rule(statement, context, versions, step, old versions)
       proof converse.simple_is_fair(statement, versions, [step], old versions)
       [step]
     }
     :choose(variable) => {
       _ = versions.step_back(variable, 1)
-      proof rules.choose_rule(statement, versions, old versions)
+      proof rules.choose_rule(statement, context, versions, old versions)
       proof converse.simple_is_fair(statement, versions, [], old versions)
       []
     }
@@ -128,7 +129,7 @@ fn pull_back_statement(
         [:given(fact)]
       }
 
-      proof rules.test_rule(statement, versions, named, steps)
+      proof rules.test_rule(statement, context, versions, named, steps)
       proof converse.simple_is_fair(statement, versions, steps, versions)
       steps
     }
@@ -140,8 +141,16 @@ fn pull_back_statement(
       versions.add(writes)
       spec end = versions
       then_steps = pull_back_arm(then, writes, context, edit versions)
-      proof rules.same_rule(then, versions, then_steps, end, versions, old versions)
-      proof rules.same_rule(otherwise, start, otherwise_steps, old versions, versions, old versions)
+      proof rules.same_rule(then, context, versions, then_steps, end, versions, old versions)
+      proof rules.same_rule(
+        otherwise,
+        context,
+        start,
+        otherwise_steps,
+        old versions,
+        versions,
+        old versions,
+      )
       proof converse.same_is_fair(then, versions, then_steps, end, versions, old versions)
       proof converse.same_is_fair(
         otherwise,
@@ -154,22 +163,29 @@ fn pull_back_statement(
 
       step =
         Step.branch(versions.substitute(test), Frozen.of(then_steps), Frozen.of(otherwise_steps))
-      proof rules.branch_rule(statement, versions, step, old versions)
+      proof rules.branch_rule(statement, context, versions, step, old versions)
       proof converse.branch_is_fair(statement, versions, step, old versions)
       [step]
     }
     :while_loop(_, _, _) => pull_back_loop(statement, context, edit versions)
-    :jump(jump) => pull_back_jump(jump, statement.source, context, versions)
+    :jump(_) => pull_back_jump(statement, context, versions)
   }
 }
 
 // A jump shows what's due where it lands. No run goes on to the next statement, so that's given
 // `false`. A break instead hands what's known here to the end of its loop.
-fn pull_back_jump(jump: Jump, source: Text, context: Context, versions: Versions) -> List<Step> {
+fn pull_back_jump(statement: Statement, context: Context, versions: Versions) -> List<Step> {
+  proved require in_order(versions, versions)
+  claim is_sound_one(statement, context, versions, result, versions)
+
+  :jump(jump) = statement.action else panic("only a jump is passed in")
+  source = statement.source
   due = match jump {
     :break_loop(levels) => {
       exit = context.loops[levels - 1].exit
-      return [:leave(levels, exit.map(later => versions.value(later.variable)))]
+      step = Step.leave(levels, exit.map(later => versions.value(later.variable)))
+      proof rules.break_rule(statement, context, versions, step)
+      return [step]
     }
     :continue_loop(levels) =>
       shows(:invariant_on_continuing, source, context.loops[levels - 1].invariants, versions)
@@ -177,7 +193,9 @@ fn pull_back_jump(jump: Jump, source: Text, context: Context, versions: Versions
     :fail_run => shows(:failure_goal, source, context.task.failure_goals, versions)
   }
 
-  due + [Step.given(truth(false))]
+  dead_end = Step.given(truth(false))
+  proof rules.jump_rule(statement, context, versions, due, dead_end)
+  due + [dead_end]
 }
 
 // Both arms have to start from the same versions. So if this one writes a variable less often than
@@ -193,7 +211,7 @@ fn pull_back_arm(
     versions.get(v) == (old versions).get(v) - branch_writes.get(v)
   }
 
-  claim is_sound(arm, versions, result, old versions)
+  claim is_sound(arm, context, versions, result, old versions)
   claim is_fair(arm, versions, result, old versions)
   claim is_numbered(result, versions, old versions)
   claim steps_labels(result) == block_labels(arm, context.duties())
@@ -204,7 +222,7 @@ fn pull_back_arm(
   var copies = List<Step>()
   for variable, count in branch_writes.numbers {
     // Each copy moves the arm's start back, and leaves it sound.
-    invariant is_sound(arm, versions, copies.reversed() + steps, old versions)
+    invariant is_sound(arm, context, versions, copies.reversed() + steps, old versions)
     invariant is_fair(arm, versions, copies.reversed() + steps, old versions)
     invariant is_numbered(copies.reversed() + steps, versions, old versions)
     invariant steps_labels(copies.reversed()) == []
@@ -216,7 +234,7 @@ fn pull_back_arm(
       spec rest = copies.reversed() + steps
       later = versions.step_back(variable, unused)
       step = Step.define(later, Term.of_shape(:value(versions.value(variable))))
-      proof rules.copy_rule(arm, versions, step, middle, rest, old versions)
+      proof rules.copy_rule(arm, context, versions, step, middle, rest, old versions)
       proof converse.copy_is_fair(arm, versions, step, middle, rest, old versions)
       proof numbered_join(versions, [step], middle, rest, old versions)
       copies.push(step)
@@ -235,7 +253,7 @@ fn pull_back_loop(statement: Statement, context: Context, edit versions: Version
     versions.get(v) == (old versions).get(v) - count_of(statement, v)
   }
 
-  claim is_sound_one(statement, versions, result, old versions)
+  claim is_sound_one(statement, context, versions, result, old versions)
   claim is_fair_one(statement, versions, result, old versions)
   claim is_numbered(result, versions, old versions)
   claim steps_labels(result) == statement_labels(statement, context.duties())
@@ -263,7 +281,8 @@ fn pull_back_loop(statement: Statement, context: Context, edit versions: Version
     turn_start,
     body: body_steps,
     turn_end,
-    exit: by_test,
+    by_test,
+    exit,
   }
 
   turn = Frozen.of(turn_start + (body_steps + turn_end))
@@ -273,7 +292,7 @@ fn pull_back_loop(statement: Statement, context: Context, edit versions: Version
     [Step.aside(turn)] + by_test
   }
 
-  proof loop_rule(statement, parts, entry, rest[0])
+  proof loop_rule(statement, context, inner, parts, entry, rest)
   proof converse.loop_is_fair(statement, parts, entry, rest[0])
   proof numbered_loop(parts, entry, rest[0])
   entry + rest

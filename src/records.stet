@@ -4,10 +4,11 @@
 // ones, since versions only grow. So the steps that the run has been through pass however the
 // record is completed, and what they have to show is then true of the run itself.
 
-import ../logic { Variable }
+import ../logic { Value, Variable }
+import ./context { Context, has_values }
 import ./meaning { Naming, Scene, State, World }
-import ./runs { Ending }
-import ./steps { Step, all_pass, all_shown }
+import ./runs { Ending, all_hold }
+import ./steps { Step, all_pass, all_shown, any_leaves, leaves_join }
 import ./versions { Versions }
 
 // The values of a run, which are filled in up to these versions.
@@ -42,12 +43,49 @@ pub spec fn Record.moved(self, naming: Naming, versions: Versions) -> Record {
   Record { world: @world, naming, versions }
 }
 
-// True if the ending broke no assertion, and the record can be carried on to it through the steps.
-pub spec fn Record.explains(self, ending: Ending, steps: [Step], after: Versions) -> Bool {
+// True if the ending broke no assertion, and met what's due if it's a jump. If the run goes on,
+// past the steps or by a break, the record has to be able to follow it through them.
+pub spec fn Record.explains(
+  self,
+  ending: Ending,
+  context: Context,
+  steps: [Step],
+  after: Versions,
+) -> Bool {
   match ending {
     :abandoned => true
-    :broke_assertion | :jumped(_, _) => false
+    :broke_assertion => false
     :finished(machine) => any naming: Naming { @reaches(naming, after, steps, machine.state) }
+    :jumped(:break_loop(levels), machine) => context.has_loop(levels) and any naming: Naming {
+      @escapes(naming, after, steps, levels, context.loops[levels - 1].exit, machine.state)
+    }
+    :jumped(:continue_loop(levels), machine) =>
+      context.has_loop(levels) and all_hold(context.loops[levels - 1].invariants, @world, machine)
+    :jumped(:finish_run, machine) => all_hold(context.task.goals, @world, machine)
+    :jumped(:fail_run, machine) => all_hold(context.task.failure_goals, @world, machine)
+  }
+}
+
+// After a break, the state is written down again at the end of each block that it goes out of.
+pub spec fn Record.escapes(
+  self,
+  naming: Naming,
+  after: Versions,
+  steps: [Step],
+  levels: Int,
+  exit: [Value],
+  state: State,
+) -> Bool {
+  @allows(naming)
+    and @moved(naming, after).ends_in(state)
+    and @moved(naming, after).leaves(steps, levels, exit, state)
+}
+
+// True if the steps leave by a break, however the record is completed with this state at the exit.
+pub spec fn Record.leaves(self, steps: [Step], levels: Int, exit: [Value], state: State) -> Bool {
+  every naming: Naming {
+    scene = Scene { world: @world, naming }
+    if @allows(naming) and has_values(state, exit, scene) { any_leaves(steps, levels, exit, scene) }
   }
 }
 
@@ -97,14 +135,15 @@ pub proof fn explains_both(
   first: [Step],
   second: [Step],
   after: Versions,
+  context: Context,
   ending: Ending,
 ) {
   spec next = record.moved(naming, middle)
 
   require in_order(record.versions, middle), in_order(middle, after), record.allows(naming)
-  require next.passes(first), next.explains(ending, second, after)
+  require next.passes(first), next.explains(ending, context, second, after)
 
-  claim record.explains(ending, first + second, after)
+  claim record.explains(ending, context, first + second, after)
 
   if ending is :finished(machine) {
     prove every last: Naming {
@@ -117,6 +156,60 @@ pub proof fn explains_both(
           all_pass(first + second, Scene { world: record.world, naming: whole })
         }
       }
+    }
+  }
+
+  if ending is :jumped(:break_loop(levels), machine) {
+    exit = context.loops[levels - 1].exit
+    prove every last: Naming {
+      if next.escapes(last, after, second, levels, exit, machine.state) {
+        record.escapes(last, after, first + second, levels, exit, machine.state)
+      }
+    } by {
+      prove every whole: Naming {
+        scene = Scene { world: record.world, naming: whole }
+        if record.moved(last, after).allows(whole) and has_values(machine.state, exit, scene) {
+          any_leaves(first + second, levels, exit, scene)
+        }
+      } by {
+        leaves_join(first, second, levels, exit, Scene { world: record.world, naming: whole })
+      }
+    }
+  }
+}
+
+// A run that stops in the first steps is explained whatever follows them.
+pub proof fn explains_early(
+  record: Record,
+  middle: Versions,
+  first: [Step],
+  second: [Step],
+  after: Versions,
+  context: Context,
+  ending: Ending,
+) {
+  require in_order(record.versions, middle), in_order(middle, after)
+  require ending is not :finished(_), record.explains(ending, context, first, middle)
+  claim record.explains(ending, context, first + second, after)
+
+  if ending is :jumped(:break_loop(levels), machine) {
+    exit = context.loops[levels - 1].exit
+    prove every naming: Naming {
+      if record.escapes(naming, middle, first, levels, exit, machine.state) {
+        record.explains(ending, context, first + second, after)
+      }
+    } by {
+      last = record.moved(naming, middle).jump(after, machine.state)
+      prove every whole: Naming {
+        scene = Scene { world: record.world, naming: whole }
+        if record.moved(last, after).allows(whole) and has_values(machine.state, exit, scene) {
+          any_leaves(first + second, levels, exit, scene)
+        }
+      } by {
+        leaves_join(first, second, levels, exit, Scene { world: record.world, naming: whole })
+      }
+
+      prove record.escapes(last, after, first + second, levels, exit, machine.state)
     }
   }
 }

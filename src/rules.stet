@@ -1,11 +1,13 @@
 // A lemma for each kind of statement, which says that the steps made for it are sound.
 
-import ../logic { Term, Variable }
+import ../logic { Term, Value, Variable }
 import ../program { Statement }
+import ./context { Context, has_values }
+import ./loop_rule { checks }
 import ./meaning { Naming, Scene, World, holds, meaning }
-import ./records { Record, explains_both, in_order, shows_first, shows_second }
+import ./records { Record, explains_both, explains_early, in_order, shows_first, shows_second }
 import ./runs { Machine, is_true, run, run_one }
-import ./steps { Step, all_pass, all_shown, is_shown, passes }
+import ./steps { Step, all_pass, all_shown, any_leaves, is_shown, leaves, passes }
 import ./versions { Versions }
 
 // A run that's under way, and the values that it has had so far.
@@ -20,17 +22,9 @@ pub spec fn Trial.is_at(self, versions: Versions) -> Bool {
 }
 
 // True if, wherever the steps are shown, they explain every run of the block.
-pub spec fn is_sound(block: [Statement], before: Versions, steps: [Step], after: Versions) -> Bool {
-  in_order(before, after) and every trial: Trial {
-    if trial.is_at(before) and trial.record(before).shows(steps) {
-      trial.record(before)
-        .explains(run(block, trial.world, trial.machine, trial.fuel), steps, after)
-    }
-  }
-}
-
-pub spec fn is_sound_one(
-  statement: Statement,
+pub spec fn is_sound(
+  block: [Statement],
+  context: Context,
   before: Versions,
   steps: [Step],
   after: Versions,
@@ -38,7 +32,22 @@ pub spec fn is_sound_one(
   in_order(before, after) and every trial: Trial {
     if trial.is_at(before) and trial.record(before).shows(steps) {
       trial.record(before)
-        .explains(run_one(statement, trial.world, trial.machine, trial.fuel), steps, after)
+        .explains(run(block, trial.world, trial.machine, trial.fuel), context, steps, after)
+    }
+  }
+}
+
+pub spec fn is_sound_one(
+  statement: Statement,
+  context: Context,
+  before: Versions,
+  steps: [Step],
+  after: Versions,
+) -> Bool {
+  in_order(before, after) and every trial: Trial {
+    if trial.is_at(before) and trial.record(before).shows(steps) {
+      trial.record(before)
+        .explains(run_one(statement, trial.world, trial.machine, trial.fuel), context, steps, after)
     }
   }
 }
@@ -63,6 +72,7 @@ pub proof fn reads(trial: Trial, versions: Versions, term: Term, named: Term) {
 
 pub proof fn sequence_rule(
   block: [Statement],
+  context: Context,
   before: Versions,
   first: [Step],
   middle: Versions,
@@ -70,48 +80,61 @@ pub proof fn sequence_rule(
   after: Versions,
 ) {
   require block.size > 0
-  require is_sound_one(block[0], before, first, middle), is_sound(block[1..], middle, rest, after)
-  claim is_sound(block, before, first + rest, after)
+  require is_sound_one(block[0], context, before, first, middle),
+    is_sound(block[1..], context, middle, rest, after)
+  claim is_sound(block, context, before, first + rest, after)
 
   prove every trial: Trial {
     if trial.is_at(before) and trial.record(before).shows(first + rest) {
       trial.record(before)
-        .explains(run(block, trial.world, trial.machine, trial.fuel), first + rest, after)
+        .explains(run(block, trial.world, trial.machine, trial.fuel), context, first + rest, after)
     }
   } by {
     record = trial.record(before)
     shorter = Trial { ..trial, fuel: trial.fuel - 1 }
     ending = run_one(block[0], shorter.world, shorter.machine, shorter.fuel)
     shows_first(record, first, rest)
-    prove shorter.record(before).explains(ending, first, middle)
+    prove shorter.record(before).explains(ending, context, first, middle)
     if ending is :finished(machine) {
       last = run(block[1..], trial.world, machine, shorter.fuel)
       prove every naming: Naming {
         if record.reaches(naming, middle, first, machine.state) {
-          record.explains(last, first + rest, after)
+          record.explains(last, context, first + rest, after)
         }
       } by {
         next = Trial { ..shorter, naming, machine }
         shows_second(record, naming, middle, first, rest)
-        prove next.record(middle).explains(last, rest, after)
-        explains_both(record, naming, middle, first, rest, after, last)
+        prove next.record(middle).explains(last, context, rest, after)
+        explains_both(record, naming, middle, first, rest, after, context, last)
       }
+    } else {
+      explains_early(record, middle, first, rest, after, context, ending)
     }
   }
 }
 
-pub proof fn assign_rule(statement: Statement, before: Versions, step: Step, after: Versions) {
+pub proof fn assign_rule(
+  statement: Statement,
+  context: Context,
+  before: Versions,
+  step: Step,
+  after: Versions,
+) {
   require statement.action is :assign(variable, term)
     and step is :define(value, named)
     and is_write(variable, before, after)
     and value == after.value(variable)
     and before.translates(term, named)
-  claim is_sound_one(statement, before, [step], after)
+  claim is_sound_one(statement, context, before, [step], after)
 
   prove every trial: Trial {
     if trial.is_at(before) {
-      trial.record(before)
-        .explains(run_one(statement, trial.world, trial.machine, trial.fuel), [step], after)
+      trial.record(before).explains(
+        run_one(statement, trial.world, trial.machine, trial.fuel),
+        context,
+        [step],
+        after,
+      )
     }
   } by {
     if statement.action is :assign(_, term)
@@ -124,14 +147,19 @@ pub proof fn assign_rule(statement: Statement, before: Versions, step: Step, aft
   }
 }
 
-pub proof fn choose_rule(statement: Statement, before: Versions, after: Versions) {
+pub proof fn choose_rule(
+  statement: Statement,
+  context: Context,
+  before: Versions,
+  after: Versions,
+) {
   require statement.action is :choose(variable) and is_write(variable, before, after)
-  claim is_sound_one(statement, before, [], after)
+  claim is_sound_one(statement, context, before, [], after)
 
   prove every trial: Trial {
     if trial.is_at(before) {
       trial.record(before)
-        .explains(run_one(statement, trial.world, trial.machine, trial.fuel), [], after)
+        .explains(run_one(statement, trial.world, trial.machine, trial.fuel), context, [], after)
     }
   } by {
     if run_one(statement, trial.world, trial.machine, trial.fuel) is :finished(machine) {
@@ -142,7 +170,13 @@ pub proof fn choose_rule(statement: Statement, before: Versions, after: Versions
 }
 
 // An assumption and an assertion both end in a given, and an assertion shows it first.
-pub proof fn test_rule(statement: Statement, versions: Versions, named: Term, steps: [Step]) {
+pub proof fn test_rule(
+  statement: Statement,
+  context: Context,
+  versions: Versions,
+  named: Term,
+  steps: [Step],
+) {
   require in_order(versions, versions)
   require match statement.action {
     :assume(test) =>
@@ -154,12 +188,16 @@ pub proof fn test_rule(statement: Statement, versions: Versions, named: Term, st
     else => false
   }
 
-  claim is_sound_one(statement, versions, steps, versions)
+  claim is_sound_one(statement, context, versions, steps, versions)
 
   prove every trial: Trial {
     if trial.is_at(versions) and trial.record(versions).shows(steps) {
-      trial.record(versions)
-        .explains(run_one(statement, trial.world, trial.machine, trial.fuel), steps, versions)
+      trial.record(versions).explains(
+        run_one(statement, trial.world, trial.machine, trial.fuel),
+        context,
+        steps,
+        versions,
+      )
     }
   } by {
     if statement.action is :assume(test) | :assert(test) {
@@ -174,9 +212,75 @@ pub proof fn test_rule(statement: Statement, versions: Versions, named: Term, st
   }
 }
 
+// A jump other than a break starts by checking what's due where it lands.
+pub proof fn jump_rule(
+  statement: Statement,
+  context: Context,
+  versions: Versions,
+  due: [Step],
+  last: Step,
+) {
+  require in_order(versions, versions)
+  require match statement.action {
+    :jump(:continue_loop(levels)) =>
+      context.has_loop(levels) and checks(due, context.loops[levels - 1].invariants, versions)
+    :jump(:finish_run) => checks(due, context.task.goals, versions)
+    :jump(:fail_run) => checks(due, context.task.failure_goals, versions)
+    else => false
+  }
+
+  claim is_sound_one(statement, context, versions, due + [last], versions)
+
+  prove every trial: Trial {
+    if trial.record(versions).shows(due + [last]) { trial.record(versions).shows(due) }
+  } by {
+    shows_first(trial.record(versions), due, [last])
+  }
+}
+
+// True if the step is this break, with the values that its loop's variables have at these versions.
+pub spec fn is_break(
+  step: Step,
+  statement: Statement,
+  context: Context,
+  versions: Versions,
+) -> Bool {
+  statement.action is :jump(:break_loop(levels))
+    and context.has_loop(levels)
+    and step is :leave(own, values)
+    and own == levels
+    and values.size == context.loops[levels - 1].exit.size
+    and every at, value in values {
+      value == versions.value(context.loops[levels - 1].exit[at].variable)
+    }
+}
+
+pub proof fn break_rule(statement: Statement, context: Context, versions: Versions, step: Step) {
+  require in_order(versions, versions), is_break(step, statement, context, versions)
+  claim is_sound_one(statement, context, versions, [step], versions)
+
+  prove every trial: Trial {
+    if trial.is_at(versions) {
+      trial.record(versions).explains(
+        run_one(statement, trial.world, trial.machine, trial.fuel),
+        context,
+        [step],
+        versions,
+      )
+    }
+  } by {
+    if step is :leave(levels, _) {
+      exit = context.loops[levels - 1].exit
+      prove trial.record(versions)
+        .escapes(trial.naming, versions, [step], levels, exit, trial.machine.state)
+    }
+  }
+}
+
 // An arm may start by copying a variable's value to a later version.
 pub proof fn copy_rule(
   arm: [Statement],
+  context: Context,
   before: Versions,
   step: Step,
   middle: Versions,
@@ -188,13 +292,13 @@ pub proof fn copy_rule(
     and is_write(value.variable, before, middle)
     and value == middle.value(value.variable)
     and copied == before.value(value.variable)
-  require is_sound(arm, middle, steps, after)
-  claim is_sound(arm, before, [step] + steps, after)
+  require is_sound(arm, context, middle, steps, after)
+  claim is_sound(arm, context, before, [step] + steps, after)
 
   prove every trial: Trial {
     if trial.is_at(before) and trial.record(before).shows([step] + steps) {
       trial.record(before)
-        .explains(run(arm, trial.world, trial.machine, trial.fuel), [step] + steps, after)
+        .explains(run(arm, trial.world, trial.machine, trial.fuel), context, [step] + steps, after)
     }
   } by {
     record = trial.record(before)
@@ -202,8 +306,8 @@ pub proof fn copy_rule(
     next = Trial { ..trial, naming: record.jump(middle, trial.machine.state) }
     prove next.record(middle).passes([step])
     shows_second(record, next.naming, middle, [step], steps)
-    prove next.record(middle).explains(ending, steps, after)
-    explains_both(record, next.naming, middle, [step], steps, after, ending)
+    prove next.record(middle).explains(ending, context, steps, after)
+    explains_both(record, next.naming, middle, [step], steps, after, context, ending)
   }
 }
 
@@ -214,18 +318,22 @@ pub spec fn are_same(a: Versions, b: Versions) -> Bool {
 // Only the versions matter, and not how they're stored.
 pub proof fn same_rule(
   block: [Statement],
+  context: Context,
   before: Versions,
   steps: [Step],
   after: Versions,
   start: Versions,
   end: Versions,
 ) {
-  require is_sound(block, before, steps, after), are_same(before, start), are_same(after, end)
-  claim is_sound(block, start, steps, end)
+  require is_sound(block, context, before, steps, after),
+    are_same(before, start),
+    are_same(after, end)
+  claim is_sound(block, context, start, steps, end)
 
   prove every trial: Trial {
     if trial.is_at(start) and trial.record(start).shows(steps) {
-      trial.record(start).explains(run(block, trial.world, trial.machine, trial.fuel), steps, end)
+      trial.record(start)
+        .explains(run(block, trial.world, trial.machine, trial.fuel), context, steps, end)
     }
   } by {
     ending = run(block, trial.world, trial.machine, trial.fuel)
@@ -236,21 +344,40 @@ pub proof fn same_rule(
         }
       }
     }
+
+    if ending is :jumped(:break_loop(levels), machine) {
+      exit = context.loops[levels - 1].exit
+      prove every naming: Naming {
+        if trial.record(before).escapes(naming, after, steps, levels, exit, machine.state) {
+          trial.record(start).escapes(naming, end, steps, levels, exit, machine.state)
+        }
+      }
+    }
   }
 }
 
-pub proof fn branch_rule(statement: Statement, before: Versions, step: Step, after: Versions) {
+pub proof fn branch_rule(
+  statement: Statement,
+  context: Context,
+  before: Versions,
+  step: Step,
+  after: Versions,
+) {
   require statement.action is :branch(test, then, otherwise)
     and step is :branch(named, then_steps, otherwise_steps)
     and before.translates(test, named)
-    and is_sound(then, before, then_steps, after)
-    and is_sound(otherwise, before, otherwise_steps, after)
-  claim is_sound_one(statement, before, [step], after)
+    and is_sound(then, context, before, then_steps, after)
+    and is_sound(otherwise, context, before, otherwise_steps, after)
+  claim is_sound_one(statement, context, before, [step], after)
 
   prove every trial: Trial {
     if trial.is_at(before) and trial.record(before).shows([step]) {
-      trial.record(before)
-        .explains(run_one(statement, trial.world, trial.machine, trial.fuel), [step], after)
+      trial.record(before).explains(
+        run_one(statement, trial.world, trial.machine, trial.fuel),
+        context,
+        [step],
+        after,
+      )
     }
   } by {
     if statement.action is :branch(test, then, otherwise)
@@ -258,9 +385,9 @@ pub proof fn branch_rule(statement: Statement, before: Versions, step: Step, aft
       reads(trial, before, test, named)
       shorter = Trial { ..trial, fuel: trial.fuel - 1 }
       if is_true(test, trial.world, trial.machine) {
-        arm_is_taken(shorter, then, before, then_steps, after, step)
+        arm_is_taken(shorter, then, context, before, then_steps, after, step)
       } else {
-        arm_is_taken(shorter, otherwise, before, otherwise_steps, after, step)
+        arm_is_taken(shorter, otherwise, context, before, otherwise_steps, after, step)
       }
     }
   }
@@ -269,6 +396,7 @@ pub proof fn branch_rule(statement: Statement, before: Versions, step: Step, aft
 proof fn arm_is_taken(
   trial: Trial,
   arm: [Statement],
+  context: Context,
   before: Versions,
   steps: [Step],
   after: Versions,
@@ -277,21 +405,36 @@ proof fn arm_is_taken(
   spec record = trial.record(before)
   spec ending = run(arm, trial.world, trial.machine, trial.fuel)
 
-  require is_sound(arm, before, steps, after), trial.is_at(before), record.shows([step])
+  require is_sound(arm, context, before, steps, after), trial.is_at(before), record.shows([step])
   require every naming: Naming {
     scene = Scene { world: trial.world, naming }
     if record.allows(naming) {
       passes(step, scene) == all_pass(steps, scene)
         and is_shown(step, scene) == all_shown(steps, scene)
+        and every levels: Int {
+          if context.has_loop(levels) {
+            exit = context.loops[levels - 1].exit
+            leaves(step, levels, exit, scene) == any_leaves(steps, levels, exit, scene)
+          }
+        }
     }
   }
 
-  claim record.explains(ending, [step], after)
+  claim record.explains(ending, context, [step], after)
 
   if ending is :finished(machine) {
     prove every naming: Naming {
       if record.reaches(naming, after, steps, machine.state) {
         record.reaches(naming, after, [step], machine.state)
+      }
+    }
+  }
+
+  if ending is :jumped(:break_loop(levels), machine) {
+    exit = context.loops[levels - 1].exit
+    prove every naming: Naming {
+      if record.escapes(naming, after, steps, levels, exit, machine.state) {
+        record.escapes(naming, after, [step], levels, exit, machine.state)
       }
     }
   }

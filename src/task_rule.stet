@@ -2,6 +2,7 @@
 
 import ../logic { Variable }
 import ../program { Task }
+import ./context { Context }
 import ./loop_rule { checks, supposes }
 import ./meaning { Naming, Scene, World }
 import ./records { shows_first, shows_second }
@@ -23,6 +24,7 @@ pub spec fn guarantees(steps: [Step], task: Task) -> Bool {
 
 pub proof fn task_rule(
   task: Task,
+  context: Context,
   assumptions: [Step],
   start: Versions,
   body: [Step],
@@ -31,9 +33,10 @@ pub proof fn task_rule(
 ) {
   spec steps = assumptions + (body + goals)
 
+  require identical(context.task, task) and context.loops.is_empty()
   require every variable: Variable { start.get(variable) == 0 }
   require supposes(assumptions, task.assumptions, start),
-    is_sound(task.body, start, body, end),
+    is_sound(task.body, context, start, body, end),
     checks(goals, task.goals, end)
 
   claim guarantees(steps, task)

@@ -48,6 +48,11 @@ pub fn Versions.add(edit self, writes: Versions) {
 
 // The values here of the variables that are among these writes.
 pub fn Versions.values_of(self, writes: Versions) -> List<Value> {
+  proved require writes.is_positive()
+  claim every value in result { value == @value(value.variable) }
+  claim every variable: Variable { writes.get(variable) == 0 or result.has(@value(variable)) }
+  claim result.size == writes.numbers.size
+
   writes.numbers.keys().map(variable => @value(variable))
 }
 
