@@ -6,18 +6,24 @@
 import ../backward { Kind }
 import ../logic { Term, Variable }
 import ../program { Condition, Statement, Task }
+import ./context { Context, has_break, has_values }
 import ./loop_rule { Loop }
 import ./meaning { Naming, Scene, State, World, holds }
-import ./rules { are_same, is_write }
-import ./steps { Label, Step, all_pass, any_missed, missed_join }
+import ./rules { are_same, is_break, is_write }
+import ./steps { Label, Step, all_pass, any_leaves, any_missed, leaves_join, missed_join }
 import ./textbook {
   Choice, Choices, Verdict, are_met, breaks, can_break, is_broken, is_written, may_change, walk,
   walk_one,
 }
-import ./versions { Versions, count_in, count_of }
+import ./untouched { counted_is_written, walk_leaves_alone }
+import ./versions { Versions, count_in }
+
+// What some steps can do for given values. A loop may both pass and leave, since its values don't
+// say which, so a walk follows one at a time.
+pub spec type Aim = miss | pass | leave(Int)
 
 // A walk that's under way, and the values that it's to follow.
-pub spec data Probe { world: World, naming: Naming, label: Label, state: State }
+pub spec data Probe { world: World, naming: Naming, label: Label, aim: Aim, state: State }
 
 spec fn Probe.scene(self) -> Scene { Scene { world: @world, naming: @naming } }
 
@@ -25,15 +31,46 @@ spec fn Probe.is_at(self, versions: Versions) -> Bool { versions.stand_for(@stat
 
 spec fn Probe.misses(self, steps: [Step]) -> Bool { any_missed(steps, @label, @scene()) }
 
-// True if the walk broke the condition, or else the steps didn't miss and it got as far as they do.
-spec fn Probe.agrees(self, verdict: Verdict, steps: [Step], after: Versions) -> Bool {
-  verdict is :broken
-    or (not @misses(steps)
-      and if all_pass(steps, @scene()) {
-        verdict is :passed(state) and after.stand_for(state, @scene(), [])
-      } else {
-        true
-      })
+// True if the steps do what the walk aims to.
+spec fn Probe.finds(self, steps: [Step], context: Context) -> Bool {
+  match @aim {
+    :miss => @misses(steps)
+    :pass => all_pass(steps, @scene())
+    :leave(levels) => context.has_loop(levels)
+      and any_leaves(steps, levels, context.loops[levels - 1].exit, @scene())
+  }
+}
+
+// True if the walk has broken the condition, or will where its jump lands.
+spec fn Probe.has_broken(self, verdict: Verdict, context: Context) -> Bool {
+  match verdict {
+    :broken => true
+    :jumped(:continue_loop(levels), source, state) => context.has_loop(levels)
+      and is_broken(
+        :invariant_on_continuing,
+        source,
+        context.loops[levels - 1].invariants,
+        @label,
+        @world,
+        state,
+      )
+    :jumped(:finish_run, source, state) =>
+      is_broken(:goal_on_finishing, source, context.task.goals, @label, @world, state)
+    :jumped(:fail_run, source, state) =>
+      is_broken(:failure_goal, source, context.task.failure_goals, @label, @world, state)
+    else => false
+  }
+}
+
+// True if the walk broke the condition, or else got where it aimed to with the same values.
+spec fn Probe.agrees(self, verdict: Verdict, context: Context, after: Versions) -> Bool {
+  @has_broken(verdict, context) or match (@aim, verdict) {
+    (:pass, :passed(state)) => after.stand_for(state, @scene(), [])
+    (:leave(levels), :jumped(:break_loop(taken), _, state)) => taken == levels
+      and context.has_loop(levels)
+      and has_values(state, context.loops[levels - 1].exit, @scene())
+    else => false
+  }
 }
 
 spec fn Probe.walk(self, block: [Statement], choices: Choices) -> Verdict {
@@ -44,29 +81,38 @@ spec fn Probe.walk_one(self, statement: Statement, choice: Choice) -> Verdict {
   walk_one(statement, @label, @world, @state, choice)
 }
 
-spec fn Probe.follows(self, block: [Statement], steps: [Step], after: Versions) -> Bool {
-  any choices: Choices { @agrees(@walk(block, choices), steps, after) }
+spec fn Probe.follows(self, block: [Statement], context: Context, after: Versions) -> Bool {
+  any choices: Choices { @agrees(@walk(block, choices), context, after) }
 }
 
-spec fn Probe.follows_one(self, statement: Statement, steps: [Step], after: Versions) -> Bool {
-  any choice: Choice { @agrees(@walk_one(statement, choice), steps, after) }
+spec fn Probe.follows_one(self, statement: Statement, context: Context, after: Versions) -> Bool {
+  any choice: Choice { @agrees(@walk_one(statement, choice), context, after) }
 }
 
 // True if a walk of the block can follow the steps, whatever the values are.
-pub spec fn is_fair(block: [Statement], before: Versions, steps: [Step], after: Versions) -> Bool {
-  every probe: Probe {
-    if probe.is_at(before) { probe.follows(block, steps, after) }
-  }
-}
-
-pub spec fn is_fair_one(
-  statement: Statement,
+pub spec fn is_fair(
+  block: [Statement],
+  context: Context,
   before: Versions,
   steps: [Step],
   after: Versions,
 ) -> Bool {
   every probe: Probe {
-    if probe.is_at(before) { probe.follows_one(statement, steps, after) }
+    if probe.is_at(before) and probe.finds(steps, context) { probe.follows(block, context, after) }
+  }
+}
+
+pub spec fn is_fair_one(
+  statement: Statement,
+  context: Context,
+  before: Versions,
+  steps: [Step],
+  after: Versions,
+) -> Bool {
+  every probe: Probe {
+    if probe.is_at(before) and probe.finds(steps, context) {
+      probe.follows_one(statement, context, after)
+    }
   }
 }
 
@@ -88,7 +134,7 @@ pub spec fn gives_outcome(steps: [Step], test: Term, outcome: Bool, versions: Ve
   }
 }
 
-// True if the steps miss only where one of the conditions is broken.
+// True if the steps only show, and miss only where one of the conditions is broken.
 pub spec fn asks_only(
   steps: [Step],
   kind: Kind,
@@ -96,7 +142,7 @@ pub spec fn asks_only(
   conditions: [Condition],
   versions: Versions,
 ) -> Bool {
-  every probe: Probe {
+  (every step in steps { step is :show(_, _) }) and every probe: Probe {
     if probe.is_at(versions) and probe.misses(steps) {
       is_broken(kind, jump, conditions, probe.label, probe.world, probe.state)
     }
@@ -113,16 +159,30 @@ pub spec fn is_fair_to(steps: [Step], task: Task) -> Bool {
   }
 }
 
-pub proof fn empty_is_fair(versions: Versions) {
-  claim is_fair([], versions, [], versions)
+pub proof fn empty_is_fair(context: Context, versions: Versions) {
+  claim is_fair([], context, versions, [], versions)
 
   prove every probe: Probe {
-    if probe.is_at(versions) { probe.agrees(probe.walk([], :none_left), [], versions) }
+    if probe.is_at(versions) and probe.finds([], context) {
+      probe.agrees(probe.walk([], :none_left), context, versions)
+    }
+  }
+}
+
+proof fn finds_join(probe: Probe, context: Context, first: [Step], second: [Step]) {
+  claim probe.finds(first + second, context)
+    == ((probe.aim is not :pass and probe.finds(first, context))
+      or (all_pass(first, probe.scene()) and probe.finds(second, context)))
+
+  missed_join(first, second, probe.label, probe.scene())
+  if probe.aim is :leave(levels) and context.has_loop(levels) {
+    leaves_join(first, second, levels, context.loops[levels - 1].exit, probe.scene())
   }
 }
 
 pub proof fn sequence_is_fair(
   block: [Statement],
+  context: Context,
   before: Versions,
   first: [Step],
   middle: Versions,
@@ -130,27 +190,35 @@ pub proof fn sequence_is_fair(
   after: Versions,
 ) {
   require block.size > 0
-  require is_fair_one(block[0], before, first, middle), is_fair(block[1..], middle, rest, after)
-  claim is_fair(block, before, first + rest, after)
+  require is_fair_one(block[0], context, before, first, middle),
+    is_fair(block[1..], context, middle, rest, after)
+  claim is_fair(block, context, before, first + rest, after)
 
   prove every probe: Probe {
-    if probe.is_at(before) { probe.follows(block, first + rest, after) }
+    if probe.is_at(before) and probe.finds(first + rest, context) {
+      probe.follows(block, context, after)
+    }
   } by {
-    missed_join(first, rest, probe.label, probe.scene())
+    finds_join(probe, context, first, rest)
+
+    // The walk has to pass the first statement, unless that's where its aim is.
+    opening = Probe { ..probe, aim: if probe.finds(first, context) { probe.aim } else { :pass } }
+    prove opening.follows_one(block[0], context, middle)
     prove every choice: Choice {
-      if probe.agrees(probe.walk_one(block[0], choice), first, middle) {
-        probe.follows(block, first + rest, after)
+      if opening.agrees(opening.walk_one(block[0], choice), context, middle) {
+        probe.follows(block, context, after)
       }
     } by {
-      if probe.walk_one(block[0], choice) is :passed(state) and all_pass(first, probe.scene()) {
+      if probe.walk_one(block[0], choice) is :passed(state) {
         next = Probe { ..probe, state }
+        prove next.follows(block[1..], context, after)
         prove every choices: Choices {
-          if next.agrees(next.walk(block[1..], choices), rest, after) {
-            probe.agrees(probe.walk(block, :next(choice, choices)), first + rest, after)
+          if next.agrees(next.walk(block[1..], choices), context, after) {
+            probe.agrees(probe.walk(block, :next(choice, choices)), context, after)
           }
         }
       } else {
-        prove probe.agrees(probe.walk(block, :next(choice, :none_left)), first + rest, after)
+        prove probe.agrees(probe.walk(block, :next(choice, :none_left)), context, after)
       }
     }
   }
@@ -159,6 +227,7 @@ pub proof fn sequence_is_fair(
 // For a statement that has no block of its own.
 pub proof fn simple_is_fair(
   statement: Statement,
+  context: Context,
   before: Versions,
   steps: [Step],
   after: Versions,
@@ -179,18 +248,21 @@ pub proof fn simple_is_fair(
     :branch(_, _, _) | :while_loop(_, _, _) | :jump(_) => false
   }
 
-  claim is_fair_one(statement, before, steps, after)
+  claim is_fair_one(statement, context, before, steps, after)
 
   prove every probe: Probe {
-    if probe.is_at(before) { probe.follows_one(statement, steps, after) }
+    if probe.is_at(before) and probe.finds(steps, context) {
+      probe.follows_one(statement, context, after)
+    }
   } by {
     choice = Choice { picked: state_at(after, probe.scene()), inner: :none_left }
-    prove probe.agrees(probe.walk_one(statement, choice), steps, after)
+    prove probe.agrees(probe.walk_one(statement, choice), context, after)
   }
 }
 
 pub proof fn copy_is_fair(
   arm: [Statement],
+  context: Context,
   before: Versions,
   step: Step,
   middle: Versions,
@@ -202,112 +274,272 @@ pub proof fn copy_is_fair(
     and is_write(value.variable, before, middle)
     and value == middle.value(value.variable)
     and copied == before.value(value.variable)
-  require is_fair(arm, middle, steps, after)
-  claim is_fair(arm, before, [step] + steps, after)
+  require is_fair(arm, context, middle, steps, after)
+  claim is_fair(arm, context, before, [step] + steps, after)
 
   prove every probe: Probe {
-    if probe.is_at(before) { probe.follows(arm, [step] + steps, after) }
-  } by {
-    if not all_pass([step], probe.scene()) {
-      prove probe.agrees(probe.walk(arm, :none_left), [step] + steps, after)
+    if probe.is_at(before) and probe.finds([step] + steps, context) {
+      probe.follows(arm, context, after)
     }
+  } by {
+    finds_join(probe, context, [step], steps)
+    prove probe.is_at(middle) and probe.finds(steps, context)
   }
 }
 
 // Only the versions matter, and not how they're stored.
 pub proof fn same_is_fair(
   block: [Statement],
+  context: Context,
   before: Versions,
   steps: [Step],
   after: Versions,
   start: Versions,
   end: Versions,
 ) {
-  require is_fair(block, before, steps, after), are_same(before, start), are_same(after, end)
-  claim is_fair(block, start, steps, end)
+  require is_fair(block, context, before, steps, after),
+    are_same(before, start),
+    are_same(after, end)
+  claim is_fair(block, context, start, steps, end)
 }
 
-pub proof fn branch_is_fair(statement: Statement, before: Versions, step: Step, after: Versions) {
+pub proof fn branch_is_fair(
+  statement: Statement,
+  context: Context,
+  before: Versions,
+  step: Step,
+  after: Versions,
+) {
   require statement.action is :branch(test, then, otherwise)
     and step is :branch(named, then_steps, otherwise_steps)
     and before.translates(test, named)
-    and is_fair(then, before, then_steps, after)
-    and is_fair(otherwise, before, otherwise_steps, after)
-  claim is_fair_one(statement, before, [step], after)
+    and is_fair(then, context, before, then_steps, after)
+    and is_fair(otherwise, context, before, otherwise_steps, after)
+  claim is_fair_one(statement, context, before, [step], after)
 
   prove every probe: Probe {
-    if probe.is_at(before) { probe.follows_one(statement, [step], after) }
+    if probe.is_at(before) and probe.finds([step], context) {
+      probe.follows_one(statement, context, after)
+    }
   } by {
     if statement.action is :branch(test, then, otherwise)
         and step is :branch(named, then_steps, otherwise_steps) {
       is_then = holds(named, probe.scene())
       arm = if is_then { then } else { otherwise }
       steps = if is_then { then_steps } else { otherwise_steps }
+      prove probe.finds(steps, context) and probe.follows(arm, context, after)
       prove every inner: Choices {
-        if probe.agrees(probe.walk(arm, inner), steps, after) {
-          probe.agrees(probe.walk_one(statement, Choice { picked: :blank, inner }), [step], after)
+        if probe.agrees(probe.walk(arm, inner), context, after) {
+          probe.agrees(probe.walk_one(statement, Choice { picked: :blank, inner }), context, after)
         }
       }
     }
   }
 }
 
-pub proof fn loop_is_fair(statement: Statement, parts: Loop, entry: [Step], aside: Step) {
-  spec steps = entry + [aside] + parts.by_test
+pub proof fn jump_is_fair(
+  statement: Statement,
+  context: Context,
+  versions: Versions,
+  due: [Step],
+  last: Step,
+) {
+  spec source = statement.source
 
-  require aside is :aside(turn) and turn == parts.turn()
-  require statement.action is :while_loop(test, invariants, body)
-    and (every variable: Variable {
-      count_in(body, variable) > 0
-        or parts.before.get(variable) == parts.head.get(variable) == parts.after.get(variable)
-    })
-    and asks_only(entry, :invariant_on_entry, none, invariants, parts.before)
+  require last is :given(fact) and fact.shape is :truth(false)
+  require match statement.action {
+    :jump(:continue_loop(levels)) => context.has_loop(levels)
+      and asks_only(
+        due,
+        :invariant_on_continuing,
+        source,
+        context.loops[levels - 1].invariants,
+        versions,
+      )
+    :jump(:finish_run) => asks_only(due, :goal_on_finishing, source, context.task.goals, versions)
+    :jump(:fail_run) => asks_only(due, :failure_goal, source, context.task.failure_goals, versions)
+    else => false
+  }
+
+  claim is_fair_one(statement, context, versions, due + [last], versions)
+
+  prove every probe: Probe {
+    if probe.is_at(versions) and probe.finds(due + [last], context) {
+      probe.follows_one(statement, context, versions)
+    }
+  } by {
+    finds_join(probe, context, due, [last])
+    prove probe.aim is :miss and probe.misses(due)
+    prove probe.agrees(
+      probe.walk_one(statement, Choice { picked: :blank, inner: :none_left }),
+      context,
+      versions,
+    )
+  }
+}
+
+pub proof fn break_is_fair(statement: Statement, context: Context, versions: Versions, step: Step) {
+  require is_break(step, statement, context, versions)
+  claim is_fair_one(statement, context, versions, [step], versions)
+
+  prove every probe: Probe {
+    if probe.is_at(versions) and probe.finds([step], context) {
+      probe.follows_one(statement, context, versions)
+    }
+  } by {
+    prove probe.agrees(
+      probe.walk_one(statement, Choice { picked: :blank, inner: :none_left }),
+      context,
+      versions,
+    )
+  }
+}
+
+// True if each of the loop's parts asks and gives no more than it should.
+pub spec fn is_fair_loop(
+  statement: Statement,
+  context: Context,
+  inner: Context,
+  parts: Loop,
+) -> Bool {
+  statement.action is :while_loop(test, invariants, body)
+    and inner.is_inside(context, invariants, parts.exit)
+    and parts.is_numbered_for(body)
     and gives_all(parts.turn_start, invariants, parts.head)
     and gives_outcome(parts.turn_start, test, true, parts.head)
-    and is_fair(body, parts.head, parts.body, parts.after)
+    and is_fair(body, inner, parts.head, parts.body, parts.after)
     and asks_only(parts.turn_end, :invariant_preserved, none, invariants, parts.after)
     and gives_all(parts.by_test, invariants, parts.after)
     and gives_outcome(parts.by_test, test, false, parts.after)
+}
 
-  claim is_fair_one(statement, parts.before, steps, parts.after)
+// True if the exit has a value for each variable that the body writes.
+pub spec fn covers(parts: Loop, body: [Statement]) -> Bool {
+  every variable: Variable {
+    count_in(body, variable) == 0 or parts.exit.has(parts.after.value(variable))
+  }
+}
+
+pub proof fn loop_is_fair(
+  statement: Statement,
+  context: Context,
+  inner: Context,
+  parts: Loop,
+  entry: [Step],
+  rest: [Step],
+) {
+  require is_fair_loop(statement, context, inner, parts)
+  require statement.action is :while_loop(_, invariants, body)
+    and asks_only(entry, :invariant_on_entry, none, invariants, parts.before)
+    and parts.ends_with(rest, has_break(body))
+    and (covers(parts, body) or not has_break(body))
+
+  claim is_fair_one(statement, context, parts.before, entry + rest, parts.after)
 
   prove every probe: Probe {
-    if probe.is_at(parts.before) { probe.follows_one(statement, steps, parts.after) }
+    if probe.is_at(parts.before) and probe.finds(entry + rest, context) {
+      probe.follows_one(statement, context, parts.after)
+    }
   } by {
     scene = probe.scene()
-    missed_join(entry, [aside], probe.label, scene)
+    finds_join(probe, context, entry, rest)
     if statement.action is :while_loop(_, _, body) {
       prove every variable: Variable {
-        count_in(body, variable) == 0 or is_written(body, variable)
+        (count_in(body, variable) > 0) == is_written(body, variable)
       } by {
         counted_is_written(body, variable)
       }
 
-      if probe.misses(parts.turn()) {
-        // The walk jumps to the start of the turn that missed.
-        head = Probe { ..probe, state: state_at(parts.head, scene) }
-        missed_join(parts.turn_start, parts.body + parts.turn_end, probe.label, scene)
-        missed_join(parts.body, parts.turn_end, probe.label, scene)
-        prove head.is_at(parts.head) and may_change(body, probe.state, head.state)
-        prove head.follows(body, parts.body, parts.after)
-        prove every inner: Choices {
-          if head.agrees(head.walk(body, inner), parts.body, parts.after) {
-            probe.agrees(
-              probe.walk_one(statement, Choice { picked: head.state, inner }),
-              steps,
-              parts.after,
-            )
-          }
-        } by {
-          if head.walk(body, inner) is :passed(state) {
-            prove Probe { ..probe, state }.is_at(parts.after)
-          }
-        }
-      } else {
-        end = Probe { ..probe, state: state_at(parts.after, scene) }
-        choice = Choice { picked: end.state, inner: :none_left }
+      end = Probe { ..probe, state: state_at(parts.after, scene) }
+      choice = Choice { picked: end.state, inner: :none_left }
+      if probe.misses(entry) {
+        prove probe.walk_one(statement, choice) is :broken
+        prove probe.agrees(probe.walk_one(statement, choice), context, parts.after)
+      } else if probe.aim is :pass and all_pass(parts.by_test, scene) {
         prove end.is_at(parts.after) and may_change(body, probe.state, end.state)
-        prove probe.agrees(probe.walk_one(statement, choice), steps, parts.after)
+        prove probe.agrees(probe.walk_one(statement, choice), context, parts.after)
+      } else {
+        prove probe.finds(rest, context)
+        turn_is_found(probe, statement, context, inner, parts, rest)
+        turn_is_fair(probe, statement, context, inner, parts)
+      }
+    }
+  }
+}
+
+// What a walk has to do in a turn, to do what it aims to in the loop other than end by its test.
+spec fn Probe.in_turn(self) -> Probe {
+  aim: Aim = match @aim {
+    :miss => :miss
+    :pass => :leave(1)
+    :leave(levels) => :leave(levels + 1)
+  }
+
+  Probe { ..self, aim }
+}
+
+proof fn turn_is_found(
+  probe: Probe,
+  statement: Statement,
+  context: Context,
+  inner: Context,
+  parts: Loop,
+  rest: [Step],
+) {
+  require statement.action is :while_loop(_, invariants, body)
+    and inner.is_inside(context, invariants, parts.exit)
+    and parts.ends_with(rest, has_break(body))
+  require every step in parts.by_test { step is :given(_) }
+  require probe.finds(rest, context),
+    not (probe.aim is :pass and all_pass(parts.by_test, probe.scene()))
+  claim probe.in_turn().finds(parts.turn(), inner)
+  claim probe.aim is :miss or has_break([statement])
+
+  prove rest == [rest[0]] + rest[1..]
+
+  finds_join(probe, context, [rest[0]], rest[1..])
+}
+
+// The walk jumps to the start of the turn, and follows it from there.
+proof fn turn_is_fair(
+  probe: Probe,
+  statement: Statement,
+  context: Context,
+  inner: Context,
+  parts: Loop,
+) {
+  require is_fair_loop(statement, context, inner, parts), probe.is_at(parts.before)
+  require probe.in_turn().finds(parts.turn(), inner)
+  require probe.aim is :miss | :pass or (probe.aim is :leave(levels) and context.has_loop(levels))
+  require statement.action is :while_loop(_, _, body)
+    and (probe.aim is :miss or covers(parts, body))
+    and every variable: Variable { (count_in(body, variable) > 0) == is_written(body, variable) }
+  claim probe.follows_one(statement, context, parts.after)
+
+  if statement.action is :while_loop(_, _, body) {
+    start = Probe { ..probe.in_turn(), state: state_at(parts.head, probe.scene()) }
+    finds_join(start, inner, parts.turn_start, parts.body + parts.turn_end)
+    finds_join(start, inner, parts.body, parts.turn_end)
+
+    // If it isn't the body that misses, then it's an invariant after the body.
+    head = Probe { ..start, aim: if start.finds(parts.body, inner) { start.aim } else { :pass } }
+    prove head.is_at(parts.head) and may_change(body, probe.state, head.state)
+    prove all_pass(parts.turn_start, probe.scene())
+    prove head.follows(body, inner, parts.after)
+    prove every choices: Choices {
+      if head.agrees(head.walk(body, choices), inner, parts.after) {
+        probe.agrees(
+          probe.walk_one(statement, Choice { picked: head.state, inner: choices }),
+          context,
+          parts.after,
+        )
+      }
+    } by {
+      walk_leaves_alone(body, head.label, head.world, head.state, choices)
+      match head.walk(body, choices) {
+        :passed(state) => prove Probe { ..probe, state }.is_at(parts.after) and probe.misses(parts.turn_end)
+        :jumped(:break_loop(1), _, state) => prove probe.aim is :pass and parts.after.stand_for(state, probe.scene(), [])
+        else => {}
       }
     }
   }
@@ -315,6 +547,7 @@ pub proof fn loop_is_fair(statement: Statement, parts: Loop, entry: [Step], asid
 
 pub proof fn task_is_fair(
   task: Task,
+  context: Context,
   assumptions: [Step],
   start: Versions,
   body: [Step],
@@ -323,9 +556,10 @@ pub proof fn task_is_fair(
 ) {
   spec steps = assumptions + (body + goals)
 
+  require identical(context.task, task) and context.loops.is_empty()
   require every variable: Variable { start.get(variable) == 0 }
   require gives_all(assumptions, task.assumptions, start),
-    is_fair(task.body, start, body, end),
+    is_fair(task.body, context, start, body, end),
     asks_only(goals, :goal, none, task.goals, end)
 
   claim is_fair_to(steps, task)
@@ -337,34 +571,19 @@ pub proof fn task_is_fair(
       }
     }
   } by {
-    probe = Probe { world, naming, label, state: world.start }
+    aim: Aim = if any_missed(body, label, Scene { world, naming }) { :miss } else { :pass }
+    probe = Probe { world, naming, label, aim, state: world.start }
     missed_join(assumptions, body + goals, label, probe.scene())
     missed_join(body, goals, label, probe.scene())
+    prove probe.follows(task.body, context, end)
     prove every choices: Choices {
-      if probe.misses(steps) and probe.agrees(probe.walk(task.body, choices), body, end) {
+      if probe.agrees(probe.walk(task.body, choices), context, end) {
         breaks(task, label, world, choices)
       }
     } by {
       if probe.walk(task.body, choices) is :passed(state) {
         prove Probe { ..probe, state }.is_at(end)
       }
-    }
-  }
-}
-
-proof fn counted_is_written(block: [Statement], variable: Variable) {
-  claim count_in(block, variable) == 0 or is_written(block, variable)
-
-  prove every statement in block {
-    count_of(statement, variable) == 0 or is_written([statement], variable)
-  } by {
-    match statement.action {
-      :assign(_, _) | :choose(_) | :assume(_) | :assert(_) | :jump(_) => {}
-      :branch(_, then, otherwise) => {
-        counted_is_written(then, variable)
-        counted_is_written(otherwise, variable)
-      }
-      :while_loop(_, _, body) => counted_is_written(body, variable)
     }
   }
 }

@@ -30,18 +30,23 @@ pub proof fn numbered_join(
   claim is_numbered(both, before, after)
 }
 
-pub proof fn numbered_loop(parts: Loop, entry: [Step], aside: Step) {
-  require aside is :aside(turn) and turn == parts.turn(), in_order(parts.before, parts.head)
+pub proof fn numbered_loop(parts: Loop, entry: [Step], rest: [Step], is_breakable: Bool) {
+  require parts.ends_with(rest, is_breakable), in_order(parts.before, parts.head)
+  require every value in parts.exit { value == parts.after.value(value.variable) }
   require is_numbered(entry, parts.before, parts.before),
     is_numbered(parts.turn_start, parts.head, parts.head),
     is_numbered(parts.body, parts.head, parts.after),
     is_numbered(parts.turn_end, parts.after, parts.after),
     is_numbered(parts.by_test, parts.after, parts.after)
-  claim is_numbered(entry + [aside] + parts.by_test, parts.before, parts.after)
+  claim is_numbered(entry + rest, parts.before, parts.after)
 
   // The parts are joined from the inside out.
   numbered_join(parts.head, parts.body, parts.after, parts.turn_end, parts.after)
   numbered_join(parts.head, parts.turn_start, parts.head, parts.body + parts.turn_end, parts.after)
-  numbered_join(parts.before, entry, parts.before, [aside], parts.after)
-  numbered_join(parts.before, entry + [aside], parts.after, parts.by_test, parts.after)
+  if not is_breakable {
+    numbered_join(parts.before, [rest[0]], parts.after, parts.by_test, parts.after)
+    prove rest == [rest[0]] + parts.by_test
+  }
+
+  numbered_join(parts.before, entry, parts.before, rest, parts.after)
 }

@@ -41,7 +41,7 @@ pub fn pull_back(task: Task) -> List<Step> {
   assumptions = givens(task.assumptions, versions)
 
   proof task_rule(task, context, assumptions, versions, body, after, goals)
-  proof converse.task_is_fair(task, assumptions, versions, body, after, goals)
+  proof converse.task_is_fair(task, context, assumptions, versions, body, after, goals)
 
   // The three parts use their versions one after another.
   proof numbered_join(versions, body, after, goals, after)
@@ -57,12 +57,12 @@ fn pull_back_block(block: [Statement], context: Context, edit versions: Versions
   }
 
   claim is_sound(block, context, versions, result, old versions)
-  claim is_fair(block, versions, result, old versions)
+  claim is_fair(block, context, versions, result, old versions)
   claim is_numbered(result, versions, old versions)
   claim steps_labels(result) == block_labels(block, context.duties())
   claim steps_size(result) <= 6 * block_size(block)
 
-  proof converse.empty_is_fair(versions)
+  proof converse.empty_is_fair(context, versions)
   var latest_first = List<Step>()
   for at, statement in reverse block {
     invariant every v: Variable {
@@ -74,14 +74,22 @@ fn pull_back_block(block: [Statement], context: Context, edit versions: Versions
 
     // The steps so far ask enough, ask no more than they should, and define only fresh values.
     invariant is_sound(block[at..], context, versions, latest_first.reversed(), old versions)
-    invariant is_fair(block[at..], versions, latest_first.reversed(), old versions)
+    invariant is_fair(block[at..], context, versions, latest_first.reversed(), old versions)
     invariant is_numbered(latest_first.reversed(), versions, old versions)
 
     spec middle = versions
     spec rest = latest_first.reversed()
     steps = pull_back_statement(statement, context, edit versions)
     proof rules.sequence_rule(block[at..], context, versions, steps, middle, rest, old versions)
-    proof converse.sequence_is_fair(block[at..], versions, steps, middle, rest, old versions)
+    proof converse.sequence_is_fair(
+      block[at..],
+      context,
+      versions,
+      steps,
+      middle,
+      rest,
+      old versions,
+    )
     proof numbered_join(versions, steps, middle, rest, old versions)
     latest_first.append(steps.reversed())
   }
@@ -100,7 +108,7 @@ fn pull_back_statement(
   }
 
   claim is_sound_one(statement, context, versions, result, old versions)
-  claim is_fair_one(statement, versions, result, old versions)
+  claim is_fair_one(statement, context, versions, result, old versions)
   claim is_numbered(result, versions, old versions)
   claim steps_labels(result) == statement_labels(statement, context.duties())
   claim steps_size(result) <= 6 * statement_size(statement)
@@ -111,13 +119,13 @@ fn pull_back_statement(
       assigned = versions.step_back(variable, 1)
       step = Step.define(assigned, versions.substitute(term))
       proof rules.assign_rule(statement, context, versions, step, old versions)
-      proof converse.simple_is_fair(statement, versions, [step], old versions)
+      proof converse.simple_is_fair(statement, context, versions, [step], old versions)
       [step]
     }
     :choose(variable) => {
       _ = versions.step_back(variable, 1)
       proof rules.choose_rule(statement, context, versions, old versions)
-      proof converse.simple_is_fair(statement, versions, [], old versions)
+      proof converse.simple_is_fair(statement, context, versions, [], old versions)
       []
     }
     :assume(test) | :assert(test) => {
@@ -130,7 +138,7 @@ fn pull_back_statement(
       }
 
       proof rules.test_rule(statement, context, versions, named, steps)
-      proof converse.simple_is_fair(statement, versions, steps, versions)
+      proof converse.simple_is_fair(statement, context, versions, steps, versions)
       steps
     }
     :branch(test, then, otherwise) => {
@@ -151,9 +159,10 @@ fn pull_back_statement(
         versions,
         old versions,
       )
-      proof converse.same_is_fair(then, versions, then_steps, end, versions, old versions)
+      proof converse.same_is_fair(then, context, versions, then_steps, end, versions, old versions)
       proof converse.same_is_fair(
         otherwise,
+        context,
         start,
         otherwise_steps,
         old versions,
@@ -164,7 +173,7 @@ fn pull_back_statement(
       step =
         Step.branch(versions.substitute(test), Frozen.of(then_steps), Frozen.of(otherwise_steps))
       proof rules.branch_rule(statement, context, versions, step, old versions)
-      proof converse.branch_is_fair(statement, versions, step, old versions)
+      proof converse.branch_is_fair(statement, context, versions, step, old versions)
       [step]
     }
     :while_loop(_, _, _) => pull_back_loop(statement, context, edit versions)
@@ -177,6 +186,8 @@ fn pull_back_statement(
 fn pull_back_jump(statement: Statement, context: Context, versions: Versions) -> List<Step> {
   proved require in_order(versions, versions)
   claim is_sound_one(statement, context, versions, result, versions)
+  claim is_fair_one(statement, context, versions, result, versions)
+  claim is_numbered(result, versions, versions)
 
   :jump(jump) = statement.action else panic("only a jump is passed in")
   source = statement.source
@@ -185,6 +196,7 @@ fn pull_back_jump(statement: Statement, context: Context, versions: Versions) ->
       exit = context.loops[levels - 1].exit
       step = Step.leave(levels, exit.map(later => versions.value(later.variable)))
       proof rules.break_rule(statement, context, versions, step)
+      proof converse.break_is_fair(statement, context, versions, step)
       return [step]
     }
     :continue_loop(levels) =>
@@ -195,6 +207,7 @@ fn pull_back_jump(statement: Statement, context: Context, versions: Versions) ->
 
   dead_end = Step.given(truth(false))
   proof rules.jump_rule(statement, context, versions, due, dead_end)
+  proof converse.jump_is_fair(statement, context, versions, due, dead_end)
   due + [dead_end]
 }
 
@@ -212,7 +225,7 @@ fn pull_back_arm(
   }
 
   claim is_sound(arm, context, versions, result, old versions)
-  claim is_fair(arm, versions, result, old versions)
+  claim is_fair(arm, context, versions, result, old versions)
   claim is_numbered(result, versions, old versions)
   claim steps_labels(result) == block_labels(arm, context.duties())
   claim steps_size(result) <= 6 * block_size(arm) + 3 * branch_writes.numbers.size
@@ -223,7 +236,7 @@ fn pull_back_arm(
   for variable, count in branch_writes.numbers {
     // Each copy moves the arm's start back, and leaves it sound.
     invariant is_sound(arm, context, versions, copies.reversed() + steps, old versions)
-    invariant is_fair(arm, versions, copies.reversed() + steps, old versions)
+    invariant is_fair(arm, context, versions, copies.reversed() + steps, old versions)
     invariant is_numbered(copies.reversed() + steps, versions, old versions)
     invariant steps_labels(copies.reversed()) == []
     invariant steps_size(copies) <= 3 * (branch_writes.numbers.size - _rest.size())
@@ -235,7 +248,7 @@ fn pull_back_arm(
       later = versions.step_back(variable, unused)
       step = Step.define(later, Term.of_shape(:value(versions.value(variable))))
       proof rules.copy_rule(arm, context, versions, step, middle, rest, old versions)
-      proof converse.copy_is_fair(arm, versions, step, middle, rest, old versions)
+      proof converse.copy_is_fair(arm, context, versions, step, middle, rest, old versions)
       proof numbered_join(versions, [step], middle, rest, old versions)
       copies.push(step)
     }
@@ -254,7 +267,7 @@ fn pull_back_loop(statement: Statement, context: Context, edit versions: Version
   }
 
   claim is_sound_one(statement, context, versions, result, old versions)
-  claim is_fair_one(statement, versions, result, old versions)
+  claim is_fair_one(statement, context, versions, result, old versions)
   claim is_numbered(result, versions, old versions)
   claim steps_labels(result) == statement_labels(statement, context.duties())
   claim steps_size(result) <= 6 * statement_size(statement)
@@ -293,8 +306,8 @@ fn pull_back_loop(statement: Statement, context: Context, edit versions: Version
   }
 
   proof loop_rule(statement, context, inner, parts, entry, rest)
-  proof converse.loop_is_fair(statement, parts, entry, rest[0])
-  proof numbered_loop(parts, entry, rest[0])
+  proof converse.loop_is_fair(statement, context, inner, parts, entry, rest)
+  proof numbered_loop(parts, entry, rest, is_breakable)
   entry + rest
 }
 

@@ -119,7 +119,9 @@ pub spec fn is_broken(
   state: State,
 ) -> Bool {
   any condition in conditions {
-    label == Label { kind, source: condition.source, jump }
+    label.kind == kind
+      and label.source == condition.source
+      and label.jump == jump
       and not holds(condition.term, Scene { world, state })
   }
 }

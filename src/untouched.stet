@@ -6,6 +6,8 @@ import ../program { Statement }
 import ./context { has_break }
 import ./meaning { State, World }
 import ./runs { Ending, Machine, run, run_one }
+import ./steps { Label }
+import ./textbook { Choice, Choices, Verdict, is_written, may_change, walk, walk_one }
 import ./versions { count_in, count_of }
 
 // True if the ending only changes what the block writes, and is only a break if the block has one.
@@ -55,6 +57,68 @@ proof fn one_leaves_alone(statement: Statement, world: World, machine: Machine, 
         }
       }
       else => {}
+    }
+  }
+}
+
+pub spec fn stays_within(verdict: Verdict, block: [Statement], start: State) -> Bool {
+  if verdict is :passed(end) | :jumped(_, _, end) { may_change(block, start, end) } else { true }
+}
+
+pub proof fn walk_leaves_alone(
+  block: [Statement],
+  label: Label,
+  world: World,
+  state: State,
+  choices: Choices,
+) {
+  claim stays_within(walk(block, label, world, state, choices), block, state)
+
+  if block.size > 0 and choices is :next(choice, rest) {
+    step_leaves_alone(block[0], label, world, state, choice)
+    prove every variable: Variable {
+      is_written(block, variable)
+        == (is_written([block[0]], variable) or is_written(block[1..], variable))
+    }
+
+    if walk_one(block[0], label, world, state, choice) is :passed(next) {
+      walk_leaves_alone(block[1..], label, world, next, rest)
+    }
+  }
+}
+
+proof fn step_leaves_alone(
+  statement: Statement,
+  label: Label,
+  world: World,
+  state: State,
+  choice: Choice,
+) {
+  claim stays_within(walk_one(statement, label, world, state, choice), [statement], state)
+
+  match statement.action {
+    :branch(_, then, otherwise) => {
+      walk_leaves_alone(then, label, world, state, choice.inner)
+      walk_leaves_alone(otherwise, label, world, state, choice.inner)
+    }
+    :while_loop(_, _, body) => walk_leaves_alone(body, label, world, choice.picked, choice.inner)
+    else => {}
+  }
+}
+
+pub proof fn counted_is_written(block: [Statement], variable: Variable) {
+  claim (count_in(block, variable) > 0) == is_written(block, variable)
+
+  prove every statement in block {
+    (count_of(statement, variable) > 0) == is_written([statement], variable)
+  } by {
+    match statement.action {
+      :assign(_, _) | :choose(_) | :assume(_) | :assert(_) | :jump(_) => {}
+      :branch(_, then, otherwise) => {
+        counted_is_written(then, variable)
+        counted_is_written(otherwise, variable)
+      }
+      :while_loop(_, _, body) => counted_is_written(body, variable)
     }
   }
 }
