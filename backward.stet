@@ -17,7 +17,7 @@ import ./src/pull_back { pull_back }
 import ./src/replay { breaks_are_real, can_go_wrong, has_loop }
 import ./src/runs { Supplies, goes_wrong }
 import ./src/simplify { simplify }
-import ./src/sizes { claim_size, task_parts, task_size }
+import ./src/sizes { breakable_loops_in, claim_size, jumps_in, task_parts, task_size }
 import ./src/steps { Label }
 import ./src/textbook { can_break }
 
@@ -102,11 +102,16 @@ pub fn claims_for(
   claim if fails :too_large(_) { task_parts(task) > max_parts }
   claim if fails :no_such_loop(source) { has_stray_jump(task.body, 0, source) }
 
-  // The number of claims is linear in the task's size, and so is the size of each, however many
-  // branches follow one another.
-  claim if succeeds { result.size <= 2 * task_size(task) } by { labels_are_few(task) }
+  // Without jumps, the number of claims is linear in the task's size, and so is the size of each,
+  // however many branches follow one another. With them, both are still bounded by a polynomial.
+  spec n = task_size(task)
+  spec jumps = jumps_in(task.body)
+  spec breakable_loops = breakable_loops_in(task.body)
+  claim if succeeds { result.size <= (2 + jumps) * n } by { labels_are_few(task) }
   claim if succeeds {
-    every one in result { claim_size(one) <= 1 + 42 * task_size(task) }
+    every one in result {
+      claim_size(one) <= 1 + 7 * ((6 + jumps) * n) * (1 + 4 * breakable_loops)
+    }
   }
 
   // Sharing can't pass off a huge task as a small one.

@@ -4,6 +4,7 @@ import ../logic { Value }
 import ../program { Condition, Statement, Task }
 import ./labels { Duties }
 import ./meaning { Scene, State }
+import ./sizes { conditions_size, task_size }
 
 // `loops` has those around a statement, from the nearest outward.
 pub data Context { task: read Task, loops: List<Frozen<Enclosing>> = [] }
@@ -13,6 +14,9 @@ pub data Context { task: read Task, loops: List<Frozen<Enclosing>> = [] }
 pub data Enclosing { invariants: List<Condition>, exit: List<Value> }
 
 pub fn Context.inside(self, take nearest: Enclosing) -> Context {
+  claim result.is_inside(self, old nearest.invariants, old nearest.exit)
+  claim result.duties() == @duties().inside(old nearest.invariants)
+
   Context { task: @task, loops: [Frozen.of(nearest)] + @loops }
 }
 
@@ -36,6 +40,16 @@ pub spec fn Context.is_inside(
 pub spec fn has_values(state: State, values: [Value], scene: Scene) -> Bool {
   every value in values {
     state.get(value.variable).as_sort(value.variable.sort) == scene.value(value)
+  }
+}
+
+// No jump needs more steps than this, apart from its own.
+pub spec fn Context.jump_size(self) -> Int { task_size(@task) }
+
+// True if the loops around a statement of this size are small enough to be the task's own.
+pub spec fn Context.has_room_for(self, size: Int) -> Bool {
+  size <= @jump_size() and every enclosing in @loops {
+    conditions_size(enclosing.invariants) <= @jump_size() and enclosing.exit.size <= @jump_size()
   }
 }
 

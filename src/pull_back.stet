@@ -16,11 +16,14 @@ import ./labels {
 import ./loop_rule {
   Loop, checks, givens_suppose, loop_rule, shows_check, supposes, supposes_test, test_supposed,
 }
-import ./mentions { are_fresh }
+import ./mentions { are_fresh, steps_mention }
 import ./numbering { is_numbered, numbered_join, numbered_loop }
 import ./records { in_order }
 import ./rules { is_sound, is_sound_one }
-import ./sizes { block_size, conditions_size, size_of, statement_size, steps_size, task_size }
+import ./sizes {
+  block_size, breakable_loops_in, breakable_loops_of, breakables_in, conditions_size, jumps_in,
+  jumps_of, size_of, statement_size, steps_size, task_size,
+}
 import ./steps { Label, Step }
 import ./task_rule { guarantees, task_rule }
 import ./versions { Versions, count_in, count_of, writes_in, writes_of }
@@ -30,7 +33,12 @@ pub fn pull_back(task: Task) -> List<Step> {
   claim is_fair_to(result, task)
   claim are_fresh(result)
   claim steps_labels(result) == task_labels(task)
-  claim steps_size(result) <= 6 * task_size(task)
+  claim every value: Value {
+    if steps_mention(result, value) { value.version <= count_in(task.body, value.variable) }
+  }
+
+  claim steps_size(result) <= (6 + jumps_in(task.body)) * task_size(task)
+  claim breakables_in(result) == breakable_loops_in(task.body)
 
   // Counting down from here leaves each variable at version 0 when the start is reached.
   var versions = writes_in(task.body)
@@ -52,6 +60,7 @@ pub fn pull_back(task: Task) -> List<Step> {
 // Moves `versions` from the end of the block to its start, as the next few functions do too.
 fn pull_back_block(block: [Statement], context: Context, edit versions: Versions) -> List<Step> {
   proved require every v: Variable { versions.get(v) >= count_in(block, v) }
+  proved require context.has_room_for(block_size(block))
   claim every v: Variable {
     versions.get(v) == (old versions).get(v) - count_in(block, v)
   }
@@ -60,7 +69,8 @@ fn pull_back_block(block: [Statement], context: Context, edit versions: Versions
   claim is_fair(block, context, versions, result, old versions)
   claim is_numbered(result, versions, old versions)
   claim steps_labels(result) == block_labels(block, context.duties())
-  claim steps_size(result) <= 6 * block_size(block)
+  claim steps_size(result) <= 6 * block_size(block) + jumps_in(block) * context.jump_size()
+  claim breakables_in(result) == breakable_loops_in(block)
 
   proof converse.empty_is_fair(context, versions)
   var latest_first = List<Step>()
@@ -70,7 +80,9 @@ fn pull_back_block(block: [Statement], context: Context, edit versions: Versions
     }
 
     invariant steps_labels(latest_first.reversed()) == block_labels(block[at..], context.duties())
-    invariant steps_size(latest_first) <= 6 * block_size(block[at..])
+    invariant steps_size(latest_first)
+      <= 6 * block_size(block[at..]) + jumps_in(block[at..]) * context.jump_size()
+    invariant breakables_in(latest_first) == breakable_loops_in(block[at..])
 
     // The steps so far ask enough, ask no more than they should, and define only fresh values.
     invariant is_sound(block[at..], context, versions, latest_first.reversed(), old versions)
@@ -103,6 +115,7 @@ fn pull_back_statement(
   edit versions: Versions,
 ) -> List<Step> {
   proved require every v: Variable { versions.get(v) >= count_of(statement, v) }
+  proved require context.has_room_for(statement_size(statement))
   claim every v: Variable {
     versions.get(v) == (old versions).get(v) - count_of(statement, v)
   }
@@ -111,7 +124,9 @@ fn pull_back_statement(
   claim is_fair_one(statement, context, versions, result, old versions)
   claim is_numbered(result, versions, old versions)
   claim steps_labels(result) == statement_labels(statement, context.duties())
-  claim steps_size(result) <= 6 * statement_size(statement)
+  claim steps_size(result)
+    <= 6 * statement_size(statement) + jumps_of(statement) * context.jump_size()
+  claim breakables_in(result) == breakable_loops_of(statement)
 
   // Each case cites two lemmas, one that its steps ask enough and one that they ask no more.
   match statement.action {
@@ -184,10 +199,13 @@ fn pull_back_statement(
 // A jump shows what's due where it lands. No run goes on to the next statement, so that's given
 // `false`. A break instead hands what's known here to the end of its loop.
 fn pull_back_jump(statement: Statement, context: Context, versions: Versions) -> List<Step> {
-  proved require in_order(versions, versions)
+  proved require in_order(versions, versions), context.has_room_for(0)
   claim is_sound_one(statement, context, versions, result, versions)
   claim is_fair_one(statement, context, versions, result, versions)
   claim is_numbered(result, versions, versions)
+  claim steps_labels(result) == statement_labels(statement, context.duties())
+  claim statement.action is :jump(_) and steps_size(result) <= 1 + context.jump_size()
+  claim breakables_in(result) == 0
 
   :jump(jump) = statement.action else panic("only a jump is passed in")
   source = statement.source
@@ -220,6 +238,7 @@ fn pull_back_arm(
   edit versions: Versions,
 ) -> List<Step> {
   proved require every v: Variable { versions.get(v) >= branch_writes.get(v) >= count_in(arm, v) }
+  proved require context.has_room_for(block_size(arm))
   claim every v: Variable {
     versions.get(v) == (old versions).get(v) - branch_writes.get(v)
   }
@@ -228,7 +247,9 @@ fn pull_back_arm(
   claim is_fair(arm, context, versions, result, old versions)
   claim is_numbered(result, versions, old versions)
   claim steps_labels(result) == block_labels(arm, context.duties())
-  claim steps_size(result) <= 6 * block_size(arm) + 3 * branch_writes.numbers.size
+  claim steps_size(result)
+    <= 6 * block_size(arm) + 3 * branch_writes.numbers.size + jumps_in(arm) * context.jump_size()
+  claim breakables_in(result) == breakable_loops_in(arm)
 
   arm_writes = writes_in(arm)
   steps = pull_back_block(arm, context, edit versions)
@@ -240,6 +261,7 @@ fn pull_back_arm(
     invariant is_numbered(copies.reversed() + steps, versions, old versions)
     invariant steps_labels(copies.reversed()) == []
     invariant steps_size(copies) <= 3 * (branch_writes.numbers.size - _rest.size())
+    invariant breakables_in(copies) == 0
 
     unused = count - arm_writes.get(variable)
     if unused > 0 {
@@ -262,6 +284,7 @@ fn pull_back_arm(
 // it got to are the exit's too.
 fn pull_back_loop(statement: Statement, context: Context, edit versions: Versions) -> List<Step> {
   proved require every v: Variable { versions.get(v) >= count_of(statement, v) }
+  proved require context.has_room_for(statement_size(statement))
   claim every v: Variable {
     versions.get(v) == (old versions).get(v) - count_of(statement, v)
   }
@@ -270,7 +293,9 @@ fn pull_back_loop(statement: Statement, context: Context, edit versions: Version
   claim is_fair_one(statement, context, versions, result, old versions)
   claim is_numbered(result, versions, old versions)
   claim steps_labels(result) == statement_labels(statement, context.duties())
-  claim steps_size(result) <= 6 * statement_size(statement)
+  claim steps_size(result)
+    <= 6 * statement_size(statement) + jumps_of(statement) * context.jump_size()
+  claim breakables_in(result) == breakable_loops_of(statement)
 
   :while_loop(test, invariants, body) = statement.action else never
   by_test = givens_at_test(invariants, test, false, versions)
@@ -308,6 +333,10 @@ fn pull_back_loop(statement: Statement, context: Context, edit versions: Version
   proof loop_rule(statement, context, inner, parts, entry, rest)
   proof converse.loop_is_fair(statement, context, inner, parts, entry, rest)
   proof numbered_loop(parts, entry, rest, is_breakable)
+  proof labels_join(parts.body, parts.turn_end)
+  proof labels_join(parts.turn_start, parts.body + parts.turn_end)
+  proof labels_join(entry, rest)
+  prove steps_labels(rest) == block_labels(body, inner.duties()) + steps_labels(parts.turn_end)
   entry + rest
 }
 
@@ -324,6 +353,7 @@ fn givens_at_test(
   claim is_numbered(result, versions, versions)
   claim steps_labels(result) == []
   claim steps_size(result) <= conditions_size(invariants) + size_of(test) + 1
+  claim breakables_in(result) == 0
 
   steps = givens(invariants, versions)
   named = versions.substitute(test)
@@ -340,6 +370,7 @@ fn givens(conditions: [Condition], versions: Versions) -> List<Step> {
   claim is_numbered(result, versions, versions)
   claim steps_labels(result) == []
   claim steps_size(result) == conditions_size(conditions)
+  claim breakables_in(result) == 0
 
   steps = conditions.map(condition => Step.given(versions.substitute(condition.term)))
   proof givens_suppose(steps, conditions, versions)
@@ -353,6 +384,7 @@ fn shows(kind: Kind, jump: Text?, conditions: [Condition], versions: Versions) -
   claim is_numbered(result, versions, versions)
   claim steps_labels(result) == condition_labels(kind, jump, conditions)
   claim steps_size(result) == conditions_size(conditions)
+  claim breakables_in(result) == 0
 
   steps = conditions.map(condition => {
     label = Label { kind, source: condition.source, jump }

@@ -3,6 +3,7 @@
 import ../backward { Claim }
 import ../logic { Term }
 import ../program { Condition, Statement, Task }
+import ./context { has_break }
 import ./steps { Step }
 
 pub spec fn size_of(term: Term) -> Int {
@@ -33,7 +34,7 @@ pub spec fn conditions_size(conditions: [Condition]) -> Int {
 }
 
 pub spec fn block_size(block: [Statement]) -> Int {
-  claim result >= 0
+  claim result >= 0 and result >= writers_in(block)
 
   block.sum(statement => statement_size(statement))
 }
@@ -41,7 +42,7 @@ pub spec fn block_size(block: [Statement]) -> Int {
 // A statement's size is that of its terms and blocks, except that a write counts once more for each
 // branch that it's inside.
 pub spec fn statement_size(statement: Statement) -> Int {
-  claim result >= 1
+  claim result >= 1 and result >= writers_of(statement)
 
   1 + match statement.action {
     :choose(_) | :jump(_) => 0
@@ -64,6 +65,41 @@ pub spec fn writers_of(statement: Statement) -> Int {
     :assume(_) | :assert(_) | :jump(_) => 0
     :branch(_, then, otherwise) => writers_in(then) + writers_in(otherwise)
     :while_loop(_, _, body) => writers_in(body)
+  }
+}
+
+// The number of jumps, at any depth.
+pub spec fn jumps_in(block: [Statement]) -> Int {
+  claim result >= 0
+
+  block.sum(statement => jumps_of(statement))
+}
+
+pub spec fn jumps_of(statement: Statement) -> Int {
+  claim result >= 0
+
+  match statement.action {
+    :assign(_, _) | :choose(_) | :assume(_) | :assert(_) => 0
+    :branch(_, then, otherwise) => jumps_in(then) + jumps_in(otherwise)
+    :while_loop(_, _, body) => jumps_in(body)
+    :jump(_) => 1
+  }
+}
+
+// The number of loops that have a break in them, at any depth.
+pub spec fn breakable_loops_in(block: [Statement]) -> Int {
+  claim result >= 0
+
+  block.sum(statement => breakable_loops_of(statement))
+}
+
+pub spec fn breakable_loops_of(statement: Statement) -> Int {
+  claim result >= 0
+
+  match statement.action {
+    :assign(_, _) | :choose(_) | :assume(_) | :assert(_) | :jump(_) => 0
+    :branch(_, then, otherwise) => breakable_loops_in(then) + breakable_loops_in(otherwise)
+    :while_loop(_, _, body) => breakable_loops_in(body) + if has_break(body) { 1 } else { 0 }
   }
 }
 
@@ -108,6 +144,23 @@ pub spec fn step_size(step: Step) -> Int {
     :branch(test, then, otherwise) => 3 + size_of(test) + steps_size(then) + steps_size(otherwise)
     :aside(inner) => steps_size(inner)
     :leave(_, values) => 1 + values.size
-    :breakable(turn, by_test, _) => 1 + steps_size(turn) + steps_size(by_test)
+    :breakable(turn, by_test, _) => 3 + steps_size(turn) + steps_size(by_test)
+  }
+}
+
+pub spec fn breakables_in(steps: [Step]) -> Int {
+  claim result >= 0
+
+  steps.sum(step => breakables_of(step))
+}
+
+pub spec fn breakables_of(step: Step) -> Int {
+  claim result >= 0
+
+  match step {
+    :define(_, _) | :given(_) | :show(_, _) | :leave(_, _) => 0
+    :branch(_, then, otherwise) => breakables_in(then) + breakables_in(otherwise)
+    :aside(inner) => breakables_in(inner)
+    :breakable(turn, _, _) => 1 + breakables_in(turn)
   }
 }
