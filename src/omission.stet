@@ -8,6 +8,7 @@ import ../logic { Term, Value }
 import ./arrays { same_items_same_array }
 import ./meaning { Naming, Scene, holds, meaning }
 import ./mentions { are_fresh, mentions, step_defines, step_mentions, steps_define }
+import ./renaming { same_meaning, same_step }
 import ./steps { Step, all_pass, passes }
 
 // True if the steps pass under this naming, which only changes values that they define and that
@@ -46,56 +47,6 @@ pub spec fn is_within(term: Term, values: Set<Value>) -> Bool {
 pub spec fn is_subset(some_values: Set<Value>, values: Set<Value>) -> Bool {
   every value: Value {
     if some_values.has(value) { values.has(value) }
-  }
-}
-
-proof fn same_meaning(term: Term, scene: Scene, naming: Naming) {
-  require every value: Value {
-    if mentions(term, value) { scene.renamed(naming).value(value) == scene.value(value) }
-  }
-
-  claim meaning(term, scene.renamed(naming)) == meaning(term, scene)
-
-  match term.shape {
-    :number(_) | :truth(_) | :variable(_) => {}
-    :value(value) => prove mentions(term, value)
-    :apply(_, operands) => prove every operand in operands {
-      meaning(operand, scene.renamed(naming)) == meaning(operand, scene)
-    } by {
-      same_meaning(operand, scene, naming)
-    }
-    :quantify(_, bound, body) => prove every one in scene.world.domain {
-      meaning(body, scene.renamed(naming).set(bound, one)) == meaning(body, scene.set(bound, one))
-    } by {
-      same_meaning(body, scene.set(bound, one), naming)
-    }
-  }
-}
-
-proof fn same_passing(step: Step, scene: Scene, naming: Naming) {
-  require every value: Value {
-    if step_mentions(step, value) { scene.renamed(naming).value(value) == scene.value(value) }
-  }
-
-  claim passes(step, scene.renamed(naming)) == passes(step, scene)
-
-  match step {
-    :define(_, term) | :given(term) => same_meaning(term, scene, naming)
-    :show(_, _) | :aside(_) | :leave(_, _) | :breakable(_, _, _) => {}
-    :branch(test, then, otherwise) => {
-      same_meaning(test, scene, naming)
-      prove every inner in then {
-        passes(inner, scene.renamed(naming)) == passes(inner, scene)
-      } by {
-        same_passing(inner, scene, naming)
-      }
-
-      prove every inner in otherwise {
-        passes(inner, scene.renamed(naming)) == passes(inner, scene)
-      } by {
-        same_passing(inner, scene, naming)
-      }
-    }
   }
 }
 
@@ -216,7 +167,7 @@ pub proof fn one_more_summed_up(
             and not (step_mentions(steps[0], value) and steps_define(steps[1..], value))
         }
 
-        same_passing(steps[0], middle, last)
+        same_step(steps[0], middle, last)
       }
     }
   }

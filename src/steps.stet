@@ -62,6 +62,9 @@ pub spec fn leaves(step: Step, levels: Int, exit: [Value], scene: Scene) -> Bool
   }
 }
 
+// Where a break may go, for a claim about every such place.
+pub spec data Target { levels: Int, exit: List<Value> }
+
 pub spec fn arrive(values: [Value], exit: [Value], scene: Scene) -> Bool {
   every at, value in values {
     at < exit.size and scene.value(exit[at]) == scene.value(value)
