@@ -20,6 +20,7 @@ import ./src/simplify { simplify }
 import ./src/sizes { breakable_loops_in, claim_size, jumps_in, task_parts, task_size }
 import ./src/steps { Label }
 import ./src/textbook { can_break }
+import ./src/untouched { unused_is_unwritten }
 
 // A native program's stack was measured to hold four times this depth.
 pub const default_max_nesting = 5000
@@ -119,6 +120,7 @@ pub fn claims_for(
 
   unused = inspect.inspect(task, max_nesting, max_parts)
   pulled = pull_back(task)
+  proof unused_is_unwritten(task.body, unused)
   steps = if contains_break(task.body) { flatten(pulled, unused) } else { pulled }
   simplified = simplify(steps)
   claims = collect(simplified)

@@ -1,27 +1,81 @@
-// Replaces each loop that has a break with one fact, which lists the ways that it can have ended.
-//
-// Each way is a path through the loop's last turn. Paths share their beginnings, and writing each
-// one out would double the fact at every branch and every inner loop. So wherever a path forks, the
-// condition for getting that far is given a name such as reached@1, and both sides start from that.
-// The names follow one another, so the terms get no deeper however many breaks are in a row.
+// Replaces each loop that has a break with an aside for its turn, and a fact about how it ended.
+// The passes that follow then know nothing of breaks.
 
-import ../logic { Term, Value, Variable, truth }
-import ./fold { all_of, any_of, opposite }
-import ./steps { Step }
+import ../logic { Value, Variable, truth }
+import ./labels { step_labels, steps_labels }
+import ./matching { can_miss }
+import ./meaning { Naming, Scene, World }
+import ./mentions { are_fresh, is_fresh_in, steps_define, steps_mention }
+import ./names { Names, names_can_hold }
+import ./renaming { same_steps }
+import ./sizes { breakables_in, breakables_of, step_size, steps_size }
+import ./steps { Label, Step, all_pass, all_shown, any_missed, missed_join, passes }
+import ./ways_out { condition_to_pass }
 
-// The names are versions of `unused`, which is a boolean variable that the steps don't write.
+// The names that this needs are later versions of `unused`, which is a boolean.
 pub fn flatten(steps: [Step], unused: Variable) -> List<Step> {
-  var names = Names { variable: unused }
-  flatten_block(steps, edit names)
+  proved require every value: Value {
+    if steps_mention(steps, value) and value.variable == unused { value.version <= 0 }
+  }
+
+  claim every world: World {
+    if every naming: Naming { all_shown(result, Scene { world, naming }) } {
+      every naming: Naming { all_shown(steps, Scene { world, naming }) }
+    }
+  }
+
+  claim every world: World {
+    every label: Label {
+      can_miss(result, label, world) == can_miss(steps, label, world)
+    }
+  }
+
+  claim if are_fresh(steps) { are_fresh(result) }
+  claim steps_labels(result) == steps_labels(steps)
+  claim steps_size(result) <= steps_size(steps) * (1 + 4 * breakables_in(steps))
+
+  var names = Names(unused)
+  spec no_names = names
+  flat = flatten_block(steps, edit names)
+  proof names_are_harmless(flat, steps, no_names, names)
+  proof repeats_are_few(steps, steps_size(steps))
+  flat
 }
 
 fn flatten_block(steps: [Step], edit names: Names) -> List<Step> {
+  proved require has_no_names(steps, names)
+  claim names.extend(old names)
+  claim stands_for(result, steps, old names, names)
+  claim stays_fresh(result, steps, old names, names)
+  claim steps_labels(result) == steps_labels(steps)
+  claim steps_size(result) <= steps_size(steps) + 4 * repeated_in(steps)
+
   var flat = List<Step>()
-  for step in steps { flat.append(flatten_step(step, edit names)) }
+  for at, step in steps {
+    invariant names.extend(old names)
+    invariant stands_for(flat, steps[..at], old names, names)
+    invariant stays_fresh(flat, steps[..at], old names, names)
+    invariant steps_labels(flat) == steps_labels(steps[..at])
+    invariant steps_size(flat) <= steps_size(steps[..at]) + 4 * repeated_in(steps[..at])
+
+    spec middle = names
+    more = flatten_step(step, edit names)
+    proof flat_join(flat, more, steps[..at], [step], old names, middle, names)
+    prove steps[..at + 1] == steps[..at] + [step]
+    flat.append(more)
+  }
+
   flat
 }
 
 fn flatten_step(step: Step, edit names: Names) -> List<Step> {
+  proved require has_no_names([step], names)
+  claim names.extend(old names)
+  claim stands_for(result, [step], old names, names)
+  claim stays_fresh(result, [step], old names, names)
+  claim steps_labels(result) == step_labels(step)
+  claim steps_size(result) <= step_size(step) + 4 * repeated_of(step)
+
   match step {
     :define(_, _) | :given(_) | :show(_, _) => [step]
     :branch(test, then, otherwise) => {
@@ -34,98 +88,220 @@ fn flatten_step(step: Step, edit names: Names) -> List<Step> {
     :leave(_, _) => [:given(truth(false))]
     :breakable(turn, _, _) => {
       aside = Step.aside(Frozen.of(flatten_block(turn, edit names)))
-      [aside] + ways_to_end(step, edit names)
+      spec middle = names
+      ending = given_to_pass(step, edit names)
+      proof loop_is_flat(step, aside, ending, old names, middle, names)
+      [aside] + ending
     }
   }
 }
 
-// Gives that a loop has ended, after defining the names that this needs.
-fn ways_to_end(step: Step, edit names: Names) -> List<Step> {
-  first = names.definitions.size
-  var path = List<Term>()
-  _ = trace_step(step, edit path, edit names)
-  names.definitions[first..] + [Step.given(all_of(path))]
+// Gives that the step has passed, after defining the names that this needs.
+fn given_to_pass(step: Step, edit names: Names) -> List<Step> {
+  proved require has_no_names([step], names)
+  claim names.extend(old names)
+  claim passes_for(result, step, old names, names)
+  claim steps_labels(result) == []
+  claim steps_size(result) <= 3 * step_size(step) + 1
+
+  earlier = names.definitions.size
+  last = Step.given(condition_to_pass(step, edit names))
+  definitions = names.since(earlier)
+  prove names.definitions == (old names).definitions + definitions
+  prove every scene: Scene {
+    all_pass(definitions, scene) == names.hold_since(old names, scene)
+  }
+
+  prove every value: Value {
+    steps_mention(definitions, value) == names.mention_since(old names, value)
+  }
+
+  definitions + [last]
 }
 
-type Names { variable: Variable, definitions: List<Step> = [] }
+// The rest is only for proofs.
 
-// Returns a new name for a condition. Simplifying drops those that are short or aren't needed.
-fn Names.add(edit self, condition: Term) -> Term {
-  name = Value { variable: @variable, version: @definitions.size + 1 }
-  @definitions.push(:define(name, condition))
-  Term.of_shape(:value(name))
+spec fn has_no_names(steps: [Step], names: Names) -> Bool {
+  every value: Value { not (steps_mention(steps, value) and names.is_name(value)) }
 }
 
-// A break that hasn't yet come to the end of its loop, and the condition for taking it.
-data Break { levels: Int, values: List<Value>, condition: Term }
-
-// Extends `path`, the conditions for getting to these steps, to those for getting past them.
-// Returns the breaks that go out of them.
-fn trace_block(steps: [Step], edit path: List<Term>, edit names: Names) -> List<Break> {
-  var breaks = List<Break>()
-  for step in steps { breaks.append(trace_step(step, edit path, edit names)) }
-  breaks
+// True if the flat steps pass or miss only where the others do, and do so wherever the new names
+// hold.
+spec fn stands_for(flat: [Step], steps: [Step], earlier: Names, names: Names) -> Bool {
+  every scene: Scene {
+    (all_pass(steps, scene) or not all_pass(flat, scene))
+      and (every label: Label {
+        any_missed(steps, label, scene) or not any_missed(flat, label, scene)
+      })
+      and (not names.hold_since(earlier, scene) or are_alike(flat, steps, scene))
+  }
 }
 
-fn trace_step(step: Step, edit path: List<Term>, edit names: Names) -> List<Break> {
+spec fn are_alike(flat: [Step], steps: [Step], scene: Scene) -> Bool {
+  all_pass(flat, scene) == all_pass(steps, scene)
+    and all_shown(flat, scene) == all_shown(steps, scene)
+    and every label: Label {
+      any_missed(flat, label, scene) == any_missed(steps, label, scene)
+    }
+}
+
+// True if the flat steps add only names, and define each of them before it's used.
+spec fn stays_fresh(flat: [Step], steps: [Step], earlier: Names, names: Names) -> Bool {
+  every value: Value {
+    if names.is_name(value) {
+      is_fresh_in(flat, value)
+        and not (steps_mention(flat, value) and names.lack(value))
+        and not (steps_define(flat, value) and earlier.have(value))
+    } else {
+      (is_fresh_in(flat, value) or not is_fresh_in(steps, value))
+        and (steps_mention(steps, value) or not steps_mention(flat, value))
+        and (steps_define(steps, value) or not steps_define(flat, value))
+    }
+  }
+}
+
+// True if the flat steps show nothing, define only new names, and pass where the step and they do.
+spec fn passes_for(flat: [Step], step: Step, earlier: Names, names: Names) -> Bool {
+  (every one in flat { one is :define(_, _) | :given(_) })
+    and (every scene: Scene {
+      all_pass(flat, scene) == (passes(step, scene) and names.hold_since(earlier, scene))
+    })
+    and every value: Value {
+      is_fresh_in(flat, value)
+        and (not steps_mention(flat, value) or steps_mention([step], value) or names.have(value))
+        and (not steps_define(flat, value) or earlier.lack(value))
+    }
+}
+
+proof fn flat_join(
+  first: [Step],
+  second: [Step],
+  steps: [Step],
+  more: [Step],
+  earlier: Names,
+  middle: Names,
+  names: Names,
+) {
+  require middle.extend(earlier), names.extend(middle)
+  require stands_for(first, steps, earlier, middle), stands_for(second, more, middle, names)
+  require stays_fresh(first, steps, earlier, middle), stays_fresh(second, more, middle, names)
+  claim stands_for(first + second, steps + more, earlier, names)
+  claim stays_fresh(first + second, steps + more, earlier, names)
+
+  prove every scene: Scene {
+    if names.hold_since(earlier, scene) {
+      middle.hold_since(earlier, scene) and names.hold_since(middle, scene)
+    }
+  }
+
+  prove every scene: Scene {
+    every label: Label {
+      any_missed(first + second, label, scene)
+          == (any_missed(first, label, scene)
+            or (all_pass(first, scene) and any_missed(second, label, scene)))
+        and any_missed(steps + more, label, scene)
+          == (any_missed(steps, label, scene)
+            or (all_pass(steps, scene) and any_missed(more, label, scene)))
+    }
+  } by {
+    missed_join(first, second, label, scene)
+    missed_join(steps, more, label, scene)
+  }
+}
+
+proof fn loop_is_flat(
+  step: Step,
+  aside: Step,
+  ending: [Step],
+  earlier: Names,
+  middle: Names,
+  names: Names,
+) {
+  require middle.extend(earlier), names.extend(middle), has_no_names([step], names)
+  require step is :breakable(turn, _, _)
+    and aside is :aside(flat)
+    and stands_for(flat, turn, earlier, middle)
+    and stays_fresh(flat, turn, earlier, middle)
+  require passes_for(ending, step, middle, names)
+  claim stands_for([aside] + ending, [step], earlier, names)
+  claim stays_fresh([aside] + ending, [step], earlier, names)
+
+  prove every scene: Scene {
+    if names.hold_since(earlier, scene) {
+      middle.hold_since(earlier, scene) and names.hold_since(middle, scene)
+    }
+  }
+}
+
+// Any values can be completed so that the names hold, and the steps can't tell the difference.
+proof fn names_are_harmless(flat: [Step], steps: [Step], no_names: Names, names: Names) {
+  require has_no_names(steps, names), stands_for(flat, steps, no_names, names)
+  claim every world: World {
+    every naming: Naming {
+      any completed: Naming {
+        is_like(flat, Scene { world, naming: completed }, steps, Scene { world, naming })
+      }
+    }
+  }
+
+  prove every world: World {
+    every naming: Naming {
+      scene = Scene { world, naming }
+      is_like(
+        flat,
+        Scene { world, naming: names.completed(scene, names.definitions.size) },
+        steps,
+        scene,
+      )
+    }
+  } by {
+    start = Scene { world, naming }
+    completed = names.completed(start, names.definitions.size)
+    names_can_hold(names, start, names.definitions.size)
+    same_steps(steps, start, completed)
+    prove names.hold_since(no_names, start.renamed(completed))
+  }
+}
+
+spec fn is_like(flat: [Step], completed: Scene, steps: [Step], scene: Scene) -> Bool {
+  all_shown(flat, completed) == all_shown(steps, scene) and every label: Label {
+    any_missed(flat, label, completed) == any_missed(steps, label, scene)
+  }
+}
+
+// The total size of the loops that have a break, each of which is written out once more as a fact.
+spec fn repeated_in(steps: [Step]) -> Int { steps.sum(step => repeated_of(step)) }
+
+spec fn repeated_of(step: Step) -> Int {
   match step {
-    :define(value, term) => path.push(equation(value, term))
-    :given(term) => path.push(term)
-    :show(_, _) | :aside(_) => {}
-    :branch(test, then, otherwise) => {
-      start = names.add(all_of(path))
-      var then_path: List<Term> = [start, test]
-      var otherwise_path: List<Term> = [start, opposite(test)]
-      then_breaks = trace_block(then, edit then_path, edit names)
-      otherwise_breaks = trace_block(otherwise, edit otherwise_path, edit names)
-      path = [any_of([all_of(then_path), all_of(otherwise_path)])]
-      return then_breaks + otherwise_breaks
-    }
-    :leave(levels, values) => {
-      taken = Break { levels, values, condition: all_of(path) }
-      path = [truth(false)]
-      return [taken]
-    }
-    :breakable(turn, by_test, exit) => {
-      start = names.add(all_of(path))
-      var turn_path: List<Term> = [start]
-      var test_path: List<Term> = [start]
-      breaks = trace_block(turn, edit turn_path, edit names)
-      _ = trace_block(by_test, edit test_path, edit names)
-      var endings: List<Term> = [all_of(test_path)]
-      outward = land(breaks, exit, edit endings)
-      path = [any_of(endings)]
-      return outward
-    }
+    :define(_, _) | :given(_) | :show(_, _) | :leave(_, _) => 0
+    :branch(_, then, otherwise) => repeated_in(then) + repeated_in(otherwise)
+    :aside(inner) => repeated_in(inner)
+    :breakable(turn, _, _) => step_size(step) + repeated_in(turn)
   }
-
-  []
 }
 
-// Adds an ending for each break that goes just to the end of this loop, and returns the others.
-fn land(take breaks: List<Break>, exit: [Value], edit endings: List<Term>) -> List<Break> {
-  var outward = List<Break>()
-  for taken in take breaks {
-    if taken.levels == 1 {
-      endings.push(arrival(taken, exit))
-    } else if taken.levels > 1 {
-      outward.push(Break { ..taken, levels: taken.levels - 1 })
+proof fn repeats_are_few(steps: [Step], limit: Int) {
+  require steps_size(steps) <= limit
+  claim repeated_in(steps) <= breakables_in(steps) * limit
+
+  if steps.size > 0 {
+    few_in_step(steps[0], limit)
+    repeats_are_few(steps[1..], limit)
+  }
+}
+
+proof fn few_in_step(step: Step, limit: Int) {
+  require step_size(step) <= limit
+  claim repeated_of(step) <= breakables_of(step) * limit
+
+  match step {
+    :define(_, _) | :given(_) | :show(_, _) | :leave(_, _) => {}
+    :branch(_, then, otherwise) => {
+      repeats_are_few(then, limit)
+      repeats_are_few(otherwise, limit)
     }
+    :aside(inner) => repeats_are_few(inner, limit)
+    :breakable(turn, _, _) => repeats_are_few(turn, limit)
   }
-
-  outward
-}
-
-// Says that the break is taken, and that the values after its loop are those that it left with.
-fn arrival(taken: Break, exit: [Value]) -> Term {
-  var facts: List<Term> = [taken.condition]
-  for at, value in taken.values {
-    if exit[at] != value { facts.push(equation(exit[at], Term.of_shape(:value(value)))) }
-  }
-
-  all_of(facts)
-}
-
-fn equation(value: Value, term: Term) -> Term {
-  Term.of_shape(:apply(:equal, [Term.of_shape(:value(value)), term]))
 }

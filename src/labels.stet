@@ -2,7 +2,7 @@
 
 import ../backward { Claim, Kind }
 import ../program { Condition, Statement, Task }
-import ./sizes { block_size, conditions_size, jumps_in, jumps_of, statement_size, task_size }
+import ./sizes { block_size, jumps_in, jumps_of, statement_size, task_size }
 import ./steps { Label, Step }
 
 // The conditions that the jumps in a block can be checked against. `invariants` has those of each

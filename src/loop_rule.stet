@@ -7,7 +7,7 @@ import ./meaning { Naming, Scene, holds }
 import ./records { Record, explains_both, explains_early, in_order, shows_first, shows_second }
 import ./rules { Trial, is_sound, is_sound_one, reads }
 import ./runs { Machine, all_hold, is_true, run, run_one }
-import ./steps { Step, all_shown, is_shown }
+import ./steps { Step, all_shown }
 import ./untouched { run_leaves_alone }
 import ./versions { Versions, count_in }
 

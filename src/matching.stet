@@ -6,7 +6,7 @@ import ../logic { Term, Value }
 import ./labels { label_of }
 import ./meaning { Naming, Scene, World, holds }
 import ./mentions { are_fresh, fresh_join, is_fresh_in, is_made_from }
-import ./steps { Label, Step, all_pass, any_missed, miss_alike, missed_join }
+import ./steps { Label, Step, all_pass, any_missed, miss_alike }
 
 pub spec fn any_false(claims: [Claim], label: Label, scene: Scene) -> Bool {
   claims.any(one => label_of(one) == label and not one.is_true(scene))

@@ -1,8 +1,8 @@
 // A lemma for each kind of statement, which says that the steps made for it are sound.
 
-import ../logic { Term, Value, Variable }
+import ../logic { Term, Variable }
 import ../program { Statement }
-import ./context { Context, has_values }
+import ./context { Context }
 import ./loop_rule { checks }
 import ./meaning { Naming, Scene, World, holds, meaning }
 import ./records { Record, explains_both, explains_early, in_order, shows_first, shows_second }

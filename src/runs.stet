@@ -1,6 +1,6 @@
 // What it means to run a task. Like meaning.stet, this is only for proofs.
 
-import ../logic { Term, Variable }
+import ../logic { Term }
 import ../program { Condition, Jump, Statement, Task }
 import ./meaning { Datum, Scene, State, World, holds, meaning }
 

@@ -4,10 +4,7 @@ import ../logic { Term, Value, Variable }
 import ./fold { fold, fold_quantifier }
 import ./labels { step_labels, steps_labels }
 import ./meaning { Datum, Scene, meaning }
-import ./mentions {
-  are_fresh, fresh_join, is_fresh_at, is_fresh_in, mentions, step_defines, step_mentions,
-  steps_define, steps_mention,
-}
+import ./mentions { are_fresh, is_fresh_in, mentions, step_mentions, steps_define, steps_mention }
 import ./sizes { size_of, step_size, steps_size }
 import ./steps { Step, all_pass, all_shown, is_shown, miss_alike, passes }
 

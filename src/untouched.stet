@@ -5,6 +5,7 @@ import ../logic { Variable }
 import ../program { Statement }
 import ./context { has_break }
 import ./meaning { State, World }
+import ./problems { block_uses }
 import ./runs { Ending, Machine, run, run_one }
 import ./steps { Label }
 import ./textbook { Choice, Choices, Verdict, is_written, may_change, walk, walk_one }
@@ -119,6 +120,23 @@ pub proof fn counted_is_written(block: [Statement], variable: Variable) {
         counted_is_written(otherwise, variable)
       }
       :while_loop(_, _, body) => counted_is_written(body, variable)
+    }
+  }
+}
+
+pub proof fn unused_is_unwritten(block: [Statement], variable: Variable) {
+  claim count_in(block, variable) == 0 or block_uses(block, :variable(variable))
+
+  prove every statement in block {
+    count_of(statement, variable) == 0 or block_uses([statement], :variable(variable))
+  } by {
+    match statement.action {
+      :assign(_, _) | :choose(_) | :assume(_) | :assert(_) | :jump(_) => {}
+      :branch(_, then, otherwise) => {
+        unused_is_unwritten(then, variable)
+        unused_is_unwritten(otherwise, variable)
+      }
+      :while_loop(_, _, body) => unused_is_unwritten(body, variable)
     }
   }
 }
