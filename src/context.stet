@@ -43,10 +43,10 @@ pub spec fn has_values(state: State, values: [Value], scene: Scene) -> Bool {
   }
 }
 
-// No jump needs more steps than this, apart from its own.
+// A bound on the size of what any one jump shows, or hands to the end of its loop.
 pub spec fn Context.jump_size(self) -> Int { task_size(@task) }
 
-// True if the loops around a statement of this size are small enough to be the task's own.
+// True if a statement of this size, and the loops around it, are no larger than the whole task.
 pub spec fn Context.has_room_for(self, size: Int) -> Bool {
   size <= @jump_size() and every enclosing in @loops {
     conditions_size(enclosing.invariants) <= @jump_size() and enclosing.exit.size <= @jump_size()

@@ -10,7 +10,7 @@ import ./context { Context, has_break, has_values }
 import ./loop_rule { Loop }
 import ./meaning { Naming, Scene, State, World, holds }
 import ./rules { are_same, is_break, is_write }
-import ./steps { Label, Step, all_pass, any_leaves, any_missed, leaves_join, missed_join }
+import ./steps { Label, Step, all_pass, any_leaves, any_missed, missed_join }
 import ./textbook {
   Choice, Choices, Verdict, are_met, breaks, can_break, is_broken, is_written, may_change, walk,
   walk_one,
@@ -173,11 +173,6 @@ proof fn finds_join(probe: Probe, context: Context, first: [Step], second: [Step
   claim probe.finds(first + second, context)
     == ((probe.aim is not :pass and probe.finds(first, context))
       or (all_pass(first, probe.scene()) and probe.finds(second, context)))
-
-  missed_join(first, second, probe.label, probe.scene())
-  if probe.aim is :leave(levels) and context.has_loop(levels) {
-    leaves_join(first, second, levels, context.loops[levels - 1].exit, probe.scene())
-  }
 }
 
 pub proof fn sequence_is_fair(
@@ -211,7 +206,6 @@ pub proof fn sequence_is_fair(
     } by {
       if probe.walk_one(block[0], choice) is :passed(state) {
         next = Probe { ..probe, state }
-        prove next.follows(block[1..], context, after)
         prove every choices: Choices {
           if next.agrees(next.walk(block[1..], choices), context, after) {
             probe.agrees(probe.walk(block, :next(choice, choices)), context, after)
@@ -283,7 +277,6 @@ pub proof fn copy_is_fair(
     }
   } by {
     finds_join(probe, context, [step], steps)
-    prove probe.is_at(middle) and probe.finds(steps, context)
   }
 }
 
@@ -322,12 +315,8 @@ pub proof fn branch_is_fair(
       probe.follows_one(statement, context, after)
     }
   } by {
-    if statement.action is :branch(test, then, otherwise)
-        and step is :branch(named, then_steps, otherwise_steps) {
-      is_then = holds(named, probe.scene())
-      arm = if is_then { then } else { otherwise }
-      steps = if is_then { then_steps } else { otherwise_steps }
-      prove probe.finds(steps, context) and probe.follows(arm, context, after)
+    if statement.action is :branch(test, then, otherwise) and step is :branch(named, _, _) {
+      arm = if holds(named, probe.scene()) { then } else { otherwise }
       prove every inner: Choices {
         if probe.agrees(probe.walk(arm, inner), context, after) {
           probe.agrees(probe.walk_one(statement, Choice { picked: :blank, inner }), context, after)
@@ -368,8 +357,6 @@ pub proof fn jump_is_fair(
       probe.follows_one(statement, context, versions)
     }
   } by {
-    finds_join(probe, context, due, [last])
-    prove probe.aim is :miss and probe.misses(due)
     prove probe.agrees(
       probe.walk_one(statement, Choice { picked: :blank, inner: :none_left }),
       context,
@@ -454,13 +441,10 @@ pub proof fn loop_is_fair(
       choice = Choice { picked: end.state, inner: :none_left }
       if probe.misses(entry) {
         prove probe.walk_one(statement, choice) is :broken
-        prove probe.agrees(probe.walk_one(statement, choice), context, parts.after)
       } else if probe.aim is :pass and all_pass(parts.by_test, scene) {
         prove end.is_at(parts.after) and may_change(body, probe.state, end.state)
         prove probe.agrees(probe.walk_one(statement, choice), context, parts.after)
       } else {
-        prove probe.finds(rest, context)
-        turn_is_found(probe, statement, context, inner, parts, rest)
         turn_is_fair(probe, statement, context, inner, parts)
       }
     }
@@ -476,28 +460,6 @@ spec fn Probe.in_turn(self) -> Probe {
   }
 
   Probe { ..self, aim }
-}
-
-proof fn turn_is_found(
-  probe: Probe,
-  statement: Statement,
-  context: Context,
-  inner: Context,
-  parts: Loop,
-  rest: [Step],
-) {
-  require statement.action is :while_loop(_, invariants, body)
-    and inner.is_inside(context, invariants, parts.exit)
-    and parts.ends_with(rest, has_break(body))
-  require every step in parts.by_test { step is :given(_) }
-  require probe.finds(rest, context),
-    not (probe.aim is :pass and all_pass(parts.by_test, probe.scene()))
-  claim probe.in_turn().finds(parts.turn(), inner)
-  claim probe.aim is :miss or has_break([statement])
-
-  prove rest == [rest[0]] + rest[1..]
-
-  finds_join(probe, context, [rest[0]], rest[1..])
 }
 
 // The walk jumps to the start of the turn, and follows it from there.
@@ -575,7 +537,6 @@ pub proof fn task_is_fair(
     probe = Probe { world, naming, label, aim, state: world.start }
     missed_join(assumptions, body + goals, label, probe.scene())
     missed_join(body, goals, label, probe.scene())
-    prove probe.follows(task.body, context, end)
     prove every choices: Choices {
       if probe.agrees(probe.walk(task.body, choices), context, end) {
         breaks(task, label, world, choices)

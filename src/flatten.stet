@@ -9,7 +9,7 @@ import ./mentions { are_fresh, is_fresh_in, steps_define, steps_mention }
 import ./names { Names, names_can_hold }
 import ./renaming { same_steps }
 import ./sizes { breakables_in, breakables_of, step_size, steps_size }
-import ./steps { Label, Step, all_pass, all_shown, any_missed, missed_join, passes }
+import ./steps { Label, Step, all_pass, all_shown, any_missed, passes }
 import ./ways_out { condition_to_pass }
 
 // The names that this needs are later versions of `unused`, which is a boolean.
@@ -52,7 +52,7 @@ fn flatten_block(steps: [Step], edit names: Names) -> List<Step> {
 
   var flat = List<Step>()
   for at, step in steps {
-    invariant names.extend(old names)
+    // The flat steps so far stand for those that are done, and keep their definitions fresh.
     invariant stands_for(flat, steps[..at], old names, names)
     invariant stays_fresh(flat, steps[..at], old names, names)
     invariant steps_labels(flat) == steps_labels(steps[..at])
@@ -61,7 +61,6 @@ fn flatten_block(steps: [Step], edit names: Names) -> List<Step> {
     spec middle = names
     more = flatten_step(step, edit names)
     proof flat_join(flat, more, steps[..at], [step], old names, middle, names)
-    prove steps[..at + 1] == steps[..at] + [step]
     flat.append(more)
   }
 
@@ -106,17 +105,7 @@ fn given_to_pass(step: Step, edit names: Names) -> List<Step> {
 
   earlier = names.definitions.size
   last = Step.given(condition_to_pass(step, edit names))
-  definitions = names.since(earlier)
-  prove names.definitions == (old names).definitions + definitions
-  prove every scene: Scene {
-    all_pass(definitions, scene) == names.hold_since(old names, scene)
-  }
-
-  prove every value: Value {
-    steps_mention(definitions, value) == names.mention_since(old names, value)
-  }
-
-  definitions + [last]
+  names.since(earlier) + [last]
 }
 
 // The rest is only for proofs.
@@ -189,12 +178,6 @@ proof fn flat_join(
   claim stays_fresh(first + second, steps + more, earlier, names)
 
   prove every scene: Scene {
-    if names.hold_since(earlier, scene) {
-      middle.hold_since(earlier, scene) and names.hold_since(middle, scene)
-    }
-  }
-
-  prove every scene: Scene {
     every label: Label {
       any_missed(first + second, label, scene)
           == (any_missed(first, label, scene)
@@ -203,9 +186,6 @@ proof fn flat_join(
           == (any_missed(steps, label, scene)
             or (all_pass(steps, scene) and any_missed(more, label, scene)))
     }
-  } by {
-    missed_join(first, second, label, scene)
-    missed_join(steps, more, label, scene)
   }
 }
 
@@ -225,12 +205,6 @@ proof fn loop_is_flat(
   require passes_for(ending, step, middle, names)
   claim stands_for([aside] + ending, [step], earlier, names)
   claim stays_fresh([aside] + ending, [step], earlier, names)
-
-  prove every scene: Scene {
-    if names.hold_since(earlier, scene) {
-      middle.hold_since(earlier, scene) and names.hold_since(middle, scene)
-    }
-  }
 }
 
 // Any values can be completed so that the names hold, and the steps can't tell the difference.

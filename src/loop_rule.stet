@@ -60,10 +60,6 @@ pub proof fn givens_suppose(steps: [Step], conditions: [Condition], versions: Ve
         trial.record(versions).passes([steps[at]])
       }
     }
-  } by {
-    if steps[at] is :given(named) and trial.is_at(versions) {
-      reads(trial, versions, conditions[at].term, named)
-    }
   }
 }
 
@@ -237,7 +233,6 @@ proof fn remaining_turns(
       prove start.is_at(parts.head) and at_head.passes(parts.turn_start)
       shows_second(record, start.naming, parts.head, parts.turn_start, parts.body + parts.turn_end)
       shows_first(at_head, parts.body, parts.turn_end)
-      prove at_head.explains(ending, inner, parts.body, parts.after)
       run_leaves_alone(body, start.world, start.machine, start.fuel)
       match ending {
         :finished(machine) => {
@@ -247,7 +242,6 @@ proof fn remaining_turns(
             }
           } by {
             end = Trial { ..start, naming, machine }
-            shows_second(at_head, naming, parts.after, parts.body, parts.turn_end)
             prove end.is_at(parts.after) and end.record(parts.after).shows(parts.turn_end)
           }
 

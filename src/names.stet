@@ -1,4 +1,4 @@
-// The names that `flatten` gives to conditions, and the lemma that they can always be true to them.
+// The names that `flatten` gives to conditions, and the lemma that they can all hold at once.
 
 import ../logic { Term, Value, Variable }
 import ./meaning { Naming, Scene, holds, meaning }

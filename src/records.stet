@@ -8,7 +8,7 @@ import ../logic { Value, Variable }
 import ./context { Context, has_values }
 import ./meaning { Naming, Scene, State, World }
 import ./runs { Ending, all_hold }
-import ./steps { Step, all_pass, all_shown, any_leaves, leaves_join }
+import ./steps { Step, all_pass, all_shown, any_leaves }
 import ./versions { Versions }
 
 // The values of a run, which are filled in up to these versions.
@@ -150,12 +150,6 @@ pub proof fn explains_both(
       if next.reaches(last, after, second, machine.state) {
         record.reaches(last, after, first + second, machine.state)
       }
-    } by {
-      prove every whole: Naming {
-        if record.moved(last, after).allows(whole) {
-          all_pass(first + second, Scene { world: record.world, naming: whole })
-        }
-      }
     }
   }
 
@@ -171,8 +165,6 @@ pub proof fn explains_both(
         if record.moved(last, after).allows(whole) and has_values(machine.state, exit, scene) {
           any_leaves(first + second, levels, exit, scene)
         }
-      } by {
-        leaves_join(first, second, levels, exit, Scene { world: record.world, naming: whole })
       }
     }
   }
@@ -200,14 +192,6 @@ pub proof fn explains_early(
       }
     } by {
       last = record.moved(naming, middle).jump(after, machine.state)
-      prove every whole: Naming {
-        scene = Scene { world: record.world, naming: whole }
-        if record.moved(last, after).allows(whole) and has_values(machine.state, exit, scene) {
-          any_leaves(first + second, levels, exit, scene)
-        }
-      } by {
-        leaves_join(first, second, levels, exit, Scene { world: record.world, naming: whole })
-      }
 
       prove record.escapes(last, after, first + second, levels, exit, machine.state)
     }

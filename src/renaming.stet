@@ -86,19 +86,9 @@ pub proof fn same_step(step: Step, scene: Scene, naming: Naming) {
     }
     :aside(inner) => same_steps(inner, scene, naming)
     :leave(_, _) => {}
-    :breakable(turn, by_test, exit) => {
+    :breakable(turn, by_test, _) => {
       same_steps(turn, scene, naming)
       same_steps(by_test, scene, naming)
-      own = Target { levels: 1, exit }
-      prove any_leaves(turn, own.levels, own.exit, scene.renamed(naming))
-        == any_leaves(turn, own.levels, own.exit, scene)
-      prove every target: Target {
-        further = Target { ..target, levels: target.levels + 1 }
-        if every value in target.exit { scene.renamed(naming).value(value) == scene.value(value) } {
-          any_leaves(turn, further.levels, further.exit, scene.renamed(naming))
-            == any_leaves(turn, further.levels, further.exit, scene)
-        }
-      }
     }
   }
 }

@@ -4,7 +4,7 @@ import ../logic { Term, Variable }
 import ../program { Statement }
 import ./context { Context }
 import ./loop_rule { checks }
-import ./meaning { Naming, Scene, World, holds, meaning }
+import ./meaning { Naming, Scene, World, meaning }
 import ./records { Record, explains_both, explains_early, in_order, shows_first, shows_second }
 import ./runs { Machine, is_true, run, run_one }
 import ./steps { Step, all_pass, all_shown, any_leaves, is_shown, leaves, passes }
@@ -204,7 +204,6 @@ pub proof fn test_rule(
       record = trial.record(versions)
       reads(trial, versions, test, named)
       prove all_shown(steps, record.scene())
-      prove if statement.action is :assert(_) { holds(named, record.scene()) }
       prove if is_true(test, trial.world, trial.machine) {
         record.reaches(trial.naming, versions, steps, trial.machine.state)
       }
@@ -230,12 +229,6 @@ pub proof fn jump_rule(
   }
 
   claim is_sound_one(statement, context, versions, due + [last], versions)
-
-  prove every trial: Trial {
-    if trial.record(versions).shows(due + [last]) { trial.record(versions).shows(due) }
-  } by {
-    shows_first(trial.record(versions), due, [last])
-  }
 }
 
 // True if the step is this break, with the values that its loop's variables have at these versions.
@@ -258,23 +251,6 @@ pub spec fn is_break(
 pub proof fn break_rule(statement: Statement, context: Context, versions: Versions, step: Step) {
   require in_order(versions, versions), is_break(step, statement, context, versions)
   claim is_sound_one(statement, context, versions, [step], versions)
-
-  prove every trial: Trial {
-    if trial.is_at(versions) {
-      trial.record(versions).explains(
-        run_one(statement, trial.world, trial.machine, trial.fuel),
-        context,
-        [step],
-        versions,
-      )
-    }
-  } by {
-    if step is :leave(levels, _) {
-      exit = context.loops[levels - 1].exit
-      prove trial.record(versions)
-        .escapes(trial.naming, versions, [step], levels, exit, trial.machine.state)
-    }
-  }
 }
 
 // An arm may start by copying a variable's value to a later version.

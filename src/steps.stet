@@ -117,13 +117,6 @@ pub spec fn miss_alike(simplified: [Step], steps: [Step], scene: Scene) -> Bool 
   }
 }
 
-pub proof fn leaves_join(first: [Step], second: [Step], levels: Int, exit: [Value], scene: Scene) {
-  claim all_pass(first + second, scene) == (all_pass(first, scene) and all_pass(second, scene))
-  claim any_leaves(first + second, levels, exit, scene)
-    == (any_leaves(first, levels, exit, scene)
-      or (all_pass(first, scene) and any_leaves(second, levels, exit, scene)))
-}
-
 pub proof fn missed_join(first: [Step], second: [Step], label: Label, scene: Scene) {
   claim all_pass(first + second, scene) == (all_pass(first, scene) and all_pass(second, scene))
   claim any_missed(first + second, label, scene)

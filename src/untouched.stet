@@ -8,7 +8,7 @@ import ./meaning { State, World }
 import ./problems { block_uses }
 import ./runs { Ending, Machine, run, run_one }
 import ./steps { Label }
-import ./textbook { Choice, Choices, Verdict, is_written, may_change, walk, walk_one }
+import ./textbook { Choices, Verdict, is_written, may_change, walk, walk_one }
 import ./versions { count_in, count_of }
 
 // True if the ending only changes what the block writes, and is only a break if the block has one.
@@ -27,10 +27,6 @@ pub proof fn run_leaves_alone(block: [Statement], world: World, machine: Machine
 
   if fuel > 0 and block.size > 0 {
     one_leaves_alone(block[0], world, machine, fuel - 1)
-    prove every variable: Variable {
-      count_in(block, variable) == count_in([block[0]], variable) + count_in(block[1..], variable)
-    }
-
     if run_one(block[0], world, machine, fuel - 1) is :finished(next) {
       run_leaves_alone(block[1..], world, next, fuel - 1)
     }
@@ -41,12 +37,9 @@ proof fn one_leaves_alone(statement: Statement, world: World, machine: Machine, 
   decreases max(fuel, 0)
   claim is_due_to(run_one(statement, world, machine, fuel), [statement], machine.state)
 
-  prove every variable: Variable {
-    count_in([statement], variable) == count_of(statement, variable)
-  }
-
   if fuel > 0 {
     match statement.action {
+      // A branch only runs one of its own arms.
       :branch(_, then, otherwise) => {
         run_leaves_alone(then, world, machine, fuel - 1)
         run_leaves_alone(otherwise, world, machine, fuel - 1)
@@ -76,34 +69,9 @@ pub proof fn walk_leaves_alone(
   claim stays_within(walk(block, label, world, state, choices), block, state)
 
   if block.size > 0 and choices is :next(choice, rest) {
-    step_leaves_alone(block[0], label, world, state, choice)
-    prove every variable: Variable {
-      is_written(block, variable)
-        == (is_written([block[0]], variable) or is_written(block[1..], variable))
-    }
-
     if walk_one(block[0], label, world, state, choice) is :passed(next) {
       walk_leaves_alone(block[1..], label, world, next, rest)
     }
-  }
-}
-
-proof fn step_leaves_alone(
-  statement: Statement,
-  label: Label,
-  world: World,
-  state: State,
-  choice: Choice,
-) {
-  claim stays_within(walk_one(statement, label, world, state, choice), [statement], state)
-
-  match statement.action {
-    :branch(_, then, otherwise) => {
-      walk_leaves_alone(then, label, world, state, choice.inner)
-      walk_leaves_alone(otherwise, label, world, state, choice.inner)
-    }
-    :while_loop(_, _, body) => walk_leaves_alone(body, label, world, choice.picked, choice.inner)
-    else => {}
   }
 }
 

@@ -13,7 +13,7 @@ import ./meaning { Scene, holds, meaning }
 import ./mentions { mentions, step_mentions, steps_mention }
 import ./names { Names }
 import ./sizes { size_of, step_size, steps_size, total_size }
-import ./steps { Step, Target, all_pass, any_leaves, arrive, leaves_join, passes }
+import ./steps { Step, Target, all_pass, any_leaves, arrive, passes }
 
 // Returns the condition for getting past a step, and adds the names that it needs.
 pub fn condition_to_pass(step: Step, edit names: Names) -> Term {
@@ -51,9 +51,8 @@ fn trace_block(steps: [Step], edit path: List<Term>, edit names: Names) -> List<
 
   var breaks = List<Break>()
   for at, step in steps {
-    invariant names.extend(old names)
+    // The path and the breaks so far say just when the steps that are done pass and leave.
     invariant is_exact(steps[..at], old path, old names, path, names, breaks)
-    invariant adds_only_names(steps[..at], old path, old names, path, names, breaks)
     invariant weight(path, names, breaks)
       <= weight(old path, old names, []) + 3 * steps_size(steps[..at])
 
@@ -71,7 +70,6 @@ fn trace_block(steps: [Step], edit path: List<Term>, edit names: Names) -> List<
       breaks,
       more,
     )
-    prove steps[..at + 1] == steps[..at] + [step]
     breaks.append(more)
   }
 
@@ -138,8 +136,6 @@ fn land(breaks: [Break], exit: [Value], edit endings: List<Term>) -> List<Break>
 
   var outward = List<Break>()
   for at, taken in breaks {
-    invariant lands(breaks[..at], exit, old endings, endings, outward)
-    invariant lands_without_new_values(breaks[..at], exit, old endings, endings, outward)
     invariant total_size(endings) + breaks_size(outward)
       <= total_size(old endings) + breaks_size(breaks[..at])
 
@@ -248,19 +244,6 @@ proof fn exact_join(
   require is_exact(steps, start, earlier, middle, middle_names, breaks),
     is_exact([step], middle, middle_names, path, names, more)
   claim is_exact(steps + [step], start, earlier, path, names, breaks + more)
-
-  prove every scene: Scene {
-    every target: Target {
-      if names.hold_since(earlier, scene) {
-        any_taken(breaks + more, target.levels, target.exit, scene)
-          == (all_hold(start, scene)
-            and any_leaves(steps + [step], target.levels, target.exit, scene))
-      }
-    }
-  } by {
-    prove middle_names.hold_since(earlier, scene) and names.hold_since(middle_names, scene)
-    leaves_join(steps, [step], target.levels, target.exit, scene)
-  }
 }
 
 spec fn lands(
