@@ -24,12 +24,13 @@ None. The owner has decided the earlier ones, which are listed under Other rules
 - An assertion is a given in the claims that follow it. One goal isn't a given for the next, and nor is an invariant's check on entry, or any claim at a jump.
 - After a loop, a claim still knows all that it did about the variables that the body doesn't write. It also knows that the loop ended either by its test or at one of its breaks, with all that was known at that break.
 - A value is written in place of its name if it has at most 7 parts, no quantifier and no constant of more than 128 bits.
-- A claim leaves out the definitions that it doesn't need, but keeps other facts that seem unrelated, since they may show that no run gets there.
+- A claim leaves out the definitions that it doesn't need, but keeps other facts that seem unrelated, since they may show that no run gets there. How a loop with a break ended is one such fact, which keeps every definition on the way to its breaks.
+- The conditions on the way to a break are named `reached@1`, `reached@2` and so on, with underscores added to `reached` until no variable of the task has that name. A claim may skip some numbers, and a short condition is written in place.
 - A settled claim is still listed, and still gets its answer from an SMT-LIB script.
 - Versions count a variable's writes, so a claim may skip some, and two claims may use one such as `x@2` for different values. `x@0` is always the starting value.
 - A bound variable counts toward `name_conflict`, but a function may share its name with a variable.
 - In text, a name that isn't a plain word is a JSON string, with every control character escaped. In SMT-LIB, its other bytes are percent-encoded, a bound variable ends in `@bound`, and a function in `@fn`.
-- A claim's label or a problem's text has a space for each control character in a source, which includes tabs, all line breaks and marks of direction. A claim or a problem itself keeps the source as it was given.
+- A claim's label or a problem's text has a space for each control character in a source, even a jump's, which includes tabs, all line breaks and marks of direction. A claim or a problem itself keeps the source as it was given.
 
 ### Decided by the owner
 - Terms have unbounded integers, booleans, arrays of integers, quantifiers and functions that the package knows nothing about.

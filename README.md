@@ -1,5 +1,5 @@
 # backward
-Finds what must be true beforehand for a goal to hold afterward. Give it a tree of assignments, branches and loops, with an invariant for each loop. It pushes the goal back to the start, and returns simplified claims, each labeled with its source. If a solver or a person shows that they're all true, every finishing run that starts under your assumptions meets the goal. The package doesn't include a solver.
+Finds what must be true beforehand for a goal to hold afterward. Give it a tree of assignments, branches and loops, with an invariant for each loop. It pushes the goal back to the start, and returns simplified claims, each labeled with its source. If a solver or a person shows that they're all true, every run that starts under your assumptions meets the goal if it reaches the end or a finish, and your failure goals if it fails. The package doesn't include a solver.
 
 Add it to a Stet project with `stet add PATH/TO/backward tools/backward`.
 
@@ -50,11 +50,76 @@ Leave out the assumptions, and the claims say what the starting values have to s
 
 demo/main.stet is a longer example, with arrays and SMT-LIB output. Build it with `stet build demo/main.stet -o tmp/demo`, and run `tmp/demo` or `tmp/demo --smt`.
 
+## Leaving early
+Four statements are jumps. Each takes a source, and the first two also take `levels`, which is 1 for the nearest loop, 2 for the one around that, and so on.
+
+| Jump | What the run does | What gets a claim there | The claim's `kind` |
+|-|-|-|-|
+| `break_loop` | Goes on after the loop | Nothing | |
+| `continue_loop` | Goes back to the loop's test | Each of that loop's invariants | `invariant_on_continuing` |
+| `finish_run` | Ends successfully | Each goal | `goal_on_finishing` |
+| `fail_run` | Ends unsuccessfully | Each of the task's `failure_goals` | `failure_goal` |
+
+The claims after each turn and at the end then cover only the runs that pass the end of that body, or of the task. A statement that no run reaches still gets its claims, which are true.
+
+This search breaks when it finds x:
+
+```stet
+(a, i, n, x) = (array("a"), integer("i"), integer("n"), integer("x"))
+is_found = a.item(i).equal_to(x)
+search = Task {
+  body: [
+    while_loop("line 1", i.less_than(n), [condition("line 2", i.at_most(n))], [
+      branch("line 3", is_found, [break_loop("line 3")]),
+      assign("line 4", i, i.plus(number(1))),
+    ]),
+  ],
+  goals: [condition("end", any_of([i.equal_to(n), is_found]))],
+}
+```
+
+Its last claim knows that the loop ended either by its test or at the break:
+
+```text
+end: the goal holds at the end
+  given (i@2 <= n@0 and i@2 >= n@0) or (i@1 <= n@0 and i@1 < n@0 and a@0[i@1] == x@0 and i@2 == i@1)
+  show i@2 == n@0 or a@0[i@2] == x@0
+```
+
+Where the path to a break is longer, the condition for getting partway gets a name, as in `given reached@3 == (reached@2 and x@1 != y@0 and x@2 == x@1 + 1)`. That's a boolean value like any other. If your task has a variable called `reached`, the name gets an underscore.
+
+This script fails while it still holds a lock:
+
+```stet
+(lock, status) = (integer("lock"), integer("status"))
+is_free = lock.equal_to(number(0))
+script = Task {
+  body: [
+    assign("line 1", lock, number(1)),
+    choose("line 2", status),
+    branch("line 3", status.unequal_to(number(0)), [fail_run("line 3")]),
+    assign("line 4", lock, number(0)),
+  ],
+  goals: [condition("done", is_free)],
+  failure_goals: [condition("clean", is_free)],
+}
+```
+
+The claim that's false says which way out is wrong. Its `source` is "clean", and its `jump` is "line 3".
+
+```text
+clean: the failure goal holds on failing at line 3
+  given status@1 != 0
+  show false
+done: the goal holds at the end
+  show true
+```
+
 ## What's in it
 | Module | What it has |
 |-|-|
-| `backward` | `claims_for(task)`. A `Claim` has a `kind`, a `source`, `givens` and a `goal`, and `is_settled()` says that simplifying already showed it. |
-| `backward/program` | `Task`, `condition`, and the statements `assign`, `choose` (any value), `assume`, `assert`, `branch` and `while_loop`. A source is any text that you like. |
+| `backward` | `claims_for(task)`. A `Claim` has a `kind`, a `source`, `givens`, a `goal` and, if it's at a jump, that jump's source as `jump`. `is_settled()` says that simplifying already showed it. |
+| `backward/program` | `Task`, `condition`, and the statements `assign`, `choose` (any value), `assume`, `assert`, `branch`, `while_loop` and the four jumps. A source is any text that you like. |
 | `backward/logic` | Terms: integers of any size, booleans, arrays of integers, `for_all`, `exists`, `call` for a function that only your assumptions describe, and `x.at_start()`. Match on `term.shape` to translate one yourself. |
 | `backward/smt` | `script(claims)` and `query(claim)`, in SMT-LIB 2. The answer `unsat` means that a claim is true. A script uses `push` and `pop`, so run the solver in its incremental mode. |
 
@@ -67,24 +132,27 @@ Building a term or a statement fails if its sorts don't fit. `claims_for` fails,
 | `intermediate_value` | The task has a value such as `x@1`, taken from a claim. |
 | `too_deep` | Statements or a term nest more than 5,000 deep. To change that, pass `max_nesting`. |
 | `too_large` | The task's terms have more than 10 million parts in all, as `size()` counts them. To change that, pass `max_parts`. |
+| `no_such_loop` | The `levels` of a break or a continue are below 1, or more than the loops around it. |
 
 A part counts each time that it's used, so a term doubles if you build it from two uses of the last one, as `if_else(m.less_than(v), v, m)` does for a maximum. Assign each step to a variable instead, and the claims grow only by that step.
 
 Check that these match the language that you translate from:
-- Nothing is claimed about whether a loop ends. There's no `break` or `return`, so use a boolean variable for those.
+- Nothing is claimed about whether a loop ends.
+- A jump runs nothing on its way out. Put whatever a `finally` or a `trap` would do before each jump.
 - Integers don't overflow, and arrays have no bounds. Add an `assert` wherever your language would go wrong.
 - Division is Euclidean, as in SMT-LIB, so -7 / 2 is -4 and a remainder is never negative. Dividing by zero gives an unknown number, but the same one each time for the same dividend.
 - A `call` gives the same result for the same arguments, so `random() == random()` is settled as true. Use `choose` for input, a clock or anything else that can change.
 
 ## What's proved
 These are about all of `claims_for`, including its simplifying.
-- **True claims guarantee the goal.** If every claim is true, then no run that starts under the assumptions breaks an assertion, and each one that finishes meets the goals.
-- **Claims ask no more than they should.** A claim is only false if a condition with its label can be broken by the textbook's rules, which replace each loop by its invariants. So if a task has no loops, a false claim means that a real run goes wrong.
-- **Simplifying never makes a false claim true, or a true one false.** That includes leaving out definitions. Claims that have the same kind and source are judged together here, so give each condition its own source.
-- **Each assertion and goal gets one claim, and each invariant two,** with its kind and source, in the order of the program. There are no others.
+- **True claims guarantee the goal.** If every claim is true, then no run that starts under the assumptions breaks an assertion, each one that reaches the end or a finish meets the goals, and each one that reaches a fail meets the failure goals.
+- **Claims ask no more than they should.** A claim is only false if a condition with its label can be broken by the textbook's rules, which replace each loop by its invariants. For a claim at a jump, it has to be broken at a jump with that source. So if a task has no loops, a false claim means that a real run goes wrong.
+- **Simplifying never makes a false claim true, or a true one false.** That includes leaving out definitions, and naming the paths to breaks. Claims that have the same kind and sources are judged together here, so give each condition and each jump its own source.
+- **Each assertion and goal gets one claim, each invariant two, and each jump one for each condition that's due there,** with its kind and sources, in the order of the program. There are no others.
 - **A loop without an invariant is never skipped.** The call fails, and a `missing_invariants` lists exactly those loops. If the task has another problem too, that's reported first.
-- **A task is refused just when it has one of the five problems,** wherever that is in it. It really has the problem that's reported, and a `name_conflict` gives a name that really conflicts.
-- **Successive branches never cause exponential growth.** There are at most 2n claims, and each has at most 1 + 42n constants, names and operators. Here n counts those in the task, written out in full, and its statements. It counts a write once more for each branch that it's inside, so nested branches, such as a chain of else-ifs, can make a claim grow with the square of their number.
+- **A task is refused just when it has one of the six problems,** wherever that is in it. It really has the problem that's reported, a `name_conflict` gives a name that really conflicts, and a `no_such_loop` gives the source of such a jump.
+- **Successive branches never cause exponential growth.** Without jumps, there are at most 2n claims, and each has at most 1 + 42n constants, names and operators. Here n counts those in the task, written out in full, and its statements. It counts a write once more for each branch that it's inside, so nested branches, such as a chain of else-ifs, can make a claim grow with the square of their number.
+- **Nor do jumps, in a row or nested.** With j jumps, and b loops that have a break somewhere in them, there are at most (2 + j)n claims, and each has at most 1 + 7n(6 + j)(1 + 4b) parts. That rules out exponential growth, but it's far above the real sizes, which are under Speed.
 - **Substitution never captures a variable,** and neither it nor folding changes what a term means.
 
 It's also proved that a claim is true if `is_settled()` says so, that a statement or a condition holds just what it was built from, and that `apply`, `all_of`, `any_of` and `call` keep their operands, and `call` the sort of its result.
@@ -102,6 +170,8 @@ It's also proved that a claim is true if `is_settled()` says so, that a statemen
 - That a `name_conflict`, an `intermediate_value`, a `too_deep` or a `too_large` gives the right source, and that a `too_large` comes without reading the rest of the term.
 - That the other functions that build terms, such as `plus` and `for_all`, build the right ones.
 - How short the claims get, and that constants don't grow exponentially long.
+- That each further jump adds only a fixed amount to a claim, in a row or nested, if the loops write the same few variables, and that jumps in a row don't make a claim's terms deeper.
+- The wording of a label, and that `reached` is renamed if the task has it as a variable of any sort.
 
 That a term's sorts fit is checked each time that one is built.
 
@@ -109,3 +179,7 @@ That a term's sorts fit is checked each time that one is built.
 In bench/main.stet, 100,000 branches in a row take about a second. Each claim stands alone and repeats what leads up to it, so the work grows with the task's length times its number of claims: 2,000 branches with an assertion after each took 3 to 16 seconds on a shared machine, and 400 MB.
 
 The work for each claim also grows with the square of the nesting depth, and each else-if is one level deeper. If they all write the same variable, 5,000 levels take about 3 seconds. If each writes its own, memory grows with the square too: 1,000 levels take 170 MB, and 5,000 take 10 seconds and 4 GB. The two costs multiply, so 200 such else-ifs followed by an assertion about each variable take 800 MB, and 400 take over 6 GB. `max_parts` doesn't limit this. Where the tests exclude one another and no arm changes them, branches in a row are much cheaper than a chain.
+
+Jumps in a row aren't nesting. A continue, a finish or a fail costs about what an assertion of its conditions would, so 1,000 finishes take 0.2 seconds. One loop with 100,000 breaks takes about 2 seconds and 500 MB, and 300 loops in a row with a break in each take 0.1 seconds.
+
+Two costs of breaks grow with a square, and `max_parts` limits neither. Each break restates the variables that its loop may write after it: 1,000 breaks that each have their own variable take 0.7 seconds and 300 MB, and 4,000 take 13 seconds and 5 GB. And a loop with a break is traced again for each loop around it: 30 such loops inside one another take 2 milliseconds, 500 take a second and 400 MB, and 2,000 take 40 seconds and 6 GB.
