@@ -499,8 +499,12 @@ proof fn turn_is_fair(
     } by {
       walk_leaves_alone(body, head.label, head.world, head.state, choices)
       match head.walk(body, choices) {
-        :passed(state) => prove Probe { ..probe, state }.is_at(parts.after) and probe.misses(parts.turn_end)
-        :jumped(:break_loop(1), _, state) => prove probe.aim is :pass and parts.after.stand_for(state, probe.scene(), [])
+        :passed(state) => {
+          prove Probe { ..probe, state }.is_at(parts.after) and probe.misses(parts.turn_end)
+        }
+        :jumped(:break_loop(1), _, state) => {
+          prove probe.aim is :pass and parts.after.stand_for(state, probe.scene(), [])
+        }
         else => {}
       }
     }

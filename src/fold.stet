@@ -285,7 +285,7 @@ pub fn conjuncts(test: Term) -> List<Term> {
 }
 
 pub fn any_of(tests: [Term]) -> Term {
-  require every test in tests { test.sort is :boolean }
+  proved require every test in tests { test.sort is :boolean }
   claim result.sort is :boolean
   claim every scene: Scene {
     holds(result, scene) == tests.any(test => holds(test, scene))

@@ -118,6 +118,7 @@ data Traced { onward: Term, breaks: List<Break> }
 fn trace_from(start: [Term], steps: [Step], edit names: Names) -> Traced {
   proved require can_trace(steps, start, names)
   claim names.extend(old names)
+  claim result.onward.sort is :boolean
   claim is_exact(steps, start, old names, [result.onward], names, result.breaks)
   claim adds_only_names(steps, start, old names, [result.onward], names, result.breaks)
   claim weight([result.onward], names, result.breaks)
@@ -130,6 +131,7 @@ fn trace_from(start: [Term], steps: [Step], edit names: Names) -> Traced {
 
 // Adds an ending for each break that goes just to the end of this loop, and returns the others.
 fn land(breaks: [Break], exit: [Value], edit endings: List<Term>) -> List<Break> {
+  claim every ending in endings { ending.sort is :boolean or (old endings).has(ending) }
   claim lands(breaks, exit, old endings, endings, result)
   claim lands_without_new_values(breaks, exit, old endings, endings, result)
   claim total_size(endings) + breaks_size(result) <= total_size(old endings) + breaks_size(breaks)
@@ -151,6 +153,7 @@ fn land(breaks: [Break], exit: [Value], edit endings: List<Term>) -> List<Break>
 
 // Says that the break is taken, and that the values after its loop are those that it left with.
 fn arrival(taken: Break, exit: [Value]) -> Term {
+  claim result.sort is :boolean
   claim every scene: Scene {
     holds(result, scene) == (holds(taken.condition, scene) and arrive(taken.values, exit, scene))
   }
