@@ -56,6 +56,12 @@ pub fn Versions.values_of(self, writes: Versions) -> List<Value> {
   writes.numbers.keys().map(variable => @value(variable))
 }
 
+// These writes, but for those of the variables that are among the others.
+pub fn Versions.without(take self, others: Versions) -> Versions {
+  for variable, _ in others.numbers { _ = @numbers.swap_remove(variable) }
+  self
+}
+
 // Counts the versions that a block uses up. Only one arm of a branch runs, so the arms share
 // theirs. A loop needs one more than its body, for the value at the start of a turn.
 pub fn writes_in(block: [Statement]) -> Versions {
@@ -110,9 +116,9 @@ pub spec fn Versions.is_positive(self) -> Bool {
   every _, number in @numbers { number > 0 }
 }
 
-type Merge = total | larger
+pub type Merge = total | larger
 
-fn merged(take large: Versions, take small: Versions, merge: Merge) -> Versions {
+pub fn merged(take large: Versions, take small: Versions, merge: Merge) -> Versions {
   proved require large.is_positive() and small.is_positive()
   claim result.is_positive()
   claim every variable: Variable {
