@@ -58,6 +58,15 @@ pub spec fn Context.duties(self) -> Duties {
   Duties { goals: @task.goals, failure_goals: @task.failure_goals, invariants }
 }
 
+// True if there's a jump of any kind, at any depth.
+pub fn contains_jump(block: [Statement]) -> Bool {
+  block.any(statement => match statement.action {
+    :branch(_, then, otherwise) => contains_jump(then) or contains_jump(otherwise)
+    :while_loop(_, _, body) => contains_jump(body)
+    else => statement.action is :jump(_)
+  })
+}
+
 // True if there's a break at any depth, whichever loop it leaves.
 pub fn contains_break(block: [Statement]) -> Bool {
   claim result == has_break(block)

@@ -7,7 +7,8 @@
 import ../backward { Kind }
 import ../logic { Term, Value, Variable, truth }
 import ../program { Condition, Statement, Task }
-import ./context { Context, Enclosing, contains_break }
+import ./changes { kept_by }
+import ./context { Context, Enclosing, contains_break, contains_jump }
 import ./converse { asks_only, gives_all, gives_outcome, is_fair, is_fair_one, is_fair_to }
 import ./fold
 import ./labels {
@@ -282,6 +283,9 @@ fn pull_back_arm(
 // The end of a turn shares its versions with the loop's exit. That's safe because the turn is an
 // aside, so no claim speaks of both. A turn that ends in a break is the last, so the versions that
 // it got to are the exit's too.
+//
+// A variable that's only written on the way out needs no new version at the start of a turn. It
+// takes one at the exit instead, which is a copy of its old value if the loop ends by its test.
 fn pull_back_loop(statement: Statement, context: Context, edit versions: Versions) -> List<Step> {
   proved require every v: Variable { versions.get(v) >= count_of(statement, v) }
   proved require context.has_room_for(statement_size(statement))
@@ -298,9 +302,14 @@ fn pull_back_loop(statement: Statement, context: Context, edit versions: Version
   claim breakables_in(result) == breakable_loops_of(statement)
 
   :while_loop(test, invariants, body) = statement.action else never
-  by_test = givens_at_test(invariants, test, false, versions)
-  is_breakable = contains_break(body)
+  has_jumps = contains_jump(body)
+  is_breakable = has_jumps and contains_break(body)
+  kept = if has_jumps { kept_by(body) } else { Versions() }
+
+  test_is_false = givens_at_test(invariants, test, false, versions)
   exit: List<Value> = if is_breakable { versions.values_of(writes_in(body)) } else { [] }
+  kept_at_exit = versions.values_of(kept)
+  versions.step_back_each(kept)
 
   turn_end = shows(:invariant_preserved, none, invariants, versions)
   inner = context.inside(Enclosing { invariants, exit })
@@ -309,8 +318,9 @@ fn pull_back_loop(statement: Statement, context: Context, edit versions: Version
 
   // A turn may start with any values of the variables that the body changes.
   spec head = versions
-  versions.step_back_each(writes_in(body))
+  versions.step_back_each(writes_in(body).without(kept))
   entry = shows(:invariant_on_entry, none, invariants, versions)
+  by_test = copies_to(kept_at_exit, versions) + test_is_false
 
   spec parts = Loop {
     before: versions,
@@ -338,6 +348,11 @@ fn pull_back_loop(statement: Statement, context: Context, edit versions: Version
   proof labels_join(entry, rest)
   prove steps_labels(rest) == block_labels(body, inner.duties()) + steps_labels(parts.turn_end)
   entry + rest
+}
+
+// Defines each of these later values as the one that its variable has here.
+fn copies_to(values: [Value], versions: Versions) -> List<Step> {
+  values.map(later => Step.define(later, Term.of_shape(:value(versions.value(later.variable)))))
 }
 
 // What's known once a loop's test has had this outcome.

@@ -3,11 +3,13 @@
 import ../backward { Claim, Kind, claims_for }
 import ../logic { Term, Value, Variable }
 import ../program { Condition, Statement, Task }
+import ./changed { changed_by, written_in }
 import ./small_world { Generator, State, count_of, evaluate, start_values }
 import ./verdicts { is_false }
 
-// A loop either really runs, or is replaced by its invariants as in the textbook's rule.
-type Loops = really_run | by_invariant
+// A loop either really runs, or is replaced by its invariants as in the textbook's rule. That
+// forgets the variables that the loop changes, where an older rule forgot all that it writes.
+type Loops = really_run | by_invariant | by_older_rule
 
 // A kind, the condition's source, and the jump's if there is one.
 type Place = (Kind, Text, Text?)
@@ -57,9 +59,10 @@ fn Model.step(edit self, statement: Statement, states: [State]) -> List<State> {
           if more.size == heads.size { break }
           heads = more
         }
-        :by_invariant => {
+        :by_invariant | :by_older_rule => {
           @check_all(:invariant_on_entry, none, invariants, states)
-          for variable in written(body) { heads = with_any_value(heads, variable) }
+          forgotten = if @loops is :by_invariant { changed_by(body) } else { written_in(body) }
+          for variable in forgotten { heads = with_any_value(heads, variable) }
           heads = @keep_all(invariants, heads)
           (ends, turn) = @take_turn(invariants, body, @keep(test, true, heads))
           left = turn.left
@@ -75,7 +78,7 @@ fn Model.step(edit self, statement: Statement, states: [State]) -> List<State> {
         :continue_loop(levels) => {
           at = @around.size - levels
           @around[at].continued.extend(states)
-          if @loops is :by_invariant {
+          if @loops is not :really_run {
             @check_all(:invariant_on_continuing, statement.source, @around[at].invariants, states)
           }
         }
@@ -133,15 +136,6 @@ fn distinct(states: [State]) -> List<State> {
   Map.of(states, state => (state.values(), state)).values()
 }
 
-fn written(block: [Statement]) -> List<Variable> {
-  block.flat_map(statement => match statement.action {
-    :assign(variable, _) | :choose(variable) => [variable]
-    :assume(_) | :assert(_) | :jump(_) => []
-    :branch(_, then, otherwise) => written(then) + written(otherwise)
-    :while_loop(_, _, body) => written(body)
-  })
-}
-
 fn labels(kind: Kind, jump: Text?, conditions: [Condition]) -> List<Place> {
   conditions.map(condition => (kind, condition.source, jump))
 }
@@ -188,6 +182,14 @@ test "a claim is false exactly when the textbook's rules say so" (seed: u64) {
   for _ in 0..tasks_per_seed {
     (task, start) = (generator.task(has_jumps), generator.state())
     expect false_claims(task, start) == broken_in(task, start, :by_invariant)
+  }
+}
+
+test "a claim that was true when loops forgot all that they write is still true" (seed: u64) {
+  var generator = Generator(seed)
+  for _ in 0..tasks_per_seed {
+    (task, start) = (generator.task(has_jumps: true), generator.state())
+    expect broken_in(task, start, :by_older_rule).has_all(false_claims(task, start))
   }
 }
 

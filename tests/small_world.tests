@@ -126,7 +126,7 @@ fn Generator.statement(edit self, depth: Int) -> Statement {
   }
 }
 
-// Most jumps are under a test, so that some runs get past them.
+// Most jumps are under a test, so that some runs get past them, and some of those follow a write.
 fn Generator.jump(edit self, source: Str) -> Statement {
   jump = match @rng.below(if @loops > 0 { 8 } else { 2 }) {
     0 => program.finish_run(source)
@@ -135,7 +135,15 @@ fn Generator.jump(edit self, source: Str) -> Statement {
     else => program.break_loop(source, 1 + @rng.below(@loops))
   }
 
-  if @rng.below(4) == 0 { jump } else { program.branch(@source(), @term(:boolean, 1), [jump]) }
+  if @rng.below(4) == 0 { return jump }
+  arm = List.filled_by(@rng.below(2), _ => @write()) + [jump]
+  program.branch(@source(), @term(:boolean, 1), arm)
+}
+
+fn Generator.write(edit self) -> Statement {
+  target = @variable(@sort())
+  if @rng.below(4) == 0 { return program.choose(@source(), target) }
+  program.assign(@source(), target, @storable(target.sort, 1))
 }
 
 fn Generator.conditions(edit self, count: Int) -> List<Condition> {
