@@ -185,10 +185,21 @@ test "a claim is false exactly when the textbook's rules say so" (seed: u64) {
   }
 }
 
-test "a claim that was true when loops forgot all that they write is still true" (seed: u64) {
+test "a loop remembers just what the textbook's rules do, and no real run disagrees" (seed: u64) {
   var generator = Generator(seed)
   for _ in 0..tasks_per_seed {
-    (task, start) = (generator.task(has_jumps: true), generator.state())
+    (task, start) = (generator.remembering_task(), generator.state())
+    found = false_claims(task, start)
+    expect found == broken_in(task, start, :by_invariant)
+    expect not found.is_empty() or broken_in(task, start, :really_run).is_empty()
+  }
+}
+
+test "a claim that was true when loops forgot all that they write is still true" (seed: u64) {
+  var generator = Generator(seed)
+  for at in 0..tasks_per_seed {
+    task = if at % 2 == 0 { generator.remembering_task() } else { generator.task(has_jumps: true) }
+    start = generator.state()
     expect broken_in(task, start, :by_older_rule).has_all(false_claims(task, start))
   }
 }

@@ -100,6 +100,31 @@ pub fn Generator.task(edit self, has_jumps: Bool = false) -> Task {
   }
 }
 
+// A loop that may jump, with conditions that ask which variables still have their starting values.
+pub fn Generator.remembering_task(edit self) -> Task {
+  (@has_jumps, @loops) = (true, 1)
+  checks = @unchanged().map(check => {
+    program.branch(@source(), @term(:boolean, 0), [program.assert(check.source, check.term)])
+  })
+
+  body = checks + @block(2) + [@jump(@source())]
+  @loops = 0
+  invariants = [program.condition(@source(), logic.truth(true))]
+  Task {
+    body: [program.while_loop(@source(), @term(:boolean, 1), invariants, body)],
+    goals: @unchanged(),
+    failure_goals: @unchanged(),
+  }
+}
+
+// For some of the variables, a condition that it has its starting value.
+fn Generator.unchanged(edit self) -> List<Condition> {
+  variables.filter(_ => @rng.below(2) == 0).map(chosen => {
+    term = logic.variable(chosen.name, chosen.sort)
+    program.condition(@source(), term.equal_to(term.at_start()))
+  })
+}
+
 fn Generator.block(edit self, depth: Int) -> List<Statement> {
   List.filled_by(@rng.below(4), _ => @statement(depth))
 }
