@@ -34,6 +34,7 @@ fn main() {
 
   measure("998 nested loops", [nest])
   measure_jumps()
+  measure_ways_out()
 }
 
 fn measure_jumps() {
@@ -51,6 +52,23 @@ fn measure_jumps() {
     var body = List<Statement>()
     for _ in 0..depth { body = [loop_of(body + breaking)] }
     measure("{depth} nested loops, each with a break", body)
+  }
+}
+
+fn measure_ways_out() {
+  x = integer("x")
+  coded = List.filled_by(1000, i => {
+    set = assign("set", integer("code"), number(i))
+    branch("if", x.equal_to(number(i)), [set, break_loop("break")])
+  })
+
+  measure("1,000 breaks that each set a code", [loop_of(coded)])
+
+  for count in [1, 100] {
+    writes = List.filled_by(count, i => assign("set", integer("v{i}"), x))
+    var body: List<Statement> = [branch("if", boolean("p"), writes + [finish_run("finish")])]
+    for _ in 0..500 { body = [loop_of(body)] }
+    measure("500 nested loops that keep {count.with_noun("variable", "variables")}", body)
   }
 }
 

@@ -142,6 +142,50 @@ test "each further level of breaks adds the same amount to the largest claim" {
   })
 }
 
+// If x is y, sets a code and jumps.
+fn coded_jump(code: Str, jump: Statement) -> List<Statement> {
+  set = assign("set", integer(code), integer("x"))
+  [branch("if", integer("x").equal_to(integer("y")), [set, jump])]
+}
+
+test "each further write on the way out adds the same amount to the largest claim" {
+  step = coded_jump("code", each(break_loop("1"), fail_run("2"))) + jump_step(continue_loop("3"))
+  expect is_linear(count => in_loop(repeated(step, count)))
+  expect is_linear(count => repeated(in_loop(step), count))
+  expect is_linear(count => {
+    var body = List<Statement>()
+    for _ in 0..count { body = in_loop(step + body) }
+    body
+  })
+}
+
+// This many loops inside one another, where the innermost writes as many variables and then jumps.
+fn all_keeping(count: Size, jump: Statement) -> List<Statement> {
+  var body = List.filled_by(count, at => choose("set", integer("v{at}"))) + [jump]
+  for _ in 0..count { body = in_loop(body) }
+  body
+}
+
+test "loops that all keep many variables don't make a claim grow with both numbers" {
+  expect is_linear(count => all_keeping(count, break_loop("out", count)))
+
+  // With no break, their old values are written in place, and add nothing.
+  out = fail_run("out")
+  expect largest_claim(all_keeping(72, out)) == largest_claim(all_keeping(24, out))
+}
+
+test "the deepest loop can write a variable on its way out of all the others" {
+  set_time_limit(120s)
+  depth = 1000
+  var body = coded_jump("code", fail_run("fail"))
+  for _ in 2..depth { body = in_loop(body) + [finish_run("finish")] }
+
+  code = integer("code")
+  goals = [condition("same", code.equal_to(code.at_start()))]
+  claims = claims_for(Task { body, goals }, max_nesting: depth)
+  expect claims.filter(made => made.source == "same").all(made => made.is_settled())
+}
+
 fn depth_of(term: Term) -> Int {
   match term.shape {
     :apply(_, operands) => 1 + (operands.map(operand => depth_of(operand)).max() else 0)
