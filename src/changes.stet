@@ -1,13 +1,14 @@
 // Tells the variables that a loop changes from those that it only writes on its way out.
 
-import ../program { Statement }
-import ./versions { Versions, merged, writes_in, writes_of }
+import ../program { Jump, Statement }
+import ./versions { Versions, merged, writes_of }
 
 // The variables that a loop with this body writes, but on no path that comes back to its test.
 pub fn kept_by(body: [Statement]) -> Versions {
   // A break of this loop never comes back, and the loops around it don't matter here.
   var breaks_return: List<Bool> = [false]
-  writes_in(body).without(block_flow(body, true, edit breaks_return).changed)
+  Flow { changed, leaving, .. } = block_flow(body, true, edit breaks_return)
+  leaving.without(changed)
 }
 
 // What the paths through some statements do. A path returns if it comes back to the test of any
@@ -15,7 +16,8 @@ pub fn kept_by(body: [Statement]) -> Versions {
 data Flow {
   passes: Bool = true,             // Whether a path gets past the statements.
   levels: Int = 0,                 // The most levels of any jump by which a path returns.
-  changed: Versions = Versions(),  // What's written on the paths that return.
+  changed: Versions = Versions(),  // The writes that are on a path that returns.
+  leaving: Versions = Versions(),  // All the other writes.
 }
 
 // `end_returns` says whether a path can return from the end of the block. `breaks_return` says the
@@ -25,7 +27,8 @@ fn block_flow(block: [Statement], end_returns: Bool, edit breaks_return: List<Bo
   for statement in reverse block {
     rest_returns = rest.levels > 0 or (rest.passes and end_returns)
     first = statement_flow(statement, rest_returns, edit breaks_return)
-    rest = if first.passes { combined(rest.passes, first, rest) } else { first }
+    if not first.passes { rest = rest.cut_off() }
+    rest = combined(first.passes and rest.passes, first, rest)
   }
 
   rest
@@ -33,8 +36,12 @@ fn block_flow(block: [Statement], end_returns: Bool, edit breaks_return: List<Bo
 
 fn statement_flow(statement: Statement, end_returns: Bool, edit breaks_return: List<Bool>) -> Flow {
   match statement.action {
-    :assign(_, _) | :choose(_) if end_returns => Flow { changed: writes_of(statement) }
-    :assign(_, _) | :choose(_) | :assume(_) | :assert(_) => Flow {}
+    :assign(_, _) | :choose(_) => if end_returns {
+      Flow { changed: writes_of(statement) }
+    } else {
+      Flow { leaving: writes_of(statement) }
+    }
+    :assume(_) | :assert(_) => Flow {}
     :branch(_, then, otherwise) => {
       then_flow = block_flow(then, end_returns, edit breaks_return)
       otherwise_flow = block_flow(otherwise, end_returns, edit breaks_return)
@@ -46,22 +53,31 @@ fn statement_flow(statement: Statement, end_returns: Bool, edit breaks_return: L
       _ = breaks_return.pop()
 
       // Coming back to this inner test only counts if a path can go on from there to an outer one.
-      if not end_returns and turn.levels <= 1 { return Flow {} }
-      Flow { levels: max(turn.levels - 1, 0), changed: turn.changed }
+      if not end_returns and turn.levels <= 1 { return turn.cut_off() }
+      Flow { ..turn, passes: true, levels: max(turn.levels - 1, 0) }
     }
-    :jump(:continue_loop(levels)) if 1 <= levels <= breaks_return.size => Flow {
-      passes: false,
-      levels,
-    }
-    :jump(:break_loop(levels))
-      if 1 <= levels <= breaks_return.size and breaks_return[breaks_return.size - levels] => Flow {
-        passes: false,
-        levels,
-      }
-    :jump(_) => Flow { passes: false }
+    :jump(jump) => Flow { passes: false, levels: returning_levels(jump, breaks_return) }
   }
 }
 
+// The jump's levels if a path can return from where it lands, and otherwise 0.
+fn returning_levels(jump: Jump, breaks_return: [Bool]) -> Int {
+  loops = breaks_return.size
+  match jump {
+    :continue_loop(levels) if 1 <= levels <= loops => levels
+    :break_loop(levels) if 1 <= levels <= loops and breaks_return[loops - levels] => levels
+    else => 0
+  }
+}
+
+// The flow of statements that turn out to be on no path that returns.
+fn Flow.cut_off(take self) -> Flow { Flow { leaving: merged(@changed, @leaving, :larger) } }
+
 fn combined(passes: Bool, take a: Flow, take b: Flow) -> Flow {
-  Flow { passes, levels: max(a.levels, b.levels), changed: merged(a.changed, b.changed, :larger) }
+  Flow {
+    passes,
+    levels: max(a.levels, b.levels),
+    changed: merged(a.changed, b.changed, :larger),
+    leaving: merged(a.leaving, b.leaving, :larger),
+  }
 }
