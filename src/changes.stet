@@ -1,10 +1,19 @@
 // Tells the variables that a loop changes from those that it only writes on its way out.
 
+import ../logic { Variable }
 import ../program { Jump, Statement }
+import ./paths {
+  Way, can_end, can_end_one, can_write, can_write_one, is_changed, is_kept, is_written, way_of,
+}
+import ./sizes { writers_in, writers_of }
 import ./versions { Versions, merged, writes_of }
 
 // The variables that a loop with this body writes, but on no path that comes back to its test.
 pub fn kept_by(body: [Statement]) -> Versions {
+  claim result.is_positive()
+  claim every variable: Variable { (result.get(variable) > 0) == is_kept(body, variable) }
+  claim result.numbers.size <= writers_in(body)
+
   // A break of this loop never comes back, and the loops around it don't matter here.
   var breaks_return: List<Bool> = [false]
   Flow { changed, leaving, .. } = block_flow(body, true, edit breaks_return)
@@ -23,8 +32,17 @@ data Flow {
 // `end_returns` says whether a path can return from the end of the block. `breaks_return` says the
 // same of the place after each loop around it, from the outermost inward, and is left as it was.
 fn block_flow(block: [Statement], end_returns: Bool, edit breaks_return: List<Bool>) -> Flow {
+  claim breaks_return == old breaks_return
+  claim result.is_of(block, Outlook { end_returns, breaks_return })
+  claim result.size() <= writers_in(block)
+
+  spec outlook = Outlook { end_returns, breaks_return }
   var rest = Flow {}
-  for statement in reverse block {
+  for at, statement in reverse block {
+    invariant breaks_return == old breaks_return
+    invariant rest.is_of(block[at..], outlook)
+    invariant rest.size() <= writers_in(block[at..])
+
     rest_returns = rest.levels > 0 or (rest.passes and end_returns)
     first = statement_flow(statement, rest_returns, edit breaks_return)
     if not first.passes { rest = rest.cut_off() }
@@ -35,8 +53,13 @@ fn block_flow(block: [Statement], end_returns: Bool, edit breaks_return: List<Bo
 }
 
 fn statement_flow(statement: Statement, end_returns: Bool, edit breaks_return: List<Bool>) -> Flow {
+  claim breaks_return == old breaks_return
+  claim result.is_of_one(statement, Outlook { end_returns, breaks_return })
+  claim result.size() <= writers_of(statement)
+
   match statement.action {
-    :assign(_, _) | :choose(_) => if end_returns {
+    :assign(_written, _) | :choose(_written) => if end_returns {
+      prove can_write_one(statement, _written, :onward)
       Flow { changed: writes_of(statement) }
     } else {
       Flow { leaving: writes_of(statement) }
@@ -51,12 +74,16 @@ fn statement_flow(statement: Statement, end_returns: Bool, edit breaks_return: L
       breaks_return.push(end_returns)
       turn = block_flow(body, true, edit breaks_return)
       _ = breaks_return.pop()
+      proof loop_returns(statement, Outlook { end_returns, breaks_return }, turn)
 
       // Coming back to this inner test only counts if a path can go on from there to an outer one.
       if not end_returns and turn.levels <= 1 { return turn.cut_off() }
       Flow { ..turn, passes: true, levels: max(turn.levels - 1, 0) }
     }
-    :jump(jump) => Flow { passes: false, levels: returning_levels(jump, breaks_return) }
+    :jump(jump) => {
+      prove can_end_one(statement, way_of(jump))
+      Flow { passes: false, levels: returning_levels(jump, breaks_return) }
+    }
   }
 }
 
@@ -71,13 +98,133 @@ fn returning_levels(jump: Jump, breaks_return: [Bool]) -> Int {
 }
 
 // The flow of statements that turn out to be on no path that returns.
-fn Flow.cut_off(take self) -> Flow { Flow { leaving: merged(@changed, @leaving, :larger) } }
+fn Flow.cut_off(take self) -> Flow {
+  proved require @is_positive()
+
+  Flow { leaving: merged(@changed, @leaving, :larger) }
+}
 
 fn combined(passes: Bool, take a: Flow, take b: Flow) -> Flow {
+  proved require a.is_positive() and b.is_positive()
+
   Flow {
     passes,
     levels: max(a.levels, b.levels),
     changed: merged(a.changed, b.changed, :larger),
     leaving: merged(a.leaving, b.leaving, :larger),
+  }
+}
+
+// The rest is only for proofs.
+
+spec data Outlook { end_returns: Bool, breaks_return: List<Bool> }
+
+// True if a path can return once it has got out in this way.
+spec fn Outlook.returns(self, way: Way) -> Bool {
+  loops = @breaks_return.size
+  match way {
+    :onward => @end_returns
+    :breaks(levels) => 1 <= levels <= loops and @breaks_return[loops - levels]
+    :continues(levels) => 1 <= levels <= loops
+    :stops => false
+  }
+}
+
+spec fn levels_of(way: Way) -> Int {
+  if way is :breaks(levels) | :continues(levels) { levels } else { 0 }
+}
+
+spec fn Flow.is_positive(self) -> Bool { @changed.is_positive() and @leaving.is_positive() }
+
+spec fn Flow.size(self) -> Int { @changed.numbers.size + @leaving.numbers.size }
+
+spec fn Flow.has_writes_of(self, block: [Statement]) -> Bool {
+  @is_positive() and every variable: Variable {
+    (@changed.get(variable) > 0 or @leaving.get(variable) > 0) == is_written(block, variable)
+  }
+}
+
+// True if this is the flow of the block, in every part.
+spec fn Flow.is_of(self, block: [Statement], outlook: Outlook) -> Bool {
+  @has_writes_of(block)
+    and @passes == can_end(block, :onward)
+    and (every way: Way {
+      if outlook.returns(way) and can_end(block, way) { levels_of(way) <= @levels }
+    })
+    and (@levels == 0 or any way: Way {
+      outlook.returns(way) and can_end(block, way) and levels_of(way) == @levels
+    })
+    and every variable: Variable {
+      (@changed.get(variable) > 0)
+        == any way: Way { outlook.returns(way) and can_write(block, variable, way) }
+    }
+}
+
+spec fn Flow.is_of_one(self, statement: Statement, outlook: Outlook) -> Bool {
+  @has_writes_of([statement])
+    and @passes == can_end_one(statement, :onward)
+    and outlook.has_levels(statement, @levels)
+    and every variable: Variable {
+      (@changed.get(variable) > 0) == outlook.returns_with(statement, variable)
+    }
+}
+
+spec fn Outlook.has_levels(self, statement: Statement, levels: Int) -> Bool {
+  (every way: Way {
+    if @returns(way) and can_end_one(statement, way) { levels_of(way) <= levels }
+  })
+    and (levels == 0 or any way: Way {
+      @returns(way) and can_end_one(statement, way) and levels_of(way) == levels
+    })
+}
+
+spec fn Outlook.returns_with(self, statement: Statement, variable: Variable) -> Bool {
+  any way: Way { @returns(way) and can_write_one(statement, variable, way) }
+}
+
+// The way out of a loop that this way out of its body leads to, if its test is then false.
+spec fn outward(way: Way) -> Way {
+  match way {
+    :breaks(levels) if levels > 1 => :breaks(levels - 1)
+    :continues(levels) if levels > 1 => :continues(levels - 1)
+    else => :onward
+  }
+}
+
+proof fn loop_returns(statement: Statement, outlook: Outlook, turn: Flow) {
+  spec inner = Outlook {
+    end_returns: true,
+    breaks_return: outlook.breaks_return + [outlook.end_returns],
+  }
+
+  require statement.action is :while_loop(_, _, body) and turn.is_of(body, inner)
+
+  claim outlook.has_levels(statement, max(turn.levels - 1, 0))
+  claim every variable: Variable {
+    outlook.returns_with(statement, variable)
+      == (turn.changed.get(variable) > 0 and (outlook.end_returns or turn.levels > 1))
+  }
+
+  if statement.action is :while_loop(_, _, body) {
+    prove every way: Way {
+      if outlook.returns(way) { inner.returns(way.inside_loop()) }
+    }
+
+    prove every way: Way {
+      if inner.returns(way) and can_end(body, way) and levels_of(way) > 1 {
+        outlook.returns(outward(way))
+          and can_end_one(statement, outward(way))
+          and levels_of(outward(way)) == levels_of(way) - 1
+      }
+    }
+
+    prove every variable: Variable {
+      every way: Way {
+        if inner.returns(way) and can_write(body, variable, way) {
+          can_write_one(statement, variable, outward(way))
+            and (outlook.returns(outward(way)) or is_changed(body, variable))
+        }
+      }
+    }
   }
 }

@@ -9,11 +9,11 @@ import ../program { Condition, Statement, Task }
 import ./context { Context, has_break, has_values }
 import ./loop_rule { Loop }
 import ./meaning { Naming, Scene, State, World, holds }
+import ./paths { is_written }
 import ./rules { are_same, is_break, is_write }
 import ./steps { Label, Step, all_pass, any_leaves, any_missed, missed_join }
 import ./textbook {
-  Choice, Choices, Verdict, are_met, breaks, can_break, is_broken, is_written, may_change, walk,
-  walk_one,
+  Choice, Choices, Verdict, are_met, breaks, can_break, is_broken, may_change, walk, walk_one,
 }
 import ./untouched { counted_is_written, walk_leaves_alone }
 import ./versions { Versions, count_in }

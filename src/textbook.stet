@@ -4,6 +4,7 @@
 import ../backward { Kind }
 import ../logic { Variable }
 import ../program { Condition, Jump, Statement, Task }
+import ./paths { is_changed, is_written }
 import ./runs { outside_loop }
 import ./steps { Label }
 import ./meaning { Scene, State, World, holds, meaning }
@@ -132,13 +133,4 @@ pub spec fn may_change(block: [Statement], before: State, after: State) -> Bool 
     is_written(block, variable)
       or before.get(variable).as_sort(variable.sort) == after.get(variable).as_sort(variable.sort)
   }
-}
-
-pub spec fn is_written(block: [Statement], variable: Variable) -> Bool {
-  block.any(statement => match statement.action {
-    :assign(written, _) | :choose(written) => written == variable
-    :assume(_) | :assert(_) | :jump(_) => false
-    :branch(_, then, otherwise) => is_written(then, variable) or is_written(otherwise, variable)
-    :while_loop(_, _, body) => is_written(body, variable)
-  })
 }

@@ -5,10 +5,11 @@ import ../logic { Variable }
 import ../program { Statement }
 import ./context { has_break }
 import ./meaning { State, World }
+import ./paths { is_written }
 import ./problems { block_uses }
 import ./runs { Ending, Machine, run, run_one }
 import ./steps { Label }
-import ./textbook { Choices, Verdict, is_written, may_change, walk, walk_one }
+import ./textbook { Choices, Verdict, may_change, walk, walk_one }
 import ./versions { count_in, count_of }
 
 // True if the ending only changes what the block writes, and is only a break if the block has one.

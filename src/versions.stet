@@ -58,6 +58,14 @@ pub fn Versions.values_of(self, writes: Versions) -> List<Value> {
 
 // These writes, but for those of the variables that are among the others.
 pub fn Versions.without(take self, others: Versions) -> Versions {
+  proved require @is_positive() and others.is_positive()
+  claim result.is_positive()
+  claim every variable: Variable {
+    result.get(variable) == if others.get(variable) > 0 { 0 } else { (old self).get(variable) }
+  }
+
+  claim result.numbers.size <= (old self).numbers.size
+
   for variable, _ in others.numbers { _ = @numbers.swap_remove(variable) }
   self
 }
