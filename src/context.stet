@@ -4,7 +4,7 @@ import ../logic { Value }
 import ../program { Condition, Statement, Task }
 import ./labels { Duties }
 import ./meaning { Scene, State }
-import ./sizes { conditions_size, task_size }
+import ./sizes { conditions_size, jumps_in, task_size }
 
 // `loops` has those around a statement, from the nearest outward.
 pub data Context { task: read Task, loops: List<Frozen<Enclosing>> = [] }
@@ -60,6 +60,9 @@ pub spec fn Context.duties(self) -> Duties {
 
 // True if there's a jump of any kind, at any depth.
 pub fn contains_jump(block: [Statement]) -> Bool {
+  claim result == (jumps_in(block) > 0)
+  claim result or not has_break(block)
+
   block.any(statement => match statement.action {
     :branch(_, then, otherwise) => contains_jump(then) or contains_jump(otherwise)
     :while_loop(_, _, body) => contains_jump(body)

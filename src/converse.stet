@@ -394,10 +394,11 @@ pub spec fn is_fair_loop(
     and parts.is_numbered_for(body)
     and gives_all(parts.turn_start, invariants, parts.head)
     and gives_outcome(parts.turn_start, test, true, parts.head)
-    and is_fair(body, inner, parts.head, parts.body, parts.after)
-    and asks_only(parts.turn_end, :invariant_preserved, none, invariants, parts.after)
-    and gives_all(parts.by_test, invariants, parts.after)
-    and gives_outcome(parts.by_test, test, false, parts.after)
+    and is_fair(body, inner, parts.head, parts.body, parts.end)
+    and asks_only(parts.turn_end, :invariant_preserved, none, invariants, parts.end)
+    and parts.has_copies_for(body)
+    and gives_all(parts.test_is_false, invariants, parts.after)
+    and gives_outcome(parts.test_is_false, test, false, parts.after)
 }
 
 // True if the exit has a value for each variable that the body writes.
@@ -441,7 +442,8 @@ pub proof fn loop_is_fair(
       choice = Choice { picked: end.state, inner: :none_left }
       if probe.misses(entry) {
         prove probe.walk_one(statement, choice) is :broken
-      } else if probe.aim is :pass and all_pass(parts.by_test, scene) {
+      } else if probe.aim is :pass and all_pass(parts.by_test(), scene) {
+        finds_join(probe, context, parts.copies, parts.test_is_false)
         prove end.is_at(parts.after) and may_change(body, probe.state, end.state)
         prove probe.agrees(probe.walk_one(statement, choice), context, parts.after)
       } else {
@@ -487,9 +489,9 @@ proof fn turn_is_fair(
     head = Probe { ..start, aim: if start.finds(parts.body, inner) { start.aim } else { :pass } }
     prove head.is_at(parts.head) and may_change(body, probe.state, head.state)
     prove all_pass(parts.turn_start, probe.scene())
-    prove head.follows(body, inner, parts.after)
+    prove head.follows(body, inner, parts.end)
     prove every choices: Choices {
-      if head.agrees(head.walk(body, choices), inner, parts.after) {
+      if head.agrees(head.walk(body, choices), inner, parts.end) {
         probe.agrees(
           probe.walk_one(statement, Choice { picked: head.state, inner: choices }),
           context,
@@ -500,7 +502,7 @@ proof fn turn_is_fair(
       walk_leaves_alone(body, head.label, head.world, head.state, choices)
       match head.walk(body, choices) {
         :passed(state) => {
-          prove Probe { ..probe, state }.is_at(parts.after) and probe.misses(parts.turn_end)
+          prove Probe { ..probe, state }.is_at(parts.end) and probe.misses(parts.turn_end)
         }
         :jumped(:break_loop(1), _, state) => {
           prove probe.aim is :pass and parts.after.stand_for(state, probe.scene(), [])

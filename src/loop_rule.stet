@@ -4,10 +4,11 @@ import ../logic { Term, Value, Variable }
 import ../program { Condition, Statement }
 import ./context { Context, has_break, has_values }
 import ./meaning { Naming, Scene, holds }
+import ./paths { is_changed, is_kept }
 import ./records { Record, explains_both, explains_early, in_order, shows_first, shows_second }
 import ./rules { Trial, is_sound, is_sound_one, reads }
 import ./runs { Machine, all_hold, is_true, run, run_one }
-import ./steps { Step, all_shown }
+import ./steps { Step, all_pass, all_shown }
 import ./untouched { run_leaves_alone }
 import ./versions { Versions, count_in }
 
@@ -106,40 +107,82 @@ pub proof fn shows_check(steps: [Step], conditions: [Condition], versions: Versi
   }
 }
 
-// A loop's steps, and the versions before it, at the start of a turn and after it.
+// A loop's steps, and the versions before it, at the start and the end of a turn, and after it.
 pub spec data Loop {
   before: Versions,
   head: Versions,
+  end: Versions,
   after: Versions,
   turn_start: List<Step>,
   body: List<Step>,
   turn_end: List<Step>,
-  by_test: List<Step>,
+  copies: List<Step>,
+  test_is_false: List<Step>,
   exit: List<Value>,
 }
 
 pub spec fn Loop.turn(self) -> [Step] { @turn_start + (@body + @turn_end) }
+
+pub spec fn Loop.by_test(self) -> [Step] { @copies + @test_is_false }
 
 // True if these are the loop's steps that follow its checks on entry.
 pub spec fn Loop.ends_with(self, rest: [Step], is_breakable: Bool) -> Bool {
   if is_breakable {
     rest is [:breakable(turn, by_test, exit)]
       and turn == @turn()
-      and by_test == @by_test
+      and by_test == @by_test()
       and exit == @exit
   } else {
-    rest.size > 0 and rest[0] is :aside(turn) and turn == @turn() and rest[1..] == @by_test
+    rest.size > 0 and rest[0] is :aside(turn) and turn == @turn() and rest[1..] == @by_test()
   }
 }
 
-// True if the versions go up for just the variables that the body writes.
+// True if a turn starts with new versions of just the variables that the loop changes, and the exit
+// has new versions of just those that it keeps.
 pub spec fn Loop.is_numbered_for(self, body: [Statement]) -> Bool {
   in_order(@before, @head)
     and (every value in @exit { value == @after.value(value.variable) })
     and every variable: Variable {
-      (@before.get(variable) == @head.get(variable)) == (count_in(body, variable) == 0)
-        and @after.get(variable) == @head.get(variable) + count_in(body, variable)
+      (@before.get(variable) < @head.get(variable)) == is_changed(body, variable)
+        and @end.get(variable) == @head.get(variable) + count_in(body, variable)
+        and @after.get(variable) == @end.get(variable) + if is_kept(body, variable) { 1 } else { 0 }
     }
+}
+
+// True if the copies say of each variable that the loop keeps, and of no other, that it's
+// unchanged.
+pub spec fn Loop.has_copies_for(self, body: [Statement]) -> Bool {
+  (every step in @copies { step is :define(_, _) }) and every scene: Scene {
+    all_pass(@copies, scene) == every variable: Variable {
+      if is_kept(body, variable) {
+        scene.value(@after.value(variable)) == scene.value(@before.value(variable))
+      }
+    }
+  }
+}
+
+// True if the steps define each of the values as the one that its variable has at these versions.
+pub spec fn are_copies(steps: [Step], values: [Value], versions: Versions) -> Bool {
+  steps.size == values.size and every at, step in steps {
+    step is :define(later, term)
+      and later == values[at]
+      and term.sort == later.variable.sort
+      and term.shape is :value(copied)
+      and copied == versions.value(later.variable)
+  }
+}
+
+pub proof fn copies_keep(parts: Loop, body: [Statement], kept: [Value]) {
+  require are_copies(parts.copies, kept, parts.before)
+  require every value in kept {
+    is_kept(body, value.variable) and value == parts.after.value(value.variable)
+  }
+
+  require every variable: Variable {
+    if is_kept(body, variable) { kept.has(parts.after.value(variable)) }
+  }
+
+  claim parts.has_copies_for(body)
 }
 
 pub spec fn Loop.stands_for(
@@ -154,9 +197,10 @@ pub spec fn Loop.stands_for(
     and @ends_with(rest, has_break(body))
     and @is_numbered_for(body)
     and supposes_test(@turn_start, invariants, test, true, @head)
-    and is_sound(body, inner, @head, @body, @after)
-    and checks(@turn_end, invariants, @after)
-    and supposes_test(@by_test, invariants, test, false, @after)
+    and is_sound(body, inner, @head, @body, @end)
+    and checks(@turn_end, invariants, @end)
+    and @has_copies_for(body)
+    and supposes_test(@test_is_false, invariants, test, false, @after)
 }
 
 pub proof fn loop_rule(
@@ -237,12 +281,12 @@ proof fn remaining_turns(
       match ending {
         :finished(machine) => {
           prove every naming: Naming {
-            if at_head.reaches(naming, parts.after, parts.body, machine.state) {
+            if at_head.reaches(naming, parts.end, parts.body, machine.state) {
               all_hold(invariants, trial.world, machine)
             }
           } by {
             end = Trial { ..start, naming, machine }
-            prove end.is_at(parts.after) and end.record(parts.after).shows(parts.turn_end)
+            prove end.is_at(parts.end) and end.record(parts.end).shows(parts.turn_end)
           }
 
           remaining_turns(statement, context, inner, parts, rest, Trial {
@@ -260,9 +304,7 @@ proof fn remaining_turns(
           Trial { ..trial, machine, fuel: start.fuel },
         )
         :jumped(:break_loop(levels), machine) => {
-          explains_early(
-            at_head, parts.after, parts.body, parts.turn_end, parts.after, inner, ending,
-          )
+          explains_early(at_head, parts.end, parts.body, parts.turn_end, parts.after, inner, ending)
           explains_both(
             record,
             start.naming,
@@ -279,7 +321,10 @@ proof fn remaining_turns(
       }
     } else {
       end = Trial { ..trial, naming: record.jump(parts.after, trial.machine.state) }
-      prove end.is_at(parts.after) and end.record(parts.after).passes(parts.by_test)
+      prove end.is_at(parts.after) and end.record(parts.after).passes(parts.test_is_false)
+
+      // No turn so far has written what the loop keeps.
+      prove end.record(parts.after).passes(parts.copies)
       prove record.reaches(end.naming, parts.after, rest, trial.machine.state)
     }
   }

@@ -15,10 +15,12 @@ import ./labels {
   block_labels, condition_labels, labels_join, statement_labels, steps_labels, task_labels,
 }
 import ./loop_rule {
-  Loop, checks, givens_suppose, loop_rule, shows_check, supposes, supposes_test, test_supposed,
+  Loop, are_copies, checks, copies_keep, givens_suppose, loop_rule, shows_check, supposes,
+  supposes_test, test_supposed,
 }
 import ./mentions { are_fresh, steps_mention }
-import ./numbering { is_numbered, numbered_join, numbered_loop }
+import ./numbering { is_numbered, numbered_copies, numbered_join, numbered_loop }
+import ./paths { is_kept, is_written }
 import ./records { in_order }
 import ./rules { is_sound, is_sound_one }
 import ./sizes {
@@ -27,6 +29,7 @@ import ./sizes {
 }
 import ./steps { Label, Step }
 import ./task_rule { guarantees, task_rule }
+import ./untouched { counted_is_written, keeping_needs_a_jump }
 import ./versions { Versions, count_in, count_of, writes_in, writes_of }
 
 pub fn pull_back(task: Task) -> List<Step> {
@@ -305,12 +308,19 @@ fn pull_back_loop(statement: Statement, context: Context, edit versions: Version
   has_jumps = contains_jump(body)
   is_breakable = has_jumps and contains_break(body)
   kept = if has_jumps { kept_by(body) } else { Versions() }
+  prove every v: Variable {
+    (kept.get(v) > 0) == is_kept(body, v) and (count_in(body, v) > 0) == is_written(body, v)
+  } by {
+    counted_is_written(body, v)
+    if not has_jumps { keeping_needs_a_jump(body, v) }
+  }
 
   test_is_false = givens_at_test(invariants, test, false, versions)
   exit: List<Value> = if is_breakable { versions.values_of(writes_in(body)) } else { [] }
   kept_at_exit = versions.values_of(kept)
   versions.step_back_each(kept)
 
+  spec end = versions
   turn_end = shows(:invariant_preserved, none, invariants, versions)
   inner = context.inside(Enclosing { invariants, exit })
   body_steps = pull_back_block(body, inner, edit versions)
@@ -320,26 +330,31 @@ fn pull_back_loop(statement: Statement, context: Context, edit versions: Version
   spec head = versions
   versions.step_back_each(writes_in(body).without(kept))
   entry = shows(:invariant_on_entry, none, invariants, versions)
-  by_test = copies_to(kept_at_exit, versions) + test_is_false
+  copies = copies_to(kept_at_exit, versions)
 
   spec parts = Loop {
     before: versions,
     head,
+    end,
     after: old versions,
     turn_start,
     body: body_steps,
     turn_end,
-    by_test,
+    copies,
+    test_is_false,
     exit,
   }
 
   turn = Frozen.of(turn_start + (body_steps + turn_end))
+  by_test = copies + test_is_false
   rest: List<Step> = if is_breakable {
     [:breakable(turn, Frozen.of(by_test), exit)]
   } else {
     [Step.aside(turn)] + by_test
   }
 
+  proof copies_keep(parts, body, kept_at_exit)
+  proof numbered_copies(parts, kept_at_exit)
   proof loop_rule(statement, context, inner, parts, entry, rest)
   proof converse.loop_is_fair(statement, context, inner, parts, entry, rest)
   proof numbered_loop(parts, entry, rest, is_breakable)
@@ -352,6 +367,11 @@ fn pull_back_loop(statement: Statement, context: Context, edit versions: Version
 
 // Defines each of these later values as the one that its variable has here.
 fn copies_to(values: [Value], versions: Versions) -> List<Step> {
+  claim are_copies(result, values, versions)
+  claim steps_labels(result) == []
+  claim steps_size(result) == 3 * values.size
+  claim breakables_in(result) == 0
+
   values.map(later => Step.define(later, Term.of_shape(:value(versions.value(later.variable)))))
 }
 

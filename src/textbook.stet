@@ -4,7 +4,7 @@
 import ../backward { Kind }
 import ../logic { Variable }
 import ../program { Condition, Jump, Statement, Task }
-import ./paths { is_changed, is_written }
+import ./paths { is_changed }
 import ./runs { outside_loop }
 import ./steps { Label }
 import ./meaning { Scene, State, World, holds, meaning }
@@ -127,10 +127,10 @@ pub spec fn is_broken(
   }
 }
 
-// True if the states differ only in variables that the block writes.
-pub spec fn may_change(block: [Statement], before: State, after: State) -> Bool {
+// True if the states differ only in variables that a loop with this body changes.
+pub spec fn may_change(body: [Statement], before: State, after: State) -> Bool {
   every variable: Variable {
-    is_written(block, variable)
+    is_changed(body, variable)
       or before.get(variable).as_sort(variable.sort) == after.get(variable).as_sort(variable.sort)
   }
 }

@@ -1,25 +1,44 @@
-// The lemmas that show that a block leaves alone the variables that it doesn't write, however it
-// ends.
+// The lemmas that show that a block leaves alone the variables that it doesn't write on its way to
+// where it ends.
 
 import ../logic { Variable }
 import ../program { Statement }
 import ./context { has_break }
 import ./meaning { State, World }
-import ./paths { is_written }
+import ./paths {
+  Way, can_end, can_end_one, can_write, can_write_one, is_changed, is_written, way_of,
+}
 import ./problems { block_uses }
 import ./runs { Ending, Machine, run, run_one }
+import ./sizes { jumps_in }
 import ./steps { Label }
-import ./textbook { Choices, Verdict, may_change, walk, walk_one }
+import ./textbook { Choices, Verdict, walk, walk_one }
 import ./versions { count_in, count_of }
 
-// True if the ending only changes what the block writes, and is only a break if the block has one.
+// True if a path through the block has this ending, and only what such a path writes has changed.
 pub spec fn is_due_to(ending: Ending, block: [Statement], start: State) -> Bool {
   (ending is not :jumped(:break_loop(_), _) or has_break(block)) and match ending {
-    :finished(end) | :jumped(_, end) => every variable: Variable {
-      count_in(block, variable) > 0 or end.state.get(variable) == start.get(variable)
-    }
+    :finished(end) | :jumped(_, end) => can_end(block, way_to(ending))
+      and every variable: Variable {
+        can_write(block, variable, way_to(ending)) or end.state.get(variable) == start.get(variable)
+      }
     :broke_assertion | :abandoned => true
   }
+}
+
+spec fn is_due_to_one(ending: Ending, statement: Statement, start: State) -> Bool {
+  (ending is not :jumped(:break_loop(_), _) or has_break([statement])) and match ending {
+    :finished(end) | :jumped(_, end) => can_end_one(statement, way_to(ending))
+      and every variable: Variable {
+        can_write_one(statement, variable, way_to(ending))
+          or end.state.get(variable) == start.get(variable)
+      }
+    :broke_assertion | :abandoned => true
+  }
+}
+
+spec fn way_to(ending: Ending) -> Way {
+  if ending is :jumped(jump, _) { way_of(jump) } else { :onward }
 }
 
 pub proof fn run_leaves_alone(block: [Statement], world: World, machine: Machine, fuel: Int) {
@@ -36,7 +55,7 @@ pub proof fn run_leaves_alone(block: [Statement], world: World, machine: Machine
 
 proof fn one_leaves_alone(statement: Statement, world: World, machine: Machine, fuel: Int) {
   decreases max(fuel, 0)
-  claim is_due_to(run_one(statement, world, machine, fuel), [statement], machine.state)
+  claim is_due_to_one(run_one(statement, world, machine, fuel), statement, machine.state)
 
   if fuel > 0 {
     match statement.action {
@@ -57,7 +76,11 @@ proof fn one_leaves_alone(statement: Statement, world: World, machine: Machine, 
 }
 
 pub spec fn stays_within(verdict: Verdict, block: [Statement], start: State) -> Bool {
-  if verdict is :passed(end) | :jumped(_, _, end) { may_change(block, start, end) } else { true }
+  (:passed(end) | :jumped(_, _, end)) = verdict else return true
+  every variable: Variable {
+    is_written(block, variable)
+      or start.get(variable).as_sort(variable.sort) == end.get(variable).as_sort(variable.sort)
+  }
 }
 
 pub proof fn walk_leaves_alone(
@@ -89,6 +112,25 @@ pub proof fn counted_is_written(block: [Statement], variable: Variable) {
         counted_is_written(otherwise, variable)
       }
       :while_loop(_, _, body) => counted_is_written(body, variable)
+    }
+  }
+}
+
+// So a loop without a jump changes all that it writes.
+pub proof fn keeping_needs_a_jump(block: [Statement], variable: Variable) {
+  require jumps_in(block) == 0
+  claim can_end(block, :onward)
+  claim can_write(block, variable, :onward) == is_written(block, variable)
+
+  if block.size > 0 {
+    keeping_needs_a_jump(block[1..], variable)
+    match block[0].action {
+      :assign(_, _) | :choose(_) | :assume(_) | :assert(_) | :jump(_) => {}
+      :branch(_, then, otherwise) => {
+        keeping_needs_a_jump(then, variable)
+        keeping_needs_a_jump(otherwise, variable)
+      }
+      :while_loop(_, _, body) => keeping_needs_a_jump(body, variable)
     }
   }
 }

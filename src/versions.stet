@@ -51,6 +51,8 @@ pub fn Versions.values_of(self, writes: Versions) -> List<Value> {
   proved require writes.is_positive()
   claim every value in result { value == @value(value.variable) }
   claim every variable: Variable { writes.get(variable) == 0 or result.has(@value(variable)) }
+  claim every value in result { writes.get(value.variable) > 0 }
+  claim every at, value in result { not result[..at].has(value) }
   claim result.size == writes.numbers.size
 
   writes.numbers.keys().map(variable => @value(variable))
