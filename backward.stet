@@ -17,10 +17,12 @@ import ./src/pull_back { pull_back }
 import ./src/replay { breaks_are_real, can_go_wrong, has_loop }
 import ./src/runs { Supplies, goes_wrong }
 import ./src/simplify { simplify }
-import ./src/sizes { breakable_loops_in, claim_size, jumps_in, task_parts, task_size }
+import ./src/sizes {
+  breakable_loops_in, claim_size, jumps_in, kept_writes_in, task_parts, task_size,
+}
 import ./src/steps { Label }
 import ./src/textbook { can_break }
-import ./src/untouched { unused_is_unwritten }
+import ./src/untouched { extras_need_a_jump, unused_is_unwritten }
 
 // A native program's stack was measured to hold four times this depth.
 pub const default_max_nesting = 5000
@@ -108,11 +110,18 @@ pub fn claims_for(
   spec n = task_size(task)
   spec jumps = jumps_in(task.body)
   spec breakable_loops = breakable_loops_in(task.body)
+  spec kept_writes = kept_writes_in(task.body)
   claim if succeeds { result.size <= (2 + jumps) * n } by { labels_are_few(task) }
   claim if succeeds {
     every one in result {
-      claim_size(one) <= 1 + 7 * ((6 + jumps) * n) * (1 + 4 * breakable_loops)
+      claim_size(one) <= 1 + 7 * ((6 + jumps) * n + 3 * kept_writes) * (1 + 4 * breakable_loops)
     }
+  }
+
+  claim if succeeds and jumps == 0 {
+    every one in result { claim_size(one) <= 1 + 42 * n }
+  } by {
+    extras_need_a_jump(task.body)
   }
 
   // Sharing can't pass off a huge task as a small one.

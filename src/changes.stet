@@ -5,14 +5,12 @@ import ../program { Jump, Statement }
 import ./paths {
   Way, can_end, can_end_one, can_write, can_write_one, is_changed, is_kept, is_written, way_of,
 }
-import ./sizes { writers_in, writers_of }
 import ./versions { Versions, merged, writes_of }
 
 // The variables that a loop with this body writes, but on no path that comes back to its test.
 pub fn kept_by(body: [Statement]) -> Versions {
   claim result.is_positive()
   claim every variable: Variable { (result.get(variable) > 0) == is_kept(body, variable) }
-  claim result.numbers.size <= writers_in(body)
 
   // A break of this loop never comes back, and the loops around it don't matter here.
   var breaks_return: List<Bool> = [false]
@@ -34,14 +32,12 @@ data Flow {
 fn block_flow(block: [Statement], end_returns: Bool, edit breaks_return: List<Bool>) -> Flow {
   claim breaks_return == old breaks_return
   claim result.is_of(block, Outlook { end_returns, breaks_return })
-  claim result.size() <= writers_in(block)
 
   spec outlook = Outlook { end_returns, breaks_return }
   var rest = Flow {}
   for at, statement in reverse block {
     invariant breaks_return == old breaks_return
     invariant rest.is_of(block[at..], outlook)
-    invariant rest.size() <= writers_in(block[at..])
 
     rest_returns = rest.levels > 0 or (rest.passes and end_returns)
     first = statement_flow(statement, rest_returns, edit breaks_return)
@@ -55,7 +51,6 @@ fn block_flow(block: [Statement], end_returns: Bool, edit breaks_return: List<Bo
 fn statement_flow(statement: Statement, end_returns: Bool, edit breaks_return: List<Bool>) -> Flow {
   claim breaks_return == old breaks_return
   claim result.is_of_one(statement, Outlook { end_returns, breaks_return })
-  claim result.size() <= writers_of(statement)
 
   match statement.action {
     :assign(_written, _) | :choose(_written) => if end_returns {
@@ -135,8 +130,6 @@ spec fn levels_of(way: Way) -> Int {
 }
 
 spec fn Flow.is_positive(self) -> Bool { @changed.is_positive() and @leaving.is_positive() }
-
-spec fn Flow.size(self) -> Int { @changed.numbers.size + @leaving.numbers.size }
 
 spec fn Flow.has_writes_of(self, block: [Statement]) -> Bool {
   @is_positive() and every variable: Variable {

@@ -25,11 +25,11 @@ import ./records { in_order }
 import ./rules { is_sound, is_sound_one }
 import ./sizes {
   block_size, breakable_loops_in, breakable_loops_of, breakables_in, conditions_size, jumps_in,
-  jumps_of, size_of, statement_size, steps_size, task_size,
+  jumps_of, kept_writes_in, kept_writes_of, size_of, statement_size, steps_size, task_size,
 }
 import ./steps { Label, Step }
 import ./task_rule { guarantees, task_rule }
-import ./untouched { counted_is_written, keeping_needs_a_jump }
+import ./untouched { counted_is_written, keeping_needs_a_jump, kept_are_few }
 import ./versions { Versions, count_in, count_of, writes_in, writes_of }
 
 pub fn pull_back(task: Task) -> List<Step> {
@@ -41,7 +41,8 @@ pub fn pull_back(task: Task) -> List<Step> {
     if steps_mention(result, value) { value.version <= count_in(task.body, value.variable) }
   }
 
-  claim steps_size(result) <= (6 + jumps_in(task.body)) * task_size(task)
+  claim steps_size(result)
+    <= (6 + jumps_in(task.body)) * task_size(task) + 3 * kept_writes_in(task.body)
   claim breakables_in(result) == breakable_loops_in(task.body)
 
   // Counting down from here leaves each variable at version 0 when the start is reached.
@@ -73,7 +74,8 @@ fn pull_back_block(block: [Statement], context: Context, edit versions: Versions
   claim is_fair(block, context, versions, result, old versions)
   claim is_numbered(result, versions, old versions)
   claim steps_labels(result) == block_labels(block, context.duties())
-  claim steps_size(result) <= 6 * block_size(block) + jumps_in(block) * context.jump_size()
+  claim steps_size(result)
+    <= 6 * block_size(block) + jumps_in(block) * context.jump_size() + 3 * kept_writes_in(block)
   claim breakables_in(result) == breakable_loops_in(block)
 
   proof converse.empty_is_fair(context, versions)
@@ -85,7 +87,9 @@ fn pull_back_block(block: [Statement], context: Context, edit versions: Versions
 
     invariant steps_labels(latest_first.reversed()) == block_labels(block[at..], context.duties())
     invariant steps_size(latest_first)
-      <= 6 * block_size(block[at..]) + jumps_in(block[at..]) * context.jump_size()
+      <= 6 * block_size(block[at..])
+        + jumps_in(block[at..]) * context.jump_size()
+        + 3 * kept_writes_in(block[at..])
     invariant breakables_in(latest_first) == breakable_loops_in(block[at..])
 
     // The steps so far ask enough, ask no more than they should, and define only fresh values.
@@ -129,7 +133,9 @@ fn pull_back_statement(
   claim is_numbered(result, versions, old versions)
   claim steps_labels(result) == statement_labels(statement, context.duties())
   claim steps_size(result)
-    <= 6 * statement_size(statement) + jumps_of(statement) * context.jump_size()
+    <= 6 * statement_size(statement)
+      + jumps_of(statement) * context.jump_size()
+      + 3 * kept_writes_of(statement)
   claim breakables_in(result) == breakable_loops_of(statement)
 
   // Each case cites two lemmas, one that its steps ask enough and one that they ask no more.
@@ -252,7 +258,10 @@ fn pull_back_arm(
   claim is_numbered(result, versions, old versions)
   claim steps_labels(result) == block_labels(arm, context.duties())
   claim steps_size(result)
-    <= 6 * block_size(arm) + 3 * branch_writes.numbers.size + jumps_in(arm) * context.jump_size()
+    <= 6 * block_size(arm)
+      + 3 * branch_writes.numbers.size
+      + jumps_in(arm) * context.jump_size()
+      + 3 * kept_writes_in(arm)
   claim breakables_in(result) == breakable_loops_in(arm)
 
   arm_writes = writes_in(arm)
@@ -301,7 +310,9 @@ fn pull_back_loop(statement: Statement, context: Context, edit versions: Version
   claim is_numbered(result, versions, old versions)
   claim steps_labels(result) == statement_labels(statement, context.duties())
   claim steps_size(result)
-    <= 6 * statement_size(statement) + jumps_of(statement) * context.jump_size()
+    <= 6 * statement_size(statement)
+      + jumps_of(statement) * context.jump_size()
+      + 3 * kept_writes_of(statement)
   claim breakables_in(result) == breakable_loops_of(statement)
 
   :while_loop(test, invariants, body) = statement.action else never
@@ -353,6 +364,7 @@ fn pull_back_loop(statement: Statement, context: Context, edit versions: Version
     [Step.aside(turn)] + by_test
   }
 
+  proof kept_are_few(body, kept)
   proof copies_keep(parts, body, kept_at_exit)
   proof numbered_copies(parts, kept_at_exit)
   proof loop_rule(statement, context, inner, parts, entry, rest)

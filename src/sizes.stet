@@ -1,9 +1,10 @@
 // The measures that the proof of a claim's size uses. Each is linear in the length of a block.
 
 import ../backward { Claim }
-import ../logic { Term }
+import ../logic { Term, Variable }
 import ../program { Condition, Statement, Task }
 import ./context { has_break }
+import ./paths { is_kept }
 import ./steps { Step }
 
 pub spec fn size_of(term: Term) -> Int {
@@ -101,6 +102,38 @@ pub spec fn breakable_loops_of(statement: Statement) -> Int {
     :branch(_, then, otherwise) => breakable_loops_in(then) + breakable_loops_in(otherwise)
     :while_loop(_, _, body) => breakable_loops_in(body) + if has_break(body) { 1 } else { 0 }
   }
+}
+
+// The number of writes of a variable that a loop keeps, counted once for each such loop around
+// them.
+pub spec fn kept_writes_in(block: [Statement]) -> Int {
+  claim result >= 0
+
+  block.sum(statement => kept_writes_of(statement))
+}
+
+pub spec fn kept_writes_of(statement: Statement) -> Int {
+  claim result >= 0
+
+  match statement.action {
+    :assign(_, _) | :choose(_) | :assume(_) | :assert(_) | :jump(_) => 0
+    :branch(_, then, otherwise) => kept_writes_in(then) + kept_writes_in(otherwise)
+    :while_loop(_, _, body) => kept_writes_in(body) + kept_targets(body).size
+  }
+}
+
+pub spec fn kept_targets(body: [Statement]) -> [Variable] {
+  targets_in(body).filter(variable => is_kept(body, variable))
+}
+
+// The variable of each write, at any depth.
+pub spec fn targets_in(block: [Statement]) -> [Variable] {
+  block.flat_map(statement => match statement.action {
+    :assign(variable, _) | :choose(variable) => [variable]
+    :assume(_) | :assert(_) | :jump(_) => []
+    :branch(_, then, otherwise) => targets_in(then) + targets_in(otherwise)
+    :while_loop(_, _, body) => targets_in(body)
+  })
 }
 
 // The size of all of a task's terms, and nothing else.

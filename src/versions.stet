@@ -66,8 +66,6 @@ pub fn Versions.without(take self, others: Versions) -> Versions {
     result.get(variable) == if others.get(variable) > 0 { 0 } else { (old self).get(variable) }
   }
 
-  claim result.numbers.size <= (old self).numbers.size
-
   for variable, _ in others.numbers { _ = @numbers.swap_remove(variable) }
   self
 }
