@@ -2,9 +2,7 @@
 
 import ../logic { Variable }
 import ../program { Jump, Statement }
-import ./paths {
-  Way, can_end, can_end_one, can_write, can_write_one, is_changed, is_kept, is_written, way_of,
-}
+import ./paths { Way, can_end, can_end_one, can_write, can_write_one, is_kept, is_written, way_of }
 import ./versions { Versions, merged, writes_of }
 
 // The variables that a loop with this body writes, but on no path that comes back to its test.
@@ -199,24 +197,12 @@ proof fn loop_returns(statement: Statement, outlook: Outlook, turn: Flow) {
   }
 
   if statement.action is :while_loop(_, _, body) {
-    prove every way: Way {
-      if outlook.returns(way) { inner.returns(way.inside_loop()) }
-    }
-
+    // A jump that returns from beyond this loop still does so once it has passed out of it.
     prove every way: Way {
       if inner.returns(way) and can_end(body, way) and levels_of(way) > 1 {
         outlook.returns(outward(way))
           and can_end_one(statement, outward(way))
           and levels_of(outward(way)) == levels_of(way) - 1
-      }
-    }
-
-    prove every variable: Variable {
-      every way: Way {
-        if inner.returns(way) and can_write(body, variable, way) {
-          can_write_one(statement, variable, outward(way))
-            and (outlook.returns(outward(way)) or is_changed(body, variable))
-        }
       }
     }
   }

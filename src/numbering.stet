@@ -59,7 +59,6 @@ pub proof fn numbered_loop(parts: Loop, entry: [Step], rest: [Step], is_breakabl
   numbered_join(parts.end, parts.copies, parts.after, parts.test_is_false, parts.after)
   if not is_breakable {
     numbered_join(parts.before, [rest[0]], parts.end, parts.by_test(), parts.after)
-    prove rest == [rest[0]] + parts.by_test()
   }
 
   numbered_join(parts.before, entry, parts.before, rest, parts.after)
