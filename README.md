@@ -115,6 +115,35 @@ done: the goal holds at the end
   show true
 ```
 
+## Which variables need an invariant
+A loop *changes* a variable if it can assign or choose it and then come back to its test, by the end of its body or by a continue. At the start of a turn, and when the loop ends by its test, claims know only what the invariants and the test say about such a variable. So those are the variables that need an invariant.
+
+Any other variable is known to still have its value from before the loop. That includes one that's only written on the way out, where every path from the write leaves the loop: by a break, a finish, a fail, or a continue of an outer loop. At the jump, and after a break, claims know its new value. So this search needn't say `not found`:
+
+```stet
+found = boolean("found")
+flagged = Task {
+  body: [
+    assign("line 1", found, truth(false)),
+    while_loop("line 2", i.less_than(n), [condition("line 2", truth(true))], [
+      branch("line 3", is_found, [assign("line 4", found, truth(true)), break_loop("line 5")]),
+      assign("line 6", i, i.plus(number(1))),
+    ]),
+  ],
+  goals: [condition("end", found.implies(is_found))],
+}
+```
+
+```text
+end: the goal holds at the end
+  given (found@3 == false and i@2 >= n@0) or (i@1 < n@0 and a@0[i@1] == x@0 and found@2 == true and found@3 == found@2 and i@2 == i@1)
+  show found@3 implies a@0[i@2] == x@0
+```
+
+- One write that isn't on the way out is enough to make the variable count as changed.
+- This goes by the statements alone, and any test may go either way. So setting `found` and then breaking under `if found` counts as a change.
+- Each loop is judged by itself. A write before a break of an inner loop still changes the variable for the outer one, unless every path from there leaves that too.
+
 ## What's in it
 | Module | What it has |
 |-|-|
@@ -146,13 +175,14 @@ Check that these match the language that you translate from:
 ## What's proved
 These are about all of `claims_for`, including its simplifying.
 - **True claims guarantee the goal.** If every claim is true, then no run that starts under the assumptions breaks an assertion, each one that reaches the end or a finish meets the goals, and each one that reaches a fail meets the failure goals.
-- **Claims ask no more than they should.** A claim is only false if a condition with its label can be broken by the textbook's rules, which replace each loop by its invariants. For a claim at a jump, it has to be broken at a jump with that source. So if a task has no loops, a false claim means that a real run goes wrong.
+- **Claims ask no more than they should.** A claim is only false if a condition with its label can be broken by the textbook's rules, which replace each loop by its invariants, and forget only the variables that it changes. For a claim at a jump, it has to be broken at a jump with that source. So if a task has no loops, a false claim means that a real run goes wrong.
+- **A variable that a loop writes only on its way out needs no invariant.** By those same rules, it has its value from before the loop at the start of each turn, and when the loop ends by its test. No claim is false for having forgotten that.
 - **Simplifying never makes a false claim true, or a true one false.** That includes leaving out definitions, and naming the paths to breaks. Claims that have the same kind and sources are judged together here, so give each condition and each jump its own source.
 - **Each assertion and goal gets one claim, each invariant two, and each jump one for each condition that's due there,** with its kind and sources, in the order of the program. There are no others.
 - **A loop without an invariant is never skipped.** The call fails, and a `missing_invariants` lists exactly those loops. If the task has another problem too, that's reported first.
 - **A task is refused just when it has one of the six problems,** wherever that is in it. It really has the problem that's reported, a `name_conflict` gives a name that really conflicts, and a `no_such_loop` gives the source of such a jump.
 - **Successive branches never cause exponential growth.** Without jumps, there are at most 2n claims, and each has at most 1 + 42n constants, names and operators. Here n counts those in the task, written out in full, and its statements. It counts a write once more for each branch that it's inside, so nested branches, such as a chain of else-ifs, can make a claim grow with the square of their number.
-- **Nor do jumps, in a row or nested.** With j jumps, and b loops that have a break somewhere in them, there are at most (2 + j)n claims, and each has at most 1 + 7n(6 + j)(1 + 4b) parts. That rules out exponential growth, but it's far above the real sizes, which are under Speed.
+- **Nor do jumps, in a row or nested.** With j jumps, and b loops that have a break somewhere in them, there are at most (2 + j)n claims, and each has at most 1 + 7((6 + j)n + 3k)(1 + 4b) parts. Here k counts each write once for each loop around it that doesn't change its variable. That rules out exponential growth, but it's far above the real sizes, which are under Speed.
 - **Substitution never captures a variable,** and neither it nor folding changes what a term means.
 
 It's also proved that a claim is true if `is_settled()` says so, that a statement or a condition holds just what it was built from, and that `apply`, `all_of`, `any_of` and `call` keep their operands, and `call` the sort of its result.
@@ -160,11 +190,12 @@ It's also proved that a claim is true if `is_settled()` says so, that a statemen
 ### Where the proofs stop
 - They end at the `Claim` values, so they don't cover the text or the SMT-LIB.
 - They're about calls that return or fail, so they don't rule out a panic, and they say nothing about time or memory.
-- They rest on definitions in src/, chiefly meaning.stet and arrays.stet for terms, runs.stet for runs, textbook.stet for the textbook's rules, labels.stet for the claims that are due, problems.stet for refusals and sizes.stet for sizes.
+- They rest on definitions in src/, chiefly meaning.stet and arrays.stet for terms, runs.stet for runs, textbook.stet for the textbook's rules, paths.stet for what a loop changes, labels.stet for the claims that are due, problems.stet for refusals and sizes.stet for sizes.
 - There, `for_all` and `exists` range over a finite set of values, and arrays and functions are finite tables with a default. The proofs hold for every such set and table, of any size. But a solver's quantifiers range over all the integers, and for those, neither the proofs nor the tests cover a task that has one.
 
 ## What's only tested
 - That the text and the SMT-LIB mean what the claim does. The tests have a strict reader for each, which has to get the same claim back. They try every operator inside every other, long constants, hundreds of operands, odd names and sources, and the claims of random tasks. No solver was at hand to read the SMT-LIB.
+- That a claim which was true when loops forgot all that they write is still true.
 - That no source or name can add a line or a control character to a claim's text, a script or an error.
 - That each condition that can be broken makes its own claim false. The proofs only say that some claim is false if a real run goes wrong. On random tasks in a small world, a claim is false exactly when the textbook's rules say so.
 - That a `name_conflict`, an `intermediate_value`, a `too_deep` or a `too_large` gives the right source, and that a `too_large` comes without reading the rest of the term.
@@ -183,3 +214,5 @@ The work for each claim also grows with the square of the nesting depth, and eac
 Jumps in a row aren't nesting. A continue, a finish or a fail costs about what an assertion of its conditions would, so 1,000 finishes take 0.2 seconds. One loop with 100,000 breaks takes about 2 seconds and 500 MB, and 300 loops in a row with a break in each take 0.1 seconds.
 
 Two costs of breaks grow with a square, and `max_parts` limits neither. Each break restates the variables that its loop may write after it: 1,000 breaks that each have their own variable take 0.7 seconds and 300 MB, and 4,000 take 13 seconds and 5 GB. And a loop with a break is traced again for each loop around it: 30 such loops inside one another take 2 milliseconds, 500 take a second and 400 MB, and 2,000 take 40 seconds and 6 GB.
+
+A loop with a break also restates the variables that it only writes on its way out, at each break and once more for ending by its test. 1,000 breaks that each set the same code take 7 milliseconds, but if each sets its own variable, they take 1 second and 550 MB, and 4,000 take 18 seconds and 9 GB. The cost of nesting multiplies this: 500 loops that 100 such variables break out of at once took up to 12 seconds and 6 GB.

@@ -113,7 +113,7 @@ pub fn branch(
 
 // Repeats `body` while `test` is true. The invariants have to hold each time that `test` is
 // reached. Where it's false, they're all that later claims know about the variables that the body
-// changes.
+// changes. A write doesn't count if every path from it leaves the loop by a jump.
 pub fn while_loop(
   source: Str,
   test: Term,

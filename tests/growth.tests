@@ -174,7 +174,7 @@ test "loops that all keep many variables don't make a claim grow with both numbe
   expect largest_claim(all_keeping(72, out)) == largest_claim(all_keeping(24, out))
 }
 
-test "the deepest loop can write a variable on its way out of all the others" {
+test "a loop can write a variable on its way out of a thousand others" {
   set_time_limit(120s)
   depth = 1000
   var body = coded_jump("code", fail_run("fail"))

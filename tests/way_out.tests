@@ -46,6 +46,15 @@ test "after the loop, that flag may have either value" {
     == [true, true, false, false]
 }
 
+test "the flag's old value is a fact about ending by the test, and its new one about the break" {
+  claims = claims_for(task_of([set_found(false), search()], [boolean("found").implies(is_match())]))
+  expect "{claims[2]}" == """
+    goal: the goal holds at the end
+      given (found@3 == false and i@2 >= n@0) or (i@1 < n@0 and a@0[i@1] == x@0 and found@2 == true and found@3 == found@2 and i@2 == i@1)
+      show found@3 implies a@0[i@2] == x@0
+    """
+}
+
 fn locking_task(jump: Statement) -> Task {
   r = integer("r")
   held = assert("held", is_at("lock", 1))
