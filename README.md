@@ -60,7 +60,7 @@ Four statements are jumps. Each takes a source, and the first two also take `lev
 | `finish_run` | Ends successfully | Each goal | `goal_on_finishing` |
 | `fail_run` | Ends unsuccessfully | Each of the task's `failure_goals` | `failure_goal` |
 
-The claims after each turn and at the end then cover only the runs that pass the end of that body, or of the task. A statement that no run reaches still gets its claims, which are true.
+The claims after each turn and at the end then cover only the runs that pass the end of that body, or of the task. A statement that jumps cut off, such as one straight after a break, still gets its claims, which are true.
 
 This search breaks when it finds x:
 
@@ -173,21 +173,24 @@ Check that these match the language that you translate from:
 - A `call` gives the same result for the same arguments, so `random() == random()` is settled as true. Use `choose` for input, a clock or anything else that can change.
 
 ## What's proved
-These are about all of `claims_for`, including its simplifying.
+These are about all of `claims_for`, including its simplifying. *The textbook's rules* judge a task by replacing each loop with its invariants, and forgetting only the variables that the loop changes.
 - **True claims guarantee the goal.** If every claim is true, then no run that starts under the assumptions breaks an assertion, each one that reaches the end or a finish meets the goals, and each one that reaches a fail meets the failure goals.
-- **Claims ask no more than they should.** A claim is only false if a condition with its label can be broken by the textbook's rules, which replace each loop by its invariants, and forget only the variables that it changes. For a claim at a jump, it has to be broken at a jump with that source. So if a task has no loops, a false claim means that a real run goes wrong.
-- **A variable that a loop writes only on its way out needs no invariant.** By those same rules, it has its value from before the loop at the start of each turn, and when the loop ends by its test. No claim is false for having forgotten that.
-- **Simplifying never makes a false claim true, or a true one false.** That includes leaving out definitions, and naming the paths to breaks. Claims that have the same kind and sources are judged together here, so give each condition and each jump its own source.
+- **Claims ask no more than they should.** A claim is only false if the textbook's rules can break its condition, at the place that it names. If a task has no loops, that means that a real run goes wrong. If it has some, it may only mean that an invariant says too little.
+- **A variable that a loop writes only on its way out needs no invariant.** By the textbook's rules, it has its value from before the loop at the start of each turn, and when the loop ends by its test. No claim is false for having forgotten that.
+- **Simplifying never makes a false claim true, or a true one false.** That includes leaving out definitions, and naming the paths to breaks.
 - **Each assertion and goal gets one claim, each invariant two, and each jump one for each condition that's due there,** with its kind and sources, in the order of the program. There are no others.
 - **A loop without an invariant is never skipped.** The call fails, and a `missing_invariants` lists exactly those loops. If the task has another problem too, that's reported first.
 - **A task is refused just when it has one of the six problems,** wherever that is in it. It really has the problem that's reported, a `name_conflict` gives a name that really conflicts, and a `no_such_loop` gives the source of such a jump.
 - **Successive branches never cause exponential growth.** Without jumps, there are at most 2n claims, and each has at most 1 + 42n constants, names and operators. Here n counts those in the task, written out in full, and its statements. It counts a write once more for each branch that it's inside, so nested branches, such as a chain of else-ifs, can make a claim grow with the square of their number.
-- **Nor do jumps, in a row or nested.** With j jumps, and b loops that have a break somewhere in them, there are at most (2 + j)n claims, and each has at most 1 + 7((6 + j)n + 3k)(1 + 4b) parts. Here k counts each write once for each loop around it that doesn't change its variable. That rules out exponential growth, but it's far above the real sizes, which are under Speed.
+- **Nor do jumps, in a row or nested.** With j jumps, and b loops that have a break somewhere in them, there are at most (2 + j)n claims, and each has at most 1 + 7((6 + j)n + 3k)(1 + 4b) parts. Here k counts each write once for each loop around it that doesn't change its variable. That rules out exponential growth, but real claims are far smaller. Speed says what they cost.
 - **Substitution never captures a variable,** and neither it nor folding changes what a term means.
 
 It's also proved that a claim is true if `is_settled()` says so, that a statement or a condition holds just what it was built from, and that `apply`, `all_of`, `any_of` and `call` keep their operands, and `call` the sort of its result.
 
 ### Where the proofs stop
+- The guarantee needs every claim to be true. A claim takes the invariants and the earlier assertions as given, so while one of those fails, a goal may be settled as true though real runs miss it.
+- Nothing checks that any run meets your assumptions. If they contradict each other, every claim is true.
+- In saying which claim is false, the proofs don't tell apart those that have the same kind and sources, so give each condition and each jump its own source.
 - They end at the `Claim` values, so they don't cover the text or the SMT-LIB.
 - They're about calls that return or fail, so they don't rule out a panic, and they say nothing about time or memory.
 - They rest on definitions in src/, chiefly meaning.stet and arrays.stet for terms, runs.stet for runs, textbook.stet for the textbook's rules, paths.stet for what a loop changes, labels.stet for the claims that are due, problems.stet for refusals and sizes.stet for sizes.
@@ -197,7 +200,7 @@ It's also proved that a claim is true if `is_settled()` says so, that a statemen
 - That the text and the SMT-LIB mean what the claim does. The tests have a strict reader for each, which has to get the same claim back. They try every operator inside every other, long constants, hundreds of operands, odd names and sources, and the claims of random tasks. No solver was at hand to read the SMT-LIB.
 - That a claim which was true when loops forgot all that they write is still true.
 - That no source or name can add a line or a control character to a claim's text, a script or an error.
-- That each condition that can be broken makes its own claim false. The proofs only say that some claim is false if a real run goes wrong. On random tasks in a small world, a claim is false exactly when the textbook's rules say so.
+- That each condition that the textbook's rules can break makes its own claim false. The proofs only say that some claim is false if a real run goes wrong. On random tasks in a small world, a claim is false exactly when the textbook's rules say so.
 - That a `name_conflict`, an `intermediate_value`, a `too_deep` or a `too_large` gives the right source, and that a `too_large` comes without reading the rest of the term.
 - That the other functions that build terms, such as `plus` and `for_all`, build the right ones.
 - How short the claims get, and that constants don't grow exponentially long.
