@@ -1,0 +1,53 @@
+#!/usr/bin/env python3
+"""Holds README.md to what it says about the stack, by calling a library from threads of that size."""
+
+import glob
+import re
+import subprocess
+import sys
+import tempfile
+import threading
+import unittest
+import zipfile
+from concurrent.futures import ThreadPoolExecutor
+
+DEFAULT_NESTING = 5000
+
+folder = tempfile.TemporaryDirectory()
+subprocess.run(["stet", "build", "--lib", "python", "test/host/deep.stet", "-o", folder.name], check=True)
+zipfile.ZipFile(glob.glob(f"{folder.name}/*.whl")[0]).extractall(f"{folder.name}/site")
+sys.path.insert(0, f"{folder.name}/site")
+import stet_deep as deep
+
+
+def limits():
+    """README.md's table, from a stack's size in MiB to the nesting that it's enough for."""
+    with open("README.md", encoding="utf-8") as readme:
+        rows = re.findall(r"^\| (\d+) MiB \| ([\d,]+)", readme.read(), re.MULTILINE)
+    return {int(size): int(nesting.replace(",", "")) for size, nesting in rows}
+
+
+def on_stack(mebibytes, function, *arguments):
+    threading.stack_size(mebibytes << 20)
+    with ThreadPoolExecutor(1) as thread:
+        return thread.submit(function, *arguments).result()
+
+
+def accepted(count):
+    return f"{count} claims, {count} shown, {count} queries"
+
+
+class Stack(unittest.TestCase):
+    def test_a_small_stack_gets_claims_or_a_refusal(self):
+        limit = limits().get(1, DEFAULT_NESTING)
+        self.assertGreaterEqual(limit, 250)
+        self.assertEqual(on_stack(1, deep.else_ifs, 200, limit), accepted(1))
+        self.assertEqual(on_stack(1, deep.else_ifs, max(1000, limit + 1), limit), "too deep")
+        self.assertEqual(on_stack(1, deep.long_sum, 3000, limit), "too deep")
+
+    def test_a_usual_stack_is_enough_for_those_at_the_default(self):
+        self.assertEqual(on_stack(8, deep.else_ifs, 1000, DEFAULT_NESTING), accepted(1))
+        self.assertEqual(on_stack(8, deep.long_sum, 3000, DEFAULT_NESTING), accepted(1))
+
+
+unittest.main()
