@@ -2,6 +2,7 @@
 """Holds README.md to what it says about the stack, by calling a library from threads of that size."""
 
 import glob
+import itertools
 import re
 import subprocess
 import sys
@@ -48,6 +49,19 @@ class Stack(unittest.TestCase):
     def test_a_usual_stack_is_enough_for_those_at_the_default(self):
         self.assertEqual(on_stack(8, deep.else_ifs, 1000, DEFAULT_NESTING), accepted(1))
         self.assertEqual(on_stack(8, deep.long_sum, 3000, DEFAULT_NESTING), accepted(1))
+
+    def test_no_shape_overflows_a_small_stack_at_its_limit(self):
+        self.check_deepest(1, limits().get(1, DEFAULT_NESTING), deep.Nest, deep.Chain)
+
+    def check_deepest(self, mebibytes, limit, nests, chains):
+        for nest, chain in itertools.product(nests, chains):
+            with self.subTest(nest=nest, chain=chain):
+                report = on_stack(mebibytes, deep.deepest, nest, chain, limit, limit)
+                self.assertEqual(report, accepted(report.split()[0]))
+
+                # So nothing deeper of this shape gets through.
+                report = on_stack(mebibytes, deep.deepest, nest, chain, limit + 1, limit)
+                self.assertEqual(report, "too deep")
 
 
 unittest.main()
