@@ -16,6 +16,7 @@ The owner has decided the earlier ones, which are listed under Other rules.
 8. A claim is only false if the condition that it names can be broken at the place that it names, once each loop is replaced by its invariants. That forgets only the variables that the loop changes.
 9. A task is refused just when it has one of the problems that README.md lists.
 10. A variable that a loop writes only on its way out needs no invariant to keep its value.
+11. At the `max_nesting` that README.md gives for 1 MiB of stack, no task overflows that stack.
 
 ## Other rules
 - Claims come in the order of the program. A loop's are its invariants on entry, its body's, and then its invariants after a turn. Those at a jump come at the jump's place, in the order of their conditions.
@@ -38,7 +39,7 @@ The owner has decided the earlier ones, which are listed under Other rules.
 - Terms have unbounded integers, booleans, arrays of integers, quantifiers and functions that the package knows nothing about.
 - A task with a loop that has no invariant is refused, with every such loop named, and gets no claims.
 - No claim is made for a division by zero. It gives an unknown number that depends only on the dividend.
-- There are two limits, which a caller can change: `max_nesting` is 5,000 and `max_parts` is 10 million.
+- There are two limits, which a caller can change: `max_nesting` is 5,000 and `max_parts` is 10 million. The package can't know its caller's stack, so a caller with a small one passes a lower `max_nesting`.
 - A term that reuses its parts counts as the tree that it stands for, and is refused if that's too large.
 - A chain of else-ifs is nesting, and not successive branches.
 - The conditions on the way to a break are named `reached@1`, `reached@2` and so on, with underscores added to `reached` until no variable of the task has that name. A claim may skip some numbers, and a short condition is written in place.

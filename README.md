@@ -159,7 +159,7 @@ Building a term or a statement fails if its sorts don't fit. `claims_for` fails,
 | `missing_invariants` | Some loops have no invariant. It lists them all. If you mean to say nothing about a loop, give it `truth(true)`. |
 | `name_conflict` | One name is used with two sorts, or one function with two signatures. |
 | `intermediate_value` | The task has a value such as `x@1`, taken from a claim. |
-| `too_deep` | Statements or a term nest more than 5,000 deep. To change that, pass `max_nesting`. |
+| `too_deep` | Statements or a term nest more than 5,000 deep. To change that, pass `max_nesting`, and on a small stack [you have to](#how-much-stack-it-needs). |
 | `too_large` | The task's terms have more than 10 million parts in all, as `size()` counts them. To change that, pass `max_parts`. |
 | `no_such_loop` | The `levels` of a break or a continue are below 1, or more than the loops around it. |
 
@@ -171,6 +171,18 @@ Check that these match the language that you translate from:
 - Integers don't overflow, and arrays have no bounds. Add an `assert` wherever your language would go wrong.
 - Division is Euclidean, as in SMT-LIB, so -7 / 2 is -4 and a remainder is never negative. Dividing by zero gives an unknown number, but the same one each time for the same dividend.
 - A `call` gives the same result for the same arguments, so `random() == random()` is settled as true. Use `choose` for input, a clock or anything else that can change.
+
+## How much stack it needs
+The package can't know your stack, so choose `max_nesting` to suit it. A task that's too deep for the stack aborts the call, where one that's past the limit is just refused.
+
+| Stack | Enough for any task at this `max_nesting` |
+|-|-|
+| 1 MiB | 250 |
+| 8 MiB | 5,000, the default |
+
+That covers the claims, their text and their SMT-LIB. The deepest tasks were measured to need 100 KiB, and 1.5 KiB more for each level. So 250 leaves you half of 1 MiB, but the default needs about 7.3 MiB, and leaves you little of 8.
+
+A Stet program has 64 MiB. A library that wraps the package runs on its caller's stack, and its async calls get 1 MiB. These figures are for optimized native code on x86-64, and not for JavaScript or Wasm.
 
 ## What's proved
 These are about all of `claims_for`, including its simplifying. *The textbook's rules* judge a task by replacing each loop with its invariants, and forgetting only the variables that the loop changes.
@@ -203,6 +215,7 @@ It's also proved that a claim is true if `is_settled()` says so, that a statemen
 - That each condition that the textbook's rules can break makes its own claim false. The proofs only say that some claim is false if a real run goes wrong. On random tasks in a small world, a claim is false exactly when the textbook's rules say so.
 - That a `name_conflict`, an `intermediate_value`, a `too_deep` or a `too_large` gives the right source, and that a `too_large` comes without reading the rest of the term.
 - That the other functions that build terms, such as `plus` and `for_all`, build the right ones.
+- That the stack is enough. test/stack.py calls a library from Python on a stack of each size above. For 1 MiB, it pairs each way to nest statements with each way to nest a term.
 - How short the claims get, and that constants don't grow exponentially long.
 - That each further jump adds only a fixed amount to a claim, in a row or nested, if the loops write the same few variables, and that jumps in a row don't make a claim's terms deeper.
 - The wording of a label, and that `reached` is renamed if the task has it as a variable of any sort.

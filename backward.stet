@@ -24,7 +24,7 @@ import ./src/steps { Label }
 import ./src/textbook { can_break }
 import ./src/untouched { extras_need_a_jump, unused_is_unwritten }
 
-// A native program's stack was measured to hold four times this depth.
+// This needs nearly 8 MiB of stack. README.md gives a limit for 1 MiB.
 pub const default_max_nesting = 5000
 
 // Tasks with this many parts were measured to need 1.5 to 4 GB.
@@ -36,7 +36,8 @@ pub const default_max_parts = 10_000_000
 // the goals, and each one that reaches a fail meets the failure goals.
 //
 // `max_nesting` limits how deep statements nest, and separately how deep a term does, so that a
-// deep task fails instead of overflowing the stack. It doesn't limit how long a block is.
+// deep task fails instead of overflowing the stack. On a stack of 1 MiB, pass 250. It doesn't limit
+// how long a block is.
 //
 // `max_parts` limits the total `size()` of the task's terms. A term that's built by using the last
 // one twice doubles at each step, so without it a few dozen steps would fill any memory.

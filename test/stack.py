@@ -40,7 +40,7 @@ def accepted(count):
 
 class Stack(unittest.TestCase):
     def test_a_small_stack_gets_claims_or_a_refusal(self):
-        limit = limits().get(1, DEFAULT_NESTING)
+        limit = limits()[1]
         self.assertGreaterEqual(limit, 250)
         self.assertEqual(on_stack(1, deep.else_ifs, 200, limit), accepted(1))
         self.assertEqual(on_stack(1, deep.else_ifs, max(1000, limit + 1), limit), "too deep")
@@ -51,7 +51,13 @@ class Stack(unittest.TestCase):
         self.assertEqual(on_stack(8, deep.long_sum, 3000, DEFAULT_NESTING), accepted(1))
 
     def test_no_shape_overflows_a_small_stack_at_its_limit(self):
-        self.check_deepest(1, limits().get(1, DEFAULT_NESTING), deep.Nest, deep.Chain)
+        self.check_deepest(1, limits()[1], deep.Nest, deep.Chain)
+
+    # Each of these takes seconds, so they're just the shapes that were measured to need the most.
+    def test_the_default_has_the_stack_that_it_needs(self):
+        [size] = [size for size, limit in limits().items() if limit == DEFAULT_NESTING]
+        nests = [deep.Nest.else_ifs_before_a_break, deep.Nest.loops]
+        self.check_deepest(size, DEFAULT_NESTING, nests, [deep.Chain.left_operands])
 
     def check_deepest(self, mebibytes, limit, nests, chains):
         for nest, chain in itertools.product(nests, chains):
