@@ -1,0 +1,31 @@
+// The large tasks whose costs README.md promises. test/costs.stet runs them at their full size, and
+// tests/costs.tests checks their claims at a small one.
+
+import backward/logic { Term, boolean, integer, number, truth }
+import backward/program { Statement, Task, assign, branch, break_loop, condition, while_loop }
+
+// Each loop may run the next and then break, so they all keep the variables that the innermost sets.
+pub fn ways_out(loops: Size, variables: Size) -> Task {
+  var body = set_all(variables, 1)
+  for _ in 0..loops {
+    turn = [branch("if", boolean("p"), body + [break_loop("break")]), increment(integer("i"))]
+    body = [loop_of(integer("i").less_than(integer("n")), truth(true), turn)]
+  }
+
+  asking_about_v0(set_all(variables, 0) + body)
+}
+
+fn asking_about_v0(take body: List<Statement>) -> Task {
+  (v0, zero) = (integer("v0"), number(0))
+  Task { body, goals: [condition("goal", v0.at_least(zero)), condition("same", v0.equal_to(zero))] }
+}
+
+fn set_all(variables: Size, n: Int) -> List<Statement> {
+  List.filled_by(variables, at => assign("set", integer("v{at}"), number(n)))
+}
+
+fn increment(counter: Term) -> Statement { assign("add", counter, counter.plus(number(1))) }
+
+fn loop_of(test: Term, kept: Term, take body: List<Statement>) -> Statement {
+  while_loop("loop", test, [condition("invariant", kept)], body)
+}

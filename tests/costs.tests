@@ -1,0 +1,40 @@
+// What the passes build on the way to the claims. Time and memory follow that, and unlike them it
+// can be counted exactly.
+
+import ../backward { claims_for }
+import ../bench/shapes
+import ../logic { boolean }
+import ../program { Task }
+import ../src/flatten { flatten }
+import ../src/pull_back { pull_back }
+import ../src/steps { Step }
+import ./verdicts { follows }
+
+fn verdicts(task: Task) -> List<Bool> { claims_for(task).map(made => follows(made, integers: 2)) }
+
+fn flattened(task: Task) -> List<Step> {
+  flatten(pull_back(task), boolean("reached").as_variable())
+}
+
+fn parts_in(steps: [Step]) -> Int {
+  steps.sum(step => match step {
+    :define(_, term) | :given(term) | :show(_, term) => term.size()
+    :branch(test, then, otherwise) => test.size() + parts_in(then) + parts_in(otherwise)
+    :aside(inner) => parts_in(inner)
+    :leave(_, values) => 1 + values.size
+    :breakable(turn, by_test, exit) => parts_in(turn) + parts_in(by_test) + exit.size
+  })
+}
+
+fn is_linear(parts_of: fn(Size) -> Int) -> Bool {
+  [first, second, third] = [8, 16, 24].map(count => parts_of(count)) else never
+  first < second and third - second == second - first
+}
+
+test "variables that are set on the way out of nested loops get the right claims" {
+  expect verdicts(shapes.ways_out(loops: 2, variables: 1)) == [true, true, true, true, true, false]
+}
+
+test "each further loop that they're set on the way out of adds the same work" {
+  expect is_linear(loops => parts_in(flattened(shapes.ways_out(loops, variables: 5))))
+}
