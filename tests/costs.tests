@@ -3,11 +3,13 @@
 
 import ../backward { claims_for }
 import ../bench/shapes
-import ../logic { boolean }
+import ../logic { Term, Value, boolean }
 import ../program { Task }
+import ../src/collect { collect }
 import ../src/flatten { flatten }
 import ../src/pull_back { pull_back }
 import ../src/steps { Step }
+import ./live_tasks { LiveTasks }
 import ./verdicts { follows }
 
 fn verdicts(task: Task) -> List<Bool> { claims_for(task).map(made => follows(made, integers: 2)) }
@@ -37,4 +39,38 @@ test "variables that are set on the way out of nested loops get the right claims
 
 test "each further loop that they're set on the way out of adds the same work" {
   expect is_linear(loops => parts_in(flattened(shapes.ways_out(loops, variables: 5))))
+}
+
+// The first name in each fact about how a loop ended.
+fn first_names(steps: [Step]) -> List<Value> {
+  var names = List<Value>()
+  for at, step in steps {
+    match step {
+      :define(value, _) if value.variable.name == "reached" and steps[at - 1] is :aside(_) =>
+        names.push(value)
+      :branch(_, then, otherwise) => names.append(first_names(then) + first_names(otherwise))
+      :aside(inner) => names.append(first_names(inner))
+      else => {}
+    }
+  }
+
+  names
+}
+
+fn values_in(term: Term) -> List<Value> {
+  match term.shape {
+    :value(value) => [value]
+    :apply(_, operands) => operands.flat_map(operand => values_in(operand))
+    else => []
+  }
+}
+
+test "how a loop ended is only worked out if a claim uses it" (seed: u64) {
+  var tasks = LiveTasks(seed)
+  for _ in 0..5 {
+    steps = flattened(tasks.next())
+    givens = Set.of(collect(steps).flat_map(made => made.givens)).keys()
+    used = Set.of(givens.flat_map(given => values_in(given)))
+    expect first_names(steps).filter(name => not used.has(name)) == []
+  }
 }
