@@ -4,7 +4,8 @@
 import backward/logic { Term, boolean, integer, number, truth }
 import backward/program { Statement, Task, assign, branch, break_loop, condition, while_loop }
 
-// Each loop may run the next and then break, so they all keep the variables that the innermost sets.
+// Each loop may run the next and then break, so they all keep the variables that the innermost
+// sets.
 pub fn ways_out(loops: Size, variables: Size) -> Task {
   var body = set_all(variables, 1)
   for _ in 0..loops {

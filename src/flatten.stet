@@ -1,5 +1,7 @@
 // Replaces each loop that has a break with an aside for its turn, and a fact about how it ended.
 // The passes that follow then know nothing of breaks.
+//
+// That fact repeats the loops inside this one, so it's only made where a claim can see it.
 
 import ../logic { Value, Variable, truth }
 import ./labels { step_labels, steps_labels }
@@ -8,6 +10,7 @@ import ./meaning { Naming, Scene, World }
 import ./mentions { are_fresh, is_fresh_in, steps_define, steps_mention }
 import ./names { Names, names_can_hold }
 import ./renaming { same_steps }
+import ./sight { is_idle, seen_after_each }
 import ./sizes { breakables_in, breakables_of, step_size, steps_size }
 import ./steps { Label, Step, all_pass, all_shown, any_missed, passes }
 import ./ways_out { condition_to_pass }
@@ -36,41 +39,53 @@ pub fn flatten(steps: [Step], unused: Variable) -> List<Step> {
 
   var names = Names(unused)
   spec no_names = names
-  flat = flatten_block(steps, edit names)
+  flat = flatten_block(steps, false, edit names)
   proof names_are_harmless(flat, steps, no_names, names)
   proof repeats_are_few(steps, steps_size(steps))
   flat
 }
 
-fn flatten_block(steps: [Step], edit names: Names) -> List<Step> {
+// `is_end_seen` says whether a claim can see the place after the steps.
+fn flatten_block(steps: [Step], is_end_seen: Bool, edit names: Names) -> List<Step> {
   proved require has_no_names(steps, names)
   claim names.extend(old names)
-  claim stands_for(result, steps, old names, names)
+  claim stands_for(result, steps, is_end_seen, old names, names)
   claim stays_fresh(result, steps, old names, names)
   claim steps_labels(result) == steps_labels(steps)
   claim steps_size(result) <= steps_size(steps) + 4 * repeated_in(steps)
 
+  seen = seen_after_each(steps, is_end_seen)
   var flat = List<Step>()
   for at, step in steps {
     // The flat steps so far stand for those that are done, and keep their definitions fresh.
-    invariant stands_for(flat, steps[..at], old names, names)
+    invariant stands_for(flat, steps[..at], at == 0 or seen[at - 1], old names, names)
     invariant stays_fresh(flat, steps[..at], old names, names)
     invariant steps_labels(flat) == steps_labels(steps[..at])
     invariant steps_size(flat) <= steps_size(steps[..at]) + 4 * repeated_in(steps[..at])
 
     spec middle = names
-    more = flatten_step(step, edit names)
-    proof flat_join(flat, more, steps[..at], [step], old names, middle, names)
+    more = flatten_step(step, seen[at], edit names)
+    proof flat_join(
+      flat,
+      more,
+      steps[..at],
+      [step],
+      at == 0 or seen[at - 1],
+      seen[at],
+      old names,
+      middle,
+      names,
+    )
     flat.append(more)
   }
 
   flat
 }
 
-fn flatten_step(step: Step, edit names: Names) -> List<Step> {
+fn flatten_step(step: Step, is_end_seen: Bool, edit names: Names) -> List<Step> {
   proved require has_no_names([step], names)
   claim names.extend(old names)
-  claim stands_for(result, [step], old names, names)
+  claim stands_for(result, [step], is_end_seen, old names, names)
   claim stays_fresh(result, [step], old names, names)
   claim steps_labels(result) == step_labels(step)
   claim steps_size(result) <= step_size(step) + 4 * repeated_of(step)
@@ -78,15 +93,17 @@ fn flatten_step(step: Step, edit names: Names) -> List<Step> {
   match step {
     :define(_, _) | :given(_) | :show(_, _) => [step]
     :branch(test, then, otherwise) => {
-      flat_then = flatten_block(then, edit names)
-      flat_otherwise = flatten_block(otherwise, edit names)
+      flat_then = flatten_block(then, is_end_seen, edit names)
+      flat_otherwise = flatten_block(otherwise, is_end_seen, edit names)
       [:branch(test, Frozen.of(flat_then), Frozen.of(flat_otherwise))]
     }
-    :aside(inner) => [:aside(Frozen.of(flatten_block(inner, edit names)))]
+    :aside(inner) => [:aside(Frozen.of(flatten_block(inner, false, edit names)))]
     // To the claims inside a loop, a break is just a dead end.
     :leave(_, _) => [:given(truth(false))]
     :breakable(turn, _, _) => {
-      aside = Step.aside(Frozen.of(flatten_block(turn, edit names)))
+      aside = Step.aside(Frozen.of(flatten_block(turn, false, edit names)))
+      if not is_end_seen { return [aside, :given(truth(false))] }
+
       spec middle = names
       ending = given_to_pass(step, edit names)
       proof loop_is_flat(step, aside, ending, old names, middle, names)
@@ -115,19 +132,25 @@ spec fn has_no_names(steps: [Step], names: Names) -> Bool {
 }
 
 // True if the flat steps pass or miss only where the others do, and do so wherever the new names
-// hold.
-spec fn stands_for(flat: [Step], steps: [Step], earlier: Names, names: Names) -> Bool {
+// hold. They needn't pass if no claim can tell.
+spec fn stands_for(
+  flat: [Step],
+  steps: [Step],
+  is_end_seen: Bool,
+  earlier: Names,
+  names: Names,
+) -> Bool {
   every scene: Scene {
     (all_pass(steps, scene) or not all_pass(flat, scene))
       and (every label: Label {
         any_missed(steps, label, scene) or not any_missed(flat, label, scene)
       })
-      and (not names.hold_since(earlier, scene) or are_alike(flat, steps, scene))
+      and (not names.hold_since(earlier, scene) or are_alike(flat, steps, is_end_seen, scene))
   }
 }
 
-spec fn are_alike(flat: [Step], steps: [Step], scene: Scene) -> Bool {
-  all_pass(flat, scene) == all_pass(steps, scene)
+spec fn are_alike(flat: [Step], steps: [Step], is_end_seen: Bool, scene: Scene) -> Bool {
+  (not is_end_seen or all_pass(flat, scene) == all_pass(steps, scene))
     and all_shown(flat, scene) == all_shown(steps, scene)
     and every label: Label {
       any_missed(flat, label, scene) == any_missed(steps, label, scene)
@@ -167,14 +190,18 @@ proof fn flat_join(
   second: [Step],
   steps: [Step],
   more: [Step],
+  is_middle_seen: Bool,
+  is_end_seen: Bool,
   earlier: Names,
   middle: Names,
   names: Names,
 ) {
   require middle.extend(earlier), names.extend(middle)
-  require stands_for(first, steps, earlier, middle), stands_for(second, more, middle, names)
+  require is_middle_seen or is_idle(more, is_end_seen)
+  require stands_for(first, steps, is_middle_seen, earlier, middle),
+    stands_for(second, more, is_end_seen, middle, names)
   require stays_fresh(first, steps, earlier, middle), stays_fresh(second, more, middle, names)
-  claim stands_for(first + second, steps + more, earlier, names)
+  claim stands_for(first + second, steps + more, is_end_seen, earlier, names)
   claim stays_fresh(first + second, steps + more, earlier, names)
 
   prove every scene: Scene {
@@ -200,16 +227,16 @@ proof fn loop_is_flat(
   require middle.extend(earlier), names.extend(middle), has_no_names([step], names)
   require step is :breakable(turn, _, _)
     and aside is :aside(flat)
-    and stands_for(flat, turn, earlier, middle)
+    and stands_for(flat, turn, false, earlier, middle)
     and stays_fresh(flat, turn, earlier, middle)
   require passes_for(ending, step, middle, names)
-  claim stands_for([aside] + ending, [step], earlier, names)
+  claim stands_for([aside] + ending, [step], true, earlier, names)
   claim stays_fresh([aside] + ending, [step], earlier, names)
 }
 
 // Any values can be completed so that the names hold, and the steps can't tell the difference.
 proof fn names_are_harmless(flat: [Step], steps: [Step], no_names: Names, names: Names) {
-  require has_no_names(steps, names), stands_for(flat, steps, no_names, names)
+  require has_no_names(steps, names), stands_for(flat, steps, false, no_names, names)
   claim every world: World {
     every naming: Naming {
       any completed: Naming {

@@ -1,5 +1,5 @@
-// Random tasks in which every statement can be reached, and no claim is settled unless its condition
-// is `true`. So a claim leaves out only what doesn't lead to it.
+// Random tasks in which every statement can be reached, and no claim is settled unless its
+// condition is `true`. So a claim leaves out only what doesn't lead to it.
 
 import random
 import ../logic { Term, call, integer, truth }

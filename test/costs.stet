@@ -1,0 +1,25 @@
+// Runs the large tasks of bench/shapes.stet, and fails if one takes longer than the owner allows.
+
+import backward { claims_for }
+import backward/program { Task }
+import ../bench/shapes
+
+type Missed { why: Text }
+
+Missed is Shown {
+  fn text(self) -> Text { @why }
+}
+
+fn main() {
+  _ = timed("ways out", shapes.ways_out(loops: 500, variables: 100), claims: 1002, limit: 30s)
+}
+
+fn timed(title: Str, task: Task, claims: Int, limit: Duration) -> Duration {
+  start = Clock.monotonic()
+  count = claims_for(task).size
+  taken = Clock.monotonic() - start
+  Console.print("{title}: {count} claims in {taken}")
+  if count != claims { fail Missed { why: "{title} should get {claims} claims" } }
+  if taken > limit { fail Missed { why: "{title} should take at most {limit}" } }
+  taken
+}
