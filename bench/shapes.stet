@@ -16,6 +16,14 @@ pub fn ways_out(loops: Size, variables: Size) -> Task {
   asking_about_v0(set_all(variables, 0) + body)
 }
 
+// One loop adds 1 to this many variables, and then has as many branches that only break.
+pub fn wide_loop(count: Size) -> Task {
+  writes = List.filled_by(count, at => increment(integer("v{at}")))
+  breaks = List.filled_by(count, at => break_if(integer("x").equal_to(number(at))))
+  wide = loop_of(boolean("p"), integer("v0").at_least(number(0)), writes + breaks)
+  asking_about_v0(set_all(1, 0) + [wide])
+}
+
 fn asking_about_v0(take body: List<Statement>) -> Task {
   (v0, zero) = (integer("v0"), number(0))
   Task { body, goals: [condition("goal", v0.at_least(zero)), condition("same", v0.equal_to(zero))] }
@@ -26,6 +34,8 @@ fn set_all(variables: Size, n: Int) -> List<Statement> {
 }
 
 fn increment(counter: Term) -> Statement { assign("add", counter, counter.plus(number(1))) }
+
+fn break_if(test: Term) -> Statement { branch("if", test, [break_loop("break")]) }
 
 fn loop_of(test: Term, kept: Term, take body: List<Statement>) -> Statement {
   while_loop("loop", test, [condition("invariant", kept)], body)

@@ -41,6 +41,14 @@ test "each further loop that they're set on the way out of adds the same work" {
   expect is_linear(loops => parts_in(flattened(shapes.ways_out(loops, variables: 5))))
 }
 
+test "a loop that writes many variables before its breaks gets the right claims" {
+  expect verdicts(shapes.wide_loop(3)) == [true, true, true, false]
+}
+
+test "each further variable and break after it add the same work" {
+  expect is_linear(count => parts_in(pull_back(shapes.wide_loop(count))))
+}
+
 // The first name in each fact about how a loop ended.
 fn first_names(steps: [Step]) -> List<Value> {
   var names = List<Value>()
