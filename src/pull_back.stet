@@ -217,6 +217,12 @@ fn pull_back_jump(statement: Statement, context: Context, versions: Versions) ->
   claim statement.action is :jump(_) and steps_size(result) <= 1 + context.jump_size()
   claim breakables_in(result) == 0
 
+  // A break costs nothing for a variable that already has the value that it will after the loop.
+  claim if result is [:leave(levels, values)] {
+    context.has_loop(levels)
+      and every value in values { not context.loops[levels - 1].exit.has(value) }
+  }
+
   :jump(jump) = statement.action else panic("only a jump is passed in")
   source = statement.source
   due = match jump {
