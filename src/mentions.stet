@@ -31,7 +31,7 @@ pub spec fn step_mentions(step: Step, value: Value) -> Bool {
     :branch(test, then, otherwise) =>
       mentions(test, value) or steps_mention(then, value) or steps_mention(otherwise, value)
     :aside(inner) => steps_mention(inner, value)
-    :leave(_, values) => values.has(value)
+    :leave(_, handovers) => handovers.any(one => one.value == value)
     :breakable(turn, by_test, exit) =>
       steps_mention(turn, value) or steps_mention(by_test, value) or exit.has(value)
   }

@@ -7,6 +7,7 @@
 import ../backward { Kind }
 import ../logic { Term, Value, Variable, truth }
 import ../program { Condition, Statement, Task }
+import ./ahead { Ahead, add_written, ahead_in_loop, handovers_to, is_ahead, places_in }
 import ./changes { kept_by }
 import ./context { Context, Enclosing, contains_break, contains_jump }
 import ./converse { asks_only, gives_all, gives_outcome, is_fair, is_fair_one, is_fair_to }
@@ -50,7 +51,8 @@ pub fn pull_back(task: Task) -> List<Step> {
   spec after = versions
   goals = shows(:goal, none, task.goals, versions)
   context = Context { task }
-  body = pull_back_block(task.body, context, edit versions)
+  var ahead = Ahead()
+  body = pull_back_block(task.body, context, edit versions, edit ahead)
   assumptions = givens(task.assumptions, versions)
 
   proof task_rule(task, context, assumptions, versions, body, after, goals)
@@ -62,10 +64,17 @@ pub fn pull_back(task: Task) -> List<Step> {
   assumptions + (body + goals)
 }
 
-// Moves `versions` from the end of the block to its start, as the next few functions do too.
-fn pull_back_block(block: [Statement], context: Context, edit versions: Versions) -> List<Step> {
+// Moves `versions` from the end of the block to its start, as the next few functions do too. They
+// leave `ahead` as it was.
+fn pull_back_block(
+  block: [Statement],
+  context: Context,
+  edit versions: Versions,
+  edit ahead: Ahead,
+) -> List<Step> {
   proved require every v: Variable { versions.get(v) >= count_in(block, v) }
-  proved require context.has_room_for(block_size(block))
+  proved require context.has_room_for(block_size(block)), is_ahead(context, ahead, versions)
+  claim identical(ahead, old ahead)
   claim every v: Variable {
     versions.get(v) == (old versions).get(v) - count_in(block, v)
   }
@@ -80,9 +89,16 @@ fn pull_back_block(block: [Statement], context: Context, edit versions: Versions
 
   proof converse.empty_is_fair(context, versions)
   var latest_first = List<Step>()
+  own = ahead.size
+  ahead.push(Set())
   for at, statement in reverse block {
     invariant every v: Variable {
       versions.get(v) == (old versions).get(v) - count_in(block[at..], v)
+    }
+
+    invariant ahead.size == own + 1 and identical(ahead[..own], old ahead)
+    invariant if context.has_exits and at > 0 {
+      every v: Variable { ahead[own].has(v) == (count_in(block[at..], v) > 0) }
     }
 
     invariant steps_labels(latest_first.reversed()) == block_labels(block[at..], context.duties())
@@ -99,7 +115,7 @@ fn pull_back_block(block: [Statement], context: Context, edit versions: Versions
 
     spec middle = versions
     spec rest = latest_first.reversed()
-    steps = pull_back_statement(statement, context, edit versions)
+    steps = pull_back_statement(statement, context, edit versions, edit ahead)
     proof rules.sequence_rule(block[at..], context, versions, steps, middle, rest, old versions)
     proof converse.sequence_is_fair(
       block[at..],
@@ -112,8 +128,10 @@ fn pull_back_block(block: [Statement], context: Context, edit versions: Versions
     )
     proof numbered_join(versions, steps, middle, rest, old versions)
     latest_first.append(steps.reversed())
+    if context.has_exits and at > 0 { add_written(statement, edit ahead[own]) }
   }
 
+  _ = ahead.pop()
   latest_first.reversed()
 }
 
@@ -121,9 +139,11 @@ fn pull_back_statement(
   statement: Statement,
   context: Context,
   edit versions: Versions,
+  edit ahead: Ahead,
 ) -> List<Step> {
   proved require every v: Variable { versions.get(v) >= count_of(statement, v) }
-  proved require context.has_room_for(statement_size(statement))
+  proved require context.has_room_for(statement_size(statement)), is_ahead(context, ahead, versions)
+  claim identical(ahead, old ahead)
   claim every v: Variable {
     versions.get(v) == (old versions).get(v) - count_of(statement, v)
   }
@@ -168,12 +188,12 @@ fn pull_back_statement(
     }
     :branch(test, then, otherwise) => {
       writes = writes_of(statement)
-      otherwise_steps = pull_back_arm(otherwise, writes, context, edit versions)
+      otherwise_steps = pull_back_arm(otherwise, writes, context, edit versions, edit ahead)
       spec start = versions
 
       versions.add(writes)
       spec end = versions
-      then_steps = pull_back_arm(then, writes, context, edit versions)
+      then_steps = pull_back_arm(then, writes, context, edit versions, edit ahead)
       proof rules.same_rule(then, context, versions, then_steps, end, versions, old versions)
       proof rules.same_rule(
         otherwise,
@@ -201,15 +221,22 @@ fn pull_back_statement(
       proof converse.branch_is_fair(statement, context, versions, step, old versions)
       [step]
     }
-    :while_loop(_, _, _) => pull_back_loop(statement, context, edit versions)
-    :jump(_) => pull_back_jump(statement, context, versions)
+    :while_loop(_, _, _) => pull_back_loop(statement, context, edit versions, edit ahead)
+    :jump(_) => pull_back_jump(statement, context, versions, ahead)
   }
 }
 
 // A jump shows what's due where it lands. No run goes on to the next statement, so that's given
 // `false`. A break instead hands what's known here to the end of its loop.
-fn pull_back_jump(statement: Statement, context: Context, versions: Versions) -> List<Step> {
-  proved require in_order(versions, versions), context.has_room_for(0)
+fn pull_back_jump(
+  statement: Statement,
+  context: Context,
+  versions: Versions,
+  ahead: Ahead,
+) -> List<Step> {
+  proved require in_order(versions, versions),
+    context.has_room_for(0),
+    is_ahead(context, ahead, versions)
   claim is_sound_one(statement, context, versions, result, versions)
   claim is_fair_one(statement, context, versions, result, versions)
   claim is_numbered(result, versions, versions)
@@ -218,17 +245,16 @@ fn pull_back_jump(statement: Statement, context: Context, versions: Versions) ->
   claim breakables_in(result) == 0
 
   // A break costs nothing for a variable that already has the value that it will after the loop.
-  claim if result is [:leave(levels, values)] {
+  claim if result is [:leave(levels, handovers)] {
     context.has_loop(levels)
-      and every value in values { not context.loops[levels - 1].exit.has(value) }
+      and every one in handovers { not context.loops[levels - 1].exit.has(one.value) }
   }
 
   :jump(jump) = statement.action else panic("only a jump is passed in")
   source = statement.source
   due = match jump {
     :break_loop(levels) => {
-      exit = context.loops[levels - 1].exit
-      step = Step.leave(levels, exit.map(later => versions.value(later.variable)))
+      step = Step.leave(levels, handovers_to(context.loops[levels - 1], ahead, versions))
       proof rules.break_rule(statement, context, versions, step)
       proof converse.break_is_fair(statement, context, versions, step)
       return [step]
@@ -252,9 +278,11 @@ fn pull_back_arm(
   branch_writes: Versions,
   context: Context,
   edit versions: Versions,
+  edit ahead: Ahead,
 ) -> List<Step> {
   proved require every v: Variable { versions.get(v) >= branch_writes.get(v) >= count_in(arm, v) }
-  proved require context.has_room_for(block_size(arm))
+  proved require context.has_room_for(block_size(arm)), is_ahead(context, ahead, versions)
+  claim identical(ahead, old ahead)
   claim every v: Variable {
     versions.get(v) == (old versions).get(v) - branch_writes.get(v)
   }
@@ -271,7 +299,7 @@ fn pull_back_arm(
   claim breakables_in(result) == breakable_loops_in(arm)
 
   arm_writes = writes_in(arm)
-  steps = pull_back_block(arm, context, edit versions)
+  steps = pull_back_block(arm, context, edit versions, edit ahead)
   var copies = List<Step>()
   for variable, count in branch_writes.numbers {
     // Each copy moves the arm's start back, and leaves it sound.
@@ -304,9 +332,15 @@ fn pull_back_arm(
 //
 // A variable that's only written on the way out needs no new version at the start of a turn. It
 // takes one at the exit instead, which is a copy of its old value if the loop ends by its test.
-fn pull_back_loop(statement: Statement, context: Context, edit versions: Versions) -> List<Step> {
+fn pull_back_loop(
+  statement: Statement,
+  context: Context,
+  edit versions: Versions,
+  edit ahead: Ahead,
+) -> List<Step> {
   proved require every v: Variable { versions.get(v) >= count_of(statement, v) }
-  proved require context.has_room_for(statement_size(statement))
+  proved require context.has_room_for(statement_size(statement)), is_ahead(context, ahead, versions)
+  claim identical(ahead, old ahead)
   claim every v: Variable {
     versions.get(v) == (old versions).get(v) - count_of(statement, v)
   }
@@ -339,8 +373,12 @@ fn pull_back_loop(statement: Statement, context: Context, edit versions: Version
 
   spec end = versions
   turn_end = shows(:invariant_preserved, none, invariants, versions)
-  inner = context.inside(Enclosing { invariants, exit })
-  body_steps = pull_back_block(body, inner, edit versions)
+  inner =
+    context.inside(Enclosing { invariants, exit, places: places_in(exit), blocks: ahead.size })
+  ahead.push(Set.of(kept.numbers.keys()))
+  proof ahead_in_loop(context, old ahead, old versions, inner, ahead, end)
+  body_steps = pull_back_block(body, inner, edit versions, edit ahead)
+  _ = ahead.pop()
   turn_start = givens_at_test(invariants, test, true, versions)
 
   // A turn may start with any values of the variables that the body changes.

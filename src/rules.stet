@@ -2,6 +2,7 @@
 
 import ../logic { Term, Variable }
 import ../program { Statement }
+import ./ahead { hands_over }
 import ./context { Context }
 import ./loop_rule { checks }
 import ./meaning { Naming, Scene, World, meaning }
@@ -240,12 +241,9 @@ pub spec fn is_break(
 ) -> Bool {
   statement.action is :jump(:break_loop(levels))
     and context.has_loop(levels)
-    and step is :leave(own, values)
+    and step is :leave(own, handovers)
     and own == levels
-    and values.size == context.loops[levels - 1].exit.size
-    and every at, value in values {
-      value == versions.value(context.loops[levels - 1].exit[at].variable)
-    }
+    and hands_over(handovers, context.loops[levels - 1].exit, versions)
 }
 
 pub proof fn break_rule(statement: Statement, context: Context, versions: Versions, step: Step) {

@@ -176,7 +176,7 @@ pub spec fn step_size(step: Step) -> Int {
     :given(term) | :show(_, term) => size_of(term)
     :branch(test, then, otherwise) => 3 + size_of(test) + steps_size(then) + steps_size(otherwise)
     :aside(inner) => steps_size(inner)
-    :leave(_, values) => 1 + values.size
+    :leave(_, handovers) => 1 + handovers.size
     :breakable(turn, by_test, _) => 3 + steps_size(turn) + steps_size(by_test)
   }
 }

@@ -14,12 +14,15 @@ pub type Step =
   | show(Frozen<Label>, Term)  // This becomes a claim.
   | branch(Term, Frozen<List<Step>>, Frozen<List<Step>>)
   | aside(Frozen<List<Step>>)  // What's given in here isn't known afterward.
-  // A break, with its levels and the values that the variables of its loop have here. Only
+  // A break, with its levels and the values that it hands to the end of its loop. Only
   // `flatten` is given this case and the next, and it replaces them.
-  | leave(Int, List<Value>)
+  | leave(Int, List<Handover>)
   // A loop that has a break in it. This has its turn, which is like an aside, what's given if it
-  // ends by its test, and the values that those variables have afterward, in the same order.
+  // ends by its test, and its exit, which is the values that its variables have afterward.
   | breakable(Frozen<List<Step>>, Frozen<List<Step>>, List<Value>)
+
+// A variable's value at a break, and the position of the one that it becomes in the loop's exit.
+pub data Handover { at: Size, value: Value }
 
 // True if what these steps define and give is so.
 pub spec fn all_pass(steps: [Step], scene: Scene) -> Bool {
@@ -57,7 +60,7 @@ pub spec fn leaves(step: Step, levels: Int, exit: [Value], scene: Scene) -> Bool
     } else {
       any_leaves(otherwise, levels, exit, scene)
     }
-    :leave(own, values) => own == levels and arrive(values, exit, scene)
+    :leave(own, handovers) => own == levels and arrive(handovers, exit, scene)
     :breakable(turn, _, _) => levels > 0 and any_leaves(turn, levels + 1, exit, scene)
   }
 }
@@ -65,9 +68,9 @@ pub spec fn leaves(step: Step, levels: Int, exit: [Value], scene: Scene) -> Bool
 // Where a break may go, for a claim about every such place.
 pub spec data Target { levels: Int, exit: List<Value> }
 
-pub spec fn arrive(values: [Value], exit: [Value], scene: Scene) -> Bool {
-  every at, value in values {
-    at < exit.size and scene.value(exit[at]) == scene.value(value)
+pub spec fn arrive(handovers: [Handover], exit: [Value], scene: Scene) -> Bool {
+  every one in handovers {
+    one.at < exit.size and scene.value(exit[one.at]) == scene.value(one.value)
   }
 }
 

@@ -13,7 +13,7 @@ import ./meaning { Scene, holds, meaning }
 import ./mentions { mentions, step_mentions, steps_mention }
 import ./names { Names }
 import ./sizes { size_of, step_size, steps_size, total_size }
-import ./steps { Step, Target, all_pass, any_leaves, arrive, passes }
+import ./steps { Handover, Step, Target, all_pass, any_leaves, arrive, passes }
 
 // Returns the condition for getting past a step, and adds the names that it needs.
 pub fn condition_to_pass(step: Step, edit names: Names) -> Term {
@@ -38,7 +38,7 @@ pub fn condition_to_pass(step: Step, edit names: Names) -> Term {
 }
 
 // A break that hasn't yet come to the end of its loop, and the condition for taking it.
-data Break { levels: Int, values: List<Value>, condition: Term }
+data Break { levels: Int, handovers: List<Handover>, condition: Term }
 
 // Extends `path`, the conditions for getting to these steps, to those for getting past them.
 // Returns the breaks that go out of them.
@@ -94,8 +94,8 @@ fn trace_step(step: Step, edit path: List<Term>, edit names: Names) -> List<Brea
       path = [any_of([then_arm.onward, otherwise_arm.onward])]
       return then_arm.breaks + otherwise_arm.breaks
     }
-    :leave(levels, values) => {
-      taken = Break { levels, values, condition: all_of(path) }
+    :leave(levels, handovers) => {
+      taken = Break { levels, handovers, condition: all_of(path) }
       path = [truth(false)]
       return [taken]
     }
@@ -155,7 +155,7 @@ fn land(breaks: [Break], exit: [Value], edit endings: List<Term>) -> List<Break>
 fn arrival(taken: Break, exit: [Value]) -> Term {
   claim result.sort is :boolean
   claim every scene: Scene {
-    holds(result, scene) == (holds(taken.condition, scene) and arrive(taken.values, exit, scene))
+    holds(result, scene) == (holds(taken.condition, scene) and arrive(taken.handovers, exit, scene))
   }
 
   claim every value: Value {
@@ -165,10 +165,10 @@ fn arrival(taken: Break, exit: [Value]) -> Term {
   claim size_of(result) <= break_size(taken)
 
   var facts: List<Term> = [taken.condition]
-  for at, value in taken.values {
+  for at, one in taken.handovers {
     invariant every scene: Scene {
       all_hold(facts, scene)
-        == (holds(taken.condition, scene) and arrive(taken.values[..at], exit, scene))
+        == (holds(taken.condition, scene) and arrive(taken.handovers[..at], exit, scene))
     }
 
     invariant every used: Value {
@@ -177,7 +177,7 @@ fn arrival(taken: Break, exit: [Value]) -> Term {
 
     invariant total_size(facts) <= size_of(taken.condition) + 3 * at
 
-    if exit[at] != value { facts.push(equation(exit[at], Term.of_shape(:value(value)))) }
+    facts.push(equation(exit[one.at], Term.of_shape(:value(one.value))))
   }
 
   all_of(facts)
@@ -207,7 +207,9 @@ spec fn all_hold(terms: [Term], scene: Scene) -> Bool { terms.all(term => holds(
 
 spec fn any_taken(breaks: [Break], levels: Int, exit: [Value], scene: Scene) -> Bool {
   any taken in breaks {
-    taken.levels == levels and holds(taken.condition, scene) and arrive(taken.values, exit, scene)
+    taken.levels == levels
+      and holds(taken.condition, scene)
+      and arrive(taken.handovers, exit, scene)
   }
 }
 
@@ -271,7 +273,7 @@ spec fn any_mentions(terms: [Term], value: Value) -> Bool {
 }
 
 spec fn break_mentions(taken: Break, value: Value) -> Bool {
-  mentions(taken.condition, value) or taken.values.has(value)
+  mentions(taken.condition, value) or taken.handovers.any(one => one.value == value)
 }
 
 spec fn breaks_mention(breaks: [Break], value: Value) -> Bool {
@@ -317,7 +319,7 @@ spec fn lands_without_new_values(
 }
 
 // The size that a break will have as an ending.
-spec fn break_size(taken: Break) -> Int { 1 + size_of(taken.condition) + 3 * taken.values.size }
+spec fn break_size(taken: Break) -> Int { 1 + size_of(taken.condition) + 3 * taken.handovers.size }
 
 spec fn breaks_size(breaks: [Break]) -> Int {
   claim result >= 0

@@ -12,6 +12,7 @@ Missed is Shown {
 
 fn main() {
   _ = timed("ways out", shapes.ways_out(loops: 500, variables: 100), claims: 1002, limit: 30s)
+  _ = timed("wide loop", shapes.wide_loop(8000), claims: 4, limit: 3s)
 }
 
 fn timed(title: Str, task: Task, claims: Int, limit: Duration) -> Duration {

@@ -23,7 +23,7 @@ fn parts_in(steps: [Step]) -> Int {
     :define(_, term) | :given(term) | :show(_, term) => term.size()
     :branch(test, then, otherwise) => test.size() + parts_in(then) + parts_in(otherwise)
     :aside(inner) => parts_in(inner)
-    :leave(_, values) => 1 + values.size
+    :leave(_, handovers) => 1 + handovers.size
     :breakable(turn, by_test, exit) => parts_in(turn) + parts_in(by_test) + exit.size
   })
 }
