@@ -24,6 +24,19 @@ pub fn wide_loop(count: Size) -> Task {
   asking_about_v0(set_all(1, 0) + [wide])
 }
 
+// Each loop has its own counter. It may break, and then runs the next loop.
+pub fn counters(loops: Size, has_breaks: Bool = true) -> Task {
+  n = integer("n")
+  var body = List<Statement>()
+  for at in reverse 0..loops {
+    v = integer("v{at}")
+    breaks: List<Statement> = if has_breaks { [break_if(v.equal_to(integer("x")))] } else { [] }
+    body = [loop_of(v.less_than(n), v.at_most(n), breaks + body + [increment(v)])]
+  }
+
+  Task { body, goals: [condition("goal", integer("v0").at_most(n))] }
+}
+
 fn asking_about_v0(take body: List<Statement>) -> Task {
   (v0, zero) = (integer("v0"), number(0))
   Task { body, goals: [condition("goal", v0.at_least(zero)), condition("same", v0.equal_to(zero))] }

@@ -13,6 +13,9 @@ Missed is Shown {
 fn main() {
   _ = timed("ways out", shapes.ways_out(loops: 500, variables: 100), claims: 1002, limit: 30s)
   _ = timed("wide loop", shapes.wide_loop(8000), claims: 4, limit: 3s)
+
+  plain = timed("counters", shapes.counters(1000, has_breaks: false), claims: 2001, limit: 5m)
+  _ = timed("counters with breaks", shapes.counters(1000), claims: 2001, limit: plain * 3)
 }
 
 fn timed(title: Str, task: Task, claims: Int, limit: Duration) -> Duration {

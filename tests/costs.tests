@@ -12,7 +12,7 @@ import ../src/steps { Step }
 import ./live_tasks { LiveTasks }
 import ./verdicts { follows }
 
-fn verdicts(task: Task) -> List<Bool> { claims_for(task).map(made => follows(made, integers: 2)) }
+fn verdicts(task: Task) -> List<Bool> { claims_for(task).map(made => follows(made, integers: 3)) }
 
 fn flattened(task: Task) -> List<Step> {
   flatten(pull_back(task), boolean("reached").as_variable())
@@ -47,6 +47,24 @@ test "a loop that writes many variables before its breaks gets the right claims"
 
 test "each further variable and break after it add the same work" {
   expect is_linear(count => parts_in(pull_back(shapes.wide_loop(count))))
+}
+
+test "nested loops that each have a counter and a break get the right claims" {
+  expect verdicts(shapes.counters(3)) == [false, false, false, true, true, true, true]
+}
+
+test "a loop that comes after the last break isn't traced again" {
+  expect is_linear(loops => names_in(flattened(shapes.counters(loops))).size)
+}
+
+// The names that the facts about how loops ended are made of.
+fn names_in(steps: [Step]) -> List<Value> {
+  steps.flat_map(step => match step {
+    :define(value, _) if value.variable.name == "reached" => [value]
+    :branch(_, then, otherwise) => names_in(then) + names_in(otherwise)
+    :aside(inner) => names_in(inner)
+    else => []
+  })
 }
 
 // The first name in each fact about how a loop ended.
