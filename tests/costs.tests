@@ -67,22 +67,6 @@ fn names_in(steps: [Step]) -> List<Value> {
   })
 }
 
-// The first name in each fact about how a loop ended.
-fn first_names(steps: [Step]) -> List<Value> {
-  var names = List<Value>()
-  for at, step in steps {
-    match step {
-      :define(value, _) if value.variable.name == "reached" and steps[at - 1] is :aside(_) =>
-        names.push(value)
-      :branch(_, then, otherwise) => names.append(first_names(then) + first_names(otherwise))
-      :aside(inner) => names.append(first_names(inner))
-      else => {}
-    }
-  }
-
-  names
-}
-
 fn values_in(term: Term) -> List<Value> {
   match term.shape {
     :value(value) => [value]
@@ -91,12 +75,12 @@ fn values_in(term: Term) -> List<Value> {
   }
 }
 
-test "how a loop ended is only worked out if a claim uses it" (seed: u64) {
+test "a path through a loop is only traced if a claim uses it" (seed: u64) {
   var tasks = LiveTasks(seed)
   for _ in 0..5 {
     steps = flattened(tasks.next())
     givens = Set.of(collect(steps).flat_map(made => made.givens)).keys()
     used = Set.of(givens.flat_map(given => values_in(given)))
-    expect first_names(steps).filter(name => not used.has(name)) == []
+    expect names_in(steps).filter(name => not used.has(name)) == []
   }
 }
