@@ -9,6 +9,7 @@ import ./matching { can_miss }
 import ./meaning { Naming, Scene, World }
 import ./mentions { are_fresh, is_fresh_in, steps_define, steps_mention }
 import ./names { Names, names_can_hold }
+import ./prune { prune }
 import ./renaming { same_steps }
 import ./sight { is_idle, seen_after_each }
 import ./sizes { breakables_in, breakables_of, step_size, steps_size }
@@ -121,7 +122,7 @@ fn given_to_pass(step: Step, edit names: Names) -> List<Step> {
   claim steps_size(result) <= 3 * step_size(step) + 1
 
   earlier = names.definitions.size
-  last = Step.given(condition_to_pass(step, edit names))
+  last = Step.given(condition_to_pass(prune(step), edit names))
   names.since(earlier) + [last]
 }
 

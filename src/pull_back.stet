@@ -367,7 +367,8 @@ fn pull_back_loop(
   }
 
   test_is_false = givens_at_test(invariants, test, false, versions)
-  exit: List<Value> = if is_breakable { versions.values_of(writes_in(body)) } else { [] }
+  writes = writes_in(body)
+  exit: List<Value> = if is_breakable { versions.values_of(writes) } else { [] }
   kept_at_exit = versions.values_of(kept)
   versions.step_back_each(kept)
 
@@ -383,7 +384,7 @@ fn pull_back_loop(
 
   // A turn may start with any values of the variables that the body changes.
   spec head = versions
-  versions.step_back_each(writes_in(body).without(kept))
+  versions.step_back_each(writes.without(kept))
   entry = shows(:invariant_on_entry, none, invariants, versions)
   copies = copies_to(kept_at_exit, versions)
 
@@ -403,7 +404,7 @@ fn pull_back_loop(
   turn = Frozen.of(turn_start + (body_steps + turn_end))
   by_test = copies + test_is_false
   rest: List<Step> = if is_breakable {
-    [:breakable(turn, Frozen.of(by_test), exit)]
+    [:breakable(turn, Frozen.of(by_test), Frozen.of(exit))]
   } else {
     [Step.aside(turn)] + by_test
   }

@@ -19,7 +19,7 @@ pub type Step =
   | leave(Int, List<Handover>)
   // A loop that has a break in it. This has its turn, which is like an aside, what's given if it
   // ends by its test, and its exit, which is the values that its variables have afterward.
-  | breakable(Frozen<List<Step>>, Frozen<List<Step>>, List<Value>)
+  | breakable(Frozen<List<Step>>, Frozen<List<Step>>, Frozen<List<Value>>)
 
 // A variable's value at a break, and the position of the one that it becomes in the loop's exit.
 pub data Handover { at: Size, value: Value }
