@@ -194,7 +194,7 @@ These are about all of `claims_for`, including its simplifying. *The textbook's 
 - **A loop without an invariant is never skipped.** The call fails, and a `missing_invariants` lists exactly those loops. If the task has another problem too, that's reported first.
 - **A task is refused just when it has one of the six problems,** wherever that is in it. It really has the problem that's reported, a `name_conflict` gives a name that really conflicts, and a `no_such_loop` gives the source of such a jump.
 - **Successive branches never cause exponential growth.** Without jumps, there are at most 2n claims, and each has at most 1 + 42n constants, names and operators. Here n counts those in the task, written out in full, and its statements. It counts a write once more for each branch that it's inside, so nested branches, such as a chain of else-ifs, can make a claim grow with the square of their number.
-- **Nor do jumps, in a row or nested.** With j jumps, and b loops that have a break somewhere in them, there are at most (2 + j)n claims, and each has at most 1 + 7((6 + j)n + 3k)(1 + 4b) parts. Here k counts each write once for each loop around it that doesn't change its variable. That rules out exponential growth, but real claims are far smaller. Speed says what they cost.
+- **Nor do jumps, in a row or nested.** With j jumps, and b loops that have a break somewhere in them, there are at most (2 + j)n claims, and each has at most 1 + 7n(6 + j)(1 + 4b) parts. That rules out exponential growth, but real claims are far smaller. Speed says what they cost.
 - **Substitution never captures a variable,** and neither it nor folding changes what a term means.
 
 It's also proved that a claim is true if `is_settled()` says so, that a statement or a condition holds just what it was built from, and that `apply`, `all_of`, `any_of` and `call` keep their operands, and `call` the sort of its result.

@@ -4,6 +4,7 @@ pub module
 
 import ./logic { Term }
 import ./program { Task }
+import ./src/bounds { breaks_are_in_loops, breaks_are_jumps, within_the_bound }
 import ./src/collect { collect }
 import ./src/context { contains_break }
 import ./src/flatten { flatten }
@@ -17,12 +18,10 @@ import ./src/pull_back { pull_back }
 import ./src/replay { breaks_are_real, can_go_wrong, has_loop }
 import ./src/runs { Supplies, goes_wrong }
 import ./src/simplify { simplify }
-import ./src/sizes {
-  breakable_loops_in, claim_size, jumps_in, kept_writes_in, task_parts, task_size,
-}
+import ./src/sizes { breakable_loops_in, claim_size, jumps_in, task_parts, task_size }
 import ./src/steps { Label }
 import ./src/textbook { can_break }
-import ./src/untouched { extras_need_a_jump, unused_is_unwritten }
+import ./src/untouched { unused_is_unwritten }
 
 // This needs nearly 8 MiB of stack. README.md gives a limit for 1 MiB.
 pub const default_max_nesting = 5000
@@ -111,18 +110,17 @@ pub fn claims_for(
   spec n = task_size(task)
   spec jumps = jumps_in(task.body)
   spec breakable_loops = breakable_loops_in(task.body)
-  spec kept_writes = kept_writes_in(task.body)
   claim if succeeds { result.size <= (2 + jumps) * n } by { labels_are_few(task) }
   claim if succeeds {
     every one in result {
-      claim_size(one) <= 1 + 7 * ((6 + jumps) * n + 3 * kept_writes) * (1 + 4 * breakable_loops)
+      claim_size(one) <= 1 + 7 * n * (6 + jumps) * (1 + 4 * breakable_loops)
     }
   }
 
   claim if succeeds and jumps == 0 {
     every one in result { claim_size(one) <= 1 + 42 * n }
   } by {
-    extras_need_a_jump(task.body)
+    breaks_are_jumps(task.body)
   }
 
   // Sharing can't pass off a huge task as a small one.
@@ -132,6 +130,8 @@ pub fn claims_for(
   pulled = pull_back(task)
   proof unused_is_unwritten(task.body, unused)
   steps = if contains_break(task.body) { flatten(pulled, unused) } else { pulled }
+  proof breaks_are_in_loops(task.body)
+  proof within_the_bound(n, jumps, breakable_loops)
   simplified = simplify(steps)
   claims = collect(simplified)
   proof verdicts_are_kept(claims, simplified, steps)

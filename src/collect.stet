@@ -8,7 +8,7 @@ import ./matching { matches, matches_under }
 import ./meaning { Naming, Scene, holds }
 import ./mentions { are_fresh, mentions }
 import ./omission { all_sum_up, is_subset, is_within, sums_up }
-import ./sizes { claim_size, size_of, step_size, steps_size, total_size }
+import ./sizes { claim_size, peak_in, size_of, step_size, steps_size, total_size }
 import ./steps { Label, Step, all_pass, all_shown, passes }
 
 pub fn collect(steps: [Step]) -> List<Claim> {
@@ -18,7 +18,7 @@ pub fn collect(steps: [Step]) -> List<Claim> {
 
   claim if are_fresh(steps) { matches(result, [], steps) }
   claim claim_labels(result) == steps_labels(steps)
-  claim every one in result { claim_size(one) <= 1 + steps_size(steps) }
+  claim every one in result { claim_size(one) <= 1 + peak_in(steps) }
 
   var path = List<Step>(), pool = Pool {}
   claims_in(steps, edit path, edit pool)
@@ -37,7 +37,7 @@ fn claims_in(steps: [Step], edit path: List<Step>, edit pool: Pool) -> List<Clai
 
   claim if are_fresh(path + steps) { matches(result, path, steps) }
   claim claim_labels(result) == steps_labels(steps)
-  claim every one in result { claim_size(one) <= 1 + steps_size(path) + steps_size(steps) }
+  claim every one in result { claim_size(one) <= 1 + steps_size(path) + peak_in(steps) }
 
   start = path.size
   var claims = List<Claim>()
@@ -45,7 +45,10 @@ fn claims_in(steps: [Step], edit path: List<Step>, edit pool: Pool) -> List<Clai
     invariant path == old path + steps[..at]
     invariant if are_fresh(old path + steps) { matches(claims, old path, steps[..at]) }
     invariant claim_labels(claims) == steps_labels(steps[..at])
-    invariant every one in claims { claim_size(one) <= 1 + steps_size(path) }
+    invariant every one in claims {
+      claim_size(one) <= 1 + steps_size(old path) + peak_in(steps[..at])
+    }
+
     invariant every scene: Scene {
       if all_true(claims, scene) and all_pass(old path, scene) { all_shown(steps[..at], scene) }
     }
@@ -91,7 +94,7 @@ fn claims_under(test: Term, arm: [Step], edit path: List<Step>, edit pool: Pool)
   claim matches_under(result, path, test, arm)
   claim claim_labels(result) == steps_labels(arm)
   claim every one in result {
-    claim_size(one) <= 1 + steps_size(path) + size_of(test) + steps_size(arm)
+    claim_size(one) <= 1 + steps_size(path) + size_of(test) + peak_in(arm)
   }
 
   path.push(:given(test))

@@ -12,7 +12,7 @@ import ./names { Names, names_can_hold }
 import ./prune { prune }
 import ./renaming { same_steps }
 import ./sight { is_idle, seen_after_each }
-import ./sizes { breakables_in, breakables_of, step_size, steps_size }
+import ./sizes { breakables_in, no_peak, peak_in, peak_join, step_size, steps_size }
 import ./steps { Label, Step, all_pass, all_shown, any_missed, passes }
 import ./ways_out { condition_to_pass }
 
@@ -36,13 +36,12 @@ pub fn flatten(steps: [Step], unused: Variable) -> List<Step> {
 
   claim if are_fresh(steps) { are_fresh(result) }
   claim steps_labels(result) == steps_labels(steps)
-  claim steps_size(result) <= steps_size(steps) * (1 + 4 * breakables_in(steps))
+  claim peak_in(result) <= 3 * peak_in(steps) + breakables_in(steps)
 
   var names = Names(unused)
   spec no_names = names
   flat = flatten_block(steps, false, edit names)
   proof names_are_harmless(flat, steps, no_names, names)
-  proof repeats_are_few(steps, steps_size(steps))
   flat
 }
 
@@ -53,7 +52,7 @@ fn flatten_block(steps: [Step], is_end_seen: Bool, edit names: Names) -> List<St
   claim stands_for(result, steps, is_end_seen, old names, names)
   claim stays_fresh(result, steps, old names, names)
   claim steps_labels(result) == steps_labels(steps)
-  claim steps_size(result) <= steps_size(steps) + 4 * repeated_in(steps)
+  claim stays_small(result, steps)
 
   seen = seen_after_each(steps, is_end_seen)
   var flat = List<Step>()
@@ -62,7 +61,7 @@ fn flatten_block(steps: [Step], is_end_seen: Bool, edit names: Names) -> List<St
     invariant stands_for(flat, steps[..at], at == 0 or seen[at - 1], old names, names)
     invariant stays_fresh(flat, steps[..at], old names, names)
     invariant steps_labels(flat) == steps_labels(steps[..at])
-    invariant steps_size(flat) <= steps_size(steps[..at]) + 4 * repeated_in(steps[..at])
+    invariant stays_small(flat, steps[..at])
 
     spec middle = names
     more = flatten_step(step, seen[at], edit names)
@@ -77,6 +76,7 @@ fn flatten_block(steps: [Step], is_end_seen: Bool, edit names: Names) -> List<St
       middle,
       names,
     )
+    proof peak_join(flat, more)
     flat.append(more)
   }
 
@@ -89,7 +89,7 @@ fn flatten_step(step: Step, is_end_seen: Bool, edit names: Names) -> List<Step> 
   claim stands_for(result, [step], is_end_seen, old names, names)
   claim stays_fresh(result, [step], old names, names)
   claim steps_labels(result) == step_labels(step)
-  claim steps_size(result) <= step_size(step) + 4 * repeated_of(step)
+  claim stays_small(result, [step])
 
   match step {
     :define(_, _) | :given(_) | :show(_, _) => [step]
@@ -108,6 +108,8 @@ fn flatten_step(step: Step, is_end_seen: Bool, edit names: Names) -> List<Step> 
       spec middle = names
       ending = given_to_pass(step, edit names)
       proof loop_is_flat(step, aside, ending, old names, middle, names)
+      proof no_peak(ending)
+      proof peak_join([aside], ending)
       [aside] + ending
     }
   }
@@ -171,6 +173,13 @@ spec fn stays_fresh(flat: [Step], steps: [Step], earlier: Names, names: Names) -
         and (steps_define(steps, value) or not steps_define(flat, value))
     }
   }
+}
+
+// A claim is either inside a loop or after it, so it never has both the turn and the fact that
+// repeats it.
+spec fn stays_small(flat: [Step], steps: [Step]) -> Bool {
+  steps_size(flat) <= 3 * steps_size(steps) + breakables_in(steps)
+    and peak_in(flat) <= 3 * peak_in(steps) + breakables_in(steps)
 }
 
 // True if the flat steps show nothing, define only new names, and pass where the step and they do.
@@ -268,42 +277,5 @@ proof fn names_are_harmless(flat: [Step], steps: [Step], no_names: Names, names:
 spec fn is_like(flat: [Step], completed: Scene, steps: [Step], scene: Scene) -> Bool {
   all_shown(flat, completed) == all_shown(steps, scene) and every label: Label {
     any_missed(flat, label, completed) == any_missed(steps, label, scene)
-  }
-}
-
-// The total size of the loops that have a break, each of which is written out once more as a fact.
-spec fn repeated_in(steps: [Step]) -> Int { steps.sum(step => repeated_of(step)) }
-
-spec fn repeated_of(step: Step) -> Int {
-  match step {
-    :define(_, _) | :given(_) | :show(_, _) | :leave(_, _) => 0
-    :branch(_, then, otherwise) => repeated_in(then) + repeated_in(otherwise)
-    :aside(inner) => repeated_in(inner)
-    :breakable(turn, _, _) => step_size(step) + repeated_in(turn)
-  }
-}
-
-proof fn repeats_are_few(steps: [Step], limit: Int) {
-  require steps_size(steps) <= limit
-  claim repeated_in(steps) <= breakables_in(steps) * limit
-
-  if steps.size > 0 {
-    few_in_step(steps[0], limit)
-    repeats_are_few(steps[1..], limit)
-  }
-}
-
-proof fn few_in_step(step: Step, limit: Int) {
-  require step_size(step) <= limit
-  claim repeated_of(step) <= breakables_of(step) * limit
-
-  match step {
-    :define(_, _) | :given(_) | :show(_, _) | :leave(_, _) => {}
-    :branch(_, then, otherwise) => {
-      repeats_are_few(then, limit)
-      repeats_are_few(otherwise, limit)
-    }
-    :aside(inner) => repeats_are_few(inner, limit)
-    :breakable(turn, _, _) => repeats_are_few(turn, limit)
   }
 }

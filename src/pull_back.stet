@@ -8,6 +8,7 @@ import ../backward { Kind }
 import ../logic { Term, Value, Variable, truth }
 import ../program { Condition, Statement, Task }
 import ./ahead { Ahead, add_written, ahead_in_loop, handovers_to, is_ahead, places_in }
+import ./bounds { allowance_in, allowance_of, kept_are_few, loop_is_small }
 import ./changes { kept_by }
 import ./context { Context, Enclosing, contains_break, contains_jump }
 import ./converse { asks_only, gives_all, gives_outcome, is_fair, is_fair_one, is_fair_to }
@@ -26,11 +27,11 @@ import ./records { in_order }
 import ./rules { is_sound, is_sound_one }
 import ./sizes {
   block_size, breakable_loops_in, breakable_loops_of, breakables_in, conditions_size, jumps_in,
-  jumps_of, kept_writes_in, kept_writes_of, size_of, statement_size, steps_size, task_size,
+  no_peak, peak_in, peak_join, size_of, statement_size, task_size,
 }
 import ./steps { Label, Step }
 import ./task_rule { guarantees, task_rule }
-import ./untouched { counted_is_written, keeping_needs_a_jump, kept_are_few }
+import ./untouched { counted_is_written, keeping_needs_a_jump }
 import ./versions { Versions, count_in, count_of, writes_in, writes_of }
 
 pub fn pull_back(task: Task) -> List<Step> {
@@ -42,8 +43,8 @@ pub fn pull_back(task: Task) -> List<Step> {
     if steps_mention(result, value) { value.version <= count_in(task.body, value.variable) }
   }
 
-  claim steps_size(result)
-    <= (6 + jumps_in(task.body)) * task_size(task) + 3 * kept_writes_in(task.body)
+  claim peak_in(result)
+    <= (6 + jumps_in(task.body) + 3 * breakable_loops_in(task.body)) * task_size(task)
   claim breakables_in(result) == breakable_loops_in(task.body)
 
   // Counting down from here leaves each variable at version 0 when the start is reached.
@@ -61,6 +62,8 @@ pub fn pull_back(task: Task) -> List<Step> {
   // The three parts use their versions one after another.
   proof numbered_join(versions, body, after, goals, after)
   proof numbered_join(versions, assumptions, versions, body + goals, after)
+  proof peak_join(body, goals)
+  proof peak_join(assumptions, body + goals)
   assumptions + (body + goals)
 }
 
@@ -83,8 +86,7 @@ fn pull_back_block(
   claim is_fair(block, context, versions, result, old versions)
   claim is_numbered(result, versions, old versions)
   claim steps_labels(result) == block_labels(block, context.duties())
-  claim steps_size(result)
-    <= 6 * block_size(block) + jumps_in(block) * context.jump_size() + 3 * kept_writes_in(block)
+  claim peak_in(result) <= allowance_in(block, context.jump_size())
   claim breakables_in(result) == breakable_loops_in(block)
 
   proof converse.empty_is_fair(context, versions)
@@ -102,10 +104,7 @@ fn pull_back_block(
     }
 
     invariant steps_labels(latest_first.reversed()) == block_labels(block[at..], context.duties())
-    invariant steps_size(latest_first)
-      <= 6 * block_size(block[at..])
-        + jumps_in(block[at..]) * context.jump_size()
-        + 3 * kept_writes_in(block[at..])
+    invariant peak_in(latest_first.reversed()) <= allowance_in(block[at..], context.jump_size())
     invariant breakables_in(latest_first) == breakable_loops_in(block[at..])
 
     // The steps so far ask enough, ask no more than they should, and define only fresh values.
@@ -127,6 +126,7 @@ fn pull_back_block(
       old versions,
     )
     proof numbered_join(versions, steps, middle, rest, old versions)
+    proof peak_join(steps, rest)
     latest_first.append(steps.reversed())
     if context.has_exits and at > 0 { add_written(statement, edit ahead[own]) }
   }
@@ -152,10 +152,7 @@ fn pull_back_statement(
   claim is_fair_one(statement, context, versions, result, old versions)
   claim is_numbered(result, versions, old versions)
   claim steps_labels(result) == statement_labels(statement, context.duties())
-  claim steps_size(result)
-    <= 6 * statement_size(statement)
-      + jumps_of(statement) * context.jump_size()
-      + 3 * kept_writes_of(statement)
+  claim peak_in(result) <= allowance_of(statement, context.jump_size())
   claim breakables_in(result) == breakable_loops_of(statement)
 
   // Each case cites two lemmas, one that its steps ask enough and one that they ask no more.
@@ -241,7 +238,7 @@ fn pull_back_jump(
   claim is_fair_one(statement, context, versions, result, versions)
   claim is_numbered(result, versions, versions)
   claim steps_labels(result) == statement_labels(statement, context.duties())
-  claim statement.action is :jump(_) and steps_size(result) <= 1 + context.jump_size()
+  claim statement.action is :jump(_) and peak_in(result) <= 1 + context.jump_size()
   claim breakables_in(result) == 0
 
   // A break costs nothing for a variable that already has the value that it will after the loop.
@@ -291,11 +288,7 @@ fn pull_back_arm(
   claim is_fair(arm, context, versions, result, old versions)
   claim is_numbered(result, versions, old versions)
   claim steps_labels(result) == block_labels(arm, context.duties())
-  claim steps_size(result)
-    <= 6 * block_size(arm)
-      + 3 * branch_writes.numbers.size
-      + jumps_in(arm) * context.jump_size()
-      + 3 * kept_writes_in(arm)
+  claim peak_in(result) <= allowance_in(arm, context.jump_size()) + 3 * branch_writes.numbers.size
   claim breakables_in(result) == breakable_loops_in(arm)
 
   arm_writes = writes_in(arm)
@@ -307,7 +300,7 @@ fn pull_back_arm(
     invariant is_fair(arm, context, versions, copies.reversed() + steps, old versions)
     invariant is_numbered(copies.reversed() + steps, versions, old versions)
     invariant steps_labels(copies.reversed()) == []
-    invariant steps_size(copies) <= 3 * (branch_writes.numbers.size - _rest.size())
+    invariant peak_in(copies.reversed()) <= 3 * (branch_writes.numbers.size - _rest.size())
     invariant breakables_in(copies) == 0
 
     unused = count - arm_writes.get(variable)
@@ -319,10 +312,12 @@ fn pull_back_arm(
       proof rules.copy_rule(arm, context, versions, step, middle, rest, old versions)
       proof converse.copy_is_fair(arm, context, versions, step, middle, rest, old versions)
       proof numbered_join(versions, [step], middle, rest, old versions)
+      proof peak_join([step], copies.reversed())
       copies.push(step)
     }
   }
 
+  proof peak_join(copies.reversed(), steps)
   copies.reversed() + steps
 }
 
@@ -349,10 +344,7 @@ fn pull_back_loop(
   claim is_fair_one(statement, context, versions, result, old versions)
   claim is_numbered(result, versions, old versions)
   claim steps_labels(result) == statement_labels(statement, context.duties())
-  claim steps_size(result)
-    <= 6 * statement_size(statement)
-      + jumps_of(statement) * context.jump_size()
-      + 3 * kept_writes_of(statement)
+  claim peak_in(result) <= allowance_of(statement, context.jump_size())
   claim breakables_in(result) == breakable_loops_of(statement)
 
   :while_loop(test, invariants, body) = statement.action else never
@@ -368,6 +360,7 @@ fn pull_back_loop(
 
   test_is_false = givens_at_test(invariants, test, false, versions)
   writes = writes_in(body)
+  proof kept_are_few(kept, writes)
   exit: List<Value> = if is_breakable { versions.values_of(writes) } else { [] }
   kept_at_exit = versions.values_of(kept)
   versions.step_back_each(kept)
@@ -409,7 +402,7 @@ fn pull_back_loop(
     [Step.aside(turn)] + by_test
   }
 
-  proof kept_are_few(body, kept)
+  proof loop_is_small(parts, entry, rest, is_breakable)
   proof copies_keep(parts, body, kept_at_exit)
   proof numbered_copies(parts, kept_at_exit)
   proof loop_rule(statement, context, inner, parts, entry, rest)
@@ -426,7 +419,7 @@ fn pull_back_loop(
 fn copies_to(values: [Value], versions: Versions) -> List<Step> {
   claim are_copies(result, values, versions)
   claim steps_labels(result) == []
-  claim steps_size(result) == 3 * values.size
+  claim peak_in(result) == 3 * values.size by { no_peak(result) }
   claim breakables_in(result) == 0
 
   values.map(later => Step.define(later, Term.of_shape(:value(versions.value(later.variable)))))
@@ -444,7 +437,7 @@ fn givens_at_test(
   claim gives_all(result, invariants, versions) and gives_outcome(result, test, outcome, versions)
   claim is_numbered(result, versions, versions)
   claim steps_labels(result) == []
-  claim steps_size(result) <= conditions_size(invariants) + size_of(test) + 1
+  claim peak_in(result) <= conditions_size(invariants) + size_of(test) + 1
   claim breakables_in(result) == 0
 
   steps = givens(invariants, versions)
@@ -461,10 +454,11 @@ fn givens(conditions: [Condition], versions: Versions) -> List<Step> {
   claim gives_all(result, conditions, versions)
   claim is_numbered(result, versions, versions)
   claim steps_labels(result) == []
-  claim steps_size(result) == conditions_size(conditions)
+  claim peak_in(result) <= conditions_size(conditions)
   claim breakables_in(result) == 0
 
   steps = conditions.map(condition => Step.given(versions.substitute(condition.term)))
+  proof no_peak(steps)
   proof givens_suppose(steps, conditions, versions)
   steps
 }
@@ -475,7 +469,7 @@ fn shows(kind: Kind, jump: Text?, conditions: [Condition], versions: Versions) -
   claim asks_only(result, kind, jump, conditions, versions)
   claim is_numbered(result, versions, versions)
   claim steps_labels(result) == condition_labels(kind, jump, conditions)
-  claim steps_size(result) == conditions_size(conditions)
+  claim peak_in(result) <= conditions_size(conditions)
   claim breakables_in(result) == 0
 
   steps = conditions.map(condition => {
@@ -483,6 +477,7 @@ fn shows(kind: Kind, jump: Text?, conditions: [Condition], versions: Versions) -
     Step.show(Frozen.of(label), versions.substitute(condition.term))
   })
 
+  proof no_peak(steps)
   proof shows_check(steps, conditions, versions)
   steps
 }

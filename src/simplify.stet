@@ -5,7 +5,7 @@ import ./fold { fold, fold_quantifier }
 import ./labels { step_labels, steps_labels }
 import ./meaning { Datum, Scene, meaning }
 import ./mentions { are_fresh, is_fresh_in, mentions, step_mentions, steps_define, steps_mention }
-import ./sizes { size_of, step_size, steps_size }
+import ./sizes { peak_in, peak_of, size_of, step_size, steps_size }
 import ./steps { Step, all_pass, all_shown, is_shown, miss_alike, passes }
 
 // A larger term keeps its name. So each name grows by at most this factor, where writing out
@@ -49,12 +49,17 @@ spec fn stay_fresh(simplified: [Step], steps: [Step], known: Known) -> Bool {
   }
 }
 
+spec fn stay_small(simplified: [Step], steps: [Step]) -> Bool {
+  steps_size(simplified) <= max_inlined_size * steps_size(steps)
+    and peak_in(simplified) <= max_inlined_size * peak_in(steps)
+}
+
 pub fn simplify(steps: [Step]) -> List<Step> {
   claim every scene: Scene { all_shown(result, scene) == all_shown(steps, scene) }
   claim every scene: Scene { miss_alike(result, steps, scene) }
   claim if are_fresh(steps) { are_fresh(result) }
   claim steps_labels(result) == steps_labels(steps)
-  claim steps_size(result) <= max_inlined_size * steps_size(steps)
+  claim peak_in(result) <= max_inlined_size * peak_in(steps)
 
   var known = Known()
   simplify_block(steps, edit known)
@@ -72,7 +77,7 @@ fn simplify_block(steps: [Step], edit known: Known) -> List<Step> {
 
   claim if has_right_sorts(old known) and are_fresh(steps) { stay_fresh(result, steps, old known) }
   claim steps_labels(result) == steps_labels(steps)
-  claim if is_short(old known) { steps_size(result) <= max_inlined_size * steps_size(steps) }
+  claim if is_short(old known) { stay_small(result, steps) }
 
   var simplified = List<Step>()
   for at, step in steps {
@@ -87,9 +92,7 @@ fn simplify_block(steps: [Step], edit known: Known) -> List<Step> {
     }
 
     invariant steps_labels(simplified) == steps_labels(steps[..at])
-    invariant if is_short(old known) {
-      is_short(known) and steps_size(simplified) <= max_inlined_size * steps_size(steps[..at])
-    }
+    invariant if is_short(old known) { is_short(known) and stay_small(simplified, steps[..at]) }
 
     invariant every scene: Scene {
       if is_right(old known, scene) {
@@ -136,7 +139,9 @@ fn simplify_step(step: Step, edit known: Known) -> Step {
 
   claim step_labels(result) == step_labels(step)
   claim if is_short(old known) {
-    is_short(known) and step_size(result) <= max_inlined_size * step_size(step)
+    is_short(known)
+      and step_size(result) <= max_inlined_size * step_size(step)
+      and peak_of(result) <= max_inlined_size * peak_of(step)
   }
 
   match step {

@@ -1,10 +1,9 @@
 // The measures that the proof of a claim's size uses. Each is linear in the length of a block.
 
 import ../backward { Claim }
-import ../logic { Term, Variable }
+import ../logic { Term }
 import ../program { Condition, Statement, Task }
 import ./context { has_break }
-import ./paths { is_kept }
 import ./steps { Step }
 
 pub spec fn size_of(term: Term) -> Int {
@@ -104,38 +103,6 @@ pub spec fn breakable_loops_of(statement: Statement) -> Int {
   }
 }
 
-// The number of writes of a variable that a loop keeps, counted once for each such loop around
-// them.
-pub spec fn kept_writes_in(block: [Statement]) -> Int {
-  claim result >= 0
-
-  block.sum(statement => kept_writes_of(statement))
-}
-
-pub spec fn kept_writes_of(statement: Statement) -> Int {
-  claim result >= 0
-
-  match statement.action {
-    :assign(_, _) | :choose(_) | :assume(_) | :assert(_) | :jump(_) => 0
-    :branch(_, then, otherwise) => kept_writes_in(then) + kept_writes_in(otherwise)
-    :while_loop(_, _, body) => kept_writes_in(body) + kept_targets(body).size
-  }
-}
-
-pub spec fn kept_targets(body: [Statement]) -> [Variable] {
-  targets_in(body).filter(variable => is_kept(body, variable))
-}
-
-// The variable of each write, at any depth.
-pub spec fn targets_in(block: [Statement]) -> [Variable] {
-  block.flat_map(statement => match statement.action {
-    :assign(variable, _) | :choose(variable) => [variable]
-    :assume(_) | :assert(_) | :jump(_) => []
-    :branch(_, then, otherwise) => targets_in(then) + targets_in(otherwise)
-    :while_loop(_, _, body) => targets_in(body)
-  })
-}
-
 // The size of all of a task's terms, and nothing else.
 pub spec fn task_parts(task: Task) -> Int {
   conditions_size(task.assumptions)
@@ -162,6 +129,7 @@ pub spec fn statement_parts(statement: Statement) -> Int {
   }
 }
 
+// How much these steps add to a claim that comes after them. No such claim sees into an aside.
 pub spec fn steps_size(steps: [Step]) -> Int {
   claim result >= 0
 
@@ -175,10 +143,43 @@ pub spec fn step_size(step: Step) -> Int {
     :define(_, term) => 2 + size_of(term)
     :given(term) | :show(_, term) => size_of(term)
     :branch(test, then, otherwise) => 3 + size_of(test) + steps_size(then) + steps_size(otherwise)
-    :aside(inner) => steps_size(inner)
+    :aside(_) => 0
     :leave(_, handovers) => 1 + handovers.size
     :breakable(turn, by_test, _) => 3 + steps_size(turn) + steps_size(by_test)
   }
+}
+
+// The most that these steps add to any one claim, whether it's among them or after them. A loop's
+// turn and what follows the loop are never in the same claim, so only the larger counts.
+pub spec fn peak_in(steps: [Step]) -> Int {
+  claim result >= steps_size(steps)
+
+  if steps.size == 0 { return 0 }
+  earlier = steps[..steps.size - 1]
+  max(peak_in(earlier), steps_size(earlier) + peak_of(steps[steps.size - 1]))
+}
+
+pub spec fn peak_of(step: Step) -> Int {
+  claim result >= step_size(step)
+
+  match step {
+    :define(_, _) | :given(_) | :show(_, _) | :leave(_, _) => step_size(step)
+    :branch(test, then, otherwise) => 3 + size_of(test) + peak_in(then) + peak_in(otherwise)
+    :aside(turn) | :breakable(turn, _, _) => max(peak_in(turn), step_size(step))
+  }
+}
+
+pub proof fn peak_join(first: [Step], second: [Step]) {
+  claim peak_in(first + second) == max(peak_in(first), steps_size(first) + peak_in(second))
+
+  if second.size > 0 { peak_join(first, second[..second.size - 1]) }
+}
+
+pub proof fn no_peak(steps: [Step]) {
+  require every step in steps { step is :define(_, _) | :given(_) | :show(_, _) }
+  claim peak_in(steps) == steps_size(steps)
+
+  if steps.size > 0 { no_peak(steps[..steps.size - 1]) }
 }
 
 pub spec fn breakables_in(steps: [Step]) -> Int {

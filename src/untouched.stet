@@ -10,10 +10,10 @@ import ./paths {
 }
 import ./problems { block_uses }
 import ./runs { Ending, Machine, run, run_one }
-import ./sizes { breakable_loops_in, jumps_in, kept_targets, kept_writes_in, targets_in }
+import ./sizes { jumps_in }
 import ./steps { Label }
 import ./textbook { Choices, Verdict, walk, walk_one }
-import ./versions { Versions, count_in, count_of }
+import ./versions { count_in, count_of }
 
 // True if a path through the block has this ending, and only what such a path writes has changed.
 pub spec fn is_due_to(ending: Ending, block: [Statement], start: State) -> Bool {
@@ -131,58 +131,6 @@ pub proof fn keeping_needs_a_jump(block: [Statement], variable: Variable) {
         keeping_needs_a_jump(otherwise, variable)
       }
       :while_loop(_, _, body) => keeping_needs_a_jump(body, variable)
-    }
-  }
-}
-
-// Without jumps, the other measures in the bound on a claim's size are 0 too.
-pub proof fn extras_need_a_jump(block: [Statement]) {
-  require jumps_in(block) == 0
-  claim kept_writes_in(block) == 0 and breakable_loops_in(block) == 0 and not has_break(block)
-
-  if block.size > 0 {
-    extras_need_a_jump(block[1..])
-    match block[0].action {
-      :assign(_, _) | :choose(_) | :assume(_) | :assert(_) | :jump(_) => {}
-      :branch(_, then, otherwise) => {
-        extras_need_a_jump(then)
-        extras_need_a_jump(otherwise)
-      }
-      :while_loop(_, _, body) => {
-        extras_need_a_jump(body)
-        prove every variable in targets_in(body) { not is_kept(body, variable) } by {
-          keeping_needs_a_jump(body, variable)
-        }
-      }
-    }
-  }
-}
-
-// Each variable that a loop keeps has a write of its own.
-pub proof fn kept_are_few(body: [Statement], kept: Versions) {
-  require kept.is_positive()
-  require every variable: Variable { kept.get(variable) == 0 or is_kept(body, variable) }
-  claim kept.numbers.size <= kept_targets(body).size
-
-  prove every variable in kept.numbers.keys() { kept_targets(body).has(variable) } by {
-    written_is_target(body, variable)
-  }
-
-  pigeonhole(kept.numbers.keys(), variable => variable, kept_targets(body))
-}
-
-proof fn written_is_target(block: [Statement], variable: Variable) {
-  claim if is_written(block, variable) { targets_in(block).has(variable) }
-
-  if block.size > 0 {
-    written_is_target(block[1..], variable)
-    match block[0].action {
-      :assign(_, _) | :choose(_) | :assume(_) | :assert(_) | :jump(_) => {}
-      :branch(_, then, otherwise) => {
-        written_is_target(then, variable)
-        written_is_target(otherwise, variable)
-      }
-      :while_loop(_, _, body) => written_is_target(body, variable)
     }
   }
 }
