@@ -53,6 +53,16 @@ class Stack(unittest.TestCase):
     def test_no_shape_overflows_a_small_stack_at_its_limit(self):
         self.check_deepest(1, limits()[1], deep.Nest, deep.Chain)
 
+    def test_length_needs_no_stack(self):
+        for nest in deep.Nest:
+            with self.subTest(nest=nest):
+                report = on_stack(1, deep.longest, nest, 10_000, limits()[1])
+                self.assertEqual(report, accepted(report.split()[0]))
+
+    def test_a_task_far_past_the_limit_is_refused(self):
+        self.assertEqual(on_stack(1, deep.else_ifs, 100_000, limits()[1]), "too deep")
+        self.assertEqual(on_stack(1, deep.long_sum, 1_000_000, limits()[1]), "too deep")
+
     # Each of these takes seconds, so they're just the shapes that were measured to need the most.
     def test_the_default_has_the_stack_that_it_needs(self):
         [size] = [size for size, limit in limits().items() if limit == DEFAULT_NESTING]

@@ -69,6 +69,16 @@ export fn deepest(nest: Nest, chain: Chain, depth: Size, max_nesting: Size) -> T
   report(Task { body, goals }, max_nesting)
 }
 
+// One loop has this many statements in a row, each of which is shallow.
+export fn longest(nest: Nest, count: Size, max_nesting: Size) -> Text
+    fails backward.Problem | logic.TermError {
+  (a, x) = (array("a"), integer("x"))
+  writes: List<Statement> = [assign("store", a, a.with_item(x, x)), assign("load", x, a.item(x))]
+  turn = List.filled_by(count, at => nested(nest, at, writes)).flat_map(block => block)
+  goals = [condition("goal", x.at_least(number(0)))]
+  report(Task { body: [loop_of(turn + [break_loop("last")])], goals }, max_nesting)
+}
+
 fn nested(nest: Nest, level: Int, take inner: List<Statement>) -> List<Statement> {
   (test, set) = (integer("k").equal_to(number(level)), assign("set", integer("x"), number(level)))
   fact = assume("fact", boolean("p{level}"))
