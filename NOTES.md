@@ -21,7 +21,7 @@ The owner has decided the earlier ones, which are listed under Other rules.
 ## Other rules
 - Claims come in the order of the program. A loop's are its invariants on entry, its body's, and then its invariants after a turn. Those at a jump come at the jump's place, in the order of their conditions.
 - The claims after a turn and at the end cover only the runs that pass the end of that body, or of the task. No invariant is claimed for a loop that a jump leaves.
-- A statement that no run reaches still gets its claims, which are true, and a loop there still needs an invariant.
+- A statement that jumps cut off still gets its claims, which are true, and a loop there still needs an invariant. One that no run reaches for another reason, such as a loop's test that's never true, can get a false claim if the invariants don't rule it out.
 - A loop changes a variable if some path from the start of a turn writes it, and then comes back to that loop's test. Any test may go either way on a path, even a constant one, and only a jump cuts a path short. Each loop is judged by itself, so a write may be on the way out of an inner loop and not the outer one, or the reverse.
 - Failure goals are checked for problems like other conditions, even if nothing fails.
 - Jumps one after another don't count as nesting.

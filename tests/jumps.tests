@@ -1,13 +1,13 @@
 // Tasks that leave early, with the verdict that each of their claims should get.
 
 import ../backward { Claim, claims_for }
-import ../logic { Term, all_of, any_of, array, for_all, integer, number, truth }
+import ../logic { Term, Value, all_of, any_of, array, for_all, integer, number, truth }
 import ../program {
   Statement, Task, assert, assign, branch, break_loop, choose, condition, continue_loop, fail_run,
   finish_run, while_loop,
 }
 import ../smt
-import ./verdicts { follows }
+import ./verdicts { follows, is_false }
 
 fn verdicts(task: Task) -> List<(Text, Bool)> {
   claims_for(task).map(made => (made.label(), follows(made)))
@@ -71,13 +71,34 @@ test "after a fail, it's just known that its test was false" {
     """
 }
 
-test "what no run reaches still gets its claims, which are true" {
+test "what jumps cut off still gets its claims, which are true" {
   body = [finish_run("1"), assert("2", truth(false))]
   expect verdicts(Task { body, goals: [condition("goal", truth(true))] }) == [
     ("goal: the goal holds on finishing at 1", true),
     ("2: the assertion holds", true),
     ("goal: the goal holds at the end", true),
   ]
+}
+
+// The test is false from the start, so no run gets to the assertion.
+fn idle_loop_claims(kept: Term) -> List<Claim> {
+  (i, zero) = (integer("i"), number(0))
+  turn = [assert("3", truth(false)), assign("4", i, i.plus(number(1)))]
+  idle = while_loop("2", i.less_than(zero), [condition("2", kept)], turn)
+  claims_for(Task { body: [assign("1", i, zero), idle], goals: [] })
+}
+
+test "what only a loop's test keeps runs from is judged by the invariant" {
+  // The search has no negative numbers, so each claim is also tried with a turn that starts at -1.
+  i = integer("i")
+  negative = Map.of_pairs([(Value { variable: i.as_variable(), version: 2 }, -1)])
+  for (kept, expected) in [
+    (truth(true), [true, false, true]),
+    (i.equal_to(number(0)), [true, true, true]),
+  ] {
+    expect idle_loop_claims(kept).map(made => follows(made) and not is_false(made, negative))
+      == expected
+  }
 }
 
 test "a loop that no run reaches still needs an invariant" {
