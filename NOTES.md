@@ -1,9 +1,7 @@
 # Notes
 
 ## Open questions about the spec
-- Does a write that no path reaches, such as one straight after a break, make its loop forget the variable? It isn't on the way out, but no turn makes it either. For now it doesn't count.
-
-The owner has decided the earlier ones, which are listed under Other rules.
+None. The owner has decided the earlier ones, which are listed under Other rules.
 
 ## Rules that must always hold
 1. If every claim is true, then no run that starts under the assumptions breaks an assertion, each that reaches the end or a finish meets the goals, and each that reaches a fail meets the failure goals.
@@ -44,3 +42,7 @@ The owner has decided the earlier ones, which are listed under Other rules.
 - A chain of else-ifs is nesting, and not successive branches.
 - The conditions on the way to a break are named `reached@1`, `reached@2` and so on, with underscores added to `reached` until no variable of the task has that name. A claim may skip some numbers, and a short condition is written in place.
 - Two costs of breaks may grow with a square, as README.md says: many breaks that each have their own variable, and loops with breaks inside one another.
+- A write that no path reaches, such as one straight after a break, isn't a change.
+- A task may have a fail and no failure goals. Nothing is then checked at the fail.
+- In finding what a loop changes, a loop whose test is `true` still counts as able to end by its test.
+- A claim is judged by its own givens, even if another claim is false or the assumptions contradict each other.

@@ -62,6 +62,8 @@ Four statements are jumps. Each takes a source, and the first two also take `lev
 
 The claims after each turn and at the end then cover only the runs that pass the end of that body, or of the task. A statement that jumps cut off, such as one straight after a break, still gets its claims, which are true.
 
+**If a task has no `failure_goals`, which is the default, nothing is checked at a fail.** It gets no claim and no warning, so a script that fails while it holds a lock can have every claim true.
+
 This search breaks when it finds x:
 
 ```stet
@@ -141,7 +143,8 @@ end: the goal holds at the end
 ```
 
 - One write that isn't on the way out is enough to make the variable count as changed.
-- This goes by the statements alone, and any test may go either way. So setting `found` and then breaking under `if found` counts as a change.
+- This goes by the statements alone, and any test may go either way. So setting `found` and then breaking under `if found` counts as a change, and a loop whose test is `true` counts as able to end by its test.
+- A write that no path reaches, such as one straight after a break, isn't a change.
 - Each loop is judged by itself. A write before a break of an inner loop still changes the variable for the outer one, unless every path from there leaves that too.
 
 ## What's in it
@@ -200,7 +203,7 @@ These are about all of `claims_for`, including its simplifying. *The textbook's 
 It's also proved that a claim is true if `is_settled()` says so, that a statement or a condition holds just what it was built from, and that `apply`, `all_of`, `any_of` and `call` keep their operands, and `call` the sort of its result.
 
 ### Where the proofs stop
-- The guarantee needs every claim to be true. A claim takes the invariants and the earlier assertions as given, so while one of those fails, a goal may be settled as true though real runs miss it.
+- The guarantee needs every claim to be true, and each is judged by its own givens. A claim takes the invariants and the earlier assertions as given, so while one of those fails, a goal may be settled as true though real runs miss it.
 - Nothing checks that any run meets your assumptions. If they contradict each other, every claim is true.
 - In saying which claim is false, the proofs don't tell apart those that have the same kind and sources, so give each condition and each jump its own source.
 - They end at the `Claim` values, so they don't cover the text or the SMT-LIB.

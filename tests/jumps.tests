@@ -47,6 +47,18 @@ test "without failure goals, a fail asks nothing" {
   ]
 }
 
+test "without failure goals, a script may fail while it holds a lock" {
+  lock = integer("lock")
+  body = [
+    assign("1", lock, number(1)),
+    branch("2", logic.boolean("p"), [fail_run("2")]),
+    assign("3", lock, number(0)),
+  ]
+
+  expect verdicts(Task { body, goals: [condition("done", lock.equal_to(number(0)))] })
+    == [("done: the goal holds at the end", true)]
+}
+
 test "a claim at a jump has both sources, for a caller and for a solver" {
   claims = claims_for(locking_task([]))
   expect claims[0] is Claim { kind: :failure_goal, source: "clean", jump: some("line 3"), .. }

@@ -99,6 +99,12 @@ test "a variable that's also written elsewhere still needs an invariant" {
     == [true, true, true]
 }
 
+test "a write straight after a break isn't a change" {
+  turn = [branch("if", boolean("p"), [break_loop("break"), set("x", 1)])]
+  expect verdicts(task_of([set("x", 0), counting_loop(turn)], [is_at("x", 0)]))
+    == [true, true, true]
+}
+
 test "a write before a break of two levels is on the way out of both loops" {
   body = [set_found(false), counting_loop([search(levels: 2)], counter: "k")]
   expect verdicts(task_of(body, [boolean("found").implies(is_match())]))
