@@ -1,7 +1,10 @@
 # Notes
 
 ## Open questions about the spec
-None. The owner has decided the earlier ones, which are listed under Other rules.
+- Should counting a loop's writes be made faster? For nested loops that each have their own counter it takes cubic time, with or without breaks. Adding 1 to each count in place, in `writes_of`, takes 1,000 such loops to 0.4 seconds without breaks and 1.5 with them. But that's over three times as long, and a task without jumps was to keep its speed, so it's left as it was.
+- May nested loops that each have a counter, and a break both before and after the next loop, grow with a cube? Their claims do, as they did before, where a square was agreed. README.md gives the cost.
+
+The owner has decided the earlier ones, which are listed under Other rules.
 
 ## Rules that must always hold
 1. If every claim is true, then no run that starts under the assumptions breaks an assertion, each that reaches the end or a finish meets the goals, and each that reaches a fail meets the failure goals.
@@ -42,6 +45,7 @@ None. The owner has decided the earlier ones, which are listed under Other rules
 - A chain of else-ifs is nesting, and not successive branches.
 - The conditions on the way to a break are named `reached@1`, `reached@2` and so on, with underscores added to `reached` until no variable of the task has that name. A claim may skip some numbers, and a short condition is written in place.
 - Two costs of breaks may grow with a square, as README.md says: many breaks that each have their own variable, and loops with breaks inside one another.
+- 500 nested loops that 100 variables are set on the way out of need at most 30 seconds and 2 GB. Writes that come before a loop's breaks cost about what their claims do. 1,000 nested loops that each have a counter and a break take at most three times as long as without the breaks.
 - A write that no path reaches, such as one straight after a break, isn't a change.
 - A task may have a fail and no failure goals. Nothing is then checked at the fail.
 - In finding what a loop changes, a loop whose test is `true` still counts as able to end by its test.

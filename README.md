@@ -183,7 +183,7 @@ The package can't know your stack, so choose `max_nesting` to suit it. A task th
 | 1 MiB | 250 |
 | 8 MiB | 5,000, the default |
 
-That covers the claims, their text and their SMT-LIB. The deepest tasks were measured to need 100 KiB, and 1.5 KiB more for each level. So 250 leaves you half of 1 MiB, but the default needs about 7.3 MiB, and leaves you little of 8.
+That covers the claims, their text and their SMT-LIB. The deepest tasks were measured to need 100 KiB, and 1.5 KiB more for each level. So 250 leaves you about half of 1 MiB, but the default needs about 7.5 MiB, and leaves you little of 8.
 
 A Stet program has 64 MiB. A library that wraps the package runs on its caller's stack, and its async calls get 1 MiB. These figures are for optimized native code on x86-64, and not for JavaScript or Wasm.
 
@@ -219,6 +219,7 @@ It's also proved that a claim is true if `is_settled()` says so, that a statemen
 - That a `name_conflict`, an `intermediate_value`, a `too_deep` or a `too_large` gives the right source, and that a `too_large` comes without reading the rest of the term.
 - That the other functions that build terms, such as `plus` and `for_all`, build the right ones.
 - That the stack is enough. test/stack.py calls a library from Python on a stack of each size above. For 1 MiB, it pairs each way to nest statements with each way to nest a term.
+- That a path through a loop is only traced if it leads to a claim, and the times in the table under Speed. Memory was only measured by hand.
 - How short the claims get, and that constants don't grow exponentially long.
 - That each further jump adds only a fixed amount to a claim, in a row or nested, if the loops write the same few variables, and that jumps in a row don't make a claim's terms deeper.
 - The wording of a label, and that `reached` is renamed if the task has it as a variable of any sort.
@@ -232,6 +233,16 @@ The work for each claim also grows with the square of the nesting depth, and eac
 
 Jumps in a row aren't nesting. A continue, a finish or a fail costs about what an assertion of its conditions would, so 1,000 finishes take 0.2 seconds. One loop with 100,000 breaks takes about 2 seconds and 500 MB, and 300 loops in a row with a break in each take 0.1 seconds.
 
-Two costs of breaks grow with a square, and `max_parts` limits neither. Each break restates the variables that its loop may write after it: 1,000 breaks that each have their own variable take 0.7 seconds and 300 MB, and 4,000 take 13 seconds and 5 GB. And a loop with a break is traced again for each loop around it: 30 such loops inside one another take 2 milliseconds, 500 take a second and 400 MB, and 2,000 take 40 seconds and 6 GB.
+These three shapes are in bench/shapes.stet, and test/costs.stet times them:
 
-A loop with a break also restates the variables that it only writes on its way out, at each break and once more for ending by its test. 1,000 breaks that each set the same code take 7 milliseconds, but if each sets its own variable, they take 1 second and 550 MB, and 4,000 take 18 seconds and 9 GB. The cost of nesting multiplies this: 500 loops that 100 such variables break out of at once took up to 12 seconds and 6 GB.
+| Shape | Time | Memory | Growth |
+|-|-|-|-|
+| 500 nested loops, with 100 variables that are set on the way out of them all | 2 seconds | 90 MB | Memory grows with the loops times the variables, and time with the square of the loops times the variables |
+| One loop that writes 8,000 variables, and then has 8,000 breaks | 0.1 seconds | 40 MB | Both grow as the claims do: 80,000 of each take a second and 400 MB |
+| 1,000 nested loops that each have their own counter, and a break before the next loop | 5 to 8 seconds | 350 MB | The breaks add a square. Counting the counters' writes takes cubic time, so even without breaks these take 4 to 7 seconds |
+
+Two costs of breaks grow with a square, and `max_parts` limits neither:
+- **Each break restates the variables that its loop may write after it,** and those that the loop only writes on its way out. Those are restated once more for ending by its test. 1,000 breaks that each have their own counter take half a second and 300 MB, and 4,000 take 8 seconds and 5 GB. 1,000 that each set the same code take 5 milliseconds, but if each sets its own variable, they take 1 second and 600 MB, and 4,000 take 20 seconds and 9 GB.
+- **A loop with a break is traced again for each loop around it,** if it's on the way to one of that loop's breaks, and a claim comes after that loop. Where each breaks after the next has ended, 30 loops take 2 milliseconds, 500 take a second and 400 MB, and 2,000 take 25 seconds and 6 GB.
+
+Where both apply, they multiply, since the claims themselves are that large. With an assertion after each inner loop, the first shape above takes 5 seconds and 3 GB for 250 loops. With a second break after each inner loop, the third grows with a cube, and 250 loops take 3 seconds and 1.6 GB.
