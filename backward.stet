@@ -4,7 +4,7 @@ pub module
 
 import ./logic { Term }
 import ./program { Task }
-import ./src/bounds { breaks_are_in_loops, breaks_are_jumps, within_the_bound }
+import ./src/bounds { breaks_are_in_loops, breaks_are_jumps }
 import ./src/collect { collect }
 import ./src/context { contains_break }
 import ./src/flatten { flatten }
@@ -131,7 +131,6 @@ pub fn claims_for(
   proof unused_is_unwritten(task.body, unused)
   steps = if contains_break(task.body) { flatten(pulled, unused) } else { pulled }
   proof breaks_are_in_loops(task.body)
-  proof within_the_bound(n, jumps, breakable_loops)
   simplified = simplify(steps)
   claims = collect(simplified)
   proof verdicts_are_kept(claims, simplified, steps)

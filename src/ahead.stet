@@ -8,7 +8,7 @@ import ../logic { Value, Variable }
 import ../program { Statement }
 import ./context { Context, Enclosing }
 import ./steps { Handover }
-import ./versions { Versions, count_in, count_of }
+import ./versions { Versions, count_of }
 
 // The variables that are written further on in each block around a place, from the outermost
 // inward. Before a loop's body come those that it keeps, which take a new version at its exit.
@@ -122,8 +122,4 @@ pub proof fn ahead_in_loop(
     and identical(ahead[..outside.size], outside)
     and every v: Variable { end.get(v) == after.get(v) - Int(ahead[outside.size].has(v)) }
   claim is_ahead(inner, ahead, end)
-
-  prove every at in 1..inner.loops.size { is_ahead_in(inner.loops[at], ahead, end) } by {
-    prove is_ahead_in(context.loops[at - 1], outside, after)
-  }
 }

@@ -48,17 +48,11 @@ pub proof fn kept_are_few(kept: Versions, writes: Versions) {
   require every variable: Variable { kept.get(variable) == 0 or writes.get(variable) > 0 }
   claim kept.numbers.size <= writes.numbers.size
 
+  // Each variable that's kept is a different one of those that are written.
   pigeonhole(kept.numbers.keys(), variable => variable, writes.numbers.keys())
 }
 
-// What flattening makes of `pull_back`'s bound is within the one that's claimed.
-pub proof fn within_the_bound(n: Int, jumps: Int, loops: Int) {
-  require n >= 0, jumps >= 0
-  claim if n >= 1 and loops >= 1 {
-    3 * (6 + jumps + 3 * loops) * n + loops <= n * (6 + jumps) * (1 + 4 * loops)
-  }
-}
-
+// So a task that's flattened has a loop with a break, which the bound then allows for.
 pub proof fn breaks_are_in_loops(block: [Statement]) {
   require every source: Text { not has_stray_jump(block, 0, source) }
   claim has_break(block) == (breakable_loops_in(block) > 0)

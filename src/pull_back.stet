@@ -128,6 +128,8 @@ fn pull_back_block(
     proof numbered_join(versions, steps, middle, rest, old versions)
     proof peak_join(steps, rest)
     latest_first.append(steps.reversed())
+
+    // Only a break that comes before this statement will ask.
     if context.has_exits and at > 0 { add_written(statement, edit ahead[own]) }
   }
 

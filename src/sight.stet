@@ -2,7 +2,7 @@
 // known anywhere else is in no claim, and needn't be worked out.
 
 import ./meaning { Scene }
-import ./steps { Label, Step, all_pass, all_shown, any_missed, is_missed, is_shown, passes }
+import ./steps { Label, Step, all_pass, all_shown, any_missed }
 
 // For each of these steps, whether the place after it is seen.
 pub fn seen_after_each(steps: [Step], is_end_seen: Bool) -> List<Bool> {
@@ -24,11 +24,7 @@ fn is_start_seen(steps: [Step], is_end_seen: Bool) -> Bool {
   claim result or is_idle(steps, is_end_seen)
 
   var is_seen = is_end_seen
-  for at, step in reverse steps {
-    invariant is_seen or is_idle(steps[at..], is_end_seen)
-
-    is_seen = is_seen_before(step, is_seen)
-  }
+  for step in reverse steps { is_seen = is_seen_before(step, is_seen) }
 
   is_seen
 }

@@ -5,9 +5,7 @@ import ../logic { Variable }
 import ../program { Statement }
 import ./context { has_break }
 import ./meaning { State, World }
-import ./paths {
-  Way, can_end, can_end_one, can_write, can_write_one, is_changed, is_kept, is_written, way_of,
-}
+import ./paths { Way, can_end, can_end_one, can_write, can_write_one, is_written, way_of }
 import ./problems { block_uses }
 import ./runs { Ending, Machine, run, run_one }
 import ./sizes { jumps_in }
