@@ -297,6 +297,12 @@ fn pull_back_arm(
   steps = pull_back_block(arm, context, edit versions, edit ahead)
   var copies = List<Step>()
   for variable, count in branch_writes.numbers {
+    invariant every v: Variable {
+      versions.get(v)
+        == (old versions).get(v)
+          - if _rest.has(v) { count_in(arm, v) } else { branch_writes.get(v) }
+    }
+
     // Each copy moves the arm's start back, and leaves it sound.
     invariant is_sound(arm, context, versions, copies.reversed() + steps, old versions)
     invariant is_fair(arm, context, versions, copies.reversed() + steps, old versions)
@@ -396,6 +402,9 @@ fn pull_back_loop(
     exit,
   }
 
+  prove breakables_in(parts.turn()) == breakable_loops_in(body)
+    and breakables_in(parts.by_test()) == 0
+
   turn = Frozen.of(turn_start + (body_steps + turn_end))
   by_test = copies + test_is_false
   rest: List<Step> = if is_breakable {
@@ -404,6 +413,7 @@ fn pull_back_loop(
     [Step.aside(turn)] + by_test
   }
 
+  prove breakables_in(rest) == breakable_loops_of(statement)
   proof loop_is_small(parts, entry, rest, is_breakable)
   proof copies_keep(parts, body, kept_at_exit)
   proof numbered_copies(parts, kept_at_exit)
