@@ -219,7 +219,8 @@ It's also proved that a claim is true if `is_settled()` says so, that a statemen
 - That a `name_conflict`, an `intermediate_value`, a `too_deep` or a `too_large` gives the right source, and that a `too_large` comes without reading the rest of the term.
 - That the other functions that build terms, such as `plus` and `for_all`, build the right ones.
 - That the stack is enough. test/stack.py calls a library from Python on a stack of each size above. For 1 MiB, it pairs each way to nest statements with each way to nest a term.
-- That a path through a loop is only traced if it leads to a claim, and the times in the table under Speed. Memory was only measured by hand.
+- That, in random tasks, a path through a loop is only traced if it leads to a claim.
+- That the first two shapes in the table under Speed take at most 30 and 3 seconds, and the third at most three times as long as without its breaks. The figures there, and all those for memory, were measured by hand.
 - How short the claims get, and that constants don't grow exponentially long.
 - That each further jump adds only a fixed amount to a claim, in a row or nested, if the loops write the same few variables, and that jumps in a row don't make a claim's terms deeper.
 - The wording of a label, and that `reached` is renamed if the task has it as a variable of any sort.

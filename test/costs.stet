@@ -14,14 +14,13 @@ fn main() {
   expect_within(30s, timed("ways out", shapes.ways_out(loops: 500, variables: 100), claims: 1002))
   expect_within(3s, timed("wide loop", shapes.wide_loop(8000), claims: 4))
 
-  // A busy machine can double a time, so these take turns and the best of each counts.
-  var plain = List<Duration>(), breaking = List<Duration>()
-  for _ in 0..2 {
-    plain.push(timed("counters", shapes.counters(1000, has_breaks: false), claims: 2001))
-    breaking.push(timed("counters with breaks", shapes.counters(1000), claims: 2001))
-  }
+  // A busy machine can double either time, so a miss is measured once more.
+  compare_counters() catch Missed(_) { compare_counters() }
+}
 
-  expect_within(min(plain[0], plain[1]) * 3, min(breaking[0], breaking[1]))
+fn compare_counters() {
+  plain = timed("counters", shapes.counters(1000, has_breaks: false), claims: 2001)
+  expect_within(plain * 3, timed("counters with breaks", shapes.counters(1000), claims: 2001))
 }
 
 fn timed(title: Str, task: Task, claims: Int) -> Duration {
