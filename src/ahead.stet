@@ -8,7 +8,8 @@ import ../logic { Value, Variable }
 import ../program { Statement }
 import ./context { Context, Enclosing }
 import ./steps { Handover }
-import ./versions { Versions, count_of }
+import ./versions { Versions }
+import ./writes { count_of }
 
 // The variables that are written further on in each block around a place, from the outermost
 // inward. Before a loop's body come those that it keeps, which take a new version at its exit.

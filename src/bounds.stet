@@ -10,7 +10,7 @@ import ./sizes {
   statement_size,
 }
 import ./steps { Step }
-import ./versions { Versions }
+import ./writes { Writes }
 
 // The most that a block's steps may add to a claim. `limit` bounds what one jump shows or hands
 // over, and how many variables one loop keeps.
@@ -43,13 +43,12 @@ pub proof fn loop_is_small(parts: Loop, entry: [Step], rest: [Step], is_breakabl
   peak_join(entry, rest)
 }
 
-pub proof fn kept_are_few(kept: Versions, writes: Versions) {
-  require kept.is_positive()
-  require every variable: Variable { kept.get(variable) == 0 or writes.get(variable) > 0 }
-  claim kept.numbers.size <= writes.numbers.size
+pub proof fn kept_are_few(kept: Set<Variable>, writes: Writes) {
+  require every variable in kept { writes.get(variable) > 0 }
+  claim kept.size <= writes.counts.size
 
   // Each variable that's kept is a different one of those that are written.
-  pigeonhole(kept.numbers.keys(), variable => variable, writes.numbers.keys())
+  pigeonhole(kept.keys(), variable => variable, writes.counts.keys())
 }
 
 // So a task that's flattened has a loop with a break, which the bound then allows for.

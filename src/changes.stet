@@ -3,17 +3,19 @@
 import ../logic { Variable }
 import ../program { Jump, Statement }
 import ./paths { Way, can_end, can_end_one, can_write, can_write_one, is_kept, is_written, way_of }
-import ./versions { Versions, merged, writes_of }
 
 // The variables that a loop with this body writes, but on no path that comes back to its test.
-pub fn kept_by(body: [Statement]) -> Versions {
-  claim result.is_positive()
-  claim every variable: Variable { (result.get(variable) > 0) == is_kept(body, variable) }
+pub fn kept_by(body: [Statement]) -> Set<Variable> {
+  claim every variable: Variable { result.has(variable) == is_kept(body, variable) }
 
   // A break of this loop never comes back, and the loops around it don't matter here.
   var breaks_return: List<Bool> = [false]
-  Flow { changed, leaving, .. } = block_flow(body, true, edit breaks_return)
-  leaving.without(changed)
+  flow = block_flow(body, true, edit breaks_return)
+
+  // Claims list these in the set's order, which `difference` would change.
+  var kept = take flow.leaving
+  for variable in flow.changed { kept.swap_remove(variable) }
+  kept
 }
 
 // What the paths through some statements do. A path returns if it comes back to the test of any
@@ -21,8 +23,8 @@ pub fn kept_by(body: [Statement]) -> Versions {
 data Flow {
   passes: Bool = true,             // Whether a path gets past the statements.
   levels: Int = 0,                 // The most levels of any jump by which a path returns.
-  changed: Versions = Versions(),  // The writes that are on a path that returns.
-  leaving: Versions = Versions(),  // All the other writes.
+  changed: Set<Variable> = Set(),  // The variables of the writes on a path that returns.
+  leaving: Set<Variable> = Set(),  // Those of all the other writes.
 }
 
 // `end_returns` says whether a path can return from the end of the block. `breaks_return` says the
@@ -51,11 +53,11 @@ fn statement_flow(statement: Statement, end_returns: Bool, edit breaks_return: L
   claim result.is_of_one(statement, Outlook { end_returns, breaks_return })
 
   match statement.action {
-    :assign(_written, _) | :choose(_written) => if end_returns {
-      prove can_write_one(statement, _written, :onward)
-      Flow { changed: writes_of(statement) }
+    :assign(written, _) | :choose(written) => if end_returns {
+      prove can_write_one(statement, written, :onward)
+      Flow { changed: Set.of([written]) }
     } else {
-      Flow { leaving: writes_of(statement) }
+      Flow { leaving: Set.of([written]) }
     }
     :assume(_) | :assert(_) => Flow {}
     :branch(_, then, otherwise) => {
@@ -91,21 +93,24 @@ fn returning_levels(jump: Jump, breaks_return: [Bool]) -> Int {
 }
 
 // The flow of statements that turn out to be on no path that returns.
-fn Flow.cut_off(take self) -> Flow {
-  proved require @is_positive()
-
-  Flow { leaving: merged(@changed, @leaving, :larger) }
-}
+fn Flow.cut_off(take self) -> Flow { Flow { leaving: union(@changed, @leaving) } }
 
 fn combined(passes: Bool, take a: Flow, take b: Flow) -> Flow {
-  proved require a.is_positive() and b.is_positive()
-
   Flow {
     passes,
     levels: max(a.levels, b.levels),
-    changed: merged(a.changed, b.changed, :larger),
-    leaving: merged(a.leaving, b.leaving, :larger),
+    changed: union(a.changed, b.changed),
+    leaving: union(a.leaving, b.leaving),
   }
+}
+
+// Visiting only the smaller set keeps deeply nested blocks cheap.
+fn union(take a: Set<Variable>, take b: Set<Variable>) -> Set<Variable> {
+  claim every variable: Variable {
+    result.has(variable) == ((old a).has(variable) or (old b).has(variable))
+  }
+
+  if a.size < b.size { b.union(a) } else { a.union(b) }
 }
 
 // The rest is only for proofs.
@@ -127,11 +132,9 @@ spec fn levels_of(way: Way) -> Int {
   if way is :breaks(levels) | :continues(levels) { levels } else { 0 }
 }
 
-spec fn Flow.is_positive(self) -> Bool { @changed.is_positive() and @leaving.is_positive() }
-
 spec fn Flow.has_writes_of(self, block: [Statement]) -> Bool {
-  @is_positive() and every variable: Variable {
-    (@changed.get(variable) > 0 or @leaving.get(variable) > 0) == is_written(block, variable)
+  every variable: Variable {
+    (@changed.has(variable) or @leaving.has(variable)) == is_written(block, variable)
   }
 }
 
@@ -146,7 +149,7 @@ spec fn Flow.is_of(self, block: [Statement], outlook: Outlook) -> Bool {
       outlook.returns(way) and can_end(block, way) and levels_of(way) == @levels
     })
     and every variable: Variable {
-      (@changed.get(variable) > 0)
+      @changed.has(variable)
         == any way: Way { outlook.returns(way) and can_write(block, variable, way) }
     }
 }
@@ -156,7 +159,7 @@ spec fn Flow.is_of_one(self, statement: Statement, outlook: Outlook) -> Bool {
     and @passes == can_end_one(statement, :onward)
     and outlook.has_levels(statement, @levels)
     and every variable: Variable {
-      (@changed.get(variable) > 0) == outlook.returns_with(statement, variable)
+      @changed.has(variable) == outlook.returns_with(statement, variable)
     }
 }
 
@@ -193,7 +196,7 @@ proof fn loop_returns(statement: Statement, outlook: Outlook, turn: Flow) {
   claim outlook.has_levels(statement, max(turn.levels - 1, 0))
   claim every variable: Variable {
     outlook.returns_with(statement, variable)
-      == (turn.changed.get(variable) > 0 and (outlook.end_returns or turn.levels > 1))
+      == (turn.changed.has(variable) and (outlook.end_returns or turn.levels > 1))
   }
 
   if statement.action is :while_loop(_, _, body) {

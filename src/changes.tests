@@ -15,7 +15,7 @@ fn inner_loop(take body: List<Statement>) -> Statement {
   while_loop("loop", boolean("q"), [], body)
 }
 
-fn keeps_x(body: [Statement]) -> Bool { kept_by(body).get(integer("x").as_variable()) > 0 }
+fn keeps_x(body: [Statement]) -> Bool { kept_by(body).has(integer("x").as_variable()) }
 
 test "a write is on the way out if every path from it leaves the loop" {
   write = each(write_x(), choose("choose", integer("x")))
@@ -86,6 +86,6 @@ test "a loop keeps just the variables that the slow model says it does" (seed: u
   var rng = random.new(seed)
   for _ in 0..20 {
     body = random_block(edit rng, depth: 4, loops: 2)
-    expect Set.of(kept_by(body).numbers.keys()) == written_in(body).difference(changed_by(body))
+    expect kept_by(body) == written_in(body).difference(changed_by(body))
   }
 }

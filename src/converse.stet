@@ -16,7 +16,8 @@ import ./textbook {
   Choice, Choices, Verdict, are_met, breaks, can_break, is_broken, may_change, walk, walk_one,
 }
 import ./untouched { counted_is_written, walk_leaves_alone }
-import ./versions { Versions, count_in }
+import ./versions { Versions }
+import ./writes { count_in }
 
 // What some steps can do for given values. A loop may both pass and leave, since its values don't
 // say which, so a walk follows one at a time.

@@ -10,7 +10,8 @@ import ./rules { Trial, is_sound, is_sound_one, reads }
 import ./runs { Machine, all_hold, is_true, run, run_one }
 import ./steps { Step, all_pass, all_shown }
 import ./untouched { run_leaves_alone }
-import ./versions { Versions, count_in }
+import ./versions { Versions }
+import ./writes { count_in }
 
 // True if the steps pass wherever the conditions hold.
 pub spec fn supposes(steps: [Step], conditions: [Condition], versions: Versions) -> Bool {

@@ -32,7 +32,8 @@ import ./sizes {
 import ./steps { Label, Step }
 import ./task_rule { guarantees, task_rule }
 import ./untouched { counted_is_written, keeping_needs_a_jump }
-import ./versions { Versions, count_in, count_of, writes_in, writes_of }
+import ./versions { Versions }
+import ./writes { Writes, count_in, count_of, writes_in, writes_of }
 
 pub fn pull_back(task: Task) -> List<Step> {
   claim guarantees(result, task)
@@ -48,7 +49,7 @@ pub fn pull_back(task: Task) -> List<Step> {
   claim breakables_in(result) == breakable_loops_in(task.body)
 
   // Counting down from here leaves each variable at version 0 when the start is reached.
-  var versions = writes_in(task.body)
+  var versions = Versions.after(writes_in(task.body))
   spec after = versions
   goals = shows(:goal, none, task.goals, versions)
   context = Context { task }
@@ -274,7 +275,7 @@ fn pull_back_jump(
 // the whole branch does, it starts by copying the variable's value to a later version.
 fn pull_back_arm(
   arm: [Statement],
-  branch_writes: Versions,
+  branch_writes: Writes,
   context: Context,
   edit versions: Versions,
   edit ahead: Ahead,
@@ -290,13 +291,13 @@ fn pull_back_arm(
   claim is_fair(arm, context, versions, result, old versions)
   claim is_numbered(result, versions, old versions)
   claim steps_labels(result) == block_labels(arm, context.duties())
-  claim peak_in(result) <= allowance_in(arm, context.jump_size()) + 3 * branch_writes.numbers.size
+  claim peak_in(result) <= allowance_in(arm, context.jump_size()) + 3 * branch_writes.counts.size
   claim breakables_in(result) == breakable_loops_in(arm)
 
   arm_writes = writes_in(arm)
   steps = pull_back_block(arm, context, edit versions, edit ahead)
   var copies = List<Step>()
-  for variable, count in branch_writes.numbers {
+  for variable, count in branch_writes.counts {
     invariant every v: Variable {
       versions.get(v)
         == (old versions).get(v)
@@ -308,7 +309,7 @@ fn pull_back_arm(
     invariant is_fair(arm, context, versions, copies.reversed() + steps, old versions)
     invariant is_numbered(copies.reversed() + steps, versions, old versions)
     invariant steps_labels(copies.reversed()) == []
-    invariant peak_in(copies.reversed()) <= 3 * (branch_writes.numbers.size - _rest.size())
+    invariant peak_in(copies.reversed()) <= 3 * (branch_writes.counts.size - _rest.size())
     invariant breakables_in(copies) == 0
 
     unused = count - arm_writes.get(variable)
@@ -358,9 +359,9 @@ fn pull_back_loop(
   :while_loop(test, invariants, body) = statement.action else never
   has_jumps = contains_jump(body)
   is_breakable = has_jumps and contains_break(body)
-  kept = if has_jumps { kept_by(body) } else { Versions() }
+  kept = if has_jumps { kept_by(body) } else { Set<Variable>() }
   prove every v: Variable {
-    (kept.get(v) > 0) == is_kept(body, v) and (count_in(body, v) > 0) == is_written(body, v)
+    kept.has(v) == is_kept(body, v) and (count_in(body, v) > 0) == is_written(body, v)
   } by {
     counted_is_written(body, v)
     if not has_jumps { keeping_needs_a_jump(body, v) }
@@ -369,15 +370,15 @@ fn pull_back_loop(
   test_is_false = givens_at_test(invariants, test, false, versions)
   writes = writes_in(body)
   proof kept_are_few(kept, writes)
-  exit: List<Value> = if is_breakable { versions.values_of(writes) } else { [] }
-  kept_at_exit = versions.values_of(kept)
-  versions.step_back_each(kept)
+  exit: List<Value> = if is_breakable { versions.values_of(writes.variables()) } else { [] }
+  kept_at_exit = versions.values_of(kept.keys())
+  versions.step_back_each(kept.keys())
 
   spec end = versions
   turn_end = shows(:invariant_preserved, none, invariants, versions)
   inner =
     context.inside(Enclosing { invariants, exit, places: places_in(exit), blocks: ahead.size })
-  ahead.push(Set.of(kept.numbers.keys()))
+  ahead.push(kept)
   proof ahead_in_loop(context, old ahead, old versions, inner, ahead, end)
   body_steps = pull_back_block(body, inner, edit versions, edit ahead)
   _ = ahead.pop()
@@ -385,7 +386,7 @@ fn pull_back_loop(
 
   // A turn may start with any values of the variables that the body changes.
   spec head = versions
-  versions.step_back_each(writes.without(kept))
+  versions.step_back_each(writes.variables_except(kept))
   entry = shows(:invariant_on_entry, none, invariants, versions)
   copies = copies_to(kept_at_exit, versions)
 

@@ -11,7 +11,7 @@ import ./runs { Ending, Machine, run, run_one }
 import ./sizes { jumps_in }
 import ./steps { Label }
 import ./textbook { Choices, Verdict, walk, walk_one }
-import ./versions { count_in, count_of }
+import ./writes { count_in, count_of }
 
 // True if a path through the block has this ending, and only what such a path writes has changed.
 pub spec fn is_due_to(ending: Ending, block: [Statement], start: State) -> Bool {

@@ -1,16 +1,18 @@
 // Numbers the values that each variable has, and substitutes them for the variables in a term.
 
 import ../logic { Term, Value, Variable }
-import ../program { Statement }
 import ./meaning { Scene, State, meaning }
 import ./mentions { mentions }
-import ./sizes { size_of, writers_in, writers_of }
+import ./sizes { size_of }
+import ./writes { Writes }
 
-// A number for each variable, which is 0 unless it's listed. At a point in a program, it's the
-// version that the variable has there. For a block, it's how many versions the block uses up.
+// The version that each variable has at some place in a program, which is 0 unless it's listed.
 pub type Versions { pub readonly numbers: Map<Variable, Int> = Map() }
 
-pub fn Versions.new() -> Versions { Versions {} }
+// The versions at the end of a task that has these writes.
+pub fn Versions.after(take writes: Writes) -> Versions {
+  Versions { numbers: writes.into_counts() }
+}
 
 pub fn Versions.get(self, variable: Variable) -> Int { @numbers.get(variable) else 0 }
 
@@ -27,123 +29,35 @@ pub fn Versions.step_back(edit self, variable: Variable, count: Int) -> Value {
   later
 }
 
-// Goes back past one write of each variable that's among these writes.
-pub fn Versions.step_back_each(edit self, writes: Versions) {
-  proved require writes.is_positive()
+// Goes back past one write of each of these variables.
+pub fn Versions.step_back_each(edit self, variables: [Variable]) {
+  proved require variables.all_distinct(variable => variable)
   claim every variable: Variable {
-    @get(variable) == (old self).get(variable) - min(writes.get(variable), 1)
+    @get(variable) == (old self).get(variable) - Int(variables.has(variable))
   }
 
-  for variable, _ in writes.numbers { _ = @step_back(variable, 1) }
+  for at, variable in variables {
+    invariant every v: Variable { @get(v) == (old self).get(v) - Int(variables[..at].has(v)) }
+
+    _ = @step_back(variable, 1)
+  }
 }
 
 // Goes forward past a block that has these writes.
-pub fn Versions.add(edit self, writes: Versions) {
+pub fn Versions.add(edit self, writes: Writes) {
   claim every variable: Variable {
     @get(variable) == (old self).get(variable) + writes.get(variable)
   }
 
-  for variable, count in writes.numbers { @set(variable, @get(variable) + count) }
+  for variable, count in writes.counts { @set(variable, @get(variable) + count) }
 }
 
-// The values here of the variables that are among these writes.
-pub fn Versions.values_of(self, writes: Versions) -> List<Value> {
-  proved require writes.is_positive()
-  claim every value in result { value == @value(value.variable) }
-  claim every variable: Variable { writes.get(variable) == 0 or result.has(@value(variable)) }
-  claim every value in result { writes.get(value.variable) > 0 }
-  claim every at, value in result { not result[..at].has(value) }
-  claim result.size == writes.numbers.size
+// The values that these variables have here.
+pub fn Versions.values_of(self, variables: [Variable]) -> List<Value> {
+  claim every value in result { value == @value(value.variable) and variables.has(value.variable) }
+  claim every variable: Variable { result.has(@value(variable)) == variables.has(variable) }
 
-  writes.numbers.keys().map(variable => @value(variable))
-}
-
-// These writes, but for those of the variables that are among the others.
-pub fn Versions.without(take self, others: Versions) -> Versions {
-  proved require @is_positive() and others.is_positive()
-  claim result.is_positive()
-  claim every variable: Variable {
-    result.get(variable) == if others.get(variable) > 0 { 0 } else { (old self).get(variable) }
-  }
-
-  for variable, _ in others.numbers { _ = @numbers.swap_remove(variable) }
-  self
-}
-
-// Counts the versions that a block uses up. Only one arm of a branch runs, so the arms share
-// theirs. A loop needs one more than its body, for the value at the start of a turn.
-pub fn writes_in(block: [Statement]) -> Versions {
-  claim result.is_positive()
-  claim every variable: Variable { result.get(variable) == count_in(block, variable) }
-  claim result.numbers.size <= writers_in(block)
-
-  var writes = Versions()
-  for statement in block { writes = merged(writes, writes_of(statement), :total) }
-  writes
-}
-
-pub fn writes_of(statement: Statement) -> Versions {
-  claim result.is_positive()
-  claim every variable: Variable { result.get(variable) == count_of(statement, variable) }
-  claim result.numbers.size <= writers_of(statement)
-
-  match statement.action {
-    :assign(variable, _) | :choose(variable) => Versions { numbers: Map.of_pairs([(variable, 1)]) }
-    :assume(_) | :assert(_) | :jump(_) => Versions()
-    :branch(_, then, otherwise) => merged(writes_in(then), writes_in(otherwise), :larger)
-    :while_loop(_, _, body) => {
-      var writes = writes_in(body)
-      for variable in writes.numbers.keys() { writes.set(variable, writes.get(variable) + 1) }
-      writes
-    }
-  }
-}
-
-pub spec fn count_in(block: [Statement], variable: Variable) -> Int {
-  claim result >= 0
-
-  block.sum(statement => count_of(statement, variable))
-}
-
-pub spec fn count_of(statement: Statement, variable: Variable) -> Int {
-  claim result >= 0
-
-  match statement.action {
-    :assign(written, _) | :choose(written) => if written == variable { 1 } else { 0 }
-    :assume(_) | :assert(_) | :jump(_) => 0
-    :branch(_, then, otherwise) => max(count_in(then, variable), count_in(otherwise, variable))
-    :while_loop(_, _, body) => if count_in(body, variable) > 0 {
-      count_in(body, variable) + 1
-    } else {
-      0
-    }
-  }
-}
-
-pub spec fn Versions.is_positive(self) -> Bool {
-  every _, number in @numbers { number > 0 }
-}
-
-pub type Merge = total | larger
-
-pub fn merged(take large: Versions, take small: Versions, merge: Merge) -> Versions {
-  proved require large.is_positive() and small.is_positive()
-  claim result.is_positive()
-  claim every variable: Variable {
-    (a, b) = (large.get(variable), small.get(variable))
-    result.get(variable) == if merge is :total { a + b } else { max(a, b) }
-  }
-
-  claim result.numbers.size <= large.numbers.size + small.numbers.size
-
-  // Visiting only the smaller one keeps deeply nested blocks cheap.
-  if large.numbers.size < small.numbers.size { swap(edit large, edit small) }
-  for variable, count in small.numbers {
-    other = large.get(variable)
-    large.set(variable, if merge is :total { other + count } else { max(other, count) })
-  }
-
-  large
+  variables.map(variable => @value(variable))
 }
 
 // Replaces each of the program's variables with the value that it has at this point.

@@ -1,20 +1,8 @@
-import ../logic { all_of, for_all, integer, truth }
-import ../program { assign, branch, choose, while_loop }
-
-test "arms share their versions, and a loop needs one more than its body" {
-  (x, y, z) = (integer("x"), integer("y"), integer("z"))
-  writes = writes_in([
-    choose("1", x),
-    branch("2", truth(true), [assign("3", x, y), assign("4", x, y)], [assign("5", x, z)]),
-    while_loop("6", truth(true), [], [assign("7", y, x)]),
-  ])
-
-  expect [x, y, z].map(term => writes.get(term.as_variable())) == [3, 2, 0]
-}
+import ../logic { all_of, for_all, integer }
 
 test "substitution leaves bound variables and starting values alone" {
   (x, y) = (integer("x"), integer("y"))
-  var versions = Versions()
+  var versions = Versions {}
   versions.set(x.as_variable(), 2)
   term = all_of([for_all(x, x.plus(y).equal_to(x.at_start())), x.equal_to(y)])
   expect "{versions.substitute(term)}" == "(for all integer x: x + y@0 == x@0) and x@2 == y@0"
