@@ -6,7 +6,6 @@ import ./logic { Term }
 import ./program { Task }
 import ./src/bounds { breaks_are_in_loops, breaks_are_jumps }
 import ./src/collect { collect }
-import ./src/context { contains_break }
 import ./src/flatten { flatten }
 import ./src/inspect
 import ./src/labels { claim_labels, label_of, labels_are_few, task_labels }
@@ -20,6 +19,7 @@ import ./src/runs { Supplies, goes_wrong }
 import ./src/simplify { simplify }
 import ./src/sizes { breakable_loops_in, claim_size, jumps_in, task_parts, task_size }
 import ./src/steps { Label }
+import ./src/survey { contains_break }
 import ./src/textbook { can_break }
 import ./src/untouched { unused_is_unwritten }
 

@@ -4,7 +4,7 @@ import ../logic { Value, Variable }
 import ../program { Condition, Statement, Task }
 import ./labels { Duties }
 import ./meaning { Scene, State }
-import ./sizes { conditions_size, jumps_in, task_size }
+import ./sizes { conditions_size, task_size }
 
 // `loops` has those around a statement, from the nearest outward. `has_exits` says whether any of
 // them has values in its `exit`.
@@ -66,29 +66,6 @@ pub spec fn Context.has_room_for(self, size: Int) -> Bool {
 pub spec fn Context.duties(self) -> Duties {
   invariants = @loops.map(enclosing => enclosing.invariants)
   Duties { goals: @task.goals, failure_goals: @task.failure_goals, invariants }
-}
-
-// True if there's a jump of any kind, at any depth.
-pub fn contains_jump(block: [Statement]) -> Bool {
-  claim result == (jumps_in(block) > 0)
-  claim result or not has_break(block)
-
-  block.any(statement => match statement.action {
-    :branch(_, then, otherwise) => contains_jump(then) or contains_jump(otherwise)
-    :while_loop(_, _, body) => contains_jump(body)
-    else => statement.action is :jump(_)
-  })
-}
-
-// True if there's a break at any depth, whichever loop it leaves.
-pub fn contains_break(block: [Statement]) -> Bool {
-  claim result == has_break(block)
-
-  block.any(statement => match statement.action {
-    :branch(_, then, otherwise) => contains_break(then) or contains_break(otherwise)
-    :while_loop(_, _, body) => contains_break(body)
-    else => statement.action is :jump(:break_loop(_))
-  })
 }
 
 pub spec fn has_break(block: [Statement]) -> Bool {

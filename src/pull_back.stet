@@ -8,9 +8,8 @@ import ../backward { Kind }
 import ../logic { Term, Value, Variable, truth }
 import ../program { Condition, Statement, Task }
 import ./ahead { Ahead, add_written, ahead_in_loop, handovers_to, is_ahead, places_in }
-import ./bounds { allowance_in, allowance_of, kept_are_few, loop_is_small }
-import ./changes { kept_by }
-import ./context { Context, Enclosing, contains_break, contains_jump }
+import ./bounds { allowance_in, allowance_of, loop_is_small }
+import ./context { Context, Enclosing }
 import ./converse { asks_only, gives_all, gives_outcome, is_fair, is_fair_one, is_fair_to }
 import ./fold
 import ./labels {
@@ -22,7 +21,6 @@ import ./loop_rule {
 }
 import ./mentions { are_fresh, steps_mention }
 import ./numbering { is_numbered, numbered_copies, numbered_join, numbered_loop }
-import ./paths { is_kept, is_written }
 import ./records { in_order }
 import ./rules { is_sound, is_sound_one }
 import ./sizes {
@@ -30,8 +28,8 @@ import ./sizes {
   no_peak, peak_in, peak_join, size_of, statement_size, task_size,
 }
 import ./steps { Label, Step }
+import ./survey { Survey, survey_of }
 import ./task_rule { guarantees, task_rule }
-import ./untouched { counted_is_written, keeping_needs_a_jump }
 import ./versions { Versions }
 import ./writes { Writes, count_in, count_of, writes_in, writes_of }
 
@@ -357,19 +355,8 @@ fn pull_back_loop(
   claim breakables_in(result) == breakable_loops_of(statement)
 
   :while_loop(test, invariants, body) = statement.action else never
-  has_jumps = contains_jump(body)
-  is_breakable = has_jumps and contains_break(body)
-  kept = if has_jumps { kept_by(body) } else { Set<Variable>() }
-  prove every v: Variable {
-    kept.has(v) == is_kept(body, v) and (count_in(body, v) > 0) == is_written(body, v)
-  } by {
-    counted_is_written(body, v)
-    if not has_jumps { keeping_needs_a_jump(body, v) }
-  }
-
+  Survey { writes, kept, is_breakable } = survey_of(body)
   test_is_false = givens_at_test(invariants, test, false, versions)
-  writes = writes_in(body)
-  proof kept_are_few(kept, writes)
   exit: List<Value> = if is_breakable { versions.values_of(writes.variables()) } else { [] }
   kept_at_exit = versions.values_of(kept.keys())
   versions.step_back_each(kept.keys())

@@ -54,7 +54,10 @@ pub fn Versions.add(edit self, writes: Writes) {
 
 // The values that these variables have here.
 pub fn Versions.values_of(self, variables: [Variable]) -> List<Value> {
-  claim every value in result { value == @value(value.variable) and variables.has(value.variable) }
+  claim every value in result {
+    value == @value(value.variable) and variables.has(value.variable)
+  }
+
   claim every variable: Variable { result.has(@value(variable)) == variables.has(variable) }
 
   variables.map(variable => @value(variable))
