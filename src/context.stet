@@ -1,33 +1,23 @@
-// What a jump needs to know about the task around it.
+// The task and the loops around a statement, which say what's due where a jump lands.
 
-import ../logic { Value, Variable }
+import ../logic { Value }
 import ../program { Condition, Statement, Task }
 import ./labels { Duties }
 import ./meaning { Scene, State }
 import ./sizes { conditions_size, task_size }
 
-// `loops` has those around a statement, from the nearest outward. `has_exits` says whether any of
-// them has values in its `exit`.
-pub data Context { task: read Task, loops: List<Frozen<Enclosing>> = [], has_exits: Bool = false }
+// `loops` has those around a statement, from the nearest outward.
+pub data Context { task: read Task, loops: List<Frozen<Enclosing>> = [] }
 
-// If the loop has a break in it, `exit` has the value after the loop of each variable that it
-// writes, and `places` says where. `blocks` is how much of an `Ahead` is outside the loop.
-pub data Enclosing {
-  invariants: List<Condition>,
-  exit: List<Value>,
-  places: Map<Variable, Size>,
-  blocks: Size,
-}
+// If the loop is breakable, `exit` has the value after the loop of each variable that it writes.
+// The proofs use that to say where a break lands, but the code asks the Cursor.
+pub data Enclosing { invariants: List<Condition>, exit: ProofOnly<List<Value>> }
 
 pub fn Context.inside(self, take nearest: Enclosing) -> Context {
   claim result.is_inside(self, old nearest.invariants, old nearest.exit)
-  claim identical(result.loops[0].places, old nearest.places)
-    and result.loops[0].blocks == old nearest.blocks
-  claim result.has_exits == (@has_exits or not result.loops[0].exit.is_empty())
   claim result.duties() == @duties().inside(old nearest.invariants)
 
-  has_exits = @has_exits or not nearest.exit.is_empty()
-  Context { task: @task, loops: [Frozen.of(nearest)] + @loops, has_exits }
+  Context { task: @task, loops: [Frozen.of(nearest)] + @loops }
 }
 
 pub spec fn Context.has_loop(self, levels: Int) -> Bool { 1 <= levels <= @loops.size }

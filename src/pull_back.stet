@@ -7,10 +7,10 @@
 import ../backward { Kind }
 import ../logic { Term, Value, Variable, truth }
 import ../program { Condition, Statement, Task }
-import ./ahead { Ahead, add_written, ahead_in_loop, handovers_to, is_ahead, places_in }
 import ./bounds { allowance_in, allowance_of, loop_is_small }
-import ./context { Context, Enclosing }
+import ./context { Context, Enclosing, has_break }
 import ./converse { asks_only, gives_all, gives_outcome, is_fair, is_fair_one, is_fair_to }
+import ./cursor { Cursor }
 import ./fold
 import ./labels {
   block_labels, condition_labels, labels_join, statement_labels, steps_labels, task_labels,
@@ -28,7 +28,7 @@ import ./sizes {
   no_peak, peak_in, peak_join, size_of, statement_size, task_size,
 }
 import ./steps { Label, Step }
-import ./survey { Survey, survey_of }
+import ./survey { survey_of }
 import ./task_rule { guarantees, task_rule }
 import ./versions { Versions }
 import ./writes { Writes, count_in, count_of, writes_in, writes_of }
@@ -47,111 +47,86 @@ pub fn pull_back(task: Task) -> List<Step> {
   claim breakables_in(result) == breakable_loops_in(task.body)
 
   // Counting down from here leaves each variable at version 0 when the start is reached.
-  var versions = Versions.after(writes_in(task.body))
-  spec after = versions
-  goals = shows(:goal, none, task.goals, versions)
+  var cursor = Cursor(Versions.after(writes_in(task.body)))
+  spec after = cursor.versions
+  goals = shows(:goal, none, task.goals, cursor.versions)
   context = Context { task }
-  var ahead = Ahead()
-  body = pull_back_block(task.body, context, edit versions, edit ahead)
-  assumptions = givens(task.assumptions, versions)
+  body = pull_back_block(task.body, context, edit cursor)
+  assumptions = givens(task.assumptions, cursor.versions)
 
-  proof task_rule(task, context, assumptions, versions, body, after, goals)
-  proof converse.task_is_fair(task, context, assumptions, versions, body, after, goals)
+  proof task_rule(task, context, assumptions, cursor.versions, body, after, goals)
+  proof converse.task_is_fair(task, context, assumptions, cursor.versions, body, after, goals)
 
   // The three parts use their versions one after another.
-  proof numbered_join(versions, body, after, goals, after)
-  proof numbered_join(versions, assumptions, versions, body + goals, after)
+  proof numbered_join(cursor.versions, body, after, goals, after)
+  proof numbered_join(cursor.versions, assumptions, cursor.versions, body + goals, after)
   proof peak_join(body, goals)
   proof peak_join(assumptions, body + goals)
   assumptions + (body + goals)
 }
 
-// Moves `versions` from the end of the block to its start, as the next few functions do too. They
-// leave `ahead` as it was.
-fn pull_back_block(
-  block: [Statement],
-  context: Context,
-  edit versions: Versions,
-  edit ahead: Ahead,
-) -> List<Step> {
-  proved require every v: Variable { versions.get(v) >= count_in(block, v) }
-  proved require context.has_room_for(block_size(block)), is_ahead(context, ahead, versions)
-  claim identical(ahead, old ahead)
-  claim every v: Variable {
-    versions.get(v) == (old versions).get(v) - count_in(block, v)
-  }
+// Moves the cursor from the end of the block to its start, as the next few functions do too.
+fn pull_back_block(block: [Statement], context: Context, edit cursor: Cursor) -> List<Step> {
+  spec after = old cursor.versions
 
-  claim is_sound(block, context, versions, result, old versions)
-  claim is_fair(block, context, versions, result, old versions)
-  claim is_numbered(result, versions, old versions)
+  proved require every v: Variable { cursor.versions.get(v) >= count_in(block, v) }
+  proved require context.has_room_for(block_size(block))
+  proved require cursor.has_exits_of(context) or not has_break(block)
+  claim cursor.is_before(old cursor)
+  claim every v: Variable { cursor.versions.get(v) == after.get(v) - count_in(block, v) }
+
+  claim is_sound(block, context, cursor.versions, result, after)
+  claim is_fair(block, context, cursor.versions, result, after)
+  claim is_numbered(result, cursor.versions, after)
   claim steps_labels(result) == block_labels(block, context.duties())
   claim peak_in(result) <= allowance_in(block, context.jump_size())
   claim breakables_in(result) == breakable_loops_in(block)
 
-  proof converse.empty_is_fair(context, versions)
+  proof converse.empty_is_fair(context, cursor.versions)
   var latest_first = List<Step>()
-  own = ahead.size
-  ahead.push(Set())
   for at, statement in reverse block {
     invariant every v: Variable {
-      versions.get(v) == (old versions).get(v) - count_in(block[at..], v)
+      cursor.versions.get(v) == after.get(v) - count_in(block[at..], v)
     }
 
-    invariant ahead.size == own + 1 and identical(ahead[..own], old ahead)
-    invariant if context.has_exits and at > 0 {
-      every v: Variable { ahead[own].has(v) == (count_in(block[at..], v) > 0) }
-    }
-
+    invariant cursor.is_before(old cursor)
     invariant steps_labels(latest_first.reversed()) == block_labels(block[at..], context.duties())
     invariant peak_in(latest_first.reversed()) <= allowance_in(block[at..], context.jump_size())
     invariant breakables_in(latest_first) == breakable_loops_in(block[at..])
 
     // The steps so far ask enough, ask no more than they should, and define only fresh values.
-    invariant is_sound(block[at..], context, versions, latest_first.reversed(), old versions)
-    invariant is_fair(block[at..], context, versions, latest_first.reversed(), old versions)
-    invariant is_numbered(latest_first.reversed(), versions, old versions)
+    invariant is_sound(block[at..], context, cursor.versions, latest_first.reversed(), after)
+    invariant is_fair(block[at..], context, cursor.versions, latest_first.reversed(), after)
+    invariant is_numbered(latest_first.reversed(), cursor.versions, after)
 
-    spec middle = versions
+    spec middle = cursor.versions
     spec rest = latest_first.reversed()
-    steps = pull_back_statement(statement, context, edit versions, edit ahead)
-    proof rules.sequence_rule(block[at..], context, versions, steps, middle, rest, old versions)
-    proof converse.sequence_is_fair(
-      block[at..],
-      context,
-      versions,
-      steps,
-      middle,
-      rest,
-      old versions,
-    )
-    proof numbered_join(versions, steps, middle, rest, old versions)
+    steps = pull_back_statement(statement, context, edit cursor)
+    spec before = cursor.versions
+    proof rules.sequence_rule(block[at..], context, before, steps, middle, rest, after)
+    proof converse.sequence_is_fair(block[at..], context, before, steps, middle, rest, after)
+    proof numbered_join(before, steps, middle, rest, after)
     proof peak_join(steps, rest)
     latest_first.append(steps.reversed())
-
-    // Only a break that comes before this statement will ask.
-    if context.has_exits and at > 0 { add_written(statement, edit ahead[own]) }
   }
 
-  _ = ahead.pop()
   latest_first.reversed()
 }
 
-fn pull_back_statement(
-  statement: Statement,
-  context: Context,
-  edit versions: Versions,
-  edit ahead: Ahead,
-) -> List<Step> {
-  proved require every v: Variable { versions.get(v) >= count_of(statement, v) }
-  proved require context.has_room_for(statement_size(statement)), is_ahead(context, ahead, versions)
-  claim identical(ahead, old ahead)
+fn pull_back_statement(statement: Statement, context: Context, edit cursor: Cursor) -> List<Step> {
+  spec after = old cursor.versions
+
+  proved require every v: Variable { cursor.versions.get(v) >= count_of(statement, v) }
+  proved require context.has_room_for(statement_size(statement))
+  proved require cursor.has_exits_of(context) or not has_break([statement])
+  claim cursor.is_before(old cursor)
   claim every v: Variable {
-    versions.get(v) == (old versions).get(v) - count_of(statement, v)
+    cursor.versions.get(v) == after.get(v) - count_of(statement, v)
   }
 
-  claim is_sound_one(statement, context, versions, result, old versions)
-  claim is_fair_one(statement, context, versions, result, old versions)
-  claim is_numbered(result, versions, old versions)
+  claim is_sound_one(statement, context, cursor.versions, result, after)
+  claim is_fair_one(statement, context, cursor.versions, result, after)
+  claim is_numbered(result, cursor.versions, after)
   claim steps_labels(result) == statement_labels(statement, context.duties())
   claim peak_in(result) <= allowance_of(statement, context.jump_size())
   claim breakables_in(result) == breakable_loops_of(statement)
@@ -159,20 +134,20 @@ fn pull_back_statement(
   // Each case cites two lemmas, one that its steps ask enough and one that they ask no more.
   match statement.action {
     :assign(variable, term) => {
-      assigned = versions.step_back(variable, 1)
-      step = Step.define(assigned, versions.substitute(term))
-      proof rules.assign_rule(statement, context, versions, step, old versions)
-      proof converse.simple_is_fair(statement, context, versions, [step], old versions)
+      assigned = cursor.step_back(variable, 1)
+      step = Step.define(assigned, cursor.versions.substitute(term))
+      proof rules.assign_rule(statement, context, cursor.versions, step, after)
+      proof converse.simple_is_fair(statement, context, cursor.versions, [step], after)
       [step]
     }
     :choose(variable) => {
-      _ = versions.step_back(variable, 1)
-      proof rules.choose_rule(statement, context, versions, old versions)
-      proof converse.simple_is_fair(statement, context, versions, [], old versions)
+      _ = cursor.step_back(variable, 1)
+      proof rules.choose_rule(statement, context, cursor.versions, after)
+      proof converse.simple_is_fair(statement, context, cursor.versions, [], after)
       []
     }
     :assume(test) | :assert(test) => {
-      fact = versions.substitute(test)
+      fact = cursor.versions.substitute(test)
       spec named = fact
       steps: List<Step> = if statement.action is :assert(_) {
         [:show(Frozen.of(Label { kind: :assertion, source: statement.source }), fact), :given(fact)]
@@ -180,64 +155,43 @@ fn pull_back_statement(
         [:given(fact)]
       }
 
-      proof rules.test_rule(statement, context, versions, named, steps)
-      proof converse.simple_is_fair(statement, context, versions, steps, versions)
+      proof rules.test_rule(statement, context, cursor.versions, named, steps)
+      proof converse.simple_is_fair(statement, context, cursor.versions, steps, cursor.versions)
       steps
     }
     :branch(test, then, otherwise) => {
-      writes = writes_of(statement)
-      otherwise_steps = pull_back_arm(otherwise, writes, context, edit versions, edit ahead)
-      spec start = versions
+      (writes, mark) = (writes_of(statement), cursor.mark())
+      otherwise_steps = pull_back_arm(otherwise, writes, context, edit cursor)
+      spec start = cursor.versions
 
-      versions.add(writes)
-      spec end = versions
-      then_steps = pull_back_arm(then, writes, context, edit versions, edit ahead)
-      proof rules.same_rule(then, context, versions, then_steps, end, versions, old versions)
-      proof rules.same_rule(
-        otherwise,
-        context,
-        start,
-        otherwise_steps,
-        old versions,
-        versions,
-        old versions,
-      )
-      proof converse.same_is_fair(then, context, versions, then_steps, end, versions, old versions)
-      proof converse.same_is_fair(
-        otherwise,
-        context,
-        start,
-        otherwise_steps,
-        old versions,
-        versions,
-        old versions,
-      )
+      cursor.return_to(mark, writes)
+      spec end = cursor.versions
+      then_steps = pull_back_arm(then, writes, context, edit cursor)
+      spec before = cursor.versions
+      proof rules.same_rule(then, context, before, then_steps, end, before, after)
+      proof rules.same_rule(otherwise, context, start, otherwise_steps, after, before, after)
+      proof converse.same_is_fair(then, context, before, then_steps, end, before, after)
+      proof converse.same_is_fair(otherwise, context, start, otherwise_steps, after, before, after)
 
-      step =
-        Step.branch(versions.substitute(test), Frozen.of(then_steps), Frozen.of(otherwise_steps))
-      proof rules.branch_rule(statement, context, versions, step, old versions)
-      proof converse.branch_is_fair(statement, context, versions, step, old versions)
+      named = cursor.versions.substitute(test)
+      step = Step.branch(named, Frozen.of(then_steps), Frozen.of(otherwise_steps))
+      proof rules.branch_rule(statement, context, before, step, after)
+      proof converse.branch_is_fair(statement, context, before, step, after)
       [step]
     }
-    :while_loop(_, _, _) => pull_back_loop(statement, context, edit versions, edit ahead)
-    :jump(_) => pull_back_jump(statement, context, versions, ahead)
+    :while_loop(_, _, _) => pull_back_loop(statement, context, edit cursor)
+    :jump(_) => pull_back_jump(statement, context, cursor)
   }
 }
 
 // A jump shows what's due where it lands. No run goes on to the next statement, so that's given
 // `false`. A break instead hands what's known here to the end of its loop.
-fn pull_back_jump(
-  statement: Statement,
-  context: Context,
-  versions: Versions,
-  ahead: Ahead,
-) -> List<Step> {
-  proved require in_order(versions, versions),
-    context.has_room_for(0),
-    is_ahead(context, ahead, versions)
-  claim is_sound_one(statement, context, versions, result, versions)
-  claim is_fair_one(statement, context, versions, result, versions)
-  claim is_numbered(result, versions, versions)
+fn pull_back_jump(statement: Statement, context: Context, cursor: Cursor) -> List<Step> {
+  proved require in_order(cursor.versions, cursor.versions), context.has_room_for(0)
+  proved require cursor.has_exits_of(context) or not has_break([statement])
+  claim is_sound_one(statement, context, cursor.versions, result, cursor.versions)
+  claim is_fair_one(statement, context, cursor.versions, result, cursor.versions)
+  claim is_numbered(result, cursor.versions, cursor.versions)
   claim steps_labels(result) == statement_labels(statement, context.duties())
   claim statement.action is :jump(_) and peak_in(result) <= 1 + context.jump_size()
   claim breakables_in(result) == 0
@@ -248,11 +202,12 @@ fn pull_back_jump(
       and every one in handovers { not context.loops[levels - 1].exit.has(one.value) }
   }
 
+  versions = cursor.versions
   :jump(jump) = statement.action else panic("only a jump is passed in")
   source = statement.source
   due = match jump {
     :break_loop(levels) => {
-      step = Step.leave(levels, handovers_to(context.loops[levels - 1], ahead, versions))
+      step = Step.leave(levels, cursor.handovers(levels))
       proof rules.break_rule(statement, context, versions, step)
       proof converse.break_is_fair(statement, context, versions, step)
       return [step]
@@ -275,50 +230,55 @@ fn pull_back_arm(
   arm: [Statement],
   branch_writes: Writes,
   context: Context,
-  edit versions: Versions,
-  edit ahead: Ahead,
+  edit cursor: Cursor,
 ) -> List<Step> {
-  proved require every v: Variable { versions.get(v) >= branch_writes.get(v) >= count_in(arm, v) }
-  proved require context.has_room_for(block_size(arm)), is_ahead(context, ahead, versions)
-  claim identical(ahead, old ahead)
-  claim every v: Variable {
-    versions.get(v) == (old versions).get(v) - branch_writes.get(v)
+  spec after = old cursor.versions
+
+  proved require every v: Variable {
+    cursor.versions.get(v) >= branch_writes.get(v) >= count_in(arm, v)
   }
 
-  claim is_sound(arm, context, versions, result, old versions)
-  claim is_fair(arm, context, versions, result, old versions)
-  claim is_numbered(result, versions, old versions)
+  proved require context.has_room_for(block_size(arm))
+  proved require cursor.has_exits_of(context) or not has_break(arm)
+  claim cursor.is_before(old cursor)
+  claim every v: Variable {
+    cursor.versions.get(v) == after.get(v) - branch_writes.get(v)
+  }
+
+  claim is_sound(arm, context, cursor.versions, result, after)
+  claim is_fair(arm, context, cursor.versions, result, after)
+  claim is_numbered(result, cursor.versions, after)
   claim steps_labels(result) == block_labels(arm, context.duties())
   claim peak_in(result) <= allowance_in(arm, context.jump_size()) + 3 * branch_writes.counts.size
   claim breakables_in(result) == breakable_loops_in(arm)
 
   arm_writes = writes_in(arm)
-  steps = pull_back_block(arm, context, edit versions, edit ahead)
+  steps = pull_back_block(arm, context, edit cursor)
   var copies = List<Step>()
   for variable, count in branch_writes.counts {
     invariant every v: Variable {
-      versions.get(v)
-        == (old versions).get(v)
-          - if _rest.has(v) { count_in(arm, v) } else { branch_writes.get(v) }
+      cursor.versions.get(v)
+        == after.get(v) - if _rest.has(v) { count_in(arm, v) } else { branch_writes.get(v) }
     }
 
     // Each copy moves the arm's start back, and leaves it sound.
-    invariant is_sound(arm, context, versions, copies.reversed() + steps, old versions)
-    invariant is_fair(arm, context, versions, copies.reversed() + steps, old versions)
-    invariant is_numbered(copies.reversed() + steps, versions, old versions)
+    invariant is_sound(arm, context, cursor.versions, copies.reversed() + steps, after)
+    invariant is_fair(arm, context, cursor.versions, copies.reversed() + steps, after)
+    invariant is_numbered(copies.reversed() + steps, cursor.versions, after)
+    invariant cursor.is_before(old cursor)
     invariant steps_labels(copies.reversed()) == []
     invariant peak_in(copies.reversed()) <= 3 * (branch_writes.counts.size - _rest.size())
     invariant breakables_in(copies) == 0
 
     unused = count - arm_writes.get(variable)
     if unused > 0 {
-      spec middle = versions
+      spec middle = cursor.versions
       spec rest = copies.reversed() + steps
-      later = versions.step_back(variable, unused)
-      step = Step.define(later, Term.of_shape(:value(versions.value(variable))))
-      proof rules.copy_rule(arm, context, versions, step, middle, rest, old versions)
-      proof converse.copy_is_fair(arm, context, versions, step, middle, rest, old versions)
-      proof numbered_join(versions, [step], middle, rest, old versions)
+      later = cursor.step_back(variable, unused)
+      step = Step.define(later, Term.of_shape(:value(cursor.versions.value(variable))))
+      proof rules.copy_rule(arm, context, cursor.versions, step, middle, rest, after)
+      proof converse.copy_is_fair(arm, context, cursor.versions, step, middle, rest, after)
+      proof numbered_join(cursor.versions, [step], middle, rest, after)
       proof peak_join([step], copies.reversed())
       copies.push(step)
     }
@@ -334,54 +294,47 @@ fn pull_back_arm(
 //
 // A variable that's only written on the way out needs no new version at the start of a turn. It
 // takes one at the exit instead, which is a copy of its old value if the loop ends by its test.
-fn pull_back_loop(
-  statement: Statement,
-  context: Context,
-  edit versions: Versions,
-  edit ahead: Ahead,
-) -> List<Step> {
-  proved require every v: Variable { versions.get(v) >= count_of(statement, v) }
-  proved require context.has_room_for(statement_size(statement)), is_ahead(context, ahead, versions)
-  claim identical(ahead, old ahead)
+fn pull_back_loop(statement: Statement, context: Context, edit cursor: Cursor) -> List<Step> {
+  spec after = old cursor.versions
+
+  proved require every v: Variable { cursor.versions.get(v) >= count_of(statement, v) }
+  proved require context.has_room_for(statement_size(statement))
+  proved require cursor.has_exits_of(context) or not has_break([statement])
+  claim cursor.is_before(old cursor)
   claim every v: Variable {
-    versions.get(v) == (old versions).get(v) - count_of(statement, v)
+    cursor.versions.get(v) == after.get(v) - count_of(statement, v)
   }
 
-  claim is_sound_one(statement, context, versions, result, old versions)
-  claim is_fair_one(statement, context, versions, result, old versions)
-  claim is_numbered(result, versions, old versions)
+  claim is_sound_one(statement, context, cursor.versions, result, after)
+  claim is_fair_one(statement, context, cursor.versions, result, after)
+  claim is_numbered(result, cursor.versions, after)
   claim steps_labels(result) == statement_labels(statement, context.duties())
   claim peak_in(result) <= allowance_of(statement, context.jump_size())
   claim breakables_in(result) == breakable_loops_of(statement)
 
   :while_loop(test, invariants, body) = statement.action else never
-  Survey { writes, kept, is_breakable } = survey_of(body)
-  test_is_false = givens_at_test(invariants, test, false, versions)
-  exit: List<Value> = if is_breakable { versions.values_of(writes.variables()) } else { [] }
-  kept_at_exit = versions.values_of(kept.keys())
-  versions.step_back_each(kept.keys())
+  survey = survey_of(body)
+  is_breakable = survey.is_breakable
+  test_is_false = givens_at_test(invariants, test, false, cursor.versions)
+  kept_at_exit = cursor.versions.values_of(survey.kept.keys())
+  inner = context.inside(Enclosing { invariants, exit: proof_only(cursor.exit_of(survey)) })
 
-  spec end = versions
-  turn_end = shows(:invariant_preserved, none, invariants, versions)
-  inner =
-    context.inside(Enclosing { invariants, exit, places: places_in(exit), blocks: ahead.size })
-  ahead.push(kept)
-  proof ahead_in_loop(context, old ahead, old versions, inner, ahead, end)
-  body_steps = pull_back_block(body, inner, edit versions, edit ahead)
-  _ = ahead.pop()
-  turn_start = givens_at_test(invariants, test, true, versions)
+  cursor.enter_loop(survey)
+  spec end = cursor.versions
+  turn_end = shows(:invariant_preserved, none, invariants, cursor.versions)
+  body_steps = pull_back_block(body, inner, edit cursor)
+  spec head = cursor.versions
+  turn_start = givens_at_test(invariants, test, true, cursor.versions)
+  exit = cursor.leave_loop(survey)
 
-  // A turn may start with any values of the variables that the body changes.
-  spec head = versions
-  versions.step_back_each(writes.variables_except(kept))
-  entry = shows(:invariant_on_entry, none, invariants, versions)
-  copies = copies_to(kept_at_exit, versions)
+  entry = shows(:invariant_on_entry, none, invariants, cursor.versions)
+  copies = copies_to(kept_at_exit, cursor.versions)
 
   spec parts = Loop {
-    before: versions,
+    before: cursor.versions,
     head,
     end,
-    after: old versions,
+    after,
     turn_start,
     body: body_steps,
     turn_end,

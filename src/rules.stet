@@ -2,8 +2,8 @@
 
 import ../logic { Term, Variable }
 import ../program { Statement }
-import ./ahead { hands_over }
 import ./context { Context }
+import ./cursor { hands_over }
 import ./loop_rule { checks }
 import ./meaning { Naming, Scene, World, meaning }
 import ./records { Record, explains_both, explains_early, in_order, shows_first, shows_second }

@@ -29,20 +29,6 @@ pub fn Versions.step_back(edit self, variable: Variable, count: Int) -> Value {
   later
 }
 
-// Goes back past one write of each of these variables.
-pub fn Versions.step_back_each(edit self, variables: [Variable]) {
-  proved require variables.all_distinct(variable => variable)
-  claim every variable: Variable {
-    @get(variable) == (old self).get(variable) - Int(variables.has(variable))
-  }
-
-  for at, variable in variables {
-    invariant every v: Variable { @get(v) == (old self).get(v) - Int(variables[..at].has(v)) }
-
-    _ = @step_back(variable, 1)
-  }
-}
-
 // Goes forward past a block that has these writes.
 pub fn Versions.add(edit self, writes: Writes) {
   claim every variable: Variable {

@@ -12,7 +12,7 @@ pub fn Writes.get(self, variable: Variable) -> Int { @counts.get(variable) else 
 
 pub fn Writes.variables(self) -> List<Variable> {
   claim every variable: Variable { result.has(variable) == (@get(variable) > 0) }
-  claim result.size == @counts.size
+  claim result.size == @counts.size and result.all_distinct(variable => variable)
 
   @counts.keys()
 }
