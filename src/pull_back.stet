@@ -7,20 +7,17 @@
 import ../backward { Kind }
 import ../logic { Term, Value, Variable, truth }
 import ../program { Condition, Statement, Task }
-import ./bounds { allowance_in, allowance_of, loop_is_small }
+import ./bounds { allowance_in, allowance_of }
 import ./context { Context, Enclosing, has_break }
 import ./converse { asks_only, gives_all, gives_outcome, is_fair, is_fair_one, is_fair_to }
 import ./cursor { Cursor }
 import ./fold
-import ./labels {
-  block_labels, condition_labels, labels_join, statement_labels, steps_labels, task_labels,
-}
+import ./labels { block_labels, condition_labels, statement_labels, steps_labels, task_labels }
 import ./loop_rule {
-  Loop, are_copies, checks, copies_keep, givens_suppose, loop_rule, shows_check, supposes,
-  supposes_test, test_supposed,
+  Loop, are_copies, checks, givens_suppose, shows_check, supposes, supposes_test, test_supposed,
 }
 import ./mentions { are_fresh, steps_mention }
-import ./numbering { is_numbered, numbered_copies, numbered_join, numbered_loop }
+import ./numbering { is_numbered, numbered_join }
 import ./records { in_order }
 import ./rules { is_sound, is_sound_one }
 import ./sizes {
@@ -31,6 +28,7 @@ import ./steps { Label, Step }
 import ./survey { survey_of }
 import ./task_rule { guarantees, task_rule }
 import ./versions { Versions }
+import ./whole_loop { loop_is_right }
 import ./writes { Writes, count_in, count_of, writes_in, writes_of }
 
 pub fn pull_back(task: Task) -> List<Step> {
@@ -314,9 +312,8 @@ fn pull_back_loop(statement: Statement, context: Context, edit cursor: Cursor) -
 
   :while_loop(test, invariants, body) = statement.action else never
   survey = survey_of(body)
-  is_breakable = survey.is_breakable
   test_is_false = givens_at_test(invariants, test, false, cursor.versions)
-  kept_at_exit = cursor.versions.values_of(survey.kept.keys())
+  kept_at_exit = survey.kept_values(cursor.versions)
   inner = context.inside(Enclosing { invariants, exit: proof_only(cursor.exit_of(survey)) })
 
   cursor.enter_loop(survey)
@@ -343,28 +340,15 @@ fn pull_back_loop(statement: Statement, context: Context, edit cursor: Cursor) -
     exit,
   }
 
-  prove breakables_in(parts.turn()) == breakable_loops_in(body)
-    and breakables_in(parts.by_test()) == 0
-
   turn = Frozen.of(turn_start + (body_steps + turn_end))
   by_test = copies + test_is_false
-  rest: List<Step> = if is_breakable {
+  rest: List<Step> = if survey.is_breakable {
     [:breakable(turn, Frozen.of(by_test), Frozen.of(exit))]
   } else {
     [Step.aside(turn)] + by_test
   }
 
-  prove breakables_in(rest) == breakable_loops_of(statement)
-  proof loop_is_small(parts, entry, rest, is_breakable)
-  proof copies_keep(parts, body, kept_at_exit)
-  proof numbered_copies(parts, kept_at_exit)
-  proof loop_rule(statement, context, inner, parts, entry, rest)
-  proof converse.loop_is_fair(statement, context, inner, parts, entry, rest)
-  proof numbered_loop(parts, entry, rest, is_breakable)
-  proof labels_join(parts.body, parts.turn_end)
-  proof labels_join(parts.turn_start, parts.body + parts.turn_end)
-  proof labels_join(entry, rest)
-  prove steps_labels(rest) == block_labels(body, inner.duties()) + steps_labels(parts.turn_end)
+  proof loop_is_right(statement, context, inner, parts, kept_at_exit, entry, rest)
   entry + rest
 }
 

@@ -1,6 +1,6 @@
 // What `pull_back` has to know about a loop's body before it goes in.
 
-import ../logic { Variable }
+import ../logic { Value, Variable }
 import ../program { Statement }
 import ./bounds { kept_are_few }
 import ./changes { kept_by }
@@ -8,6 +8,7 @@ import ./context { has_break }
 import ./paths { is_kept, is_written }
 import ./sizes { jumps_in, writers_in }
 import ./untouched { counted_is_written, keeping_needs_a_jump }
+import ./versions { Versions }
 import ./writes { Writes, count_in, writes_in }
 
 // A loop is breakable if there's a break anywhere in it, even one that only leaves an inner loop.
@@ -28,6 +29,19 @@ pub fn survey_of(body: [Statement]) -> Survey {
   writes = writes_in(body)
   proof kept_are_few(kept, writes)
   Survey { writes, kept, is_breakable: has_jumps and contains_break(body) }
+}
+
+// The values at these versions of the variables that the loop keeps.
+pub fn Survey.kept_values(self, versions: Versions) -> List<Value> {
+  claim result.size == @kept.size
+  claim every v: Variable { result.has(versions.value(v)) == @kept.has(v) }
+  claim every at, value in result {
+    @kept.has(value.variable)
+      and value == versions.value(value.variable)
+      and not result[..at].has(value)
+  }
+
+  versions.values_of(@kept.keys())
 }
 
 // True if there's a jump of any kind, at any depth.
