@@ -1,7 +1,11 @@
 // Tells the variables that a loop changes from those that it only writes on its way out.
+//
+// Here a place is live if a path from it returns, which means that it comes back to the test of a
+// loop around it, as far out as the one that's being judged. See liveness.stet.
 
 import ../logic { Variable }
 import ../program { Jump, Statement }
+import ./liveness { Landings, lands_live }
 import ./paths { Way, can_end, can_end_one, can_write, can_write_one, is_kept, is_written, way_of }
 
 // The variables that a loop with this body writes, but on no path that comes back to its test.
@@ -9,8 +13,8 @@ pub fn kept_by(body: [Statement]) -> Set<Variable> {
   claim every variable: Variable { result.has(variable) == is_kept(body, variable) }
 
   // A break of this loop never comes back, and the loops around it don't matter here.
-  var breaks_return: List<Bool> = [false]
-  flow = block_flow(body, true, edit breaks_return)
+  var landings: Landings = [false]
+  flow = block_flow(body, true, edit landings)
 
   // Claims list these in the set's order, which `difference` would change.
   var kept = take flow.leaving
@@ -18,29 +22,26 @@ pub fn kept_by(body: [Statement]) -> Set<Variable> {
   kept
 }
 
-// What the paths through some statements do. A path returns if it comes back to the test of any
-// loop around them, as far out as the one that's being judged.
+// What the paths through some statements do.
 data Flow {
   passes: Bool = true,             // Whether a path gets past the statements.
   levels: Int = 0,                 // The most levels of any jump by which a path returns.
-  changed: Set<Variable> = Set(),  // The variables of the writes on a path that returns.
-  leaving: Set<Variable> = Set(),  // Those of all the other writes.
+  changed: Set<Variable> = Set(),  // The variables that are written in a live place.
+  leaving: Set<Variable> = Set(),  // Those that are written in a dead one.
 }
 
-// `end_returns` says whether a path can return from the end of the block. `breaks_return` says the
-// same of the place after each loop around it, from the outermost inward, and is left as it was.
-fn block_flow(block: [Statement], end_returns: Bool, edit breaks_return: List<Bool>) -> Flow {
-  claim breaks_return == old breaks_return
-  claim result.is_of(block, Outlook { end_returns, breaks_return })
+fn block_flow(block: [Statement], is_end_live: Bool, edit landings: Landings) -> Flow {
+  claim landings == old landings
+  claim result.is_of(block, Outlook { is_end_live, landings })
 
-  spec outlook = Outlook { end_returns, breaks_return }
+  spec outlook = Outlook { is_end_live, landings }
   var rest = Flow {}
   for at, statement in reverse block {
-    invariant breaks_return == old breaks_return
+    invariant landings == old landings
     invariant rest.is_of(block[at..], outlook)
 
-    rest_returns = rest.levels > 0 or (rest.passes and end_returns)
-    first = statement_flow(statement, rest_returns, edit breaks_return)
+    is_rest_live = rest.levels > 0 or (rest.passes and is_end_live)
+    first = statement_flow(statement, is_rest_live, edit landings)
     if not first.passes { rest = rest.cut_off() }
     rest = combined(first.passes and rest.passes, first, rest)
   }
@@ -48,12 +49,12 @@ fn block_flow(block: [Statement], end_returns: Bool, edit breaks_return: List<Bo
   rest
 }
 
-fn statement_flow(statement: Statement, end_returns: Bool, edit breaks_return: List<Bool>) -> Flow {
-  claim breaks_return == old breaks_return
-  claim result.is_of_one(statement, Outlook { end_returns, breaks_return })
+fn statement_flow(statement: Statement, is_end_live: Bool, edit landings: Landings) -> Flow {
+  claim landings == old landings
+  claim result.is_of_one(statement, Outlook { is_end_live, landings })
 
   match statement.action {
-    :assign(written, _) | :choose(written) => if end_returns {
+    :assign(written, _) | :choose(written) => if is_end_live {
       prove can_write_one(statement, written, :onward)
       Flow { changed: Set.of([written]) }
     } else {
@@ -61,33 +62,32 @@ fn statement_flow(statement: Statement, end_returns: Bool, edit breaks_return: L
     }
     :assume(_) | :assert(_) => Flow {}
     :branch(_, then, otherwise) => {
-      then_flow = block_flow(then, end_returns, edit breaks_return)
-      otherwise_flow = block_flow(otherwise, end_returns, edit breaks_return)
+      then_flow = block_flow(then, is_end_live, edit landings)
+      otherwise_flow = block_flow(otherwise, is_end_live, edit landings)
       combined(then_flow.passes or otherwise_flow.passes, then_flow, otherwise_flow)
     }
     :while_loop(_, _, body) => {
-      breaks_return.push(end_returns)
-      turn = block_flow(body, true, edit breaks_return)
-      _ = breaks_return.pop()
-      proof loop_returns(statement, Outlook { end_returns, breaks_return }, turn)
+      landings.push(is_end_live)
+      turn = block_flow(body, true, edit landings)
+      _ = landings.pop()
+      proof loop_returns(statement, Outlook { is_end_live, landings }, turn)
 
       // Coming back to this inner test only counts if a path can go on from there to an outer one.
-      if not end_returns and turn.levels <= 1 { return turn.cut_off() }
+      if not is_end_live and turn.levels <= 1 { return turn.cut_off() }
       Flow { ..turn, passes: true, levels: max(turn.levels - 1, 0) }
     }
     :jump(jump) => {
       prove can_end_one(statement, way_of(jump))
-      Flow { passes: false, levels: returning_levels(jump, breaks_return) }
+      Flow { passes: false, levels: returning_levels(jump, landings) }
     }
   }
 }
 
 // The jump's levels if a path can return from where it lands, and otherwise 0.
-fn returning_levels(jump: Jump, breaks_return: [Bool]) -> Int {
-  loops = breaks_return.size
+fn returning_levels(jump: Jump, landings: [Bool]) -> Int {
   match jump {
-    :continue_loop(levels) if 1 <= levels <= loops => levels
-    :break_loop(levels) if 1 <= levels <= loops and breaks_return[loops - levels] => levels
+    :continue_loop(levels) if 1 <= levels <= landings.size => levels
+    :break_loop(levels) if lands_live(levels, landings) => levels
     else => 0
   }
 }
@@ -115,14 +115,14 @@ fn union(take a: Set<Variable>, take b: Set<Variable>) -> Set<Variable> {
 
 // The rest is only for proofs.
 
-spec data Outlook { end_returns: Bool, breaks_return: List<Bool> }
+spec data Outlook { is_end_live: Bool, landings: List<Bool> }
 
 // True if a path can return once it has got out in this way.
 spec fn Outlook.returns(self, way: Way) -> Bool {
-  loops = @breaks_return.size
+  loops = @landings.size
   match way {
-    :onward => @end_returns
-    :breaks(levels) => 1 <= levels <= loops and @breaks_return[loops - levels]
+    :onward => @is_end_live
+    :breaks(levels) => 1 <= levels <= loops and @landings[loops - levels]
     :continues(levels) => 1 <= levels <= loops
     :stops => false
   }
@@ -186,17 +186,14 @@ spec fn outward(way: Way) -> Way {
 }
 
 proof fn loop_returns(statement: Statement, outlook: Outlook, turn: Flow) {
-  spec inner = Outlook {
-    end_returns: true,
-    breaks_return: outlook.breaks_return + [outlook.end_returns],
-  }
+  spec inner = Outlook { is_end_live: true, landings: outlook.landings + [outlook.is_end_live] }
 
   require statement.action is :while_loop(_, _, body) and turn.is_of(body, inner)
 
   claim outlook.has_levels(statement, max(turn.levels - 1, 0))
   claim every variable: Variable {
     outlook.returns_with(statement, variable)
-      == (turn.changed.has(variable) and (outlook.end_returns or turn.levels > 1))
+      == (turn.changed.has(variable) and (outlook.is_end_live or turn.levels > 1))
   }
 
   if statement.action is :while_loop(_, _, body) {

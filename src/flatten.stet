@@ -3,7 +3,7 @@
 //
 // That fact repeats the loops inside this one, so it's only made where a claim can see it.
 
-import ../logic { Value, Variable, truth }
+import ../logic { Value, Variable }
 import ./labels { step_labels, steps_labels }
 import ./matching { can_miss }
 import ./meaning { Naming, Scene, World }
@@ -11,9 +11,9 @@ import ./mentions { are_fresh, is_fresh_in, steps_define, steps_mention }
 import ./names { Names, names_can_hold }
 import ./prune { prune }
 import ./renaming { same_steps }
-import ./sight { is_idle, seen_after_each }
+import ./sight { is_idle, live_after_each }
 import ./sizes { breakables_in, no_peak, peak_in, peak_join, step_size, steps_size }
-import ./steps { Label, Step, all_pass, all_shown, any_missed, passes }
+import ./steps { Label, Step, all_pass, all_shown, any_missed, dead_end, passes }
 import ./ways_out { condition_to_pass }
 
 // The names that this needs are later versions of `unused`, which is a boolean.
@@ -45,33 +45,33 @@ pub fn flatten(steps: [Step], unused: Variable) -> List<Step> {
   flat
 }
 
-// `is_end_seen` says whether a claim can see the place after the steps.
-fn flatten_block(steps: [Step], is_end_seen: Bool, edit names: Names) -> List<Step> {
+// As in sight.stet, a place is live if a claim can see it.
+fn flatten_block(steps: [Step], is_end_live: Bool, edit names: Names) -> List<Step> {
   proved require has_no_names(steps, names)
   claim names.extend(old names)
-  claim stands_for(result, steps, is_end_seen, old names, names)
+  claim stands_for(result, steps, is_end_live, old names, names)
   claim stays_fresh(result, steps, old names, names)
   claim steps_labels(result) == steps_labels(steps)
   claim stays_small(result, steps)
 
-  seen = seen_after_each(steps, is_end_seen)
+  live = live_after_each(steps, is_end_live)
   var flat = List<Step>()
   for at, step in steps {
     // The flat steps so far stand for those that are done, and keep their definitions fresh.
-    invariant stands_for(flat, steps[..at], at == 0 or seen[at - 1], old names, names)
+    invariant stands_for(flat, steps[..at], at == 0 or live[at - 1], old names, names)
     invariant stays_fresh(flat, steps[..at], old names, names)
     invariant steps_labels(flat) == steps_labels(steps[..at])
     invariant stays_small(flat, steps[..at])
 
     spec middle = names
-    more = flatten_step(step, seen[at], edit names)
+    more = flatten_step(step, live[at], edit names)
     proof flat_join(
       flat,
       more,
       steps[..at],
       [step],
-      at == 0 or seen[at - 1],
-      seen[at],
+      at == 0 or live[at - 1],
+      live[at],
       old names,
       middle,
       names,
@@ -83,10 +83,10 @@ fn flatten_block(steps: [Step], is_end_seen: Bool, edit names: Names) -> List<St
   flat
 }
 
-fn flatten_step(step: Step, is_end_seen: Bool, edit names: Names) -> List<Step> {
+fn flatten_step(step: Step, is_end_live: Bool, edit names: Names) -> List<Step> {
   proved require has_no_names([step], names)
   claim names.extend(old names)
-  claim stands_for(result, [step], is_end_seen, old names, names)
+  claim stands_for(result, [step], is_end_live, old names, names)
   claim stays_fresh(result, [step], old names, names)
   claim steps_labels(result) == step_labels(step)
   claim stays_small(result, [step])
@@ -94,16 +94,20 @@ fn flatten_step(step: Step, is_end_seen: Bool, edit names: Names) -> List<Step> 
   match step {
     :define(_, _) | :given(_) | :show(_, _) => [step]
     :branch(test, then, otherwise) => {
-      flat_then = flatten_block(then, is_end_seen, edit names)
-      flat_otherwise = flatten_block(otherwise, is_end_seen, edit names)
+      flat_then = flatten_block(then, is_end_live, edit names)
+      flat_otherwise = flatten_block(otherwise, is_end_live, edit names)
       [:branch(test, Frozen.of(flat_then), Frozen.of(flat_otherwise))]
     }
     :aside(inner) => [:aside(Frozen.of(flatten_block(inner, false, edit names)))]
     // To the claims inside a loop, a break is just a dead end.
-    :leave(_, _) => [:given(truth(false))]
+    :leave(_, _) => [dead_end()]
     :breakable(turn, _, _) => {
       aside = Step.aside(Frozen.of(flatten_block(turn, false, edit names)))
-      if not is_end_seen { return [aside, :given(truth(false))] }
+
+      // If no claim can see the place after this loop, then each later one that depends on it
+      // either shows `true` or is past another dead end. Those are true whatever is given here, so
+      // a dead end hides no false claim, and saves working out how the loop ended.
+      if not is_end_live { return [aside, dead_end()] }
 
       spec middle = names
       ending = given_to_pass(step, edit names)
@@ -139,7 +143,7 @@ spec fn has_no_names(steps: [Step], names: Names) -> Bool {
 spec fn stands_for(
   flat: [Step],
   steps: [Step],
-  is_end_seen: Bool,
+  is_end_live: Bool,
   earlier: Names,
   names: Names,
 ) -> Bool {
@@ -148,12 +152,12 @@ spec fn stands_for(
       and (every label: Label {
         any_missed(steps, label, scene) or not any_missed(flat, label, scene)
       })
-      and (not names.hold_since(earlier, scene) or are_alike(flat, steps, is_end_seen, scene))
+      and (not names.hold_since(earlier, scene) or are_alike(flat, steps, is_end_live, scene))
   }
 }
 
-spec fn are_alike(flat: [Step], steps: [Step], is_end_seen: Bool, scene: Scene) -> Bool {
-  (not is_end_seen or all_pass(flat, scene) == all_pass(steps, scene))
+spec fn are_alike(flat: [Step], steps: [Step], is_end_live: Bool, scene: Scene) -> Bool {
+  (not is_end_live or all_pass(flat, scene) == all_pass(steps, scene))
     and all_shown(flat, scene) == all_shown(steps, scene)
     and every label: Label {
       any_missed(flat, label, scene) == any_missed(steps, label, scene)
@@ -200,18 +204,18 @@ proof fn flat_join(
   second: [Step],
   steps: [Step],
   more: [Step],
-  is_middle_seen: Bool,
-  is_end_seen: Bool,
+  is_middle_live: Bool,
+  is_end_live: Bool,
   earlier: Names,
   middle: Names,
   names: Names,
 ) {
   require middle.extend(earlier), names.extend(middle)
-  require is_middle_seen or is_idle(more, is_end_seen)
-  require stands_for(first, steps, is_middle_seen, earlier, middle),
-    stands_for(second, more, is_end_seen, middle, names)
+  require is_middle_live or is_idle(more, is_end_live)
+  require stands_for(first, steps, is_middle_live, earlier, middle),
+    stands_for(second, more, is_end_live, middle, names)
   require stays_fresh(first, steps, earlier, middle), stays_fresh(second, more, middle, names)
-  claim stands_for(first + second, steps + more, is_end_seen, earlier, names)
+  claim stands_for(first + second, steps + more, is_end_live, earlier, names)
   claim stays_fresh(first + second, steps + more, earlier, names)
 
   prove every scene: Scene {

@@ -5,7 +5,7 @@
 // an assignment only has to say what x@2 is, and both arms of a branch can speak of the same x@2.
 
 import ../backward { Kind }
-import ../logic { Term, Value, Variable, truth }
+import ../logic { Term, Value, Variable }
 import ../program { Condition, Statement, Task }
 import ./bounds { allowance_in, allowance_of }
 import ./context { Context, Enclosing, has_break }
@@ -24,7 +24,7 @@ import ./sizes {
   block_size, breakable_loops_in, breakable_loops_of, breakables_in, conditions_size, jumps_in,
   no_peak, peak_in, peak_join, size_of, statement_size, task_size,
 }
-import ./steps { Label, Step }
+import ./steps { Label, Step, dead_end }
 import ./survey { survey_of }
 import ./task_rule { guarantees, task_rule }
 import ./versions { Versions }
@@ -182,8 +182,8 @@ fn pull_back_statement(statement: Statement, context: Context, edit cursor: Curs
   }
 }
 
-// A jump shows what's due where it lands. No run goes on to the next statement, so that's given
-// `false`. A break instead hands what's known here to the end of its loop.
+// A jump shows what's due where it lands. No run goes on to the next statement, so that's a dead
+// end. A break instead hands what's known here to the end of its loop.
 fn pull_back_jump(statement: Statement, context: Context, cursor: Cursor) -> List<Step> {
   proved require in_order(cursor.versions, cursor.versions), context.has_room_for(0)
   proved require cursor.has_exits_of(context) or not has_break([statement])
@@ -216,10 +216,10 @@ fn pull_back_jump(statement: Statement, context: Context, cursor: Cursor) -> Lis
     :fail_run => shows(:failure_goal, source, context.task.failure_goals, versions)
   }
 
-  dead_end = Step.given(truth(false))
-  proof rules.jump_rule(statement, context, versions, due, dead_end)
-  proof converse.jump_is_fair(statement, context, versions, due, dead_end)
-  due + [dead_end]
+  last = dead_end()
+  proof rules.jump_rule(statement, context, versions, due, last)
+  proof converse.jump_is_fair(statement, context, versions, due, last)
+  due + [last]
 }
 
 // Both arms have to start from the same versions. So if this one writes a variable less often than

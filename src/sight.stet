@@ -1,54 +1,56 @@
-// Finds the places that a claim can see, which are those that a path to it goes through. What's
-// known anywhere else is in no claim, and needn't be worked out.
+// Finds the places that a claim can see. What's known anywhere else is in no claim, and needn't be
+// worked out.
+//
+// Here a place is live if a path from it gets to a claim. See liveness.stet.
 
 import ./meaning { Scene }
 import ./steps { Label, Step, all_pass, all_shown, any_missed }
 
-// For each of these steps, whether the place after it is seen.
-pub fn seen_after_each(steps: [Step], is_end_seen: Bool) -> List<Bool> {
+// For each of these steps, whether the place after it is live.
+pub fn live_after_each(steps: [Step], is_end_live: Bool) -> List<Bool> {
   claim result.size == steps.size
-  claim every at, is_seen in result {
+  claim every at, is_live in result {
     if at + 1 == steps.size {
-      is_seen == is_end_seen
+      is_live == is_end_live
     } else {
-      is_seen or is_idle([steps[at + 1]], result[at + 1])
+      is_live or is_idle([steps[at + 1]], result[at + 1])
     }
   }
 
-  var seen = List.filled(steps.size, is_end_seen)
-  for at in reverse 1..steps.size { seen[at - 1] = is_seen_before(steps[at], seen[at]) }
-  seen
+  var live = List.filled(steps.size, is_end_live)
+  for at in reverse 1..steps.size { live[at - 1] = is_live_before(steps[at], live[at]) }
+  live
 }
 
-fn is_start_seen(steps: [Step], is_end_seen: Bool) -> Bool {
-  claim result or is_idle(steps, is_end_seen)
+fn is_start_live(steps: [Step], is_end_live: Bool) -> Bool {
+  claim result or is_idle(steps, is_end_live)
 
-  var is_seen = is_end_seen
-  for step in reverse steps { is_seen = is_seen_before(step, is_seen) }
+  var is_live = is_end_live
+  for step in reverse steps { is_live = is_live_before(step, is_live) }
 
-  is_seen
+  is_live
 }
 
-fn is_seen_before(step: Step, is_end_seen: Bool) -> Bool {
-  claim result or is_idle([step], is_end_seen)
+fn is_live_before(step: Step, is_end_live: Bool) -> Bool {
+  claim result or is_idle([step], is_end_live)
 
   match step {
-    :define(_, _) => is_end_seen
-    :given(term) => is_end_seen and term.shape is not :truth(false)
+    :define(_, _) => is_end_live
+    :given(_) => is_end_live and not step.is_dead_end()
     // A claim of `true` is settled without a look at what leads to it.
-    :show(_, goal) => is_end_seen or goal.shape is not :truth(true)
+    :show(_, goal) => is_end_live or goal.shape is not :truth(true)
     :branch(_, then, otherwise) =>
-      is_start_seen(then, is_end_seen) or is_start_seen(otherwise, is_end_seen)
-    :aside(turn) | :breakable(turn, _, _) => is_end_seen or is_start_seen(turn, false)
+      is_start_live(then, is_end_live) or is_start_live(otherwise, is_end_live)
+    :aside(turn) | :breakable(turn, _, _) => is_end_live or is_start_live(turn, false)
     :leave(_, _) => false
   }
 }
 
-// True if the steps never miss, and never get to a place that's seen.
-pub spec fn is_idle(steps: [Step], is_end_seen: Bool) -> Bool {
+// True if the steps never miss, and never get to a place that's live.
+pub spec fn is_idle(steps: [Step], is_end_live: Bool) -> Bool {
   every scene: Scene {
     all_shown(steps, scene)
       and (every label: Label { not any_missed(steps, label, scene) })
-      and not (is_end_seen and all_pass(steps, scene))
+      and not (is_end_live and all_pass(steps, scene))
   }
 }

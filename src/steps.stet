@@ -1,7 +1,7 @@
 // What a task becomes once its variables are replaced with named values.
 
 import ../backward { Kind }
-import ../logic { Term, Value }
+import ../logic { Term, Value, truth }
 import ./meaning { Scene, holds, meaning }
 
 // Which claim a step is to become. The fields are those of a Claim.
@@ -23,6 +23,12 @@ pub type Step =
 
 // A variable's value at a break, and the position of the one that it becomes in the loop's exit.
 pub data Handover { at: Size, value: Value }
+
+// A step that no path gets past, so that every claim after it is true. It ends each path that jumps
+// away, and it stands in for steps that are in a dead place, as liveness.stet has it.
+pub fn dead_end() -> Step { :given(truth(false)) }
+
+pub fn Step.is_dead_end(self) -> Bool { self is :given(term) and term.shape is :truth(false) }
 
 // True if what these steps define and give is so.
 pub spec fn all_pass(steps: [Step], scene: Scene) -> Bool {
