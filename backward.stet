@@ -11,6 +11,7 @@ import ./src/inspect
 import ./src/labels { claim_labels, label_of, labels_are_few, task_labels }
 import ./src/matching { can_miss, has_false_claim, verdicts_are_kept }
 import ./src/meaning { Naming, Scene, World, holds }
+import ./src/names { path_variable }
 import ./src/notation { line_about, name_text, on_one_line }
 import ./src/problems { has_conflict_over, has_stray_jump, is_well_formed, task_fits, task_uses }
 import ./src/pull_back { pull_back }
@@ -126,10 +127,11 @@ pub fn claims_for(
   // Sharing can't pass off a huge task as a small one.
   claim if succeeds { task_parts(task) <= max_parts }
 
-  unused = inspect.inspect(task, max_nesting, max_parts)
+  variables = inspect.inspect(task, max_nesting, max_parts)
+  reached = path_variable(variables)
   pulled = pull_back(task)
-  proof unused_is_unwritten(task.body, unused)
-  steps = if contains_break(task.body) { flatten(pulled, unused) } else { pulled }
+  proof unused_is_unwritten(task.body, reached)
+  steps = if contains_break(task.body) { flatten(pulled, reached) } else { pulled }
   proof breaks_are_in_loops(task.body)
   simplified = simplify(steps)
   claims = collect(simplified)

@@ -16,10 +16,10 @@ import ./sizes { breakables_in, no_peak, peak_in, peak_join, step_size, steps_si
 import ./steps { Label, Step, all_pass, all_shown, any_missed, dead_end, passes }
 import ./ways_out { condition_to_pass }
 
-// The names that this needs are later versions of `unused`, which is a boolean.
-pub fn flatten(steps: [Step], unused: Variable) -> List<Step> {
+// The names that this needs are later versions of `reached`, a boolean that the task doesn't write.
+pub fn flatten(steps: [Step], reached: Variable) -> List<Step> {
   proved require every value: Value {
-    if steps_mention(steps, value) and value.variable == unused { value.version <= 0 }
+    if steps_mention(steps, value) and value.variable == reached { value.version <= 0 }
   }
 
   claim every world: World {
@@ -38,7 +38,7 @@ pub fn flatten(steps: [Step], unused: Variable) -> List<Step> {
   claim steps_labels(result) == steps_labels(steps)
   claim peak_in(result) <= 3 * peak_in(steps) + breakables_in(steps)
 
-  var names = Names(unused)
+  var names = Names(reached)
   spec no_names = names
   flat = flatten_block(steps, false, edit names)
   proof names_are_harmless(flat, steps, no_names, names)

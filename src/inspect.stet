@@ -9,10 +9,12 @@ import ./problems {
 }
 import ./sizes { block_parts, conditions_size, size_of, task_parts }
 
-// Returns a boolean variable whose name the task doesn't use, which claims can use for their own
-// ends.
-pub fn inspect(task: Task, max_nesting: Size, max_parts: Size = default_max_parts) -> Variable
-    fails Problem {
+// Fails if the task has a problem, and otherwise returns the sort of each variable that it uses.
+pub fn inspect(
+  task: Task,
+  max_nesting: Size,
+  max_parts: Size = default_max_parts,
+) -> Map<Text, Sort> fails Problem {
   claim if has_bare_loop(task.body) { fails }
   claim if fails :missing_invariants(sources) {
     not sources.is_empty() and sources == bare_loops(task.body)
@@ -26,7 +28,9 @@ pub fn inspect(task: Task, max_nesting: Size, max_parts: Size = default_max_part
   claim if fails :name_conflict(_, name) { has_conflict_over(task, name) }
   claim if fails :no_such_loop(source) { has_stray_jump(task.body, 0, source) }
   claim if succeeds {
-    result.sort is :boolean and not task_uses(task, :variable(result))
+    every variable: Variable {
+      if task_uses(task, :variable(variable)) { result.has(variable.name) }
+    }
   }
 
   var inspector = Inspector { max_nesting, parts_left: max_parts }
@@ -37,7 +41,7 @@ pub fn inspect(task: Task, max_nesting: Size, max_parts: Size = default_max_part
 
   sources = loops_without_invariants(task.body)
   if not sources.is_empty() { fail :missing_invariants(sources) }
-  Variable { name: inspector.unused_name("reached"), sort: :boolean }
+  take inspector.variables
 }
 
 // True if there's a loop without an invariant, at any depth.
@@ -113,14 +117,6 @@ spec fn Inspector.meaning_of(self, name: Text, part: Part) -> Part? {
     :function(_) => :function(try @functions.get(name))
     :intermediate_value => none
   }
-}
-
-fn Inspector.unused_name(self, wanted: Str) -> Text {
-  claim not @variables.has(result)
-
-  var name: Text = wanted
-  while @variables.has(name) { name.add("_") }
-  name
 }
 
 // `loops` counts the loops around the block.

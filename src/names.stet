@@ -1,11 +1,20 @@
 // The names that `flatten` gives to conditions, and the lemma that they can all hold at once.
 
-import ../logic { Term, Value, Variable }
+import ../logic { Sort, Term, Value, Variable }
 import ./meaning { Naming, Scene, holds, meaning }
 import ./mentions { is_fresh_in, mentions, step_mentions, steps_define }
 import ./renaming { same_meaning }
 import ./sizes { size_of, steps_size }
 import ./steps { Step, passes }
+
+// The variable whose versions name the paths to breaks. It's none of those that the task uses.
+pub fn path_variable(used: Map<Text, Sort>) -> Variable {
+  claim result.sort is :boolean and not used.has(result.name)
+
+  var name: Text = "reached"
+  while used.has(name) { name.add("_") }
+  Variable { name, sort: :boolean }
+}
 
 // Each name is the next version of one variable.
 pub type Names { pub readonly variable: Variable, pub readonly definitions: List<Step> }
