@@ -124,9 +124,6 @@ pub fn claims_for(
     breaks_are_jumps(task.body)
   }
 
-  // Sharing can't pass off a huge task as a small one.
-  claim if succeeds { task_parts(task) <= max_parts }
-
   variables = inspect.inspect(task, max_nesting, max_parts)
   reached = path_variable(variables)
   pulled = pull_back(task)

@@ -9,7 +9,7 @@ import ./meaning { Naming, Scene, holds }
 import ./mentions { are_fresh, mentions }
 import ./omission { all_sum_up, is_subset, is_within, sums_up }
 import ./sizes { claim_size, peak_in, size_of, step_size, steps_size, total_size }
-import ./steps { Label, Step, all_pass, all_shown, passes }
+import ./steps { Label, Step, all_pass, all_shown, equation, passes }
 
 pub fn collect(steps: [Step]) -> List<Claim> {
   claim every scene: Scene {
@@ -206,8 +206,8 @@ fn fact_of(step: Step, edit needed: Set<Value>) -> Term? {
       }
 
       add_values(term, edit needed)
-      fact = Term.of_shape(:apply(:equal, [Term.of_shape(:value(value)), term]))
-      proof omission.definition_kept(fact, step, old needed)
+      fact = equation(value, term)
+      proof omission.step_kept(fact, step, old needed)
       fact
     }
     // Even a fact about other values is kept, since it may show that no run gets this far.

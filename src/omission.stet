@@ -5,7 +5,6 @@
 // later fact, since none needed it. So all the steps then pass.
 
 import ../logic { Term, Value }
-import ./arrays { same_items_same_array }
 import ./meaning { Naming, Scene, holds, meaning }
 import ./mentions { are_fresh, mentions, step_defines, step_mentions, steps_define }
 import ./renaming { same_meaning, same_step }
@@ -67,25 +66,6 @@ pub proof fn step_kept(fact: Term?, step: Step, kept: Set<Value>) {
   prove every scene: Scene {
     if passes(step, scene) { completes(scene.naming, scene, [step], kept) }
   }
-}
-
-pub proof fn definition_kept(fact: Term, step: Step, kept: Set<Value>) {
-  require step is :define(value, term)
-    and fact.shape is :apply(:equal, [name, other])
-    and name.shape is :value(named)
-    and named == value
-    and other == term
-  claim sums_up(fact, [step], kept)
-
-  prove every scene: Scene {
-    if holds(fact, scene) { passes(step, scene) }
-  } by {
-    if step is :define(value, term) and scene.value(value) is :array(items) {
-      same_items_same_array(items, meaning(term, scene).items())
-    }
-  }
-
-  step_kept(fact, step, kept)
 }
 
 pub proof fn definition_left_out(step: Step, kept: Set<Value>) {

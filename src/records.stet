@@ -103,12 +103,6 @@ pub spec fn in_order(before: Versions, after: Versions) -> Bool {
   every variable: Variable { 0 <= before.get(variable) <= after.get(variable) }
 }
 
-pub proof fn steps_join(first: [Step], second: [Step], scene: Scene) {
-  claim all_pass(first + second, scene) == (all_pass(first, scene) and all_pass(second, scene))
-  claim if all_shown(first + second, scene) { all_shown(first, scene) }
-  claim if all_shown(first + second, scene) and all_pass(first, scene) { all_shown(second, scene) }
-}
-
 pub proof fn shows_first(record: Record, first: [Step], second: [Step]) {
   require record.shows(first + second)
   claim record.shows(first)

@@ -2,7 +2,10 @@
 
 import ../backward { Kind }
 import ../logic { Term, Value, truth }
+import ./arrays { same_items_same_array }
 import ./meaning { Scene, holds, meaning }
+import ./mentions { mentions }
+import ./sizes { size_of }
 
 // Which claim a step is to become. The fields are those of a Claim.
 pub data Label { kind: Kind, source: Text, jump: Text? = none }
@@ -29,6 +32,25 @@ pub data Handover { at: Size, value: Value }
 pub fn dead_end() -> Step { :given(truth(false)) }
 
 pub fn Step.is_dead_end(self) -> Bool { self is :given(term) and term.shape is :truth(false) }
+
+// What a definition says, as a term.
+pub fn equation(value: Value, term: Term) -> Term {
+  claim every scene: Scene {
+    holds(result, scene) == (scene.value(value) == meaning(term, scene))
+  } by {
+    if scene.value(value) is :array(items) {
+      same_items_same_array(items, meaning(term, scene).items())
+    }
+  }
+
+  claim every used: Value {
+    mentions(result, used) == (used == value or mentions(term, used))
+  }
+
+  claim size_of(result) == 2 + size_of(term)
+
+  Term.of_shape(:apply(:equal, [Term.of_shape(:value(value)), term]))
+}
 
 // True if what these steps define and give is so.
 pub spec fn all_pass(steps: [Step], scene: Scene) -> Bool {

@@ -7,13 +7,12 @@
 // row.
 
 import ../logic { Term, Value, truth }
-import ./arrays { same_items_same_array }
 import ./fold { all_of, any_of, opposite }
-import ./meaning { Scene, holds, meaning }
+import ./meaning { Scene, holds }
 import ./mentions { mentions, step_mentions, steps_mention }
 import ./names { Names }
 import ./sizes { size_of, step_size, steps_size, total_size }
-import ./steps { Handover, Step, Target, all_pass, any_leaves, arrive, passes }
+import ./steps { Handover, Step, Target, all_pass, any_leaves, arrive, equation, passes }
 
 // Returns the condition for getting past a step, and adds the names that it needs.
 pub fn condition_to_pass(step: Step, edit names: Names) -> Term {
@@ -181,24 +180,6 @@ fn arrival(taken: Break, exit: [Value]) -> Term {
   }
 
   all_of(facts)
-}
-
-fn equation(value: Value, term: Term) -> Term {
-  claim every scene: Scene {
-    holds(result, scene) == (scene.value(value) == meaning(term, scene))
-  } by {
-    if scene.value(value) is :array(items) {
-      same_items_same_array(items, meaning(term, scene).items())
-    }
-  }
-
-  claim every used: Value {
-    mentions(result, used) == (used == value or mentions(term, used))
-  }
-
-  claim size_of(result) == 2 + size_of(term)
-
-  Term.of_shape(:apply(:equal, [Term.of_shape(:value(value)), term]))
 }
 
 // The rest is only for proofs.
