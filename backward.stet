@@ -6,23 +6,29 @@ import ./logic { Term }
 import ./program { Task }
 import ./src/bounds { breaks_are_in_loops, breaks_are_jumps }
 import ./src/collect { collect }
+import ./src/contents { has_loop }
 import ./src/flatten { flatten }
 import ./src/inspect
-import ./src/labels { claim_labels, label_of, labels_are_few, task_labels }
-import ./src/matching { can_miss, has_false_claim, verdicts_are_kept }
+import ./src/label_count { labels_are_few }
+import ./src/labels { claim_labels, label_of, task_labels }
+import ./src/matching { verdicts_are_kept }
 import ./src/meaning { Naming, Scene, World, holds }
+import ./src/misses { can_miss, has_false_claim }
 import ./src/names { path_variable }
 import ./src/notation { line_about, name_text, on_one_line }
-import ./src/problems { has_conflict_over, has_stray_jump, is_well_formed, task_fits, task_uses }
+import ./src/problems {
+  bare_loops, has_bare_loop, has_conflict_over, has_stray_jump, is_well_formed, task_fits,
+  task_uses,
+}
 import ./src/pull_back { pull_back }
-import ./src/replay { breaks_are_real, can_go_wrong, has_loop }
-import ./src/runs { Supplies, goes_wrong }
+import ./src/replay { breaks_are_real }
+import ./src/runs { Supplies, can_go_wrong, goes_wrong }
 import ./src/simplify { simplify }
 import ./src/sizes { breakable_loops_in, claim_size, jumps_in, task_parts, task_size }
 import ./src/steps { Label }
 import ./src/survey { contains_break }
 import ./src/textbook { can_break }
-import ./src/untouched { unused_is_unwritten }
+import ./src/written { unused_is_unwritten }
 
 // This needs nearly 8 MiB of stack. README.md gives a limit for 1 MiB.
 pub const default_max_nesting = 5000
@@ -91,14 +97,13 @@ pub fn claims_for(
   claim if succeeds { claim_labels(result) == task_labels(task) }
 
   // A loop without an invariant is never skipped, and the report names every one.
-  claim if inspect.has_bare_loop(task.body) { fails }
+  claim if has_bare_loop(task.body) { fails }
   claim if fails :missing_invariants(sources) {
-    not sources.is_empty() and sources == inspect.bare_loops(task.body)
+    not sources.is_empty() and sources == bare_loops(task.body)
   }
 
   // A task is refused just when it has a problem, and the problem that's reported is a real one.
-  claim succeeds
-    == (is_well_formed(task, max_nesting, max_parts) and not inspect.has_bare_loop(task.body))
+  claim succeeds == (is_well_formed(task, max_nesting, max_parts) and not has_bare_loop(task.body))
   claim if fails :missing_invariants(_) { is_well_formed(task, max_nesting, max_parts) }
   claim if fails :name_conflict(_, name) { has_conflict_over(task, name) }
   claim if fails :intermediate_value(_) { task_uses(task, :intermediate_value) }

@@ -2,13 +2,13 @@
 
 import ../logic { Variable }
 import ../program { Statement }
-import ./context { has_break }
+import ./contents { has_break }
 import ./loop_rule { Loop }
 import ./problems { has_stray_jump }
 import ./sizes {
-  block_size, breakable_loops_in, breakable_loops_of, jumps_in, jumps_of, peak_in, peak_join,
-  statement_size,
+  block_size, breakable_loops_in, breakable_loops_of, jumps_in, jumps_of, statement_size,
 }
+import ./step_sizes { peak_in, peak_join }
 import ./steps { Step }
 import ./writes { Writes }
 

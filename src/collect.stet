@@ -3,13 +3,17 @@
 import ../backward { Claim }
 import ../logic { Term, Value, truth }
 import ./fold { all_of, conjuncts, fold, opposite }
-import ./labels { claim_labels, label_of, steps_labels }
+import ./labels { claim_labels, label_of }
 import ./matching { matches, matches_under }
 import ./meaning { Naming, Scene, holds }
 import ./mentions { are_fresh, mentions }
+import ./misses { all_pass, passes }
 import ./omission { all_sum_up, is_subset, is_within, sums_up }
-import ./sizes { claim_size, peak_in, size_of, step_size, steps_size, total_size }
-import ./steps { Label, Step, all_pass, all_shown, equation, passes }
+import ./showing { all_shown }
+import ./sizes { claim_size, size_of, total_size }
+import ./step_labels { steps_labels }
+import ./step_sizes { peak_in, step_size, steps_size }
+import ./steps { Label, Step, equation }
 
 pub fn collect(steps: [Step]) -> List<Claim> {
   claim every scene: Scene {

@@ -1,7 +1,7 @@
 // The task and the loops around a statement, which say what's due where a jump lands.
 
 import ../logic { Value }
-import ../program { Condition, Statement, Task }
+import ../program { Condition, Task }
 import ./labels { Duties }
 import ./meaning { Scene, State }
 import ./sizes { conditions_size, task_size }
@@ -56,12 +56,4 @@ pub spec fn Context.has_room_for(self, size: Int) -> Bool {
 pub spec fn Context.duties(self) -> Duties {
   invariants = @loops.map(enclosing => enclosing.invariants)
   Duties { goals: @task.goals, failure_goals: @task.failure_goals, invariants }
-}
-
-pub spec fn has_break(block: [Statement]) -> Bool {
-  block.any(statement => match statement.action {
-    :branch(_, then, otherwise) => has_break(then) or has_break(otherwise)
-    :while_loop(_, _, body) => has_break(body)
-    else => statement.action is :jump(:break_loop(_))
-  })
 }

@@ -6,18 +6,22 @@
 import ../backward { Kind }
 import ../logic { Term, Variable }
 import ../program { Condition, Statement, Task }
-import ./context { Context, has_break, has_values }
+import ./contents { has_break }
+import ./context { Context, has_values }
 import ./loop_rule { Loop }
 import ./meaning { Naming, Scene, State, World, holds }
+import ./misses { all_pass, any_leaves, any_missed }
 import ./paths { is_written }
 import ./rules { are_same, is_break, is_write }
-import ./steps { Label, Step, all_pass, any_leaves, any_missed, missed_join }
+import ./showing { missed_join }
+import ./steps { Label, Step }
 import ./textbook {
   Choice, Choices, Verdict, are_met, breaks, can_break, is_broken, may_change, walk, walk_one,
 }
-import ./untouched { counted_is_written, walk_leaves_alone }
+import ./untouched { walk_leaves_alone }
 import ./versions { Versions }
 import ./writes { count_in }
+import ./written { counted_is_written }
 
 // What some steps can do for given values. A loop may both pass and leave, since its values don't
 // say which, so a walk follows one at a time.

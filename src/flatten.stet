@@ -4,16 +4,17 @@
 // That fact repeats the loops inside this one, so it's only made where a claim can see it.
 
 import ../logic { Value, Variable }
-import ./labels { step_labels, steps_labels }
-import ./matching { can_miss }
 import ./meaning { Naming, Scene, World }
 import ./mentions { are_fresh, is_fresh_in, steps_define, steps_mention }
+import ./misses { all_pass, any_missed, can_miss, passes }
 import ./names { Names, names_can_hold }
 import ./prune { prune }
 import ./renaming { same_steps }
+import ./showing { all_shown }
 import ./sight { is_idle, live_after_each }
-import ./sizes { breakables_in, no_peak, peak_in, peak_join, step_size, steps_size }
-import ./steps { Label, Step, all_pass, all_shown, any_missed, dead_end, passes }
+import ./step_labels { step_labels, steps_labels }
+import ./step_sizes { breakables_in, no_peak, peak_in, peak_join, step_size, steps_size }
+import ./steps { Label, Step, dead_end }
 import ./ways_out { condition_to_pass }
 
 // The names that this needs are later versions of `reached`, a boolean that the task doesn't write.

@@ -4,8 +4,9 @@ import ../backward { Problem, default_max_parts }
 import ../logic { Function, Sort, Term, Variable }
 import ../program { Condition, Statement, Task }
 import ./problems {
-  Part, block_fits, block_uses, conditions_fit, conditions_use, conflict_over, has_conflict_over,
-  has_stray_jump, is_well_formed, task_fits, task_uses, term_fits, term_uses,
+  Part, bare_loops, block_fits, block_uses, conditions_fit, conditions_use, conflict_over,
+  has_bare_loop, has_conflict_over, has_stray_jump, is_well_formed, task_fits, task_uses, term_fits,
+  term_uses,
 }
 import ./sizes { block_parts, conditions_size, size_of, task_parts }
 
@@ -42,25 +43,6 @@ pub fn inspect(
   sources = loops_without_invariants(task.body)
   if not sources.is_empty() { fail :missing_invariants(sources) }
   take inspector.variables
-}
-
-// True if there's a loop without an invariant, at any depth.
-pub spec fn has_bare_loop(block: [Statement]) -> Bool {
-  block.any(statement => match statement.action {
-    :branch(_, then, otherwise) => has_bare_loop(then) or has_bare_loop(otherwise)
-    :while_loop(_, invariants, body) => invariants.is_empty() or has_bare_loop(body)
-    else => false
-  })
-}
-
-// The sources of those loops, in order.
-pub spec fn bare_loops(block: [Statement]) -> [Text] {
-  block.flat_map(statement => match statement.action {
-    :branch(_, then, otherwise) => bare_loops(then) + bare_loops(otherwise)
-    :while_loop(_, [], body) => [statement.source] + bare_loops(body)
-    :while_loop(_, _, body) => bare_loops(body)
-    else => []
-  })
 }
 
 // Returns the sources of all such loops in order, even of those that no run can reach.

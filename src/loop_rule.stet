@@ -2,13 +2,16 @@
 
 import ../logic { Term, Value, Variable }
 import ../program { Condition, Statement }
-import ./context { Context, has_break, has_values }
+import ./contents { has_break }
+import ./context { Context, has_values }
 import ./meaning { Naming, Scene, holds }
+import ./misses { all_pass }
 import ./paths { is_changed, is_kept }
 import ./records { Record, explains_both, explains_early, in_order, shows_first, shows_second }
 import ./rules { Trial, is_sound, is_sound_one, reads }
 import ./runs { Machine, all_hold, is_true, run, run_one }
-import ./steps { Step, all_pass, all_shown }
+import ./showing { all_shown }
+import ./steps { Step }
 import ./untouched { run_leaves_alone }
 import ./versions { Versions }
 import ./writes { count_in }

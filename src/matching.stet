@@ -3,14 +3,11 @@
 
 import ../backward { Claim }
 import ../logic { Term, Value }
-import ./labels { label_of }
 import ./meaning { Naming, Scene, World, holds }
 import ./mentions { are_fresh, fresh_join, is_fresh_in, is_made_from }
-import ./steps { Label, Step, all_pass, any_missed, miss_alike }
-
-pub spec fn any_false(claims: [Claim], label: Label, scene: Scene) -> Bool {
-  claims.any(one => label_of(one) == label and not one.is_true(scene))
-}
+import ./misses { all_pass, any_false, any_missed, can_miss, has_false_claim }
+import ./showing { miss_alike }
+import ./steps { Label, Step }
 
 // True if a claim is false just when a step with its label misses at the end of the path, though
 // perhaps for other intermediate values.
@@ -28,14 +25,6 @@ pub spec fn matches(claims: [Claim], path: [Step], steps: [Step]) -> Bool {
 
 spec fn is_missed_after(path: [Step], steps: [Step], label: Label, scene: Scene) -> Bool {
   all_pass(path, scene) and any_missed(steps, label, scene)
-}
-
-pub spec fn has_false_claim(claims: [Claim], label: Label, world: World) -> Bool {
-  any naming: Naming { any_false(claims, label, Scene { world, naming }) }
-}
-
-pub spec fn can_miss(steps: [Step], label: Label, world: World) -> Bool {
-  any naming: Naming { any_missed(steps, label, Scene { world, naming }) }
 }
 
 // Claims that match the simplified steps are false just where the original steps can miss.

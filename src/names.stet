@@ -3,9 +3,11 @@
 import ../logic { Sort, Term, Value, Variable }
 import ./meaning { Naming, Scene, holds, meaning }
 import ./mentions { is_fresh_in, mentions, step_mentions, steps_define }
+import ./misses { passes }
 import ./renaming { same_meaning }
-import ./sizes { size_of, steps_size }
-import ./steps { Step, passes }
+import ./sizes { size_of }
+import ./step_sizes { steps_size }
+import ./steps { Step }
 
 // The variable whose versions name the paths to breaks. It's none of those that the task uses.
 pub fn path_variable(used: Map<Text, Sort>) -> Variable {

@@ -7,8 +7,9 @@
 import ../logic { Term, Value }
 import ./meaning { Naming, Scene, holds, meaning }
 import ./mentions { are_fresh, mentions, step_defines, step_mentions, steps_define }
+import ./misses { all_pass, passes }
 import ./renaming { same_meaning, same_step }
-import ./steps { Step, all_pass, passes }
+import ./steps { Step }
 
 // True if the steps pass under this naming, which only changes values that they define and that
 // aren't kept.

@@ -1,10 +1,10 @@
-// What it means for a task to have a problem, other than a loop without an invariant. Like
-// meaning.stet, this is only for proofs.
+// What it means for a task to have a problem. Like meaning.stet, this is only for proofs.
 
 import ../logic { Function, Term, Variable }
 import ../program { Condition, Statement, Task }
 import ./sizes { task_parts }
 
+// True if the task has no problem, unless that's a loop without an invariant.
 pub spec fn is_well_formed(task: Task, max_nesting: Int, max_parts: Int) -> Bool {
   task_fits(task, max_nesting)
     and task_parts(task) <= max_parts
@@ -125,4 +125,23 @@ pub spec fn term_fits(term: Term, levels: Int) -> Bool {
     :apply(_, operands) => operands.all(operand => term_fits(operand, levels - 1))
     :quantify(_, _, body) => term_fits(body, levels - 1)
   }
+}
+
+// True if there's a loop without an invariant, at any depth.
+pub spec fn has_bare_loop(block: [Statement]) -> Bool {
+  block.any(statement => match statement.action {
+    :branch(_, then, otherwise) => has_bare_loop(then) or has_bare_loop(otherwise)
+    :while_loop(_, invariants, body) => invariants.is_empty() or has_bare_loop(body)
+    else => false
+  })
+}
+
+// The sources of those loops, in order.
+pub spec fn bare_loops(block: [Statement]) -> [Text] {
+  block.flat_map(statement => match statement.action {
+    :branch(_, then, otherwise) => bare_loops(then) + bare_loops(otherwise)
+    :while_loop(_, [], body) => [statement.source] + bare_loops(body)
+    :while_loop(_, _, body) => bare_loops(body)
+    else => []
+  })
 }

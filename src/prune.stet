@@ -7,8 +7,10 @@ import ../logic { Value }
 import ./liveness { Landings, lands_live }
 import ./meaning { Scene }
 import ./mentions { step_mentions, steps_mention }
-import ./sizes { step_size, steps_size }
-import ./steps { Step, Target, all_pass, any_leaves, dead_end, passes }
+import ./misses { all_pass, any_leaves, passes }
+import ./showing { Target }
+import ./step_sizes { step_size, steps_size }
+import ./steps { Step, dead_end }
 
 pub fn prune(step: Step) -> Step {
   claim every scene: Scene { passes(result, scene) == passes(step, scene) }

@@ -8,11 +8,12 @@ import ../backward { Kind }
 import ../logic { Term, Value, Variable }
 import ../program { Condition, Statement, Task }
 import ./bounds { allowance_in, allowance_of }
-import ./context { Context, Enclosing, has_break }
+import ./contents { has_break }
+import ./context { Context, Enclosing }
 import ./converse { asks_only, gives_all, gives_outcome, is_fair, is_fair_one, is_fair_to }
 import ./cursor { Cursor }
 import ./fold
-import ./labels { block_labels, condition_labels, statement_labels, steps_labels, task_labels }
+import ./labels { block_labels, condition_labels, statement_labels, task_labels }
 import ./loop_rule {
   Loop, are_copies, checks, givens_suppose, shows_check, supposes, supposes_test, test_supposed,
 }
@@ -21,9 +22,11 @@ import ./numbering { is_numbered, numbered_join }
 import ./records { in_order }
 import ./rules { is_sound, is_sound_one }
 import ./sizes {
-  block_size, breakable_loops_in, breakable_loops_of, breakables_in, conditions_size, jumps_in,
-  no_peak, peak_in, peak_join, size_of, statement_size, task_size,
+  block_size, breakable_loops_in, breakable_loops_of, conditions_size, jumps_in, size_of,
+  statement_size, task_size,
 }
+import ./step_labels { steps_labels }
+import ./step_sizes { breakables_in, no_peak, peak_in, peak_join }
 import ./steps { Label, Step, dead_end }
 import ./survey { survey_of }
 import ./task_rule { guarantees, task_rule }

@@ -7,8 +7,10 @@
 import ../logic { Value, Variable }
 import ./context { Context, has_values }
 import ./meaning { Naming, Scene, State, World }
+import ./misses { all_pass, any_leaves }
 import ./runs { Ending, all_hold }
-import ./steps { Step, all_pass, all_shown, any_leaves }
+import ./showing { all_shown }
+import ./steps { Step }
 import ./versions { Versions }
 
 // The values of a run, which are filled in up to these versions.

@@ -3,10 +3,9 @@
 import ../logic { Term, Value }
 import ./meaning { Naming, Scene, meaning }
 import ./mentions { mentions, step_mentions, steps_mention }
-import ./steps {
-  Label, Step, Target, all_pass, all_shown, any_leaves, any_missed, is_missed, is_shown, leaves,
-  passes,
-}
+import ./misses { all_pass, any_leaves, any_missed, is_missed, leaves, passes }
+import ./showing { Target, all_shown, is_shown }
+import ./steps { Label, Step }
 
 pub proof fn same_meaning(term: Term, scene: Scene, naming: Naming) {
   require every value: Value {

@@ -2,23 +2,12 @@
 // textbook.stet against runs.stet, since a walk that broke conditions too easily would fail it.
 
 import ../program { Statement, Task }
+import ./contents { has_loop }
 import ./meaning { Datum, Scene, State, World, holds }
-import ./runs { Ending, Machine, Supplies, goes_wrong, run, run_one }
+import ./runs { Ending, Machine, Supplies, can_go_wrong, goes_wrong, run, run_one }
 import ./sizes { block_size, statement_size }
 import ./steps { Label }
 import ./textbook { Choice, Choices, Verdict, breaks, can_break, walk, walk_one }
-
-pub spec fn has_loop(block: [Statement]) -> Bool {
-  block.any(statement => match statement.action {
-    :assign(_, _) | :choose(_) | :assume(_) | :assert(_) | :jump(_) => false
-    :branch(_, then, otherwise) => has_loop(then) or has_loop(otherwise)
-    :while_loop(_, _, _) => true
-  })
-}
-
-pub spec fn can_go_wrong(task: Task, world: World) -> Bool {
-  any supplies: Supplies { goes_wrong(task, world, supplies) }
-}
 
 pub proof fn breaks_are_real(task: Task) {
   require not has_loop(task.body)

@@ -6,9 +6,11 @@ import ./context { Context }
 import ./cursor { hands_over }
 import ./loop_rule { checks }
 import ./meaning { Naming, Scene, World, meaning }
+import ./misses { all_pass, any_leaves, leaves, passes }
 import ./records { Record, explains_both, explains_early, in_order, shows_first, shows_second }
 import ./runs { Machine, is_true, run, run_one }
-import ./steps { Step, all_pass, all_shown, any_leaves, is_shown, leaves, passes }
+import ./showing { all_shown, is_shown }
+import ./steps { Step }
 import ./versions { Versions }
 
 // A run that's under way, and the values that it has had so far.

@@ -92,3 +92,7 @@ pub spec fn is_true(test: Term, world: World, machine: Machine) -> Bool {
 pub spec fn all_hold(conditions: [Condition], world: World, machine: Machine) -> Bool {
   every condition in conditions { is_true(condition.term, world, machine) }
 }
+
+pub spec fn can_go_wrong(task: Task, world: World) -> Bool {
+  any supplies: Supplies { goes_wrong(task, world, supplies) }
+}

@@ -4,7 +4,9 @@
 // Here a place is live if a path from it gets to a claim. See liveness.stet.
 
 import ./meaning { Scene }
-import ./steps { Label, Step, all_pass, all_shown, any_missed }
+import ./misses { all_pass, any_missed }
+import ./showing { all_shown }
+import ./steps { Label, Step }
 
 // For each of these steps, whether the place after it is live.
 pub fn live_after_each(steps: [Step], is_end_live: Bool) -> List<Bool> {

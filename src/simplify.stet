@@ -2,11 +2,14 @@
 
 import ../logic { Term, Value, Variable }
 import ./fold { fold, fold_quantifier }
-import ./labels { step_labels, steps_labels }
 import ./meaning { Datum, Scene, meaning }
 import ./mentions { are_fresh, is_fresh_in, mentions, step_mentions, steps_define, steps_mention }
-import ./sizes { peak_in, peak_of, size_of, step_size, steps_size }
-import ./steps { Step, all_pass, all_shown, is_shown, miss_alike, passes }
+import ./misses { all_pass, passes }
+import ./showing { all_shown, is_shown, miss_alike }
+import ./sizes { size_of }
+import ./step_labels { step_labels, steps_labels }
+import ./step_sizes { peak_in, peak_of, step_size, steps_size }
+import ./steps { Step }
 
 // A larger term keeps its name. So each name grows by at most this factor, where writing out
 // `x := x + x` every time would double the claim at each statement.
@@ -56,6 +59,7 @@ spec fn stay_small(simplified: [Step], steps: [Step]) -> Bool {
 
 pub fn simplify(steps: [Step]) -> List<Step> {
   claim every scene: Scene { all_shown(result, scene) == all_shown(steps, scene) }
+
   claim every scene: Scene { miss_alike(result, steps, scene) }
   claim if are_fresh(steps) { are_fresh(result) }
   claim steps_labels(result) == steps_labels(steps)

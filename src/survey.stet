@@ -4,12 +4,12 @@ import ../logic { Value, Variable }
 import ../program { Statement }
 import ./bounds { kept_are_few }
 import ./changes { kept_by }
-import ./context { has_break }
+import ./contents { has_break }
 import ./paths { is_kept, is_written }
 import ./sizes { jumps_in, writers_in }
-import ./untouched { counted_is_written, keeping_needs_a_jump }
 import ./versions { Versions }
 import ./writes { Writes, count_in, writes_in }
+import ./written { counted_is_written, keeping_needs_a_jump }
 
 // A loop is breakable if there's a break anywhere in it, even one that only leaves an inner loop.
 pub data Survey { writes: Writes, kept: Set<Variable>, is_breakable: Bool }

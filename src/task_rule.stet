@@ -8,7 +8,8 @@ import ./meaning { Naming, Scene, World }
 import ./records { shows_first, shows_second }
 import ./rules { Trial, is_sound }
 import ./runs { Machine, Supplies, all_hold, goes_wrong, run }
-import ./steps { Step, all_shown }
+import ./showing { all_shown }
+import ./steps { Step }
 import ./versions { Versions }
 
 // True if no run goes wrong from a start at which the steps are shown for all intermediate values.

@@ -4,10 +4,10 @@
 import ../backward { Kind }
 import ../logic { Variable }
 import ../program { Condition, Jump, Statement, Task }
+import ./meaning { Scene, State, World, holds, meaning }
 import ./paths { is_changed }
 import ./runs { outside_loop }
 import ./steps { Label }
-import ./meaning { Scene, State, World, holds, meaning }
 
 // A walk has one choice for each statement. A `choose` takes its value from `picked`, and a loop
 // jumps to that state. `inner` is for the statement's own block.

@@ -3,15 +3,12 @@
 
 import ../logic { Variable }
 import ../program { Statement }
-import ./context { has_break }
+import ./contents { has_break }
 import ./meaning { State, World }
 import ./paths { Way, can_end, can_end_one, can_write, can_write_one, is_written, way_of }
-import ./problems { block_uses }
 import ./runs { Ending, Machine, run, run_one }
-import ./sizes { jumps_in }
 import ./steps { Label }
 import ./textbook { Choices, Verdict, walk, walk_one }
-import ./writes { count_in, count_of }
 
 // True if a path through the block has this ending, and only what such a path writes has changed.
 pub spec fn is_due_to(ending: Ending, block: [Statement], start: State) -> Bool {
@@ -93,59 +90,6 @@ pub proof fn walk_leaves_alone(
   if block.size > 0 and choices is :next(choice, rest) {
     if walk_one(block[0], label, world, state, choice) is :passed(next) {
       walk_leaves_alone(block[1..], label, world, next, rest)
-    }
-  }
-}
-
-pub proof fn counted_is_written(block: [Statement], variable: Variable) {
-  claim (count_in(block, variable) > 0) == is_written(block, variable)
-
-  prove every statement in block {
-    (count_of(statement, variable) > 0) == is_written([statement], variable)
-  } by {
-    match statement.action {
-      :assign(_, _) | :choose(_) | :assume(_) | :assert(_) | :jump(_) => {}
-      :branch(_, then, otherwise) => {
-        counted_is_written(then, variable)
-        counted_is_written(otherwise, variable)
-      }
-      :while_loop(_, _, body) => counted_is_written(body, variable)
-    }
-  }
-}
-
-// So a loop without a jump changes all that it writes.
-pub proof fn keeping_needs_a_jump(block: [Statement], variable: Variable) {
-  require jumps_in(block) == 0
-  claim can_end(block, :onward)
-  claim can_write(block, variable, :onward) == is_written(block, variable)
-
-  if block.size > 0 {
-    keeping_needs_a_jump(block[1..], variable)
-    match block[0].action {
-      :assign(_, _) | :choose(_) | :assume(_) | :assert(_) | :jump(_) => {}
-      :branch(_, then, otherwise) => {
-        keeping_needs_a_jump(then, variable)
-        keeping_needs_a_jump(otherwise, variable)
-      }
-      :while_loop(_, _, body) => keeping_needs_a_jump(body, variable)
-    }
-  }
-}
-
-pub proof fn unused_is_unwritten(block: [Statement], variable: Variable) {
-  claim count_in(block, variable) == 0 or block_uses(block, :variable(variable))
-
-  prove every statement in block {
-    count_of(statement, variable) == 0 or block_uses([statement], :variable(variable))
-  } by {
-    match statement.action {
-      :assign(_, _) | :choose(_) | :assume(_) | :assert(_) | :jump(_) => {}
-      :branch(_, then, otherwise) => {
-        unused_is_unwritten(then, variable)
-        unused_is_unwritten(otherwise, variable)
-      }
-      :while_loop(_, _, body) => unused_is_unwritten(body, variable)
     }
   }
 }

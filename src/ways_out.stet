@@ -10,9 +10,12 @@ import ../logic { Term, Value, truth }
 import ./fold { all_of, any_of, opposite }
 import ./meaning { Scene, holds }
 import ./mentions { mentions, step_mentions, steps_mention }
+import ./misses { all_pass, any_leaves, arrive, passes }
 import ./names { Names }
-import ./sizes { size_of, step_size, steps_size, total_size }
-import ./steps { Handover, Step, Target, all_pass, any_leaves, arrive, equation, passes }
+import ./showing { Target }
+import ./sizes { size_of, total_size }
+import ./step_sizes { step_size, steps_size }
+import ./steps { Handover, Step, equation }
 
 // Returns the condition for getting past a step, and adds the names that it needs.
 pub fn condition_to_pass(step: Step, edit names: Names) -> Term {

@@ -5,19 +5,21 @@ import ../backward { Kind }
 import ../logic { Term, Value, Variable }
 import ../program { Condition, Statement }
 import ./bounds { allowance_in, allowance_of, loop_is_small }
-import ./context { Context, has_break }
+import ./contents { has_break }
+import ./context { Context }
 import ./converse {
   asks_only, covers, gives_all, gives_outcome, is_fair, is_fair_one, loop_is_fair,
 }
-import ./labels { block_labels, condition_labels, labels_join, statement_labels, steps_labels }
+import ./labels { block_labels, condition_labels, statement_labels }
 import ./loop_rule { Loop, are_copies, checks, copies_keep, loop_rule, supposes_test }
 import ./numbering { is_numbered, numbered_copies, numbered_loop }
 import ./paths { is_kept }
 import ./rules { is_sound, is_sound_one }
 import ./sizes {
-  breakable_loops_in, breakable_loops_of, breakables_in, conditions_size, peak_in, size_of,
-  statement_size, writers_in,
+  breakable_loops_in, breakable_loops_of, conditions_size, size_of, statement_size, writers_in,
 }
+import ./step_labels { labels_join, steps_labels }
+import ./step_sizes { breakables_in, peak_in }
 import ./steps { Step }
 import ./versions { Versions }
 
