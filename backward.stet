@@ -4,31 +4,31 @@ pub module
 
 import ./logic { Term }
 import ./program { Task }
-import ./src/bounds { breaks_are_in_loops, breaks_are_jumps }
-import ./src/collect { collect }
-import ./src/contents { has_loop }
-import ./src/flatten { flatten }
-import ./src/inspect
-import ./src/label_count { labels_are_few }
-import ./src/labels { claim_labels, label_of, task_labels }
-import ./src/matching { verdicts_are_kept }
-import ./src/meaning { Naming, Scene, World, holds }
-import ./src/misses { can_miss, has_false_claim }
-import ./src/names { path_variable }
 import ./src/notation { line_about, name_text, on_one_line }
-import ./src/problems {
+import ./src/steps { Label }
+import ./src/definitions/contents { has_loop }
+import ./src/definitions/labels { claim_labels, label_of, task_labels }
+import ./src/definitions/meaning { Naming, Scene, World, holds }
+import ./src/definitions/misses { can_miss, has_false_claim }
+import ./src/definitions/problems {
   bare_loops, has_bare_loop, has_conflict_over, has_stray_jump, is_well_formed, task_fits,
   task_uses,
 }
-import ./src/pull_back { pull_back }
-import ./src/replay { breaks_are_real }
-import ./src/runs { Supplies, can_go_wrong, goes_wrong }
-import ./src/simplify { simplify }
-import ./src/sizes { breakable_loops_in, claim_size, jumps_in, task_parts, task_size }
-import ./src/steps { Label }
-import ./src/survey { contains_break }
-import ./src/textbook { can_break }
-import ./src/written { unused_is_unwritten }
+import ./src/definitions/runs { Supplies, can_go_wrong, goes_wrong }
+import ./src/definitions/sizes { breakable_loops_in, claim_size, jumps_in, task_parts, task_size }
+import ./src/definitions/textbook { can_break }
+import ./src/lemmas/bounds { breaks_are_in_loops, breaks_are_jumps }
+import ./src/lemmas/label_count { labels_are_few }
+import ./src/lemmas/matching { verdicts_are_kept }
+import ./src/lemmas/replay { breaks_are_real }
+import ./src/lemmas/written { unused_is_unwritten }
+import ./src/passes/collect { collect }
+import ./src/passes/flatten { flatten }
+import ./src/passes/inspect
+import ./src/passes/names { path_variable }
+import ./src/passes/pull_back { pull_back }
+import ./src/passes/simplify { simplify }
+import ./src/passes/survey { contains_break }
 
 // This needs nearly 8 MiB of stack. README.md gives a limit for 1 MiB.
 pub const default_max_nesting = 5000

@@ -7,7 +7,7 @@ pub module
 
 import big
 import ./src/notation
-import ./src/sizes { size_of }
+import ./src/definitions/sizes { size_of }
 
 // An array has an integer at every integer index, and no length.
 pub type Sort = integer | boolean | array

@@ -2,10 +2,10 @@
 
 import ../backward { Kind }
 import ../logic { Term, Value, truth }
-import ./arrays { same_items_same_array }
-import ./meaning { Scene, holds, meaning }
-import ./mentions { mentions }
-import ./sizes { size_of }
+import ./definitions/arrays { same_items_same_array }
+import ./definitions/meaning { Scene, holds, meaning }
+import ./definitions/sizes { size_of }
+import ./lemmas/mentions { mentions }
 
 // Which claim a step is to become. The fields are those of a Claim.
 pub data Label { kind: Kind, source: Text, jump: Text? = none }

@@ -2,13 +2,13 @@
 // can be counted exactly.
 
 import ../backward { claims_for }
-import ../bench/shapes
 import ../logic { Term, Value, boolean }
 import ../program { Task }
-import ../src/collect { collect }
-import ../src/flatten { flatten }
-import ../src/pull_back { pull_back }
+import ../bench/shapes
 import ../src/steps { Step }
+import ../src/passes/collect { collect }
+import ../src/passes/flatten { flatten }
+import ../src/passes/pull_back { pull_back }
 import ./live_tasks { LiveTasks }
 import ./verdicts { follows }
 
