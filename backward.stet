@@ -16,11 +16,11 @@ import ./src/definitions/problems {
 }
 import ./src/definitions/runs { Supplies, can_go_wrong, goes_wrong }
 import ./src/definitions/sizes { breakable_loops_in, claim_size, jumps_in, task_parts, task_size }
-import ./src/definitions/textbook { can_break }
+import ./src/definitions/textbook { can_violate }
 import ./src/lemmas/bounds { breaks_are_in_loops, breaks_are_jumps }
 import ./src/lemmas/label_count { labels_are_few }
-import ./src/lemmas/matching { verdicts_are_kept }
-import ./src/lemmas/replay { breaks_are_real }
+import ./src/lemmas/matching { verdicts_agree }
+import ./src/lemmas/replay { violations_are_real }
 import ./src/lemmas/written { unused_is_unwritten }
 import ./src/passes/collect { collect }
 import ./src/passes/flatten { flatten }
@@ -38,8 +38,8 @@ pub const default_max_parts = 10_000_000
 
 // Returns one claim for each assertion and goal, two for each invariant, and one for each condition
 // that's due at each jump, in the order of the program. If they're all true, then no run that
-// starts under the assumptions breaks an assertion, each one that reaches the end or a finish meets
-// the goals, and each one that reaches a fail meets the failure goals.
+// starts under the assumptions violates an assertion, each one that reaches the end or a finish
+// meets the goals, and each one that reaches a fail meets the failure goals.
 //
 // `max_nesting` limits how deep statements nest, and separately how deep a term does, so that a
 // deep task fails instead of overflowing the stack. On a stack of 1 MiB, pass 250. It doesn't limit
@@ -62,12 +62,12 @@ pub fn claims_for(
     }
   }
 
-  // A claim is only false if the textbook's rules can break the condition that its label names.
+  // A claim is only false if the textbook's rules can violate the condition that its label names.
   claim if succeeds {
     every world: World {
       every naming: Naming {
         every one in result {
-          one.is_true(Scene { world, naming }) or can_break(task, label_of(one), world)
+          one.is_true(Scene { world, naming }) or can_violate(task, label_of(one), world)
         }
       }
     }
@@ -81,7 +81,7 @@ pub fn claims_for(
       }
     }
   } by {
-    breaks_are_real(task)
+    violations_are_real(task)
   }
 
   // Simplifying never makes a false claim true, or a true one false.
@@ -137,7 +137,7 @@ pub fn claims_for(
   proof breaks_are_in_loops(task.body)
   simplified = simplify(steps)
   claims = collect(simplified)
-  proof verdicts_are_kept(claims, simplified, steps)
+  proof verdicts_agree(claims, simplified, steps)
   claims
 }
 

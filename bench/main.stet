@@ -81,7 +81,7 @@ fn jump_step(counter: Term, jump: Statement) -> List<Statement> {
 
 fn loop_of(take body: List<Statement>) -> Statement {
   (x, n) = (integer("x"), integer("n"))
-  while_loop("loop", x.less_than(n), [condition("kept", x.at_most(n))], body)
+  while_loop("loop", x.less_than(n), [condition("invariant", x.at_most(n))], body)
 }
 
 fn repeated(block: [Statement], count: Size) -> List<Statement> {

@@ -50,6 +50,6 @@ fn increment(counter: Term) -> Statement { assign("add", counter, counter.plus(n
 
 fn break_if(test: Term) -> Statement { branch("if", test, [break_loop("break")]) }
 
-fn loop_of(test: Term, kept: Term, take body: List<Statement>) -> Statement {
-  while_loop("loop", test, [condition("invariant", kept)], body)
+fn loop_of(test: Term, holds: Term, take body: List<Statement>) -> Statement {
+  while_loop("loop", test, [condition("invariant", holds)], body)
 }

@@ -30,8 +30,8 @@ test "each further branch adds the same amount to a claim" {
   expect grows_linearly([inner])
   expect grows_linearly([branch("4", x.unequal_to(y), [inner, inner], [choose("5", y), inner])])
 
-  kept = condition("6", x.at_most(y))
-  expect grows_linearly([while_loop("7", x.less_than(y), [kept], [inner]), inner])
+  in_order = condition("6", x.at_most(y))
+  expect grows_linearly([while_loop("7", x.less_than(y), [in_order], [inner]), inner])
 }
 
 test "doubling a variable again and again doesn't double the claim" {
@@ -84,7 +84,7 @@ fn repeated(block: [Statement], count: Size) -> List<Statement> {
 
 fn in_loop(take body: List<Statement>) -> List<Statement> {
   (x, n) = (integer("x"), integer("n"))
-  [while_loop("loop", x.less_than(n), [condition("kept", x.at_most(n))], body)]
+  [while_loop("loop", x.less_than(n), [condition("invariant", x.at_most(n))], body)]
 }
 
 // Loops inside one another, each of which begins with a step that breaks.

@@ -93,10 +93,10 @@ test "what jumps cut off still gets its claims, which are true" {
 }
 
 // The test is false from the start, so no run gets to the assertion.
-fn idle_loop_claims(kept: Term) -> List<Claim> {
+fn idle_loop_claims(holds: Term) -> List<Claim> {
   (i, zero) = (integer("i"), number(0))
   turn = [assert("3", truth(false)), assign("4", i, i.plus(number(1)))]
-  idle = while_loop("2", i.less_than(zero), [condition("2", kept)], turn)
+  idle = while_loop("2", i.less_than(zero), [condition("2", holds)], turn)
   claims_for(Task { body: [assign("1", i, zero), idle], goals: [] })
 }
 
@@ -104,11 +104,11 @@ test "what only a loop's test keeps runs from is judged by the invariant" {
   // The search has no negative numbers, so each claim is also tried with a turn that starts at -1.
   i = integer("i")
   negative = Map.of_pairs([(Value { variable: i.as_variable(), version: 2 }, -1)])
-  for (kept, expected) in [
+  for (holds, expected) in [
     (truth(true), [true, false, true]),
     (i.equal_to(number(0)), [true, true, true]),
   ] {
-    expect idle_loop_claims(kept).map(made => follows(made) and not is_false(made, negative))
+    expect idle_loop_claims(holds).map(made => follows(made) and not is_false(made, negative))
       == expected
   }
 }
@@ -243,7 +243,7 @@ fn counting_task(limit: Term) -> Task {
       while_loop(
         "loop",
         x.less_than(limit),
-        [condition("kept", x.at_most(limit))],
+        [condition("invariant", x.at_most(limit))],
         step[..] + step,
       ),
     ],
@@ -269,7 +269,7 @@ test "the name for a path is never one that the task uses" {
 
 test "a claim inside a loop just knows that the breaks before it weren't taken" {
   expect "{claims_for(counting_task(integer("n")))[1]}" == """
-    kept: the invariant holds after each turn
+    invariant: the invariant holds after each turn
       given x@1 <= n@0
       given x@1 < n@0
       given x@1 != y@0

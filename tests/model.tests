@@ -18,18 +18,18 @@ type Model {
   task: Task,
   loops: Loops,
   start: Map<Value, Int>,
-  broken: Set<Place> = Set(),
+  violated: Set<Place> = Set(),
   around: List<Turn> = [],
 }
 
 // A turn of a loop that's under way, and the states that have jumped to that loop so far.
 type Turn { invariants: List<Condition>, continued: List<State> = [], left: List<State> = [] }
 
-fn broken_in(task: Task, start: State, loops: Loops) -> Set<Place> {
+fn violated_in(task: Task, start: State, loops: Loops) -> Set<Place> {
   var model = Model { task, loops, start: start_values(start) }
-  ends = model.run(task.body, model.keep_all(task.assumptions, [start]))
+  ends = model.run(task.body, model.meeting_all(task.assumptions, [start]))
   model.check_all(:goal, none, task.goals, ends)
-  model.broken
+  model.violated
 }
 
 fn Model.run(edit self, block: [Statement], take states: List<State>) -> List<State> {
@@ -42,18 +42,18 @@ fn Model.step(edit self, statement: Statement, states: [State]) -> List<State> {
     :assign(variable, term) =>
       states.map(state => changed(state, variable, evaluate(term, state, @start)))
     :choose(variable) => with_any_value(states, variable)
-    :assume(test) => @keep(test, true, states)
+    :assume(test) => @where_test_is(test, true, states)
     :assert(test) => {
       @check((:assertion, statement.source, none), test, states)
-      @keep(test, true, states)
+      @where_test_is(test, true, states)
     }
-    :branch(test, then, otherwise) =>
-      @run(then, @keep(test, true, states)) + @run(otherwise, @keep(test, false, states))
+    :branch(test, then, otherwise) => @run(then, @where_test_is(test, true, states))
+      + @run(otherwise, @where_test_is(test, false, states))
     :while_loop(test, invariants, body) => {
       var heads = copy states, left = List<State>()
       match @loops {
         :really_run => loop {
-          (ends, turn) = @take_turn(invariants, body, @keep(test, true, heads))
+          (ends, turn) = @take_turn(invariants, body, @where_test_is(test, true, heads))
           left = turn.left
           more = distinct(heads + ends + turn.continued)
           if more.size == heads.size { break }
@@ -63,14 +63,14 @@ fn Model.step(edit self, statement: Statement, states: [State]) -> List<State> {
           @check_all(:invariant_on_entry, none, invariants, states)
           forgotten = if @loops is :by_invariant { changed_by(body) } else { written_in(body) }
           for variable in forgotten { heads = with_any_value(heads, variable) }
-          heads = @keep_all(invariants, heads)
-          (ends, turn) = @take_turn(invariants, body, @keep(test, true, heads))
+          heads = @meeting_all(invariants, heads)
+          (ends, turn) = @take_turn(invariants, body, @where_test_is(test, true, heads))
           left = turn.left
           @check_all(:invariant_preserved, none, invariants, ends)
         }
       }
 
-      @keep(test, false, heads) + left
+      @where_test_is(test, false, heads) + left
     }
     :jump(jump) => {
       match jump {
@@ -103,16 +103,16 @@ fn Model.take_turn(
   (ends, @around.pop() else never)
 }
 
-fn Model.keep(self, test: Term, wanted: Bool, states: [State]) -> List<State> {
+fn Model.where_test_is(self, test: Term, wanted: Bool, states: [State]) -> List<State> {
   states.filter(state => evaluate(test, state, @start) == Int(wanted))
 }
 
-fn Model.keep_all(self, conditions: [Condition], states: [State]) -> List<State> {
+fn Model.meeting_all(self, conditions: [Condition], states: [State]) -> List<State> {
   states.filter(state => conditions.all(each_one => evaluate(each_one.term, state, @start) == 1))
 }
 
 fn Model.check(edit self, place: Place, test: Term, states: [State]) {
-  if not @keep(test, false, states).is_empty() { @broken.add(place) }
+  if not @where_test_is(test, false, states).is_empty() { @violated.add(place) }
 }
 
 fn Model.check_all(edit self, kind: Kind, jump: Text?, conditions: [Condition], states: [State]) {
@@ -165,13 +165,13 @@ fn false_claims(task: Task, start: State) -> Set<Place> {
 
 const tasks_per_seed = 10
 
-test "if every claim is true, no real run breaks an assertion or misses a goal" (seed: u64) {
+test "if every claim is true, no real run violates an assertion or misses a goal" (seed: u64) {
   var generator = Generator(seed)
   has_jumps = each(false, true)
   for _ in 0..tasks_per_seed {
     (task, start) = (generator.task(has_jumps), generator.state())
     if false_claims(task, start).is_empty() {
-      expect broken_in(task, start, :really_run).is_empty()
+      expect violated_in(task, start, :really_run).is_empty()
     }
   }
 }
@@ -181,7 +181,7 @@ test "a claim is false exactly when the textbook's rules say so" (seed: u64) {
   has_jumps = each(false, true)
   for _ in 0..tasks_per_seed {
     (task, start) = (generator.task(has_jumps), generator.state())
-    expect false_claims(task, start) == broken_in(task, start, :by_invariant)
+    expect false_claims(task, start) == violated_in(task, start, :by_invariant)
   }
 }
 
@@ -190,8 +190,8 @@ test "a loop remembers just what the textbook's rules do, and no real run disagr
   for _ in 0..tasks_per_seed {
     (task, start) = (generator.remembering_task(), generator.state())
     found = false_claims(task, start)
-    expect found == broken_in(task, start, :by_invariant)
-    expect not found.is_empty() or broken_in(task, start, :really_run).is_empty()
+    expect found == violated_in(task, start, :by_invariant)
+    expect not found.is_empty() or violated_in(task, start, :really_run).is_empty()
   }
 }
 
@@ -200,7 +200,7 @@ test "a claim that was true when loops forgot all that they write is still true"
   for at in 0..tasks_per_seed {
     task = if at % 2 == 0 { generator.remembering_task() } else { generator.task(has_jumps: true) }
     start = generator.state()
-    expect broken_in(task, start, :by_older_rule).has_all(false_claims(task, start))
+    expect violated_in(task, start, :by_older_rule).has_all(false_claims(task, start))
   }
 }
 

@@ -15,9 +15,9 @@ fn task_of(take body: List<Statement>, goals: [Term]) -> Task {
 fn verdicts(task: Task) -> List<Bool> { claims_for(task).map(made => follows(made, integers: 3)) }
 
 // Runs while the counter is less than n, and ends each turn by adding 1 to it.
-fn counting_loop(body: [Statement], counter: Str = "i", kept: Term? = none) -> Statement {
+fn counting_loop(body: [Statement], counter: Str = "i", holds: Term? = none) -> Statement {
   i = integer(counter)
-  invariants = [condition("invariant", kept else truth(true))]
+  invariants = [condition("invariant", holds else truth(true))]
   turn = body + [assign("next", i, i.plus(number(1)))]
   while_loop("loop", i.less_than(integer("n")), invariants, turn)
 }
@@ -95,7 +95,7 @@ test "a variable that's also written elsewhere still needs an invariant" {
   ]
 
   expect verdicts(task_of([set("x", 0), counting_loop(turn)], [is_small])) == [true, true, false]
-  expect verdicts(task_of([set("x", 0), counting_loop(turn, kept: is_small)], [is_small]))
+  expect verdicts(task_of([set("x", 0), counting_loop(turn, holds: is_small)], [is_small]))
     == [true, true, true]
 }
 

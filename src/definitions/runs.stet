@@ -9,20 +9,20 @@ pub spec data Machine { state: State, inputs: List<Datum> }
 
 // A block has finished if the run passed its end. A run is abandoned at a false assumption, or if
 // its inputs or its fuel run out.
-pub spec type Ending = finished(Machine) | jumped(Jump, Machine) | broke_assertion | abandoned
+pub spec type Ending = finished(Machine) | jumped(Jump, Machine) | violated_assertion | abandoned
 
 // Any run that ends is the run for some inputs and some amount of fuel.
 pub spec data Supplies { inputs: List<Datum>, fuel: Int }
 
-// True if the run starts under the assumptions, and then breaks an assertion or misses a goal or a
-// failure goal.
+// True if the run starts under the assumptions, and then violates an assertion or misses a goal or
+// a failure goal.
 pub spec fn goes_wrong(task: Task, world: World, supplies: Supplies) -> Bool {
   start = Machine { state: world.start, inputs: supplies.inputs }
   all_hold(task.assumptions, world, start) and match run(task.body, world, start, supplies.fuel) {
     :finished(end) | :jumped(:finish_run, end) => not all_hold(task.goals, world, end)
     :jumped(:fail_run, end) => not all_hold(task.failure_goals, world, end)
     :jumped(:break_loop(_) | :continue_loop(_), _) => true  // It names a loop that isn't there.
-    :broke_assertion => true
+    :violated_assertion => true
     :abandoned => false
   }
 }
@@ -54,7 +54,7 @@ pub spec fn run_one(statement: Statement, world: World, machine: Machine, fuel: 
     :assert(test) => if is_true(test, world, machine) {
       :finished(machine)
     } else {
-      :broke_assertion
+      :violated_assertion
     }
     :branch(test, then, otherwise) => if is_true(test, world, machine) {
       run(then, world, machine, fuel - 1)
@@ -69,7 +69,7 @@ pub spec fn run_one(statement: Statement, world: World, machine: Machine, fuel: 
           run_one(statement, world, next, fuel - 1)
         :jumped(:break_loop(1), next) => :finished(next)
         :jumped(jump, next) => :jumped(outside_loop(jump), next)
-        :broke_assertion | :abandoned => ending
+        :violated_assertion | :abandoned => ending
       }
     }
     :jump(jump) => :jumped(jump, machine)

@@ -1,5 +1,5 @@
-// What it means for a task to break a condition by the textbook's rules. That's a run in which each
-// loop is replaced by its invariants.
+// What it means for a task to violate a condition by the textbook's rules. That's a run in which
+// each loop is replaced by its invariants.
 
 import ../../backward { Kind }
 import ../../logic { Variable }
@@ -17,21 +17,21 @@ pub spec type Choices = none_left | next(Choice, Choices)
 
 // A walk looks for a false condition with one label. It's abandoned if it can't go on. A jump
 // carries its source to the place where it lands, whose conditions are checked there.
-pub spec type Verdict = passed(State) | jumped(Jump, Text, State) | broken | abandoned
+pub spec type Verdict = passed(State) | jumped(Jump, Text, State) | violated | abandoned
 
-pub spec fn can_break(task: Task, label: Label, world: World) -> Bool {
-  any choices: Choices { breaks(task, label, world, choices) }
+pub spec fn can_violate(task: Task, label: Label, world: World) -> Bool {
+  any choices: Choices { violates(task, label, world, choices) }
 }
 
-pub spec fn breaks(task: Task, label: Label, world: World, choices: Choices) -> Bool {
+pub spec fn violates(task: Task, label: Label, world: World, choices: Choices) -> Bool {
   are_met(task.assumptions, world, world.start)
     and match walk(task.body, label, world, world.start, choices) {
-      :passed(end) => is_broken(:goal, none, task.goals, label, world, end)
+      :passed(end) => is_violated(:goal, none, task.goals, label, world, end)
       :jumped(:finish_run, source, end) =>
-        is_broken(:goal_on_finishing, source, task.goals, label, world, end)
+        is_violated(:goal_on_finishing, source, task.goals, label, world, end)
       :jumped(:fail_run, source, end) =>
-        is_broken(:failure_goal, source, task.failure_goals, label, world, end)
-      :broken => true
+        is_violated(:failure_goal, source, task.failure_goals, label, world, end)
+      :violated => true
       :jumped(:break_loop(_) | :continue_loop(_), _, _) | :abandoned => false
     }
 }
@@ -65,7 +65,7 @@ pub spec fn walk_one(
     :assert(test) => {
       if holds(test, scene) { return :passed(state) }
       if label == Label { kind: :assertion, source: statement.source } {
-        :broken
+        :violated
       } else {
         :abandoned
       }
@@ -77,7 +77,10 @@ pub spec fn walk_one(
     }
     // From any state that the invariants allow, the loop either exits or takes one last turn.
     :while_loop(test, invariants, body) => {
-      if is_broken(:invariant_on_entry, none, invariants, label, world, state) { return :broken }
+      if is_violated(:invariant_on_entry, none, invariants, label, world, state) {
+        return :violated
+      }
+
       if not may_change(body, state, picked) or not are_met(invariants, world, picked) {
         return :abandoned
       }
@@ -97,13 +100,14 @@ pub spec fn after_turn(
   world: World,
 ) -> Verdict {
   match verdict {
-    :passed(end) if is_broken(:invariant_preserved, none, invariants, label, world, end) => :broken
+    :passed(end) if is_violated(:invariant_preserved, none, invariants, label, world, end) =>
+      :violated
     :jumped(:continue_loop(1), source, end)
-      if is_broken(:invariant_on_continuing, source, invariants, label, world, end) => :broken
+      if is_violated(:invariant_on_continuing, source, invariants, label, world, end) => :violated
     :passed(_) | :jumped(:continue_loop(1), _, _) => :abandoned
     :jumped(:break_loop(1), _, state) => :passed(state)
     :jumped(jump, source, state) => :jumped(outside_loop(jump), source, state)
-    :broken | :abandoned => verdict
+    :violated | :abandoned => verdict
   }
 }
 
@@ -111,7 +115,7 @@ pub spec fn are_met(conditions: [Condition], world: World, state: State) -> Bool
   every condition in conditions { holds(condition.term, Scene { world, state }) }
 }
 
-pub spec fn is_broken(
+pub spec fn is_violated(
   kind: Kind,
   jump: Text?,
   conditions: [Condition],

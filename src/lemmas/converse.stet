@@ -1,7 +1,7 @@
 // The lemmas that show that `pull_back` asks no more than the textbook's rules do.
 //
 // Take any values for which a step misses. At each point of the task, the versions there pick out a
-// state from those values. A walk through those states breaks the same condition.
+// state from those values. A walk through those states violates the same condition.
 
 import ../../backward { Kind }
 import ../../logic { Term, Variable }
@@ -12,7 +12,7 @@ import ../definitions/meaning { Naming, Scene, State, World, holds }
 import ../definitions/misses { all_pass, any_leaves, any_missed }
 import ../definitions/paths { is_written }
 import ../definitions/textbook {
-  Choice, Choices, Verdict, are_met, breaks, can_break, is_broken, may_change, walk, walk_one,
+  Choice, Choices, Verdict, are_met, can_violate, is_violated, may_change, violates, walk, walk_one,
 }
 import ../passes/context { Context, has_values }
 import ../passes/versions { Versions }
@@ -46,12 +46,12 @@ spec fn Probe.finds(self, steps: [Step], context: Context) -> Bool {
   }
 }
 
-// True if the walk has broken the condition, or will where its jump lands.
-spec fn Probe.has_broken(self, verdict: Verdict, context: Context) -> Bool {
+// True if the walk has violated the condition, or will where its jump lands.
+spec fn Probe.has_violated(self, verdict: Verdict, context: Context) -> Bool {
   match verdict {
-    :broken => true
+    :violated => true
     :jumped(:continue_loop(levels), source, state) => context.has_loop(levels)
-      and is_broken(
+      and is_violated(
         :invariant_on_continuing,
         source,
         context.loops[levels - 1].invariants,
@@ -60,16 +60,16 @@ spec fn Probe.has_broken(self, verdict: Verdict, context: Context) -> Bool {
         state,
       )
     :jumped(:finish_run, source, state) =>
-      is_broken(:goal_on_finishing, source, context.task.goals, @label, @world, state)
+      is_violated(:goal_on_finishing, source, context.task.goals, @label, @world, state)
     :jumped(:fail_run, source, state) =>
-      is_broken(:failure_goal, source, context.task.failure_goals, @label, @world, state)
+      is_violated(:failure_goal, source, context.task.failure_goals, @label, @world, state)
     else => false
   }
 }
 
-// True if the walk broke the condition, or else got where it aimed to with the same values.
+// True if the walk violated the condition, or else got where it aimed to with the same values.
 spec fn Probe.agrees(self, verdict: Verdict, context: Context, after: Versions) -> Bool {
-  @has_broken(verdict, context) or match (@aim, verdict) {
+  @has_violated(verdict, context) or match (@aim, verdict) {
     (:pass, :passed(state)) => after.stand_for(state, @scene(), [])
     (:leave(levels), :jumped(:break_loop(taken), _, state)) => taken == levels
       and context.has_loop(levels)
@@ -139,7 +139,7 @@ pub spec fn gives_outcome(steps: [Step], test: Term, outcome: Bool, versions: Ve
   }
 }
 
-// True if the steps only show, and miss only where one of the conditions is broken.
+// True if the steps only show, and miss only where one of the conditions is violated.
 pub spec fn asks_only(
   steps: [Step],
   kind: Kind,
@@ -149,7 +149,7 @@ pub spec fn asks_only(
 ) -> Bool {
   (every step in steps { step is :show(_, _) }) and every probe: Probe {
     if probe.is_at(versions) and probe.misses(steps) {
-      is_broken(kind, jump, conditions, probe.label, probe.world, probe.state)
+      is_violated(kind, jump, conditions, probe.label, probe.world, probe.state)
     }
   }
 }
@@ -158,7 +158,7 @@ pub spec fn is_fair_to(steps: [Step], task: Task) -> Bool {
   every world: World {
     every label: Label {
       every naming: Naming {
-        if any_missed(steps, label, Scene { world, naming }) { can_break(task, label, world) }
+        if any_missed(steps, label, Scene { world, naming }) { can_violate(task, label, world) }
       }
     }
   }
@@ -446,7 +446,7 @@ pub proof fn loop_is_fair(
       end = Probe { ..probe, state: state_at(parts.after, scene) }
       choice = Choice { picked: end.state, inner: :none_left }
       if probe.misses(entry) {
-        prove probe.walk_one(statement, choice) is :broken
+        prove probe.walk_one(statement, choice) is :violated
       } else if probe.aim is :pass and all_pass(parts.by_test(), scene) {
         finds_join(probe, context, parts.copies, parts.test_is_false)
         prove end.is_at(parts.after) and may_change(body, probe.state, end.state)
@@ -540,7 +540,7 @@ pub proof fn task_is_fair(
   prove every world: World {
     every label: Label {
       every naming: Naming {
-        if any_missed(steps, label, Scene { world, naming }) { can_break(task, label, world) }
+        if any_missed(steps, label, Scene { world, naming }) { can_violate(task, label, world) }
       }
     }
   } by {
@@ -550,7 +550,7 @@ pub proof fn task_is_fair(
     missed_join(body, goals, label, probe.scene())
     prove every choices: Choices {
       if probe.agrees(probe.walk(task.body, choices), context, end) {
-        breaks(task, label, world, choices)
+        violates(task, label, world, choices)
       }
     } by {
       if probe.walk(task.body, choices) is :passed(state) {

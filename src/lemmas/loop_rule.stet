@@ -334,7 +334,7 @@ proof fn remaining_turns(
   }
 }
 
-// A turn that breaks is the last, so its record is kept for what follows the loop.
+// A turn that breaks is the last, so its record carries on into what follows the loop.
 proof fn last_turn(
   record: Record,
   context: Context,

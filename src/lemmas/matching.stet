@@ -28,7 +28,7 @@ spec fn is_missed_after(path: [Step], steps: [Step], label: Label, scene: Scene)
 }
 
 // Claims that match the simplified steps are false just where the original steps can miss.
-pub proof fn verdicts_are_kept(claims: [Claim], simplified: [Step], steps: [Step]) {
+pub proof fn verdicts_agree(claims: [Claim], simplified: [Step], steps: [Step]) {
   require matches(claims, [], simplified),
     every scene: Scene { miss_alike(simplified, steps, scene) }
   claim every world: World {

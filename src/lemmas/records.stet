@@ -45,7 +45,7 @@ pub spec fn Record.moved(self, naming: Naming, versions: Versions) -> Record {
   Record { world: @world, naming, versions }
 }
 
-// True if the ending broke no assertion, and met what's due if it's a jump. If the run goes on,
+// True if the ending violated no assertion, and met what's due if it's a jump. If the run goes on,
 // past the steps or by a break, the record has to be able to follow it through them.
 pub spec fn Record.explains(
   self,
@@ -56,7 +56,7 @@ pub spec fn Record.explains(
 ) -> Bool {
   match ending {
     :abandoned => true
-    :broke_assertion => false
+    :violated_assertion => false
     :finished(machine) => any naming: Naming { @reaches(naming, after, steps, machine.state) }
     :jumped(:break_loop(levels), machine) => context.has_loop(levels) and any naming: Naming {
       @escapes(naming, after, steps, levels, context.loops[levels - 1].exit, machine.state)

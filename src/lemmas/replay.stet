@@ -1,5 +1,5 @@
 // The lemmas that show that without loops, the textbook's walk is a real run. This also checks
-// textbook.stet against runs.stet, since a walk that broke conditions too easily would fail it.
+// textbook.stet against runs.stet, since a walk that violated conditions too easily would fail it.
 
 import ../../program { Statement, Task }
 import ../steps { Label }
@@ -7,20 +7,20 @@ import ../definitions/contents { has_loop }
 import ../definitions/meaning { Datum, Scene, State, World, holds }
 import ../definitions/runs { Ending, Machine, Supplies, can_go_wrong, goes_wrong, run, run_one }
 import ../definitions/sizes { block_size, statement_size }
-import ../definitions/textbook { Choice, Choices, Verdict, breaks, can_break, walk, walk_one }
+import ../definitions/textbook { Choice, Choices, Verdict, can_violate, violates, walk, walk_one }
 
-pub proof fn breaks_are_real(task: Task) {
+pub proof fn violations_are_real(task: Task) {
   require not has_loop(task.body)
   claim every world: World {
     every label: Label {
-      if can_break(task, label, world) { can_go_wrong(task, world) }
+      if can_violate(task, label, world) { can_go_wrong(task, world) }
     }
   }
 
   prove every world: World {
     every label: Label {
       every choices: Choices {
-        if breaks(task, label, world, choices) { can_go_wrong(task, world) }
+        if violates(task, label, world, choices) { can_go_wrong(task, world) }
       }
     }
   } by {
@@ -28,7 +28,7 @@ pub proof fn breaks_are_real(task: Task) {
     fuel = 2 * block_size(task.body) + 1
     supplies = Supplies { inputs: replay.inputs(task.body, choices), fuel }
     block_replays(replay, task.body, choices, fuel)
-    prove if breaks(task, label, world, choices) { goes_wrong(task, world, supplies) }
+    prove if violates(task, label, world, choices) { goes_wrong(task, world, supplies) }
   }
 }
 
@@ -66,7 +66,7 @@ spec fn Replay.ends_alike(self, verdict: Verdict, ending: Ending) -> Bool {
     :passed(state) => ending == :finished(Machine { state, inputs: @later })
     :jumped(jump, _, state) =>
       ending is :jumped(taken, machine) and taken == jump and machine.state == state
-    :broken => ending is :broke_assertion
+    :violated => ending is :violated_assertion
     :abandoned => true
   }
 }

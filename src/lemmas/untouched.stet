@@ -19,7 +19,7 @@ pub spec fn is_due_to(ending: Ending, block: [Statement], start: State) -> Bool 
       and every variable: Variable {
         can_write(block, variable, way_to(ending)) or end.state.get(variable) == start.get(variable)
       }
-    :broke_assertion | :abandoned => true
+    :violated_assertion | :abandoned => true
   }
 }
 
@@ -30,7 +30,7 @@ spec fn is_due_to_one(ending: Ending, statement: Statement, start: State) -> Boo
         can_write_one(statement, variable, way_to(ending))
           or end.state.get(variable) == start.get(variable)
       }
-    :broke_assertion | :abandoned => true
+    :violated_assertion | :abandoned => true
   }
 }
 

@@ -135,9 +135,9 @@ fn claim_at(path: [Step], label: Label, goal: Term, edit pool: Pool) -> Claim {
 
   var needed = Set<Value>()
   add_values(goal, edit needed)
-  spec kept = needed
+  spec in_goal = needed
   known = outcome(path, edit needed)
-  proof if are_fresh(path) { omission.counterexample_restored(known, path, goal, kept) }
+  proof if are_fresh(path) { omission.counterexample_restored(known, path, goal, in_goal) }
   givens = conjuncts(known)
   if givens.has(goal) or givens.has(truth(false)) { return settled }
   Claim { ..settled, givens: givens.map(given => pool.shared(given)), goal }
@@ -211,18 +211,18 @@ fn fact_of(step: Step, edit needed: Set<Value>) -> Term? {
 
       add_values(term, edit needed)
       fact = equation(value, term)
-      proof omission.step_kept(fact, step, old needed)
+      proof omission.step_stated(fact, step, old needed)
       fact
     }
-    // Even a fact about other values is kept, since it may show that no run gets this far.
+    // Even a fact about other values is stated, since it may show that no run gets this far.
     :given(term) => {
       add_values(term, edit needed)
-      proof omission.step_kept(term, step, old needed)
+      proof omission.step_stated(term, step, old needed)
       term
     }
     :show(_, _) | :aside(_) => {
       // These always pass, so there's nothing to say about them.
-      proof omission.step_kept(none, step, needed)
+      proof omission.step_stated(none, step, needed)
       none
     }
     // A whole branch is one fact, which has each arm once.
