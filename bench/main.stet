@@ -1,11 +1,12 @@
 // Times the package on large tasks of several shapes, and prints how large their claims are.
 
 import backward
-import backward/logic { Term, boolean, integer, number }
+import backward/logic { boolean, integer, number }
 import backward/program {
-  Statement, Task, assert, assign, branch, break_loop, condition, finish_run, while_loop,
+  Statement, Task, assert, assign, branch, break_loop, condition, finish_run,
 }
 import backward/smt
+import ./blocks { bounded_loop, jump_step, loop_of, repeated }
 
 fn main() {
   (x, y) = (integer("x"), integer("y"))
@@ -18,7 +19,7 @@ fn main() {
   }))
 
   checked = [step, assert("assert", x.unequal_to(y))]
-  measure("2,000 branches, each with an assertion", List.filled(2000, checked).flat_map(b => b))
+  measure("2,000 branches, each with an assertion", repeated(checked, 2000))
 
   var chain = assign("last", x, y)
   for i in 1..999 {
@@ -28,9 +29,7 @@ fn main() {
   measure("999 nested branches, each with its own variable", [chain])
 
   var nest = step
-  for _ in 1..999 {
-    nest = while_loop("loop", x.less_than(y), [condition("i", x.at_most(y))], [nest])
-  }
+  for _ in 1..999 { nest = loop_of(x.less_than(y), [nest], holds: x.at_most(y)) }
 
   measure("998 nested loops", [nest])
   measure_jumps()
@@ -38,19 +37,18 @@ fn main() {
 }
 
 fn measure_jumps() {
-  x = integer("x")
-  breaking = jump_step(x, break_loop("break"))
-  measure("300 loops in a row, each with a break", List.filled(300, loop_of(breaking)))
-  measure("1,000 breaks in one loop", [loop_of(repeated(breaking, 1000))])
-  measure("100,000 breaks in one loop", [loop_of(repeated(breaking, 100_000))])
-  measure("1,000 finishes", repeated(jump_step(x, finish_run("finish")), 1000))
+  breaking = jump_step(break_loop("break"))
+  measure("300 loops in a row, each with a break", List.filled(300, bounded_loop(breaking)))
+  measure("1,000 breaks in one loop", [bounded_loop(repeated(breaking, 1000))])
+  measure("100,000 breaks in one loop", [bounded_loop(repeated(breaking, 100_000))])
+  measure("1,000 finishes", repeated(jump_step(finish_run("finish")), 1000))
 
-  own = List.filled_by(1000, i => jump_step(integer("v{i}"), break_loop("break")))
-  measure("1,000 breaks, each with its own variable", [loop_of(own.flat_map(step => step))])
+  own = List.filled_by(1000, i => jump_step(break_loop("break"), counter: "v{i}"))
+  measure("1,000 breaks, each with its own variable", [bounded_loop(own.flat_map(step => step))])
 
   for depth in [30, 500] {
     var body = List<Statement>()
-    for _ in 0..depth { body = [loop_of(body + breaking)] }
+    for _ in 0..depth { body = [bounded_loop(body + breaking)] }
     measure("{depth} nested loops, each with a break", body)
   }
 }
@@ -62,30 +60,14 @@ fn measure_ways_out() {
     branch("if", x.equal_to(number(i)), [set, break_loop("break")])
   })
 
-  measure("1,000 breaks that each set a code", [loop_of(coded)])
+  measure("1,000 breaks that each set a code", [bounded_loop(coded)])
 
   for count in [1, 100] {
     writes = List.filled_by(count, i => assign("set", integer("v{i}"), x))
     var body: List<Statement> = [branch("if", boolean("p"), writes + [finish_run("finish")])]
-    for _ in 0..500 { body = [loop_of(body)] }
+    for _ in 0..500 { body = [bounded_loop(body)] }
     measure("500 nested loops that keep {count.with_noun("variable", "variables")}", body)
   }
-}
-
-fn jump_step(counter: Term, jump: Statement) -> List<Statement> {
-  [
-    branch("if", counter.equal_to(integer("y")), [jump]),
-    assign("add", counter, counter.plus(number(1))),
-  ]
-}
-
-fn loop_of(take body: List<Statement>) -> Statement {
-  (x, n) = (integer("x"), integer("n"))
-  while_loop("loop", x.less_than(n), [condition("invariant", x.at_most(n))], body)
-}
-
-fn repeated(block: [Statement], count: Size) -> List<Statement> {
-  List.filled(count, copy block).flat_map(each_one => each_one)
 }
 
 fn measure(title: Str, take body: List<Statement>) {

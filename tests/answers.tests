@@ -1,19 +1,12 @@
 // Exact answers for tasks where several rules meet. A change to the passes mustn't move them.
 
 import ../backward { Claim, claims_for }
+import ../bench/blocks { increment, jump_step, loop_of, repeated, set }
 import ../logic { Term, boolean, call, for_all, integer, number, truth }
 import ../program {
   Statement, Task, assert, assign, branch, break_loop, choose, condition, while_loop,
 }
 import ./verdicts { follows }
-
-fn looping(test: Term, take body: List<Statement>, holds: Term? = none) -> Statement {
-  while_loop("loop", test, [condition("invariant", holds else truth(true))], body)
-}
-
-fn increment(name: Str) -> Statement { assign("add", integer(name), integer(name).plus(number(1))) }
-
-fn set(name: Str, n: Int) -> Statement { assign("set", integer(name), number(n)) }
 
 fn claims_of(take body: List<Statement>, goal: Term) -> List<Claim> {
   claims_for(Task { body, goals: [condition("goal", goal)] })
@@ -23,8 +16,8 @@ fn settled(claims: [Claim]) -> List<Bool> { claims.map(made => made.is_settled()
 
 test "a break of two levels hands over only what's written further on" {
   inner =
-    looping(boolean("q"), [branch("if", boolean("r"), [break_loop("out", 2)]), increment("y")])
-  outer = looping(boolean("p"), [increment("x"), inner, increment("z")])
+    loop_of(boolean("q"), [branch("if", boolean("r"), [break_loop("out", 2)]), increment("y")])
+  outer = loop_of(boolean("p"), [increment("x"), inner, increment("z")])
   claims = claims_of([outer], integer("x").at_most(integer("y").plus(integer("z"))))
   expect settled(claims) == [true, true, true, true, false]
   expect "{claims[4]}" == """
@@ -39,12 +32,12 @@ test "an inner loop keeps a variable that the outer one changes" {
   x = integer("x")
   turn = [
     set("x", 0),
-    looping(boolean("q"), [branch("if", boolean("r"), [set("x", 1), break_loop("out")])]),
+    loop_of(boolean("q"), [branch("if", boolean("r"), [set("x", 1), break_loop("out")])]),
     assert("first", x.at_most(number(1))),
     assert("second", x.equal_to(number(0))),
   ]
 
-  claims = claims_for(Task { body: [looping(boolean("p"), turn)], goals: [] })
+  claims = claims_for(Task { body: [loop_of(boolean("p"), turn)], goals: [] })
   expect claims.map(made => follows(made)) == [true, true, true, true, false, true]
   expect "{claims[3]}" == """
     first: the assertion holds
@@ -57,9 +50,9 @@ test "an inner loop keeps a variable that the outer one changes" {
 test "the name for a path avoids even a bound variable of a failure goal that's never due" {
   (x, n, reached) = (integer("x"), integer("n"), integer("reached"))
   limit = n.plus(number(1))
-  step = [branch("if", x.equal_to(integer("y")), [break_loop("out")]), increment("x")]
+  turn = repeated(jump_step(break_loop("out")), 2)
   task = Task {
-    body: [looping(x.less_than(limit), step[..] + step, holds: x.at_most(limit))],
+    body: [loop_of(x.less_than(limit), turn, holds: x.at_most(limit))],
     goals: [condition("goal", x.at_most(n))],
     failure_goals: [condition("clean", for_all(reached, reached.at_least(x)))],
   }
@@ -83,7 +76,7 @@ test "a conflict in a failure goal is reported before a loop without an invarian
 
 test "an invariant that's false on entry is still a given for the other claims" {
   x = integer("x")
-  counting = looping(integer("i").less_than(integer("n")), [increment("i")], x.equal_to(number(1)))
+  counting = loop_of(integer("i").less_than(integer("n")), [increment("i")], x.equal_to(number(1)))
   claims = claims_of([set("x", 0), counting], x.equal_to(number(5)))
   expect "{claims[0]}" == "invariant: the invariant holds when the loop starts\n  show false"
   expect settled(claims) == [false, true, true]
@@ -104,7 +97,7 @@ test "two calls give the same value, but two choices needn't" {
 }
 
 test "a loop whose test is true still counts as able to end by its test" {
-  endless = looping(truth(true), [branch("if", boolean("q"), [break_loop("out", 2)])])
+  endless = loop_of(truth(true), [branch("if", boolean("q"), [break_loop("out", 2)])])
   turn = [
     branch("if", boolean("p"), [set("x", 1), endless]),
     assert("zero", integer("x").equal_to(number(0))),
@@ -112,7 +105,7 @@ test "a loop whose test is true still counts as able to end by its test" {
   ]
 
   claims =
-    claims_of([set("x", 0), looping(integer("i").less_than(integer("n")), turn)], truth(true))
+    claims_of([set("x", 0), loop_of(integer("i").less_than(integer("n")), turn)], truth(true))
   expect settled(claims) == [true, true, true, false, true, true]
   expect claims[3].source == "zero" and not follows(claims[3])
 }
@@ -126,6 +119,6 @@ test "the variables that a loop keeps are restated in a fixed order" {
     choose("choose", integer("a")),
   ]
 
-  text = "{claims_of([looping(boolean("p"), turn)], boolean("q"))[2]}"
+  text = "{claims_of([loop_of(boolean("p"), turn)], boolean("q"))[2]}"
   expect text.contains("(c@2 == c@0 and d@2 == d@0 and b@2 == b@0 and e@2 == e@0 and not p@0)")
 }

@@ -1,7 +1,6 @@
 // What the passes build on the way to the claims. Time and memory follow that, and unlike them it
 // can be counted exactly.
 
-import ../backward { claims_for }
 import ../logic { Term, Value, boolean }
 import ../program { Task }
 import ../bench/shapes
@@ -9,10 +8,9 @@ import ../src/steps { Step }
 import ../src/passes/collect { collect }
 import ../src/passes/flatten { flatten }
 import ../src/passes/pull_back { pull_back }
+import ./linear { is_linear }
 import ./live_tasks { LiveTasks }
-import ./verdicts { follows }
-
-fn verdicts(task: Task) -> List<Bool> { claims_for(task).map(made => follows(made, integers: 3)) }
+import ./verdicts { verdicts }
 
 fn flattened(task: Task) -> List<Step> {
   flatten(pull_back(task), boolean("reached").as_variable())
@@ -28,17 +26,12 @@ fn parts_in(steps: [Step]) -> Int {
   })
 }
 
-fn is_linear(parts_of: fn(Size) -> Int) -> Bool {
-  [first, second, third] = [8, 16, 24].map(count => parts_of(count)) else never
-  first < second and third - second == second - first
-}
-
 test "variables that are set on the way out of nested loops get the right claims" {
   expect verdicts(shapes.ways_out(loops: 2, variables: 1)) == [true, true, true, true, true, false]
 }
 
 test "each further loop that they're set on the way out of adds the same work" {
-  expect is_linear(loops => parts_in(flattened(shapes.ways_out(loops, variables: 5))))
+  expect is_linear(8, loops => parts_in(flattened(shapes.ways_out(loops, variables: 5))))
 }
 
 test "a loop that writes many variables before its breaks gets the right claims" {
@@ -46,7 +39,7 @@ test "a loop that writes many variables before its breaks gets the right claims"
 }
 
 test "each further variable and break after it add the same work" {
-  expect is_linear(count => parts_in(pull_back(shapes.wide_loop(count))))
+  expect is_linear(8, count => parts_in(pull_back(shapes.wide_loop(count))))
 }
 
 test "nested loops that each have a counter and a break get the right claims" {
@@ -54,7 +47,7 @@ test "nested loops that each have a counter and a break get the right claims" {
 }
 
 test "a loop that comes after the last break isn't traced again" {
-  expect is_linear(loops => names_in(flattened(shapes.counters(loops))).size)
+  expect is_linear(8, loops => names_in(flattened(shapes.counters(loops))).size)
 }
 
 // The names that the facts about how loops ended are made of.

@@ -1,42 +1,41 @@
 // The programs that make the textbook's rules blow up, and the deepest that's accepted.
 
 import ../backward { Claim, claims_for, default_max_nesting }
+import ../bench/blocks { bounded_loop, jump_step, loop_of, repeated }
 import ../logic { Term, boolean, if_else, integer, number }
 import ../program {
   Statement, Task, assign, branch, break_loop, choose, condition, continue_loop, fail_run,
-  finish_run, while_loop,
+  finish_run,
 }
 import ../smt
+import ./linear { is_linear }
 
 fn claims_of(take body: List<Statement>) -> List<Claim> {
   claims_for(Task { body, goals: [condition("goal", integer("x").at_least(integer("y")))] })
 }
 
-// The size of the goal's claim after `count` copies of a block.
-fn size_after(block: [Statement], count: Size) -> Int {
-  last = claims_of(List.filled(count, copy block).flat_map(each_one => each_one)).last() else never
-  last.goal.size() + last.givens.sum(given => given.size())
-}
+fn size_of(made: Claim) -> Int { made.goal.size() + made.givens.sum(given => given.size()) }
 
-fn grows_linearly(block: [Statement]) -> Bool {
-  (first, second, third) = (size_after(block, 120), size_after(block, 240), size_after(block, 360))
-  first < second and third - second == second - first
+fn goal_claim(take body: List<Statement>) -> Int { size_of(claims_of(body).last() else never) }
+
+fn largest_claim(take body: List<Statement>) -> Int {
+  claims_of(body).map(made => size_of(made)).max() else never
 }
 
 test "each further branch adds the same amount to a claim" {
   (x, y) = (integer("x"), integer("y"))
   (grow_x, grow_y) = (assign("2", x, x.plus(y)), assign("3", y, y.times(x)))
   inner = branch("1", x.less_than(y), [grow_x], [grow_y])
-  expect grows_linearly([inner])
-  expect grows_linearly([branch("4", x.unequal_to(y), [inner, inner], [choose("5", y), inner])])
-
-  in_order = condition("6", x.at_most(y))
-  expect grows_linearly([while_loop("7", x.less_than(y), [in_order], [inner]), inner])
+  outer = branch("4", x.unequal_to(y), [inner, inner], [choose("5", y), inner])
+  looping = loop_of(x.less_than(y), [inner], holds: x.at_most(y))
+  expect is_linear(120, count => goal_claim(repeated([inner], count)))
+  expect is_linear(120, count => goal_claim(repeated([outer], count)))
+  expect is_linear(120, count => goal_claim(repeated([looping, inner], count)))
 }
 
 test "doubling a variable again and again doesn't double the claim" {
   x = integer("x")
-  expect grows_linearly([assign("1", x, x.plus(x))])
+  expect is_linear(120, count => goal_claim(repeated([assign("1", x, x.plus(x))], count)))
 }
 
 test "squaring a constant again and again doesn't double its digits" {
@@ -72,25 +71,10 @@ test "the deepest statement can hold the deepest term" {
   expect smt.script(claims).count("(ite ") == default_max_nesting - 1
 }
 
-// If x is y, jumps, and otherwise adds 1 to x.
-fn jump_step(jump: Statement) -> List<Statement> {
-  x = integer("x")
-  [branch("if", x.equal_to(integer("y")), [jump]), assign("add", x, x.plus(number(1)))]
-}
-
-fn repeated(block: [Statement], count: Size) -> List<Statement> {
-  List.filled(count, copy block).flat_map(each_one => each_one)
-}
-
-fn in_loop(take body: List<Statement>) -> List<Statement> {
-  (x, n) = (integer("x"), integer("n"))
-  [while_loop("loop", x.less_than(n), [condition("invariant", x.at_most(n))], body)]
-}
-
 // Loops inside one another, each of which begins with a step that breaks.
 fn nested_breaks(count: Size) -> List<Statement> {
   var body = List<Statement>()
-  for _ in 0..count { body = in_loop(jump_step(break_loop("break")) + body) }
+  for _ in 0..count { body = [bounded_loop(jump_step(break_loop("break")) + body)] }
   body
 }
 
@@ -99,46 +83,36 @@ fn nested_breaks(count: Size) -> List<Statement> {
 fn crossing_breaks(count: Size) -> List<Statement> {
   var body = List<Statement>()
   for levels in 1..=count { body.append(jump_step(break_loop("far", levels))) }
-  for _ in 0..count { body = in_loop(body + jump_step(break_loop("near"))) }
+  for _ in 0..count { body = [bounded_loop(body + jump_step(break_loop("near")))] }
   body
-}
-
-fn largest_claim(take body: List<Statement>) -> Int {
-  sizes = claims_of(body).map(made => made.goal.size() + made.givens.sum(given => given.size()))
-  sizes.max() else never
-}
-
-fn is_linear(body_of: fn(Size) -> List<Statement>) -> Bool {
-  [first, second, third] = [24, 48, 72].map(count => largest_claim(body_of(count))) else never
-  first < second and third - second == second - first
 }
 
 test "hundreds of jumps get their claims" {
   step = jump_step(break_loop("break"))
-  expect claims_of(repeated(in_loop(step), 300)).size == 601
-  expect claims_of(in_loop(repeated(step, 1000))).size == 3
+  expect claims_of(repeated([bounded_loop(step)], 300)).size == 601
+  expect claims_of([bounded_loop(repeated(step, 1000))]).size == 3
   expect claims_of(nested_breaks(30)).size == 61
   expect claims_of(repeated(jump_step(finish_run("finish")), 1000)).size == 1001
 }
 
 test "each further jump in a row adds the same amount to the largest claim" {
   step = jump_step(each(break_loop("1"), continue_loop("2"), finish_run("3"), fail_run("4")))
-  expect is_linear(count => in_loop(repeated(step, count)))
-  expect is_linear(count => repeated(in_loop(step), count))
+  expect is_linear(24, count => largest_claim([bounded_loop(repeated(step, count))]))
+  expect is_linear(24, count => largest_claim(repeated([bounded_loop(step)], count)))
 }
 
 test "each further level of breaks adds the same amount to the largest claim" {
-  expect is_linear(count => nested_breaks(count))
-  expect is_linear(count => crossing_breaks(count))
+  expect is_linear(24, count => largest_claim(nested_breaks(count)))
+  expect is_linear(24, count => largest_claim(crossing_breaks(count)))
 
   // Here each break is one branch deeper than the last.
-  expect is_linear(count => {
+  expect is_linear(24, count => {
     var body = List<Statement>()
     for _ in 0..count {
       body = [branch("if", boolean("p"), body), branch("if", boolean("q"), [break_loop("break")])]
     }
 
-    in_loop(body)
+    largest_claim([bounded_loop(body)])
   })
 }
 
@@ -150,24 +124,24 @@ fn coded_jump(code: Str, jump: Statement) -> List<Statement> {
 
 test "each further write on the way out adds the same amount to the largest claim" {
   step = coded_jump("code", each(break_loop("1"), fail_run("2"))) + jump_step(continue_loop("3"))
-  expect is_linear(count => in_loop(repeated(step, count)))
-  expect is_linear(count => repeated(in_loop(step), count))
-  expect is_linear(count => {
+  expect is_linear(24, count => largest_claim([bounded_loop(repeated(step, count))]))
+  expect is_linear(24, count => largest_claim(repeated([bounded_loop(step)], count)))
+  expect is_linear(24, count => {
     var body = List<Statement>()
-    for _ in 0..count { body = in_loop(step + body) }
-    body
+    for _ in 0..count { body = [bounded_loop(step + body)] }
+    largest_claim(body)
   })
 }
 
 // This many loops inside one another, where the innermost writes as many variables and then jumps.
 fn all_keeping(count: Size, jump: Statement) -> List<Statement> {
   var body = List.filled_by(count, at => choose("set", integer("v{at}"))) + [jump]
-  for _ in 0..count { body = in_loop(body) }
+  for _ in 0..count { body = [bounded_loop(body)] }
   body
 }
 
 test "loops that all keep many variables don't make a claim grow with both numbers" {
-  expect is_linear(count => all_keeping(count, break_loop("out", count)))
+  expect is_linear(24, count => largest_claim(all_keeping(count, break_loop("out", count))))
 
   // With no break, their old values are written in place, and add nothing.
   out = fail_run("out")
@@ -178,7 +152,7 @@ test "a loop can write a variable on its way out of a thousand others" {
   set_time_limit(120s)
   depth = 1000
   var body = coded_jump("code", fail_run("fail"))
-  for _ in 2..depth { body = in_loop(body) + [finish_run("finish")] }
+  for _ in 2..depth { body = [bounded_loop(body), finish_run("finish")] }
 
   code = integer("code")
   goals = [condition("same", code.equal_to(code.at_start()))]
@@ -195,7 +169,8 @@ fn depth_of(term: Term) -> Int {
 
 test "jumps in a row aren't nesting, in the task or in its claims" {
   set_time_limit(120s)
-  body = in_loop(repeated(jump_step(each(break_loop("1"), fail_run("2"))), 2 * default_max_nesting))
+  step = jump_step(each(break_loop("1"), fail_run("2")))
+  body = [bounded_loop(repeated(step, 2 * default_max_nesting))]
   goals = [condition("goal", integer("x").at_least(integer("y")))]
   for made in claims_for(Task { body, goals }, max_nesting: 3) {
     expect made.givens.all(given => depth_of(given) < 10)
@@ -214,7 +189,7 @@ test "the deepest statement can hold the deepest term, on the way to a break" {
     statement = branch("if", boolean("p{level}"), [then], [statement])
   }
 
-  after_loop = claims_of(in_loop([statement, break_loop("last")]))[2]
+  after_loop = claims_of([bounded_loop([statement, break_loop("last")])])[2]
   expect "{after_loop}".count(" * ") == default_max_nesting - 1
   expect smt.query(after_loop).count("(* ") == default_max_nesting - 1
 }

@@ -1,17 +1,14 @@
 // Tasks that leave early, with the verdict that each of their claims should get.
 
 import ../backward { Claim, claims_for }
+import ../bench/blocks { jump_step, loop_of, repeated, set }
 import ../logic { Term, Value, all_of, any_of, array, for_all, integer, number, truth }
 import ../program {
   Statement, Task, assert, assign, branch, break_loop, choose, condition, continue_loop, fail_run,
   finish_run, while_loop,
 }
 import ../smt
-import ./verdicts { follows, is_false }
-
-fn verdicts(task: Task) -> List<(Text, Bool)> {
-  claims_for(task).map(made => (made.label(), follows(made)))
-}
+import ./verdicts { follows, is_false, labeled_verdicts }
 
 // Takes a lock, and may fail or finish before it releases it.
 fn locking_task(before_each_jump: [Statement]) -> Task {
@@ -30,18 +27,18 @@ fn locking_task(before_each_jump: [Statement]) -> Task {
 }
 
 test "each way out of a task gets its own claim" {
-  expect verdicts(locking_task([])) == [
+  expect labeled_verdicts(locking_task([])) == [
     ("clean: the failure goal holds on failing at line 3", false),
     ("done: the goal holds on finishing at line 4", false),
     ("done: the goal holds at the end", true),
   ]
 
   released = locking_task([assign("release", integer("lock"), number(0))])
-  expect verdicts(released).map(verdict => verdict.1) == [true, true, true]
+  expect labeled_verdicts(released).map(verdict => verdict.1) == [true, true, true]
 }
 
 test "without failure goals, a fail asks nothing" {
-  expect verdicts(Task { ..locking_task([]), failure_goals: [] }) == [
+  expect labeled_verdicts(Task { ..locking_task([]), failure_goals: [] }) == [
     ("done: the goal holds on finishing at line 4", false),
     ("done: the goal holds at the end", true),
   ]
@@ -55,7 +52,7 @@ test "without failure goals, a script may fail while it holds a lock" {
     assign("3", lock, number(0)),
   ]
 
-  expect verdicts(Task { body, goals: [condition("done", lock.equal_to(number(0)))] })
+  expect labeled_verdicts(Task { body, goals: [condition("done", lock.equal_to(number(0)))] })
     == [("done: the goal holds at the end", true)]
 }
 
@@ -85,7 +82,7 @@ test "after a fail, it's just known that its test was false" {
 
 test "what jumps cut off still gets its claims, which are true" {
   body = [finish_run("1"), assert("2", truth(false))]
-  expect verdicts(Task { body, goals: [condition("goal", truth(true))] }) == [
+  expect labeled_verdicts(Task { body, goals: [condition("goal", truth(true))] }) == [
     ("goal: the goal holds on finishing at 1", true),
     ("2: the assertion holds", true),
     ("goal: the goal holds at the end", true),
@@ -121,7 +118,7 @@ test "a loop that no run reaches still needs an invariant" {
 test "one claim at a jump isn't a given for the next" {
   twice = [condition("first", truth(false)), condition("second", truth(false))]
   task = Task { body: [each(finish_run("1"), fail_run("1"))], goals: twice, failure_goals: twice }
-  expect verdicts(task).map(verdict => verdict.1) == [false, false, true, true]
+  expect labeled_verdicts(task).map(verdict => verdict.1) == [false, false, true, true]
 }
 
 // Runs while true, with the invariant `x == 0`.
@@ -129,25 +126,26 @@ fn endless_loop(source: Str, take body: List<Statement>) -> Statement {
   while_loop(source, truth(true), [condition(source, integer("x").equal_to(number(0)))], body)
 }
 
-fn set_x(n: Int) -> Statement { assign("set", integer("x"), number(n)) }
-
 fn one_loop_task(jump: Statement) -> Task {
   x = integer("x")
   Task {
-    body: [set_x(0), endless_loop("loop", [set_x(5), jump])],
+    body: [set("x", 0), endless_loop("loop", [set("x", 5), jump])],
     goals: [condition("five", x.equal_to(number(5))), condition("zero", x.equal_to(number(0)))],
   }
 }
 
 fn two_loop_task(jump: Statement) -> Task {
   Task {
-    body: [set_x(0), endless_loop("outer", [endless_loop("inner", [set_x(1), jump]), set_x(2)])],
+    body: [
+      set("x", 0),
+      endless_loop("outer", [endless_loop("inner", [set("x", 1), jump]), set("x", 2)]),
+    ],
     goals: [condition("one", integer("x").equal_to(number(1)))],
   }
 }
 
 test "the invariant has to hold at a continue" {
-  expect verdicts(one_loop_task(continue_loop("jump"))) == [
+  expect labeled_verdicts(one_loop_task(continue_loop("jump"))) == [
     ("loop: the invariant holds when the loop starts", true),
     ("loop: the invariant holds on continuing at jump", false),
     ("loop: the invariant holds after each turn", true),
@@ -157,7 +155,7 @@ test "the invariant has to hold at a continue" {
 }
 
 test "a continue of two levels claims only the outer loop's invariant" {
-  expect verdicts(two_loop_task(continue_loop("jump", levels: 2))) == [
+  expect labeled_verdicts(two_loop_task(continue_loop("jump", levels: 2))) == [
     ("outer: the invariant holds when the loop starts", true),
     ("inner: the invariant holds when the loop starts", true),
     ("outer: the invariant holds on continuing at jump", false),
@@ -168,7 +166,7 @@ test "a continue of two levels claims only the outer loop's invariant" {
 }
 
 test "the invariant needn't hold at a break, and what was known there is known after the loop" {
-  expect verdicts(one_loop_task(break_loop("jump"))) == [
+  expect labeled_verdicts(one_loop_task(break_loop("jump"))) == [
     ("loop: the invariant holds when the loop starts", true),
     ("loop: the invariant holds after each turn", true),
     ("five: the goal holds at the end", true),
@@ -178,7 +176,7 @@ test "the invariant needn't hold at a break, and what was known there is known a
 
 test "a break leaves as many loops as its levels" {
   levels = each(1, 2)
-  expect verdicts(two_loop_task(break_loop("jump", levels))) == [
+  expect labeled_verdicts(two_loop_task(break_loop("jump", levels))) == [
     ("outer: the invariant holds when the loop starts", true),
     ("inner: the invariant holds when the loop starts", true),
     ("inner: the invariant holds after each turn", true),
@@ -230,23 +228,16 @@ test "a search ends either by its test or at its break" {
 test "a variable that's only written before a break doesn't count as changed by the loop" {
   y = integer("y")
   turn = [assert("same", y.equal_to(y.at_start())), assign("1", y, number(1)), break_loop("2")]
-  expect verdicts(Task { body: [set_x(0), endless_loop("loop", turn)], goals: [] })[1]
+  expect labeled_verdicts(Task { body: [set("x", 0), endless_loop("loop", turn)], goals: [] })[1]
     == ("same: the assertion holds", true)
 }
 
 // Adds 1 to x until it's `limit`, with two breaks on the way.
 fn counting_task(limit: Term) -> Task {
-  (x, y) = (integer("x"), integer("y"))
-  step = [branch("if", x.equal_to(y), [break_loop("break")]), assign("add", x, x.plus(number(1)))]
+  x = integer("x")
+  turn = repeated(jump_step(break_loop("break")), 2)
   Task {
-    body: [
-      while_loop(
-        "loop",
-        x.less_than(limit),
-        [condition("invariant", x.at_most(limit))],
-        step[..] + step,
-      ),
-    ],
+    body: [loop_of(x.less_than(limit), turn, holds: x.at_most(limit))],
     goals: [condition("goal", x.at_most(limit))],
   }
 }

@@ -1,28 +1,22 @@
 // Loops that write a variable on their way out, with the verdict that each claim should get.
 
 import ../backward { claims_for }
+import ../bench/blocks { increment, loop_of, set }
 import ../logic { Term, any_of, array, boolean, integer, number, truth }
 import ../program {
   Statement, Task, assert, assign, branch, break_loop, choose, condition, continue_loop, fail_run,
-  finish_run, while_loop,
+  finish_run,
 }
-import ./verdicts { follows }
+import ./verdicts { follows, verdicts }
 
 fn task_of(take body: List<Statement>, goals: [Term]) -> Task {
   Task { body, goals: goals.map(goal => condition("goal", goal)) }
 }
 
-fn verdicts(task: Task) -> List<Bool> { claims_for(task).map(made => follows(made, integers: 3)) }
-
 // Runs while the counter is less than n, and ends each turn by adding 1 to it.
 fn counting_loop(body: [Statement], counter: Str = "i", holds: Term? = none) -> Statement {
-  i = integer(counter)
-  invariants = [condition("invariant", holds else truth(true))]
-  turn = body + [assign("next", i, i.plus(number(1)))]
-  while_loop("loop", i.less_than(integer("n")), invariants, turn)
+  loop_of(integer(counter).less_than(integer("n")), body + [increment(counter)], holds)
 }
-
-fn set(name: Str, n: Int) -> Statement { assign("set", integer(name), number(n)) }
 
 fn is_at(name: Str, n: Int) -> Term { integer(name).equal_to(number(n)) }
 

@@ -3,9 +3,10 @@
 import backward { claims_for }
 import backward/logic { Term, array, boolean, integer, number }
 import backward/program {
-  Statement, Task, assert, assign, assume, branch, break_loop, condition, fail_run, while_loop,
+  Statement, Task, assert, assign, assume, branch, break_loop, condition, fail_run,
 }
 import backward/smt
+import ../../bench/blocks { loop_of }
 
 // Sets x to j if k is j, for each j below the count.
 export fn else_ifs(count: Size, max_nesting: Size) -> Text
@@ -63,7 +64,7 @@ export fn deepest(nest: Nest, chain: Chain, depth: Size, max_nesting: Size) -> T
   body = nested(:then_arms, 0, body)
   is_in_loop = nest is :else_ifs_that_break | :else_ifs_before_a_break
   for level in (if is_in_loop { 3 } else { 2 })..depth { body = nested(nest, level, body) }
-  if is_in_loop { body = [loop_of(body + [break_loop("last")])] }
+  if is_in_loop { body = [loop_of(boolean("p"), body + [break_loop("last")])] }
 
   goals = [condition("goal", boolean("q")), condition("goal", integer("x").at_least(number(0)))]
   report(Task { body, goals }, max_nesting)
@@ -76,11 +77,12 @@ export fn longest(nest: Nest, count: Size, max_nesting: Size) -> Text
   writes: List<Statement> = [assign("store", a, a.with_item(x, x)), assign("load", x, a.item(x))]
   turn = List.filled_by(count, at => nested(nest, at, writes)).flat_map(block => block)
   goals = [condition("goal", x.at_least(number(0)))]
-  report(Task { body: [loop_of(turn + [break_loop("last")])], goals }, max_nesting)
+  report(Task { body: [loop_of(boolean("p"), turn + [break_loop("last")])], goals }, max_nesting)
 }
 
 fn nested(nest: Nest, level: Int, take inner: List<Statement>) -> List<Statement> {
   (test, set) = (integer("k").equal_to(number(level)), assign("set", integer("x"), number(level)))
+  p = boolean("p")
   fact = assume("fact", boolean("p{level}"))
   inner.push(fact)
   [
@@ -88,16 +90,12 @@ fn nested(nest: Nest, level: Int, take inner: List<Statement>) -> List<Statement
       :then_arms => branch("if", test, inner, [set])
       :else_ifs | :else_ifs_before_a_break => branch("if", test, [set], inner)
       :else_ifs_that_break => branch("if", test, [set, break_loop("break")], inner)
-      :loops => loop_of(inner)
-      :loops_that_keep => loop_of(inner + [fail_run("fail")])
-      :loops_that_break_first => loop_of([branch("if", test, [break_loop("break")])] + inner)
-      :loops_that_break_last => loop_of(inner + [branch("if", test, [break_loop("break")])])
+      :loops => loop_of(p, inner)
+      :loops_that_keep => loop_of(p, inner + [fail_run("fail")])
+      :loops_that_break_first => loop_of(p, [branch("if", test, [break_loop("break")])] + inner)
+      :loops_that_break_last => loop_of(p, inner + [branch("if", test, [break_loop("break")])])
     },
   ]
-}
-
-fn loop_of(take body: List<Statement>) -> Statement {
-  while_loop("loop", boolean("p"), [condition("invariant", logic.truth(true))], body)
 }
 
 // A condition that's this deep, and that simplifying doesn't make shallow.
