@@ -7,6 +7,7 @@ import backward/program {
 }
 import backward/smt
 import ./blocks { bounded_loop, jump_step, loop_of, repeated }
+import ./shapes
 
 fn main() {
   (x, y) = (integer("x"), integer("y"))
@@ -33,7 +34,8 @@ fn main() {
 
   measure("998 nested loops", [nest])
   measure_jumps()
-  measure_ways_out()
+  measure_kept_variables()
+  measure_shapes()
 }
 
 fn measure_jumps() {
@@ -53,7 +55,7 @@ fn measure_jumps() {
   }
 }
 
-fn measure_ways_out() {
+fn measure_kept_variables() {
   x = integer("x")
   coded = List.filled_by(1000, i => {
     set = assign("set", integer("code"), number(i))
@@ -70,8 +72,22 @@ fn measure_ways_out() {
   }
 }
 
+fn measure_shapes() {
+  measure_task(
+    "500 nested loops that break and keep 100 variables",
+    shapes.kept_variables(500, 100),
+  )
+  measure_task("8,000 writes, and then 8,000 breaks", shapes.wide_loop(8000))
+  measure_task("1,000 nested counters", shapes.counters(1000, has_breaks: false))
+  measure_task("1,000 nested counters, each with a break", shapes.counters(1000))
+}
+
 fn measure(title: Str, take body: List<Statement>) {
-  task = Task { body, goals: [condition("goal", integer("x").at_least(integer("y")))] }
+  goals = [condition("goal", integer("x").at_least(integer("y")))]
+  measure_task(title, Task { body, goals })
+}
+
+fn measure_task(title: Str, task: Task) {
   start = Clock.monotonic()
   claims = backward.claims_for(task)
   made = Clock.monotonic()

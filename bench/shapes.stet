@@ -1,5 +1,5 @@
-// The large tasks whose costs README.md promises. test/costs.stet runs them at their full size, and
-// tests/costs.tests checks their claims at a small one.
+// The large tasks whose costs README.md promises. main.stet times them, test/costs.stet holds them
+// to their limits, and tests/costs.tests checks their claims at a small size.
 
 import backward/logic { Term, boolean, integer, number }
 import backward/program { Statement, Task, branch, break_loop, condition }
@@ -7,7 +7,7 @@ import ./blocks { bounded_loop, increment, loop_of, set }
 
 // Each loop may run the next and then break, so they all keep the variables that the innermost
 // sets.
-pub fn ways_out(loops: Size, variables: Size) -> Task {
+pub fn kept_variables(loops: Size, variables: Size) -> Task {
   var body = set_all(variables, 1)
   for _ in 0..loops {
     turn = [branch("if", boolean("p"), body + [break_loop("break")]), increment("i")]

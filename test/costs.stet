@@ -11,7 +11,8 @@ Missed is Shown {
 }
 
 fn main() {
-  expect_within(30s, timed("ways out", shapes.ways_out(loops: 500, variables: 100), claims: 1002))
+  keeping = shapes.kept_variables(loops: 500, variables: 100)
+  expect_within(30s, timed("kept variables", keeping, claims: 1002))
   expect_within(3s, timed("wide loop", shapes.wide_loop(8000), claims: 4))
 
   // A busy machine can double either time, so a miss is measured once more.

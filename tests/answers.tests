@@ -109,16 +109,3 @@ test "a loop whose test is true still counts as able to end by its test" {
   expect settled(claims) == [true, true, true, false, true, true]
   expect claims[3].source == "zero" and not follows(claims[3])
 }
-
-// The order comes from how the sets of variables are joined, and nothing else shows it.
-test "the variables that a loop keeps are restated in a fixed order" {
-  leaving = ["a", "b", "c", "d"].map(name => choose("choose", integer(name)))
-  turn = [
-    branch("if", boolean("q"), [choose("choose", integer("e")), break_loop("out")]),
-    branch("if", boolean("r"), leaving + [break_loop("out")]),
-    choose("choose", integer("a")),
-  ]
-
-  text = "{claims_of([loop_of(boolean("p"), turn)], boolean("q"))[2]}"
-  expect text.contains("(c@2 == c@0 and d@2 == d@0 and b@2 == b@0 and e@2 == e@0 and not p@0)")
-}

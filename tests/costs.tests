@@ -27,11 +27,12 @@ fn parts_in(steps: [Step]) -> Int {
 }
 
 test "variables that are set on the way out of nested loops get the right claims" {
-  expect verdicts(shapes.ways_out(loops: 2, variables: 1)) == [true, true, true, true, true, false]
+  expect verdicts(shapes.kept_variables(loops: 2, variables: 1))
+    == [true, true, true, true, true, false]
 }
 
 test "each further loop that they're set on the way out of adds the same work" {
-  expect is_linear(8, loops => parts_in(flattened(shapes.ways_out(loops, variables: 5))))
+  expect is_linear(8, loops => parts_in(flattened(shapes.kept_variables(loops, variables: 5))))
 }
 
 test "a loop that writes many variables before its breaks gets the right claims" {

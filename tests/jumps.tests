@@ -225,13 +225,6 @@ test "a search ends either by its test or at its break" {
   }
 }
 
-test "a variable that's only written before a break doesn't count as changed by the loop" {
-  y = integer("y")
-  turn = [assert("same", y.equal_to(y.at_start())), assign("1", y, number(1)), break_loop("2")]
-  expect labeled_verdicts(Task { body: [set("x", 0), endless_loop("loop", turn)], goals: [] })[1]
-    == ("same: the assertion holds", true)
-}
-
 // Adds 1 to x until it's `limit`, with two breaks on the way.
 fn counting_task(limit: Term) -> Task {
   x = integer("x")

@@ -3,13 +3,13 @@
 import ../backward { Claim, Kind, claims_for }
 import ../logic { Term, Value, Variable }
 import ../program { Condition, Statement, Task }
-import ./changed { changed_by, written_in }
+import ./changes_model { changed_by, written_in }
 import ./small_world { Generator, State, count_of, evaluate, start_values }
 import ./verdicts { is_false }
 
 // A loop either really runs, or is replaced by its invariants as in the textbook's rule. That
-// forgets the variables that the loop changes, where an older rule forgot all that it writes.
-type Loops = really_run | by_invariant | by_older_rule
+// forgets the variables that the loop changes, where a coarser rule forgets all that it writes.
+type Loops = really_run | by_invariant | forgetting_all
 
 // A kind, the condition's source, and the jump's if there is one.
 type Place = (Kind, Text, Text?)
@@ -59,7 +59,7 @@ fn Model.step(edit self, statement: Statement, states: [State]) -> List<State> {
           if more.size == heads.size { break }
           heads = more
         }
-        :by_invariant | :by_older_rule => {
+        :by_invariant | :forgetting_all => {
           @check_all(:invariant_on_entry, none, invariants, states)
           forgotten = if @loops is :by_invariant { changed_by(body) } else { written_in(body) }
           for variable in forgotten { heads = with_any_value(heads, variable) }
@@ -195,12 +195,12 @@ test "a loop remembers just what the textbook's rules do, and no real run disagr
   }
 }
 
-test "a claim that was true when loops forgot all that they write is still true" (seed: u64) {
+test "a claim is true if it would be with loops that forget all that they write" (seed: u64) {
   var generator = Generator(seed)
   for at in 0..tasks_per_seed {
     task = if at % 2 == 0 { generator.remembering_task() } else { generator.task(has_jumps: true) }
     start = generator.state()
-    expect violated_in(task, start, :by_older_rule).has_all(false_claims(task, start))
+    expect violated_in(task, start, :forgetting_all).has_all(false_claims(task, start))
   }
 }
 

@@ -3,7 +3,7 @@ import ../../logic { boolean, integer, number, truth }
 import ../../program {
   assign, assume, branch, break_loop, choose, continue_loop, fail_run, finish_run, while_loop,
 }
-import ../../tests/changed { changed_by, written_in }
+import ../../tests/changes_model { changed_by, written_in }
 
 fn write_x() -> Statement { assign("write", integer("x"), number(1)) }
 

@@ -1,4 +1,5 @@
-// Loops that write a variable on their way out, with the verdict that each claim should get.
+// Loops that keep a variable, since they only write it on their way out, with the verdict that each
+// claim should get.
 
 import ../backward { claims_for }
 import ../bench/blocks { increment, loop_of, set }
@@ -7,7 +8,7 @@ import ../program {
   Statement, Task, assert, assign, branch, break_loop, choose, condition, continue_loop, fail_run,
   finish_run,
 }
-import ./verdicts { follows, verdicts }
+import ./verdicts { follows, labeled_verdicts, verdicts }
 
 fn task_of(take body: List<Statement>, goals: [Term]) -> Task {
   Task { body, goals: goals.map(goal => condition("goal", goal)) }
@@ -93,6 +94,13 @@ test "a variable that's also written elsewhere still needs an invariant" {
     == [true, true, true]
 }
 
+test "a variable that's only written before a break doesn't count as changed by the loop" {
+  y = integer("y")
+  turn = [assert("same", y.equal_to(y.at_start())), set("y", 1), break_loop("break")]
+  body = [set("x", 0), loop_of(truth(true), turn, holds: is_at("x", 0))]
+  expect labeled_verdicts(Task { body, goals: [] })[1] == ("same: the assertion holds", true)
+}
+
 test "a write straight after a break isn't a change" {
   turn = [branch("if", boolean("p"), [break_loop("break"), set("x", 1)])]
   expect verdicts(task_of([set("x", 0), counting_loop(turn)], [is_at("x", 0)]))
@@ -138,4 +146,17 @@ test "a thousand ways out that each set a code get their claims" {
   goal = integer("code").at_least(number(0))
   claims = claims_for(task_of([set("code", 0), counting_loop(turn)], [goal]))
   expect claims.size == 3
+}
+
+// The order comes from how the sets of variables are joined, and nothing else shows it.
+test "the variables that a loop keeps are restated in a fixed order" {
+  leaving = ["a", "b", "c", "d"].map(name => choose("choose", integer(name)))
+  turn = [
+    branch("if", boolean("q"), [choose("choose", integer("e")), break_loop("out")]),
+    branch("if", boolean("r"), leaving + [break_loop("out")]),
+    choose("choose", integer("a")),
+  ]
+
+  text = "{claims_for(task_of([loop_of(boolean("p"), turn)], [boolean("q")]))[2]}"
+  expect text.contains("(c@2 == c@0 and d@2 == d@0 and b@2 == b@0 and e@2 == e@0 and not p@0)")
 }
