@@ -253,13 +253,14 @@ fn pull_back_arm(
   claim peak_in(result) <= allowance_in(arm, context.jump_size()) + 3 * branch_writes.counts.size
   claim breakables_in(result) == breakable_loops_in(arm)
 
-  arm_writes = writes_in(arm)
+  starts = cursor.versions.values_before(branch_writes)
   steps = pull_back_block(arm, context, edit cursor)
   var copies = List<Step>()
-  for variable, count in branch_writes.counts {
+  for at, start in starts {
     invariant every v: Variable {
+      is_done = any done in starts[..at] { done.variable == v }
       cursor.versions.get(v)
-        == after.get(v) - if _rest.has(v) { count_in(arm, v) } else { branch_writes.get(v) }
+        == after.get(v) - if is_done { branch_writes.get(v) } else { count_in(arm, v) }
     }
 
     // Each copy moves the arm's start back, and leaves it sound.
@@ -268,15 +269,15 @@ fn pull_back_arm(
     invariant is_numbered(copies.reversed() + steps, cursor.versions, after)
     invariant cursor.is_before(old cursor)
     invariant steps_labels(copies.reversed()) == []
-    invariant peak_in(copies.reversed()) <= 3 * (branch_writes.counts.size - _rest.size())
+    invariant peak_in(copies.reversed()) <= 3 * at
     invariant breakables_in(copies) == 0
 
-    unused = count - arm_writes.get(variable)
+    unused = cursor.versions.get(start.variable) - start.version
     if unused > 0 {
       spec middle = cursor.versions
       spec rest = copies.reversed() + steps
-      later = cursor.step_back(variable, unused)
-      step = Step.define(later, Term.of_shape(:value(cursor.versions.value(variable))))
+      later = cursor.step_back(start.variable, unused)
+      step = Step.define(later, Term.of_shape(:value(start)))
       proof rules.copy_rule(arm, context, cursor.versions, step, middle, rest, after)
       proof converse.copy_is_fair(arm, context, cursor.versions, step, middle, rest, after)
       proof numbered_join(cursor.versions, [step], middle, rest, after)

@@ -16,16 +16,15 @@ pub fn Versions.after(take writes: Writes) -> Versions {
 
 pub fn Versions.get(self, variable: Variable) -> Int { @numbers.get(variable) else 0 }
 
-pub fn Versions.set(edit self, variable: Variable, number: Int) { @numbers[variable] = number }
-
 pub fn Versions.value(self, variable: Variable) -> Value {
   Value { variable, version: @get(variable) }
 }
 
 // Goes back past some writes of a variable, and returns the value that it had after them.
 pub fn Versions.step_back(edit self, variable: Variable, count: Int) -> Value {
-  later = @value(variable)
-  @set(variable, later.version - count)
+  edit version = @numbers.get_or_insert(variable, 0)
+  later = Value { variable, version }
+  version -= count
   later
 }
 
@@ -35,7 +34,7 @@ pub fn Versions.add(edit self, writes: Writes) {
     @get(variable) == (old self).get(variable) + writes.get(variable)
   }
 
-  for variable, count in writes.counts { @set(variable, @get(variable) + count) }
+  for variable, count in writes.counts { @numbers.get_or_insert(variable, 0) += count }
 }
 
 // The values that these variables have here.
@@ -47,6 +46,20 @@ pub fn Versions.values_of(self, variables: [Variable]) -> List<Value> {
   claim every variable: Variable { result.has(@value(variable)) == variables.has(variable) }
 
   variables.map(variable => @value(variable))
+}
+
+// The values that the written variables had before a block with these writes that ends here.
+pub fn Versions.values_before(self, writes: Writes) -> List<Value> {
+  claim result.size == writes.counts.size
+  claim every value in result {
+    value.version == @get(value.variable) - writes.get(value.variable)
+  }
+
+  claim every v: Variable {
+    writes.get(v) == 0 or any value in result { value.variable == v }
+  }
+
+  writes.counts.map((variable, count) => Value { variable, version: @get(variable) - count })
 }
 
 // Replaces each of the program's variables with the value that it has at this point.

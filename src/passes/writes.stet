@@ -52,7 +52,7 @@ pub fn writes_of(statement: Statement) -> Writes {
     :branch(_, then, otherwise) => merged(writes_in(then), writes_in(otherwise), :larger)
     :while_loop(_, _, body) => {
       var writes = writes_in(body)
-      for variable in writes.counts.keys() { writes.counts[variable] = writes.get(variable) + 1 }
+      for variable in writes.counts.keys() { writes.counts.get_or_insert(variable, 0) += 1 }
       writes
     }
   }
@@ -71,8 +71,8 @@ fn merged(take large: Writes, take small: Writes, merge: Merge) -> Writes {
   // Visiting only the smaller one keeps deeply nested blocks cheap.
   if large.counts.size < small.counts.size { swap(edit large, edit small) }
   for variable, count in small.counts {
-    other = large.get(variable)
-    large.counts[variable] = if merge is :total { other + count } else { max(other, count) }
+    edit other = large.counts.get_or_insert(variable, 0)
+    other = if merge is :total { other + count } else { max(other, count) }
   }
 
   large
