@@ -54,7 +54,6 @@ pub proof fn task_rule(
     record = trial.record(start)
     if record.shows(steps) and all_hold(task.assumptions, world, machine) {
       prove trial.is_at(start) and record.passes(assumptions)
-      shows_second(record, trial.naming, start, assumptions, body + goals)
       shows_first(record, body, goals)
       ending = run(task.body, world, machine, supplies.fuel)
       if ending is :finished(last) {

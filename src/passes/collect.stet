@@ -46,6 +46,7 @@ fn claims_in(steps: [Step], edit path: List<Step>, edit pool: Pool) -> List<Clai
   start = path.size
   var claims = List<Claim>()
   for at, step in steps {
+    // The claims so far are just those of the steps that are done, and show all that those have to.
     invariant path == old path + steps[..at]
     invariant if are_fresh(old path + steps) { matches(claims, old path, steps[..at]) }
     invariant claim_labels(claims) == steps_labels(steps[..at])

@@ -44,14 +44,7 @@ fn Cursor.step_back_each(edit self, variables: [Variable]) {
     @versions.get(v) == (old @versions).get(v) - Int(variables.has(v))
   }
 
-  for at, variable in variables {
-    invariant @is_before(old self)
-    invariant every v: Variable {
-      @versions.get(v) == (old @versions).get(v) - Int(variables[..at].has(v))
-    }
-
-    _ = @step_back(variable, 1)
-  }
+  for variable in variables { _ = @step_back(variable, 1) }
 }
 
 // A place to come back to, as the end of a branch is once one arm is done.

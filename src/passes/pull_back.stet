@@ -61,7 +61,6 @@ pub fn pull_back(task: Task) -> List<Step> {
   // The three parts use their versions one after another.
   proof numbered_join(cursor.versions, body, after, goals, after)
   proof numbered_join(cursor.versions, assumptions, cursor.versions, body + goals, after)
-  proof peak_join(body, goals)
   proof peak_join(assumptions, body + goals)
   assumptions + (body + goals)
 }
@@ -267,7 +266,6 @@ fn pull_back_arm(
     invariant is_sound(arm, context, cursor.versions, copies.reversed() + steps, after)
     invariant is_fair(arm, context, cursor.versions, copies.reversed() + steps, after)
     invariant is_numbered(copies.reversed() + steps, cursor.versions, after)
-    invariant cursor.is_before(old cursor)
     invariant steps_labels(copies.reversed()) == []
     invariant peak_in(copies.reversed()) <= 3 * at
     invariant breakables_in(copies) == 0
